@@ -1,0 +1,3 @@
+// An interrupt dispatcher that runs in simulated time.
+
+pub module
