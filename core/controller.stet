@@ -1,0 +1,61 @@
+// The simulated interrupt controller. It remembers which lines want service, and knows nothing of
+// handlers or time.
+
+import ./lines { LineNumber, LineSet }
+
+pub type Controller {
+  latched: LineSet = LineSet.empty(),   // Lines with an edge that hasn't been delivered.
+  asserted: LineSet = LineSet.empty(),  // Lines that a device is holding high.
+  masked: LineSet = LineSet.empty(),
+}
+  // Only delivering an edge makes the controller forget it.
+  claim every pub method except [acknowledge] {
+    every line: LineNumber {
+      if (old @latched).has(line) { @latched.has(line) }
+    }
+  }
+  // Only its devices can make a level line stop asking.
+  claim every pub method except [set_level] { @asserted == old @asserted }
+
+pub fn Controller.new() -> Controller { Controller {} }
+
+// The lines that want service and aren't masked.
+pub fn Controller.ready(self) -> LineSet {
+  claim every line: LineNumber {
+    result.has(line) == ((@latched.has(line) or @asserted.has(line)) and not @masked.has(line))
+  }
+
+  @latched.union(@asserted).without(@masked)
+}
+
+pub fn Controller.pulse(edit self, line: LineNumber) {
+  claim @latched.has(line)
+
+  @latched.add(line)
+}
+
+pub fn Controller.set_level(edit self, line: LineNumber, is_high: Bool) {
+  claim every other: LineNumber {
+    @asserted.has(other) == if other == line { is_high } else { (old @asserted).has(other) }
+  }
+
+  if is_high { @asserted.add(line) } else { @asserted.remove(line) }
+}
+
+pub fn Controller.set_masked(edit self, line: LineNumber, is_masked: Bool) {
+  claim every other: LineNumber {
+    @masked.has(other) == if other == line { is_masked } else { (old @masked).has(other) }
+  }
+
+  if is_masked { @masked.add(line) } else { @masked.remove(line) }
+}
+
+// Call this before a line's handlers run and not after, so that an edge which arrives while they
+// run is latched again.
+pub fn Controller.acknowledge(edit self, line: LineNumber) {
+  claim every other: LineNumber {
+    @latched.has(other) == (other != line and (old @latched).has(other))
+  }
+
+  @latched.remove(line)
+}

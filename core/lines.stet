@@ -1,0 +1,46 @@
+// Sets of interrupt lines, each held in one word so that the dispatcher can look at all the lines
+// at once.
+
+pub const line_count = 64
+
+// A line's number is also its priority, and line 0 is the most urgent.
+pub type LineNumber = Int where 0 <= it < line_count
+
+pub type LineSet { bits: u64 = 0 }
+
+pub fn LineSet.empty() -> LineSet { LineSet {} }
+
+pub fn LineSet.has(self, line: LineNumber) -> Bool { (@bits >> line) & 1 == 1 }
+
+pub fn LineSet.add(edit self, line: LineNumber) {
+  claim every other: LineNumber { @has(other) == (other == line or (old self).has(other)) }
+
+  @bits |= u64(1) << line
+}
+
+pub fn LineSet.remove(edit self, line: LineNumber) {
+  claim every other: LineNumber { @has(other) == (other != line and (old self).has(other)) }
+
+  @bits &= ~(u64(1) << line)
+}
+
+pub fn LineSet.union(self, other: LineSet) -> LineSet {
+  claim every line: LineNumber { result.has(line) == (@has(line) or other.has(line)) }
+
+  LineSet { bits: @bits | other.bits }
+}
+
+pub fn LineSet.without(self, other: LineSet) -> LineSet {
+  claim every line: LineNumber { result.has(line) == (@has(line) and not other.has(line)) }
+
+  LineSet { bits: @bits & ~other.bits }
+}
+
+pub fn LineSet.most_urgent(self) -> LineNumber? {
+  claim if result is some(found) { @has(found) }
+  claim every line: LineNumber {
+    if @has(line) { result is some(found) and found <= line }
+  }
+
+  if @bits == 0 { none } else { @bits.trailing_zeros() }
+}
