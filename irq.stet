@@ -1,3 +1,73 @@
 // An interrupt dispatcher that runs in simulated time.
+//
+// Your program plays the hardware: it runs the dispatcher up to the time of its next event, raises
+// a device, and repeats. A driver's code takes effect at the moment it starts, and returns how long
+// it then keeps the one simulated processor busy.
 
 pub module
+
+import ./core/cpu
+import ./core/lines
+import ./core/scheduler { Scheduler }
+import ./core/waits
+
+pub type Call = scheduler.Call
+pub type Cost = scheduler.Cost
+pub type Cpu = cpu.Cpu
+pub type Device = cpu.Device
+pub type LineNumber = lines.LineNumber
+pub type LineTaken = scheduler.LineTaken
+pub type Trigger = cpu.Trigger
+pub type Waits = waits.Waits
+
+// A line that has been added. Use it only with the dispatcher that it came from.
+pub type Line { pub readonly number: LineNumber }
+
+// State is whatever your drivers share. They're given it and the Cpu, but not the dispatcher, so
+// none of them can call back into `run_until`.
+pub type Dispatcher<State: Owned> {
+  scheduler: Scheduler,
+  handlers: List<fn(edit State, edit Cpu, Call) -> Cost>,
+}
+
+pub fn Dispatcher.new() -> Dispatcher<State> {
+  Dispatcher { scheduler: Scheduler.new(), handlers: [] }
+}
+
+// Sets up one of the 64 lines. Its number is also its priority, and line 0 is the most urgent.
+pub fn Dispatcher.add_line(edit self, number: LineNumber, trigger: Trigger) -> Line
+    fails LineTaken {
+  @scheduler.add_line(number, trigger)
+  Line { number }
+}
+
+// Wires a new device to a line. Each interrupt calls all of the line's handlers, in the order that
+// they were attached.
+pub fn Dispatcher.attach(
+  edit self,
+  line: Line,
+  take handler: fn(edit State, edit Cpu, Call) -> Cost,
+) -> Device {
+  @handlers.push(handler)
+  @scheduler.add_device(line.number)
+}
+
+// Runs everything that starts before `time`. Work that would start exactly then is left for the
+// next call, so that devices which you raise in between are served in order of priority.
+pub fn Dispatcher.run_until(edit self, time: Duration, edit state: State) {
+  require time >= @now()
+
+  while @scheduler.next_job(time) is some(call) {
+    cost = @handlers[call.device.index](edit state, edit @scheduler.cpu, call)
+    @scheduler.charge_handler(cost)
+  }
+}
+
+// These do the same as the Cpu's methods, for code that's outside any driver.
+
+pub fn Dispatcher.now(self) -> Duration { @scheduler.cpu.now }
+pub fn Dispatcher.raise(edit self, device: Device) { @scheduler.cpu.raise(device) }
+pub fn Dispatcher.lower(edit self, device: Device) { @scheduler.cpu.lower(device) }
+pub fn Dispatcher.mask(edit self, device: Device) { @scheduler.cpu.mask(device) }
+pub fn Dispatcher.unmask(edit self, device: Device) { @scheduler.cpu.unmask(device) }
+pub fn Dispatcher.waits(self, device: Device) -> Waits { @scheduler.cpu.waits(device) }
