@@ -6,17 +6,20 @@
 
 pub module
 
+import ./core/bottom_halves
 import ./core/cpu
 import ./core/lines
 import ./core/scheduler { Scheduler }
 import ./core/waits
 
+pub type BottomHalf = bottom_halves.BottomHalf
 pub type Call = scheduler.Call
 pub type Cost = scheduler.Cost
 pub type Cpu = cpu.Cpu
 pub type Device = cpu.Device
 pub type LineNumber = lines.LineNumber
 pub type LineTaken = scheduler.LineTaken
+pub type Share = scheduler.Share
 pub type Trigger = cpu.Trigger
 pub type Waits = waits.Waits
 
@@ -28,10 +31,11 @@ pub type Line { pub readonly number: LineNumber }
 pub type Dispatcher<State: Owned> {
   scheduler: Scheduler,
   handlers: List<fn(edit State, edit Cpu, Call) -> Cost>,
+  bottom_halves: List<fn(edit State, edit Cpu, BottomHalf) -> Cost>,
 }
 
-pub fn Dispatcher.new() -> Dispatcher<State> {
-  Dispatcher { scheduler: Scheduler.new(), handlers: [] }
+pub fn Dispatcher.new(share: Share = Share {}) -> Dispatcher<State> {
+  Dispatcher { scheduler: Scheduler.new(share), handlers: [], bottom_halves: [] }
 }
 
 // Sets up one of the 64 lines. Its number is also its priority, and line 0 is the most urgent.
@@ -52,14 +56,32 @@ pub fn Dispatcher.attach(
   @scheduler.add_device(line.number)
 }
 
+// Adds work for drivers to schedule. Bottom halves run one at a time, in the order that they were
+// scheduled, and handlers interrupt them. Each is given its own id, so it can schedule itself.
+pub fn Dispatcher.add_bottom_half(
+  edit self,
+  take run: fn(edit State, edit Cpu, BottomHalf) -> Cost,
+) -> BottomHalf {
+  @bottom_halves.push(run)
+  @scheduler.add_bottom_half()
+}
+
 // Runs everything that starts before `time`. Work that would start exactly then is left for the
 // next call, so that devices which you raise in between are served in order of priority.
 pub fn Dispatcher.run_until(edit self, time: Duration, edit state: State) {
   require time >= @now()
 
-  while @scheduler.next_job(time) is some(call) {
-    cost = @handlers[call.device.index](edit state, edit @scheduler.cpu, call)
-    @scheduler.charge_handler(cost)
+  while @scheduler.next_job(time) is some(job) {
+    match job {
+      :handler(call) => {
+        cost = @handlers[call.device.index](edit state, edit @scheduler.cpu, call)
+        @scheduler.charge_handler(cost)
+      }
+      :bottom_half(work) => {
+        cost = @bottom_halves[work.index](edit state, edit @scheduler.cpu, work)
+        @scheduler.charge_bottom_half(cost)
+      }
+    }
   }
 }
 
@@ -70,4 +92,9 @@ pub fn Dispatcher.raise(edit self, device: Device) { @scheduler.cpu.raise(device
 pub fn Dispatcher.lower(edit self, device: Device) { @scheduler.cpu.lower(device) }
 pub fn Dispatcher.mask(edit self, device: Device) { @scheduler.cpu.mask(device) }
 pub fn Dispatcher.unmask(edit self, device: Device) { @scheduler.cpu.unmask(device) }
+pub fn Dispatcher.schedule(edit self, work: BottomHalf) { @scheduler.cpu.schedule(work) }
 pub fn Dispatcher.waits(self, device: Device) -> Waits { @scheduler.cpu.waits(device) }
+
+pub fn Dispatcher.bottom_half_waits(self, work: BottomHalf) -> Waits {
+  @scheduler.cpu.bottom_half_waits(work)
+}

@@ -1,5 +1,7 @@
-// The machine as drivers see it: the time, and the devices that are wired to the controller.
+// The machine as drivers see it: the time, the devices that are wired to the controller, and the
+// queue of bottom halves.
 
+import ./bottom_halves { BottomHalf, Queue }
 import ./controller { Controller }
 import ./lines { LineNumber, LineSet, line_count }
 import ./waits { WaitMeter, Waits }
@@ -33,6 +35,7 @@ pub unique type Cpu {
   controller: Controller,
   wires: [Wire; line_count],
   pins: List<Pin>,
+  internal queue: Queue,
 }
 
 internal fn Cpu.new() -> Cpu {
@@ -41,6 +44,7 @@ internal fn Cpu.new() -> Cpu {
     controller: Controller.new(),
     wires: [Wire { trigger: :edge }; line_count],
     pins: [],
+    queue: Queue.new(),
   }
 }
 
@@ -89,6 +93,12 @@ fn Cpu.set_masking(edit self, device: Device, is_masking: Bool) {
 
 // How long a device has waited, from each `raise` to the start of its handler.
 pub fn Cpu.waits(self, device: Device) -> Waits { @pins[device.index].meter.report(@now) }
+
+// Queues a bottom half, unless it's already waiting. If it's running, it runs again afterwards.
+pub fn Cpu.schedule(edit self, work: BottomHalf) { @queue.schedule(work, @now) }
+
+// How long a bottom half has waited, from each `schedule` to its start.
+pub fn Cpu.bottom_half_waits(self, work: BottomHalf) -> Waits { @queue.waits(work, @now) }
 
 // The rest is for the scheduler.
 

@@ -1,6 +1,7 @@
 // Decides what the processor does next, and moves simulated time along. It names each job and is
 // told what it cost, but never runs a driver's code itself.
 
+import ./bottom_halves { BottomHalf }
 import ./cpu { Cpu, Device, Trigger }
 import ./lines { LineNumber, LineSet }
 
@@ -14,6 +15,13 @@ pub data Call {
   is_asking: Bool,  // False if the call is only because of another device on the line.
 }
 
+pub type Job = handler(Call) | bottom_half(BottomHalf)
+
+// The share of the processor that bottom halves are sure to get. Once handlers have held them up
+// for `patience` in all, interrupts wait until the bottom halves have had `slice`, or are done.
+pub data Share { patience: Duration = 400us, slice: Duration = 100us }
+  where patience > 0s and slice > 0s
+
 pub data LineTaken { number: LineNumber }
 
 LineTaken is Shown {
@@ -24,10 +32,26 @@ LineTaken is Shown {
 // a pass, and masking its line doesn't cut it short, since the later handlers would miss the edge.
 type Pass { line: LineNumber, started_count: Size = 0, busy_until: Duration }
 
-pub type Scheduler { pub cpu: Cpu, added: LineSet, pass: Pass? }
+pub type Scheduler {
+  pub cpu: Cpu,
+  added: LineSet,
+  pass: Pass?,
+  share: Share,
+  work_left: Duration,   // What remains of the one bottom half that has started, or 0.
+  held_up: Duration,     // The handlers' time, since the bottom halves last had a whole slice.
+  slice_left: Duration,  // What the bottom halves need in order to complete a slice.
+}
 
-pub fn Scheduler.new() -> Scheduler {
-  Scheduler { cpu: Cpu.new(), added: LineSet.empty(), pass: none }
+pub fn Scheduler.new(share: Share) -> Scheduler {
+  Scheduler {
+    cpu: Cpu.new(),
+    added: LineSet.empty(),
+    pass: none,
+    share,
+    work_left: 0s,
+    held_up: 0s,
+    slice_left: share.slice,
+  }
 }
 
 pub fn Scheduler.add_line(edit self, line: LineNumber, trigger: Trigger) {
@@ -38,9 +62,11 @@ pub fn Scheduler.add_line(edit self, line: LineNumber, trigger: Trigger) {
 
 pub fn Scheduler.add_device(edit self, line: LineNumber) -> Device { @cpu.add_device(line) }
 
+pub fn Scheduler.add_bottom_half(edit self) -> BottomHalf { @cpu.queue.add_bottom_half() }
+
 // Moves time on to the start of the next job, which the caller has to run and then charge for. If
 // none starts before `until`, moves time there and returns none.
-pub fn Scheduler.next_job(edit self, until: Duration) -> Call? {
+pub fn Scheduler.next_job(edit self, until: Duration) -> Job? {
   claim never allocates
 
   while @cpu.now < until {
@@ -49,15 +75,20 @@ pub fn Scheduler.next_job(edit self, until: Duration) -> Call? {
       if @cpu.now == until { break }
       if @cpu.devices_on(pass.line).get(pass.started_count) is some(device) {
         pass.started_count += 1
-        return Call { device, is_asking: @cpu.serve(device) }
+        return :handler(Call { device, is_asking: @cpu.serve(device) })
       }
 
       @pass = none
     }
 
-    if @cpu.ready_lines().most_urgent() is some(line) {
+    if not @has_work() { @reset_share() }
+    if @held_up < @share.patience and @cpu.ready_lines().most_urgent() is some(line) {
       @cpu.acknowledge(line)
       @pass = Pass { line, busy_until: @cpu.now }
+    } else if @work_left > 0s {
+      @continue_work(until)
+    } else if @cpu.queue.take_first(@cpu.now) is some(work) {
+      return :bottom_half(work)
     } else {
       @cpu.advance_to(until)
     }
@@ -69,6 +100,37 @@ pub fn Scheduler.next_job(edit self, until: Duration) -> Call? {
 pub fn Scheduler.charge_handler(edit self, cost: Cost) {
   claim never allocates
 
+  if @has_work() { @held_up += cost }
   edit pass = @pass else panic("a handler only runs in a pass")
   pass.busy_until = @cpu.now + cost
+}
+
+pub fn Scheduler.charge_bottom_half(edit self, cost: Cost) {
+  claim never allocates
+
+  @work_left = cost
+}
+
+fn Scheduler.has_work(self) -> Bool { @work_left > 0s or not @cpu.queue.is_empty() }
+
+// Gives time to the bottom half that has started, up to the next moment when the choice of what to
+// run could change.
+fn Scheduler.continue_work(edit self, until: Duration) {
+  var step = min(@work_left, until - @cpu.now)
+
+  // Time counts toward a slice even if it was only a gap between interrupts, so that interrupts
+  // aren't held off for bottom halves that have had their share anyway.
+  if @held_up > 0s {
+    step = min(step, @slice_left)
+    @slice_left -= step
+    if @slice_left == 0s { @reset_share() }
+  }
+
+  @work_left -= step
+  @cpu.advance_to(@cpu.now + step)
+}
+
+fn Scheduler.reset_share(edit self) {
+  @held_up = 0s
+  @slice_left = @share.slice
 }

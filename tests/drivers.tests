@@ -1,6 +1,6 @@
 // Drivers for the example tests. Each writes its name and the time, in microseconds, in a diary.
 
-import irq { Call, Cost, Cpu }
+import irq { BottomHalf, Call, Cost, Cpu }
 
 pub type Diary = List<Text>
 
@@ -14,5 +14,10 @@ pub fn serves(edit diary: Diary, edit cpu: Cpu, call: Call, name: Str, cost: Cos
 pub fn only_looks(edit diary: Diary, edit cpu: Cpu, call: Call, name: Str, cost: Cost) -> Cost {
   entry = "{name} {cpu.now.micros()}"
   diary.push(if call.is_asking { entry } else { "({entry})" })
+  cost
+}
+
+pub fn works(edit diary: Diary, edit cpu: Cpu, _work: BottomHalf, name: Str, cost: Cost) -> Cost {
+  diary.push("{name} {cpu.now.micros()}")
   cost
 }
