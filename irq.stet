@@ -10,6 +10,7 @@ import ./core/bottom_halves
 import ./core/cpu
 import ./core/lines
 import ./core/scheduler { Scheduler }
+import ./core/storms
 import ./core/waits
 
 pub type BottomHalf = bottom_halves.BottomHalf
@@ -17,9 +18,12 @@ pub type Call = scheduler.Call
 pub type Cost = scheduler.Cost
 pub type Cpu = cpu.Cpu
 pub type Device = cpu.Device
+pub type Health = storms.Health
 pub type LineNumber = lines.LineNumber
+pub type LineReport = storms.LineReport
 pub type LineTaken = scheduler.LineTaken
 pub type Share = scheduler.Share
+pub type StormPolicy = storms.StormPolicy
 pub type Trigger = cpu.Trigger
 pub type Waits = waits.Waits
 
@@ -39,9 +43,14 @@ pub fn Dispatcher.new(share: Share = Share {}) -> Dispatcher<State> {
 }
 
 // Sets up one of the 64 lines. Its number is also its priority, and line 0 is the most urgent.
-pub fn Dispatcher.add_line(edit self, number: LineNumber, trigger: Trigger) -> Line
-    fails LineTaken {
-  @scheduler.add_line(number, trigger)
+// With `storm: none` it's never paused, however often it fires.
+pub fn Dispatcher.add_line(
+  edit self,
+  number: LineNumber,
+  trigger: Trigger,
+  storm: StormPolicy? = StormPolicy {},
+) -> Line fails LineTaken {
+  @scheduler.add_line(number, trigger, storm)
   Line { number }
 }
 
@@ -83,6 +92,10 @@ pub fn Dispatcher.run_until(edit self, time: Duration, edit state: State) {
       }
     }
   }
+}
+
+pub fn Dispatcher.line_report(self, line: Line) -> LineReport {
+  @scheduler.line_report(line.number)
 }
 
 // These do the same as the Cpu's methods, for code that's outside any driver.

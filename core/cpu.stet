@@ -20,6 +20,7 @@ type Wire {
   devices: List<Device> = [],
   asserting_count: Size = 0,
   masking_count: Size = 0,
+  ready_since: Duration = 0s,  // This only means something while the line is ready.
 }
 
 type Pin {
@@ -51,6 +52,7 @@ internal fn Cpu.new() -> Cpu {
 // Makes a device ask for attention. That pulses an edge line, and holds a level line high until
 // `lower` is called.
 pub fn Cpu.raise(edit self, device: Device) {
+  @note_time_unless_ready(device)
   edit pin = @pins[device.index]
   edit wire = @wires[pin.line]
   pin.meter.request(@now)
@@ -83,12 +85,19 @@ pub fn Cpu.mask(edit self, device: Device) { @set_masking(device, true) }
 pub fn Cpu.unmask(edit self, device: Device) { @set_masking(device, false) }
 
 fn Cpu.set_masking(edit self, device: Device, is_masking: Bool) {
+  @note_time_unless_ready(device)
   edit pin = @pins[device.index]
   if pin.is_masking == is_masking { return }
   edit wire = @wires[pin.line]
   pin.is_masking = is_masking
   wire.masking_count += if is_masking { 1 } else { -1 }
   @controller.set_masked(pin.line, wire.masking_count > 0)
+}
+
+// Call this before any change that could make a device's line ready.
+fn Cpu.note_time_unless_ready(edit self, device: Device) {
+  line = @pins[device.index].line
+  if not @controller.ready().has(line) { @wires[line].ready_since = @now }
 }
 
 // How long a device has waited, from each `raise` to the start of its handler.
@@ -116,6 +125,8 @@ internal fn Cpu.add_device(edit self, line: LineNumber) -> Device {
 internal fn Cpu.advance_to(edit self, time: Duration) { @now = time }
 
 internal fn Cpu.ready_lines(self) -> LineSet { @controller.ready() }
+
+internal fn Cpu.ready_since(self, line: LineNumber) -> Duration { @wires[line].ready_since }
 
 internal fn Cpu.acknowledge(edit self, line: LineNumber) { @controller.acknowledge(line) }
 

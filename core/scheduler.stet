@@ -4,6 +4,7 @@
 import ./bottom_halves { BottomHalf }
 import ./cpu { Cpu, Device, Trigger }
 import ./lines { LineNumber, LineSet }
+import ./storms { LineReport, StormGuard, StormPolicy }
 
 // The processor time that a piece of a driver's code takes. It can't be 0, or a busy driver could
 // keep simulated time from moving.
@@ -35,6 +36,7 @@ type Pass { line: LineNumber, started_count: Size = 0, busy_until: Duration }
 pub type Scheduler {
   pub cpu: Cpu,
   added: LineSet,
+  guard: StormGuard,
   pass: Pass?,
   share: Share,
   work_left: Duration,   // What remains of the one bottom half that has started, or 0.
@@ -46,6 +48,7 @@ pub fn Scheduler.new(share: Share) -> Scheduler {
   Scheduler {
     cpu: Cpu.new(),
     added: LineSet.empty(),
+    guard: StormGuard.new(),
     pass: none,
     share,
     work_left: 0s,
@@ -54,15 +57,18 @@ pub fn Scheduler.new(share: Share) -> Scheduler {
   }
 }
 
-pub fn Scheduler.add_line(edit self, line: LineNumber, trigger: Trigger) {
+pub fn Scheduler.add_line(edit self, line: LineNumber, trigger: Trigger, storm: StormPolicy?) {
   if @added.has(line) { fail LineTaken { number: line } }
   @added.add(line)
   @cpu.set_trigger(line, trigger)
+  @guard.set_policy(line, storm)
 }
 
 pub fn Scheduler.add_device(edit self, line: LineNumber) -> Device { @cpu.add_device(line) }
 
 pub fn Scheduler.add_bottom_half(edit self) -> BottomHalf { @cpu.queue.add_bottom_half() }
+
+pub fn Scheduler.line_report(self, line: LineNumber) -> LineReport { @guard.report(line, @cpu.now) }
 
 // Moves time on to the start of the next job, which the caller has to run and then charge for. If
 // none starts before `until`, moves time there and returns none.
@@ -78,19 +84,21 @@ pub fn Scheduler.next_job(edit self, until: Duration) -> Job? {
         return :handler(Call { device, is_asking: @cpu.serve(device) })
       }
 
+      @guard.end_pass(pass.line, @cpu.now)
       @pass = none
     }
 
+    @guard.wake(@cpu.now)
+    next_choice_at = min(until, @guard.next_alarm)
     if not @has_work() { @reset_share() }
-    if @held_up < @share.patience and @cpu.ready_lines().most_urgent() is some(line) {
-      @cpu.acknowledge(line)
-      @pass = Pass { line, busy_until: @cpu.now }
+    if @held_up < @share.patience and @choose_line() is some(line) {
+      @start_pass(line)
     } else if @work_left > 0s {
-      @continue_work(until)
+      @continue_work(next_choice_at)
     } else if @cpu.queue.take_first(@cpu.now) is some(work) {
       return :bottom_half(work)
     } else {
-      @cpu.advance_to(until)
+      @cpu.advance_to(next_choice_at)
     }
   }
 
@@ -109,6 +117,17 @@ pub fn Scheduler.charge_bottom_half(edit self, cost: Cost) {
   claim never allocates
 
   @work_left = cost
+}
+
+fn Scheduler.choose_line(self) -> LineNumber? {
+  @cpu.ready_lines().without(@guard.paused).most_urgent()
+}
+
+// If the line turns out to be storming, no pass starts, and its edge stays latched.
+fn Scheduler.start_pass(edit self, line: LineNumber) {
+  if not @guard.admit(line, @cpu.ready_since(line), @cpu.now) { return }
+  @cpu.acknowledge(line)
+  @pass = Pass { line, busy_until: @cpu.now }
 }
 
 fn Scheduler.has_work(self) -> Bool { @work_left > 0s or not @cpu.queue.is_empty() }

@@ -1,0 +1,110 @@
+// Notices a line that fires too often, and pauses it.
+
+import ./lines { LineNumber, LineSet, line_count }
+
+// A line storms if it asks for more than `limit` interrupts in one `window`. It's then masked for
+// `pause`.
+//
+// The window only runs while the line is quiet, which is from the end of its handlers until it's
+// next ready. If it ran all the time, a stuck line with slow handlers would never reach the limit,
+// however much of the processor it took.
+pub data StormPolicy { limit: Int = 32, window: Duration = 1ms, pause: Duration = 20ms }
+  where limit > 0 and window > 0s and pause > 0s
+
+// A paused line is masked because of a storm.
+pub type Health = healthy | paused
+
+pub data LineReport {
+  health: Health,
+  interrupts: Int,  // How many times the line has been delivered.
+  storms: Int,      // How many times it has been paused.
+}
+
+type Watch {
+  policy: StormPolicy? = none,
+  window_count: Int = 0,
+  window_quiet: Duration = 0s,
+  quiet_since: Duration = 0s,
+  retry_at: Duration = 0s,
+  interrupts: Int = 0,
+  storms: Int = 0,
+}
+
+const no_alarm = Duration.from_seconds(Int.max_value())
+
+pub type StormGuard {
+  watches: [Watch; line_count] = [Watch {}; line_count],
+  pub readonly paused: LineSet = LineSet.empty(),
+  pub readonly next_alarm: Duration = no_alarm,  // `wake` has nothing to do before this.
+}
+
+pub fn StormGuard.new() -> StormGuard { StormGuard {} }
+
+pub fn StormGuard.set_policy(edit self, line: LineNumber, policy: StormPolicy?) {
+  @watches[line].policy = policy
+}
+
+// Counts an interrupt that's about to be delivered. If it's one too many, pauses the line instead
+// and returns false.
+pub fn StormGuard.admit(edit self, line: LineNumber, ready_since: Duration, now: Duration) -> Bool {
+  edit watch = @watches[line]
+  if watch.policy is some(policy) {
+    watch.window_quiet += max(ready_since - watch.quiet_since, 0s)
+    if watch.window_quiet >= policy.window { watch.start_window() }
+    if watch.window_count == policy.limit {
+      @pause(line, policy, now)
+      return false
+    }
+
+    watch.window_count += 1
+  }
+
+  watch.interrupts += 1
+  true
+}
+
+fn Watch.start_window(edit self) {
+  @window_count = 0
+  @window_quiet = 0s
+}
+
+fn StormGuard.pause(edit self, line: LineNumber, policy: StormPolicy, now: Duration) {
+  edit watch = @watches[line]
+  watch.start_window()
+  watch.storms += 1
+  watch.retry_at = now + policy.pause
+  @paused.add(line)
+  @next_alarm = min(@next_alarm, watch.retry_at)
+}
+
+pub fn StormGuard.end_pass(edit self, line: LineNumber, now: Duration) {
+  @watches[line].quiet_since = now
+}
+
+// Ends the pauses that have run out.
+pub fn StormGuard.wake(edit self, now: Duration) {
+  if now < @next_alarm { return }
+  @next_alarm = no_alarm
+  var rest = copy @paused
+  while rest.most_urgent() is some(line) {
+    rest.remove(line)
+    edit watch = @watches[line]
+    if watch.retry_at <= now {
+      @paused.remove(line)
+
+      // A pause isn't evidence that the line has calmed down.
+      watch.quiet_since = max(watch.quiet_since, watch.retry_at)
+    } else {
+      @next_alarm = min(@next_alarm, watch.retry_at)
+    }
+  }
+}
+
+pub fn StormGuard.report(self, line: LineNumber, now: Duration) -> LineReport {
+  watch = @watches[line]
+  LineReport {
+    health: if now < watch.retry_at { :paused } else { :healthy },
+    interrupts: watch.interrupts,
+    storms: watch.storms,
+  }
+}

@@ -1,0 +1,75 @@
+import irq { Dispatcher, LineReport, StormPolicy, Trigger }
+import ./drivers { Diary, only_looks, serves }
+
+const strict = StormPolicy { limit: 2, window: 50us, pause: 100us }
+
+test "a stuck level line is paused, and served again after each pause" {
+  var dispatcher = Dispatcher<Diary>.new(), diary = Diary()
+  line = dispatcher.add_line(0, :level, strict)
+  dispatcher.raise(dispatcher.attach(line, only_looks(_, _, _, "stuck", 10us)))
+  dispatcher.raise(dispatcher.attach(dispatcher.add_line(1, :edge), serves(_, _, _, "low", 10us)))
+
+  dispatcher.run_until(150us, edit diary)
+  expect diary == ["stuck 0", "stuck 10", "low 20", "stuck 120", "stuck 130"]
+  expect dispatcher.line_report(line) == LineReport { health: :paused, interrupts: 4, storms: 2 }
+}
+
+test "the edge that's one too many is delivered after the pause" {
+  var dispatcher = Dispatcher<Diary>.new(), diary = Diary()
+  device = dispatcher.attach(dispatcher.add_line(0, :edge, strict), serves(_, _, _, "a", 10us))
+  for time in [0us, 20us, 40us] {
+    dispatcher.run_until(time, edit diary)
+    dispatcher.raise(device)
+  }
+
+  dispatcher.run_until(1s, edit diary)
+  expect diary == ["a 0", "a 20", "a 140"]
+}
+
+test "a handler that's slower than the window doesn't hide a storm" {
+  var dispatcher = Dispatcher<Diary>.new(), diary = Diary()
+  line = dispatcher.add_line(0, :level, strict)
+  dispatcher.raise(dispatcher.attach(line, only_looks(_, _, _, "stuck", 1ms)))
+  dispatcher.run_until(2001us, edit diary)
+  expect dispatcher.line_report(line).health == :paused
+}
+
+test "a line that keeps to its limit is never paused, and one that's a little faster is" {
+  var dispatcher = Dispatcher<Diary>.new(), diary = Diary()
+  line = dispatcher.add_line(0, each(Trigger.all), strict)
+  device = dispatcher.attach(line, serves(_, _, _, "a", 10us))
+
+  // The handler takes 10us of each period, and two quiet times have to add up to 50us.
+  period = each(35us, 34us)
+  for _ in 0..100 {
+    dispatcher.raise(device)
+    dispatcher.run_until(dispatcher.now() + period, edit diary)
+  }
+
+  expect (dispatcher.line_report(line).storms == 0) == (period == 35us)
+}
+
+test "time for which a driver masks its own line counts as quiet" {
+  var dispatcher = Dispatcher<Diary>.new(), diary = Diary()
+  line = dispatcher.add_line(0, :level, strict)
+  device = dispatcher.attach(line, only_looks(_, _, _, "busy", 10us))
+  dispatcher.raise(device)
+  for _ in 0..10 {
+    dispatcher.run_until(dispatcher.now() + 1us, edit diary)
+    dispatcher.mask(device)
+    dispatcher.run_until(dispatcher.now() + 60us, edit diary)
+    dispatcher.unmask(device)
+  }
+
+  expect dispatcher.line_report(line) == LineReport { health: :healthy, interrupts: 10, storms: 0 }
+}
+
+test "without a policy, a stuck line starves the lines below it" {
+  var dispatcher = Dispatcher<Diary>.new(), diary = Diary()
+  line = dispatcher.add_line(0, :level, storm: none)
+  low = dispatcher.attach(dispatcher.add_line(1, :edge), serves(_, _, _, "low", 10us))
+  dispatcher.raise(dispatcher.attach(line, only_looks(_, _, _, "stuck", 10us)))
+  dispatcher.raise(low)
+  dispatcher.run_until(5ms, edit diary)
+  expect dispatcher.waits(low).served == 0 and dispatcher.waits(low).longest == 5ms
+}
