@@ -6,7 +6,7 @@ import ./lines { LineNumber, LineSet }
 pub type Controller {
   latched: LineSet = LineSet.empty(),   // Lines with an edge that hasn't been delivered.
   asserted: LineSet = LineSet.empty(),  // Lines that a device is holding high.
-  masked: LineSet = LineSet.empty(),
+  pub readonly masked: LineSet = LineSet.empty(),
 }
   // Only delivering an edge makes the controller forget it.
   claim every pub method except [acknowledge] {

@@ -78,7 +78,7 @@ pub fn Cpu.lower(edit self, device: Device) {
   @controller.set_level(pin.line, wire.asserting_count > 0)
 }
 
-// Masks a device's whole line, until that device unmasks it.
+// Masks a device's whole line, until that device unmasks it. That stops polls too.
 pub fn Cpu.mask(edit self, device: Device) { @set_masking(device, true) }
 
 // The line stays masked if another of its devices has masked it too.
@@ -125,6 +125,8 @@ internal fn Cpu.add_device(edit self, line: LineNumber) -> Device {
 internal fn Cpu.advance_to(edit self, time: Duration) { @now = time }
 
 internal fn Cpu.ready_lines(self) -> LineSet { @controller.ready() }
+
+internal fn Cpu.masked_lines(self) -> LineSet { @controller.masked }
 
 internal fn Cpu.ready_since(self, line: LineNumber) -> Duration { @wires[line].ready_since }
 

@@ -13,7 +13,8 @@ pub type Cost = Duration where it > 0s
 // What a handler is told when it's called.
 pub data Call {
   device: Device,   // The device that the handler was attached for.
-  is_asking: Bool,  // False if the call is only because of another device on the line.
+  is_asking: Bool,  // False if the device has nothing new, as when another raised the line.
+  is_poll: Bool,    // True if the line is paused because of a storm.
 }
 
 pub type Job = handler(Call) | bottom_half(BottomHalf)
@@ -81,7 +82,8 @@ pub fn Scheduler.next_job(edit self, until: Duration) -> Job? {
       if @cpu.now == until { break }
       if @cpu.devices_on(pass.line).get(pass.started_count) is some(device) {
         pass.started_count += 1
-        return :handler(Call { device, is_asking: @cpu.serve(device) })
+        is_poll = @guard.paused.has(pass.line)
+        return :handler(Call { device, is_asking: @cpu.serve(device), is_poll })
       }
 
       @guard.end_pass(pass.line, @cpu.now)
@@ -120,13 +122,20 @@ pub fn Scheduler.charge_bottom_half(edit self, cost: Cost) {
 }
 
 fn Scheduler.choose_line(self) -> LineNumber? {
-  @cpu.ready_lines().without(@guard.paused).most_urgent()
+  polls = @guard.poll_due.without(@cpu.masked_lines())
+  @cpu.ready_lines().without(@guard.paused).union(polls).most_urgent()
 }
 
-// If the line turns out to be storming, no pass starts, and its edge stays latched.
+// If the line turns out to be storming, no pass starts. Its edge stays latched, and polls leave it
+// there too.
 fn Scheduler.start_pass(edit self, line: LineNumber) {
-  if not @guard.admit(line, @cpu.ready_since(line), @cpu.now) { return }
-  @cpu.acknowledge(line)
+  if @guard.paused.has(line) {
+    @guard.start_poll(line)
+  } else {
+    if not @guard.admit(line, @cpu.ready_since(line), @cpu.now) { return }
+    @cpu.acknowledge(line)
+  }
+
   @pass = Pass { line, busy_until: @cpu.now }
 }
 

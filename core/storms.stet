@@ -1,15 +1,20 @@
-// Notices a line that fires too often, and pauses it.
+// Notices a line that fires too often, pauses it, and says when to poll it.
 
 import ./lines { LineNumber, LineSet, line_count }
 
 // A line storms if it asks for more than `limit` interrupts in one `window`. It's then masked for
-// `pause`.
+// `pause`, and meanwhile its handlers are polled, with `poll_interval` between the end of one poll
+// and the start of the next.
 //
 // The window only runs while the line is quiet, which is from the end of its handlers until it's
 // next ready. If it ran all the time, a stuck line with slow handlers would never reach the limit,
 // however much of the processor it took.
-pub data StormPolicy { limit: Int = 32, window: Duration = 1ms, pause: Duration = 20ms }
-  where limit > 0 and window > 0s and pause > 0s
+pub data StormPolicy {
+  limit: Int = 32,
+  window: Duration = 1ms,
+  pause: Duration = 20ms,
+  poll_interval: Duration = 500us,
+} where limit > 0 and window > 0s and pause > 0s and poll_interval > 0s
 
 // A paused line is masked because of a storm.
 pub type Health = healthy | paused
@@ -17,6 +22,7 @@ pub type Health = healthy | paused
 pub data LineReport {
   health: Health,
   interrupts: Int,  // How many times the line has been delivered.
+  polls: Int,       // How many times its handlers have been polled.
   storms: Int,      // How many times it has been paused.
 }
 
@@ -26,7 +32,9 @@ type Watch {
   window_quiet: Duration = 0s,
   quiet_since: Duration = 0s,
   retry_at: Duration = 0s,
+  poll_at: Duration = 0s,
   interrupts: Int = 0,
+  polls: Int = 0,
   storms: Int = 0,
 }
 
@@ -35,6 +43,7 @@ const no_alarm = Duration.from_seconds(Int.max_value())
 pub type StormGuard {
   watches: [Watch; line_count] = [Watch {}; line_count],
   pub readonly paused: LineSet = LineSet.empty(),
+  pub readonly poll_due: LineSet = LineSet.empty(),
   pub readonly next_alarm: Duration = no_alarm,  // `wake` has nothing to do before this.
 }
 
@@ -74,14 +83,27 @@ fn StormGuard.pause(edit self, line: LineNumber, policy: StormPolicy, now: Durat
   watch.storms += 1
   watch.retry_at = now + policy.pause
   @paused.add(line)
-  @next_alarm = min(@next_alarm, watch.retry_at)
+  @plan_poll(line, now)
+}
+
+fn StormGuard.plan_poll(edit self, line: LineNumber, now: Duration) {
+  edit watch = @watches[line]
+  policy = watch.policy else panic("only a line with a policy is paused")
+  watch.poll_at = now + policy.poll_interval
+  @next_alarm = min(@next_alarm, min(watch.poll_at, watch.retry_at))
+}
+
+pub fn StormGuard.start_poll(edit self, line: LineNumber) {
+  @watches[line].polls += 1
+  @poll_due.remove(line)
 }
 
 pub fn StormGuard.end_pass(edit self, line: LineNumber, now: Duration) {
   @watches[line].quiet_since = now
+  if @paused.has(line) { @plan_poll(line, now) }
 }
 
-// Ends the pauses that have run out.
+// Ends the pauses that have run out, and marks the polls that are due. Call it between passes.
 pub fn StormGuard.wake(edit self, now: Duration) {
   if now < @next_alarm { return }
   @next_alarm = no_alarm
@@ -91,11 +113,15 @@ pub fn StormGuard.wake(edit self, now: Duration) {
     edit watch = @watches[line]
     if watch.retry_at <= now {
       @paused.remove(line)
+      @poll_due.remove(line)
 
       // A pause isn't evidence that the line has calmed down.
       watch.quiet_since = max(watch.quiet_since, watch.retry_at)
-    } else {
+    } else if watch.poll_at <= now {
+      @poll_due.add(line)
       @next_alarm = min(@next_alarm, watch.retry_at)
+    } else {
+      @next_alarm = min(@next_alarm, min(watch.poll_at, watch.retry_at))
     }
   }
 }
@@ -105,6 +131,7 @@ pub fn StormGuard.report(self, line: LineNumber, now: Duration) -> LineReport {
   LineReport {
     health: if now < watch.retry_at { :paused } else { :healthy },
     interrupts: watch.interrupts,
+    polls: watch.polls,
     storms: watch.storms,
   }
 }

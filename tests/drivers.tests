@@ -12,7 +12,7 @@ pub fn serves(edit diary: Diary, edit cpu: Cpu, call: Call, name: Str, cost: Cos
 
 // Leaves its device asserting, as a stuck sensor's driver would.
 pub fn only_looks(edit diary: Diary, edit cpu: Cpu, call: Call, name: Str, cost: Cost) -> Cost {
-  entry = "{name} {cpu.now.micros()}"
+  entry = "{if call.is_poll { "poll " } else { "" }}{name} {cpu.now.micros()}"
   diary.push(if call.is_asking { entry } else { "({entry})" })
   cost
 }

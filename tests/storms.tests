@@ -11,7 +11,8 @@ test "a stuck level line is paused, and served again after each pause" {
 
   dispatcher.run_until(150us, edit diary)
   expect diary == ["stuck 0", "stuck 10", "low 20", "stuck 120", "stuck 130"]
-  expect dispatcher.line_report(line) == LineReport { health: :paused, interrupts: 4, storms: 2 }
+  expect dispatcher.line_report(line)
+    == LineReport { health: :paused, interrupts: 4, polls: 0, storms: 2 }
 }
 
 test "the edge that's one too many is delivered after the pause" {
@@ -61,7 +62,8 @@ test "time for which a driver masks its own line counts as quiet" {
     dispatcher.unmask(device)
   }
 
-  expect dispatcher.line_report(line) == LineReport { health: :healthy, interrupts: 10, storms: 0 }
+  expect dispatcher.line_report(line)
+    == LineReport { health: :healthy, interrupts: 10, polls: 0, storms: 0 }
 }
 
 test "without a policy, a stuck line starves the lines below it" {
