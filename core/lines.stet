@@ -30,6 +30,12 @@ pub fn LineSet.union(self, other: LineSet) -> LineSet {
   LineSet { bits: @bits | other.bits }
 }
 
+pub fn LineSet.intersection(self, other: LineSet) -> LineSet {
+  claim every line: LineNumber { result.has(line) == (@has(line) and other.has(line)) }
+
+  LineSet { bits: @bits & other.bits }
+}
+
 pub fn LineSet.without(self, other: LineSet) -> LineSet {
   claim every line: LineNumber { result.has(line) == (@has(line) and not other.has(line)) }
 
@@ -43,4 +49,21 @@ pub fn LineSet.most_urgent(self) -> LineNumber? {
   }
 
   if @bits == 0 { none } else { @bits.trailing_zeros() }
+}
+
+// The first member after `last`, going round from line 63 to line 0.
+pub fn LineSet.next_after(self, last: LineNumber) -> LineNumber? {
+  claim if result is some(found) { @has(found) }
+  claim every line: LineNumber {
+    if @has(line) {
+      result is some(found) and distance(last, found) <= distance(last, line)
+    }
+  }
+
+  later = LineSet { bits: @bits & (~u64(1) <<% last) }
+  later.most_urgent() else @most_urgent()
+}
+
+spec fn distance(from: Int, to: Int) -> Int {
+  if to > from { to - from } else { to + line_count - from }
 }

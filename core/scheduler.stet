@@ -3,7 +3,7 @@
 
 import ./bottom_halves { BottomHalf }
 import ./cpu { Cpu, Device, Trigger }
-import ./lines { LineNumber, LineSet }
+import ./lines { LineNumber, LineSet, line_count }
 import ./storms { LineReport, StormGuard, StormPolicy }
 
 // The processor time that a piece of a driver's code takes. It can't be 0, or a busy driver could
@@ -39,6 +39,8 @@ pub type Scheduler {
   added: LineSet,
   guard: StormGuard,
   pass: Pass?,
+  was_suspects_turn: Bool,  // Whether the last pass was for a line that had stormed.
+  last_suspect: LineNumber,
   share: Share,
   work_left: Duration,   // What remains of the one bottom half that has started, or 0.
   held_up: Duration,     // The handlers' time, since the bottom halves last had a whole slice.
@@ -51,6 +53,8 @@ pub fn Scheduler.new(share: Share) -> Scheduler {
     added: LineSet.empty(),
     guard: StormGuard.new(),
     pass: none,
+    was_suspects_turn: false,
+    last_suspect: line_count - 1,
     share,
     work_left: 0s,
     held_up: 0s,
@@ -121,14 +125,21 @@ pub fn Scheduler.charge_bottom_half(edit self, cost: Cost) {
   @work_left = cost
 }
 
+// Healthy lines go by priority. Lines that have stormed give theirs up, and go round in turn, with
+// every other pass at most while a healthy line waits. So however many of them there are, their
+// polls and retries neither starve the healthy lines nor are starved by them.
 fn Scheduler.choose_line(self) -> LineNumber? {
+  ready = @cpu.ready_lines().without(@guard.paused)
   polls = @guard.poll_due.without(@cpu.masked_lines())
-  @cpu.ready_lines().without(@guard.paused).union(polls).most_urgent()
+  healthy = ready.without(@guard.suspect).most_urgent()
+  suspect = ready.intersection(@guard.suspect).union(polls).next_after(@last_suspect)
+  if @was_suspects_turn { healthy else suspect } else { suspect else healthy }
 }
 
 // If the line turns out to be storming, no pass starts. Its edge stays latched, and polls leave it
 // there too.
 fn Scheduler.start_pass(edit self, line: LineNumber) {
+  is_suspect = @guard.suspect.has(line)
   if @guard.paused.has(line) {
     @guard.start_poll(line)
   } else {
@@ -136,6 +147,8 @@ fn Scheduler.start_pass(edit self, line: LineNumber) {
     @cpu.acknowledge(line)
   }
 
+  @was_suspects_turn = is_suspect
+  if is_suspect { @last_suspect = line }
   @pass = Pass { line, busy_until: @cpu.now }
 }
 

@@ -16,8 +16,9 @@ pub data StormPolicy {
   poll_interval: Duration = 500us,
 } where limit > 0 and window > 0s and pause > 0s and poll_interval > 0s
 
-// A paused line is masked because of a storm.
-pub type Health = healthy | paused
+// A paused line is masked because of a storm. Afterwards it's on trial, until an interrupt finds
+// that a whole window has passed without a new storm.
+pub type Health = healthy | paused | on_trial
 
 pub data LineReport {
   health: Health,
@@ -43,6 +44,7 @@ const no_alarm = Duration.from_seconds(Int.max_value())
 pub type StormGuard {
   watches: [Watch; line_count] = [Watch {}; line_count],
   pub readonly paused: LineSet = LineSet.empty(),
+  pub readonly suspect: LineSet = LineSet.empty(),  // Paused or on trial.
   pub readonly poll_due: LineSet = LineSet.empty(),
   pub readonly next_alarm: Duration = no_alarm,  // `wake` has nothing to do before this.
 }
@@ -59,7 +61,11 @@ pub fn StormGuard.admit(edit self, line: LineNumber, ready_since: Duration, now:
   edit watch = @watches[line]
   if watch.policy is some(policy) {
     watch.window_quiet += max(ready_since - watch.quiet_since, 0s)
-    if watch.window_quiet >= policy.window { watch.start_window() }
+    if watch.window_quiet >= policy.window {
+      watch.start_window()
+      @suspect.remove(line)
+    }
+
     if watch.window_count == policy.limit {
       @pause(line, policy, now)
       return false
@@ -83,6 +89,7 @@ fn StormGuard.pause(edit self, line: LineNumber, policy: StormPolicy, now: Durat
   watch.storms += 1
   watch.retry_at = now + policy.pause
   @paused.add(line)
+  @suspect.add(line)
   @plan_poll(line, now)
 }
 
@@ -128,8 +135,9 @@ pub fn StormGuard.wake(edit self, now: Duration) {
 
 pub fn StormGuard.report(self, line: LineNumber, now: Duration) -> LineReport {
   watch = @watches[line]
+  unpaused: Health = if @suspect.has(line) { :on_trial } else { :healthy }
   LineReport {
-    health: if now < watch.retry_at { :paused } else { :healthy },
+    health: if now < watch.retry_at { :paused } else { unpaused },
     interrupts: watch.interrupts,
     polls: watch.polls,
     storms: watch.storms,

@@ -1,4 +1,4 @@
-import irq { Dispatcher, LineReport, StormPolicy, Trigger }
+import irq { Device, Dispatcher, LineReport, StormPolicy, Trigger }
 import ./drivers { Diary, only_looks, serves }
 
 const strict = StormPolicy { limit: 2, window: 50us, pause: 100us }
@@ -74,4 +74,52 @@ test "without a policy, a stuck line starves the lines below it" {
   dispatcher.raise(low)
   dispatcher.run_until(5ms, edit diary)
   expect dispatcher.waits(low).served == 0 and dispatcher.waits(low).longest == 5ms
+}
+
+test "a line that's retried takes turns with the healthy lines, whatever its priority" {
+  var dispatcher = Dispatcher<Diary>.new(), diary = Diary()
+  line = dispatcher.add_line(0, :level, strict)
+  dispatcher.raise(dispatcher.attach(line, only_looks(_, _, _, "stuck", 10us)))
+  a = dispatcher.attach(dispatcher.add_line(1, :edge), serves(_, _, _, "a", 10us))
+  b = dispatcher.attach(dispatcher.add_line(2, :edge), serves(_, _, _, "b", 10us))
+
+  dispatcher.run_until(120us, edit diary)
+  for device in [a, b] { dispatcher.raise(device) }
+  dispatcher.run_until(200us, edit diary)
+  expect diary == ["stuck 0", "stuck 10", "stuck 120", "a 130", "stuck 140", "b 150"]
+}
+
+test "a line that has calmed down gets its priority back" {
+  var dispatcher = Dispatcher<Diary>.new(), diary = Diary()
+  line = dispatcher.add_line(9, :level, strict)
+  sensor = dispatcher.attach(line, only_looks(_, _, _, "sensor", 10us))
+  dispatcher.raise(sensor)
+  dispatcher.run_until(50us, edit diary)
+  dispatcher.lower(sensor)
+  dispatcher.run_until(120us, edit diary)
+  expect dispatcher.line_report(line).health == :on_trial
+
+  // The window starts when the pause ends.
+  time = each(169us, 170us)
+  dispatcher.run_until(time, edit diary)
+  dispatcher.raise(sensor)
+  dispatcher.run_until(time + 1us, edit diary)
+  expect dispatcher.line_report(line).health == if time == 170us { :healthy } else { :on_trial }
+}
+
+test "polls of 63 storming lines can't fill the processor, and none of them is left out" {
+  var dispatcher = Dispatcher<Diary>.new(), diary = Diary(), stuck = List<Device>()
+  eager = StormPolicy { limit: 1, pause: 1s, poll_interval: 1us }
+  for number in 0..63 {
+    line = dispatcher.add_line(number, :level, eager)
+    stuck.push(dispatcher.attach(line, only_looks(_, _, _, "stuck", 1us)))
+  }
+
+  last = dispatcher.attach(dispatcher.add_line(63, :edge), serves(_, _, _, "last", 1us))
+  for device in stuck { dispatcher.raise(device) }
+  dispatcher.run_until(200us, edit diary)
+  for device in stuck + [last] { dispatcher.raise(device) }
+  dispatcher.run_until(264us, edit diary)
+  expect dispatcher.waits(last).served == 1 and dispatcher.waits(last).longest == 0us
+  expect stuck.all(device => not dispatcher.waits(device).is_waiting)
 }
