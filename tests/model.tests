@@ -1,0 +1,271 @@
+// A plain dispatcher, which steps one microsecond at a time and searches every line at each step.
+// It has no bit sets, alarms or linked queue, and calls none of the real code.
+
+import irq { Health, LineReport, Waits }
+import ./scenarios { Action, Entry, LinePlan, Scenario, Turn, any_scenario, play }
+
+type Requests {
+  count: Int = 0,
+  open_since: Int? = none,
+  served: List<Int> = [],  // How long each one waited.
+  withdrawn: List<Int> = [],
+}
+
+fn Requests.add(edit self, now: Int) {
+  @count += 1
+  @open_since = @open_since else now
+}
+
+fn Requests.serve(edit self, now: Int) {
+  if @open_since.take() is some(since) { @served.push(now - since) }
+}
+
+fn Requests.report(self, now: Int) -> Waits {
+  var all = @served + @withdrawn
+  if @open_since is some(since) { all.push(now - since) }
+  Waits {
+    requests: @count,
+    served: @served.size,
+    merged: @count - all.size,
+    withdrawn: @withdrawn.size,
+    is_waiting: @open_since is not none,
+    mean: if @served.is_empty() { none } else { @served.sum() / @served.size * 1us },
+    longest: (all.max() else 0) * 1us,
+  }
+}
+
+type Driver {
+  requests: Requests = Requests {},
+  call_count: Int = 0,
+  is_high: Bool = false,
+  is_masking: Bool = false,
+}
+
+type PlainLine {
+  plan: LinePlan,
+  devices: List<Int>,
+  has_edge: Bool = false,
+  health: Health = :healthy,
+  ready_at: Int = 0,
+  idle_at: Int = 0,
+  retry_at: Int = 0,
+  poll_at: Int = 0,
+  quiet: Int = 0,
+  count: Int = 0,
+  interrupts: Int = 0,
+  polls: Int = 0,
+  storms: Int = 0,
+}
+
+type Model {
+  scenario: Scenario,
+  lines: List<PlainLine>,
+  devices: List<Driver>,
+  bottom_halves: List<Driver>,
+  now: Int = 0,
+  log: List<Entry> = [],
+  current_line: Int? = none,
+  handlers_to_call: List<Int> = [],
+  handler_left: Int = 0,
+  passes: List<(Int, Bool)> = [],  // Each pass's line number, and whether that line had stormed.
+  queue: List<Int> = [],
+  work_left: Int = 0,
+  held_up: Int = 0,
+  work_done: Int = 0,
+}
+
+fn Model.new(scenario: Scenario) -> Model {
+  var lines = scenario.lines.map(plan => PlainLine { plan, devices: [] })
+  for device, plan in scenario.devices { lines[plan.line].devices.push(device) }
+  Model {
+    scenario,
+    lines,
+    devices: scenario.devices.map(_ => Driver {}),
+    bottom_halves: scenario.bottom_halves.map(_ => Driver {}),
+  }
+}
+
+fn Model.is_masked(self, line: PlainLine) -> Bool { line.devices.any(d => @devices[d].is_masking) }
+
+fn Model.is_ready(self, line: PlainLine) -> Bool {
+  (line.has_edge or line.devices.any(d => @devices[d].is_high)) and not @is_masked(line)
+}
+
+fn Model.has_work(self) -> Bool { @work_left > 0 or @queue.size > 0 }
+
+fn Model.act(edit self, action: Action) {
+  @log.push(:acted(@now, action))
+  was_ready = @lines.map(line => @is_ready(line))
+  match action {
+    :raise(device) => {
+      @devices[device].requests.add(@now)
+      edit line = @lines[@scenario.devices[device].line]
+      if line.plan.trigger == :edge {
+        line.has_edge = true
+      } else {
+        @devices[device].is_high = true
+      }
+    }
+    :lower(device) => {
+      edit driver = @devices[device]
+      if driver.is_high and driver.requests.open_since.take() is some(since) {
+        driver.requests.withdrawn.push(@now - since)
+      }
+
+      driver.is_high = false
+    }
+    :mask(device) => @devices[device].is_masking = true
+    :unmask(device) => @devices[device].is_masking = false
+    :schedule(work) => {
+      @bottom_halves[work].requests.add(@now)
+      if not @queue.has(work) { @queue.push(work) }
+    }
+  }
+
+  for at in 0..@lines.size {
+    if @is_ready(@lines[at]) and not was_ready[at] { @lines[at].ready_at = @now }
+  }
+}
+
+fn Model.choose(self) -> Int? {
+  var waiting = List<Int>()
+  for at, line in @lines {
+    wants_poll = @now >= line.poll_at and not @is_masked(line)
+    if (if line.health == :paused { wants_poll } else { @is_ready(line) }) { waiting.push(at) }
+  }
+
+  last = @passes.last_where(pass => pass.1)?.0 else 63
+  healthy = waiting.filter(at => @lines[at].health == :healthy)
+  stormed = waiting.filter(at => @lines[at].health != :healthy)
+  if healthy.size > 0 and (stormed.is_empty() or (@passes.last()?.1 else false)) {
+    return try healthy.min_by(at => @lines[at].plan.number)
+  }
+
+  try stormed.min_by(at => (@lines[at].plan.number - last - 1).floor_mod(64))
+}
+
+fn Model.try_pass(edit self, at: Int) {
+  edit line = @lines[at]
+  had_stormed = line.health != :healthy
+  if line.health == :paused {
+    line.polls += 1
+  } else {
+    if line.plan.storm is some(policy) {
+      if line.ready_at > line.idle_at { line.quiet += line.ready_at - line.idle_at }
+      if line.quiet * 1us >= policy.window {
+        (line.quiet, line.count, line.health) = (0, 0, :healthy)
+      }
+
+      line.count += 1
+      if line.count > policy.limit {
+        (line.quiet, line.count, line.health) = (0, 0, :paused)
+        line.retry_at = @now + policy.pause.micros()
+        line.poll_at = @now + policy.poll_interval.micros()
+        line.storms += 1
+        return
+      }
+    }
+
+    line.has_edge = false
+    line.interrupts += 1
+  }
+
+  @passes.push((line.plan.number, had_stormed))
+  @handlers_to_call = line.devices
+  @current_line = at
+}
+
+fn Driver.next_turn(edit self, turns: [Turn], now: Int) -> Turn {
+  @requests.serve(now)
+  @call_count += 1
+  turns[(@call_count - 1) % turns.size]
+}
+
+fn Model.start_handler(edit self) {
+  device = @handlers_to_call.remove(0)
+  is_poll = @lines[@scenario.devices[device].line].health == :paused
+  is_asking = @devices[device].is_high or @devices[device].requests.open_since is not none
+  turn = @devices[device].next_turn(@scenario.devices[device].turns, @now)
+  @log.push(:handled(@now, device, is_asking, is_poll, turn.cost))
+  for action in turn.actions { @act(action) }
+  @handler_left = turn.cost
+  if @has_work() { @held_up += turn.cost }
+}
+
+fn Model.start_work(edit self) {
+  work = @queue.remove(0)
+  turn = @bottom_halves[work].next_turn(@scenario.bottom_halves[work], @now)
+  @log.push(:worked(@now, work, turn.cost))
+  for action in turn.actions { @act(action) }
+  @work_left = turn.cost
+}
+
+fn Model.tick(edit self) {
+  if @handler_left == 0 and @handlers_to_call.is_empty() {
+    if @current_line.take() is some(at) {
+      edit line = @lines[at]
+      line.idle_at = @now
+      if line.plan.storm is some(policy) { line.poll_at = @now + policy.poll_interval.micros() }
+    }
+
+    for edit line in @lines {
+      if line.health == :paused and @now >= line.retry_at {
+        (line.health, line.idle_at) = (:on_trial, max(line.idle_at, line.retry_at))
+      }
+    }
+
+    if not @has_work() { (@held_up, @work_done) = (0, 0) }
+    while @current_line is none and @held_up * 1us < @scenario.share.patience {
+      @try_pass(@choose() else break)
+    }
+
+    if @current_line is none and @work_left == 0 and @queue.size > 0 {
+      // What the bottom half does as it starts may interrupt it at once.
+      @start_work()
+      return @tick()
+    }
+  }
+
+  if @handler_left == 0 and @handlers_to_call.size > 0 { @start_handler() }
+  if @handler_left > 0 {
+    @handler_left -= 1
+  } else if @work_left > 0 {
+    @work_left -= 1
+    if @held_up > 0 { @work_done += 1 }
+    if @work_done * 1us == @scenario.share.slice { (@held_up, @work_done) = (0, 0) }
+  }
+
+  @now += 1
+}
+
+test "the dispatcher agrees with the plain one on every call and every report" (seed: u64) {
+  scenario = any_scenario(seed)
+  var model = Model.new(scenario)
+  for (time, action) in scenario.events {
+    while model.now < time { model.tick() }
+    model.act(action)
+  }
+
+  while model.now < scenario.end { model.tick() }
+
+  (dispatcher, rig) = play(scenario)
+  for at, entry in model.log { expect rig.log.get(at) == entry }
+  expect rig.log.size == model.log.size
+  for at, device in rig.devices {
+    expect dispatcher.waits(device) == model.devices[at].requests.report(model.now)
+  }
+
+  for at, work in rig.bottom_halves {
+    expect dispatcher.bottom_half_waits(work) == model.bottom_halves[at].requests.report(model.now)
+  }
+
+  for at, line in model.lines {
+    is_pause_over = line.health == :paused and model.now >= line.retry_at
+    expect dispatcher.line_report(rig.lines[at]) == LineReport {
+      health: if is_pause_over { :on_trial } else { line.health },
+      interrupts: line.interrupts,
+      polls: line.polls,
+      storms: line.storms,
+    }
+  }
+}

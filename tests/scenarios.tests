@@ -1,0 +1,159 @@
+// Random machines for the generated tests, and a way to run one on the real dispatcher. Times are
+// in microseconds, and devices and bottom halves are named by their positions.
+
+import irq { BottomHalf, Call, Cost, Cpu, Device, Dispatcher, Line, LineNumber, Share }
+import irq { StormPolicy, Trigger }
+import random { Rng }
+
+pub type Action = raise(Int) | lower(Int) | mask(Int) | unmask(Int) | schedule(Int)
+
+pub data LinePlan { number: LineNumber, trigger: Trigger, storm: StormPolicy? }
+
+// A driver takes the next of its turns each time it's called, and then starts over.
+pub data Turn { cost: Int, actions: List<Action> }
+pub data DevicePlan { line: Int, turns: List<Turn> }
+
+pub data Scenario {
+  share: Share,
+  lines: List<LinePlan>,
+  devices: List<DevicePlan>,
+  bottom_halves: List<List<Turn>>,
+  events: List<(Int, Action)>,  // What the hardware does, in order of time.
+  end: Int,
+}
+
+pub type Entry =
+  | acted(time: Int, action: Action)
+  | handled(time: Int, device: Int, is_asking: Bool, is_poll: Bool, cost: Int)
+  | worked(time: Int, work: Int, cost: Int)
+
+fn short_time(edit rng: Rng, most: Int) -> Duration { rng.between(1, most) * 1us }
+
+fn any_action(edit rng: Rng, device_count: Int, work_count: Int) -> Action {
+  device = rng.below(device_count)
+  match rng.below(12) {
+    0..=4 => :raise(device)
+    5 => :lower(device)
+    6 => :mask(device)
+    7..=9 => :unmask(device)
+    else => :schedule(rng.below(work_count))
+  }
+}
+
+fn any_turns(edit rng: Rng, device_count: Int, work_count: Int) -> List<Turn> {
+  List.filled_by(rng.between(1, 3), _ => Turn {
+    cost: rng.between(1, 6),
+    actions: List.filled_by(rng.below(5) / 3, _ => any_action(edit rng, device_count, work_count)),
+  })
+}
+
+fn any_line(edit rng: Rng, number: LineNumber) -> LinePlan {
+  storm = StormPolicy {
+    limit: rng.between(1, 4),
+    window: short_time(edit rng, 30),
+    pause: short_time(edit rng, 60),
+    poll_interval: short_time(edit rng, 20),
+  }
+
+  trigger: Trigger = if rng.chance(0.5) { :edge } else { :level }
+  LinePlan { number, trigger, storm: if rng.chance(0.85) { storm } else { none } }
+}
+
+// The times are all of about the same small size, so that ties are common.
+pub fn any_scenario(seed: u64) -> Scenario {
+  var rng = random.new(seed)
+  numbers: List<LineNumber> = [0, 1, 31, 32, 62, 63]
+  lines = rng.sample(numbers, rng.between(1, 5)).map(number => any_line(edit rng, number))
+  device_count = rng.between(1, 7)
+  work_count = rng.between(1, 3)
+  devices = List.filled_by(device_count, device => {
+    var turns = any_turns(edit rng, device_count, work_count)
+    if rng.chance(0.7) { turns[0].actions.insert(0, :lower(device)) }
+    DevicePlan { line: rng.below(lines.size), turns }
+  })
+
+  longest_gap = rng.between(1, 16)
+  var time = 0, events = List<(Int, Action)>()
+  while time < 400 {
+    events.push((time, any_action(edit rng, device_count, work_count)))
+    time += rng.between(0, longest_gap)
+  }
+
+  Scenario {
+    share: Share { patience: short_time(edit rng, 20), slice: short_time(edit rng, 8) },
+    lines,
+    devices,
+    bottom_halves: List.filled_by(work_count, _ => any_turns(edit rng, device_count, work_count)),
+    events,
+    end: 500,
+  }
+}
+
+pub data Rig {
+  lines: List<Line> = [],
+  devices: List<Device> = [],
+  bottom_halves: List<BottomHalf> = [],
+  log: List<Entry> = [],
+  call_counts: Map<(Bool, Int), Int> = Map(),
+}
+
+fn Rig.take_turn(edit self, edit cpu: Cpu, driver: (Bool, Int), turn: Turn) -> Cost {
+  @call_counts.increment(driver)
+  for action in turn.actions {
+    @log.push(:acted(cpu.now.micros(), action))
+    match action {
+      :raise(device) => cpu.raise(@devices[device])
+      :lower(device) => cpu.lower(@devices[device])
+      :mask(device) => cpu.mask(@devices[device])
+      :unmask(device) => cpu.unmask(@devices[device])
+      :schedule(work) => cpu.schedule(@bottom_halves[work])
+    }
+  }
+
+  turn.cost * 1us
+}
+
+fn handler(edit rig: Rig, edit cpu: Cpu, call: Call, turns: [Turn]) -> Cost {
+  driver = (true, call.device.index)
+  turn = turns[(rig.call_counts.get(driver) else 0) % turns.size]
+  rig.log.push(:handled(cpu.now.micros(), driver.1, call.is_asking, call.is_poll, turn.cost))
+  rig.take_turn(edit cpu, driver, turn)
+}
+
+fn bottom_half(edit rig: Rig, edit cpu: Cpu, work: BottomHalf, turns: [Turn]) -> Cost {
+  driver = (false, work.index)
+  turn = turns[(rig.call_counts.get(driver) else 0) % turns.size]
+  rig.log.push(:worked(cpu.now.micros(), work.index, turn.cost))
+  rig.take_turn(edit cpu, driver, turn)
+}
+
+pub fn act(edit dispatcher: Dispatcher<Rig>, edit rig: Rig, action: Action) {
+  rig.log.push(:acted(dispatcher.now().micros(), action))
+  match action {
+    :raise(device) => dispatcher.raise(rig.devices[device])
+    :lower(device) => dispatcher.lower(rig.devices[device])
+    :mask(device) => dispatcher.mask(rig.devices[device])
+    :unmask(device) => dispatcher.unmask(rig.devices[device])
+    :schedule(work) => dispatcher.schedule(rig.bottom_halves[work])
+  }
+}
+
+pub fn play(scenario: Scenario) -> (Dispatcher<Rig>, Rig) {
+  var dispatcher = Dispatcher<Rig>.new(scenario.share), rig = Rig {}
+  rig.lines = scenario.lines.map(line => dispatcher.add_line(line.number, line.trigger, line.storm))
+  for plan in scenario.devices {
+    rig.devices.push(dispatcher.attach(rig.lines[plan.line], handler(_, _, _, plan.turns)))
+  }
+
+  for turns in scenario.bottom_halves {
+    rig.bottom_halves.push(dispatcher.add_bottom_half(bottom_half(_, _, _, turns)))
+  }
+
+  for (time, action) in scenario.events {
+    dispatcher.run_until(time * 1us, edit rig)
+    act(edit dispatcher, edit rig, action)
+  }
+
+  dispatcher.run_until(scenario.end * 1us, edit rig)
+  (dispatcher, rig)
+}
