@@ -95,11 +95,14 @@ pub data Rig {
   bottom_halves: List<BottomHalf> = [],
   log: List<Entry> = [],
   call_counts: Map<(Bool, Int), Int> = Map(),
+  is_settling: Bool = false,  // If so, handlers only satisfy their devices, and nothing else acts.
 }
 
 fn Rig.take_turn(edit self, edit cpu: Cpu, driver: (Bool, Int), turn: Turn) -> Cost {
   @call_counts.increment(driver)
-  for action in turn.actions {
+  (is_handler, index) = driver
+  settling: List<Action> = if is_handler { [:lower(index)] } else { [] }
+  for action in if @is_settling { settling } else { turn.actions } {
     @log.push(:acted(cpu.now.micros(), action))
     match action {
       :raise(device) => cpu.raise(@devices[device])

@@ -1,0 +1,141 @@
+// The rules in NOTES.md, checked from the drivers' side. These say what must never happen to a
+// user, without knowing how the dispatcher chooses, so they don't share the plain model's beliefs.
+
+import irq { Call, Cost, Cpu, Dispatcher, LineNumber, StormPolicy, Trigger }
+import ./scenarios { Action, Entry, Scenario, act, any_scenario, play }
+
+// Plays a scenario, unmasks every line, and gives all that's still owed ample time to happen.
+fn play_and_settle(scenario: Scenario) -> List<Entry> {
+  var (dispatcher, rig) = play(scenario)
+  rig.is_settling = true
+  for device in 0..rig.devices.size { act(edit dispatcher, edit rig, :unmask(device)) }
+  dispatcher.run_until(dispatcher.now() + 1s, edit rig)
+  rig.log
+}
+
+fn trigger_of(scenario: Scenario, device: Int) -> Trigger {
+  scenario.lines[scenario.devices[device].line].trigger
+}
+
+test "no edge is lost, and no scheduled bottom half is forgotten" (seed: u64) {
+  scenario = any_scenario(seed)
+  var owed = Set<Action>()
+  for entry in play_and_settle(scenario) {
+    match entry {
+      :acted(_, :raise(device)) if trigger_of(scenario, device) == :edge =>
+        _ = owed.add(:raise(device))
+      :acted(_, :schedule(work)) => _ = owed.add(:schedule(work))
+      :acted(_, _) => {}
+
+      // A poll isn't enough, since the edge itself has to be delivered.
+      :handled(_, device, _, is_poll, _) => if not is_poll { _ = owed.swap_remove(:raise(device)) }
+      :worked(_, work, _) => { expect owed.swap_remove(:schedule(work)) }
+    }
+  }
+
+  expect owed.is_empty()
+}
+
+test "a level device is served for as long as it asks, and is always told that it's asking" (
+  seed: u64,
+) {
+  scenario = any_scenario(seed)
+  var high = Set<Int>()
+  for entry in play_and_settle(scenario) {
+    match entry {
+      :acted(_, :raise(device)) if trigger_of(scenario, device) == :level => _ = high.add(device)
+      :acted(_, :lower(device)) => _ = high.swap_remove(device)
+      :handled(_, device, is_asking, _, _) if trigger_of(scenario, device) == :level => {
+        expect is_asking == high.has(device)
+      }
+      else => {}
+    }
+  }
+
+  // While the rig settles, only a call of its own handler lowers a device.
+  expect high.is_empty()
+}
+
+test "no bottom half starts until the last has had all its time, and no handlers overlap" (
+  seed: u64,
+) {
+  var free_at = 0, work_left = 0
+  for entry in play(any_scenario(seed)).1.log {
+    match entry {
+      :handled(time, _, _, _, cost) => {
+        expect time >= free_at
+        work_left -= time - free_at
+        free_at = time + cost
+      }
+      :worked(time, _, cost) => {
+        expect time >= free_at and time - free_at >= work_left
+        (free_at, work_left) = (time, cost)
+      }
+      :acted(_, _) => {}
+    }
+  }
+}
+
+test "however the lines behave, a bottom half only waits for its share of the work ahead" (
+  seed: u64,
+) {
+  scenario = any_scenario(seed)
+  (dispatcher, rig) = play(scenario)
+  work_ahead = scenario.bottom_halves.sum(turns => turns.map(turn => turn.cost).max() else 0)
+  longest_pass = scenario.devices.sum(plan => plan.turns.map(turn => turn.cost).max() else 0)
+
+  // The one that's running may be queued again too, and the first slice may be partly used.
+  longest_work = scenario.bottom_halves.flat_map(turns => turns.map(turn => turn.cost)).max() else 0
+  slice_count = (work_ahead + longest_work).ceil_div(scenario.share.slice.micros()) + 1
+  held_up = scenario.share.patience + longest_pass * 1us
+  bound = (work_ahead + longest_work + longest_pass) * 1us + held_up * slice_count
+  for work in rig.bottom_halves { expect dispatcher.bottom_half_waits(work).longest <= bound }
+}
+
+// A level sensor stays high, and an edge sensor fires again while it's being handled.
+fn failing(edit _calls: Int, edit cpu: Cpu, call: Call, cost: Cost) -> Cost {
+  cpu.raise(call.device)
+  cost
+}
+
+fn healthy(edit calls: Int, edit cpu: Cpu, call: Call) -> Cost {
+  calls += Int(call.is_asking)
+  cpu.lower(call.device)
+  2us
+}
+
+type SensorCost = Int where 1 <= it <= 200
+
+test "a failing sensor starves neither its neighbor nor another line" (
+  sensor_line: LineNumber,
+  trigger: Trigger,
+  sensor_cost: SensorCost,
+  offset: u8,
+) {
+  var dispatcher = Dispatcher<Int>.new(), calls = 0
+  policy = StormPolicy {}
+  line = dispatcher.add_line(sensor_line, trigger, policy)
+  sensor = dispatcher.attach(line, failing(_, _, _, sensor_cost * 1us))
+  neighbor = dispatcher.attach(line, healthy)
+  other =
+    dispatcher.attach(dispatcher.add_line(if sensor_line == 63 { 0 } else { 63 }, :edge), healthy)
+
+  // Until the storm is noticed, the sensor can take `limit` passes in a row.
+  pass = sensor_cost * 1us + 2us
+  dispatcher.raise(sensor)
+  dispatcher.run_until(pass * policy.limit + 1us, edit calls)
+  expect dispatcher.line_report(line).health == :paused
+
+  for _ in 0..100 {
+    dispatcher.raise(neighbor)
+    dispatcher.raise(other)
+    dispatcher.run_until(dispatcher.now() + 1500us + Int(offset) * 1us, edit calls)
+  }
+
+  expect calls == 200
+  expect dispatcher.waits(other).longest <= pass
+  expect dispatcher.waits(neighbor).longest <= policy.poll_interval + pass + 2us
+
+  // It has been retried all along, and has failed each time.
+  expect dispatcher.line_report(line).storms >= 5
+}
