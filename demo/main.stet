@@ -1,0 +1,63 @@
+// Runs the sample press with storm masking and then without, and reports how long everything
+// waited.
+
+import cli
+import irq { StormPolicy, Waits }
+import unicode
+import ./press { Fault, Part, Press, Task }
+
+// Simulates a newspaper press whose paper-break sensor fails for the middle half of its run.
+data Options {
+  time: RunLength = 5m,   // how much simulated time to run for
+  fault: Fault = :stuck,  // how the sensor behaves
+}
+
+type RunLength = Duration where it > 0s, "has to be more than 0s"
+
+Options is cli.Cli { time as "--time", fault as "--fault" }
+
+fn micros(time: Duration) -> Text { time.micros().with_commas() }
+
+fn waits_row(title: Str, line: Str, waits: Waits) -> List<Text> {
+  counts = [waits.requests, waits.served, waits.merged].map(count => count.with_commas())
+  [title, line] + counts + [waits.mean.map(mean => micros(mean)) else "-", micros(waits.longest)]
+}
+
+fn print_report(heading: Str, press: Press) {
+  var rows: List<List<Text>> = [
+    ["", "line", "requests", "served", "merged", "mean us", "longest us"],
+  ]
+  for part in Part.all {
+    rows.push(waits_row(part.title, "{part.line}", press.waits(part)))
+  }
+
+  for task in Task.all {
+    rows.push(waits_row(task.title, "-", press.task_waits(task)))
+  }
+
+  lines = press.line_reports()
+  interrupts = lines.sum(line => line.interrupts).with_commas()
+  polls = lines.sum(line => line.polls).with_commas()
+  storms = lines.sum(line => line.storms).with_commas()
+  folded = press.waits(:counter).requests.with_commas()
+
+  Console.print("{heading}: interrupts {interrupts}, storms {storms}, polls {polls}")
+  Console.print(
+    unicode.format_table(rows, [:left, :right, :right, :right, :right, :right, :right]).trim_end()
+  )
+  Console.print("Counted {press.copies_counted().with_commas()} of {folded} copies.")
+}
+
+fn run(options: Options, storm: StormPolicy?) -> Press {
+  var press = Press.new(options.time, options.fault, storm)
+  press.run()
+  press
+}
+
+fn main() -> u8 {
+  options = cli.read<Options>("press") catch e { return cli.report(e) }
+  print_report("With storm masking", run(options, StormPolicy {}))
+  Console.print("")
+  print_report("Without it", run(options, none))
+  0
+}
