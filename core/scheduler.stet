@@ -80,6 +80,9 @@ pub fn Scheduler.line_report(self, line: LineNumber) -> LineReport { @guard.repo
 pub fn Scheduler.next_job(edit self, until: Duration) -> Job? {
   claim never allocates
 
+  // A bottom half never starts while another run of any of them, or a handler, is unfinished.
+  claim if result is some(:bottom_half(_)) { @work_left <= 0s and @pass is none }
+
   while @cpu.now < until {
     if edit @pass is some(pass) {
       @cpu.advance_to(min(pass.busy_until, until))
@@ -129,6 +132,24 @@ pub fn Scheduler.charge_bottom_half(edit self, cost: Cost) {
 // every other pass at most while a healthy line waits. So however many of them there are, their
 // polls and retries neither starve the healthy lines nor are starved by them.
 fn Scheduler.choose_line(self) -> LineNumber? {
+  claim if result is some(line) { not @cpu.masked_lines().has(line) }
+  claim if result is some(line) and @guard.paused.has(line) { @guard.poll_due.has(line) }
+
+  // If any line may be served, then one is.
+  claim every line: LineNumber {
+    if @cpu.ready_lines().has(line) and not @guard.paused.has(line) { result is not none }
+  }
+
+  // A line that has stormed never goes twice in a row while a healthy one waits.
+  claim every line: LineNumber {
+    if @was_suspects_turn
+        and @cpu.ready_lines().has(line)
+        and not @guard.paused.has(line)
+        and not @guard.suspect.has(line) {
+      result is some(chosen) and chosen <= line and not @guard.suspect.has(chosen)
+    }
+  }
+
   ready = @cpu.ready_lines().without(@guard.paused)
   polls = @guard.poll_due.without(@cpu.masked_lines())
   healthy = ready.without(@guard.suspect).most_urgent()
