@@ -50,8 +50,16 @@ fn print_report(heading: Str, press: Press) {
 
 fn run(options: Options, storm: StormPolicy?) -> Press {
   var press = Press.new(options.time, options.fault, storm)
-  press.run()
+  run_without_allocating(edit press)
   press
+}
+
+// This covers the dispatcher and every driver. It has to be here and not in press.stet, because
+// only a whole program shows which handlers can be stored.
+fn run_without_allocating(edit press: Press) {
+  claim never allocates
+
+  press.run()
 }
 
 fn main() -> u8 {

@@ -86,8 +86,6 @@ pub fn Press.new(length: Duration, fault: Fault, storm: StormPolicy?) -> Press {
 }
 
 pub fn Press.run(edit self) {
-  claim never allocates
-
   loop {
     at = @sources.find_min_by(source => source.next_at) else panic("the press has parts")
     Source { part, device, next_at: now } = @sources[at]
