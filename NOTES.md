@@ -19,3 +19,16 @@
    after a pause.
 6. A healthy device that shares a storming line still gets attention.
 7. Dispatch allocates nothing.
+
+## Other rules that a user would notice
+- Healthy lines go strictly by priority. If lines that keep within their storm limits, or have none,
+  fill the processor, the healthy lines below them wait. Polls and bottom halves still run.
+- Masking a line doesn't cut short a pass that has begun, so its later handlers are still called.
+- A driver's mask stops polls too, and counts as quiet time. Unmasking doesn't end a storm's pause.
+- A level that falls before it's served is forgotten. `lower` does nothing on an edge line.
+- A bottom half that's scheduled while it's running runs once more, from the back of the queue.
+- Bottom halves don't interrupt each other, so a long one delays those behind it.
+- A wait runs from the first request that hasn't been served to the start of the driver's code. A
+  level device that stays high has made one request, however often its handler is called.
+- The longest wait includes requests that were withdrawn or are still waiting. The mean doesn't.
+- A line is reported as on trial until its next interrupt shows that it has calmed down.
