@@ -55,6 +55,18 @@ test "a masked line is served once every device has unmasked it" {
   expect diary == ["a 100", "(b 110)"]
 }
 
+test "a device that's attached before a pass has ended is called in that pass" {
+  var dispatcher = Dispatcher<Diary>.new(), diary = Diary()
+  line = dispatcher.add_line(0, :edge)
+  dispatcher.raise(dispatcher.attach(line, serves(_, _, _, "a", 10us)))
+
+  time = each(0us, 1us, 10us, 11us)
+  dispatcher.run_until(time, edit diary)
+  _ = dispatcher.attach(line, serves(_, _, _, "late", 10us))
+  dispatcher.run_until(1s, edit diary)
+  expect diary.join(", ") == if time <= 10us { "a 0, (late 10)" } else { "a 0" }
+}
+
 fn masks_own_line(edit diary: Diary, edit cpu: Cpu, call: Call) -> Cost {
   cpu.mask(call.device)
   serves(edit diary, edit cpu, call, "masker", 10us)

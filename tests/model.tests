@@ -2,7 +2,8 @@
 // It has no bit sets, alarms or linked queue, and calls none of the real code.
 
 import irq { Health, LineReport, Waits }
-import ./scenarios { Action, Entry, LinePlan, Scenario, Turn, any_scenario, play }
+import ./scenarios { Action, Entry, LinePlan, Scenario, Turn, any_extreme_scenario, any_scenario }
+import ./scenarios { end_of_time, play, press_scenario }
 
 type Requests {
   count: Int = 0,
@@ -43,7 +44,7 @@ type Driver {
 
 type PlainLine {
   plan: LinePlan,
-  devices: List<Int>,
+  devices: List<Int> = [],
   has_edge: Bool = false,
   health: Health = :healthy,
   ready_at: Int = 0,
@@ -60,9 +61,9 @@ type PlainLine {
 type Model {
   scenario: Scenario,
   lines: List<PlainLine>,
-  devices: List<Driver>,
+  devices: List<Driver> = [],
   bottom_halves: List<Driver>,
-  now: Int = 0,
+  now: Int,
   log: List<Entry> = [],
   current_line: Int? = none,
   handlers_to_call: List<Int> = [],
@@ -75,13 +76,11 @@ type Model {
 }
 
 fn Model.new(scenario: Scenario) -> Model {
-  var lines = scenario.lines.map(plan => PlainLine { plan, devices: [] })
-  for device, plan in scenario.devices { lines[plan.line].devices.push(device) }
   Model {
     scenario,
-    lines,
-    devices: scenario.devices.map(_ => Driver {}),
+    lines: scenario.lines.map(plan => PlainLine { plan }),
     bottom_halves: scenario.bottom_halves.map(_ => Driver {}),
+    now: scenario.start,
   }
 }
 
@@ -92,6 +91,15 @@ fn Model.is_ready(self, line: PlainLine) -> Bool {
 }
 
 fn Model.has_work(self) -> Bool { @work_left > 0 or @queue.size > 0 }
+
+fn PlainLine.report(self, now: Int) -> LineReport {
+  LineReport {
+    health: if @health == :paused and now >= @retry_at { :on_trial } else { @health },
+    interrupts: @interrupts,
+    polls: @polls,
+    storms: @storms,
+  }
+}
 
 fn Model.act(edit self, action: Action) {
   @log.push(:acted(@now, action))
@@ -120,6 +128,19 @@ fn Model.act(edit self, action: Action) {
       @bottom_halves[work].requests.add(@now)
       if not @queue.has(work) { @queue.push(work) }
     }
+    :attach(device) => {
+      at = @scenario.devices[device].line
+      @devices.push(Driver {})
+      @lines[at].devices.push(device)
+      if @current_line == at { @handlers_to_call.push(device) }
+    }
+    :read_reports => @log.push(
+      :reported(
+        @devices.map(driver => driver.requests.report(@now)),
+        @bottom_halves.map(driver => driver.requests.report(@now)),
+        @lines.map(line => line.report(@now)),
+      )
+    )
   }
 
   for at in 0..@lines.size {
@@ -159,7 +180,7 @@ fn Model.try_pass(edit self, at: Int) {
       line.count += 1
       if line.count > policy.limit {
         (line.quiet, line.count, line.health) = (0, 0, :paused)
-        line.retry_at = @now + policy.pause.micros()
+        line.retry_at = min(@now + policy.pause.micros(), end_of_time)
         line.poll_at = @now + policy.poll_interval.micros()
         line.storms += 1
         return
@@ -238,34 +259,27 @@ fn Model.tick(edit self) {
   @now += 1
 }
 
-test "the dispatcher agrees with the plain one on every call and every report" (seed: u64) {
-  scenario = any_scenario(seed)
+// Compares every call of a driver, and every report.
+fn compare_with_model(scenario: Scenario) {
   var model = Model.new(scenario)
-  for (time, action) in scenario.events {
+  for (time, action) in scenario.events + [(scenario.end, Action.read_reports)] {
     while model.now < time { model.tick() }
     model.act(action)
   }
 
-  while model.now < scenario.end { model.tick() }
+  log = play(scenario).1.log
+  for at, entry in model.log { expect log.get(at) == entry }
+  expect log.size == model.log.size
+}
 
-  (dispatcher, rig) = play(scenario)
-  for at, entry in model.log { expect rig.log.get(at) == entry }
-  expect rig.log.size == model.log.size
-  for at, device in rig.devices {
-    expect dispatcher.waits(device) == model.devices[at].requests.report(model.now)
-  }
+test "the dispatcher agrees with the plain one on every call and every report" (seed: u64) {
+  for offset in 0..10 { compare_with_model(any_scenario(seed *% 10 +% u64(offset))) }
+}
 
-  for at, work in rig.bottom_halves {
-    expect dispatcher.bottom_half_waits(work) == model.bottom_halves[at].requests.report(model.now)
-  }
-
-  for at, line in model.lines {
-    is_pause_over = line.health == :paused and model.now >= line.retry_at
-    expect dispatcher.line_report(rig.lines[at]) == LineReport {
-      health: if is_pause_over { :on_trial } else { line.health },
-      interrupts: line.interrupts,
-      polls: line.polls,
-      storms: line.storms,
-    }
+test "they agree on the largest numbers, and at the end of time" (seed: u64) {
+  for offset in 0..10 {
+    compare_with_model(any_extreme_scenario(seed *% 10 +% u64(offset)))
   }
 }
+
+test "they agree on a large press" { compare_with_model(press_scenario()) }

@@ -25,7 +25,7 @@ test "no edge is lost, and no scheduled bottom half is forgotten" (seed: u64) {
       :acted(_, :raise(device)) if trigger_of(scenario, device) == :edge =>
         _ = owed.add(:raise(device))
       :acted(_, :schedule(work)) => _ = owed.add(:schedule(work))
-      :acted(_, _) => {}
+      :acted(_, _) | :reported(_, _, _) => {}
 
       // A poll isn't enough, since the edge itself has to be delivered.
       :handled(_, device, _, is_poll, _) => if not is_poll { _ = owed.swap_remove(:raise(device)) }
@@ -71,7 +71,7 @@ test "no bottom half starts until the last has had all its time, and no handlers
         expect time >= free_at and time - free_at >= work_left
         (free_at, work_left) = (time, cost)
       }
-      :acted(_, _) => {}
+      :acted(_, _) | :reported(_, _, _) => {}
     }
   }
 }

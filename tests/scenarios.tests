@@ -2,10 +2,21 @@
 // in microseconds, and devices and bottom halves are named by their positions.
 
 import irq { BottomHalf, Call, Cost, Cpu, Device, Dispatcher, Line, LineNumber, Share }
-import irq { StormPolicy, Trigger }
+import irq { LineReport, StormPolicy, Trigger, Waits }
 import random { Rng }
 
-pub type Action = raise(Int) | lower(Int) | mask(Int) | unmask(Int) | schedule(Int)
+// The last time that a Duration can hold, which is also the longest.
+pub const end_of_time = 1 << 60
+
+// A driver can't do the last two.
+pub type Action =
+  | raise(Int)
+  | lower(Int)
+  | mask(Int)
+  | unmask(Int)
+  | schedule(Int)
+  | attach(Int)
+  | read_reports
 
 pub data LinePlan { number: LineNumber, trigger: Trigger, storm: StormPolicy? }
 
@@ -18,7 +29,8 @@ pub data Scenario {
   lines: List<LinePlan>,
   devices: List<DevicePlan>,
   bottom_halves: List<List<Turn>>,
-  events: List<(Int, Action)>,  // What the hardware does, in order of time.
+  events: List<(Int, Action)>,  // What the program does, in order of time.
+  start: Int = 0,
   end: Int,
 }
 
@@ -26,6 +38,7 @@ pub type Entry =
   | acted(time: Int, action: Action)
   | handled(time: Int, device: Int, is_asking: Bool, is_poll: Bool, cost: Int)
   | worked(time: Int, work: Int, cost: Int)
+  | reported(devices: List<Waits>, bottom_halves: List<Waits>, lines: List<LineReport>)
 
 fn short_time(edit rng: Rng, most: Int) -> Duration { rng.between(1, most) * 1us }
 
@@ -66,17 +79,23 @@ pub fn any_scenario(seed: u64) -> Scenario {
   lines = rng.sample(numbers, rng.between(1, 5)).map(number => any_line(edit rng, number))
   device_count = rng.between(1, 7)
   work_count = rng.between(1, 3)
-  devices = List.filled_by(device_count, device => {
+  var devices = List.filled_by(device_count, device => {
     var turns = any_turns(edit rng, device_count, work_count)
     if rng.chance(0.7) { turns[0].actions.insert(0, :lower(device)) }
     DevicePlan { line: rng.below(lines.size), turns }
   })
 
   longest_gap = rng.between(1, 16)
-  var time = 0, events = List<(Int, Action)>()
+  var time = 0, events = List.filled_by(device_count, device => (0, Action.attach(device)))
   while time < 400 {
-    events.push((time, any_action(edit rng, device_count, work_count)))
+    events.push((time, any_action(edit rng, devices.size, work_count)))
     time += rng.between(0, longest_gap)
+    if rng.chance(0.1) { events.push((time, :read_reports)) }
+    if devices.size < 10 and rng.chance(0.03) {
+      events.push((time, :attach(devices.size)))
+      turns = any_turns(edit rng, devices.size + 1, work_count)
+      devices.push(DevicePlan { line: rng.below(lines.size), turns })
+    }
   }
 
   Scenario {
@@ -89,7 +108,84 @@ pub fn any_scenario(seed: u64) -> Scenario {
   }
 }
 
+// Like any other, but some of its numbers are as large as they can be, and it may run until time
+// itself runs out.
+pub fn any_extreme_scenario(seed: u64) -> Scenario {
+  var scenario = any_scenario(seed), rng = random.new(~seed)
+  longest = end_of_time * 1us
+  if rng.chance(0.2) { scenario.share.patience = longest }
+  if rng.chance(0.2) { scenario.share.slice = longest }
+  for edit line in scenario.lines {
+    if edit line.storm is some(policy) {
+      if rng.chance(0.1) { policy.limit = Int.max_value() }
+      if rng.chance(0.2) { policy.window = longest }
+      if rng.chance(0.2) { policy.pause = longest }
+      if rng.chance(0.2) { policy.poll_interval = longest }
+    }
+  }
+
+  for edit plan in scenario.devices {
+    if rng.chance(0.05) { plan.turns.push(Turn { cost: end_of_time, actions: [] }) }
+  }
+
+  for edit turns in scenario.bottom_halves {
+    if rng.chance(0.2) { turns.push(Turn { cost: end_of_time, actions: [] }) }
+  }
+
+  if rng.chance(0.5) {
+    start = end_of_time - scenario.end
+    scenario.events = scenario.events.map(((time, action)) => (start + time, action))
+    (scenario.start, scenario.end) = (start, end_of_time)
+  }
+
+  scenario
+}
+
+// A short run of a press like the one in bench/, with the default share and storm policy. Its
+// sensors fail for long enough to be paused and retried.
+pub fn press_scenario() -> Scenario {
+  var rng = random.new(1814), devices = List<DevicePlan>()
+  var events = List.filled_by(120, device => (0, Action.attach(device)))
+  (fails_at, mended_at, end) = (2000, 25_000, 46_000)
+  for device in 0..120 {
+    is_encoder = device < 4
+    is_sensor = device is 5..=7
+    cost = if is_encoder { 3 } else { rng.between(2, 20) }
+    var turn = Turn { cost, actions: if is_sensor { [] } else { [:lower(device)] } }
+    if not is_encoder and rng.chance(0.05) { turn.actions.push(:schedule(rng.below(16))) }
+    devices.push(DevicePlan {
+      line: if is_encoder { device } else { 4 + (device - 4) % 44 },
+      turns: [turn],
+    })
+
+    period = if is_encoder { 80 } else if is_sensor { 5 } else { rng.between(2000, 250_000) }
+    var time = if is_sensor { fails_at } else { rng.below(period) }
+    while time < if is_sensor { mended_at } else { end } {
+      events.push((time, :raise(device)))
+      if is_sensor and device % 2 == 1 { break }
+      time += period + rng.between(-period / 20, period / 20)
+    }
+
+    if is_sensor { events.push((mended_at, :lower(device))) }
+  }
+
+  events.sort_by(event => event.0)
+  Scenario {
+    share: Share {},
+    lines: List.filled_by(48, number => LinePlan {
+      number,
+      trigger: if number >= 4 and (number % 2 == 1 or number >= 44) { :level } else { :edge },
+      storm: StormPolicy {},
+    }),
+    devices,
+    bottom_halves: List.filled_by(16, _ => [Turn { cost: rng.between(50, 3000), actions: [] }]),
+    events,
+    end,
+  }
+}
+
 pub data Rig {
+  plans: List<DevicePlan>,
   lines: List<Line> = [],
   devices: List<Device> = [],
   bottom_halves: List<BottomHalf> = [],
@@ -110,6 +206,7 @@ fn Rig.take_turn(edit self, edit cpu: Cpu, driver: (Bool, Int), turn: Turn) -> C
       :mask(device) => cpu.mask(@devices[device])
       :unmask(device) => cpu.unmask(@devices[device])
       :schedule(work) => cpu.schedule(@bottom_halves[work])
+      :attach(_) | :read_reports => panic("a driver can't do that")
     }
   }
 
@@ -138,16 +235,24 @@ pub fn act(edit dispatcher: Dispatcher<Rig>, edit rig: Rig, action: Action) {
     :mask(device) => dispatcher.mask(rig.devices[device])
     :unmask(device) => dispatcher.unmask(rig.devices[device])
     :schedule(work) => dispatcher.schedule(rig.bottom_halves[work])
+    :attach(device) => {
+      plan = rig.plans[device]
+      attached = dispatcher.attach(rig.lines[plan.line], handler(_, _, _, plan.turns))
+      rig.devices.push(attached)
+    }
+    :read_reports => rig.log.push(
+      :reported(
+        rig.devices.map(device => dispatcher.waits(device)),
+        rig.bottom_halves.map(work => dispatcher.bottom_half_waits(work)),
+        rig.lines.map(line => dispatcher.line_report(line)),
+      )
+    )
   }
 }
 
 pub fn play(scenario: Scenario) -> (Dispatcher<Rig>, Rig) {
-  var dispatcher = Dispatcher<Rig>.new(scenario.share), rig = Rig {}
+  var dispatcher = Dispatcher<Rig>.new(scenario.share), rig = Rig { plans: scenario.devices }
   rig.lines = scenario.lines.map(line => dispatcher.add_line(line.number, line.trigger, line.storm))
-  for plan in scenario.devices {
-    rig.devices.push(dispatcher.attach(rig.lines[plan.line], handler(_, _, _, plan.turns)))
-  }
-
   for turns in scenario.bottom_halves {
     rig.bottom_halves.push(dispatcher.add_bottom_half(bottom_half(_, _, _, turns)))
   }
@@ -158,5 +263,6 @@ pub fn play(scenario: Scenario) -> (Dispatcher<Rig>, Rig) {
   }
 
   dispatcher.run_until(scenario.end * 1us, edit rig)
+  act(edit dispatcher, edit rig, :read_reports)
   (dispatcher, rig)
 }
