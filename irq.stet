@@ -6,6 +6,7 @@
 
 pub module
 
+import hint
 import ./core/bottom_halves
 import ./core/cpu
 import ./core/lines
@@ -79,6 +80,14 @@ pub fn Dispatcher.add_bottom_half(
 // next call, so that devices which you raise in between are served in order of priority.
 pub fn Dispatcher.run_until(edit self, time: Duration, edit state: State) {
   require time >= @now()
+
+  if @scheduler.has_step_before(time) { @run_jobs(time, edit state) }
+  @scheduler.skip_to(time)
+}
+
+fn Dispatcher.run_jobs(edit self, time: Duration, edit state: State) {
+  // Most calls of `run_until` have nothing to run, and this keeps it small enough to inline.
+  hint.no_inline()
 
   while @scheduler.next_job(time) is some(job) {
     match job {

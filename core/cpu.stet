@@ -17,7 +17,8 @@ Device is Equal
 
 type Wire {
   trigger: Trigger,
-  devices: List<Device> = [],
+  first: Device? = none,
+  last: Device? = none,
   asserting_count: Size = 0,
   masking_count: Size = 0,
   ready_since: Duration = 0s,  // This only means something while the line is ready.
@@ -25,6 +26,7 @@ type Wire {
 
 type Pin {
   line: LineNumber,
+  next: Device? = none,  // The one that was attached to the line after it.
   is_asserting: Bool = false,
   is_masking: Bool = false,
   meter: WaitMeter = WaitMeter.new(),
@@ -33,6 +35,11 @@ type Pin {
 // It's unique so that a driver can't raise or mask a copy by mistake.
 pub unique type Cpu {
   pub readonly now: Duration,  // Simulated time, which starts at 0.
+  internal free_at: Duration,  // When the last handler ends, or ended.
+
+  // The scheduler has nothing to do before this, so time can jump straight there. Any change that
+  // could give it something to do has to call `request_step`.
+  internal next_step_at: Duration,
   controller: Controller,
   wires: [Wire; line_count],
   pins: List<Pin>,
@@ -42,6 +49,8 @@ pub unique type Cpu {
 internal fn Cpu.new() -> Cpu {
   Cpu {
     now: 0s,
+    free_at: 0s,
+    next_step_at: 0s,
     controller: Controller.new(),
     wires: [Wire { trigger: :edge }; line_count],
     pins: [],
@@ -97,14 +106,23 @@ fn Cpu.set_masking(edit self, device: Device, is_masking: Bool) {
 // Call this before any change that could make a device's line ready.
 fn Cpu.note_time_unless_ready(edit self, device: Device) {
   line = @pins[device.index].line
-  if not @controller.ready().has(line) { @wires[line].ready_since = @now }
+  if not @controller.ready().has(line) {
+    @wires[line].ready_since = @now
+    @request_step()
+  }
 }
+
+// Has the scheduler look again, as soon as no handler is running.
+internal fn Cpu.request_step(edit self) { @next_step_at = max(@now, @free_at) }
 
 // How long a device has waited, from each `raise` to the start of its handler.
 pub fn Cpu.waits(self, device: Device) -> Waits { @pins[device.index].meter.report(@now) }
 
 // Queues a bottom half, unless it's already waiting. If it's running, it runs again afterwards.
-pub fn Cpu.schedule(edit self, work: BottomHalf) { @queue.schedule(work, @now) }
+pub fn Cpu.schedule(edit self, work: BottomHalf) {
+  @queue.schedule(work, @now)
+  @request_step()
+}
 
 // How long a bottom half has waited, from each `schedule` to its start.
 pub fn Cpu.bottom_half_waits(self, work: BottomHalf) -> Waits { @queue.waits(work, @now) }
@@ -118,7 +136,9 @@ internal fn Cpu.set_trigger(edit self, line: LineNumber, trigger: Trigger) {
 internal fn Cpu.add_device(edit self, line: LineNumber) -> Device {
   device = Device { index: @pins.size }
   @pins.push(Pin { line })
-  @wires[line].devices.push(device)
+  edit wire = @wires[line]
+  if wire.last is some(last) { @pins[last.index].next = device } else { wire.first = device }
+  wire.last = device
   device
 }
 
@@ -132,7 +152,11 @@ internal fn Cpu.ready_since(self, line: LineNumber) -> Duration { @wires[line].r
 
 internal fn Cpu.acknowledge(edit self, line: LineNumber) { @controller.acknowledge(line) }
 
-internal fn Cpu.devices_on(self, line: LineNumber) -> [Device] { @wires[line].devices }
+internal fn Cpu.first_device(self, line: LineNumber) -> Device {
+  @wires[line].first else panic("only a device can make a line ready")
+}
+
+internal fn Cpu.device_after(self, device: Device) -> Device? { @pins[device.index].next }
 
 // Ends a device's wait as its handler starts, and says whether it was asking for attention.
 internal fn Cpu.serve(edit self, device: Device) -> Bool {

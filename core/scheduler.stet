@@ -30,32 +30,36 @@ LineTaken is Shown {
   fn text(self) -> Text { "line {@number} has already been added" }
 }
 
-// One call of each of a line's handlers, in the order that they were attached. Nothing interrupts
-// a pass, and masking its line doesn't cut it short, since the later handlers would miss the edge.
-type Pass { line: LineNumber, started_count: Size = 0, busy_until: Duration }
-
 pub type Scheduler {
   pub cpu: Cpu,
   added: LineSet,
   guard: StormGuard,
-  pass: Pass?,
+  pass: Pass,               // The latest, which may be over.
   was_suspects_turn: Bool,  // Whether the last pass was for a line that had stormed.
   last_suspect: LineNumber,
   share: Share,
+
+  // These aren't kept up to date between steps. They're as they stood at `work_counted_to`.
+  work_counted_to: Duration,
   work_left: Duration,   // What remains of the one bottom half that has started, or 0.
   held_up: Duration,     // The handlers' time, since the bottom halves last had a whole slice.
   slice_left: Duration,  // What the bottom halves need in order to complete a slice.
 }
+
+// One call of each of a line's handlers, in the order that they were attached. Nothing interrupts
+// a pass, and masking its line doesn't cut it short, since the later handlers would miss the edge.
+type Pass { line: LineNumber, next: Device? }
 
 pub fn Scheduler.new(share: Share) -> Scheduler {
   Scheduler {
     cpu: Cpu.new(),
     added: LineSet.empty(),
     guard: StormGuard.new(),
-    pass: none,
+    pass: Pass { line: 0, next: none },
     was_suspects_turn: false,
     last_suspect: line_count - 1,
     share,
+    work_counted_to: 0s,
     work_left: 0s,
     held_up: 0s,
     slice_left: share.slice,
@@ -69,63 +73,99 @@ pub fn Scheduler.add_line(edit self, line: LineNumber, trigger: Trigger, storm: 
   @guard.set_policy(line, storm)
 }
 
-pub fn Scheduler.add_device(edit self, line: LineNumber) -> Device { @cpu.add_device(line) }
+pub fn Scheduler.add_device(edit self, line: LineNumber) -> Device {
+  device = @cpu.add_device(line)
+
+  // A pass is closed as its last handler starts, but a device can join it until that one ends.
+  is_handling = @cpu.free_at > 0s and @cpu.now <= @cpu.free_at
+  if is_handling and @pass.line == line and @pass.next is none {
+    @pass.next = device
+    @cpu.request_step()
+  }
+
+  device
+}
 
 pub fn Scheduler.add_bottom_half(edit self) -> BottomHalf { @cpu.queue.add_bottom_half() }
 
 pub fn Scheduler.line_report(self, line: LineNumber) -> LineReport { @guard.report(line, @cpu.now) }
 
-// Moves time on to the start of the next job, which the caller has to run and then charge for. If
-// none starts before `until`, moves time there and returns none.
+pub fn Scheduler.has_step_before(self, until: Duration) -> Bool { @cpu.next_step_at < until }
+
+// Call this only when there's no step before `time`.
+pub fn Scheduler.skip_to(edit self, time: Duration) { @cpu.advance_to(time) }
+
+// Moves time on to the start of the next job, which the caller has to run and then charge for.
+// Returns none if no job starts before `until`.
 pub fn Scheduler.next_job(edit self, until: Duration) -> Job? {
   claim never allocates
 
   // A bottom half never starts while another run of any of them, or a handler, is unfinished.
-  claim if result is some(:bottom_half(_)) { @work_left <= 0s and @pass is none }
+  tested claim if result is some(:bottom_half(_)) {
+    @work_left <= 0s and @pass.next is none and @cpu.free_at <= @cpu.now
+  }
 
-  while @cpu.now < until {
-    if edit @pass is some(pass) {
-      @cpu.advance_to(min(pass.busy_until, until))
-      if @cpu.now == until { break }
-      if @cpu.devices_on(pass.line).get(pass.started_count) is some(device) {
-        pass.started_count += 1
-        is_poll = @guard.paused.has(pass.line)
-        return :handler(Call { device, is_asking: @cpu.serve(device), is_poll })
-      }
+  while @has_step_before(until) {
+    @cpu.advance_to(@cpu.next_step_at)
+    if @pass.next is some(device) { return :handler(@start_handler(device)) }
 
-      @guard.end_pass(pass.line, @cpu.now)
-      @pass = none
-    }
-
+    @count_work()
     @guard.wake(@cpu.now)
-    next_choice_at = min(until, @guard.next_alarm)
-    if not @has_work() { @reset_share() }
     if @held_up < @share.patience and @choose_line() is some(line) {
-      @start_pass(line)
-    } else if @work_left > 0s {
-      @continue_work(next_choice_at)
-    } else if @cpu.queue.take_first(@cpu.now) is some(work) {
+      if @start_pass(line) { return :handler(@start_handler(@cpu.first_device(line))) }
+    } else if @work_left == 0s and @cpu.queue.take_first(@cpu.now) is some(work) {
       return :bottom_half(work)
     } else {
-      @cpu.advance_to(next_choice_at)
+      @plan_step(@cpu.now)
     }
   }
 
   none
 }
 
+fn Scheduler.start_handler(edit self, device: Device) -> Call {
+  @pass.next = @cpu.device_after(device)
+  Call { device, is_asking: @cpu.serve(device), is_poll: @guard.paused.has(@pass.line) }
+}
+
 pub fn Scheduler.charge_handler(edit self, cost: Cost) {
   claim never allocates
 
+  end = @cpu.now + cost
+  @cpu.free_at = end
+  @work_counted_to = end
   if @has_work() { @held_up += cost }
-  edit pass = @pass else panic("a handler only runs in a pass")
-  pass.busy_until = @cpu.now + cost
+  if @pass.next is none {
+    @guard.end_pass(@pass.line, end)
+    @plan_step(end)
+  } else {
+    @cpu.next_step_at = end
+  }
 }
 
 pub fn Scheduler.charge_bottom_half(edit self, cost: Cost) {
   claim never allocates
 
   @work_left = cost
+  @plan_step(@cpu.now)
+}
+
+// Finds the first time, from `start` on, when a job could start or a bottom half ends.
+fn Scheduler.plan_step(edit self, start: Duration) {
+  @cpu.next_step_at = if @held_up >= @share.patience {
+    start + min(@work_left, @slice_left)
+  } else if not @waiting_lines().is_empty() {
+    start
+  } else if @has_work() {
+    max(start, min(start + @work_left, @guard.next_alarm))
+  } else {
+    max(start, @guard.next_alarm)
+  }
+}
+
+// The lines that are ready for an interrupt, or due for a poll.
+fn Scheduler.waiting_lines(self) -> LineSet {
+  @cpu.ready_lines().without(@guard.paused).union(@guard.poll_due.without(@cpu.masked_lines()))
 }
 
 // Healthy lines go by priority. Lines that have stormed give theirs up, and go round in turn, with
@@ -159,37 +199,34 @@ fn Scheduler.choose_line(self) -> LineNumber? {
 
 // If the line turns out to be storming, no pass starts. Its edge stays latched, and polls leave it
 // there too.
-fn Scheduler.start_pass(edit self, line: LineNumber) {
+fn Scheduler.start_pass(edit self, line: LineNumber) -> Bool {
   is_suspect = @guard.suspect.has(line)
   if @guard.paused.has(line) {
     @guard.start_poll(line)
   } else {
-    if not @guard.admit(line, @cpu.ready_since(line), @cpu.now) { return }
+    if not @guard.admit(line, @cpu.ready_since(line), @cpu.now) { return false }
     @cpu.acknowledge(line)
   }
 
   @was_suspects_turn = is_suspect
   if is_suspect { @last_suspect = line }
-  @pass = Pass { line, busy_until: @cpu.now }
+  @pass.line = line
+  true
 }
 
 fn Scheduler.has_work(self) -> Bool { @work_left > 0s or not @cpu.queue.is_empty() }
 
-// Gives time to the bottom half that has started, up to the next moment when the choice of what to
-// run could change.
-fn Scheduler.continue_work(edit self, until: Duration) {
-  var step = min(@work_left, until - @cpu.now)
+// Gives the time since the last step, or the last handler, to the bottom half that has started.
+fn Scheduler.count_work(edit self) {
+  elapsed = @cpu.now - @work_counted_to
+  @work_counted_to = @cpu.now
+  if @work_left == 0s { return }
+  @work_left -= elapsed
 
   // Time counts toward a slice even if it was only a gap between interrupts, so that interrupts
   // aren't held off for bottom halves that have had their share anyway.
-  if @held_up > 0s {
-    step = min(step, @slice_left)
-    @slice_left -= step
-    if @slice_left == 0s { @reset_share() }
-  }
-
-  @work_left -= step
-  @cpu.advance_to(@cpu.now + step)
+  if @held_up > 0s { @slice_left -= elapsed }
+  if @slice_left <= 0s or not @has_work() { @reset_share() }
 }
 
 fn Scheduler.reset_share(edit self) {
