@@ -28,6 +28,8 @@ pub fn Controller.ready(self) -> LineSet {
   @latched.union(@asserted).without(@masked)
 }
 
+pub fn Controller.is_latched(self, line: LineNumber) -> Bool { @latched.has(line) }
+
 pub fn Controller.pulse(edit self, line: LineNumber) {
   claim @latched.has(line)
 

@@ -24,27 +24,32 @@ type Wire {
   ready_since: Duration = 0s,  // This only means something while the line is ready.
 }
 
+// What a device puts on its line. One on an edge line only ever pulses.
+type Signal = pulses | low | high
+
 type Pin {
   line: LineNumber,
   next: Device? = none,  // The one that was attached to the line after it.
-  is_asserting: Bool = false,
+  signal: Signal,
   is_masking: Bool = false,
   meter: WaitMeter = WaitMeter.new(),
 }
 
 // It's unique so that a driver can't raise or mask a copy by mistake.
 pub unique type Cpu {
-  pub readonly now: Duration,  // Simulated time, which starts at 0.
-  internal free_at: Duration,  // When the last handler ends, or ended.
+  pub readonly now: Duration,           // Simulated time, which starts at 0.
+  internal readonly free_at: Duration,  // When the last handler ends, or ended.
 
   // The scheduler has nothing to do before this, so time can jump straight there. Any change that
   // could give it something to do has to call `request_step`.
-  internal next_step_at: Duration,
+  internal readonly next_step_at: Duration,
   controller: Controller,
   wires: [Wire; line_count],
   pins: List<Pin>,
   internal queue: Queue,
 }
+  // No step comes before the last handler has ended.
+  claim @free_at <= @next_step_at
 
 internal fn Cpu.new() -> Cpu {
   Cpu {
@@ -61,27 +66,30 @@ internal fn Cpu.new() -> Cpu {
 // Makes a device ask for attention. That pulses an edge line, and holds a level line high until
 // `lower` is called.
 pub fn Cpu.raise(edit self, device: Device) {
-  @note_time_unless_ready(device)
   edit pin = @pins[device.index]
-  edit wire = @wires[pin.line]
+  line = pin.line
   pin.meter.request(@now)
-  match wire.trigger {
-    :edge => @controller.pulse(pin.line)
-    :level => if not pin.is_asserting {
-      pin.is_asserting = true
-      wire.asserting_count += 1
-      @controller.set_level(pin.line, true)
-    }
+  if pin.signal == :pulses {
+    if @controller.is_latched(line) { return }
+    @controller.pulse(line)
+  } else {
+    if pin.signal == :high { return }
+    pin.signal = :high
+    @wires[line].asserting_count += 1
+    if @wires[line].asserting_count > 1 { return }
+    @controller.set_level(line, true)
   }
+
+  @note_ready(line)
 }
 
 // Makes a device let go of its level line, which stays high if another device is holding it. A
 // pulse can't be taken back, so on an edge line this does nothing.
 pub fn Cpu.lower(edit self, device: Device) {
   edit pin = @pins[device.index]
-  if not pin.is_asserting { return }
+  if pin.signal != :high { return }
   edit wire = @wires[pin.line]
-  pin.is_asserting = false
+  pin.signal = :low
   pin.meter.withdraw(@now)
   wire.asserting_count -= 1
   @controller.set_level(pin.line, wire.asserting_count > 0)
@@ -94,26 +102,25 @@ pub fn Cpu.mask(edit self, device: Device) { @set_masking(device, true) }
 pub fn Cpu.unmask(edit self, device: Device) { @set_masking(device, false) }
 
 fn Cpu.set_masking(edit self, device: Device, is_masking: Bool) {
-  @note_time_unless_ready(device)
   edit pin = @pins[device.index]
   if pin.is_masking == is_masking { return }
-  edit wire = @wires[pin.line]
+  line = pin.line
   pin.is_masking = is_masking
-  wire.masking_count += if is_masking { 1 } else { -1 }
-  @controller.set_masked(pin.line, wire.masking_count > 0)
+  @wires[line].masking_count += if is_masking { 1 } else { -1 }
+  is_masked = @wires[line].masking_count > 0
+  @controller.set_masked(line, is_masked)
+  if not is_masked { @note_ready(line) }
 }
 
-// Call this before any change that could make a device's line ready.
-fn Cpu.note_time_unless_ready(edit self, device: Device) {
-  line = @pins[device.index].line
-  if not @controller.ready().has(line) {
-    @wires[line].ready_since = @now
-    @request_step()
-  }
+// Call this when a line starts to ask, and when it's unmasked. It's ready from the later of the
+// two.
+fn Cpu.note_ready(edit self, line: LineNumber) {
+  @wires[line].ready_since = @now
+  @request_step()
 }
 
 // Has the scheduler look again, as soon as no handler is running.
-internal fn Cpu.request_step(edit self) { @next_step_at = max(@now, @free_at) }
+internal fn Cpu.request_step(edit self) { @step_at(@now) }
 
 // How long a device has waited, from each `raise` to the start of its handler.
 pub fn Cpu.waits(self, device: Device) -> Waits { @pins[device.index].meter.report(@now) }
@@ -135,14 +142,18 @@ internal fn Cpu.set_trigger(edit self, line: LineNumber, trigger: Trigger) {
 
 internal fn Cpu.add_device(edit self, line: LineNumber) -> Device {
   device = Device { index: @pins.size }
-  @pins.push(Pin { line })
   edit wire = @wires[line]
+  @pins.push(Pin { line, signal: if wire.trigger == :edge { :pulses } else { :low } })
   if wire.last is some(last) { @pins[last.index].next = device } else { wire.first = device }
   wire.last = device
   device
 }
 
 internal fn Cpu.advance_to(edit self, time: Duration) { @now = time }
+
+internal fn Cpu.step_at(edit self, time: Duration) { @next_step_at = max(time, @free_at) }
+
+internal fn Cpu.keep_busy_until(edit self, end: Duration) { (@free_at, @next_step_at) = (end, end) }
 
 internal fn Cpu.ready_lines(self) -> LineSet { @controller.ready() }
 
@@ -161,7 +172,7 @@ internal fn Cpu.device_after(self, device: Device) -> Device? { @pins[device.ind
 // Ends a device's wait as its handler starts, and says whether it was asking for attention.
 internal fn Cpu.serve(edit self, device: Device) -> Bool {
   edit pin = @pins[device.index]
-  is_asking = pin.meter.is_waiting() or pin.is_asserting
+  is_asking = pin.meter.is_waiting() or pin.signal == :high
   pin.meter.serve(@now)
   is_asking
 }

@@ -132,14 +132,12 @@ pub fn Scheduler.charge_handler(edit self, cost: Cost) {
   claim never allocates
 
   end = @cpu.now + cost
-  @cpu.free_at = end
+  @cpu.keep_busy_until(end)
   @work_counted_to = end
   if @has_work() { @held_up += cost }
   if @pass.next is none {
     @guard.end_pass(@pass.line, end)
     @plan_step(end)
-  } else {
-    @cpu.next_step_at = end
   }
 }
 
@@ -152,15 +150,17 @@ pub fn Scheduler.charge_bottom_half(edit self, cost: Cost) {
 
 // Finds the first time, from `start` on, when a job could start or a bottom half ends.
 fn Scheduler.plan_step(edit self, start: Duration) {
-  @cpu.next_step_at = if @held_up >= @share.patience {
+  time = if @held_up >= @share.patience {
     start + min(@work_left, @slice_left)
   } else if not @waiting_lines().is_empty() {
     start
   } else if @has_work() {
-    max(start, min(start + @work_left, @guard.next_alarm))
+    min(start + @work_left, @guard.next_alarm)
   } else {
-    max(start, @guard.next_alarm)
+    @guard.next_alarm
   }
+
+  @cpu.step_at(max(start, time))
 }
 
 // The lines that are ready for an interrupt, or due for a poll.

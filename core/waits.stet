@@ -11,51 +11,65 @@ pub data Waits {
   longest: Duration,  // Of all requests, so that a device which is never served doesn't look well.
 }
 
+// No Duration is this many microseconds.
+const not_waiting = Int.max_value()
+
+// Times are in microseconds. Each request is in exactly one of the counts, or is still waiting.
 pub type WaitMeter {
-  requests: Int = 0,
+  waiting_since: Int = not_waiting,
   served: Int = 0,
   merged: Int = 0,
   withdrawn: Int = 0,
-  waiting_since: Duration? = none,
-  total: Duration = 0s,
-  longest: Duration = 0s,
+  total: Int = 0,
+  longest: Int = 0,
 }
-  claim @requests == @served + @merged + @withdrawn + Int(@waiting_since is not none)
+  // Only a request changes the number of requests.
+  claim every pub method except [request] { @requests() == (old self).requests() }
 
 pub fn WaitMeter.new() -> WaitMeter { WaitMeter {} }
 
-pub fn WaitMeter.is_waiting(self) -> Bool { @waiting_since is not none }
+pub fn WaitMeter.is_waiting(self) -> Bool { @waiting_since != not_waiting }
+
+fn WaitMeter.requests(self) -> Int { @served + @merged + @withdrawn + Int(@is_waiting()) }
 
 // A request that's merged doesn't restart the wait.
 pub fn WaitMeter.request(edit self, now: Duration) {
-  if @is_waiting() { @merged += 1 } else { @waiting_since = now }
-  @requests += 1
+  claim @requests() == (old self).requests() + 1
+
+  if @is_waiting() { @merged += 1 } else { @waiting_since = now.micros() }
 }
 
 pub fn WaitMeter.serve(edit self, now: Duration) {
-  since = @waiting_since.take() else return
+  if not @is_waiting() { return }
   @served += 1
-  @total += now - since
-  @longest = max(@longest, now - since)
+  @total += @end_wait(now)
 }
 
 pub fn WaitMeter.withdraw(edit self, now: Duration) {
-  since = @waiting_since.take() else return
+  if not @is_waiting() { return }
   @withdrawn += 1
-  @longest = max(@longest, now - since)
+  _ = @end_wait(now)
+}
+
+inline fn WaitMeter.end_wait(edit self, now: Duration) -> Int {
+  wait = now.micros() - @waiting_since
+  @waiting_since = not_waiting
+  @longest = max(@longest, wait)
+  wait
 }
 
 pub fn WaitMeter.report(self, now: Duration) -> Waits {
   // Every request is accounted for.
   claim result.requests == result.served + result.merged + result.withdrawn + Int(result.is_waiting)
 
+  still_waiting = if @is_waiting() { now.micros() - @waiting_since } else { 0 }
   Waits {
-    requests: @requests,
+    requests: @requests(),
     served: @served,
     merged: @merged,
     withdrawn: @withdrawn,
     is_waiting: @is_waiting(),
-    mean: if @served > 0 { @total / @served } else { none },
-    longest: if @waiting_since is some(since) { max(@longest, now - since) } else { @longest },
+    mean: if @served > 0 { @total / @served * 1us } else { none },
+    longest: max(@longest, still_waiting) * 1us,
   }
 }
