@@ -11,6 +11,7 @@ import ./core/bottom_halves
 import ./core/cpu
 import ./core/lines
 import ./core/scheduler { Scheduler }
+import ./core/work_clock
 import ./core/storms
 import ./core/waits
 
@@ -23,7 +24,7 @@ pub type Health = storms.Health
 pub type LineNumber = lines.LineNumber
 pub type LineReport = storms.LineReport
 pub type LineTaken = scheduler.LineTaken
-pub type Share = scheduler.Share
+pub type Share = work_clock.Share
 pub type StormPolicy = storms.StormPolicy
 pub type Trigger = cpu.Trigger
 pub type Waits = waits.Waits

@@ -11,7 +11,12 @@ BottomHalf is Equal
 // An entry is in the queue exactly when its meter is waiting.
 type Entry { meter: WaitMeter = WaitMeter.new(), next: BottomHalf? = none }
 
-pub type Queue { entries: List<Entry> = [], first: BottomHalf? = none, last: BottomHalf? = none }
+pub type Queue {
+  entries: List<Entry> = [],
+  first: BottomHalf? = none,
+  last: BottomHalf? = none,
+  pub readonly has_work: Bool = false,  // One is waiting, or has started and hasn't finished.
+}
 
 pub fn Queue.new() -> Queue { Queue {} }
 
@@ -20,8 +25,6 @@ pub fn Queue.add_bottom_half(edit self) -> BottomHalf {
   BottomHalf { index: @entries.size - 1 }
 }
 
-pub fn Queue.is_empty(self) -> Bool { @first is none }
-
 // One that's already waiting keeps its place.
 pub fn Queue.schedule(edit self, work: BottomHalf, now: Duration) {
   was_waiting = @entries[work.index].meter.is_waiting()
@@ -29,6 +32,7 @@ pub fn Queue.schedule(edit self, work: BottomHalf, now: Duration) {
   if was_waiting { return }
   if @last is some(last) { @entries[last.index].next = work } else { @first = work }
   @last = work
+  @has_work = true
 }
 
 pub fn Queue.take_first(edit self, now: Duration) -> BottomHalf? {
@@ -38,6 +42,12 @@ pub fn Queue.take_first(edit self, now: Duration) -> BottomHalf? {
   @first = entry.next.take()
   if @first is none { @last = none }
   work
+}
+
+// Call this when no bottom half is running. Returns true if none is waiting either.
+pub fn Queue.finish(edit self) -> Bool {
+  @has_work = @first is not none
+  not @has_work
 }
 
 pub fn Queue.waits(self, work: BottomHalf, now: Duration) -> Waits {

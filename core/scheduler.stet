@@ -5,6 +5,7 @@ import ./bottom_halves { BottomHalf }
 import ./cpu { Cpu, Device, Trigger }
 import ./lines { LineNumber, LineSet, line_count }
 import ./storms { LineReport, StormGuard, StormPolicy }
+import ./work_clock { Share, WorkClock }
 
 // The processor time that a piece of a driver's code takes. It can't be 0, or a busy driver could
 // keep simulated time from moving.
@@ -19,11 +20,6 @@ pub data Call {
 
 pub type Job = handler(Call) | bottom_half(BottomHalf)
 
-// The share of the processor that bottom halves are sure to get. Once handlers have held them up
-// for `patience` in all, interrupts wait until the bottom halves have had `slice`, or are done.
-pub data Share { patience: Duration = 400us, slice: Duration = 100us }
-  where patience > 0s and slice > 0s
-
 pub data LineTaken { number: LineNumber }
 
 LineTaken is Shown {
@@ -37,13 +33,7 @@ pub type Scheduler {
   pass: Pass,               // The latest, which may be over.
   was_suspects_turn: Bool,  // Whether the last pass was for a line that had stormed.
   last_suspect: LineNumber,
-  share: Share,
-
-  // These aren't kept up to date between steps. They're as they stood at `work_counted_to`.
-  work_counted_to: Duration,
-  work_left: Duration,   // What remains of the one bottom half that has started, or 0.
-  held_up: Duration,     // The handlers' time, since the bottom halves last had a whole slice.
-  slice_left: Duration,  // What the bottom halves need in order to complete a slice.
+  clock: WorkClock,
 }
 
 // One call of each of a line's handlers, in the order that they were attached. Nothing interrupts
@@ -58,11 +48,7 @@ pub fn Scheduler.new(share: Share) -> Scheduler {
     pass: Pass { line: 0, next: none },
     was_suspects_turn: false,
     last_suspect: line_count - 1,
-    share,
-    work_counted_to: 0s,
-    work_left: 0s,
-    held_up: 0s,
-    slice_left: share.slice,
+    clock: WorkClock.new(share),
   }
 }
 
@@ -102,21 +88,23 @@ pub fn Scheduler.next_job(edit self, until: Duration) -> Job? {
 
   // A bottom half never starts while another run of any of them, or a handler, is unfinished.
   tested claim if result is some(:bottom_half(_)) {
-    @work_left <= 0s and @pass.next is none and @cpu.free_at <= @cpu.now
+    not @clock.is_running(@cpu.now) and @pass.next is none and @cpu.free_at <= @cpu.now
   }
 
   while @has_step_before(until) {
     @cpu.advance_to(@cpu.next_step_at)
     if @pass.next is some(device) { return :handler(@start_handler(device)) }
 
-    @count_work()
-    @guard.wake(@cpu.now)
-    if @held_up < @share.patience and @choose_line() is some(line) {
+    now = @cpu.now
+    is_running = @clock.is_running(now)
+    if not is_running and @cpu.queue.finish() { @clock.end_slice() }
+    @guard.wake(now)
+    if not @clock.holds_off_interrupts(now) and @choose_line() is some(line) {
       if @start_pass(line) { return :handler(@start_handler(@cpu.first_device(line))) }
-    } else if @work_left == 0s and @cpu.queue.take_first(@cpu.now) is some(work) {
+    } else if not is_running and @cpu.queue.take_first(now) is some(work) {
       return :bottom_half(work)
     } else {
-      @plan_step(@cpu.now)
+      @plan_step(now)
     }
   }
 
@@ -133,8 +121,7 @@ pub fn Scheduler.charge_handler(edit self, cost: Cost) {
 
   end = @cpu.now + cost
   @cpu.keep_busy_until(end)
-  @work_counted_to = end
-  if @has_work() { @held_up += cost }
+  if @cpu.queue.has_work { @clock.hold_up(@cpu.now, cost) }
   if @pass.next is none {
     @guard.end_pass(@pass.line, end)
     @plan_step(end)
@@ -144,18 +131,18 @@ pub fn Scheduler.charge_handler(edit self, cost: Cost) {
 pub fn Scheduler.charge_bottom_half(edit self, cost: Cost) {
   claim never allocates
 
-  @work_left = cost
+  @clock.start_work(@cpu.now, cost)
   @plan_step(@cpu.now)
 }
 
 // Finds the first time, from `start` on, when a job could start or a bottom half ends.
 fn Scheduler.plan_step(edit self, start: Duration) {
-  time = if @held_up >= @share.patience {
-    start + min(@work_left, @slice_left)
+  time = if @clock.holds_off_interrupts(start) {
+    min(@clock.work_end(), @clock.slice_end())
   } else if not @waiting_lines().is_empty() {
     start
-  } else if @has_work() {
-    min(start + @work_left, @guard.next_alarm)
+  } else if @cpu.queue.has_work {
+    min(@clock.work_end(), @guard.next_alarm)
   } else {
     @guard.next_alarm
   }
@@ -212,24 +199,4 @@ fn Scheduler.start_pass(edit self, line: LineNumber) -> Bool {
   if is_suspect { @last_suspect = line }
   @pass.line = line
   true
-}
-
-fn Scheduler.has_work(self) -> Bool { @work_left > 0s or not @cpu.queue.is_empty() }
-
-// Gives the time since the last step, or the last handler, to the bottom half that has started.
-fn Scheduler.count_work(edit self) {
-  elapsed = @cpu.now - @work_counted_to
-  @work_counted_to = @cpu.now
-  if @work_left == 0s { return }
-  @work_left -= elapsed
-
-  // Time counts toward a slice even if it was only a gap between interrupts, so that interrupts
-  // aren't held off for bottom halves that have had their share anyway.
-  if @held_up > 0s { @slice_left -= elapsed }
-  if @slice_left <= 0s or not @has_work() { @reset_share() }
-}
-
-fn Scheduler.reset_share(edit self) {
-  @held_up = 0s
-  @slice_left = @share.slice
 }

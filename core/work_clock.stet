@@ -1,0 +1,49 @@
+// Keeps track of the bottom halves' time, and of when interrupts have to wait for them.
+//
+// While there's work, the bottom halves have all the time that handlers don't take. So the clock
+// only holds the times when things would end, and each handler pushes those back by its cost.
+
+// The share of the processor that bottom halves are sure to get. Once handlers have held them up
+// for `patience` in all, interrupts wait until the bottom halves have had `slice`, or are done.
+pub data Share { patience: Duration = 400us, slice: Duration = 100us }
+  where patience > 0s and slice > 0s
+
+// Times are in microseconds, since a sum of Durations takes several times as long.
+pub type WorkClock {
+  share: Share,
+  work_ends_at: Int = 0,   // When the latest bottom half ends, or ended.
+  slice_ends_at: Int = 0,  // When the bottom halves will have had a whole slice.
+  held_up: Int = 0,        // The handlers' time during that slice.
+}
+
+pub fn WorkClock.new(share: Share) -> WorkClock { WorkClock { share } }
+
+// Whether a bottom half has started, and still needs time.
+pub fn WorkClock.is_running(self, now: Duration) -> Bool { now.micros() < @work_ends_at }
+
+pub fn WorkClock.holds_off_interrupts(self, now: Duration) -> Bool {
+  @held_up >= @share.patience.micros() and now.micros() < @slice_ends_at
+}
+
+pub fn WorkClock.work_end(self) -> Duration { @work_ends_at * 1us }
+
+pub fn WorkClock.slice_end(self) -> Duration { @slice_ends_at * 1us }
+
+pub fn WorkClock.start_work(edit self, now: Duration, cost: Duration) {
+  @work_ends_at = now.micros() + cost.micros()
+}
+
+// A slice starts with the first handler that holds the bottom halves up. Time counts toward it even
+// if it was only a gap between interrupts, so that interrupts aren't held off for bottom halves
+// that have had their share anyway.
+pub fn WorkClock.hold_up(edit self, now: Duration, cost: Duration) {
+  is_new_slice = now.micros() >= @slice_ends_at
+  held_up = if is_new_slice { 0 } else { @held_up }
+  slice_ends_at = if is_new_slice { now.micros() + @share.slice.micros() } else { @slice_ends_at }
+  @held_up = held_up + cost.micros()
+  @slice_ends_at = slice_ends_at + cost.micros()
+  @work_ends_at += cost.micros()
+}
+
+// Call this when the bottom halves have nothing left to do.
+pub fn WorkClock.end_slice(edit self) { (@slice_ends_at, @held_up) = (0, 0) }
