@@ -82,24 +82,24 @@ pub fn Dispatcher.add_bottom_half(
 pub fn Dispatcher.run_until(edit self, time: Duration, edit state: State) {
   require time >= @now()
 
-  if @scheduler.has_step_before(time) { @run_jobs(time, edit state) }
+  while @scheduler.has_step_before(time) { @step(edit state) }
   @scheduler.skip_to(time)
 }
 
-fn Dispatcher.run_jobs(edit self, time: Duration, edit state: State) {
-  // Most calls of `run_until` have nothing to run, and this keeps it small enough to inline.
+// Runs one job at most. With a loop here, every call would pay to set that loop up.
+fn Dispatcher.step(edit self, edit state: State) {
+  // Most calls of `run_until` have no step to take, and this keeps it small enough to inline.
   hint.no_inline()
 
-  while @scheduler.next_job(time) is some(job) {
-    match job {
-      :handler(call) => {
-        cost = @handlers[call.device.index](edit state, edit @scheduler.cpu, call)
-        @scheduler.charge_handler(cost)
-      }
-      :bottom_half(work) => {
-        cost = @bottom_halves[work.index](edit state, edit @scheduler.cpu, work)
-        @scheduler.charge_bottom_half(cost)
-      }
+  job = @scheduler.step() else return
+  match job {
+    :handler(call) => {
+      cost = @handlers[call.device.index](edit state, edit @scheduler.cpu, call)
+      @scheduler.charge_handler(cost)
+    }
+    :bottom_half(work) => {
+      cost = @bottom_halves[work.index](edit state, edit @scheduler.cpu, work)
+      @scheduler.charge_bottom_half(cost)
     }
   }
 }

@@ -17,7 +17,7 @@ Device is Equal
 
 type Wire {
   trigger: Trigger,
-  first: Device? = none,
+  first: Device = Device { index: 0 },  // This means nothing until `last` is set.
   last: Device? = none,
   asserting_count: Size = 0,
   masking_count: Size = 0,
@@ -43,6 +43,9 @@ pub unique type Cpu {
   // The scheduler has nothing to do before this, so time can jump straight there. Any change that
   // could give it something to do has to call `request_step`.
   internal readonly next_step_at: Duration,
+
+  // A step that comes before this needs no review, unless a line that has stormed is ready.
+  internal readonly review_at: Duration,
   controller: Controller,
   wires: [Wire; line_count],
   pins: List<Pin>,
@@ -56,6 +59,7 @@ internal fn Cpu.new() -> Cpu {
     now: 0s,
     free_at: 0s,
     next_step_at: 0s,
+    review_at: 0s,
     controller: Controller.new(),
     wires: [Wire { trigger: :edge }; line_count],
     pins: [],
@@ -109,7 +113,10 @@ fn Cpu.set_masking(edit self, device: Device, is_masking: Bool) {
   @wires[line].masking_count += if is_masking { 1 } else { -1 }
   is_masked = @wires[line].masking_count > 0
   @controller.set_masked(line, is_masked)
-  if not is_masked { @note_ready(line) }
+  if not is_masked {
+    @note_ready(line)
+    @request_review()  // A poll may have fallen due while the line was masked.
+  }
 }
 
 // Call this when a line starts to ask, and when it's unmasked. It's ready from the later of the
@@ -122,13 +129,15 @@ fn Cpu.note_ready(edit self, line: LineNumber) {
 // Has the scheduler look again, as soon as no handler is running.
 internal fn Cpu.request_step(edit self) { @step_at(@now) }
 
+internal fn Cpu.request_review(edit self) { @plan(review_at: @now, step_at: @now) }
+
 // How long a device has waited, from each `raise` to the start of its handler.
 pub fn Cpu.waits(self, device: Device) -> Waits { @pins[device.index].meter.report(@now) }
 
 // Queues a bottom half, unless it's already waiting. If it's running, it runs again afterwards.
 pub fn Cpu.schedule(edit self, work: BottomHalf) {
   @queue.schedule(work, @now)
-  @request_step()
+  @request_review()
 }
 
 // How long a bottom half has waited, from each `schedule` to its start.
@@ -153,6 +162,13 @@ internal fn Cpu.advance_to(edit self, time: Duration) { @now = time }
 
 internal fn Cpu.step_at(edit self, time: Duration) { @next_step_at = max(time, @free_at) }
 
+internal fn Cpu.review_by(edit self, time: Duration) { @review_at = min(@review_at, time) }
+
+internal fn Cpu.plan(edit self, review_at: Duration, step_at: Duration) {
+  @review_at = review_at
+  @step_at(step_at)
+}
+
 internal fn Cpu.keep_busy_until(edit self, end: Duration) { (@free_at, @next_step_at) = (end, end) }
 
 internal fn Cpu.ready_lines(self) -> LineSet { @controller.ready() }
@@ -163,9 +179,7 @@ internal fn Cpu.ready_since(self, line: LineNumber) -> Duration { @wires[line].r
 
 internal fn Cpu.acknowledge(edit self, line: LineNumber) { @controller.acknowledge(line) }
 
-internal fn Cpu.first_device(self, line: LineNumber) -> Device {
-  @wires[line].first else panic("only a device can make a line ready")
-}
+internal fn Cpu.first_device(self, line: LineNumber) -> Device { @wires[line].first }
 
 internal fn Cpu.device_after(self, device: Device) -> Device? { @pins[device.index].next }
 

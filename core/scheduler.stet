@@ -1,6 +1,11 @@
 // Decides what the processor does next, and moves simulated time along. It names each job and is
 // told what it cost, but never runs a driver's code itself.
+//
+// Time moves in steps, and only to moments when something may happen. Nearly every step is routine:
+// it calls the next handler of a pass, or starts a pass for a healthy line. Any other is a review,
+// which looks at the alarms, the bottom halves and the lines that have stormed.
 
+import hint
 import ./bottom_halves { BottomHalf }
 import ./cpu { Cpu, Device, Trigger }
 import ./lines { LineNumber, LineSet, line_count }
@@ -38,14 +43,14 @@ pub type Scheduler {
 
 // One call of each of a line's handlers, in the order that they were attached. Nothing interrupts
 // a pass, and masking its line doesn't cut it short, since the later handlers would miss the edge.
-type Pass { line: LineNumber, next: Device? }
+type Pass { line: LineNumber, is_poll: Bool, next: Device? }
 
 pub fn Scheduler.new(share: Share) -> Scheduler {
   Scheduler {
     cpu: Cpu.new(),
     added: LineSet.empty(),
     guard: StormGuard.new(),
-    pass: Pass { line: 0, next: none },
+    pass: Pass { line: 0, is_poll: false, next: none },
     was_suspects_turn: false,
     last_suspect: line_count - 1,
     clock: WorkClock.new(share),
@@ -81,9 +86,8 @@ pub fn Scheduler.has_step_before(self, until: Duration) -> Bool { @cpu.next_step
 // Call this only when there's no step before `time`.
 pub fn Scheduler.skip_to(edit self, time: Duration) { @cpu.advance_to(time) }
 
-// Moves time on to the start of the next job, which the caller has to run and then charge for.
-// Returns none if no job starts before `until`.
-pub fn Scheduler.next_job(edit self, until: Duration) -> Job? {
+// Moves time on to the next step. If a job starts then, the caller has to run it and charge for it.
+pub inline fn Scheduler.step(edit self) -> Job? {
   claim never allocates
 
   // A bottom half never starts while another run of any of them, or a handler, is unfinished.
@@ -91,69 +95,83 @@ pub fn Scheduler.next_job(edit self, until: Duration) -> Job? {
     not @clock.is_running(@cpu.now) and @pass.next is none and @cpu.free_at <= @cpu.now
   }
 
-  while @has_step_before(until) {
-    @cpu.advance_to(@cpu.next_step_at)
-    if @pass.next is some(device) { return :handler(@start_handler(device)) }
+  @cpu.advance_to(@cpu.next_step_at)
+  device = @pass.next else @start_routine_pass() else return :bottom_half(try @review())
+  @pass.next = @cpu.device_after(device)
+  :handler(Call { device, is_asking: @cpu.serve(device), is_poll: @pass.is_poll })
+}
 
-    now = @cpu.now
-    is_running = @clock.is_running(now)
-    if not is_running and @cpu.queue.finish() { @clock.end_slice() }
-    @guard.wake(now)
-    if not @clock.holds_off_interrupts(now) and @choose_line() is some(line) {
-      if @start_pass(line) { return :handler(@start_handler(@cpu.first_device(line))) }
-    } else if not is_running and @cpu.queue.take_first(now) is some(work) {
-      return :bottom_half(work)
-    } else {
-      @plan_step(now)
-    }
+// Does what a review would, if it's plain to see that a healthy line goes next. Returns that line's
+// first device.
+inline fn Scheduler.start_routine_pass(edit self) -> Device? {
+  if @cpu.now >= @cpu.review_at { return none }
+  ready = @unpaused_ready_lines()
+  if not ready.intersection(@guard.suspect).is_empty() { return none }
+  line = try ready.most_urgent()
+  if not @admit(line) { return none }
+  (@pass.line, @pass.is_poll, @was_suspects_turn) = (line, false, false)
+  @cpu.first_device(line)
+}
+
+// Sets up a pass for the next step, or else plans when that step will be. Returns a bottom half if
+// one starts now.
+fn Scheduler.review(edit self) -> BottomHalf? {
+  hint.no_inline()
+
+  now = @cpu.now
+  @guard.wake(now)
+  is_running = @clock.is_running(now)
+  if not is_running and @cpu.queue.finish() { @clock.end_slice() }
+  if @clock.holds_off_interrupts(now) {
+    @cpu.plan(review_at: now, step_at: min(@clock.work_end(), @clock.slice_end()))
+  } else if @choose_line() is some(line) {
+    @start_pass(line)
+    @cpu.plan(review_at: if @due_polls().is_empty() { @next_alarm() } else { now }, step_at: now)
+    return none
+  } else {
+    @cpu.plan(review_at: @next_alarm(), step_at: @next_alarm())
   }
 
-  none
+  if is_running { none } else { @cpu.queue.take_first(now) }
 }
 
-fn Scheduler.start_handler(edit self, device: Device) -> Call {
-  @pass.next = @cpu.device_after(device)
-  Call { device, is_asking: @cpu.serve(device), is_poll: @guard.paused.has(@pass.line) }
+// When a poll falls due, a pause runs out or a bottom half ends. Handlers can make that later, but
+// a review that comes early does no harm.
+fn Scheduler.next_alarm(self) -> Duration {
+  if @cpu.queue.has_work { min(@clock.work_end(), @guard.next_alarm) } else { @guard.next_alarm }
 }
 
-pub fn Scheduler.charge_handler(edit self, cost: Cost) {
+pub inline fn Scheduler.charge_handler(edit self, cost: Cost) {
   claim never allocates
 
-  end = @cpu.now + cost
+  now = @cpu.now
+  end = now + cost
   @cpu.keep_busy_until(end)
-  if @cpu.queue.has_work { @clock.hold_up(@cpu.now, cost) }
-  if @pass.next is none {
-    @guard.end_pass(@pass.line, end)
-    @plan_step(end)
+  if @cpu.queue.has_work {
+    @clock.hold_up(now, cost)
+    if @clock.holds_off_interrupts(now) { @cpu.review_by(now) }
   }
+
+  if @pass.next is not none { return }
+  @guard.end_pass(@pass.line, end)
+  if @pass.is_poll {
+    @guard.plan_poll(@pass.line, end)
+    @cpu.review_by(@guard.next_alarm)
+  }
+
+  if @unpaused_ready_lines().is_empty() { @cpu.step_at(@cpu.review_at) }
 }
 
 pub fn Scheduler.charge_bottom_half(edit self, cost: Cost) {
   claim never allocates
 
   @clock.start_work(@cpu.now, cost)
-  @plan_step(@cpu.now)
+  @cpu.request_review()
 }
 
-// Finds the first time, from `start` on, when a job could start or a bottom half ends.
-fn Scheduler.plan_step(edit self, start: Duration) {
-  time = if @clock.holds_off_interrupts(start) {
-    min(@clock.work_end(), @clock.slice_end())
-  } else if not @waiting_lines().is_empty() {
-    start
-  } else if @cpu.queue.has_work {
-    min(@clock.work_end(), @guard.next_alarm)
-  } else {
-    @guard.next_alarm
-  }
+fn Scheduler.unpaused_ready_lines(self) -> LineSet { @cpu.ready_lines().without(@guard.paused) }
 
-  @cpu.step_at(max(start, time))
-}
-
-// The lines that are ready for an interrupt, or due for a poll.
-fn Scheduler.waiting_lines(self) -> LineSet {
-  @cpu.ready_lines().without(@guard.paused).union(@guard.poll_due.without(@cpu.masked_lines()))
-}
+fn Scheduler.due_polls(self) -> LineSet { @guard.poll_due.without(@cpu.masked_lines()) }
 
 // Healthy lines go by priority. Lines that have stormed give theirs up, and go round in turn, with
 // every other pass at most while a healthy line waits. So however many of them there are, their
@@ -177,26 +195,27 @@ fn Scheduler.choose_line(self) -> LineNumber? {
     }
   }
 
-  ready = @cpu.ready_lines().without(@guard.paused)
-  polls = @guard.poll_due.without(@cpu.masked_lines())
-  healthy = ready.without(@guard.suspect).most_urgent()
-  suspect = ready.intersection(@guard.suspect).union(polls).next_after(@last_suspect)
-  if @was_suspects_turn { healthy else suspect } else { suspect else healthy }
+  waiting = @unpaused_ready_lines().union(@due_polls())
+  suspects = waiting.intersection(@guard.suspect)
+  if suspects.is_empty() { return waiting.most_urgent() }
+  healthy = waiting.without(suspects)
+  if @was_suspects_turn and not healthy.is_empty() { return healthy.most_urgent() }
+  suspects.next_after(@last_suspect)
 }
 
-// If the line turns out to be storming, no pass starts. Its edge stays latched, and polls leave it
-// there too.
-fn Scheduler.start_pass(edit self, line: LineNumber) -> Bool {
+fn Scheduler.start_pass(edit self, line: LineNumber) {
   is_suspect = @guard.suspect.has(line)
-  if @guard.paused.has(line) {
-    @guard.start_poll(line)
-  } else {
-    if not @guard.admit(line, @cpu.ready_since(line), @cpu.now) { return false }
-    @cpu.acknowledge(line)
-  }
-
+  is_poll = @guard.paused.has(line)
+  if is_poll { @guard.start_poll(line) } else if not @admit(line) { return }
   @was_suspects_turn = is_suspect
   if is_suspect { @last_suspect = line }
-  @pass.line = line
+  @pass = Pass { line, is_poll, next: @cpu.first_device(line) }
+}
+
+// Returns false if the line turns out to be storming. Its edge then stays latched, and polls leave
+// it there too.
+inline fn Scheduler.admit(edit self, line: LineNumber) -> Bool {
+  if not @guard.admit(line, @cpu.ready_since(line), @cpu.now) { return false }
+  @cpu.acknowledge(line)
   true
 }

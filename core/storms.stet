@@ -27,19 +27,22 @@ pub data LineReport {
   storms: Int,      // How many times it has been paused.
 }
 
+const no_alarm = Duration.from_seconds(Int.max_value())
+
+// A line without a policy is watched like any other, but can't reach its limit.
+const no_limit = StormPolicy { limit: Int.max_value(), window: no_alarm }
+
 type Watch {
-  policy: StormPolicy? = none,
+  policy: StormPolicy = no_limit,
   window_count: Int = 0,
-  window_quiet: Duration = 0s,
+  window_quiet: Int = 0,  // In microseconds.
   quiet_since: Duration = 0s,
   retry_at: Duration = 0s,
   poll_at: Duration = 0s,
-  interrupts: Int = 0,
+  earlier_interrupts: Int = 0,  // Those before this window.
   polls: Int = 0,
   storms: Int = 0,
 }
-
-const no_alarm = Duration.from_seconds(Int.max_value())
 
 pub type StormGuard {
   watches: [Watch; line_count] = [Watch {}; line_count],
@@ -52,51 +55,52 @@ pub type StormGuard {
 pub fn StormGuard.new() -> StormGuard { StormGuard {} }
 
 pub fn StormGuard.set_policy(edit self, line: LineNumber, policy: StormPolicy?) {
-  @watches[line].policy = policy
+  @watches[line].policy = policy else no_limit
 }
 
 // Counts an interrupt that's about to be delivered. If it's one too many, pauses the line instead
 // and returns false.
-pub fn StormGuard.admit(edit self, line: LineNumber, ready_since: Duration, now: Duration) -> Bool {
+pub inline fn StormGuard.admit(
+  edit self,
+  line: LineNumber,
+  ready_since: Duration,
+  now: Duration,
+) -> Bool {
   edit watch = @watches[line]
-  if watch.policy is some(policy) {
-    watch.window_quiet += max(ready_since - watch.quiet_since, 0s)
-    if watch.window_quiet >= policy.window {
-      watch.start_window()
-      @suspect.remove(line)
-    }
-
-    if watch.window_count == policy.limit {
-      @pause(line, policy, now)
-      return false
-    }
-
-    watch.window_count += 1
+  watch.window_quiet += max(ready_since.micros() - watch.quiet_since.micros(), 0)
+  if watch.window_quiet >= watch.policy.window.micros() {
+    watch.start_window()
+    @suspect.remove(line)
   }
 
-  watch.interrupts += 1
+  if watch.window_count >= watch.policy.limit {
+    @pause(line, now)
+    return false
+  }
+
+  watch.window_count += 1
   true
 }
 
 fn Watch.start_window(edit self) {
+  @earlier_interrupts += @window_count
   @window_count = 0
-  @window_quiet = 0s
+  @window_quiet = 0
 }
 
-fn StormGuard.pause(edit self, line: LineNumber, policy: StormPolicy, now: Duration) {
+fn StormGuard.pause(edit self, line: LineNumber, now: Duration) {
   edit watch = @watches[line]
   watch.start_window()
   watch.storms += 1
-  watch.retry_at = now + policy.pause
+  watch.retry_at = now + watch.policy.pause
   @paused.add(line)
   @suspect.add(line)
   @plan_poll(line, now)
 }
 
-fn StormGuard.plan_poll(edit self, line: LineNumber, now: Duration) {
+pub fn StormGuard.plan_poll(edit self, line: LineNumber, now: Duration) {
   edit watch = @watches[line]
-  policy = watch.policy else panic("only a line with a policy is paused")
-  watch.poll_at = now + policy.poll_interval
+  watch.poll_at = now + watch.policy.poll_interval
   @next_alarm = min(@next_alarm, min(watch.poll_at, watch.retry_at))
 }
 
@@ -107,7 +111,6 @@ pub fn StormGuard.start_poll(edit self, line: LineNumber) {
 
 pub fn StormGuard.end_pass(edit self, line: LineNumber, now: Duration) {
   @watches[line].quiet_since = now
-  if @paused.has(line) { @plan_poll(line, now) }
 }
 
 // Ends the pauses that have run out, and marks the polls that are due. Call it between passes.
@@ -138,7 +141,7 @@ pub fn StormGuard.report(self, line: LineNumber, now: Duration) -> LineReport {
   unpaused: Health = if @suspect.has(line) { :on_trial } else { :healthy }
   LineReport {
     health: if now < watch.retry_at { :paused } else { unpaused },
-    interrupts: watch.interrupts,
+    interrupts: watch.earlier_interrupts + watch.window_count,
     polls: watch.polls,
     storms: watch.storms,
   }

@@ -11,12 +11,12 @@ pub data Waits {
   longest: Duration,  // Of all requests, so that a device which is never served doesn't look well.
 }
 
-// No Duration is this many microseconds.
-const not_waiting = Int.max_value()
+// Simulated time is never negative.
+const not_waiting = -1us
 
 // Times are in microseconds. Each request is in exactly one of the counts, or is still waiting.
 pub type WaitMeter {
-  waiting_since: Int = not_waiting,
+  waiting_since: Duration = not_waiting,
   served: Int = 0,
   merged: Int = 0,
   withdrawn: Int = 0,
@@ -36,7 +36,7 @@ fn WaitMeter.requests(self) -> Int { @served + @merged + @withdrawn + Int(@is_wa
 pub fn WaitMeter.request(edit self, now: Duration) {
   claim @requests() == (old self).requests() + 1
 
-  if @is_waiting() { @merged += 1 } else { @waiting_since = now.micros() }
+  if @is_waiting() { @merged += 1 } else { @waiting_since = now }
 }
 
 pub fn WaitMeter.serve(edit self, now: Duration) {
@@ -52,7 +52,7 @@ pub fn WaitMeter.withdraw(edit self, now: Duration) {
 }
 
 inline fn WaitMeter.end_wait(edit self, now: Duration) -> Int {
-  wait = now.micros() - @waiting_since
+  wait = now.micros() - @waiting_since.micros()
   @waiting_since = not_waiting
   @longest = max(@longest, wait)
   wait
@@ -62,7 +62,7 @@ pub fn WaitMeter.report(self, now: Duration) -> Waits {
   // Every request is accounted for.
   claim result.requests == result.served + result.merged + result.withdrawn + Int(result.is_waiting)
 
-  still_waiting = if @is_waiting() { now.micros() - @waiting_since } else { 0 }
+  still_waiting = if @is_waiting() { now.micros() - @waiting_since.micros() } else { 0 }
   Waits {
     requests: @requests(),
     served: @served,
