@@ -4,10 +4,15 @@
 import ./lines { LineNumber, LineSet }
 
 pub type Controller {
-  latched: LineSet = LineSet.empty(),   // Lines with an edge that hasn't been delivered.
-  asserted: LineSet = LineSet.empty(),  // Lines that a device is holding high.
-  pub readonly masked: LineSet = LineSet.empty(),
+  latched: LineSet = LineSet.empty(),              // Lines with an edge that hasn't been delivered.
+  asserted: LineSet = LineSet.empty(),             // Lines that a device is holding high.
+  pub readonly masked: LineSet = LineSet.empty(),  // By their drivers.
+  pub readonly paused: LineSet = LineSet.empty(),  // Masked because of a storm.
+  open: LineSet = LineSet.all(),                   // Neither.
 }
+  claim every line: LineNumber {
+    @open.has(line) == (not @masked.has(line) and not @paused.has(line))
+  }
   // Only delivering an edge makes the controller forget it.
   claim every pub method except [acknowledge] {
     every line: LineNumber {
@@ -19,13 +24,16 @@ pub type Controller {
 
 pub fn Controller.new() -> Controller { Controller {} }
 
-// The lines that want service and aren't masked.
+// The lines that want service and aren't masked or paused.
 pub fn Controller.ready(self) -> LineSet {
   claim every line: LineNumber {
-    result.has(line) == ((@latched.has(line) or @asserted.has(line)) and not @masked.has(line))
+    result.has(line)
+      == ((@latched.has(line) or @asserted.has(line))
+        and not @masked.has(line)
+        and not @paused.has(line))
   }
 
-  @latched.union(@asserted).without(@masked)
+  @latched.union(@asserted).intersection(@open)
 }
 
 pub fn Controller.is_latched(self, line: LineNumber) -> Bool { @latched.has(line) }
@@ -50,6 +58,14 @@ pub fn Controller.set_masked(edit self, line: LineNumber, is_masked: Bool) {
   }
 
   if is_masked { @masked.add(line) } else { @masked.remove(line) }
+  @open = LineSet.all().without(@masked).without(@paused)
+}
+
+pub fn Controller.set_paused(edit self, lines: LineSet) {
+  claim @paused == lines
+
+  @paused = lines
+  @open = LineSet.all().without(@masked).without(@paused)
 }
 
 // Call this before a line's handlers run and not after, so that an edge which arrives while they

@@ -73,8 +73,8 @@ pub fn Cpu.raise(edit self, device: Device) {
   edit pin = @pins[device.index]
   line = pin.line
   pin.meter.request(@now)
+  if @controller.is_latched(line) { return }
   if pin.signal == :pulses {
-    if @controller.is_latched(line) { return }
     @controller.pulse(line)
   } else {
     if pin.signal == :high { return }
@@ -174,6 +174,10 @@ internal fn Cpu.keep_busy_until(edit self, end: Duration) { (@free_at, @next_ste
 internal fn Cpu.ready_lines(self) -> LineSet { @controller.ready() }
 
 internal fn Cpu.masked_lines(self) -> LineSet { @controller.masked }
+
+internal fn Cpu.paused_lines(self) -> LineSet { @controller.paused }
+
+internal fn Cpu.set_paused(edit self, lines: LineSet) { @controller.set_paused(lines) }
 
 internal fn Cpu.ready_since(self, line: LineNumber) -> Duration { @wires[line].ready_since }
 

@@ -10,6 +10,8 @@ pub type LineSet { bits: u64 = 0 }
 
 pub fn LineSet.empty() -> LineSet { LineSet {} }
 
+pub fn LineSet.all() -> LineSet { LineSet { bits: ~u64(0) } }
+
 pub fn LineSet.is_empty(self) -> Bool { @bits == 0 }
 
 pub fn LineSet.has(self, line: LineNumber) -> Bool { (@bits >> line) & 1 == 1 }

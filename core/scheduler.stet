@@ -35,23 +35,24 @@ pub type Scheduler {
   pub cpu: Cpu,
   added: LineSet,
   guard: StormGuard,
-  pass: Pass,               // The latest, which may be over.
-  was_suspects_turn: Bool,  // Whether the last pass was for a line that had stormed.
+  pass: Pass,  // The latest, which may be over.
   last_suspect: LineNumber,
   clock: WorkClock,
 }
 
 // One call of each of a line's handlers, in the order that they were attached. Nothing interrupts
 // a pass, and masking its line doesn't cut it short, since the later handlers would miss the edge.
-type Pass { line: LineNumber, is_poll: Bool, next: Device? }
+type Pass { line: LineNumber, kind: PassKind, next: Device? }
+
+// Those after the first are for lines that have stormed.
+type PassKind = healthy | retry | poll
 
 pub fn Scheduler.new(share: Share) -> Scheduler {
   Scheduler {
     cpu: Cpu.new(),
     added: LineSet.empty(),
     guard: StormGuard.new(),
-    pass: Pass { line: 0, is_poll: false, next: none },
-    was_suspects_turn: false,
+    pass: Pass { line: 0, kind: :healthy, next: none },
     last_suspect: line_count - 1,
     clock: WorkClock.new(share),
   }
@@ -98,18 +99,18 @@ pub inline fn Scheduler.step(edit self) -> Job? {
   @cpu.advance_to(@cpu.next_step_at)
   device = @pass.next else @start_routine_pass() else return :bottom_half(try @review())
   @pass.next = @cpu.device_after(device)
-  :handler(Call { device, is_asking: @cpu.serve(device), is_poll: @pass.is_poll })
+  :handler(Call { device, is_asking: @cpu.serve(device), is_poll: @pass.kind == :poll })
 }
 
 // Does what a review would, if it's plain to see that a healthy line goes next. Returns that line's
 // first device.
 inline fn Scheduler.start_routine_pass(edit self) -> Device? {
   if @cpu.now >= @cpu.review_at { return none }
-  ready = @unpaused_ready_lines()
+  ready = @cpu.ready_lines()
   if not ready.intersection(@guard.suspect).is_empty() { return none }
   line = try ready.most_urgent()
   if not @admit(line) { return none }
-  (@pass.line, @pass.is_poll, @was_suspects_turn) = (line, false, false)
+  (@pass.line, @pass.kind) = (line, :healthy)
   @cpu.first_device(line)
 }
 
@@ -119,7 +120,12 @@ fn Scheduler.review(edit self) -> BottomHalf? {
   hint.no_inline()
 
   now = @cpu.now
-  @guard.wake(now)
+  if now >= @guard.next_alarm {
+    var paused = @cpu.paused_lines()
+    @guard.wake(edit paused, now)
+    @cpu.set_paused(paused)
+  }
+
   is_running = @clock.is_running(now)
   if not is_running and @cpu.queue.finish() { @clock.end_slice() }
   if @clock.holds_off_interrupts(now) {
@@ -154,12 +160,12 @@ pub inline fn Scheduler.charge_handler(edit self, cost: Cost) {
 
   if @pass.next is not none { return }
   @guard.end_pass(@pass.line, end)
-  if @pass.is_poll {
+  if @pass.kind == :poll {
     @guard.plan_poll(@pass.line, end)
     @cpu.review_by(@guard.next_alarm)
   }
 
-  if @unpaused_ready_lines().is_empty() { @cpu.step_at(@cpu.review_at) }
+  if @cpu.ready_lines().is_empty() { @cpu.step_at(@cpu.review_at) }
 }
 
 pub fn Scheduler.charge_bottom_half(edit self, cost: Cost) {
@@ -169,8 +175,6 @@ pub fn Scheduler.charge_bottom_half(edit self, cost: Cost) {
   @cpu.request_review()
 }
 
-fn Scheduler.unpaused_ready_lines(self) -> LineSet { @cpu.ready_lines().without(@guard.paused) }
-
 fn Scheduler.due_polls(self) -> LineSet { @guard.poll_due.without(@cpu.masked_lines()) }
 
 // Healthy lines go by priority. Lines that have stormed give theirs up, and go round in turn, with
@@ -178,44 +182,50 @@ fn Scheduler.due_polls(self) -> LineSet { @guard.poll_due.without(@cpu.masked_li
 // polls and retries neither starve the healthy lines nor are starved by them.
 fn Scheduler.choose_line(self) -> LineNumber? {
   claim if result is some(line) { not @cpu.masked_lines().has(line) }
-  claim if result is some(line) and @guard.paused.has(line) { @guard.poll_due.has(line) }
+  claim if result is some(line) and @cpu.paused_lines().has(line) { @guard.poll_due.has(line) }
 
   // If any line may be served, then one is.
   claim every line: LineNumber {
-    if @cpu.ready_lines().has(line) and not @guard.paused.has(line) { result is not none }
+    if @cpu.ready_lines().has(line) and not @cpu.paused_lines().has(line) { result is not none }
   }
 
   // A line that has stormed never goes twice in a row while a healthy one waits.
   claim every line: LineNumber {
-    if @was_suspects_turn
+    if @pass.kind != :healthy
         and @cpu.ready_lines().has(line)
-        and not @guard.paused.has(line)
+        and not @cpu.paused_lines().has(line)
         and not @guard.suspect.has(line) {
       result is some(chosen) and chosen <= line and not @guard.suspect.has(chosen)
     }
   }
 
-  waiting = @unpaused_ready_lines().union(@due_polls())
+  waiting = @cpu.ready_lines().union(@due_polls())
   suspects = waiting.intersection(@guard.suspect)
   if suspects.is_empty() { return waiting.most_urgent() }
   healthy = waiting.without(suspects)
-  if @was_suspects_turn and not healthy.is_empty() { return healthy.most_urgent() }
+  if @pass.kind != :healthy and not healthy.is_empty() { return healthy.most_urgent() }
   suspects.next_after(@last_suspect)
 }
 
 fn Scheduler.start_pass(edit self, line: LineNumber) {
   is_suspect = @guard.suspect.has(line)
-  is_poll = @guard.paused.has(line)
+  is_poll = @cpu.paused_lines().has(line)
   if is_poll { @guard.start_poll(line) } else if not @admit(line) { return }
-  @was_suspects_turn = is_suspect
   if is_suspect { @last_suspect = line }
-  @pass = Pass { line, is_poll, next: @cpu.first_device(line) }
+  kind: PassKind = if is_poll { :poll } else if is_suspect { :retry } else { :healthy }
+  @pass = Pass { line, kind, next: @cpu.first_device(line) }
 }
 
 // Returns false if the line turns out to be storming. Its edge then stays latched, and polls leave
 // it there too.
 inline fn Scheduler.admit(edit self, line: LineNumber) -> Bool {
-  if not @guard.admit(line, @cpu.ready_since(line), @cpu.now) { return false }
+  if not @guard.admit(line, @cpu.ready_since(line), @cpu.now) {
+    var paused = @cpu.paused_lines()
+    paused.add(line)
+    @cpu.set_paused(paused)
+    return false
+  }
+
   @cpu.acknowledge(line)
   true
 }

@@ -46,7 +46,6 @@ type Watch {
 
 pub type StormGuard {
   watches: [Watch; line_count] = [Watch {}; line_count],
-  pub readonly paused: LineSet = LineSet.empty(),
   pub readonly suspect: LineSet = LineSet.empty(),  // Paused or on trial.
   pub readonly poll_due: LineSet = LineSet.empty(),
   pub readonly next_alarm: Duration = no_alarm,  // `wake` has nothing to do before this.
@@ -93,7 +92,6 @@ fn StormGuard.pause(edit self, line: LineNumber, now: Duration) {
   watch.start_window()
   watch.storms += 1
   watch.retry_at = now + watch.policy.pause
-  @paused.add(line)
   @suspect.add(line)
   @plan_poll(line, now)
 }
@@ -114,15 +112,14 @@ pub fn StormGuard.end_pass(edit self, line: LineNumber, now: Duration) {
 }
 
 // Ends the pauses that have run out, and marks the polls that are due. Call it between passes.
-pub fn StormGuard.wake(edit self, now: Duration) {
-  if now < @next_alarm { return }
+pub fn StormGuard.wake(edit self, edit paused: LineSet, now: Duration) {
   @next_alarm = no_alarm
-  var rest = copy @paused
+  var rest = copy paused
   while rest.most_urgent() is some(line) {
     rest.remove(line)
     edit watch = @watches[line]
     if watch.retry_at <= now {
-      @paused.remove(line)
+      paused.remove(line)
       @poll_due.remove(line)
 
       // A pause isn't evidence that the line has calmed down.
