@@ -15,10 +15,20 @@ pub type Device { pub readonly index: Size }
 
 Device is Equal
 
+// A `Device?` in one word instead of two, which is also quicker to copy and to test.
+internal type Link { index: Int = -1 }
+
+internal fn Link.empty() -> Link { Link {} }
+
+internal fn Link.to(device: Device) -> Link { Link { index: device.index } }
+
+internal fn Link.device(self) -> Device? {
+  if @index < 0 { none } else { Device { index: @index } }
+}
+
 type Wire {
-  trigger: Trigger,
   first: Device = Device { index: 0 },  // This means nothing until `last` is set.
-  last: Device? = none,
+  last: Link = Link {},
   asserting_count: Size = 0,
   masking_count: Size = 0,
   ready_since: Duration = 0s,  // This only means something while the line is ready.
@@ -29,7 +39,7 @@ type Signal = pulses | low | high
 
 type Pin {
   line: LineNumber,
-  next: Device? = none,  // The one that was attached to the line after it.
+  next: Link = Link {},  // The one that was attached to the line after it.
   signal: Signal,
   is_masking: Bool = false,
   meter: WaitMeter = WaitMeter.new(),
@@ -47,6 +57,7 @@ pub unique type Cpu {
   // A step that comes before this needs no review, unless a line that has stormed is ready.
   internal readonly review_at: Duration,
   controller: Controller,
+  level_lines: LineSet,
   wires: [Wire; line_count],
   pins: List<Pin>,
   internal queue: Queue,
@@ -61,7 +72,8 @@ internal fn Cpu.new() -> Cpu {
     next_step_at: 0s,
     review_at: 0s,
     controller: Controller.new(),
-    wires: [Wire { trigger: :edge }; line_count],
+    level_lines: LineSet.empty(),
+    wires: [Wire {}; line_count],
     pins: [],
     queue: Queue.new(),
   }
@@ -146,15 +158,20 @@ pub fn Cpu.bottom_half_waits(self, work: BottomHalf) -> Waits { @queue.waits(wor
 // The rest is for the scheduler.
 
 internal fn Cpu.set_trigger(edit self, line: LineNumber, trigger: Trigger) {
-  @wires[line].trigger = trigger
+  if trigger == :level { @level_lines.add(line) }
 }
 
 internal fn Cpu.add_device(edit self, line: LineNumber) -> Device {
   device = Device { index: @pins.size }
   edit wire = @wires[line]
-  @pins.push(Pin { line, signal: if wire.trigger == :edge { :pulses } else { :low } })
-  if wire.last is some(last) { @pins[last.index].next = device } else { wire.first = device }
-  wire.last = device
+  @pins.push(Pin { line, signal: if @level_lines.has(line) { :low } else { :pulses } })
+  if wire.last.device() is some(last) {
+    @pins[last.index].next = Link.to(device)
+  } else {
+    wire.first = device
+  }
+
+  wire.last = Link.to(device)
   device
 }
 
@@ -185,7 +202,7 @@ internal fn Cpu.acknowledge(edit self, line: LineNumber) { @controller.acknowled
 
 internal fn Cpu.first_device(self, line: LineNumber) -> Device { @wires[line].first }
 
-internal fn Cpu.device_after(self, device: Device) -> Device? { @pins[device.index].next }
+internal fn Cpu.device_after(self, device: Device) -> Link { @pins[device.index].next }
 
 // Ends a device's wait as its handler starts, and says whether it was asking for attention.
 internal fn Cpu.serve(edit self, device: Device) -> Bool {

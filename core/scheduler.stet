@@ -7,7 +7,7 @@
 
 import hint
 import ./bottom_halves { BottomHalf }
-import ./cpu { Cpu, Device, Trigger }
+import ./cpu { Cpu, Device, Link, Trigger }
 import ./lines { LineNumber, LineSet, line_count }
 import ./storms { LineReport, StormGuard, StormPolicy }
 import ./work_clock { Share, WorkClock }
@@ -42,7 +42,7 @@ pub type Scheduler {
 
 // One call of each of a line's handlers, in the order that they were attached. Nothing interrupts
 // a pass, and masking its line doesn't cut it short, since the later handlers would miss the edge.
-type Pass { line: LineNumber, kind: PassKind, next: Device? }
+type Pass { line: LineNumber, kind: PassKind, next: Link }
 
 // Those after the first are for lines that have stormed.
 type PassKind = healthy | retry | poll
@@ -52,7 +52,7 @@ pub fn Scheduler.new(share: Share) -> Scheduler {
     cpu: Cpu.new(),
     added: LineSet.empty(),
     guard: StormGuard.new(),
-    pass: Pass { line: 0, kind: :healthy, next: none },
+    pass: Pass { line: 0, kind: :healthy, next: Link.empty() },
     last_suspect: line_count - 1,
     clock: WorkClock.new(share),
   }
@@ -70,8 +70,8 @@ pub fn Scheduler.add_device(edit self, line: LineNumber) -> Device {
 
   // A pass is closed as its last handler starts, but a device can join it until that one ends.
   is_handling = @cpu.free_at > 0s and @cpu.now <= @cpu.free_at
-  if is_handling and @pass.line == line and @pass.next is none {
-    @pass.next = device
+  if is_handling and @pass.line == line and @pass.next.device() is none {
+    @pass.next = Link.to(device)
     @cpu.request_step()
   }
 
@@ -93,11 +93,15 @@ pub inline fn Scheduler.step(edit self) -> Job? {
 
   // A bottom half never starts while another run of any of them, or a handler, is unfinished.
   tested claim if result is some(:bottom_half(_)) {
-    not @clock.is_running(@cpu.now) and @pass.next is none and @cpu.free_at <= @cpu.now
+    not @clock.is_running(@cpu.now) and @pass.next.device() is none and @cpu.free_at <= @cpu.now
   }
 
   @cpu.advance_to(@cpu.next_step_at)
-  device = @pass.next else @start_routine_pass() else return :bottom_half(try @review())
+  device = @pass.next.device() else @start_routine_pass() else {
+    if @review() is some(work) { return :bottom_half(work) }
+    try @pass.next.device()
+  }
+
   @pass.next = @cpu.device_after(device)
   :handler(Call { device, is_asking: @cpu.serve(device), is_poll: @pass.kind == :poll })
 }
@@ -114,7 +118,7 @@ inline fn Scheduler.start_routine_pass(edit self) -> Device? {
   @cpu.first_device(line)
 }
 
-// Sets up a pass for the next step, or else plans when that step will be. Returns a bottom half if
+// Starts a pass, or else plans when the next step will be. Returns a bottom half if
 // one starts now.
 fn Scheduler.review(edit self) -> BottomHalf? {
   hint.no_inline()
@@ -158,7 +162,7 @@ pub inline fn Scheduler.charge_handler(edit self, cost: Cost) {
     if @clock.holds_off_interrupts(now) { @cpu.review_by(now) }
   }
 
-  if @pass.next is not none { return }
+  if @pass.next.device() is not none { return }
   @guard.end_pass(@pass.line, end)
   if @pass.kind == :poll {
     @guard.plan_poll(@pass.line, end)
@@ -213,7 +217,7 @@ fn Scheduler.start_pass(edit self, line: LineNumber) {
   if is_poll { @guard.start_poll(line) } else if not @admit(line) { return }
   if is_suspect { @last_suspect = line }
   kind: PassKind = if is_poll { :poll } else if is_suspect { :retry } else { :healthy }
-  @pass = Pass { line, kind, next: @cpu.first_device(line) }
+  @pass = Pass { line, kind, next: Link.to(@cpu.first_device(line)) }
 }
 
 // Returns false if the line turns out to be storming. Its edge then stays latched, and polls leave
