@@ -55,6 +55,13 @@ pub fn LineSet.most_urgent(self) -> LineNumber? {
   if @bits == 0 { none } else { @bits.trailing_zeros() }
 }
 
+pub fn LineSet.take_most_urgent(edit self) -> LineNumber? {
+  if @bits == 0 { return none }
+  line = @bits.trailing_zeros()
+  @bits &= @bits - 1
+  line
+}
+
 // The first member after `last`, going round from line 63 to line 0.
 pub fn LineSet.next_after(self, last: LineNumber) -> LineNumber? {
   claim if result is some(found) { @has(found) }

@@ -139,10 +139,15 @@ fn Scheduler.review(edit self) -> BottomHalf? {
     @cpu.plan(review_at: if @due_polls().is_empty() { @next_alarm() } else { now }, step_at: now)
     return none
   } else {
-    @cpu.plan(review_at: @next_alarm(), step_at: @next_alarm())
+    @sleep_until_alarm()
   }
 
   if is_running { none } else { @cpu.queue.take_first(now) }
+}
+
+fn Scheduler.sleep_until_alarm(edit self) {
+  alarm = @next_alarm()
+  @cpu.plan(review_at: alarm, step_at: alarm)
 }
 
 // When a poll falls due, a pause runs out or a bottom half ends. Handlers can make that later, but
@@ -175,9 +180,16 @@ pub inline fn Scheduler.charge_handler(edit self, cost: Cost) {
 pub fn Scheduler.charge_bottom_half(edit self, cost: Cost) {
   claim never allocates
 
-  @clock.start_work(@cpu.now, cost)
-  @cpu.request_review()
+  now = @cpu.now
+  @clock.start_work(now, cost)
+  if @waiting_lines().is_empty() and not @clock.holds_off_interrupts(now) {
+    @sleep_until_alarm()
+  } else {
+    @cpu.request_review()
+  }
 }
+
+fn Scheduler.waiting_lines(self) -> LineSet { @cpu.ready_lines().union(@due_polls()) }
 
 fn Scheduler.due_polls(self) -> LineSet { @guard.poll_due.without(@cpu.masked_lines()) }
 
@@ -203,7 +215,7 @@ fn Scheduler.choose_line(self) -> LineNumber? {
     }
   }
 
-  waiting = @cpu.ready_lines().union(@due_polls())
+  waiting = @waiting_lines()
   suspects = waiting.intersection(@guard.suspect)
   if suspects.is_empty() { return waiting.most_urgent() }
   healthy = waiting.without(suspects)

@@ -49,6 +49,7 @@ pub type StormGuard {
   pub readonly suspect: LineSet = LineSet.empty(),  // Paused or on trial.
   pub readonly poll_due: LineSet = LineSet.empty(),
   pub readonly next_alarm: Duration = no_alarm,  // `wake` has nothing to do before this.
+  next_retry: Duration = no_alarm,               // When the first pause runs out.
 }
 
 pub fn StormGuard.new() -> StormGuard { StormGuard {} }
@@ -92,6 +93,7 @@ fn StormGuard.pause(edit self, line: LineNumber, now: Duration) {
   watch.start_window()
   watch.storms += 1
   watch.retry_at = now + watch.policy.pause
+  @next_retry = min(@next_retry, watch.retry_at)
   @suspect.add(line)
   @plan_poll(line, now)
 }
@@ -99,7 +101,7 @@ fn StormGuard.pause(edit self, line: LineNumber, now: Duration) {
 pub fn StormGuard.plan_poll(edit self, line: LineNumber, now: Duration) {
   edit watch = @watches[line]
   watch.poll_at = now + watch.policy.poll_interval
-  @next_alarm = min(@next_alarm, min(watch.poll_at, watch.retry_at))
+  @next_alarm = min(@next_alarm, min(watch.poll_at, @next_retry))
 }
 
 pub fn StormGuard.start_poll(edit self, line: LineNumber) {
@@ -113,10 +115,20 @@ pub fn StormGuard.end_pass(edit self, line: LineNumber, now: Duration) {
 
 // Ends the pauses that have run out, and marks the polls that are due. Call it between passes.
 pub fn StormGuard.wake(edit self, edit paused: LineSet, now: Duration) {
-  @next_alarm = no_alarm
+  if now >= @next_retry { @end_pauses(edit paused, now) }
+  var next_alarm = @next_retry, rest = paused.without(@poll_due)
+  while rest.take_most_urgent() is some(line) {
+    poll_at = @watches[line].poll_at
+    if poll_at <= now { @poll_due.add(line) } else { next_alarm = min(next_alarm, poll_at) }
+  }
+
+  @next_alarm = next_alarm
+}
+
+fn StormGuard.end_pauses(edit self, edit paused: LineSet, now: Duration) {
+  @next_retry = no_alarm
   var rest = copy paused
-  while rest.most_urgent() is some(line) {
-    rest.remove(line)
+  while rest.take_most_urgent() is some(line) {
     edit watch = @watches[line]
     if watch.retry_at <= now {
       paused.remove(line)
@@ -124,11 +136,8 @@ pub fn StormGuard.wake(edit self, edit paused: LineSet, now: Duration) {
 
       // A pause isn't evidence that the line has calmed down.
       watch.quiet_since = max(watch.quiet_since, watch.retry_at)
-    } else if watch.poll_at <= now {
-      @poll_due.add(line)
-      @next_alarm = min(@next_alarm, watch.retry_at)
     } else {
-      @next_alarm = min(@next_alarm, min(watch.poll_at, watch.retry_at))
+      @next_retry = min(@next_retry, watch.retry_at)
     }
   }
 }
