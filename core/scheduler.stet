@@ -226,7 +226,13 @@ fn Scheduler.choose_line(self) -> LineNumber? {
 fn Scheduler.start_pass(edit self, line: LineNumber) {
   is_suspect = @guard.suspect.has(line)
   is_poll = @cpu.paused_lines().has(line)
-  if is_poll { @guard.start_poll(line) } else if not @admit(line) { return }
+  if is_poll {
+    @guard.start_poll(line)
+  } else {
+    if is_suspect { @guard.judge_trial(line, @cpu.ready_since(line)) }
+    if not @admit(line) { return }
+  }
+
   if is_suspect { @last_suspect = line }
   kind: PassKind = if is_poll { :poll } else if is_suspect { :retry } else { :healthy }
   @pass = Pass { line, kind, next: Link.to(@cpu.first_device(line)) }

@@ -39,7 +39,7 @@ type Watch {
   quiet_since: Duration = 0s,
   retry_at: Duration = 0s,
   poll_at: Duration = 0s,
-  earlier_interrupts: Int = 0,  // Those before this window.
+  interrupts: Int = 0,
   polls: Int = 0,
   storms: Int = 0,
 }
@@ -67,30 +67,35 @@ pub inline fn StormGuard.admit(
   now: Duration,
 ) -> Bool {
   edit watch = @watches[line]
-  watch.window_quiet += max(ready_since.micros() - watch.quiet_since.micros(), 0)
-  if watch.window_quiet >= watch.policy.window.micros() {
-    watch.start_window()
-    @suspect.remove(line)
-  }
 
-  if watch.window_count >= watch.policy.limit {
+  // These choose values instead of branching, since the processor can't predict a window's end.
+  quiet = watch.quiet_until(ready_since)
+  is_new_window = quiet >= watch.policy.window.micros()
+  count = if is_new_window { 0 } else { watch.window_count }
+  watch.window_quiet = if is_new_window { 0 } else { quiet }
+  if count >= watch.policy.limit {
     @pause(line, now)
     return false
   }
 
-  watch.window_count += 1
+  watch.window_count = count + 1
+  watch.interrupts += 1
   true
 }
 
-fn Watch.start_window(edit self) {
-  @earlier_interrupts += @window_count
-  @window_count = 0
-  @window_quiet = 0
+// Ends a line's trial if it has got through a window. Call it before `admit` starts the next.
+pub fn StormGuard.judge_trial(edit self, line: LineNumber, ready_since: Duration) {
+  watch = @watches[line]
+  if watch.quiet_until(ready_since) >= watch.policy.window.micros() { @suspect.remove(line) }
+}
+
+fn Watch.quiet_until(self, ready_since: Duration) -> Int {
+  @window_quiet + max(ready_since.micros() - @quiet_since.micros(), 0)
 }
 
 fn StormGuard.pause(edit self, line: LineNumber, now: Duration) {
   edit watch = @watches[line]
-  watch.start_window()
+  (watch.window_count, watch.window_quiet) = (0, 0)
   watch.storms += 1
   watch.retry_at = now + watch.policy.pause
   @next_retry = min(@next_retry, watch.retry_at)
@@ -147,7 +152,7 @@ pub fn StormGuard.report(self, line: LineNumber, now: Duration) -> LineReport {
   unpaused: Health = if @suspect.has(line) { :on_trial } else { :healthy }
   LineReport {
     health: if now < watch.retry_at { :paused } else { unpaused },
-    interrupts: watch.earlier_interrupts + watch.window_count,
+    interrupts: watch.interrupts,
     polls: watch.polls,
     storms: watch.storms,
   }
