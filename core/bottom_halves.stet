@@ -27,6 +27,8 @@ pub fn Queue.add_bottom_half(edit self) -> BottomHalf {
 
 // One that's already waiting keeps its place.
 pub fn Queue.schedule(edit self, work: BottomHalf, now: Duration) {
+  proved require now >= 0s
+
   was_waiting = @entries[work.index].meter.is_waiting()
   @entries[work.index].meter.request(now)
   if was_waiting { return }

@@ -64,6 +64,7 @@ pub unique type Cpu {
 }
   // No step comes before the last handler has ended.
   claim @free_at <= @next_step_at
+  claim @now >= 0s and @free_at >= 0s
 
 internal fn Cpu.new() -> Cpu {
   Cpu {
@@ -175,7 +176,11 @@ internal fn Cpu.add_device(edit self, line: LineNumber) -> Device {
   device
 }
 
-internal fn Cpu.advance_to(edit self, time: Duration) { @now = time }
+internal fn Cpu.advance_to(edit self, time: Duration) {
+  proved require time >= 0s
+
+  @now = time
+}
 
 internal fn Cpu.step_at(edit self, time: Duration) { @next_step_at = max(time, @free_at) }
 
@@ -186,7 +191,11 @@ internal fn Cpu.plan(edit self, review_at: Duration, step_at: Duration) {
   @step_at(step_at)
 }
 
-internal fn Cpu.keep_busy_until(edit self, end: Duration) { (@free_at, @next_step_at) = (end, end) }
+internal fn Cpu.keep_busy_until(edit self, end: Duration) {
+  proved require end >= @now
+
+  (@free_at, @next_step_at) = (end, end)
+}
 
 internal fn Cpu.ready_lines(self) -> LineSet { @controller.ready() }
 

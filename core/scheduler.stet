@@ -85,14 +85,18 @@ pub fn Scheduler.line_report(self, line: LineNumber) -> LineReport { @guard.repo
 pub fn Scheduler.has_step_before(self, until: Duration) -> Bool { @cpu.next_step_at < until }
 
 // Call this only when there's no step before `time`.
-pub fn Scheduler.skip_to(edit self, time: Duration) { @cpu.advance_to(time) }
+pub fn Scheduler.skip_to(edit self, time: Duration) {
+  proved require time >= 0s
+
+  @cpu.advance_to(time)
+}
 
 // Moves time on to the next step. If a job starts then, the caller has to run it and charge for it.
 pub inline fn Scheduler.step(edit self) -> Job? {
   claim never allocates
 
   // A bottom half never starts while another run of any of them, or a handler, is unfinished.
-  tested claim if result is some(:bottom_half(_)) {
+  claim if result is some(:bottom_half(_)) {
     not @clock.is_running(@cpu.now) and @pass.next.device() is none and @cpu.free_at <= @cpu.now
   }
 
@@ -109,6 +113,18 @@ pub inline fn Scheduler.step(edit self) -> Job? {
 // Does what a review would, if it's plain to see that a healthy line goes next. Returns that line's
 // first device.
 inline fn Scheduler.start_routine_pass(edit self) -> Device? {
+  // It only takes the most urgent line that's ready, and never one that's masked or has stormed.
+  claim if result is not none {
+    (old self).cpu.ready_lines().has(@pass.line)
+      and not @cpu.masked_lines().has(@pass.line)
+      and not @cpu.paused_lines().has(@pass.line)
+      and not @guard.suspect.has(@pass.line)
+  }
+
+  claim every line: LineNumber {
+    if result is not none and (old self).cpu.ready_lines().has(line) { @pass.line <= line }
+  }
+
   if @cpu.now >= @cpu.review_at { return none }
   ready = @cpu.ready_lines()
   if not ready.intersection(@guard.suspect).is_empty() { return none }
@@ -118,8 +134,8 @@ inline fn Scheduler.start_routine_pass(edit self) -> Device? {
   @cpu.first_device(line)
 }
 
-// Starts a pass, or else plans when the next step will be. Returns a bottom half if
-// one starts now.
+// Starts a pass, or else plans when the next step will be. Returns a bottom half if one starts
+// now.
 fn Scheduler.review(edit self) -> BottomHalf? {
   hint.no_inline()
 

@@ -34,6 +34,7 @@ fn WaitMeter.requests(self) -> Int { @served + @merged + @withdrawn + Int(@is_wa
 
 // A request that's merged doesn't restart the wait.
 pub fn WaitMeter.request(edit self, now: Duration) {
+  proved require now >= 0s
   claim @requests() == (old self).requests() + 1
 
   if @is_waiting() { @merged += 1 } else { @waiting_since = now }
@@ -60,6 +61,7 @@ inline fn WaitMeter.end_wait(edit self, now: Duration) -> Int {
 
 pub fn WaitMeter.report(self, now: Duration) -> Waits {
   // Every request is accounted for.
+  claim result.requests == @requests()
   claim result.requests == result.served + result.merged + result.withdrawn + Int(result.is_waiting)
 
   still_waiting = if @is_waiting() { now.micros() - @waiting_since.micros() } else { 0 }
