@@ -6,7 +6,6 @@
 
 pub module
 
-import hint
 import ./core/bottom_halves
 import ./core/cpu
 import ./core/lines
@@ -87,10 +86,10 @@ pub fn Dispatcher.run_until(edit self, time: Duration, edit state: State) {
 }
 
 // Runs one job at most. With a loop here, every call would pay to set that loop up.
-fn Dispatcher.step(edit self, edit state: State) {
-  // Most calls of `run_until` have no step to take, and this keeps it small enough to inline.
-  hint.no_inline()
-
+//
+// There are no vectors here. `simd` lets it use newer bit instructions, and keeps it out of
+// `run_until`, which usually has no step to take and so should be small enough to inline.
+simd fn Dispatcher.step(edit self, edit state: State) {
   job = @scheduler.step() else return
   match job {
     :handler(call) => {

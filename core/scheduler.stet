@@ -5,7 +5,6 @@
 // it calls the next handler of a pass, or starts a pass for a healthy line. Any other is a review,
 // which looks at the alarms, the bottom halves and the lines that have stormed.
 
-import hint
 import ./bottom_halves { BottomHalf }
 import ./cpu { Cpu, Device, Link, Trigger }
 import ./lines { LineNumber, LineSet, line_count }
@@ -137,8 +136,6 @@ inline fn Scheduler.start_routine_pass(edit self) -> Device? {
 // Starts a pass, or else plans when the next step will be. Returns a bottom half if one starts
 // now.
 fn Scheduler.review(edit self) -> BottomHalf? {
-  hint.no_inline()
-
   now = @cpu.now
   if now >= @guard.next_alarm {
     var paused = @cpu.paused_lines()
