@@ -8,7 +8,6 @@ pub type BottomHalf { pub readonly index: Size }
 
 BottomHalf is Equal
 
-// An entry is in the queue exactly when its meter is waiting.
 type Entry { meter: WaitMeter = WaitMeter.new(), next: BottomHalf? = none }
 
 pub type Queue {
@@ -16,7 +15,23 @@ pub type Queue {
   first: BottomHalf? = none,
   last: BottomHalf? = none,
   pub readonly has_work: Bool = false,  // One is waiting, or has started and hasn't finished.
+  pub readonly order: ProofOnly<List<Size>> = proof_only([]),  // The waiting ones' indexes.
 }
+  // A bottom half is in the queue exactly when its meter is waiting, and is never in it twice.
+  claim every index in @order { index < @entries.size }
+  claim every index, entry in @entries { entry.meter.is_waiting() == @order.has(index) }
+  claim every j in 0..@order.size {
+    every i in 0..j { @order[i] != @order[j] }
+  }
+  // The links lead through all of them, in that order.
+  claim @first?.index == @order.first() and @last?.index == @order.last()
+  claim every at, index in @order {
+    @entries.get(index) is some(entry) and entry.next?.index == @order.get(at + 1)
+  }
+  claim every entry in @entries { entry.meter.is_waiting() or entry.next is none }
+  claim @has_work or @order.is_empty()
+  // Only starting a bottom half takes it out of the queue, and nothing gets ahead of it there.
+  claim every pub method except [take_first] { (old @order).is_prefix_of(@order) }
 
 pub fn Queue.new() -> Queue { Queue {} }
 
@@ -28,6 +43,7 @@ pub fn Queue.add_bottom_half(edit self) -> BottomHalf {
 // One that's already waiting keeps its place.
 pub fn Queue.schedule(edit self, work: BottomHalf, now: Duration) {
   proved require now >= 0s
+  claim @order == if (old @order).has(work.index) { old @order } else { old @order + [work.index] }
 
   was_waiting = @entries[work.index].meter.is_waiting()
   @entries[work.index].meter.request(now)
@@ -35,23 +51,32 @@ pub fn Queue.schedule(edit self, work: BottomHalf, now: Duration) {
   if @last is some(last) { @entries[last.index].next = work } else { @first = work }
   @last = work
   @has_work = true
+  @order = proof_only(@order + [work.index])
 }
 
 pub fn Queue.take_first(edit self, now: Duration) -> BottomHalf? {
+  claim result?.index == (old @order).first()
+  claim @order == if result is none { old @order } else { (old @order)[1..] }
+
   work = try @first
   edit entry = @entries[work.index]
   entry.meter.serve(now)
   @first = entry.next.take()
   if @first is none { @last = none }
+  @order = proof_only(@order[1..])
   work
 }
 
 // Call this when no bottom half is running. Returns true if none is waiting either.
 pub fn Queue.finish(edit self) -> Bool {
+  claim result == @order.is_empty() and @has_work == not result
+
   @has_work = @first is not none
   not @has_work
 }
 
 pub fn Queue.waits(self, work: BottomHalf, now: Duration) -> Waits {
+  claim result.is_waiting == @order.has(work.index)
+
   @entries[work.index].meter.report(now)
 }
