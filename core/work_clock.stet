@@ -10,7 +10,7 @@ pub data Share { patience: Duration = 400us, slice: Duration = 100us }
 
 // Times are in microseconds, since a sum of Durations takes several times as long.
 pub type WorkClock {
-  share: Share,
+  pub readonly share: Share,
   work_ends_at: Int = 0,   // When the latest bottom half ends, or ended.
   slice_ends_at: Int = 0,  // When the bottom halves will have had a whole slice.
   held_up: Int = 0,        // The handlers' time during that slice.
@@ -18,10 +18,27 @@ pub type WorkClock {
 
 pub fn WorkClock.new(share: Share) -> WorkClock { WorkClock { share } }
 
+// The processor time that the latest bottom half still needs at `time`.
+pub spec fn WorkClock.work_left(self, time: Int) -> Int { max(@work_ends_at - time, 0) }
+
+// What the bottom halves have yet to get of their slice at `time`.
+pub spec fn WorkClock.slice_left(self, time: Int) -> Int { max(@slice_ends_at - time, 0) }
+
+// How much longer handlers may hold up that slice.
+pub spec fn WorkClock.patience_left(self, time: Int) -> Int {
+  if @slice_left(time) == 0 { 0 } else { max(@share.patience.micros() - @held_up, 0) }
+}
+
 // Whether a bottom half has started, and still needs time.
-pub fn WorkClock.is_running(self, now: Duration) -> Bool { now.micros() < @work_ends_at }
+pub fn WorkClock.is_running(self, now: Duration) -> Bool {
+  claim result == (@work_left(now.micros()) > 0)
+
+  now.micros() < @work_ends_at
+}
 
 pub fn WorkClock.holds_off_interrupts(self, now: Duration) -> Bool {
+  claim result == (@slice_left(now.micros()) > 0 and @patience_left(now.micros()) == 0)
+
   @held_up >= @share.patience.micros() and now.micros() < @slice_ends_at
 }
 
@@ -30,6 +47,9 @@ pub fn WorkClock.work_end(self) -> Duration { @work_ends_at * 1us }
 pub fn WorkClock.slice_end(self) -> Duration { @slice_ends_at * 1us }
 
 pub fn WorkClock.start_work(edit self, now: Duration, cost: Duration) {
+  proved require cost > 0s
+  claim @work_left(now.micros()) == cost.micros()
+
   @work_ends_at = now.micros() + cost.micros()
 }
 
@@ -37,6 +57,22 @@ pub fn WorkClock.start_work(edit self, now: Duration, cost: Duration) {
 // if it was only a gap between interrupts, so that interrupts aren't held off for bottom halves
 // that have had their share anyway.
 pub fn WorkClock.hold_up(edit self, now: Duration, cost: Duration) {
+  spec start = now.micros()
+  spec end = start + cost.micros()
+  proved require cost > 0s
+
+  // None of a handler's time counts as the bottom halves'.
+  claim @work_left(end) == (old self).work_left(start)
+
+  // All of it counts against their patience, which is only renewed once they've had their slice.
+  claim if (old self).slice_left(start) > 0 {
+    @slice_left(end) == (old self).slice_left(start)
+      and @patience_left(end) == max((old self).patience_left(start) - cost.micros(), 0)
+  } else {
+    @slice_left(end) == @share.slice.micros()
+      and @patience_left(end) == max(@share.patience.micros() - cost.micros(), 0)
+  }
+
   is_new_slice = now.micros() >= @slice_ends_at
   held_up = if is_new_slice { 0 } else { @held_up }
   slice_ends_at = if is_new_slice { now.micros() + @share.slice.micros() } else { @slice_ends_at }
