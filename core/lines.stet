@@ -12,7 +12,15 @@ pub fn LineSet.empty() -> LineSet { LineSet {} }
 
 pub fn LineSet.all() -> LineSet { LineSet { bits: ~u64(0) } }
 
-pub fn LineSet.is_empty(self) -> Bool { @bits == 0 }
+pub fn LineSet.is_empty(self) -> Bool {
+  claim every line: LineNumber { not (result and @has(line)) }
+  claim result == (@most_urgent() is none)
+
+  @bits == 0
+}
+
+// A number that rises when a line is added and falls when one is removed, to show that loops end.
+pub spec fn LineSet.weight(self) -> Int { @bits }
 
 pub fn LineSet.has(self, line: LineNumber) -> Bool { (@bits >> line) & 1 == 1 }
 
@@ -56,6 +64,10 @@ pub fn LineSet.most_urgent(self) -> LineNumber? {
 }
 
 pub fn LineSet.take_most_urgent(edit self) -> LineNumber? {
+  claim result == (old self).most_urgent()
+  claim every line: LineNumber { @has(line) == (result != line and (old self).has(line)) }
+  claim result is none or @weight() < (old self).weight()
+
   if @bits == 0 { return none }
   line = @bits.trailing_zeros()
   @bits &= @bits - 1

@@ -32,7 +32,7 @@ const no_alarm = Duration.from_seconds(Int.max_value())
 // A line without a policy is watched like any other, but can't reach its limit.
 const no_limit = StormPolicy { limit: Int.max_value(), window: no_alarm }
 
-type Watch {
+pub data Watch {
   policy: StormPolicy = no_limit,
   window_count: Int = 0,
   window_quiet: Int = 0,  // In microseconds.
@@ -45,17 +45,31 @@ type Watch {
 }
 
 pub type StormGuard {
-  watches: [Watch; line_count] = [Watch {}; line_count],
+  pub readonly watches: [Watch; line_count] = [Watch {}; line_count],
   pub readonly suspect: LineSet = LineSet.empty(),  // Paused or on trial.
   pub readonly poll_due: LineSet = LineSet.empty(),
   pub readonly next_alarm: Duration = no_alarm,  // `wake` has nothing to do before this.
   next_retry: Duration = no_alarm,               // When the first pause runs out.
 }
+  // No window has had more interrupts than its line's limit.
+  claim every watch in @watches {
+    0 <= watch.window_count <= watch.policy.limit
+      and 0 <= watch.window_quiet < watch.policy.window.micros()
+  }
 
 pub fn StormGuard.new() -> StormGuard { StormGuard {} }
 
 pub fn StormGuard.set_policy(edit self, line: LineNumber, policy: StormPolicy?) {
-  @watches[line].policy = policy else no_limit
+  claim if policy is some(chosen) { @watches[line].policy == chosen }
+
+  @watches[line] = Watch { policy: policy else no_limit }
+}
+
+// How many interrupts the line's window will have had, if it gets this one. The window starts
+// again once the line has been quiet for all of it.
+pub spec fn Watch.count_with(self, ready_since: Duration) -> Int {
+  gap = if ready_since > @quiet_since { ready_since.micros() - @quiet_since.micros() } else { 0 }
+  if @window_quiet + gap >= @policy.window.micros() { 1 } else { @window_count + 1 }
 }
 
 // Counts an interrupt that's about to be delivered. If it's one too many, pauses the line instead
@@ -66,6 +80,25 @@ pub inline fn StormGuard.admit(
   ready_since: Duration,
   now: Duration,
 ) -> Bool {
+  spec was = old @watches[line]
+  claim result == (was.count_with(ready_since) <= was.policy.limit)
+  claim if result {
+    @watches[line].window_count == was.count_with(ready_since)
+  } else {
+    @suspect.has(line)
+      and @watches[line].retry_at == now + was.policy.pause
+      and @watches[line].poll_at == now + was.policy.poll_interval
+  }
+
+  // A line that's never quiet never gets a new window, however slow its handlers are.
+  claim if result and ready_since <= was.quiet_since {
+    @watches[line].window_count == was.window_count + 1
+  }
+
+  // The first interrupt after a pause is always delivered, so a retry can't be put off for good.
+  claim if was.window_count == 0 { result }
+  claim result or @watches[line].window_count == 0
+
   edit watch = @watches[line]
 
   // These choose values instead of branching, since the processor can't predict a window's end.
@@ -85,6 +118,9 @@ pub inline fn StormGuard.admit(
 
 // Ends a line's trial if it has got through a window. Call it before `admit` starts the next.
 pub fn StormGuard.judge_trial(edit self, line: LineNumber, ready_since: Duration) {
+  // A line that's never quiet stays on trial.
+  claim if ready_since <= @watches[line].quiet_since { @suspect == old @suspect }
+
   watch = @watches[line]
   if watch.quiet_until(ready_since) >= watch.policy.window.micros() { @suspect.remove(line) }
 }
@@ -118,11 +154,50 @@ pub fn StormGuard.end_pass(edit self, line: LineNumber, now: Duration) {
   @watches[line].quiet_since = now
 }
 
+// Whether the alarm is set in time for every pause to end, and for every poll to fall due. The
+// line that's being polled has no next poll yet.
+pub spec fn StormGuard.keeps_watch(self, paused: LineSet, polling: LineNumber?) -> Bool {
+  @next_alarm <= @next_retry and every line: LineNumber {
+    if paused.has(line) {
+      @suspect.has(line)
+        and @next_retry <= @watches[line].retry_at
+        and (@poll_due.has(line) or @next_alarm <= @watches[line].poll_at or polling == line)
+    } else {
+      not @poll_due.has(line)
+    }
+  }
+}
+
 // Ends the pauses that have run out, and marks the polls that are due. Call it between passes.
 pub fn StormGuard.wake(edit self, edit paused: LineSet, now: Duration) {
+  spec kept_watch = (old self).keeps_watch(old paused, none)
+  claim terminates
+  claim now < @next_alarm or @next_alarm == no_alarm
+  claim if kept_watch { @keeps_watch(paused, none) }
+  claim if kept_watch { @only_ended_pauses(old self, old paused, paused, now) }
+  claim every line: LineNumber {
+    if kept_watch {
+      @poll_due.has(line)
+        == (paused.has(line) and ((old @poll_due).has(line) or @watches[line].poll_at <= now))
+    }
+  }
+
   if now >= @next_retry { @end_pauses(edit paused, now) }
   var next_alarm = @next_retry, rest = paused.without(@poll_due)
+  spec before = @poll_due
   while rest.take_most_urgent() is some(line) {
+    decreases rest.weight()
+    invariant next_alarm <= @next_retry and (now < next_alarm or next_alarm == no_alarm)
+    invariant every other: LineNumber {
+      poll_at = @watches[other].poll_at
+      if rest.has(other) {
+        paused.has(other) and not before.has(other) and not @poll_due.has(other)
+      } else {
+        @poll_due.has(other) == (before.has(other) or (paused.has(other) and poll_at <= now))
+          and (not paused.has(other) or @poll_due.has(other) or next_alarm <= poll_at)
+      }
+    }
+
     poll_at = @watches[line].poll_at
     if poll_at <= now { @poll_due.add(line) } else { next_alarm = min(next_alarm, poll_at) }
   }
@@ -130,10 +205,55 @@ pub fn StormGuard.wake(edit self, edit paused: LineSet, now: Duration) {
   @next_alarm = next_alarm
 }
 
+// Whether just those pauses have ended that ran out by `now`, and the other watches are as they
+// were.
+pub spec fn StormGuard.only_ended_pauses(
+  self,
+  was: StormGuard,
+  was_paused: LineSet,
+  paused: LineSet,
+  now: Duration,
+) -> Bool {
+  every line: LineNumber {
+    watch = was.watches[line]
+    has_ended = was_paused.has(line) and watch.retry_at <= now
+    paused.has(line) == (was_paused.has(line) and not has_ended)
+      and @watches[line] == if has_ended { watch.after_pause() } else { watch }
+  }
+}
+
+spec fn Watch.after_pause(self) -> Watch {
+  Watch { ..self, quiet_since: max(@quiet_since, @retry_at) }
+}
+
 fn StormGuard.end_pauses(edit self, edit paused: LineSet, now: Duration) {
+  claim @only_ended_pauses(old self, old paused, paused, now)
+  claim now < @next_retry or @next_retry == no_alarm
+  claim every line: LineNumber {
+    if paused.has(line) { @next_retry <= @watches[line].retry_at }
+  }
+
+  claim every line: LineNumber {
+    @poll_due.has(line)
+      == ((old @poll_due).has(line) and paused.has(line) == (old paused).has(line))
+  }
+
   @next_retry = no_alarm
   var rest = copy paused
   while rest.take_most_urgent() is some(line) {
+    decreases rest.weight()
+    invariant now < @next_retry or @next_retry == no_alarm
+    invariant every other: LineNumber {
+      was = (old @watches)[other]
+      is_done = (old paused).has(other) and not rest.has(other)
+      has_ended = is_done and was.retry_at <= now
+      (not rest.has(other) or (old paused).has(other))
+        and paused.has(other) == ((old paused).has(other) and not has_ended)
+        and @poll_due.has(other) == ((old @poll_due).has(other) and not has_ended)
+        and @watches[other] == (if has_ended { was.after_pause() } else { was })
+        and (not is_done or has_ended or @next_retry <= was.retry_at)
+    }
+
     edit watch = @watches[line]
     if watch.retry_at <= now {
       paused.remove(line)
