@@ -62,6 +62,8 @@ pub fn Dispatcher.attach(
   line: Line,
   take handler: fn(edit State, edit Cpu, Call) -> Cost,
 ) -> Device {
+  require @scheduler.added.has(line.number)
+
   @handlers.push(handler)
   @scheduler.add_device(line.number)
 }

@@ -32,7 +32,7 @@ LineTaken is Shown {
 
 pub type Scheduler {
   pub cpu: Cpu,
-  added: LineSet,
+  pub readonly added: LineSet,
   guard: StormGuard,
   pass: Pass,  // The latest, which may be over.
   last_suspect: LineNumber,
