@@ -7,9 +7,9 @@
 pub module
 
 import ./core/bottom_halves
-import ./core/cpu
 import ./core/lines
-import ./core/scheduler { Scheduler }
+import ./core/machine
+import ./core/scheduler { JobInHand, Scheduler }
 import ./core/work_clock
 import ./core/storms
 import ./core/waits
@@ -17,15 +17,14 @@ import ./core/waits
 pub type BottomHalf = bottom_halves.BottomHalf
 pub type Call = scheduler.Call
 pub type Cost = scheduler.Cost
-pub type Cpu = cpu.Cpu
-pub type Device = cpu.Device
+pub type Device = machine.Device
 pub type Health = storms.Health
 pub type LineNumber = lines.LineNumber
 pub type LineReport = storms.LineReport
 pub type LineTaken = scheduler.LineTaken
 pub type Share = work_clock.Share
 pub type StormPolicy = storms.StormPolicy
-pub type Trigger = cpu.Trigger
+pub type Trigger = machine.Trigger
 pub type Waits = waits.Waits
 
 // A line that has been added. Use it only with the dispatcher that it came from.
@@ -34,13 +33,17 @@ pub type Line { pub readonly number: LineNumber }
 // State is whatever your drivers share. They're given it and the Cpu, but not the dispatcher, so
 // none of them can call back into `run_until`.
 pub type Dispatcher<State: Owned> {
-  scheduler: Scheduler,
+  cpu: Cpu,
   handlers: List<fn(edit State, edit Cpu, Call) -> Cost>,
   bottom_halves: List<fn(edit State, edit Cpu, BottomHalf) -> Cost>,
 }
 
 pub fn Dispatcher.new(share: Share = Share {}) -> Dispatcher<State> {
-  Dispatcher { scheduler: Scheduler.new(share), handlers: [], bottom_halves: [] }
+  Dispatcher {
+    cpu: Cpu { now: 0s, scheduler: Scheduler.new(share) },
+    handlers: [],
+    bottom_halves: [],
+  }
 }
 
 // Sets up one of the 64 lines. Its number is also its priority, and line 0 is the most urgent.
@@ -51,7 +54,7 @@ pub fn Dispatcher.add_line(
   trigger: Trigger,
   storm: StormPolicy? = StormPolicy {},
 ) -> Line fails LineTaken {
-  @scheduler.add_line(number, trigger, storm)
+  @cpu.scheduler.add_line(number, trigger, storm)
   Line { number }
 }
 
@@ -62,10 +65,10 @@ pub fn Dispatcher.attach(
   line: Line,
   take handler: fn(edit State, edit Cpu, Call) -> Cost,
 ) -> Device {
-  require @scheduler.added.has(line.number)
+  require @cpu.scheduler.added.has(line.number)
 
   @handlers.push(handler)
-  @scheduler.add_device(line.number)
+  @cpu.scheduler.add_device(line.number)
 }
 
 // Adds work for drivers to schedule. Bottom halves run one at a time, in the order that they were
@@ -75,7 +78,7 @@ pub fn Dispatcher.add_bottom_half(
   take run: fn(edit State, edit Cpu, BottomHalf) -> Cost,
 ) -> BottomHalf {
   @bottom_halves.push(run)
-  @scheduler.add_bottom_half()
+  @cpu.scheduler.add_bottom_half()
 }
 
 // Runs everything that starts before `time`. Work that would start exactly then is left for the
@@ -83,8 +86,8 @@ pub fn Dispatcher.add_bottom_half(
 pub fn Dispatcher.run_until(edit self, time: Duration, edit state: State) {
   require time >= @now()
 
-  while @scheduler.has_step_before(time) { @step(edit state) }
-  @scheduler.skip_to(time)
+  while @cpu.scheduler.has_step_before(time) { @step(edit state) }
+  @cpu.scheduler.skip_to(time)
 }
 
 // Runs one job at most. With a loop here, every call would pay to set that loop up.
@@ -92,33 +95,77 @@ pub fn Dispatcher.run_until(edit self, time: Duration, edit state: State) {
 // There are no vectors here. `simd` lets it use newer bit instructions, and keeps it out of
 // `run_until`, which usually has no step to take and so should be small enough to inline.
 simd fn Dispatcher.step(edit self, edit state: State) {
-  job = @scheduler.step() else return
+  job = @cpu.scheduler.step() else return
+  now = @cpu.scheduler.machine.now
+  @cpu.now = now
   match job {
     :handler(call) => {
-      cost = @handlers[call.device.index](edit state, edit @scheduler.cpu, call)
-      @scheduler.charge_handler(cost)
+      cost = @handlers[call.device.index](edit state, edit @cpu, call)
+      @cpu.check_returned(now, :handler)
+      @cpu.scheduler.charge_handler(cost)
     }
     :bottom_half(work) => {
-      cost = @bottom_halves[work.index](edit state, edit @scheduler.cpu, work)
-      @scheduler.charge_bottom_half(cost)
+      cost = @bottom_halves[work.index](edit state, edit @cpu, work)
+      @cpu.check_returned(now, :bottom_half)
+      @cpu.scheduler.charge_bottom_half(cost)
     }
   }
 }
 
 pub fn Dispatcher.line_report(self, line: Line) -> LineReport {
-  @scheduler.line_report(line.number)
+  @cpu.scheduler.line_report(line.number)
 }
 
 // These do the same as the Cpu's methods, for code that's outside any driver.
 
-pub fn Dispatcher.now(self) -> Duration { @scheduler.cpu.now }
-pub fn Dispatcher.raise(edit self, device: Device) { @scheduler.cpu.raise(device) }
-pub fn Dispatcher.lower(edit self, device: Device) { @scheduler.cpu.lower(device) }
-pub fn Dispatcher.mask(edit self, device: Device) { @scheduler.cpu.mask(device) }
-pub fn Dispatcher.unmask(edit self, device: Device) { @scheduler.cpu.unmask(device) }
-pub fn Dispatcher.schedule(edit self, work: BottomHalf) { @scheduler.cpu.schedule(work) }
-pub fn Dispatcher.waits(self, device: Device) -> Waits { @scheduler.cpu.waits(device) }
+pub fn Dispatcher.now(self) -> Duration { @cpu.scheduler.machine.now }
+pub fn Dispatcher.raise(edit self, device: Device) { @cpu.raise(device) }
+pub fn Dispatcher.lower(edit self, device: Device) { @cpu.lower(device) }
+pub fn Dispatcher.mask(edit self, device: Device) { @cpu.mask(device) }
+pub fn Dispatcher.unmask(edit self, device: Device) { @cpu.unmask(device) }
+pub fn Dispatcher.schedule(edit self, work: BottomHalf) { @cpu.schedule(work) }
+pub fn Dispatcher.waits(self, device: Device) -> Waits { @cpu.waits(device) }
 
 pub fn Dispatcher.bottom_half_waits(self, work: BottomHalf) -> Waits {
-  @scheduler.cpu.bottom_half_waits(work)
+  @cpu.bottom_half_waits(work)
+}
+
+// What a driver is lent while it runs. It's unique so that a driver can't raise or mask a copy by
+// mistake. It holds the whole scheduler, so that a claim on this type holds whatever a driver does.
+pub unique type Cpu {
+  pub readonly now: Duration,  // When the driver started, in simulated time.
+  scheduler: Scheduler,
+}
+
+// Makes a device ask for attention. That pulses an edge line, and holds a level line high until
+// `lower` is called.
+pub fn Cpu.raise(edit self, device: Device) { @scheduler.machine.raise(device) }
+
+// Makes a device let go of its level line, which stays high if another device is holding it. A
+// pulse can't be taken back, so on an edge line this does nothing.
+pub fn Cpu.lower(edit self, device: Device) { @scheduler.machine.lower(device) }
+
+// Masks a device's whole line, until that device unmasks it. That stops polls too.
+pub fn Cpu.mask(edit self, device: Device) { @scheduler.machine.set_masking(device, true) }
+
+// The line stays masked if another of its devices has masked it too.
+pub fn Cpu.unmask(edit self, device: Device) { @scheduler.machine.set_masking(device, false) }
+
+// Queues a bottom half, unless it's already waiting. If it's running, it runs again afterwards.
+pub fn Cpu.schedule(edit self, work: BottomHalf) { @scheduler.machine.schedule(work) }
+
+// How long a device has waited, from each `raise` to the start of its handler.
+pub fn Cpu.waits(self, device: Device) -> Waits { @scheduler.machine.waits(device) }
+
+// How long a bottom half has waited, from each `schedule` to its start.
+pub fn Cpu.bottom_half_waits(self, work: BottomHalf) -> Waits {
+  @scheduler.machine.bottom_half_waits(work)
+}
+
+// No call of the Cpu changes the time or the job in hand. But a driver that runs a second
+// dispatcher can get hold of two Cpus, and could exchange them.
+inline fn Cpu.check_returned(self, lent_at: Duration, job: JobInHand) {
+  if @scheduler.machine.now != lent_at or @scheduler.in_hand != job {
+    panic("a driver exchanged its Cpu for another")
+  }
 }

@@ -6,7 +6,7 @@
 // which looks at the alarms, the bottom halves and the lines that have stormed.
 
 import ./bottom_halves { BottomHalf }
-import ./cpu { Cpu, Device, Link, Trigger }
+import ./machine { Machine, Device, Link, Trigger }
 import ./lines { LineNumber, LineSet, line_count }
 import ./storms { LineReport, StormGuard, StormPolicy }
 import ./work_clock { Share, WorkClock }
@@ -24,6 +24,9 @@ pub data Call {
 
 pub type Job = handler(Call) | bottom_half(BottomHalf)
 
+// A job is in hand from the step that names it until it has been charged for.
+pub type JobInHand = nothing | handler | bottom_half
+
 pub data LineTaken { number: LineNumber }
 
 LineTaken is Shown {
@@ -31,12 +34,13 @@ LineTaken is Shown {
 }
 
 pub type Scheduler {
-  pub cpu: Cpu,
+  pub machine: Machine,
   pub readonly added: LineSet,
   guard: StormGuard,
   pass: Pass,  // The latest, which may be over.
   last_suspect: LineNumber,
   clock: WorkClock,
+  pub readonly in_hand: JobInHand,
 }
 
 // One call of each of a line's handlers, in the order that they were attached. Nothing interrupts
@@ -48,46 +52,49 @@ type PassKind = healthy | retry | poll
 
 pub fn Scheduler.new(share: Share) -> Scheduler {
   Scheduler {
-    cpu: Cpu.new(),
+    machine: Machine.new(),
     added: LineSet.empty(),
     guard: StormGuard.new(),
     pass: Pass { line: 0, kind: :healthy, next: Link.empty() },
     last_suspect: line_count - 1,
     clock: WorkClock.new(share),
+    in_hand: :nothing,
   }
 }
 
 pub fn Scheduler.add_line(edit self, line: LineNumber, trigger: Trigger, storm: StormPolicy?) {
   if @added.has(line) { fail LineTaken { number: line } }
   @added.add(line)
-  @cpu.set_trigger(line, trigger)
+  @machine.set_trigger(line, trigger)
   @guard.set_policy(line, storm)
 }
 
 pub fn Scheduler.add_device(edit self, line: LineNumber) -> Device {
-  device = @cpu.add_device(line)
+  device = @machine.add_device(line)
 
   // A pass is closed as its last handler starts, but a device can join it until that one ends.
-  is_handling = @cpu.free_at > 0s and @cpu.now <= @cpu.free_at
+  is_handling = @machine.free_at > 0s and @machine.now <= @machine.free_at
   if is_handling and @pass.line == line and @pass.next.device() is none {
     @pass.next = Link.to(device)
-    @cpu.request_step()
+    @machine.request_step()
   }
 
   device
 }
 
-pub fn Scheduler.add_bottom_half(edit self) -> BottomHalf { @cpu.queue.add_bottom_half() }
+pub fn Scheduler.add_bottom_half(edit self) -> BottomHalf { @machine.queue.add_bottom_half() }
 
-pub fn Scheduler.line_report(self, line: LineNumber) -> LineReport { @guard.report(line, @cpu.now) }
+pub fn Scheduler.line_report(self, line: LineNumber) -> LineReport {
+  @guard.report(line, @machine.now)
+}
 
-pub fn Scheduler.has_step_before(self, until: Duration) -> Bool { @cpu.next_step_at < until }
+pub fn Scheduler.has_step_before(self, until: Duration) -> Bool { @machine.next_step_at < until }
 
 // Call this only when there's no step before `time`.
 pub fn Scheduler.skip_to(edit self, time: Duration) {
   proved require time >= 0s
 
-  @cpu.advance_to(time)
+  @machine.advance_to(time)
 }
 
 // Moves time on to the next step. If a job starts then, the caller has to run it and charge for it.
@@ -96,17 +103,24 @@ pub inline fn Scheduler.step(edit self) -> Job? {
 
   // A bottom half never starts while another run of any of them, or a handler, is unfinished.
   claim if result is some(:bottom_half(_)) {
-    not @clock.is_running(@cpu.now) and @pass.next.device() is none and @cpu.free_at <= @cpu.now
+    not @clock.is_running(@machine.now)
+      and @pass.next.device() is none
+      and @machine.free_at <= @machine.now
   }
 
-  @cpu.advance_to(@cpu.next_step_at)
+  @machine.advance_to(@machine.next_step_at)
   device = @pass.next.device() else @start_routine_pass() else {
-    if @review() is some(work) { return :bottom_half(work) }
+    if @review() is some(work) {
+      @in_hand = :bottom_half
+      return :bottom_half(work)
+    }
+
     try @pass.next.device()
   }
 
-  @pass.next = @cpu.device_after(device)
-  :handler(Call { device, is_asking: @cpu.serve(device), is_poll: @pass.kind == :poll })
+  @in_hand = :handler
+  @pass.next = @machine.device_after(device)
+  :handler(Call { device, is_asking: @machine.serve(device), is_poll: @pass.kind == :poll })
 }
 
 // Does what a review would, if it's plain to see that a healthy line goes next. Returns that line's
@@ -114,115 +128,126 @@ pub inline fn Scheduler.step(edit self) -> Job? {
 inline fn Scheduler.start_routine_pass(edit self) -> Device? {
   // It only takes the most urgent line that's ready, and never one that's masked or has stormed.
   claim if result is not none {
-    (old self).cpu.ready_lines().has(@pass.line)
-      and not @cpu.masked_lines().has(@pass.line)
-      and not @cpu.paused_lines().has(@pass.line)
+    (old self).machine.ready_lines().has(@pass.line)
+      and not @machine.masked_lines().has(@pass.line)
+      and not @machine.paused_lines().has(@pass.line)
       and not @guard.suspect.has(@pass.line)
   }
 
   claim every line: LineNumber {
-    if result is not none and (old self).cpu.ready_lines().has(line) { @pass.line <= line }
+    if result is not none and (old self).machine.ready_lines().has(line) { @pass.line <= line }
   }
 
-  if @cpu.now >= @cpu.review_at { return none }
-  ready = @cpu.ready_lines()
+  if @machine.now >= @machine.review_at { return none }
+  ready = @machine.ready_lines()
   if not ready.intersection(@guard.suspect).is_empty() { return none }
   line = try ready.most_urgent()
   if not @admit(line) { return none }
   (@pass.line, @pass.kind) = (line, :healthy)
-  @cpu.first_device(line)
+  @machine.first_device(line)
 }
 
 // Starts a pass, or else plans when the next step will be. Returns a bottom half if one starts
 // now.
 fn Scheduler.review(edit self) -> BottomHalf? {
-  now = @cpu.now
+  now = @machine.now
   if now >= @guard.next_alarm {
-    var paused = @cpu.paused_lines()
+    var paused = @machine.paused_lines()
     @guard.wake(edit paused, now)
-    @cpu.set_paused(paused)
+    @machine.set_paused(paused)
   }
 
   is_running = @clock.is_running(now)
-  if not is_running and @cpu.queue.finish() { @clock.end_slice() }
+  if not is_running and @machine.queue.finish() { @clock.end_slice() }
   if @clock.holds_off_interrupts(now) {
-    @cpu.plan(review_at: now, step_at: min(@clock.work_end(), @clock.slice_end()))
+    @machine.plan(review_at: now, step_at: min(@clock.work_end(), @clock.slice_end()))
   } else if @choose_line() is some(line) {
     @start_pass(line)
-    @cpu.plan(review_at: if @due_polls().is_empty() { @next_alarm() } else { now }, step_at: now)
+    @machine.plan(
+      review_at: if @due_polls().is_empty() { @next_alarm() } else { now },
+      step_at: now,
+    )
     return none
   } else {
     @sleep_until_alarm()
   }
 
-  if is_running { none } else { @cpu.queue.take_first(now) }
+  if is_running { none } else { @machine.queue.take_first(now) }
 }
 
 fn Scheduler.sleep_until_alarm(edit self) {
   alarm = @next_alarm()
-  @cpu.plan(review_at: alarm, step_at: alarm)
+  @machine.plan(review_at: alarm, step_at: alarm)
 }
 
 // When a poll falls due, a pause runs out or a bottom half ends. Handlers can make that later, but
 // a review that comes early does no harm.
 fn Scheduler.next_alarm(self) -> Duration {
-  if @cpu.queue.has_work { min(@clock.work_end(), @guard.next_alarm) } else { @guard.next_alarm }
+  if @machine.queue.has_work {
+    min(@clock.work_end(), @guard.next_alarm)
+  } else {
+    @guard.next_alarm
+  }
 }
 
 pub inline fn Scheduler.charge_handler(edit self, cost: Cost) {
   claim never allocates
 
-  now = @cpu.now
+  @in_hand = :nothing
+  now = @machine.now
   end = now + cost
-  @cpu.keep_busy_until(end)
-  if @cpu.queue.has_work {
+  @machine.keep_busy_until(end)
+  if @machine.queue.has_work {
     @clock.hold_up(now, cost)
-    if @clock.holds_off_interrupts(now) { @cpu.review_by(now) }
+    if @clock.holds_off_interrupts(now) { @machine.review_by(now) }
   }
 
   if @pass.next.device() is not none { return }
   @guard.end_pass(@pass.line, end)
   if @pass.kind == :poll {
     @guard.plan_poll(@pass.line, end)
-    @cpu.review_by(@guard.next_alarm)
+    @machine.review_by(@guard.next_alarm)
   }
 
-  if @cpu.ready_lines().is_empty() { @cpu.step_at(@cpu.review_at) }
+  if @machine.ready_lines().is_empty() { @machine.step_at(@machine.review_at) }
 }
 
 pub fn Scheduler.charge_bottom_half(edit self, cost: Cost) {
   claim never allocates
 
-  now = @cpu.now
+  @in_hand = :nothing
+  now = @machine.now
   @clock.start_work(now, cost)
   if @waiting_lines().is_empty() and not @clock.holds_off_interrupts(now) {
     @sleep_until_alarm()
   } else {
-    @cpu.request_review()
+    @machine.request_review()
   }
 }
 
-fn Scheduler.waiting_lines(self) -> LineSet { @cpu.ready_lines().union(@due_polls()) }
+fn Scheduler.waiting_lines(self) -> LineSet { @machine.ready_lines().union(@due_polls()) }
 
-fn Scheduler.due_polls(self) -> LineSet { @guard.poll_due.without(@cpu.masked_lines()) }
+fn Scheduler.due_polls(self) -> LineSet { @guard.poll_due.without(@machine.masked_lines()) }
 
 // Healthy lines go by priority. Lines that have stormed give theirs up, and go round in turn, with
 // every other pass at most while a healthy line waits. So however many of them there are, their
 // polls and retries neither starve the healthy lines nor are starved by them.
 fn Scheduler.choose_line(self) -> LineNumber? {
-  claim if result is some(line) { not @cpu.masked_lines().has(line) }
-  claim if result is some(line) and @cpu.paused_lines().has(line) { @guard.poll_due.has(line) }
+  claim if result is some(line) { not @machine.masked_lines().has(line) }
+  claim if result is some(line) and @machine.paused_lines().has(line) { @guard.poll_due.has(line) }
 
   // If any line may be served, then one is.
   claim every line: LineNumber {
-    if @cpu.ready_lines().has(line) and not @cpu.paused_lines().has(line) { result is not none }
+    if @machine.ready_lines().has(line) and not @machine.paused_lines().has(line) {
+      result is not none
+    }
   }
 
   // A line that has stormed never goes twice in a row while a healthy one waits.
   claim every line: LineNumber {
     if @pass.kind != :healthy
-        and @cpu.ready_lines().has(line)
-        and not @cpu.paused_lines().has(line)
+        and @machine.ready_lines().has(line)
+        and not @machine.paused_lines().has(line)
         and not @guard.suspect.has(line) {
       result is some(chosen) and chosen <= line and not @guard.suspect.has(chosen)
     }
@@ -238,29 +263,29 @@ fn Scheduler.choose_line(self) -> LineNumber? {
 
 fn Scheduler.start_pass(edit self, line: LineNumber) {
   is_suspect = @guard.suspect.has(line)
-  is_poll = @cpu.paused_lines().has(line)
+  is_poll = @machine.paused_lines().has(line)
   if is_poll {
     @guard.start_poll(line)
   } else {
-    if is_suspect { @guard.judge_trial(line, @cpu.ready_since(line)) }
+    if is_suspect { @guard.judge_trial(line, @machine.ready_since(line)) }
     if not @admit(line) { return }
   }
 
   if is_suspect { @last_suspect = line }
   kind: PassKind = if is_poll { :poll } else if is_suspect { :retry } else { :healthy }
-  @pass = Pass { line, kind, next: Link.to(@cpu.first_device(line)) }
+  @pass = Pass { line, kind, next: Link.to(@machine.first_device(line)) }
 }
 
 // Returns false if the line turns out to be storming. Its edge then stays latched, and polls leave
 // it there too.
 inline fn Scheduler.admit(edit self, line: LineNumber) -> Bool {
-  if not @guard.admit(line, @cpu.ready_since(line), @cpu.now) {
-    var paused = @cpu.paused_lines()
+  if not @guard.admit(line, @machine.ready_since(line), @machine.now) {
+    var paused = @machine.paused_lines()
     paused.add(line)
-    @cpu.set_paused(paused)
+    @machine.set_paused(paused)
     return false
   }
 
-  @cpu.acknowledge(line)
+  @machine.acknowledge(line)
   true
 }

@@ -1,6 +1,6 @@
 // Mistakes that a caller could make, which would break the dispatcher's rules if they were allowed.
 
-import irq { Dispatcher }
+import irq { Call, Cost, Cpu, Dispatcher }
 import sim
 import tasks
 import ./drivers { Diary, serves }
@@ -14,6 +14,35 @@ fn attach_to_a_line_that_was_never_added() {
 test "a device can't be attached to a line that only another dispatcher has" {
   sim.allow_panics(1)
   expect tasks.isolated(() => attach_to_a_line_that_was_never_added()) fails tasks.StopReport {
+    reason: :panic,
+    ..,
+  }
+}
+
+fn exchanges_cpus(edit outer: Cpu, edit inner: Cpu, _call: Call) -> Cost {
+  swap(edit outer, edit inner)
+  1us
+}
+
+fn runs_a_dispatcher(edit _diary: Diary, edit cpu: Cpu, _call: Call) -> Cost {
+  var inner = Dispatcher<Cpu>.new()
+  line = inner.add_line(0, :edge) catch _ { panic("the dispatcher is new") }
+  inner.raise(inner.attach(line, exchanges_cpus))
+  inner.run_until(1s, edit cpu)
+  1us
+}
+
+fn let_a_driver_exchange_its_cpu() {
+  var dispatcher = Dispatcher<Diary>.new(), diary = Diary()
+  device = dispatcher.attach(dispatcher.add_line(0, :edge), runs_a_dispatcher)
+  dispatcher.run_until(1ms, edit diary)
+  dispatcher.raise(device)
+  dispatcher.run_until(1s, edit diary)
+}
+
+test "a driver can't hand back a Cpu that's at another time" {
+  sim.allow_panics(1)
+  expect tasks.isolated(() => let_a_driver_exchange_its_cpu()) fails tasks.StopReport {
     reason: :panic,
     ..,
   }

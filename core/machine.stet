@@ -1,5 +1,5 @@
-// The machine as drivers see it: the time, the devices that are wired to the controller, and the
-// queue of bottom halves.
+// What drivers act on: the time, the devices that are wired to the controller, and the queue of
+// bottom halves. irq.stet says what each of their calls does.
 
 import ./bottom_halves { BottomHalf, Queue }
 import ./controller { Controller }
@@ -45,8 +45,7 @@ type Pin {
   meter: WaitMeter = WaitMeter.new(),
 }
 
-// It's unique so that a driver can't raise or mask a copy by mistake.
-pub unique type Cpu {
+pub type Machine {
   pub readonly now: Duration,           // Simulated time, which starts at 0.
   internal readonly free_at: Duration,  // When the last handler ends, or ended.
 
@@ -66,8 +65,8 @@ pub unique type Cpu {
   claim @free_at <= @next_step_at
   claim @now >= 0s and @free_at >= 0s
 
-internal fn Cpu.new() -> Cpu {
-  Cpu {
+internal fn Machine.new() -> Machine {
+  Machine {
     now: 0s,
     free_at: 0s,
     next_step_at: 0s,
@@ -80,9 +79,7 @@ internal fn Cpu.new() -> Cpu {
   }
 }
 
-// Makes a device ask for attention. That pulses an edge line, and holds a level line high until
-// `lower` is called.
-pub fn Cpu.raise(edit self, device: Device) {
+pub fn Machine.raise(edit self, device: Device) {
   edit pin = @pins[device.index]
   line = pin.line
   pin.meter.request(@now)
@@ -100,9 +97,7 @@ pub fn Cpu.raise(edit self, device: Device) {
   @note_ready(line)
 }
 
-// Makes a device let go of its level line, which stays high if another device is holding it. A
-// pulse can't be taken back, so on an edge line this does nothing.
-pub fn Cpu.lower(edit self, device: Device) {
+pub fn Machine.lower(edit self, device: Device) {
   edit pin = @pins[device.index]
   if pin.signal != :high { return }
   edit wire = @wires[pin.line]
@@ -112,13 +107,7 @@ pub fn Cpu.lower(edit self, device: Device) {
   @controller.set_level(pin.line, wire.asserting_count > 0)
 }
 
-// Masks a device's whole line, until that device unmasks it. That stops polls too.
-pub fn Cpu.mask(edit self, device: Device) { @set_masking(device, true) }
-
-// The line stays masked if another of its devices has masked it too.
-pub fn Cpu.unmask(edit self, device: Device) { @set_masking(device, false) }
-
-fn Cpu.set_masking(edit self, device: Device, is_masking: Bool) {
+pub fn Machine.set_masking(edit self, device: Device, is_masking: Bool) {
   edit pin = @pins[device.index]
   if pin.is_masking == is_masking { return }
   line = pin.line
@@ -134,35 +123,32 @@ fn Cpu.set_masking(edit self, device: Device, is_masking: Bool) {
 
 // Call this when a line starts to ask, and when it's unmasked. It's ready from the later of the
 // two.
-fn Cpu.note_ready(edit self, line: LineNumber) {
+fn Machine.note_ready(edit self, line: LineNumber) {
   @wires[line].ready_since = @now
   @request_step()
 }
 
 // Has the scheduler look again, as soon as no handler is running.
-internal fn Cpu.request_step(edit self) { @step_at(@now) }
+internal fn Machine.request_step(edit self) { @step_at(@now) }
 
-internal fn Cpu.request_review(edit self) { @plan(review_at: @now, step_at: @now) }
+internal fn Machine.request_review(edit self) { @plan(review_at: @now, step_at: @now) }
 
-// How long a device has waited, from each `raise` to the start of its handler.
-pub fn Cpu.waits(self, device: Device) -> Waits { @pins[device.index].meter.report(@now) }
+pub fn Machine.waits(self, device: Device) -> Waits { @pins[device.index].meter.report(@now) }
 
-// Queues a bottom half, unless it's already waiting. If it's running, it runs again afterwards.
-pub fn Cpu.schedule(edit self, work: BottomHalf) {
+pub fn Machine.schedule(edit self, work: BottomHalf) {
   @queue.schedule(work, @now)
   @request_review()
 }
 
-// How long a bottom half has waited, from each `schedule` to its start.
-pub fn Cpu.bottom_half_waits(self, work: BottomHalf) -> Waits { @queue.waits(work, @now) }
+pub fn Machine.bottom_half_waits(self, work: BottomHalf) -> Waits { @queue.waits(work, @now) }
 
 // The rest is for the scheduler.
 
-internal fn Cpu.set_trigger(edit self, line: LineNumber, trigger: Trigger) {
+internal fn Machine.set_trigger(edit self, line: LineNumber, trigger: Trigger) {
   if trigger == :level { @level_lines.add(line) }
 }
 
-internal fn Cpu.add_device(edit self, line: LineNumber) -> Device {
+internal fn Machine.add_device(edit self, line: LineNumber) -> Device {
   device = Device { index: @pins.size }
   edit wire = @wires[line]
   @pins.push(Pin { line, signal: if @level_lines.has(line) { :low } else { :pulses } })
@@ -176,45 +162,45 @@ internal fn Cpu.add_device(edit self, line: LineNumber) -> Device {
   device
 }
 
-internal fn Cpu.advance_to(edit self, time: Duration) {
+internal fn Machine.advance_to(edit self, time: Duration) {
   proved require time >= 0s
 
   @now = time
 }
 
-internal fn Cpu.step_at(edit self, time: Duration) { @next_step_at = max(time, @free_at) }
+internal fn Machine.step_at(edit self, time: Duration) { @next_step_at = max(time, @free_at) }
 
-internal fn Cpu.review_by(edit self, time: Duration) { @review_at = min(@review_at, time) }
+internal fn Machine.review_by(edit self, time: Duration) { @review_at = min(@review_at, time) }
 
-internal fn Cpu.plan(edit self, review_at: Duration, step_at: Duration) {
+internal fn Machine.plan(edit self, review_at: Duration, step_at: Duration) {
   @review_at = review_at
   @step_at(step_at)
 }
 
-internal fn Cpu.keep_busy_until(edit self, end: Duration) {
+internal fn Machine.keep_busy_until(edit self, end: Duration) {
   proved require end >= @now
 
   (@free_at, @next_step_at) = (end, end)
 }
 
-internal fn Cpu.ready_lines(self) -> LineSet { @controller.ready() }
+internal fn Machine.ready_lines(self) -> LineSet { @controller.ready() }
 
-internal fn Cpu.masked_lines(self) -> LineSet { @controller.masked }
+internal fn Machine.masked_lines(self) -> LineSet { @controller.masked }
 
-internal fn Cpu.paused_lines(self) -> LineSet { @controller.paused }
+internal fn Machine.paused_lines(self) -> LineSet { @controller.paused }
 
-internal fn Cpu.set_paused(edit self, lines: LineSet) { @controller.set_paused(lines) }
+internal fn Machine.set_paused(edit self, lines: LineSet) { @controller.set_paused(lines) }
 
-internal fn Cpu.ready_since(self, line: LineNumber) -> Duration { @wires[line].ready_since }
+internal fn Machine.ready_since(self, line: LineNumber) -> Duration { @wires[line].ready_since }
 
-internal fn Cpu.acknowledge(edit self, line: LineNumber) { @controller.acknowledge(line) }
+internal fn Machine.acknowledge(edit self, line: LineNumber) { @controller.acknowledge(line) }
 
-internal fn Cpu.first_device(self, line: LineNumber) -> Device { @wires[line].first }
+internal fn Machine.first_device(self, line: LineNumber) -> Device { @wires[line].first }
 
-internal fn Cpu.device_after(self, device: Device) -> Link { @pins[device.index].next }
+internal fn Machine.device_after(self, device: Device) -> Link { @pins[device.index].next }
 
 // Ends a device's wait as its handler starts, and says whether it was asking for attention.
-internal fn Cpu.serve(edit self, device: Device) -> Bool {
+internal fn Machine.serve(edit self, device: Device) -> Bool {
   edit pin = @pins[device.index]
   is_asking = pin.meter.is_waiting() or pin.signal == :high
   pin.meter.serve(@now)
