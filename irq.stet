@@ -136,6 +136,7 @@ pub unique type Cpu {
   pub readonly now: Duration,  // When the driver started, in simulated time.
   scheduler: Scheduler,
 }
+  claim @scheduler.is_valid()
 
 // Makes a device ask for attention. That pulses an edge line, and holds a level line high until
 // `lower` is called.

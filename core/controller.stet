@@ -4,11 +4,11 @@
 import ./lines { LineNumber, LineSet }
 
 pub type Controller {
-  latched: LineSet = LineSet.empty(),              // Lines with an edge that hasn't been delivered.
-  asserted: LineSet = LineSet.empty(),             // Lines that a device is holding high.
-  pub readonly masked: LineSet = LineSet.empty(),  // By their drivers.
-  pub readonly paused: LineSet = LineSet.empty(),  // Masked because of a storm.
-  open: LineSet = LineSet.all(),                   // Neither.
+  pub readonly latched: LineSet = LineSet.empty(),   // Lines with an undelivered edge.
+  pub readonly asserted: LineSet = LineSet.empty(),  // Lines that a device is holding high.
+  pub readonly masked: LineSet = LineSet.empty(),    // By their drivers.
+  pub readonly paused: LineSet = LineSet.empty(),    // Masked because of a storm.
+  open: LineSet = LineSet.all(),                     // Neither.
 }
   claim every line: LineNumber {
     @open.has(line) == (not @masked.has(line) and not @paused.has(line))

@@ -16,7 +16,9 @@ pub type Device { pub readonly index: Size }
 Device is Equal
 
 // A `Device?` in one word instead of two, which is also quicker to copy and to test.
-internal type Link { index: Int = -1 }
+internal type Link { index: LinkIndex = -1 }
+
+type LinkIndex = Int where -1 <= it <= 1 << 56
 
 internal fn Link.empty() -> Link { Link {} }
 
@@ -35,9 +37,9 @@ type Wire {
 }
 
 // What a device puts on its line. One on an edge line only ever pulses.
-type Signal = pulses | low | high
+internal type Signal = pulses | low | high
 
-type Pin {
+internal data Pin {
   line: LineNumber,
   next: Link = Link {},  // The one that was attached to the line after it.
   signal: Signal,
@@ -55,15 +57,74 @@ pub type Machine {
 
   // A step that comes before this needs no review, unless a line that has stormed is ready.
   internal readonly review_at: Duration,
-  controller: Controller,
+  internal readonly controller: Controller,
   level_lines: LineSet,
   wires: [Wire; line_count],
-  pins: List<Pin>,
-  internal queue: Queue,
+  internal readonly pins: List<Pin>,
+  internal readonly queue: Queue,
 }
   // No step comes before the last handler has ended.
   claim @free_at <= @next_step_at
   claim @now >= 0s and @free_at >= 0s
+  // A line is asserted exactly when one of its devices is high, and masked exactly when one of them
+  // has masked it.
+  claim every line: LineNumber {
+    count = @pins.count(pin => pin.line == line and pin.signal == :high)
+    @wires[line].asserting_count == count and @controller.asserted.has(line) == (count > 0)
+  }
+  claim every line: LineNumber {
+    count = @pins.count(pin => pin.line == line and pin.is_masking)
+    @wires[line].masking_count == count and @controller.masked.has(line) == (count > 0)
+  }
+  // Edges and levels never share a line, and a level device only waits while it's high.
+  claim every pin in @pins { (pin.signal == :pulses) != @level_lines.has(pin.line) }
+  claim every pin in @pins { not (pin.signal == :low and pin.meter.is_waiting()) }
+  claim every line: LineNumber {
+    if @controller.latched.has(line) { @has_devices(line) and not @level_lines.has(line) }
+  }
+  // A line's links lead through all of its devices and no others, in the order they were attached.
+  claim every line: LineNumber {
+    wire = @wires[line]
+    if wire.last.index >= 0 {
+      @is_on(wire.first.index, line) and @is_on(wire.last.index, line)
+    }
+  }
+  claim every at, pin in @pins {
+    @wires[pin.line].first.index <= at <= @wires[pin.line].last.index
+  }
+  claim every at, pin in @pins {
+    pin.next.index < 0 or (at < pin.next.index and @is_on(pin.next.index, pin.line))
+  }
+  claim every at, pin in @pins {
+    every later in at + 1..@pins.size {
+      if @pins[later].line == pin.line { 0 <= pin.next.index <= later }
+    }
+  }
+  // Only delivering an edge makes the machine forget it.
+  claim every method except [acknowledge] {
+    every line: LineNumber {
+      if (old @controller).latched.has(line) { @controller.latched.has(line) }
+    }
+  }
+  // The methods that change a device each say how.
+  claim every method except [raise, lower, set_masking, serve, add_device] { @pins == old @pins }
+  claim every method except [take_first_work] { (old @queue).order.is_prefix_of(@queue.order) }
+
+// Whether there's a device with this index on the line.
+internal spec fn Machine.is_on(self, index: Int, line: LineNumber) -> Bool {
+  0 <= index < @pins.size and @pins[index].line == line
+}
+
+internal spec fn Machine.has_devices(self, line: LineNumber) -> Bool {
+  @wires[line].last.index >= 0
+}
+
+// Whether the pins are as they `were`, apart from this device's.
+spec fn Machine.changed_only(self, device: Device, were: [Pin]) -> Bool {
+  @pins.size == were.size
+    and device.index < were.size
+    and every at, pin in @pins { at == device.index or pin == were[at] }
+}
 
 internal fn Machine.new() -> Machine {
   Machine {
@@ -80,6 +141,15 @@ internal fn Machine.new() -> Machine {
 }
 
 pub fn Machine.raise(edit self, device: Device) {
+  spec was = (old @pins)[device.index]
+  claim @changed_only(device, old @pins)
+  claim @pins[device.index].meter.is_waiting() and @pins[device.index].is_masking == was.is_masking
+  claim if was.signal == :pulses {
+    @controller.latched.has(was.line)
+  } else {
+    @pins[device.index].signal == :high
+  }
+
   edit pin = @pins[device.index]
   line = pin.line
   pin.meter.request(@now)
@@ -98,6 +168,11 @@ pub fn Machine.raise(edit self, device: Device) {
 }
 
 pub fn Machine.lower(edit self, device: Device) {
+  spec was = (old @pins)[device.index]
+  claim @changed_only(device, old @pins)
+  claim @pins[device.index].signal != :high and @pins[device.index].is_masking == was.is_masking
+  claim if was.signal != :high { @pins == old @pins }
+
   edit pin = @pins[device.index]
   if pin.signal != :high { return }
   edit wire = @wires[pin.line]
@@ -108,6 +183,9 @@ pub fn Machine.lower(edit self, device: Device) {
 }
 
 pub fn Machine.set_masking(edit self, device: Device, is_masking: Bool) {
+  claim @changed_only(device, old @pins)
+  claim @pins[device.index] == Pin { ..(old @pins)[device.index], is_masking }
+
   edit pin = @pins[device.index]
   if pin.is_masking == is_masking { return }
   line = pin.line
@@ -145,10 +223,16 @@ pub fn Machine.bottom_half_waits(self, work: BottomHalf) -> Waits { @queue.waits
 // The rest is for the scheduler.
 
 internal fn Machine.set_trigger(edit self, line: LineNumber, trigger: Trigger) {
+  proved require not @has_devices(line)
+
   if trigger == :level { @level_lines.add(line) }
 }
 
 internal fn Machine.add_device(edit self, line: LineNumber) -> Device {
+  claim result.index == old @pins.size and @pins.size == old @pins.size + 1
+  claim @is_on(result.index, line) and not @pins[result.index].meter.is_waiting()
+  claim every at, was in old @pins { @pins[at] == Pin { ..was, next: @pins[at].next } }
+
   device = Device { index: @pins.size }
   edit wire = @wires[line]
   @pins.push(Pin { line, signal: if @level_lines.has(line) { :low } else { :pulses } })
@@ -161,6 +245,12 @@ internal fn Machine.add_device(edit self, line: LineNumber) -> Device {
   wire.last = Link.to(device)
   device
 }
+
+internal fn Machine.add_bottom_half(edit self) -> BottomHalf { @queue.add_bottom_half() }
+
+internal fn Machine.take_first_work(edit self) -> BottomHalf? { @queue.take_first(@now) }
+
+internal fn Machine.finish_work(edit self) -> Bool { @queue.finish() }
 
 internal fn Machine.advance_to(edit self, time: Duration) {
   proved require time >= 0s
@@ -201,6 +291,12 @@ internal fn Machine.device_after(self, device: Device) -> Link { @pins[device.in
 
 // Ends a device's wait as its handler starts, and says whether it was asking for attention.
 internal fn Machine.serve(edit self, device: Device) -> Bool {
+  spec was = (old @pins)[device.index]
+  claim result == (was.meter.is_waiting() or was.signal == :high)
+  claim @changed_only(device, old @pins)
+  claim @pins[device.index] == Pin { ..was, meter: @pins[device.index].meter }
+  claim not @pins[device.index].meter.is_waiting()
+
   edit pin = @pins[device.index]
   is_asking = pin.meter.is_waiting() or pin.signal == :high
   pin.meter.serve(@now)

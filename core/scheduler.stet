@@ -5,6 +5,8 @@
 // it calls the next handler of a pass, or starts a pass for a healthy line. Any other is a review,
 // which looks at the alarms, the bottom halves and the lines that have stormed.
 
+part scheduler_rules
+
 import ./bottom_halves { BottomHalf }
 import ./machine { Machine, Device, Link, Trigger }
 import ./lines { LineNumber, LineSet, line_count }
@@ -51,6 +53,8 @@ type Pass { line: LineNumber, kind: PassKind, next: Link }
 type PassKind = healthy | retry | poll
 
 pub fn Scheduler.new(share: Share) -> Scheduler {
+  claim result.is_valid()
+
   Scheduler {
     machine: Machine.new(),
     added: LineSet.empty(),
@@ -63,6 +67,9 @@ pub fn Scheduler.new(share: Share) -> Scheduler {
 }
 
 pub fn Scheduler.add_line(edit self, line: LineNumber, trigger: Trigger, storm: StormPolicy?) {
+  proved require @is_valid()
+  claim @is_valid()
+
   if @added.has(line) { fail LineTaken { number: line } }
   @added.add(line)
   @machine.set_trigger(line, trigger)
@@ -70,6 +77,9 @@ pub fn Scheduler.add_line(edit self, line: LineNumber, trigger: Trigger, storm: 
 }
 
 pub fn Scheduler.add_device(edit self, line: LineNumber) -> Device {
+  proved require @is_valid(), @added.has(line)
+  claim @is_valid()
+
   device = @machine.add_device(line)
 
   // A pass is closed as its last handler starts, but a device can join it until that one ends.
@@ -82,7 +92,7 @@ pub fn Scheduler.add_device(edit self, line: LineNumber) -> Device {
   device
 }
 
-pub fn Scheduler.add_bottom_half(edit self) -> BottomHalf { @machine.queue.add_bottom_half() }
+pub fn Scheduler.add_bottom_half(edit self) -> BottomHalf { @machine.add_bottom_half() }
 
 pub fn Scheduler.line_report(self, line: LineNumber) -> LineReport {
   @guard.report(line, @machine.now)
@@ -158,7 +168,7 @@ fn Scheduler.review(edit self) -> BottomHalf? {
   }
 
   is_running = @clock.is_running(now)
-  if not is_running and @machine.queue.finish() { @clock.end_slice() }
+  if not is_running and @machine.finish_work() { @clock.end_slice() }
   if @clock.holds_off_interrupts(now) {
     @machine.plan(review_at: now, step_at: min(@clock.work_end(), @clock.slice_end()))
   } else if @choose_line() is some(line) {
@@ -172,7 +182,7 @@ fn Scheduler.review(edit self) -> BottomHalf? {
     @sleep_until_alarm()
   }
 
-  if is_running { none } else { @machine.queue.take_first(now) }
+  if is_running { none } else { @machine.take_first_work() }
 }
 
 fn Scheduler.sleep_until_alarm(edit self) {
