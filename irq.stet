@@ -37,6 +37,7 @@ pub type Dispatcher<State: Owned> {
   handlers: List<fn(edit State, edit Cpu, Call) -> Cost>,
   bottom_halves: List<fn(edit State, edit Cpu, BottomHalf) -> Cost>,
 }
+  claim @cpu.scheduler.is_between_jobs()
 
 pub fn Dispatcher.new(share: Share = Share {}) -> Dispatcher<State> {
   Dispatcher {
@@ -85,8 +86,15 @@ pub fn Dispatcher.add_bottom_half(
 // next call, so that devices which you raise in between are served in order of priority.
 pub fn Dispatcher.run_until(edit self, time: Duration, edit state: State) {
   require time >= @now()
+  claim @now() == time
+  claim never uses machine.Machine.advance_to except [Scheduler.skip_to]
 
-  while @cpu.scheduler.has_step_before(time) { @step(edit state) }
+  while @cpu.scheduler.has_step_before(time) {
+    invariant @now() <= time
+
+    @step(edit state)
+  }
+
   @cpu.scheduler.skip_to(time)
 }
 
@@ -95,6 +103,9 @@ pub fn Dispatcher.run_until(edit self, time: Duration, edit state: State) {
 // There are no vectors here. `simd` lets it use newer bit instructions, and keeps it out of
 // `run_until`, which usually has no step to take and so should be small enough to inline.
 simd fn Dispatcher.step(edit self, edit state: State) {
+  proved require @cpu.scheduler.has_step_before(storms.end_of_time)
+  claim @now() == old @cpu.scheduler.machine.next_step_at
+
   job = @cpu.scheduler.step() else return
   now = @cpu.scheduler.machine.now
   @cpu.now = now

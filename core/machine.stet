@@ -53,7 +53,7 @@ pub type Machine {
 
   // The scheduler has nothing to do before this, so time can jump straight there. Any change that
   // could give it something to do has to call `request_step`.
-  internal readonly next_step_at: Duration,
+  pub readonly next_step_at: Duration,
 
   // A step that comes before this needs no review, unless a line that has stormed is ready.
   internal readonly review_at: Duration,
@@ -63,8 +63,8 @@ pub type Machine {
   internal readonly pins: List<Pin>,
   internal readonly queue: Queue,
 }
-  // No step comes before the last handler has ended.
-  claim @free_at <= @next_step_at
+  // No step is in the past, or comes before the last handler has ended.
+  claim @now <= @next_step_at and @free_at <= @next_step_at
   claim @now >= 0s and @free_at >= 0s
   // A line is asserted exactly when one of its devices is high, and masked exactly when one of them
   // has masked it.
@@ -100,11 +100,16 @@ pub type Machine {
       if @pins[later].line == pin.line { 0 <= pin.next.index <= later }
     }
   }
+  claim every method except [advance_to] { @now == old @now }
   // Only delivering an edge makes the machine forget it.
   claim every method except [acknowledge] {
     every line: LineNumber {
       if (old @controller).latched.has(line) { @controller.latched.has(line) }
     }
+  }
+  claim every method except [set_paused] { @controller.paused == old @controller.paused }
+  claim every method except [add_device] {
+    every line: LineNumber { @has_devices(line) == (old self).has_devices(line) }
   }
   // The methods that change a device each say how.
   claim every method except [raise, lower, set_masking, serve, add_device] { @pins == old @pins }
@@ -117,6 +122,19 @@ internal spec fn Machine.is_on(self, index: Int, line: LineNumber) -> Bool {
 
 internal spec fn Machine.has_devices(self, line: LineNumber) -> Bool {
   @wires[line].last.index >= 0
+}
+
+// Whether a driver's call has asked for a step if it made a line ready, and for a review if it
+// unmasked one or added work. It never puts either of those off.
+spec fn Machine.has_told_scheduler(self, was: Machine) -> Bool {
+  steps_at_once = @next_step_at == max(@now, @free_at)
+  reviews_at_once = steps_at_once and @review_at == @now
+  has_no_new_line = @controller.ready().without(was.controller.ready()).is_empty()
+  reviews_at_once
+    or (@review_at == was.review_at
+      and @queue.has_work == was.queue.has_work
+      and was.controller.masked.without(@controller.masked).is_empty()
+      and (steps_at_once or (has_no_new_line and @next_step_at == was.next_step_at)))
 }
 
 // Whether the pins are as they `were`, apart from this device's.
@@ -142,7 +160,7 @@ internal fn Machine.new() -> Machine {
 
 pub fn Machine.raise(edit self, device: Device) {
   spec was = (old @pins)[device.index]
-  claim @changed_only(device, old @pins)
+  claim @changed_only(device, old @pins) and @has_told_scheduler(old self)
   claim @pins[device.index].meter.is_waiting() and @pins[device.index].is_masking == was.is_masking
   claim if was.signal == :pulses {
     @controller.latched.has(was.line)
@@ -169,7 +187,7 @@ pub fn Machine.raise(edit self, device: Device) {
 
 pub fn Machine.lower(edit self, device: Device) {
   spec was = (old @pins)[device.index]
-  claim @changed_only(device, old @pins)
+  claim @changed_only(device, old @pins) and @has_told_scheduler(old self)
   claim @pins[device.index].signal != :high and @pins[device.index].is_masking == was.is_masking
   claim if was.signal != :high { @pins == old @pins }
 
@@ -183,7 +201,7 @@ pub fn Machine.lower(edit self, device: Device) {
 }
 
 pub fn Machine.set_masking(edit self, device: Device, is_masking: Bool) {
-  claim @changed_only(device, old @pins)
+  claim @changed_only(device, old @pins) and @has_told_scheduler(old self)
   claim @pins[device.index] == Pin { ..(old @pins)[device.index], is_masking }
 
   edit pin = @pins[device.index]
@@ -214,6 +232,8 @@ internal fn Machine.request_review(edit self) { @plan(review_at: @now, step_at: 
 pub fn Machine.waits(self, device: Device) -> Waits { @pins[device.index].meter.report(@now) }
 
 pub fn Machine.schedule(edit self, work: BottomHalf) {
+  claim @queue.order.has(work.index) and @has_told_scheduler(old self)
+
   @queue.schedule(work, @now)
   @request_review()
 }
@@ -253,18 +273,22 @@ internal fn Machine.take_first_work(edit self) -> BottomHalf? { @queue.take_firs
 internal fn Machine.finish_work(edit self) -> Bool { @queue.finish() }
 
 internal fn Machine.advance_to(edit self, time: Duration) {
-  proved require time >= 0s
+  proved require @now <= time <= @next_step_at
 
   @now = time
 }
 
-internal fn Machine.step_at(edit self, time: Duration) { @next_step_at = max(time, @free_at) }
+internal fn Machine.step_at(edit self, time: Duration) {
+  proved require max(time, @free_at) >= @now
+
+  @next_step_at = max(time, @free_at)
+}
 
 internal fn Machine.review_by(edit self, time: Duration) { @review_at = min(@review_at, time) }
 
 internal fn Machine.plan(edit self, review_at: Duration, step_at: Duration) {
   @review_at = review_at
-  @step_at(step_at)
+  @step_at(max(step_at, @now))
 }
 
 internal fn Machine.keep_busy_until(edit self, end: Duration) {

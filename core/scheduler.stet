@@ -10,7 +10,7 @@ part scheduler_rules
 import ./bottom_halves { BottomHalf }
 import ./machine { Machine, Device, Link, Trigger }
 import ./lines { LineNumber, LineSet, line_count }
-import ./storms { LineReport, StormGuard, StormPolicy }
+import ./storms { LineReport, StormGuard, StormPolicy, end_of_time }
 import ./work_clock { Share, WorkClock }
 
 // The processor time that a piece of a driver's code takes. It can't be 0, or a busy driver could
@@ -53,7 +53,7 @@ type Pass { line: LineNumber, kind: PassKind, next: Link }
 type PassKind = healthy | retry | poll
 
 pub fn Scheduler.new(share: Share) -> Scheduler {
-  claim result.is_valid()
+  claim result.is_between_jobs()
 
   Scheduler {
     machine: Machine.new(),
@@ -67,8 +67,8 @@ pub fn Scheduler.new(share: Share) -> Scheduler {
 }
 
 pub fn Scheduler.add_line(edit self, line: LineNumber, trigger: Trigger, storm: StormPolicy?) {
-  proved require @is_valid()
-  claim @is_valid()
+  proved require @is_between_jobs()
+  claim @is_between_jobs()
 
   if @added.has(line) { fail LineTaken { number: line } }
   @added.add(line)
@@ -77,8 +77,8 @@ pub fn Scheduler.add_line(edit self, line: LineNumber, trigger: Trigger, storm: 
 }
 
 pub fn Scheduler.add_device(edit self, line: LineNumber) -> Device {
-  proved require @is_valid(), @added.has(line)
-  claim @is_valid()
+  proved require @is_between_jobs(), @added.has(line)
+  claim @is_between_jobs()
 
   device = @machine.add_device(line)
 
@@ -100,16 +100,27 @@ pub fn Scheduler.line_report(self, line: LineNumber) -> LineReport {
 
 pub fn Scheduler.has_step_before(self, until: Duration) -> Bool { @machine.next_step_at < until }
 
-// Call this only when there's no step before `time`.
+// Time only moves here.
 pub fn Scheduler.skip_to(edit self, time: Duration) {
-  proved require time >= 0s
+  proved require @is_between_jobs(), @machine.now <= time <= @machine.next_step_at
+  claim @is_between_jobs() and @machine.now == time
+
+  // A jump never passes a ready line, a waiting bottom half, a poll or the end of a pause.
+  claim (old self).has_nothing_due_before(@machine.now)
 
   @machine.advance_to(time)
 }
 
 // Moves time on to the next step. If a job starts then, the caller has to run it and charge for it.
 pub inline fn Scheduler.step(edit self) -> Job? {
+  proved require @is_between_jobs(), @machine.next_step_at < end_of_time
   claim never allocates
+  claim @is_valid() and @machine.now == old @machine.next_step_at
+  claim @in_hand == match result {
+    none => :nothing
+    some(:handler(_)) => :handler
+    some(:bottom_half(_)) => :bottom_half
+  }
 
   // A bottom half never starts while another run of any of them, or a handler, is unfinished.
   claim if result is some(:bottom_half(_)) {
@@ -118,7 +129,7 @@ pub inline fn Scheduler.step(edit self) -> Job? {
       and @machine.free_at <= @machine.now
   }
 
-  @machine.advance_to(@machine.next_step_at)
+  @skip_to(@machine.next_step_at)
   device = @pass.next.device() else @start_routine_pass() else {
     if @review() is some(work) {
       @in_hand = :bottom_half
@@ -136,6 +147,12 @@ pub inline fn Scheduler.step(edit self) -> Job? {
 // Does what a review would, if it's plain to see that a healthy line goes next. Returns that line's
 // first device.
 inline fn Scheduler.start_routine_pass(edit self) -> Device? {
+  proved require @can_start_job(), @reviews_in_time()
+  claim @can_start_job()
+  claim if result is some(device) {
+    @reviews_in_time() and @machine.is_on(device.index, @pass.line)
+  }
+
   // It only takes the most urgent line that's ready, and never one that's masked or has stormed.
   claim if result is not none {
     (old self).machine.ready_lines().has(@pass.line)
@@ -160,13 +177,17 @@ inline fn Scheduler.start_routine_pass(edit self) -> Device? {
 // Starts a pass, or else plans when the next step will be. Returns a bottom half if one starts
 // now.
 fn Scheduler.review(edit self) -> BottomHalf? {
-  now = @machine.now
-  if now >= @guard.next_alarm {
-    var paused = @machine.paused_lines()
-    @guard.wake(edit paused, now)
-    @machine.set_paused(paused)
+  proved require @can_start_job()
+  claim @is_consistent() and @reviews_in_time() and @steps_in_time()
+  claim if result is not none {
+    @machine.next_step_at == @machine.now
+      and @pass.next.device() is none
+      and @machine.queue.has_work
+      and not @clock.is_running(@machine.now)
   }
 
+  now = @machine.now
+  @answer_alarm()
   is_running = @clock.is_running(now)
   if not is_running and @machine.finish_work() { @clock.end_slice() }
   if @clock.holds_off_interrupts(now) {
@@ -185,6 +206,16 @@ fn Scheduler.review(edit self) -> BottomHalf? {
   if is_running { none } else { @machine.take_first_work() }
 }
 
+inline fn Scheduler.answer_alarm(edit self) {
+  proved require @can_start_job()
+  claim @can_start_job() and @machine.now < @guard.next_alarm
+
+  if @machine.now < @guard.next_alarm { return }
+  var paused = @machine.paused_lines()
+  @guard.wake(edit paused, @machine.now)
+  @machine.set_paused(paused)
+}
+
 fn Scheduler.sleep_until_alarm(edit self) {
   alarm = @next_alarm()
   @machine.plan(review_at: alarm, step_at: alarm)
@@ -201,7 +232,9 @@ fn Scheduler.next_alarm(self) -> Duration {
 }
 
 pub inline fn Scheduler.charge_handler(edit self, cost: Cost) {
+  proved require @is_valid(), @in_hand == :handler
   claim never allocates
+  claim @is_between_jobs()
 
   @in_hand = :nothing
   now = @machine.now
@@ -223,7 +256,9 @@ pub inline fn Scheduler.charge_handler(edit self, cost: Cost) {
 }
 
 pub fn Scheduler.charge_bottom_half(edit self, cost: Cost) {
+  proved require @is_valid(), @in_hand == :bottom_half
   claim never allocates
+  claim @is_between_jobs()
 
   @in_hand = :nothing
   now = @machine.now
@@ -243,6 +278,7 @@ fn Scheduler.due_polls(self) -> LineSet { @guard.poll_due.without(@machine.maske
 // every other pass at most while a healthy line waits. So however many of them there are, their
 // polls and retries neither starve the healthy lines nor are starved by them.
 fn Scheduler.choose_line(self) -> LineNumber? {
+  claim if result is some(line) { @waiting_lines().has(line) } else { @waiting_lines().is_empty() }
   claim if result is some(line) { not @machine.masked_lines().has(line) }
   claim if result is some(line) and @machine.paused_lines().has(line) { @guard.poll_due.has(line) }
 
@@ -272,6 +308,9 @@ fn Scheduler.choose_line(self) -> LineNumber? {
 }
 
 fn Scheduler.start_pass(edit self, line: LineNumber) {
+  proved require @can_start_job(), @waiting_lines().has(line)
+  claim @is_consistent()
+
   is_suspect = @guard.suspect.has(line)
   is_poll = @machine.paused_lines().has(line)
   if is_poll {

@@ -27,10 +27,11 @@ pub data LineReport {
   storms: Int,      // How many times it has been paused.
 }
 
-const no_alarm = Duration.from_seconds(Int.max_value())
+// The last time that a Duration can hold. Nothing starts then, so an alarm for it never goes off.
+pub const end_of_time = Duration.from_seconds(Int.max_value())
 
 // A line without a policy is watched like any other, but can't reach its limit.
-const no_limit = StormPolicy { limit: Int.max_value(), window: no_alarm }
+const no_limit = StormPolicy { limit: Int.max_value(), window: end_of_time }
 
 pub data Watch {
   policy: StormPolicy = no_limit,
@@ -48,8 +49,8 @@ pub type StormGuard {
   pub readonly watches: [Watch; line_count] = [Watch {}; line_count],
   pub readonly suspect: LineSet = LineSet.empty(),  // Paused or on trial.
   pub readonly poll_due: LineSet = LineSet.empty(),
-  pub readonly next_alarm: Duration = no_alarm,  // `wake` has nothing to do before this.
-  next_retry: Duration = no_alarm,               // When the first pause runs out.
+  pub readonly next_alarm: Duration = end_of_time,  // `wake` has nothing to do before this.
+  next_retry: Duration = end_of_time,               // When the first pause runs out.
 }
   // No window has had more interrupts than its line's limit.
   claim every watch in @watches {
@@ -172,7 +173,7 @@ pub spec fn StormGuard.keeps_watch(self, paused: LineSet, polling: LineNumber?) 
 pub fn StormGuard.wake(edit self, edit paused: LineSet, now: Duration) {
   spec kept_watch = (old self).keeps_watch(old paused, none)
   claim terminates
-  claim now < @next_alarm or @next_alarm == no_alarm
+  claim now < @next_alarm or @next_alarm == end_of_time
   claim if kept_watch { @keeps_watch(paused, none) }
   claim if kept_watch { @only_ended_pauses(old self, old paused, paused, now) }
   claim every line: LineNumber {
@@ -187,7 +188,7 @@ pub fn StormGuard.wake(edit self, edit paused: LineSet, now: Duration) {
   spec before = @poll_due
   while rest.take_most_urgent() is some(line) {
     decreases rest.weight()
-    invariant next_alarm <= @next_retry and (now < next_alarm or next_alarm == no_alarm)
+    invariant next_alarm <= @next_retry and (now < next_alarm or next_alarm == end_of_time)
     invariant every other: LineNumber {
       poll_at = @watches[other].poll_at
       if rest.has(other) {
@@ -228,7 +229,7 @@ spec fn Watch.after_pause(self) -> Watch {
 
 fn StormGuard.end_pauses(edit self, edit paused: LineSet, now: Duration) {
   claim @only_ended_pauses(old self, old paused, paused, now)
-  claim now < @next_retry or @next_retry == no_alarm
+  claim now < @next_retry or @next_retry == end_of_time
   claim every line: LineNumber {
     if paused.has(line) { @next_retry <= @watches[line].retry_at }
   }
@@ -238,11 +239,11 @@ fn StormGuard.end_pauses(edit self, edit paused: LineSet, now: Duration) {
       == ((old @poll_due).has(line) and paused.has(line) == (old paused).has(line))
   }
 
-  @next_retry = no_alarm
+  @next_retry = end_of_time
   var rest = copy paused
   while rest.take_most_urgent() is some(line) {
     decreases rest.weight()
-    invariant now < @next_retry or @next_retry == no_alarm
+    invariant now < @next_retry or @next_retry == end_of_time
     invariant every other: LineNumber {
       was = (old @watches)[other]
       is_done = (old paused).has(other) and not rest.has(other)
