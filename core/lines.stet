@@ -87,6 +87,7 @@ pub fn LineSet.next_after(self, last: LineNumber) -> LineNumber? {
   later.most_urgent() else @most_urgent()
 }
 
-spec fn distance(from: Int, to: Int) -> Int {
+// How many places `to` comes after `from`, going round. A line comes last after itself.
+pub spec fn distance(from: Int, to: Int) -> Int {
   if to > from { to - from } else { to + line_count - from }
 }

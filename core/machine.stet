@@ -124,6 +124,15 @@ internal spec fn Machine.has_devices(self, line: LineNumber) -> Bool {
   @wires[line].last.index >= 0
 }
 
+// Whether this is the line's first device after the one at `earlier`. Its very first comes
+// after -1.
+internal spec fn Machine.is_next_on(self, line: LineNumber, earlier: Int, next: Device?) -> Bool {
+  (if next is some(device) { earlier < device.index and @is_on(device.index, line) })
+    and every at, pin in @pins {
+      if earlier < at and pin.line == line { next is some(device) and device.index <= at }
+    }
+}
+
 // Whether a driver's call has asked for a step if it made a line ready, and for a review if it
 // unmasked one or added work. It never puts either of those off.
 spec fn Machine.has_told_scheduler(self, was: Machine) -> Bool {
@@ -309,9 +318,18 @@ internal fn Machine.ready_since(self, line: LineNumber) -> Duration { @wires[lin
 
 internal fn Machine.acknowledge(edit self, line: LineNumber) { @controller.acknowledge(line) }
 
-internal fn Machine.first_device(self, line: LineNumber) -> Device { @wires[line].first }
+internal fn Machine.first_device(self, line: LineNumber) -> Device {
+  claim if @has_devices(line) { @is_next_on(line, -1, result) }
 
-internal fn Machine.device_after(self, device: Device) -> Link { @pins[device.index].next }
+  @wires[line].first
+}
+
+internal fn Machine.device_after(self, device: Device) -> Link {
+  claim device.index < @pins.size
+  claim @is_next_on(@pins[device.index].line, device.index, result.device())
+
+  @pins[device.index].next
+}
 
 // Ends a device's wait as its handler starts, and says whether it was asking for attention.
 internal fn Machine.serve(edit self, device: Device) -> Bool {

@@ -9,7 +9,7 @@ part scheduler_rules
 
 import ./bottom_halves { BottomHalf }
 import ./machine { Machine, Device, Link, Trigger }
-import ./lines { LineNumber, LineSet, line_count }
+import ./lines { LineNumber, LineSet, distance, line_count }
 import ./storms { LineReport, StormGuard, StormPolicy, end_of_time }
 import ./work_clock { Share, WorkClock }
 
@@ -122,6 +122,21 @@ pub inline fn Scheduler.step(edit self) -> Job? {
     some(:bottom_half(_)) => :bottom_half
   }
 
+  // A pass is for the line whose turn it is, and calls each of that line's handlers in order.
+  claim if (old @pass).next.device() is some(next) {
+    result is some(:handler(call)) and call.device == next and @kept_turn(old self)
+  } else if result is some(:handler(call)) {
+    @chose_fairly(old self) and @machine.is_next_on(@pass.line, -1, call.device)
+  } else {
+    @kept_turn(old self)
+  }
+
+  claim if result is some(:handler(call)) {
+    @machine.is_on(call.device.index, @pass.line)
+      and @machine.is_next_on(@pass.line, call.device.index, @pass.next.device())
+      and call.is_poll == (@pass.kind == :poll)
+  }
+
   // A bottom half never starts while another run of any of them, or a handler, is unfinished.
   claim if result is some(:bottom_half(_)) {
     not @clock.is_running(@machine.now)
@@ -150,7 +165,11 @@ inline fn Scheduler.start_routine_pass(edit self) -> Device? {
   proved require @can_start_job(), @reviews_in_time()
   claim @can_start_job()
   claim if result is some(device) {
-    @reviews_in_time() and @machine.is_on(device.index, @pass.line)
+    @reviews_in_time() and @chose_fairly(old self) and @machine.is_next_on(@pass.line, -1, device)
+  } else {
+    @kept_turn(old self) and every line: LineNumber {
+      @left_alone(old self, line) or @has_just_paused(old self, line)
+    }
   }
 
   // It only takes the most urgent line that's ready, and never one that's masked or has stormed.
@@ -179,6 +198,16 @@ inline fn Scheduler.start_routine_pass(edit self) -> Device? {
 fn Scheduler.review(edit self) -> BottomHalf? {
   proved require @can_start_job()
   claim @is_consistent() and @reviews_in_time() and @steps_in_time()
+  claim if @pass.next.device() is some(device) {
+    @chose_fairly(old self) and @machine.is_next_on(@pass.line, -1, device)
+  } else {
+    @kept_turn(old self)
+  }
+
+  claim every line: LineNumber {
+    if (old self).is_paused_at(line, @machine.now) { @is_paused_at(line, @machine.now) }
+  }
+
   claim if result is not none {
     @machine.next_step_at == @machine.now
       and @pass.next.device() is none
@@ -209,6 +238,11 @@ fn Scheduler.review(edit self) -> BottomHalf? {
 inline fn Scheduler.answer_alarm(edit self) {
   proved require @can_start_job()
   claim @can_start_job() and @machine.now < @guard.next_alarm
+  claim every line: LineNumber {
+    @machine.controller.paused.has(line) == (old self).is_paused_at(line, @machine.now)
+      and @is_paused_at(line, @machine.now) == @machine.controller.paused.has(line)
+      and @waiting_lines().has(line) == (old self).wants_pass(line, @machine.now)
+  }
 
   if @machine.now < @guard.next_alarm { return }
   var paused = @machine.paused_lines()
@@ -279,6 +313,10 @@ fn Scheduler.due_polls(self) -> LineSet { @guard.poll_due.without(@machine.maske
 // polls and retries neither starve the healthy lines nor are starved by them.
 fn Scheduler.choose_line(self) -> LineNumber? {
   claim if result is some(line) { @waiting_lines().has(line) } else { @waiting_lines().is_empty() }
+  claim every other: LineNumber {
+    if result is some(line) and @waiting_lines().has(other) { @goes_before(line, other) }
+  }
+
   claim if result is some(line) { not @machine.masked_lines().has(line) }
   claim if result is some(line) and @machine.paused_lines().has(line) { @guard.poll_due.has(line) }
 
@@ -309,7 +347,16 @@ fn Scheduler.choose_line(self) -> LineNumber? {
 
 fn Scheduler.start_pass(edit self, line: LineNumber) {
   proved require @can_start_job(), @waiting_lines().has(line)
+  proved require @machine.now < @guard.next_alarm
   claim @is_consistent()
+  claim if @pass.next.device() is some(device) {
+    @pass.line == line and @noted_turn(old self) and @machine.is_next_on(line, -1, device)
+  } else {
+    @kept_turn(old self)
+  }
+
+  claim every other: LineNumber { other == line or @left_alone(old self, other) }
+  claim if (old self).is_paused_at(line, @machine.now) { @is_paused_at(line, @machine.now) }
 
   is_suspect = @guard.suspect.has(line)
   is_poll = @machine.paused_lines().has(line)
@@ -328,6 +375,17 @@ fn Scheduler.start_pass(edit self, line: LineNumber) {
 // Returns false if the line turns out to be storming. Its edge then stays latched, and polls leave
 // it there too.
 inline fn Scheduler.admit(edit self, line: LineNumber) -> Bool {
+  proved require @can_start_job(), @machine.ready_lines().has(line)
+  claim @can_start_job()
+  claim every other: LineNumber { other == line or @left_alone(old self, other) }
+  claim result or @has_just_paused(old self, line)
+  claim if result {
+    @guard.next_alarm == old @guard.next_alarm
+      and @guard.poll_due == old @guard.poll_due
+      and @guard.suspect == old @guard.suspect
+      and @machine.paused_lines() == (old @machine).paused_lines()
+  }
+
   if not @guard.admit(line, @machine.ready_since(line), @machine.now) {
     var paused = @machine.paused_lines()
     paused.add(line)

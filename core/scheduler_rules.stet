@@ -32,6 +32,50 @@ spec fn Scheduler.is_asking(self, line: LineNumber) -> Bool {
   @machine.controller.latched.has(line) or @machine.controller.asserted.has(line)
 }
 
+spec fn Scheduler.is_paused_at(self, line: LineNumber, time: Duration) -> Bool {
+  @machine.controller.paused.has(line) and time < @guard.watches[line].retry_at
+}
+
+// Whether a line is owed an interrupt at `time`, or a poll if it's paused.
+spec fn Scheduler.wants_pass(self, line: LineNumber, time: Duration) -> Bool {
+  is_poll_due = @guard.poll_due.has(line) or @guard.watches[line].poll_at <= time
+  not @machine.controller.masked.has(line)
+    and if @is_paused_at(line, time) { is_poll_due } else { @is_asking(line) }
+}
+
+// Healthy lines go by priority, those that have stormed go round in turn, and the two kinds
+// alternate.
+spec fn Scheduler.goes_before(self, line: LineNumber, other: LineNumber) -> Bool {
+  match (@guard.suspect.has(line), @guard.suspect.has(other)) {
+    (false, false) => line <= other
+    (true, true) => distance(@last_suspect, line) <= distance(@last_suspect, other)
+    (true, false) => @pass.kind == :healthy
+    (false, true) => @pass.kind != :healthy
+  }
+}
+
+// Whether the pass that has just started is for the line whose turn it was. A line only loses its
+// turn by being found to storm.
+spec fn Scheduler.chose_fairly(self, was: Scheduler) -> Bool {
+  now = @machine.now
+  was.wants_pass(@pass.line, now) and @noted_turn(was) and every other: LineNumber {
+    has_just_stormed = @is_paused_at(other, now) and not was.is_paused_at(other, now)
+    if was.wants_pass(other, now) and not has_just_stormed { was.goes_before(@pass.line, other) }
+  }
+}
+
+// Whether that pass is of the right kind, and has been remembered as a turn.
+spec fn Scheduler.noted_turn(self, was: Scheduler) -> Bool {
+  has_stormed = was.guard.suspect.has(@pass.line)
+  (@pass.kind == :poll) == was.is_paused_at(@pass.line, @machine.now)
+    and (@pass.kind == :healthy) == not has_stormed
+    and @last_suspect == if has_stormed { @pass.line } else { was.last_suspect }
+}
+
+spec fn Scheduler.kept_turn(self, was: Scheduler) -> Bool {
+  @pass.line == was.pass.line and @pass.kind == was.pass.kind and @last_suspect == was.last_suspect
+}
+
 // The first moment from now when no handler is running.
 spec fn Scheduler.free_from(self) -> Duration { max(@machine.now, @machine.free_at) }
 
@@ -98,4 +142,24 @@ spec fn Scheduler.can_start_job(self) -> Bool {
     and @pass.next.device() is none
     and @machine.now == @machine.next_step_at
     and @machine.now < end_of_time
+}
+
+spec fn Scheduler.left_alone(self, was: Scheduler, line: LineNumber) -> Bool {
+  @guard.watches[line] == was.guard.watches[line]
+    and @guard.suspect.has(line) == was.guard.suspect.has(line)
+    and @guard.poll_due.has(line) == was.guard.poll_due.has(line)
+    and @machine.controller.paused.has(line) == was.machine.controller.paused.has(line)
+    and @machine.controller.latched.has(line) == was.machine.controller.latched.has(line)
+}
+
+// Whether the line asked for one interrupt too many, and has been paused as its policy says.
+spec fn Scheduler.has_just_paused(self, was: Scheduler, line: LineNumber) -> Bool {
+  (before, after) = (was.guard.watches[line], @guard.watches[line])
+  before.count_with(was.machine.ready_since(line)) > before.policy.limit
+    and @machine.controller.paused.has(line)
+    and not was.machine.controller.paused.has(line)
+    and not @guard.poll_due.has(line)
+    and after.retry_at == @machine.now + before.policy.pause
+    and after.poll_at == @machine.now + before.policy.poll_interval
+    and @machine.controller.latched.has(line) == was.machine.controller.latched.has(line)
 }

@@ -161,6 +161,7 @@ pub spec fn StormGuard.keeps_watch(self, paused: LineSet, polling: LineNumber?) 
   @next_alarm <= @next_retry and every line: LineNumber {
     if paused.has(line) {
       @suspect.has(line)
+        and @watches[line].window_count == 0
         and @next_retry <= @watches[line].retry_at
         and (@poll_due.has(line) or @next_alarm <= @watches[line].poll_at or polling == line)
     } else {
