@@ -111,6 +111,15 @@ pub type Machine {
   claim every method except [add_device] {
     every line: LineNumber { @has_devices(line) == (old self).has_devices(line) }
   }
+  // A line that goes on asking, and isn't masked, isn't counted as quiet.
+  claim every pub method {
+    every line: LineNumber {
+      was = old @controller
+      if (was.latched.has(line) or was.asserted.has(line)) and not was.masked.has(line) {
+        @ready_since(line) == (old self).ready_since(line)
+      }
+    }
+  }
   // The methods that change a device each say how.
   claim every method except [raise, lower, set_masking, serve, add_device] { @pins == old @pins }
   claim every method except [take_first_work] { (old @queue).order.is_prefix_of(@queue.order) }

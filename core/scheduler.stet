@@ -10,7 +10,7 @@ part scheduler_rules
 import ./bottom_halves { BottomHalf }
 import ./machine { Machine, Device, Link, Trigger }
 import ./lines { LineNumber, LineSet, distance, line_count }
-import ./storms { LineReport, StormGuard, StormPolicy, end_of_time }
+import ./storms { LineReport, StormGuard, StormPolicy, Watch, end_of_time }
 import ./work_clock { Share, WorkClock }
 
 // The processor time that a piece of a driver's code takes. It can't be 0, or a busy driver could
@@ -137,6 +137,16 @@ pub inline fn Scheduler.step(edit self) -> Job? {
       and call.is_poll == (@pass.kind == :poll)
   }
 
+  // Storms are judged between passes, and only there.
+  claim if (old @pass).next.device() is none {
+    every line: LineNumber {
+      is_delivered = @in_hand == :handler and @is_delivering(line)
+      @kept_policy(old self, line, is_delivered) and @kept_health(old self, line, is_delivered)
+    }
+  } else {
+    @guard == old @guard and @machine.controller == old @machine.controller
+  }
+
   // A bottom half never starts while another run of any of them, or a handler, is unfinished.
   claim if result is some(:bottom_half(_)) {
     not @clock.is_running(@machine.now)
@@ -169,6 +179,13 @@ inline fn Scheduler.start_routine_pass(edit self) -> Device? {
   } else {
     @kept_turn(old self) and every line: LineNumber {
       @left_alone(old self, line) or @has_just_paused(old self, line)
+    }
+  }
+
+  claim every line: LineNumber {
+    if result is not none {
+      is_delivered = @is_delivering(line)
+      @kept_policy(old self, line, is_delivered) and @kept_health(old self, line, is_delivered)
     }
   }
 
@@ -205,7 +222,8 @@ fn Scheduler.review(edit self) -> BottomHalf? {
   }
 
   claim every line: LineNumber {
-    if (old self).is_paused_at(line, @machine.now) { @is_paused_at(line, @machine.now) }
+    is_delivered = @pass.next.device() is not none and @is_delivering(line)
+    @kept_policy(old self, line, is_delivered) and @kept_health(old self, line, is_delivered)
   }
 
   claim if result is not none {
@@ -244,6 +262,13 @@ inline fn Scheduler.answer_alarm(edit self) {
       and @waiting_lines().has(line) == (old self).wants_pass(line, @machine.now)
   }
 
+  claim @guard.only_ended_pauses(
+    old @guard,
+    (old @machine).paused_lines(),
+    @machine.paused_lines(),
+    @machine.now,
+  )
+
   if @machine.now < @guard.next_alarm { return }
   var paused = @machine.paused_lines()
   @guard.wake(edit paused, @machine.now)
@@ -269,6 +294,17 @@ pub inline fn Scheduler.charge_handler(edit self, cost: Cost) {
   proved require @is_valid(), @in_hand == :handler
   claim never allocates
   claim @is_between_jobs()
+  claim @machine.free_at == @machine.now + cost
+
+  // A line's quiet time, and the wait for its next poll, start when its last handler ends.
+  claim every line: LineNumber {
+    before = (old @guard).watches[line]
+    end = @machine.free_at
+    poll_at = if @pass.kind == :poll { end + before.policy.poll_interval } else { before.poll_at }
+    has_ended = line == @pass.line and @pass.next.device() is none
+    @guard.watches[line]
+      == if has_ended { Watch { ..before, quiet_since: end, poll_at } } else { before }
+  }
 
   @in_hand = :nothing
   now = @machine.now
@@ -356,7 +392,8 @@ fn Scheduler.start_pass(edit self, line: LineNumber) {
   }
 
   claim every other: LineNumber { other == line or @left_alone(old self, other) }
-  claim if (old self).is_paused_at(line, @machine.now) { @is_paused_at(line, @machine.now) }
+  claim @kept_policy(old self, line, @pass.next.device() is not none and @is_delivering(line))
+  claim @kept_health(old self, line, @pass.next.device() is not none and @is_delivering(line))
 
   is_suspect = @guard.suspect.has(line)
   is_poll = @machine.paused_lines().has(line)
@@ -379,6 +416,7 @@ inline fn Scheduler.admit(edit self, line: LineNumber) -> Bool {
   claim @can_start_job()
   claim every other: LineNumber { other == line or @left_alone(old self, other) }
   claim result or @has_just_paused(old self, line)
+  claim @kept_policy(old self, line, result)
   claim if result {
     @guard.next_alarm == old @guard.next_alarm
       and @guard.poll_due == old @guard.poll_due

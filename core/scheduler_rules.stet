@@ -76,6 +76,43 @@ spec fn Scheduler.kept_turn(self, was: Scheduler) -> Bool {
   @pass.line == was.pass.line and @pass.kind == was.pass.kind and @last_suspect == was.last_suspect
 }
 
+// Whether a step between passes treated this line as its storm policy says. An interrupt is
+// delivered if it's within the limit, and otherwise the line is paused until its time is up.
+spec fn Scheduler.kept_policy(self, was: Scheduler, line: LineNumber, is_delivered: Bool) -> Bool {
+  (before, after) = (was.guard.watches[line], @guard.watches[line])
+  count = before.count_with(was.machine.ready_since(line))
+  is_paused = @machine.controller.paused.has(line)
+  after.policy == before.policy
+    and if was.is_paused_at(line, @machine.now) {
+      is_paused
+        and not is_delivered
+        and after.retry_at == before.retry_at
+        and after.poll_at == before.poll_at
+    } else if is_delivered {
+      not is_paused and count <= before.policy.limit and after.window_count == count
+    } else if is_paused {
+      @has_just_paused(was, line)
+    } else {
+      after.window_count == before.window_count and after.window_quiet == before.window_quiet
+    }
+}
+
+// Whether the line's health only changed for a reason. It loses its priority by being paused, and
+// only gets it back with an interrupt that comes after some quiet.
+spec fn Scheduler.kept_health(self, was: Scheduler, line: LineNumber, is_delivered: Bool) -> Bool {
+  was_quiet = was.machine.ready_since(line) > was.guard.watches[line].quiet_since
+  match (was.guard.suspect.has(line), @guard.suspect.has(line)) {
+    (false, true) => @machine.controller.paused.has(line)
+    (true, false) => is_delivered and was_quiet
+    else => true
+  }
+}
+
+// Whether the latest pass is an interrupt of this line, and not a poll.
+spec fn Scheduler.is_delivering(self, line: LineNumber) -> Bool {
+  @pass.line == line and @pass.kind != :poll
+}
+
 // The first moment from now when no handler is running.
 spec fn Scheduler.free_from(self) -> Duration { max(@machine.now, @machine.free_at) }
 
@@ -158,6 +195,7 @@ spec fn Scheduler.has_just_paused(self, was: Scheduler, line: LineNumber) -> Boo
   before.count_with(was.machine.ready_since(line)) > before.policy.limit
     and @machine.controller.paused.has(line)
     and not was.machine.controller.paused.has(line)
+    and after.policy == before.policy
     and not @guard.poll_due.has(line)
     and after.retry_at == @machine.now + before.policy.pause
     and after.poll_at == @machine.now + before.policy.poll_interval
