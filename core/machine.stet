@@ -162,6 +162,13 @@ spec fn Machine.changed_only(self, device: Device, were: [Pin]) -> Bool {
     and every at, pin in @pins { at == device.index or pin == were[at] }
 }
 
+// Whether this device's wait has ended, and the pins are otherwise as they `were`.
+internal spec fn Machine.has_served(self, device: Device, were: [Pin]) -> Bool {
+  @changed_only(device, were)
+    and not @pins[device.index].meter.is_waiting()
+    and @pins[device.index] == Pin { ..were[device.index], meter: @pins[device.index].meter }
+}
+
 internal fn Machine.new() -> Machine {
   Machine {
     now: 0s,
@@ -344,9 +351,7 @@ internal fn Machine.device_after(self, device: Device) -> Link {
 internal fn Machine.serve(edit self, device: Device) -> Bool {
   spec was = (old @pins)[device.index]
   claim result == (was.meter.is_waiting() or was.signal == :high)
-  claim @changed_only(device, old @pins)
-  claim @pins[device.index] == Pin { ..was, meter: @pins[device.index].meter }
-  claim not @pins[device.index].meter.is_waiting()
+  claim @has_served(device, old @pins)
 
   edit pin = @pins[device.index]
   is_asking = pin.meter.is_waiting() or pin.signal == :high

@@ -137,11 +137,19 @@ pub inline fn Scheduler.step(edit self) -> Job? {
       and call.is_poll == (@pass.kind == :poll)
   }
 
-  // Storms are judged between passes, and only there.
+  // A step only ends the wait of the device whose handler it names, and that handler is told.
+  claim if result is some(:handler(call)) {
+    pin = (old @machine).pins[call.device.index]
+    call.is_asking == (pin.meter.is_waiting() or pin.signal == :high)
+      and @machine.has_served(call.device, (old @machine).pins)
+  } else {
+    @machine.pins == old @machine.pins
+  }
+
+  // Edges are taken and storms are judged between passes, and only there.
   claim if (old @pass).next.device() is none {
     every line: LineNumber {
-      is_delivered = @in_hand == :handler and @is_delivering(line)
-      @kept_policy(old self, line, is_delivered) and @kept_health(old self, line, is_delivered)
+      @treated_rightly(old self, line, @in_hand == :handler and @is_delivering(line))
     }
   } else {
     @guard == old @guard and @machine.controller == old @machine.controller
@@ -183,10 +191,7 @@ inline fn Scheduler.start_routine_pass(edit self) -> Device? {
   }
 
   claim every line: LineNumber {
-    if result is not none {
-      is_delivered = @is_delivering(line)
-      @kept_policy(old self, line, is_delivered) and @kept_health(old self, line, is_delivered)
-    }
+    if result is not none { @treated_rightly(old self, line, @is_delivering(line)) }
   }
 
   // It only takes the most urgent line that's ready, and never one that's masked or has stormed.
@@ -222,8 +227,7 @@ fn Scheduler.review(edit self) -> BottomHalf? {
   }
 
   claim every line: LineNumber {
-    is_delivered = @pass.next.device() is not none and @is_delivering(line)
-    @kept_policy(old self, line, is_delivered) and @kept_health(old self, line, is_delivered)
+    @treated_rightly(old self, line, @pass.next.device() is not none and @is_delivering(line))
   }
 
   claim if result is not none {
@@ -392,8 +396,7 @@ fn Scheduler.start_pass(edit self, line: LineNumber) {
   }
 
   claim every other: LineNumber { other == line or @left_alone(old self, other) }
-  claim @kept_policy(old self, line, @pass.next.device() is not none and @is_delivering(line))
-  claim @kept_health(old self, line, @pass.next.device() is not none and @is_delivering(line))
+  claim @treated_rightly(old self, line, @pass.next.device() is not none and @is_delivering(line))
 
   is_suspect = @guard.suspect.has(line)
   is_poll = @machine.paused_lines().has(line)
@@ -416,7 +419,7 @@ inline fn Scheduler.admit(edit self, line: LineNumber) -> Bool {
   claim @can_start_job()
   claim every other: LineNumber { other == line or @left_alone(old self, other) }
   claim result or @has_just_paused(old self, line)
-  claim @kept_policy(old self, line, result)
+  claim @treated_rightly(old self, line, result)
   claim if result {
     @guard.next_alarm == old @guard.next_alarm
       and @guard.poll_due == old @guard.poll_due

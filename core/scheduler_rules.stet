@@ -14,7 +14,17 @@ pub spec fn Scheduler.has_nothing_due_before(self, time: Duration) -> Bool {
   is_in_slice = is_working and @clock.slice_left(start) >= gap and @clock.patience_left(start) == 0
   @pass.next.device() is none
     and (is_working or @machine.queue.order.is_empty())
-    and (is_in_slice or every line: LineNumber { @line_can_wait(line, time) })
+    and (is_in_slice
+      or (@devices_can_wait() and every line: LineNumber { @line_can_wait(line, time) }))
+}
+
+// Whether every device that wants attention is on a line that's masked or paused.
+spec fn Scheduler.devices_can_wait(self) -> Bool {
+  every pin in @machine.pins {
+    if pin.meter.is_waiting() or pin.signal == :high {
+      @machine.controller.masked.has(pin.line) or @machine.controller.paused.has(pin.line)
+    }
+  }
 }
 
 spec fn Scheduler.line_can_wait(self, line: LineNumber, time: Duration) -> Bool {
@@ -76,8 +86,22 @@ spec fn Scheduler.kept_turn(self, was: Scheduler) -> Bool {
   @pass.line == was.pass.line and @pass.kind == was.pass.kind and @last_suspect == was.last_suspect
 }
 
-// Whether a step between passes treated this line as its storm policy says. An interrupt is
-// delivered if it's within the limit, and otherwise the line is paused until its time is up.
+// What a step between passes may do to a line, given whether it starts to deliver an interrupt
+// there. Nothing else makes it forget an edge, not even a poll.
+spec fn Scheduler.treated_rightly(
+  self,
+  was: Scheduler,
+  line: LineNumber,
+  is_delivered: Bool,
+) -> Bool {
+  had_edge = was.machine.controller.latched.has(line)
+  @machine.controller.latched.has(line) == (had_edge and not is_delivered)
+    and @kept_policy(was, line, is_delivered)
+    and @kept_health(was, line, is_delivered)
+}
+
+// An interrupt is delivered if it's within the limit, and otherwise the line is paused until its
+// time is up.
 spec fn Scheduler.kept_policy(self, was: Scheduler, line: LineNumber, is_delivered: Bool) -> Bool {
   (before, after) = (was.guard.watches[line], @guard.watches[line])
   count = before.count_with(was.machine.ready_since(line))
@@ -97,8 +121,8 @@ spec fn Scheduler.kept_policy(self, was: Scheduler, line: LineNumber, is_deliver
     }
 }
 
-// Whether the line's health only changed for a reason. It loses its priority by being paused, and
-// only gets it back with an interrupt that comes after some quiet.
+// A line only loses its priority by being paused, and only gets it back with an interrupt that
+// comes after some quiet.
 spec fn Scheduler.kept_health(self, was: Scheduler, line: LineNumber, is_delivered: Bool) -> Bool {
   was_quiet = was.machine.ready_since(line) > was.guard.watches[line].quiet_since
   match (was.guard.suspect.has(line), @guard.suspect.has(line)) {
@@ -119,10 +143,25 @@ spec fn Scheduler.free_from(self) -> Duration { max(@machine.now, @machine.free_
 // What's true of a scheduler whenever a driver or the program can see it. Its own helpers break
 // this partway through a step, so it's claimed of the Cpu and not of the Scheduler.
 pub spec fn Scheduler.is_valid(self) -> Bool {
-  @is_consistent() and @reviews_in_time() and @steps_in_time() and @job_starts_now()
+  @is_consistent()
+    and @remembers_edges()
+    and @reviews_in_time()
+    and @steps_in_time()
+    and @job_starts_now()
 }
 
-// The part of that which doesn't depend on what has been planned.
+// No edge is lost. While a device waits, its edge is latched or the present pass has yet to call
+// it.
+spec fn Scheduler.remembers_edges(self) -> Bool {
+  every at, pin in @machine.pins {
+    if pin.signal == :pulses and pin.meter.is_waiting() {
+      @machine.controller.latched.has(pin.line)
+        or (pin.line == @pass.line and @pass.next.device() is some(next) and next.index <= at)
+    }
+  }
+}
+
+// The parts agree with each other. Unlike the rest, this holds between a step's helpers too.
 spec fn Scheduler.is_consistent(self) -> Bool {
   is_mid_pass = @pass.next.device() is not none or @in_hand == :handler
   polling: LineNumber? = if is_mid_pass and @pass.kind == :poll { @pass.line } else { none }
