@@ -148,6 +148,8 @@ pub unique type Cpu {
   scheduler: Scheduler,
 }
   claim @scheduler.is_valid()
+  // A driver's calls leave the time, the pass, the storms and the bottom halves' clock alone.
+  claim every pub method { @scheduler.was_only_driven(old @scheduler) }
 
 // Makes a device ask for attention. That pulses an edge line, and holds a level line high until
 // `lower` is called.

@@ -107,6 +107,8 @@ pub fn Scheduler.skip_to(edit self, time: Duration) {
 
   // A jump never passes a ready line, a waiting bottom half, a poll or the end of a pause.
   claim (old self).has_nothing_due_before(@machine.now)
+  claim @counted_work(old self)
+  claim @machine.queue.order.is_empty() or @turn_distance() <= (old self).turn_distance()
 
   @machine.advance_to(time)
 }
@@ -155,6 +157,21 @@ pub inline fn Scheduler.step(edit self) -> Job? {
     @guard == old @guard and @machine.controller == old @machine.controller
   }
 
+  // Bottom halves start oldest first, and the first never gets further from its turn. No pass
+  // starts once their patience has run out.
+  claim if result is some(:bottom_half(work)) {
+    [work.index] + @machine.queue.order == old @machine.queue.order
+  } else {
+    @machine.queue.order == old @machine.queue.order
+      and (@machine.queue.order.is_empty() or @turn_distance() <= (old self).turn_distance())
+  }
+
+  claim if @in_hand == :handler and (old @pass).next.device() is none {
+    not @clock.holds_off_interrupts(@machine.now)
+  }
+
+  claim @counted_work(old self)
+
   // A bottom half never starts while another run of any of them, or a handler, is unfinished.
   claim if result is some(:bottom_half(_)) {
     not @clock.is_running(@machine.now)
@@ -194,6 +211,8 @@ inline fn Scheduler.start_routine_pass(edit self) -> Device? {
     if result is not none { @treated_rightly(old self, line, @is_delivering(line)) }
   }
 
+  claim result is none or not @clock.holds_off_interrupts(@machine.now)
+
   // It only takes the most urgent line that's ready, and never one that's masked or has stormed.
   claim if result is not none {
     (old self).machine.ready_lines().has(@pass.line)
@@ -219,7 +238,9 @@ inline fn Scheduler.start_routine_pass(edit self) -> Device? {
 // now.
 fn Scheduler.review(edit self) -> BottomHalf? {
   proved require @can_start_job()
-  claim @is_consistent() and @reviews_in_time() and @steps_in_time()
+  claim @is_consistent()
+  claim @reviews_in_time()
+  claim @steps_in_time()
   claim if @pass.next.device() is some(device) {
     @chose_fairly(old self) and @machine.is_next_on(@pass.line, -1, device)
   } else {
@@ -230,6 +251,15 @@ fn Scheduler.review(edit self) -> BottomHalf? {
     @treated_rightly(old self, line, @pass.next.device() is not none and @is_delivering(line))
   }
 
+  claim if result is some(work) {
+    [work.index] + @machine.queue.order == old @machine.queue.order
+  } else {
+    @machine.queue.order == old @machine.queue.order
+  }
+
+  claim @work_left() == (old self).work_left()
+  claim (old @machine).queue.order.is_empty() or @clock == old @clock
+  claim @pass.next.device() is none or not @clock.holds_off_interrupts(@machine.now)
   claim if result is not none {
     @machine.next_step_at == @machine.now
       and @pass.next.device() is none
@@ -241,6 +271,8 @@ fn Scheduler.review(edit self) -> BottomHalf? {
   @answer_alarm()
   is_running = @clock.is_running(now)
   if not is_running and @machine.finish_work() { @clock.end_slice() }
+  prove @can_start_job()
+  prove @machine.queue.has_work == (is_running or not @machine.queue.order.is_empty())
   if @clock.holds_off_interrupts(now) {
     @machine.plan(review_at: now, step_at: min(@clock.work_end(), @clock.slice_end()))
   } else if @choose_line() is some(line) {
@@ -300,6 +332,17 @@ pub inline fn Scheduler.charge_handler(edit self, cost: Cost) {
   claim @is_between_jobs()
   claim @machine.free_at == @machine.now + cost
 
+  // A handler takes nothing off the running bottom half's work, and brings the next one's turn
+  // closer. It can only fail to if patience ran out earlier in its pass, or time itself runs out.
+  claim @machine.free_at == end_of_time or @work_left() == (old self).work_left()
+  claim if @machine.free_at < end_of_time and not @machine.queue.order.is_empty() {
+    if (old @clock).holds_off_interrupts(@machine.now) {
+      @turn_distance() == (old self).turn_distance()
+    } else {
+      @turn_distance() < (old self).turn_distance()
+    }
+  }
+
   // A line's quiet time, and the wait for its next poll, start when its last handler ends.
   claim every line: LineNumber {
     before = (old @guard).watches[line]
@@ -333,6 +376,7 @@ pub fn Scheduler.charge_bottom_half(edit self, cost: Cost) {
   proved require @is_valid(), @in_hand == :bottom_half
   claim never allocates
   claim @is_between_jobs()
+  claim @work_left() == cost.micros()
 
   @in_hand = :nothing
   now = @machine.now

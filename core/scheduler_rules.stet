@@ -112,6 +112,9 @@ spec fn Scheduler.kept_policy(self, was: Scheduler, line: LineNumber, is_deliver
         and not is_delivered
         and after.retry_at == before.retry_at
         and after.poll_at == before.poll_at
+        and (if @guard.poll_due.has(line) {
+          was.guard.poll_due.has(line) or before.poll_at <= @machine.now
+        })
     } else if is_delivered {
       not is_paused and count <= before.policy.limit and after.window_count == count
     } else if is_paused {
@@ -135,6 +138,23 @@ spec fn Scheduler.kept_health(self, was: Scheduler, line: LineNumber, is_deliver
 // Whether the latest pass is an interrupt of this line, and not a poll.
 spec fn Scheduler.is_delivering(self, line: LineNumber) -> Bool {
   @pass.line == line and @pass.kind != :poll
+}
+
+// The time, in microseconds, that the latest bottom half still needs once handlers let it run.
+spec fn Scheduler.work_left(self) -> Int { @clock.work_left(@free_from().micros()) }
+
+// Whether that has fallen by just the time that has passed with no handler running.
+spec fn Scheduler.counted_work(self, was: Scheduler) -> Bool {
+  gap = @free_from().micros() - was.free_from().micros()
+  @work_left() == max(was.work_left() - gap, 0)
+}
+
+// How far the first bottom half in the queue is from starting: the work that will still be ahead of
+// it after this slice, and then how much longer handlers may hold that slice up. Neither number can
+// fall for ever, and every pass makes the pair fall. So only so many passes can go ahead of it.
+spec fn Scheduler.turn_distance(self) -> (Int, Int) {
+  time = @free_from().micros()
+  (@work_left() - @clock.slice_left(time), @clock.patience_left(time))
 }
 
 // The first moment from now when no handler is running.
@@ -167,6 +187,7 @@ spec fn Scheduler.is_consistent(self) -> Bool {
   polling: LineNumber? = if is_mid_pass and @pass.kind == :poll { @pass.line } else { none }
   @guard.keeps_watch(@machine.controller.paused, polling)
     and (@machine.queue.has_work or not @clock.is_running(@free_from()))
+    and (@free_from() == end_of_time or @clock.is_within_limits(@free_from().micros()))
     and (if @pass.next.device() is some(next) { @machine.is_on(next.index, @pass.line) })
     and every line: LineNumber {
       if @machine.has_devices(line) {
@@ -206,6 +227,13 @@ spec fn Scheduler.job_starts_now(self) -> Bool {
       and @machine.queue.has_work
       and not @clock.is_running(@machine.now)
   }
+}
+
+// Whether the machine's devices and queue are all that has changed, apart from the plan.
+pub spec fn Scheduler.was_only_driven(self, was: Scheduler) -> Bool {
+  identical(self, Scheduler { ..was, machine: @machine })
+    and @machine.now == was.machine.now
+    and @machine.free_at == was.machine.free_at
 }
 
 // A valid scheduler that isn't waiting to be told a job's cost.

@@ -29,6 +29,11 @@ pub spec fn WorkClock.patience_left(self, time: Int) -> Int {
   if @slice_left(time) == 0 { 0 } else { max(@share.patience.micros() - @held_up, 0) }
 }
 
+// Whether no more is left than one job can cost, and than one slice.
+pub spec fn WorkClock.is_within_limits(self, time: Int) -> Bool {
+  @work_left(time) <= 1 << 60 and @slice_left(time) <= @share.slice.micros()
+}
+
 // Whether a bottom half has started, and still needs time.
 pub fn WorkClock.is_running(self, now: Duration) -> Bool {
   claim result == (@work_left(now.micros()) > 0)
