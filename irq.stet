@@ -87,9 +87,13 @@ pub fn Dispatcher.add_bottom_half(
 pub fn Dispatcher.run_until(edit self, time: Duration, edit state: State) {
   require time >= @now()
   claim @now() == time
+  claim terminates
   claim never uses machine.Machine.advance_to except [Scheduler.skip_to]
 
   while @cpu.scheduler.has_step_before(time) {
+    spec left = @cpu.scheduler.countdown()
+
+    decreases (left.0, left.1, left.2, left.3)
     invariant @now() <= time
 
     @step(edit state)
@@ -105,6 +109,7 @@ pub fn Dispatcher.run_until(edit self, time: Duration, edit state: State) {
 simd fn Dispatcher.step(edit self, edit state: State) {
   proved require @cpu.scheduler.has_step_before(storms.end_of_time)
   claim @now() == old @cpu.scheduler.machine.next_step_at
+  claim @cpu.scheduler.countdown() < (old @cpu).scheduler.countdown()
 
   job = @cpu.scheduler.step() else return
   now = @cpu.scheduler.machine.now

@@ -26,6 +26,7 @@ pub fn LineSet.has(self, line: LineNumber) -> Bool { (@bits >> line) & 1 == 1 }
 
 pub fn LineSet.add(edit self, line: LineNumber) {
   claim every other: LineNumber { @has(other) == (other == line or (old self).has(other)) }
+  claim (old self).has(line) or @weight() > (old self).weight()
 
   @bits |= u64(1) << line
 }

@@ -118,6 +118,7 @@ pub inline fn Scheduler.step(edit self) -> Job? {
   proved require @is_between_jobs(), @machine.next_step_at < end_of_time
   claim never allocates
   claim @is_valid() and @machine.now == old @machine.next_step_at
+  claim result is not none or @countdown() < (old self).countdown()
   claim @in_hand == match result {
     none => :nothing
     some(:handler(_)) => :handler
@@ -212,6 +213,7 @@ inline fn Scheduler.start_routine_pass(edit self) -> Device? {
   }
 
   claim result is none or not @clock.holds_off_interrupts(@machine.now)
+  claim result is not none or @countdown() <= (old self).countdown()
 
   // It only takes the most urgent line that's ready, and never one that's masked or has stormed.
   claim if result is not none {
@@ -257,6 +259,7 @@ fn Scheduler.review(edit self) -> BottomHalf? {
     @machine.queue.order == old @machine.queue.order
   }
 
+  claim if result is none and @pass.next.device() is none { @countdown() < (old self).countdown() }
   claim @work_left() == (old self).work_left()
   claim (old @machine).queue.order.is_empty() or @clock == old @clock
   claim @pass.next.device() is none or not @clock.holds_off_interrupts(@machine.now)
@@ -292,6 +295,7 @@ fn Scheduler.review(edit self) -> BottomHalf? {
 inline fn Scheduler.answer_alarm(edit self) {
   proved require @can_start_job()
   claim @can_start_job() and @machine.now < @guard.next_alarm
+  claim @countdown() <= (old self).countdown()
   claim every line: LineNumber {
     @machine.controller.paused.has(line) == (old self).is_paused_at(line, @machine.now)
       and @is_paused_at(line, @machine.now) == @machine.controller.paused.has(line)
@@ -433,6 +437,7 @@ fn Scheduler.start_pass(edit self, line: LineNumber) {
   proved require @can_start_job(), @waiting_lines().has(line)
   proved require @machine.now < @guard.next_alarm
   claim @is_consistent()
+  claim @pass.next.device() is not none or @countdown() < (old self).countdown()
   claim if @pass.next.device() is some(device) {
     @pass.line == line and @noted_turn(old self) and @machine.is_next_on(line, -1, device)
   } else {
@@ -462,7 +467,7 @@ inline fn Scheduler.admit(edit self, line: LineNumber) -> Bool {
   proved require @can_start_job(), @machine.ready_lines().has(line)
   claim @can_start_job()
   claim every other: LineNumber { other == line or @left_alone(old self, other) }
-  claim result or @has_just_paused(old self, line)
+  claim result or (@has_just_paused(old self, line) and @countdown() < (old self).countdown())
   claim @treated_rightly(old self, line, result)
   claim if result {
     @guard.next_alarm == old @guard.next_alarm

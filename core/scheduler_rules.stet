@@ -157,6 +157,18 @@ spec fn Scheduler.turn_distance(self) -> (Int, Int) {
   (@work_left() - @clock.slice_left(time), @clock.patience_left(time))
 }
 
+// This falls with every step, so `run_until` ends. A step that doesn't put the next one later has
+// to start a bottom half, answer the alarm or pause a line.
+pub spec fn Scheduler.countdown(self) -> (Int, Int, Int, Int) {
+  time = @machine.next_step_at
+  (
+    end_of_time.micros() - time.micros(),
+    Int(not @clock.is_running(time)),
+    Int(@guard.next_alarm <= time),
+    (1 << 64) - @machine.controller.paused.weight(),
+  )
+}
+
 // The first moment from now when no handler is running.
 spec fn Scheduler.free_from(self) -> Duration { max(@machine.now, @machine.free_at) }
 
