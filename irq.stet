@@ -6,6 +6,9 @@
 
 pub module
 
+// Apart from counts, nothing here or in core/ may panic by accident, as on an index or a sum.
+must only panic explicitly
+
 import ./core/bottom_halves
 import ./core/lines
 import ./core/machine
@@ -116,12 +119,14 @@ simd fn Dispatcher.step(edit self, edit state: State) {
   @cpu.now = now
   match job {
     :handler(call) => {
-      cost = @handlers[call.device.index](edit state, edit @cpu, call)
+      handler = @handlers.get(call.device.index) else cpu_was_exchanged()
+      cost = handler(edit state, edit @cpu, call)
       @cpu.check_returned(now, :handler)
       @cpu.scheduler.charge_handler(cost)
     }
     :bottom_half(work) => {
-      cost = @bottom_halves[work.index](edit state, edit @cpu, work)
+      run = @bottom_halves.get(work.index) else cpu_was_exchanged()
+      cost = run(edit state, edit @cpu, work)
       @cpu.check_returned(now, :bottom_half)
       @cpu.scheduler.charge_bottom_half(cost)
     }
@@ -184,7 +189,7 @@ pub fn Cpu.bottom_half_waits(self, work: BottomHalf) -> Waits {
 // No call of the Cpu changes the time or the job in hand. But a driver that runs a second
 // dispatcher can get hold of two Cpus, and could exchange them.
 inline fn Cpu.check_returned(self, lent_at: Duration, job: JobInHand) {
-  if @scheduler.machine.now != lent_at or @scheduler.in_hand != job {
-    panic("a driver exchanged its Cpu for another")
-  }
+  if @scheduler.machine.now != lent_at or @scheduler.in_hand != job { cpu_was_exchanged() }
 }
+
+fn cpu_was_exchanged() -> never { panic("a driver exchanged its Cpu for another") }

@@ -35,6 +35,14 @@ pub type Queue {
 
 pub fn Queue.new() -> Queue { Queue {} }
 
+pub spec fn Queue.is_up_to(self, now: Duration) -> Bool {
+  every entry in @entries { entry.meter.is_up_to(now) }
+}
+
+inline fn Queue.check_own(self, work: BottomHalf) {
+  if work.index >= @entries.size { panic("that bottom half belongs to another dispatcher") }
+}
+
 pub fn Queue.add_bottom_half(edit self) -> BottomHalf {
   @entries.push(Entry {})
   BottomHalf { index: @entries.size - 1 }
@@ -42,9 +50,11 @@ pub fn Queue.add_bottom_half(edit self) -> BottomHalf {
 
 // One that's already waiting keeps its place.
 pub fn Queue.schedule(edit self, work: BottomHalf, now: Duration) {
-  proved require now >= 0s
+  proved require @is_up_to(now)
+  claim @is_up_to(now)
   claim @order == if (old @order).has(work.index) { old @order } else { old @order + [work.index] }
 
+  @check_own(work)
   was_waiting = @entries[work.index].meter.is_waiting()
   @entries[work.index].meter.request(now)
   if was_waiting { return }
@@ -55,6 +65,8 @@ pub fn Queue.schedule(edit self, work: BottomHalf, now: Duration) {
 }
 
 pub fn Queue.take_first(edit self, now: Duration) -> BottomHalf? {
+  proved require @is_up_to(now)
+  claim @is_up_to(now)
   claim result?.index == (old @order).first()
   claim @order == if result is none { old @order } else { (old @order)[1..] }
 
@@ -78,5 +90,6 @@ pub fn Queue.finish(edit self) -> Bool {
 pub fn Queue.waits(self, work: BottomHalf, now: Duration) -> Waits {
   claim result.is_waiting == @order.has(work.index)
 
+  @check_own(work)
   @entries[work.index].meter.report(now)
 }

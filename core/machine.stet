@@ -66,6 +66,7 @@ pub type Machine {
   // No step is in the past, or comes before the last handler has ended.
   claim @now <= @next_step_at and @free_at <= @next_step_at
   claim @now >= 0s and @free_at >= 0s
+  claim @queue.is_up_to(@now) and every pin in @pins { pin.meter.is_up_to(@now) }
   // A line is asserted exactly when one of its devices is high, and masked exactly when one of them
   // has masked it.
   claim every line: LineNumber {
@@ -193,6 +194,7 @@ pub fn Machine.raise(edit self, device: Device) {
     @pins[device.index].signal == :high
   }
 
+  @check_own(device)
   edit pin = @pins[device.index]
   line = pin.line
   pin.meter.request(@now)
@@ -216,6 +218,7 @@ pub fn Machine.lower(edit self, device: Device) {
   claim @pins[device.index].signal != :high and @pins[device.index].is_masking == was.is_masking
   claim if was.signal != :high { @pins == old @pins }
 
+  @check_own(device)
   edit pin = @pins[device.index]
   if pin.signal != :high { return }
   edit wire = @wires[pin.line]
@@ -229,6 +232,7 @@ pub fn Machine.set_masking(edit self, device: Device, is_masking: Bool) {
   claim @changed_only(device, old @pins) and @has_told_scheduler(old self)
   claim @pins[device.index] == Pin { ..(old @pins)[device.index], is_masking }
 
+  @check_own(device)
   edit pin = @pins[device.index]
   if pin.is_masking == is_masking { return }
   line = pin.line
@@ -254,7 +258,14 @@ internal fn Machine.request_step(edit self) { @step_at(@now) }
 
 internal fn Machine.request_review(edit self) { @plan(review_at: @now, step_at: @now) }
 
-pub fn Machine.waits(self, device: Device) -> Waits { @pins[device.index].meter.report(@now) }
+pub fn Machine.waits(self, device: Device) -> Waits {
+  @check_own(device)
+  @pins[device.index].meter.report(@now)
+}
+
+inline fn Machine.check_own(self, device: Device) {
+  if device.index >= @pins.size { panic("that device belongs to another dispatcher") }
+}
 
 pub fn Machine.schedule(edit self, work: BottomHalf) {
   claim @queue.order.has(work.index) and @has_told_scheduler(old self)
@@ -341,7 +352,7 @@ internal fn Machine.first_device(self, line: LineNumber) -> Device {
 }
 
 internal fn Machine.device_after(self, device: Device) -> Link {
-  claim device.index < @pins.size
+  proved require device.index < @pins.size
   claim @is_next_on(@pins[device.index].line, device.index, result.device())
 
   @pins[device.index].next
@@ -350,6 +361,7 @@ internal fn Machine.device_after(self, device: Device) -> Link {
 // Ends a device's wait as its handler starts, and says whether it was asking for attention.
 internal fn Machine.serve(edit self, device: Device) -> Bool {
   spec was = (old @pins)[device.index]
+  proved require device.index < @pins.size
   claim result == (was.meter.is_waiting() or was.signal == :high)
   claim @has_served(device, old @pins)
 

@@ -33,10 +33,12 @@ pub const end_of_time = Duration.from_seconds(Int.max_value())
 // A line without a policy is watched like any other, but can't reach its limit.
 const no_limit = StormPolicy { limit: Int.max_value(), window: end_of_time }
 
+pub type Micros = Int where 0 <= it <= 1 << 60
+
 pub data Watch {
   policy: StormPolicy = no_limit,
   window_count: Int = 0,
-  window_quiet: Int = 0,  // In microseconds.
+  window_quiet: Micros = 0,
   quiet_since: Duration = 0s,
   retry_at: Duration = 0s,
   poll_at: Duration = 0s,
@@ -55,7 +57,7 @@ pub type StormGuard {
   // No window has had more interrupts than its line's limit.
   claim every watch in @watches {
     0 <= watch.window_count <= watch.policy.limit
-      and 0 <= watch.window_quiet < watch.policy.window.micros()
+      and watch.window_quiet < watch.policy.window.micros()
   }
 
 pub fn StormGuard.new() -> StormGuard { StormGuard {} }

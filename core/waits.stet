@@ -30,23 +30,41 @@ pub fn WaitMeter.new() -> WaitMeter { WaitMeter {} }
 
 pub fn WaitMeter.is_waiting(self) -> Bool { @waiting_since != not_waiting }
 
-fn WaitMeter.requests(self) -> Int { @served + @merged + @withdrawn + Int(@is_waiting()) }
+spec fn WaitMeter.requests(self) -> Int { @served + @merged + @withdrawn + Int(@is_waiting()) }
+
+// Whether the meter has only been told of times up to `now`. Its waits don't overlap, so they can't
+// add up to more than that.
+pub spec fn WaitMeter.is_up_to(self, now: Duration) -> Bool {
+  0 <= @total
+    and if @is_waiting() {
+      @total <= @waiting_since.micros() and @waiting_since <= now
+    } else {
+      @total <= now.micros()
+    }
+}
 
 // A request that's merged doesn't restart the wait.
 pub fn WaitMeter.request(edit self, now: Duration) {
-  proved require now >= 0s
+  proved require @is_up_to(now)
+  claim @is_up_to(now)
   claim @requests() == (old self).requests() + 1
 
   if @is_waiting() { @merged += 1 } else { @waiting_since = now }
 }
 
 pub fn WaitMeter.serve(edit self, now: Duration) {
+  proved require @is_up_to(now)
+  claim @is_up_to(now)
+
   if not @is_waiting() { return }
   @served += 1
   @total += @end_wait(now)
 }
 
 pub fn WaitMeter.withdraw(edit self, now: Duration) {
+  proved require @is_up_to(now)
+  claim @is_up_to(now)
+
   if not @is_waiting() { return }
   @withdrawn += 1
   _ = @end_wait(now)
@@ -65,8 +83,9 @@ pub fn WaitMeter.report(self, now: Duration) -> Waits {
   claim result.requests == result.served + result.merged + result.withdrawn + Int(result.is_waiting)
 
   still_waiting = if @is_waiting() { now.micros() - @waiting_since.micros() } else { 0 }
+  requests = i128(@served) + @merged + @withdrawn + Int(@is_waiting())
   Waits {
-    requests: @requests(),
+    requests: Int.of(requests) else panic("there have been too many requests to count"),
     served: @served,
     merged: @merged,
     withdrawn: @withdrawn,

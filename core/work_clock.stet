@@ -15,6 +15,7 @@ pub type WorkClock {
   slice_ends_at: Int = 0,  // When the bottom halves will have had a whole slice.
   held_up: Int = 0,        // The handlers' time during that slice.
 }
+  claim 0 <= @held_up <= @slice_ends_at and @work_ends_at >= 0
 
 pub fn WorkClock.new(share: Share) -> WorkClock { WorkClock { share } }
 
@@ -52,7 +53,7 @@ pub fn WorkClock.work_end(self) -> Duration { @work_ends_at * 1us }
 pub fn WorkClock.slice_end(self) -> Duration { @slice_ends_at * 1us }
 
 pub fn WorkClock.start_work(edit self, now: Duration, cost: Duration) {
-  proved require cost > 0s
+  proved require cost > 0s, now >= 0s
   claim @work_left(now.micros()) == cost.micros()
 
   @work_ends_at = now.micros() + cost.micros()
@@ -64,7 +65,7 @@ pub fn WorkClock.start_work(edit self, now: Duration, cost: Duration) {
 pub fn WorkClock.hold_up(edit self, now: Duration, cost: Duration) {
   spec start = now.micros()
   spec end = start + cost.micros()
-  proved require cost > 0s
+  proved require cost > 0s, now >= 0s, @is_within_limits(start)
 
   // None of a handler's time counts as the bottom halves'.
   claim @work_left(end) == (old self).work_left(start)

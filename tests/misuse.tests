@@ -3,7 +3,7 @@
 import irq { Call, Cost, Cpu, Dispatcher }
 import sim
 import tasks
-import ./drivers { Diary, serves }
+import ./drivers { Diary, serves, works }
 
 // If the line were later added as a level line, this device's pulses would hide the others' levels.
 fn attach_to_a_line_that_was_never_added() {
@@ -43,6 +43,31 @@ fn let_a_driver_exchange_its_cpu() {
 test "a driver can't hand back a Cpu that's at another time" {
   sim.allow_panics(1)
   expect tasks.isolated(() => let_a_driver_exchange_its_cpu()) fails tasks.StopReport {
+    reason: :panic,
+    ..,
+  }
+}
+
+type Misuse = raise | lower | mask | schedule | read_waits | read_bottom_half_waits
+
+fn use_what_another_dispatcher_has(misuse: Misuse) {
+  var dispatcher = Dispatcher<Diary>.new(), other = Dispatcher<Diary>.new()
+  device = other.attach(other.add_line(0, :edge), serves(_, _, _, "stray", 10us))
+  work = other.add_bottom_half(works(_, _, _, "stray", 10us))
+  match misuse {
+    :raise => dispatcher.raise(device)
+    :lower => dispatcher.lower(device)
+    :mask => dispatcher.mask(device)
+    :schedule => dispatcher.schedule(work)
+    :read_waits => _ = dispatcher.waits(device)
+    :read_bottom_half_waits => _ = dispatcher.bottom_half_waits(work)
+  }
+}
+
+test "a device or a bottom half that the dispatcher doesn't have is refused" {
+  misuse = each(Misuse.all)
+  sim.allow_panics(1)
+  expect tasks.isolated(() => use_what_another_dispatcher_has(misuse)) fails tasks.StopReport {
     reason: :panic,
     ..,
   }
