@@ -113,6 +113,7 @@ pub type Machine {
     every line: LineNumber { @has_devices(line) == (old self).has_devices(line) }
   }
   // A line that goes on asking, and isn't masked, isn't counted as quiet.
+  claim every wire in @wires { wire.ready_since <= @now }
   claim every pub method {
     every line: LineNumber {
       was = old @controller
@@ -156,10 +157,11 @@ spec fn Machine.has_told_scheduler(self, was: Machine) -> Bool {
       and (steps_at_once or (has_no_new_line and @next_step_at == was.next_step_at)))
 }
 
-// Whether the pins are as they `were`, apart from this device's.
+// Whether the pins are as they `were`, apart from this device's, which is still on the same line.
 spec fn Machine.changed_only(self, device: Device, were: [Pin]) -> Bool {
   @pins.size == were.size
     and device.index < were.size
+    and @pins[device.index].line == were[device.index].line
     and every at, pin in @pins { at == device.index or pin == were[at] }
 }
 
@@ -168,6 +170,11 @@ internal spec fn Machine.has_served(self, device: Device, were: [Pin]) -> Bool {
   @changed_only(device, were)
     and not @pins[device.index].meter.is_waiting()
     and @pins[device.index] == Pin { ..were[device.index], meter: @pins[device.index].meter }
+}
+
+// Whether the devices, the lines and the queue are all as they were.
+internal spec fn Machine.only_kept_time(self, was: Machine) -> Bool {
+  @pins == was.pins and @controller == was.controller and identical(@queue, was.queue)
 }
 
 internal fn Machine.new() -> Machine {

@@ -44,6 +44,15 @@ pub type Scheduler {
   clock: WorkClock,
   pub readonly in_hand: JobInHand,
 }
+  // Nothing cuts a pass short, takes a line's turn or changes a storm's or a bottom half's times,
+  // apart from the methods whose own claims say how.
+  claim every pub method except [step, add_device] { @pass == old @pass }
+  claim every pub method except [step] { @last_suspect == old @last_suspect }
+  claim every pub method except [step] {
+    @guard.suspect == old @guard.suspect and @guard.poll_due == old @guard.poll_due
+  }
+  claim every pub method except [step, charge_handler, add_line] { @guard == old @guard }
+  claim every pub method except [step, charge_handler, charge_bottom_half] { @clock == old @clock }
 
 // One call of each of a line's handlers, in the order that they were attached. Nothing interrupts
 // a pass, and masking its line doesn't cut it short, since the later handlers would miss the edge.
@@ -69,6 +78,10 @@ pub fn Scheduler.new(share: Share) -> Scheduler {
 pub fn Scheduler.add_line(edit self, line: LineNumber, trigger: Trigger, storm: StormPolicy?) {
   proved require @is_between_jobs()
   claim @is_between_jobs()
+  claim if succeeds and storm is some(policy) { @guard.watches[line].policy == policy }
+  claim every other: LineNumber {
+    (succeeds and other == line) or @guard.watches[other] == (old @guard).watches[other]
+  }
 
   if @added.has(line) { fail LineTaken { number: line } }
   @added.add(line)
@@ -78,7 +91,11 @@ pub fn Scheduler.add_line(edit self, line: LineNumber, trigger: Trigger, storm: 
 
 pub fn Scheduler.add_device(edit self, line: LineNumber) -> Device {
   proved require @is_between_jobs(), @added.has(line)
-  claim @is_between_jobs()
+  claim @is_between_jobs() and @machine.is_on(result.index, line)
+
+  // A pass that still has handlers to call goes on as it was, and an older one can only gain this.
+  claim @kept_turn(old self)
+  claim @pass == old @pass or ((old @pass).next.device() is none and @pass.next.device() == result)
 
   device = @machine.add_device(line)
 
@@ -103,7 +120,7 @@ pub fn Scheduler.has_step_before(self, until: Duration) -> Bool { @machine.next_
 // Time only moves here.
 pub fn Scheduler.skip_to(edit self, time: Duration) {
   proved require @is_between_jobs(), @machine.now <= time <= @machine.next_step_at
-  claim @is_between_jobs() and @machine.now == time
+  claim @is_between_jobs() and @machine.now == time and @machine.only_kept_time(old @machine)
 
   // A jump never passes a ready line, a waiting bottom half, a poll or the end of a pause.
   claim (old self).has_nothing_due_before(@machine.now)
@@ -118,6 +135,7 @@ pub inline fn Scheduler.step(edit self) -> Job? {
   proved require @is_between_jobs(), @machine.next_step_at < end_of_time
   claim never allocates
   claim @is_valid() and @machine.now == old @machine.next_step_at
+  claim @machine.free_at == old @machine.free_at
   claim result is not none or @countdown() < (old self).countdown()
   claim @in_hand == match result {
     none => :nothing
@@ -171,9 +189,8 @@ pub inline fn Scheduler.step(edit self) -> Job? {
     not @clock.holds_off_interrupts(@machine.now)
   }
 
-  claim @counted_work(old self)
-
   // A bottom half never starts while another run of any of them, or a handler, is unfinished.
+  claim @counted_work(old self)
   claim if result is some(:bottom_half(_)) {
     not @clock.is_running(@machine.now)
       and @pass.next.device() is none
@@ -333,7 +350,7 @@ fn Scheduler.next_alarm(self) -> Duration {
 pub inline fn Scheduler.charge_handler(edit self, cost: Cost) {
   proved require @is_valid(), @in_hand == :handler
   claim never allocates
-  claim @is_between_jobs()
+  claim @is_between_jobs() and @machine.only_kept_time(old @machine)
   claim @machine.free_at == @machine.now + cost
 
   // A handler takes nothing off the running bottom half's work, and brings the next one's turn
@@ -379,7 +396,7 @@ pub inline fn Scheduler.charge_handler(edit self, cost: Cost) {
 pub fn Scheduler.charge_bottom_half(edit self, cost: Cost) {
   proved require @is_valid(), @in_hand == :bottom_half
   claim never allocates
-  claim @is_between_jobs()
+  claim @is_between_jobs() and @machine.only_kept_time(old @machine)
   claim @work_left() == cost.micros()
 
   @in_hand = :nothing

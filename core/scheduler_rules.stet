@@ -78,6 +78,7 @@ spec fn Scheduler.chose_fairly(self, was: Scheduler) -> Bool {
 spec fn Scheduler.noted_turn(self, was: Scheduler) -> Bool {
   has_stormed = was.guard.suspect.has(@pass.line)
   (@pass.kind == :poll) == was.is_paused_at(@pass.line, @machine.now)
+    and not @guard.poll_due.has(@pass.line)
     and (@pass.kind == :healthy) == not has_stormed
     and @last_suspect == if has_stormed { @pass.line } else { was.last_suspect }
 }

@@ -68,11 +68,15 @@ pub fn StormGuard.set_policy(edit self, line: LineNumber, policy: StormPolicy?) 
   @watches[line] = Watch { policy: policy else no_limit }
 }
 
-// How many interrupts the line's window will have had, if it gets this one. The window starts
-// again once the line has been quiet for all of it.
-pub spec fn Watch.count_with(self, ready_since: Duration) -> Int {
+// How much of its window a line has been quiet for, or none if it has been quiet for all of it.
+spec fn Watch.window_used(self, ready_since: Duration) -> Int? {
   gap = if ready_since > @quiet_since { ready_since.micros() - @quiet_since.micros() } else { 0 }
-  if @window_quiet + gap >= @policy.window.micros() { 1 } else { @window_count + 1 }
+  if @window_quiet + gap < @policy.window.micros() { @window_quiet + gap } else { none }
+}
+
+// How many interrupts the line's window will have had, if it gets this one.
+pub spec fn Watch.count_with(self, ready_since: Duration) -> Int {
+  if @window_used(ready_since) is none { 1 } else { @window_count + 1 }
 }
 
 // Counts an interrupt that's about to be delivered. If it's one too many, pauses the line instead
@@ -87,6 +91,7 @@ pub inline fn StormGuard.admit(
   claim result == (was.count_with(ready_since) <= was.policy.limit)
   claim if result {
     @watches[line].window_count == was.count_with(ready_since)
+      and @watches[line].window_quiet == (was.window_used(ready_since) else 0)
   } else {
     @suspect.has(line)
       and @watches[line].retry_at == now + was.policy.pause
