@@ -1,6 +1,102 @@
-// The terms that the scheduler's claims are stated in. None of this is compiled.
+// The terms that the scheduler's claims are stated in. None of this is compiled. Where there's a
+// `was`, it's the scheduler before a call, and `self` is the scheduler after it.
 
 part of scheduler
+
+// What always holds.
+
+// What's true of a scheduler whenever a driver or the program can see it. Its own helpers break
+// this partway through a step, so it's claimed of the Cpu and not of the Scheduler.
+pub spec fn Scheduler.is_valid(self) -> Bool {
+  @is_consistent()
+    and @remembers_edges()
+    and @reviews_in_time()
+    and @steps_in_time()
+    and @job_starts_now()
+}
+
+// A valid scheduler that isn't waiting to be told a job's cost.
+pub spec fn Scheduler.is_between_jobs(self) -> Bool { @is_valid() and @in_hand == :nothing }
+
+// Where a step stands as it chooses what to do: time has reached it, and no pass is under way.
+spec fn Scheduler.can_start_job(self) -> Bool {
+  @is_consistent()
+    and @in_hand == :nothing
+    and @pass.next.device() is none
+    and @machine.now == @machine.next_step_at
+    and @machine.now < end_of_time
+}
+
+// Whether the machine's devices and queue are all that has changed, apart from the plan.
+pub spec fn Scheduler.was_only_driven(self, was: Scheduler) -> Bool {
+  identical(self, Scheduler { ..was, machine: @machine })
+    and @machine.now == was.machine.now
+    and @machine.free_at == was.machine.free_at
+}
+
+// The first moment from now when no handler is running.
+spec fn Scheduler.free_from(self) -> Duration { max(@machine.now, @machine.free_at) }
+
+// The parts agree with each other. Unlike the rest, this holds between a step's helpers too.
+spec fn Scheduler.is_consistent(self) -> Bool {
+  is_mid_pass = @pass.next.device() is not none or @in_hand == :handler
+  polling: LineNumber? = if is_mid_pass and @pass.kind == :poll { @pass.line } else { none }
+  @guard.keeps_watch(@machine.controller.paused, polling)
+    and (@machine.queue.has_work or not @clock.is_running(@free_from()))
+    and (@free_from() == end_of_time or @clock.is_within_limits(@free_from().micros()))
+    and (if @pass.next.device() is some(next) { @machine.is_on(next.index, @pass.line) })
+    and every line: LineNumber {
+      if @machine.has_devices(line) {
+        @added.has(line)
+      } else {
+        not @machine.controller.paused.has(line)
+      }
+    }
+}
+
+// No edge is lost. While a device waits, its edge is latched or the present pass has yet to call
+// it.
+spec fn Scheduler.remembers_edges(self) -> Bool {
+  every at, pin in @machine.pins {
+    if pin.signal == :pulses and pin.meter.is_waiting() {
+      @machine.controller.latched.has(pin.line)
+        or (pin.line == @pass.line and @pass.next.device() is some(next) and next.index <= at)
+    }
+  }
+}
+
+// A routine step is only allowed while a review would find nothing but the lines that are ready.
+spec fn Scheduler.reviews_in_time(self) -> Bool {
+  free_from = @free_from()
+  @machine.review_at <= free_from
+    or (@machine.review_at <= @next_alarm()
+      and @due_polls().is_empty()
+      and not @clock.holds_off_interrupts(free_from))
+}
+
+// A step is only put off for the bottom halves' slice, or until the next review if no line is
+// ready.
+spec fn Scheduler.steps_in_time(self) -> Bool {
+  step_at = @machine.next_step_at
+  is_in_slice = @clock.holds_off_interrupts(@free_from())
+    and step_at <= min(@clock.work_end(), @clock.slice_end())
+  is_quiet = @machine.ready_lines().is_empty() and step_at <= @machine.review_at
+  step_at == @free_from() or (@pass.next.device() is none and (is_in_slice or is_quiet))
+}
+
+spec fn Scheduler.job_starts_now(self) -> Bool {
+  starts_now = @machine.now == @machine.next_step_at and @machine.now < end_of_time
+  match @in_hand {
+    :nothing => true
+    :handler => starts_now
+    :bottom_half => starts_now
+      and @pass.next.device() is none
+      and @machine.queue.has_work
+      and not @clock.is_running(@machine.now)
+  }
+}
+
+// When time may pass.
 
 // Whether time can go straight to `time` without passing anything that should have run. This looks
 // at the lines, the pauses and the queue themselves, and not at the times that were planned for
@@ -42,6 +138,21 @@ spec fn Scheduler.is_asking(self, line: LineNumber) -> Bool {
   @machine.controller.latched.has(line) or @machine.controller.asserted.has(line)
 }
 
+// This falls with every step, so `run_until` ends. A step that doesn't put the next one later has
+// to start a bottom half, answer the alarm or pause a line.
+pub spec fn Scheduler.countdown(self) -> (Int, Int, Int, Int) {
+  time = @machine.next_step_at
+  (
+    end_of_time.micros() - time.micros(),
+    Int(not @clock.is_running(time)),
+    Int(@guard.next_alarm <= time),
+    (1 << 64) - @machine.controller.paused.weight(),
+  )
+}
+
+// Whose turn it is.
+
+// A pause that has run out by `time` doesn't count, even if no step has ended it yet.
 spec fn Scheduler.is_paused_at(self, line: LineNumber, time: Duration) -> Bool {
   @machine.controller.paused.has(line) and time < @guard.watches[line].retry_at
 }
@@ -87,6 +198,8 @@ spec fn Scheduler.kept_turn(self, was: Scheduler) -> Bool {
   @pass.line == was.pass.line and @pass.kind == was.pass.kind and @last_suspect == was.last_suspect
 }
 
+// Edges and storms.
+
 // What a step between passes may do to a line, given whether it starts to deliver an interrupt
 // there. Nothing else makes it forget an edge, not even a poll.
 spec fn Scheduler.treated_rightly(
@@ -125,6 +238,19 @@ spec fn Scheduler.kept_policy(self, was: Scheduler, line: LineNumber, is_deliver
     }
 }
 
+// Whether the line asked for one interrupt too many, and has been paused as its policy says.
+spec fn Scheduler.has_just_paused(self, was: Scheduler, line: LineNumber) -> Bool {
+  (before, after) = (was.guard.watches[line], @guard.watches[line])
+  before.count_with(was.machine.ready_since(line)) > before.policy.limit
+    and @machine.controller.paused.has(line)
+    and not was.machine.controller.paused.has(line)
+    and after.policy == before.policy
+    and not @guard.poll_due.has(line)
+    and after.retry_at == @machine.now + before.policy.pause
+    and after.poll_at == @machine.now + before.policy.poll_interval
+    and @machine.controller.latched.has(line) == was.machine.controller.latched.has(line)
+}
+
 // A line only loses its priority by being paused, and only gets it back with an interrupt that
 // comes after some quiet.
 spec fn Scheduler.kept_health(self, was: Scheduler, line: LineNumber, is_delivered: Bool) -> Bool {
@@ -141,6 +267,17 @@ spec fn Scheduler.is_delivering(self, line: LineNumber) -> Bool {
   @pass.line == line and @pass.kind != :poll
 }
 
+// Whether nothing has changed about the line's storms or its edge.
+spec fn Scheduler.left_alone(self, was: Scheduler, line: LineNumber) -> Bool {
+  @guard.watches[line] == was.guard.watches[line]
+    and @guard.suspect.has(line) == was.guard.suspect.has(line)
+    and @guard.poll_due.has(line) == was.guard.poll_due.has(line)
+    and @machine.controller.paused.has(line) == was.machine.controller.paused.has(line)
+    and @machine.controller.latched.has(line) == was.machine.controller.latched.has(line)
+}
+
+// Bottom halves.
+
 // The time, in microseconds, that the latest bottom half still needs once handlers let it run.
 spec fn Scheduler.work_left(self) -> Int { @clock.work_left(@free_from().micros()) }
 
@@ -156,128 +293,4 @@ spec fn Scheduler.counted_work(self, was: Scheduler) -> Bool {
 spec fn Scheduler.turn_distance(self) -> (Int, Int) {
   time = @free_from().micros()
   (@work_left() - @clock.slice_left(time), @clock.patience_left(time))
-}
-
-// This falls with every step, so `run_until` ends. A step that doesn't put the next one later has
-// to start a bottom half, answer the alarm or pause a line.
-pub spec fn Scheduler.countdown(self) -> (Int, Int, Int, Int) {
-  time = @machine.next_step_at
-  (
-    end_of_time.micros() - time.micros(),
-    Int(not @clock.is_running(time)),
-    Int(@guard.next_alarm <= time),
-    (1 << 64) - @machine.controller.paused.weight(),
-  )
-}
-
-// The first moment from now when no handler is running.
-spec fn Scheduler.free_from(self) -> Duration { max(@machine.now, @machine.free_at) }
-
-// What's true of a scheduler whenever a driver or the program can see it. Its own helpers break
-// this partway through a step, so it's claimed of the Cpu and not of the Scheduler.
-pub spec fn Scheduler.is_valid(self) -> Bool {
-  @is_consistent()
-    and @remembers_edges()
-    and @reviews_in_time()
-    and @steps_in_time()
-    and @job_starts_now()
-}
-
-// No edge is lost. While a device waits, its edge is latched or the present pass has yet to call
-// it.
-spec fn Scheduler.remembers_edges(self) -> Bool {
-  every at, pin in @machine.pins {
-    if pin.signal == :pulses and pin.meter.is_waiting() {
-      @machine.controller.latched.has(pin.line)
-        or (pin.line == @pass.line and @pass.next.device() is some(next) and next.index <= at)
-    }
-  }
-}
-
-// The parts agree with each other. Unlike the rest, this holds between a step's helpers too.
-spec fn Scheduler.is_consistent(self) -> Bool {
-  is_mid_pass = @pass.next.device() is not none or @in_hand == :handler
-  polling: LineNumber? = if is_mid_pass and @pass.kind == :poll { @pass.line } else { none }
-  @guard.keeps_watch(@machine.controller.paused, polling)
-    and (@machine.queue.has_work or not @clock.is_running(@free_from()))
-    and (@free_from() == end_of_time or @clock.is_within_limits(@free_from().micros()))
-    and (if @pass.next.device() is some(next) { @machine.is_on(next.index, @pass.line) })
-    and every line: LineNumber {
-      if @machine.has_devices(line) {
-        @added.has(line)
-      } else {
-        not @machine.controller.paused.has(line)
-      }
-    }
-}
-
-// A routine step is only allowed while a review would find nothing but the lines that are ready.
-spec fn Scheduler.reviews_in_time(self) -> Bool {
-  free_from = @free_from()
-  @machine.review_at <= free_from
-    or (@machine.review_at <= @next_alarm()
-      and @due_polls().is_empty()
-      and not @clock.holds_off_interrupts(free_from))
-}
-
-// A step is only put off for the bottom halves' slice, or until the next review if no line is
-// ready.
-spec fn Scheduler.steps_in_time(self) -> Bool {
-  step_at = @machine.next_step_at
-  is_in_slice = @clock.holds_off_interrupts(@free_from())
-    and step_at <= min(@clock.work_end(), @clock.slice_end())
-  is_quiet = @machine.ready_lines().is_empty() and step_at <= @machine.review_at
-  step_at == @free_from() or (@pass.next.device() is none and (is_in_slice or is_quiet))
-}
-
-spec fn Scheduler.job_starts_now(self) -> Bool {
-  starts_now = @machine.now == @machine.next_step_at and @machine.now < end_of_time
-  match @in_hand {
-    :nothing => true
-    :handler => starts_now
-    :bottom_half => starts_now
-      and @pass.next.device() is none
-      and @machine.queue.has_work
-      and not @clock.is_running(@machine.now)
-  }
-}
-
-// Whether the machine's devices and queue are all that has changed, apart from the plan.
-pub spec fn Scheduler.was_only_driven(self, was: Scheduler) -> Bool {
-  identical(self, Scheduler { ..was, machine: @machine })
-    and @machine.now == was.machine.now
-    and @machine.free_at == was.machine.free_at
-}
-
-// A valid scheduler that isn't waiting to be told a job's cost.
-pub spec fn Scheduler.is_between_jobs(self) -> Bool { @is_valid() and @in_hand == :nothing }
-
-// Where a step stands as it chooses what to do: time has reached it, and no pass is under way.
-spec fn Scheduler.can_start_job(self) -> Bool {
-  @is_consistent()
-    and @in_hand == :nothing
-    and @pass.next.device() is none
-    and @machine.now == @machine.next_step_at
-    and @machine.now < end_of_time
-}
-
-spec fn Scheduler.left_alone(self, was: Scheduler, line: LineNumber) -> Bool {
-  @guard.watches[line] == was.guard.watches[line]
-    and @guard.suspect.has(line) == was.guard.suspect.has(line)
-    and @guard.poll_due.has(line) == was.guard.poll_due.has(line)
-    and @machine.controller.paused.has(line) == was.machine.controller.paused.has(line)
-    and @machine.controller.latched.has(line) == was.machine.controller.latched.has(line)
-}
-
-// Whether the line asked for one interrupt too many, and has been paused as its policy says.
-spec fn Scheduler.has_just_paused(self, was: Scheduler, line: LineNumber) -> Bool {
-  (before, after) = (was.guard.watches[line], @guard.watches[line])
-  before.count_with(was.machine.ready_since(line)) > before.policy.limit
-    and @machine.controller.paused.has(line)
-    and not was.machine.controller.paused.has(line)
-    and after.policy == before.policy
-    and not @guard.poll_due.has(line)
-    and after.retry_at == @machine.now + before.policy.pause
-    and after.poll_at == @machine.now + before.policy.poll_interval
-    and @machine.controller.latched.has(line) == was.machine.controller.latched.has(line)
 }
