@@ -1,7 +1,8 @@
 // The rules in NOTES.md, checked from the drivers' side. These say what must never happen to a
 // user, without knowing how the dispatcher chooses, so they don't share the plain model's beliefs.
 
-import irq { Call, Cost, Cpu, Dispatcher, LineNumber, StormPolicy, Trigger }
+import irq { BottomHalf, Call, Cost, Cpu, Dispatcher, LineNumber, Share, StormPolicy, Trigger }
+import random
 import ./scenarios { Action, Entry, Scenario, act, any_scenario, play }
 
 // Plays a scenario, unmasks every line, and gives all that's still owed ample time to happen.
@@ -138,4 +139,56 @@ test "a failing sensor starves neither its neighbor nor another line" (
 
   // It has been retried all along, and has failed each time.
   expect dispatcher.line_report(line).storms >= 5
+}
+
+fn never_done(edit _calls: Int, edit cpu: Cpu, work: BottomHalf, cost: Cost) -> Cost {
+  cpu.schedule(work)
+  cost
+}
+
+// The proofs say who goes next, and this says how long that makes anyone wait.
+test "storms and endless bottom halves together only keep a healthy device waiting so long" (
+  seed: u64,
+) {
+  var rng = random.new(seed), calls = 0
+  share = Share { patience: rng.between(1, 60) * 1us, slice: rng.between(1, 30) * 1us }
+  policy = StormPolicy {
+    limit: rng.between(1, 5),
+    window: rng.between(1, 100) * 1us,
+    pause: rng.between(1, 400) * 1us,
+    poll_interval: rng.between(1, 100) * 1us,
+  }
+
+  var dispatcher = Dispatcher<Int>.new(share)
+  (sensor_cost, storm_count) = (rng.between(1, 20) * 1us, rng.between(1, 6))
+  lines = List.filled_by(storm_count, at => {
+    dispatcher.add_line(at * 12, if rng.chance(0.5) { :edge } else { :level }, policy)
+  })
+
+  for line in lines {
+    dispatcher.raise(dispatcher.attach(line, failing(_, _, _, sensor_cost)))
+  }
+
+  neighbors = lines.map(line => dispatcher.attach(line, healthy))
+  other = dispatcher.attach(dispatcher.add_line(63, :edge, none), healthy)
+  dispatcher.schedule(dispatcher.add_bottom_half(never_done(_, _, _, rng.between(1, 50) * 1us)))
+
+  // The longest that some passes can take, with the bottom halves' slices between them.
+  pass = sensor_cost + 2us
+  turn = pass + share.slice
+  round = turn * (storm_count + 1) + 2us + share.slice
+
+  // A neighbor may wait a round for the retry that pauses its line, and another for the poll.
+  longest_wait = round + policy.poll_interval + round
+  dispatcher.run_until(round * (policy.limit + 1) * 2 * storm_count, edit calls)
+  expect lines.all(line => dispatcher.line_report(line).health != :healthy)
+
+  for _ in 0..20 {
+    for device in neighbors + [other] { dispatcher.raise(device) }
+    dispatcher.run_until(dispatcher.now() + longest_wait + rng.between(1, 50) * 1us, edit calls)
+  }
+
+  expect calls == 20 * (storm_count + 1)
+  expect dispatcher.waits(other).longest <= turn + share.slice
+  for device in neighbors { expect dispatcher.waits(device).longest <= longest_wait }
 }
