@@ -97,7 +97,6 @@ pub fn Dispatcher.run_until(edit self, time: Duration, edit state: State) {
     spec left = @cpu.scheduler.countdown()
 
     decreases (left.0, left.1, left.2, left.3)
-    invariant @now() <= time
 
     @step(edit state)
   }

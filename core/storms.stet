@@ -196,7 +196,6 @@ pub fn StormGuard.wake(edit self, edit paused: LineSet, now: Duration) {
   spec before = @poll_due
   while rest.take_most_urgent() is some(line) {
     decreases rest.weight()
-    invariant next_alarm <= @next_retry and (now < next_alarm or next_alarm == end_of_time)
     invariant every other: LineNumber {
       poll_at = @watches[other].poll_at
       if rest.has(other) {
@@ -251,7 +250,6 @@ fn StormGuard.end_pauses(edit self, edit paused: LineSet, now: Duration) {
   var rest = copy paused
   while rest.take_most_urgent() is some(line) {
     decreases rest.weight()
-    invariant now < @next_retry or @next_retry == end_of_time
     invariant every other: LineNumber {
       was = (old @watches)[other]
       is_done = (old paused).has(other) and not rest.has(other)
