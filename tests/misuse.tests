@@ -48,23 +48,34 @@ test "a driver can't hand back a Cpu that's at another time" {
   }
 }
 
-type Misuse = raise | lower | mask | schedule | read_waits | read_bottom_half_waits
+type Misuse =
+  | raise
+  | lower
+  | mask
+  | unmask
+  | schedule
+  | read_waits
+  | read_bottom_half_waits
+  | read_line_report
 
 fn use_what_another_dispatcher_has(misuse: Misuse) {
   var dispatcher = Dispatcher<Diary>.new(), other = Dispatcher<Diary>.new()
-  device = other.attach(other.add_line(0, :edge), serves(_, _, _, "stray", 10us))
+  line = other.add_line(0, :edge)
+  device = other.attach(line, serves(_, _, _, "stray", 10us))
   work = other.add_bottom_half(works(_, _, _, "stray", 10us))
   match misuse {
     :raise => dispatcher.raise(device)
     :lower => dispatcher.lower(device)
     :mask => dispatcher.mask(device)
+    :unmask => dispatcher.unmask(device)
     :schedule => dispatcher.schedule(work)
     :read_waits => _ = dispatcher.waits(device)
     :read_bottom_half_waits => _ = dispatcher.bottom_half_waits(work)
+    :read_line_report => _ = dispatcher.line_report(line)
   }
 }
 
-test "a device or a bottom half that the dispatcher doesn't have is refused" {
+test "a line, a device or a bottom half that the dispatcher doesn't have is refused" {
   misuse = each(Misuse.all)
   sim.allow_panics(1)
   expect tasks.isolated(() => use_what_another_dispatcher_has(misuse)) fails tasks.StopReport {
