@@ -112,6 +112,8 @@ pub fn Scheduler.add_device(edit self, line: LineNumber) -> Device {
 pub fn Scheduler.add_bottom_half(edit self) -> BottomHalf { @machine.add_bottom_half() }
 
 pub fn Scheduler.line_report(self, line: LineNumber) -> LineReport {
+  proved require @added.has(line)
+
   @guard.report(line, @machine.now)
 }
 
