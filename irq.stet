@@ -133,6 +133,8 @@ simd fn Dispatcher.step(edit self, edit state: State) {
 }
 
 pub fn Dispatcher.line_report(self, line: Line) -> LineReport {
+  require @cpu.scheduler.added.has(line.number)
+
   @cpu.scheduler.line_report(line.number)
 }
 
