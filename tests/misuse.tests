@@ -1,6 +1,6 @@
 // Mistakes that a caller could make, which would break the dispatcher's rules if they were allowed.
 
-import irq { Call, Cost, Cpu, Dispatcher }
+import irq { Call, Cost, Cpu, Dispatcher, Share, StormPolicy }
 import sim
 import tasks
 import ./drivers { Diary, serves, works }
@@ -82,4 +82,40 @@ test "a line, a device or a bottom half that the dispatcher doesn't have is refu
     reason: :panic,
     ..,
   }
+}
+
+type Setting =
+  | run_time
+  | handler_cost
+  | bottom_half_cost
+  | patience
+  | slice
+  | limit
+  | window
+  | pause
+  | poll_interval
+
+fn costs<Job>(edit _diary: Diary, edit _cpu: Cpu, _job: Job, cost: Duration) -> Cost { cost }
+
+// Runs a dispatcher with one setting at `micros`, and all the others as small as they can be.
+fn run_with(setting: Setting, micros: Int) {
+  times = Setting.all.map(other => if other == setting { micros * 1us } else { 1us })
+  [run_time, handler_cost, work_cost, patience, slice, limit, window, pause, poll_interval] =
+    times else panic("there are nine settings")
+
+  var dispatcher = Dispatcher<Diary>.new(Share { patience, slice }), diary = Diary()
+  policy = StormPolicy { limit: limit.micros(), window, pause, poll_interval }
+  line = dispatcher.add_line(0, :edge, policy)
+  dispatcher.run_until(1us, edit diary)
+  dispatcher.run_until(run_time, edit diary)
+  dispatcher.raise(dispatcher.attach(line, costs(_, _, _, handler_cost)))
+  dispatcher.schedule(dispatcher.add_bottom_half(costs(_, _, _, work_cost)))
+  dispatcher.run_until(1ms, edit diary)
+}
+
+test "time can't run backward, and a cost, a share or a policy has to be positive" {
+  setting = each(Setting.all)
+  run_with(setting, 1)
+  sim.allow_panics(1)
+  expect tasks.isolated(() => run_with(setting, 0)) fails tasks.StopReport { reason: :panic, .. }
 }
