@@ -1,5 +1,5 @@
-import irq { Device, Dispatcher, LineReport, StormPolicy, Trigger }
-import ./drivers { Diary, only_looks, serves }
+import irq { BottomHalf, Call, Cost, Cpu, Device, Dispatcher, LineReport, StormPolicy, Trigger }
+import ./drivers { Diary, only_looks, serves, works }
 
 const strict = StormPolicy { limit: 2, window: 50us, pause: 100us }
 
@@ -64,6 +64,54 @@ test "time for which a driver masks its own line counts as quiet" {
 
   expect dispatcher.line_report(line)
     == LineReport { health: :healthy, interrupts: 10, polls: 0, storms: 0 }
+}
+
+test "a stuck sensor can't hide its storm by dropping out for a moment now and then" {
+  var dispatcher = Dispatcher<Diary>.new(), diary = Diary()
+  line = dispatcher.add_line(0, :level)
+  sensor = dispatcher.attach(line, only_looks(_, _, _, "stuck", 200us))
+  low = dispatcher.attach(dispatcher.add_line(1, :edge), serves(_, _, _, "low", 10us))
+  dispatcher.schedule(dispatcher.add_bottom_half(works(_, _, _, "slow", 1s)))
+  for device in [sensor, low] { dispatcher.raise(device) }
+
+  for tick in 0..400 {
+    dispatcher.run_until(tick * 50us + 40us, edit diary)
+    dispatcher.lower(sensor)
+    dispatcher.run_until(tick * 50us + 41us, edit diary)
+    dispatcher.raise(sensor)
+  }
+
+  // That's 32 passes, and a slice after every two.
+  expect dispatcher.line_report(line).health == :paused and dispatcher.waits(low).longest == 8ms
+}
+
+type Deferral { sensor: Device, works: List<BottomHalf> = [] }
+
+fn masks_and_defers(edit deferral: Deferral, edit cpu: Cpu, call: Call) -> Cost {
+  cpu.mask(call.device)
+  for work in deferral.works { cpu.schedule(work) }
+  400us
+}
+
+fn unmasks(edit deferral: Deferral, edit cpu: Cpu, _work: BottomHalf) -> Cost {
+  cpu.unmask(deferral.sensor)
+  10us
+}
+
+fn only_costs<Job>(edit _deferral: Deferral, edit _cpu: Cpu, _job: Job, cost: Cost) -> Cost { cost }
+
+test "a stuck sensor's driver can't hide its storm by masking it until a bottom half has run" {
+  var dispatcher = Dispatcher<Deferral>.new()
+  line = dispatcher.add_line(0, :level)
+  var deferral = Deferral { sensor: dispatcher.attach(line, masks_and_defers) }
+  deferral.works.push(dispatcher.add_bottom_half(only_costs(_, _, _, 50us)))
+  deferral.works.push(dispatcher.add_bottom_half(unmasks))
+  low = dispatcher.attach(dispatcher.add_line(1, :edge), only_costs(_, _, _, 10us))
+  for device in [deferral.sensor, low] { dispatcher.raise(device) }
+
+  dispatcher.run_until(20ms, edit deferral)
+  expect dispatcher.line_report(line).health == :paused
+  expect dispatcher.waits(low).longest == 32 * 460us
 }
 
 test "without a policy, a stuck line starves the lines below it" {
