@@ -2,8 +2,8 @@
 // user, without knowing how the dispatcher chooses, so they don't share the plain model's beliefs.
 
 import irq { BottomHalf, Call, Cost, Cpu, Dispatcher, LineNumber, Share, StormPolicy, Trigger }
-import random
-import ./scenarios { Action, Entry, Scenario, act, any_scenario, play }
+import random { Rng }
+import ./scenarios { Action, DevicePlan, Entry, LinePlan, Scenario, Turn, act, any_scenario, play }
 
 // Plays a scenario, unmasks every line, and gives all that's still owed ample time to happen.
 fn play_and_settle(scenario: Scenario) -> List<Entry> {
@@ -91,6 +91,69 @@ test "however the lines behave, a bottom half only waits for its share of the wo
   held_up = scenario.share.patience + longest_pass * 1us
   bound = (work_ahead + longest_work + longest_pass) * 1us + held_up * slice_count
   for work in rig.bottom_halves { expect dispatcher.bottom_half_waits(work).longest <= bound }
+}
+
+// Adds a line with one device, which is attached and raised before anything else happens.
+fn add_asking_device(edit scenario: Scenario, line: LinePlan, turn: Turn) -> Int {
+  scenario.devices.push(DevicePlan { line: scenario.lines.size, turns: [turn] })
+  scenario.lines.push(line)
+  device = scenario.devices.size - 1
+  setup = List.filled_by(device + 1, at => (0, Action.attach(at))) + [(0, Action.raise(device))]
+  scenario.events = setup + scenario.events.filter(event => event.1 is not :attach(_))
+  device
+}
+
+// Something that can be done to a failed sensor, and leaves it asking.
+fn any_meddling(edit rng: Rng, sensor: Int) -> List<Action> {
+  match rng.below(6) {
+    0 => [:mask(sensor)]
+    1 | 2 => [:unmask(sensor)]
+    3 => [:mask(sensor), :unmask(sensor)]
+    4 => [:lower(sensor), :raise(sensor)]
+    else => []
+  }
+}
+
+test "whatever is done to a failed sensor, it only gets its limit ahead of a waiting device" (
+  seed: u64,
+  trigger: Trigger,
+) {
+  var scenario = any_scenario(seed), rng = random.new(~seed)
+  policy = StormPolicy { limit: rng.between(1, 4), window: rng.between(1, 8) * 1us, pause: 1s }
+  sensor = add_asking_device(
+    edit scenario,
+    LinePlan { number: if rng.chance(0.5) { 2 } else { 33 }, trigger, storm: policy },
+    Turn { cost: rng.between(1, 20), actions: [:raise(scenario.devices.size)] },
+  )
+
+  for edit plan in scenario.devices {
+    for edit turn in plan.turns { turn.actions += any_meddling(edit rng, sensor) }
+  }
+
+  for edit turns in scenario.bottom_halves {
+    for edit turn in turns { turn.actions += any_meddling(edit rng, sensor) }
+  }
+
+  scenario.events = scenario.events
+    .flat_map(event => {
+      [event] + any_meddling(edit rng, sensor).map(action => (event.0 + 1, action))
+    })
+    .sorted_by(event => event.0)
+
+  waiting = add_asking_device(
+    edit scenario,
+    LinePlan { number: 61, trigger: :edge, storm: none },
+    Turn { cost: 1, actions: [] },
+  )
+
+  var interrupts = 0
+  for entry in play(scenario).1.log {
+    :handled(_, device, _, is_poll, _) = entry else continue
+    if device == waiting { break }
+    if device == sensor and not is_poll { interrupts += 1 }
+  }
+
+  expect interrupts <= policy.limit
 }
 
 // A level sensor stays high, and an edge sensor fires again while it's being handled.
