@@ -25,7 +25,8 @@
   fill the processor, the healthy lines below them wait. Polls and bottom halves still run.
 - Masking a line doesn't cut short a pass that has begun, so its later handlers are still called.
 - A device that's attached while its line's handlers are running is called in that same pass.
-- A driver's mask stops polls too, and counts as quiet time. Unmasking doesn't end a storm's pause.
+- A driver's mask stops polls too, and counts as quiet time if the line rested meanwhile. Unmasking
+  doesn't end a storm's pause.
 - A level that falls before it's served is forgotten. `lower` does nothing on an edge line.
 - A bottom half that's scheduled while it's running runs once more, from the back of the queue.
 - Bottom halves don't interrupt each other, so a long one delays those behind it.

@@ -24,6 +24,9 @@ pub type Controller {
 
 pub fn Controller.new() -> Controller { Controller {} }
 
+// The lines that want service.
+pub fn Controller.asking(self) -> LineSet { @latched.union(@asserted) }
+
 // The lines that want service and aren't masked or paused.
 pub fn Controller.ready(self) -> LineSet {
   claim every line: LineNumber {
@@ -33,7 +36,7 @@ pub fn Controller.ready(self) -> LineSet {
         and not @paused.has(line))
   }
 
-  @latched.union(@asserted).intersection(@open)
+  @asking().intersection(@open)
 }
 
 pub fn Controller.is_latched(self, line: LineNumber) -> Bool { @latched.has(line) }

@@ -57,6 +57,10 @@ pub type Machine {
 
   // A step that comes before this needs no review, unless a line that has stormed is ready.
   internal readonly review_at: Duration,
+
+  // Handlers, or the bottom halves' slice, keep any pass from starting before this.
+  internal readonly closed_until: Duration,
+  unrested: LineSet,  // The lines that hadn't rested when the latest pass started, and its own.
   internal readonly controller: Controller,
   level_lines: LineSet,
   wires: [Wire; line_count],
@@ -183,6 +187,8 @@ internal fn Machine.new() -> Machine {
     free_at: 0s,
     next_step_at: 0s,
     review_at: 0s,
+    closed_until: 0s,
+    unrested: LineSet.empty(),
     controller: Controller.new(),
     level_lines: LineSet.empty(),
     wires: [Wire {}; line_count],
@@ -254,10 +260,17 @@ pub fn Machine.set_masking(edit self, device: Device, is_masking: Bool) {
 }
 
 // Call this when a line starts to ask, and when it's unmasked. It's ready from the later of the
-// two.
+// two, if it has rested. Otherwise it's as if it had never stopped.
 fn Machine.note_ready(edit self, line: LineNumber) {
-  @wires[line].ready_since = @now
+  if @has_rested(line) { @wires[line].ready_since = @now }
   @request_step()
+}
+
+// Whether, since the line's last pass, there has been time that no line wanted, or another pass has
+// started while this line wasn't asking. A break at any other time is of no use to the other lines,
+// so a sensor that took only those could starve them.
+internal fn Machine.has_rested(self, line: LineNumber) -> Bool {
+  @now > @closed_until or not @unrested.has(line)
 }
 
 // Has the scheduler look again, as soon as no handler is running.
@@ -337,7 +350,21 @@ internal fn Machine.plan(edit self, review_at: Duration, step_at: Duration) {
 internal fn Machine.keep_busy_until(edit self, end: Duration) {
   proved require end >= @now
 
-  (@free_at, @next_step_at) = (end, end)
+  (@free_at, @closed_until, @next_step_at) = (end, end, end)
+}
+
+// Keeps interrupts waiting for the bottom halves, and has them reviewed again at `end`.
+internal fn Machine.hold_off_until(edit self, end: Duration) {
+  @plan(review_at: @now, step_at: end)
+  @closed_until = @next_step_at
+}
+
+// Call this as any pass starts.
+internal fn Machine.note_pass(edit self, line: LineNumber) {
+  was_idle = @now > @closed_until
+  @unrested = if was_idle { LineSet.empty() } else { @unrested.intersection(@controller.asking()) }
+  @unrested.add(line)
+  @closed_until = @now
 }
 
 internal fn Machine.ready_lines(self) -> LineSet { @controller.ready() }

@@ -251,6 +251,7 @@ inline fn Scheduler.start_routine_pass(edit self) -> Device? {
   if not ready.intersection(@guard.suspect).is_empty() { return none }
   line = try ready.most_urgent()
   if not @admit(line) { return none }
+  @machine.note_pass(line)
   (@pass.line, @pass.kind) = (line, :healthy)
   @machine.first_device(line)
 }
@@ -296,7 +297,7 @@ fn Scheduler.review(edit self) -> BottomHalf? {
   prove @can_start_job()
   prove @machine.queue.has_work == (is_running or not @machine.queue.order.is_empty())
   if @clock.holds_off_interrupts(now) {
-    @machine.plan(review_at: now, step_at: min(@clock.work_end(), @clock.slice_end()))
+    @machine.hold_off_until(min(@clock.work_end(), @clock.slice_end()))
   } else if @choose_line() is some(line) {
     @start_pass(line)
     @machine.plan(
@@ -475,6 +476,7 @@ fn Scheduler.start_pass(edit self, line: LineNumber) {
     if not @admit(line) { return }
   }
 
+  @machine.note_pass(line)
   if is_suspect { @last_suspect = line }
   kind: PassKind = if is_poll { :poll } else if is_suspect { :retry } else { :healthy }
   @pass = Pass { line, kind, next: Link.to(@machine.first_device(line)) }

@@ -7,8 +7,9 @@ import ./lines { LineNumber, LineSet, line_count }
 // and the start of the next.
 //
 // The window only runs while the line is quiet, which is from the end of its handlers until it's
-// next ready. If it ran all the time, a stuck line with slow handlers would never reach the limit,
-// however much of the processor it took.
+// ready again. If it ran all the time, a stuck line with slow handlers would never reach the limit,
+// however much of the processor it took. A break only counts if the line rested in it, which means
+// that another line's pass started while it wasn't asking, or there was time that no line wanted.
 pub data StormPolicy {
   limit: Int = 32,
   window: Duration = 1ms,

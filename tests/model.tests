@@ -47,6 +47,7 @@ type PlainLine {
   devices: List<Int> = [],
   has_edge: Bool = false,
   health: Health = :healthy,
+  has_rested: Bool = true,
   ready_at: Int = 0,
   idle_at: Int = 0,
   retry_at: Int = 0,
@@ -86,9 +87,11 @@ fn Model.new(scenario: Scenario) -> Model {
 
 fn Model.is_masked(self, line: PlainLine) -> Bool { line.devices.any(d => @devices[d].is_masking) }
 
-fn Model.is_ready(self, line: PlainLine) -> Bool {
-  (line.has_edge or line.devices.any(d => @devices[d].is_high)) and not @is_masked(line)
+fn Model.is_asking(self, line: PlainLine) -> Bool {
+  line.has_edge or line.devices.any(d => @devices[d].is_high)
 }
+
+fn Model.is_ready(self, line: PlainLine) -> Bool { @is_asking(line) and not @is_masked(line) }
 
 fn Model.has_work(self) -> Bool { @work_left > 0 or @queue.size > 0 }
 
@@ -144,7 +147,9 @@ fn Model.act(edit self, action: Action) {
   }
 
   for at in 0..@lines.size {
-    if @is_ready(@lines[at]) and not was_ready[at] { @lines[at].ready_at = @now }
+    if @is_ready(@lines[at]) and not was_ready[at] and @lines[at].has_rested {
+      @lines[at].ready_at = @now
+    }
   }
 }
 
@@ -194,6 +199,11 @@ fn Model.try_pass(edit self, at: Int) {
   @passes.push((line.plan.number, had_stormed))
   @handlers_to_call = line.devices
   @current_line = at
+  for other in 0..@lines.size {
+    if not @is_asking(@lines[other]) { @lines[other].has_rested = true }
+  }
+
+  @lines[at].has_rested = false
 }
 
 fn Driver.next_turn(edit self, turns: [Turn], now: Int) -> Turn {
@@ -248,6 +258,10 @@ fn Model.tick(edit self) {
   }
 
   if @handler_left == 0 and @handlers_to_call.size > 0 { @start_handler() }
+  if @handler_left == 0 and @held_up * 1us < @scenario.share.patience {
+    for edit line in @lines { line.has_rested = true }
+  }
+
   if @handler_left > 0 {
     @handler_left -= 1
   } else if @work_left > 0 {

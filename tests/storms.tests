@@ -114,6 +114,21 @@ test "a stuck sensor's driver can't hide its storm by masking it until a bottom 
   expect dispatcher.waits(low).longest == 32 * 460us
 }
 
+test "a line that rests between interrupts isn't paused, even if the processor is never idle" {
+  var dispatcher = Dispatcher<Diary>.new(), diary = Diary()
+  line = dispatcher.add_line(0, each(Trigger.all), strict)
+  device = dispatcher.attach(line, serves(_, _, _, "a", 10us))
+  hog = dispatcher.attach(dispatcher.add_line(1, :level, none), only_looks(_, _, _, "hog", 90us))
+  dispatcher.raise(hog)
+  for tick in 1..=100 {
+    dispatcher.raise(device)
+    dispatcher.run_until(tick * 100us, edit diary)
+  }
+
+  expect dispatcher.line_report(line)
+    == LineReport { health: :healthy, interrupts: 100, polls: 0, storms: 0 }
+}
+
 test "without a policy, a stuck line starves the lines below it" {
   var dispatcher = Dispatcher<Diary>.new(), diary = Diary()
   line = dispatcher.add_line(0, :level, storm: none)
