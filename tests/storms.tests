@@ -152,6 +152,26 @@ test "a line that's retried takes turns with the healthy lines, whatever its pri
   expect diary == ["stuck 0", "stuck 10", "stuck 120", "a 130", "stuck 140", "b 150"]
 }
 
+test "the polls of two stuck sensors don't starve the line below a frequent one" {
+  var dispatcher = Dispatcher<Diary>.new(), diary = Diary()
+  for number in 0..2 {
+    line = dispatcher.add_line(number, :level)
+    dispatcher.raise(dispatcher.attach(line, only_looks(_, _, _, "stuck", 500us)))
+  }
+
+  encoder = dispatcher.attach(dispatcher.add_line(2, :edge), serves(_, _, _, "encoder", 3us))
+  counter = dispatcher.attach(dispatcher.add_line(3, :edge), serves(_, _, _, "counter", 4us))
+  dispatcher.run_until(40ms, edit diary)
+  for tick in 0..5000 {
+    dispatcher.raise(encoder)
+    if tick % 50 == 10 { dispatcher.raise(counter) }
+    dispatcher.run_until(dispatcher.now() + 200us, edit diary)
+  }
+
+  expect dispatcher.waits(counter).served == 100 and dispatcher.waits(counter).longest < 1100us
+  expect dispatcher.waits(encoder).longest < 510us
+}
+
 test "a line that has calmed down gets its priority back" {
   var dispatcher = Dispatcher<Diary>.new(), diary = Diary()
   line = dispatcher.add_line(9, :level, strict)
