@@ -160,6 +160,11 @@ pub inline fn Scheduler.step(edit self) -> Job? {
       and call.is_poll == (@pass.kind == :poll)
   }
 
+  // Storms starve nobody, whatever the other lines do.
+  claim every line: LineNumber {
+    if @in_hand == :handler and (old @pass).next.device() is none { @kept_place(old self, line) }
+  }
+
   // A step only ends the wait of the device whose handler it names, and that handler is told.
   claim if result is some(:handler(call)) {
     pin = (old @machine).pins[call.device.index]

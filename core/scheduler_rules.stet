@@ -185,6 +185,16 @@ spec fn Scheduler.chose_fairly(self, was: Scheduler) -> Bool {
   }
 }
 
+// Whether a line that has to wait for that pass is no further from its turn in the round, and is
+// closer if the pass is for a line that has stormed. So only so many of those can go ahead of it.
+spec fn Scheduler.kept_place(self, was: Scheduler, line: LineNumber) -> Bool {
+  (before, after) = (distance(was.last_suspect, line), distance(@last_suspect, line))
+  is_waiting = was.wants_pass(line, @machine.now) and @wants_pass(line, @machine.now)
+  if is_waiting and line != @pass.line {
+    if was.guard.suspect.has(@pass.line) { after < before } else { after <= before }
+  }
+}
+
 // Whether that pass is of the right kind, and has been remembered as a turn.
 spec fn Scheduler.noted_turn(self, was: Scheduler) -> Bool {
   has_stormed = was.guard.suspect.has(@pass.line)

@@ -156,6 +156,33 @@ test "whatever is done to a failed sensor, it only gets its limit ahead of a wai
   expect interrupts <= policy.limit
 }
 
+test "no line is polled twice while a healthy device waits" (seed: u64) {
+  var scenario = any_scenario(seed)
+  healthy = add_asking_device(
+    edit scenario,
+    LinePlan { number: 61, trigger: :edge, storm: none },
+    Turn { cost: 1, actions: [] },
+  )
+  for time in 0..scenario.end by 3 { scenario.events.push((time, :raise(healthy))) }
+  scenario.events.sort_by(event => event.0)
+
+  var is_waiting = false, polled = Set<Int>()
+  for entry in play(scenario).1.log {
+    match entry {
+      :acted(_, :raise(device)) if device == healthy => is_waiting = true
+      :handled(_, device, _, _, _) if device == healthy => (is_waiting, polled) = (false, Set())
+      :handled(_, device, _, true, _) if is_waiting => {
+        // A poll that was under way doesn't count, so only look at each line's first device.
+        line = scenario.devices[device].line
+        if scenario.devices.find_where(plan => plan.line == line) == device {
+          expect polled.add(line)
+        }
+      }
+      else => {}
+    }
+  }
+}
+
 // A level sensor stays high, and an edge sensor fires again while it's being handled.
 fn failing(edit _calls: Int, edit cpu: Cpu, call: Call, cost: Cost) -> Cost {
   cpu.raise(call.device)
