@@ -21,8 +21,9 @@
 7. Dispatch allocates nothing.
 
 ## Other rules that a user would notice
-- Healthy lines go strictly by priority. If lines that keep within their storm limits, or have none,
-  fill the processor, the healthy lines below them wait. Polls and bottom halves still run.
+- Unless a line that has stormed is waiting, healthy lines go strictly by priority. If lines that
+  keep within their storm limits, or have none, fill the processor with the bottom halves, the
+  healthy lines below them wait. Polls and bottom halves still run.
 - Masking a line doesn't cut short a pass that has begun, so its later handlers are still called.
 - A device that's attached while its line's handlers are running is called in that same pass.
 - A driver's mask stops polls too, and counts as quiet time if the line rested meanwhile. Unmasking

@@ -40,14 +40,14 @@ pub type Scheduler {
   pub readonly added: LineSet,
   guard: StormGuard,
   pass: Pass,  // The latest, which may be over.
-  last_suspect: LineNumber,
+  last_in_round: LineNumber,
   clock: WorkClock,
   pub readonly in_hand: JobInHand,
 }
   // Nothing cuts a pass short, takes a line's turn or changes a storm's or a bottom half's times,
   // apart from the methods whose own claims say how.
   claim every pub method except [step, add_device] { @pass == old @pass }
-  claim every pub method except [step] { @last_suspect == old @last_suspect }
+  claim every pub method except [step] { @last_in_round == old @last_in_round }
   claim every pub method except [step] {
     @guard.suspect == old @guard.suspect and @guard.poll_due == old @guard.poll_due
   }
@@ -58,8 +58,8 @@ pub type Scheduler {
 // a pass, and masking its line doesn't cut it short, since the later handlers would miss the edge.
 type Pass { line: LineNumber, kind: PassKind, next: Link }
 
-// Those after the first are for lines that have stormed.
-type PassKind = healthy | retry | poll
+// How the line was chosen. A poll is always a turn in the round.
+type PassKind = by_priority | in_round | poll
 
 pub fn Scheduler.new(share: Share) -> Scheduler {
   claim result.is_between_jobs()
@@ -68,8 +68,8 @@ pub fn Scheduler.new(share: Share) -> Scheduler {
     machine: Machine.new(),
     added: LineSet.empty(),
     guard: StormGuard.new(),
-    pass: Pass { line: 0, kind: :healthy, next: Link.empty() },
-    last_suspect: line_count - 1,
+    pass: Pass { line: 0, kind: :by_priority, next: Link.empty() },
+    last_in_round: line_count - 1,
     clock: WorkClock.new(share),
     in_hand: :nothing,
   }
@@ -257,7 +257,7 @@ inline fn Scheduler.start_routine_pass(edit self) -> Device? {
   line = try ready.most_urgent()
   if not @admit(line) { return none }
   @machine.note_pass(line)
-  (@pass.line, @pass.kind) = (line, :healthy)
+  (@pass.line, @pass.kind) = (line, :by_priority)
   @machine.first_device(line)
 }
 
@@ -421,13 +421,29 @@ fn Scheduler.waiting_lines(self) -> LineSet { @machine.ready_lines().union(@due_
 
 fn Scheduler.due_polls(self) -> LineSet { @guard.poll_due.without(@machine.masked_lines()) }
 
-// Healthy lines go by priority. Lines that have stormed give theirs up, and go round in turn, with
-// every other pass at most while a healthy line waits. So however many of them there are, their
-// polls and retries neither starve the healthy lines nor are starved by them.
+// Whether the next pass is a turn in the round. While a line that has stormed is waiting, that's
+// every other pass, and all of them if no healthy line is waiting too.
+fn Scheduler.is_round_next(self) -> Bool {
+  claim if result {
+    @waiting_lines().intersection(@guard.suspect).most_urgent() is some(line)
+      and @waiting_lines().has(line)
+      and @guard.suspect.has(line)
+  }
+
+  waiting = @waiting_lines()
+  not waiting.intersection(@guard.suspect).is_empty()
+    and (@pass.kind == :by_priority or waiting.without(@guard.suspect).is_empty())
+}
+
+// Healthy lines go by priority. Lines that have stormed give theirs up, and wait for their turn in
+// a round of all the waiting lines. Healthy ones have to be in that round too, since an urgent one
+// may be ready again after every poll, and so take all the passes that go by priority.
 fn Scheduler.choose_line(self) -> LineNumber? {
   claim if result is some(line) { @waiting_lines().has(line) } else { @waiting_lines().is_empty() }
   claim every other: LineNumber {
-    if result is some(line) and @waiting_lines().has(other) { @goes_before(line, other) }
+    if result is some(line) and @waiting_lines().has(other) {
+      @goes_before(line, other, @is_round_next())
+    }
   }
 
   claim if result is some(line) { not @machine.masked_lines().has(line) }
@@ -442,7 +458,7 @@ fn Scheduler.choose_line(self) -> LineNumber? {
 
   // A line that has stormed never goes twice in a row while a healthy one waits.
   claim every line: LineNumber {
-    if @pass.kind != :healthy
+    if @pass.kind != :by_priority
         and @machine.ready_lines().has(line)
         and not @machine.paused_lines().has(line)
         and not @guard.suspect.has(line) {
@@ -451,20 +467,24 @@ fn Scheduler.choose_line(self) -> LineNumber? {
   }
 
   waiting = @waiting_lines()
-  suspects = waiting.intersection(@guard.suspect)
-  if suspects.is_empty() { return waiting.most_urgent() }
-  healthy = waiting.without(suspects)
-  if @pass.kind != :healthy and not healthy.is_empty() { return healthy.most_urgent() }
-  suspects.next_after(@last_suspect)
+  if @is_round_next() {
+    waiting.next_after(@last_in_round)
+  } else {
+    waiting.without(@guard.suspect).most_urgent()
+  }
 }
 
 fn Scheduler.start_pass(edit self, line: LineNumber) {
   proved require @can_start_job(), @waiting_lines().has(line)
   proved require @machine.now < @guard.next_alarm
+  proved require @is_round_next() or not @guard.suspect.has(line)
   claim @is_consistent()
   claim @pass.next.device() is not none or @countdown() < (old self).countdown()
   claim if @pass.next.device() is some(device) {
-    @pass.line == line and @noted_turn(old self) and @machine.is_next_on(line, -1, device)
+    @pass.line == line
+      and (@pass.kind != :by_priority) == (old self).is_round_next()
+      and @noted_turn(old self)
+      and @machine.is_next_on(line, -1, device)
   } else {
     @kept_turn(old self)
   }
@@ -472,18 +492,18 @@ fn Scheduler.start_pass(edit self, line: LineNumber) {
   claim every other: LineNumber { other == line or @left_alone(old self, other) }
   claim @treated_rightly(old self, line, @pass.next.device() is not none and @is_delivering(line))
 
-  is_suspect = @guard.suspect.has(line)
+  is_in_round = @is_round_next()
   is_poll = @machine.paused_lines().has(line)
   if is_poll {
     @guard.start_poll(line)
   } else {
-    if is_suspect { @guard.judge_trial(line, @machine.ready_since(line)) }
+    if @guard.suspect.has(line) { @guard.judge_trial(line, @machine.ready_since(line)) }
     if not @admit(line) { return }
   }
 
   @machine.note_pass(line)
-  if is_suspect { @last_suspect = line }
-  kind: PassKind = if is_poll { :poll } else if is_suspect { :retry } else { :healthy }
+  if is_in_round { @last_in_round = line }
+  kind: PassKind = if is_poll { :poll } else if is_in_round { :in_round } else { :by_priority }
   @pass = Pass { line, kind, next: Link.to(@machine.first_device(line)) }
 }
 

@@ -164,31 +164,47 @@ spec fn Scheduler.wants_pass(self, line: LineNumber, time: Duration) -> Bool {
     and if @is_paused_at(line, time) { is_poll_due } else { @is_asking(line) }
 }
 
-// Healthy lines go by priority, those that have stormed go round in turn, and the two kinds
-// alternate.
-spec fn Scheduler.goes_before(self, line: LineNumber, other: LineNumber) -> Bool {
-  match (@guard.suspect.has(line), @guard.suspect.has(other)) {
-    (false, false) => line <= other
-    (true, true) => distance(@last_suspect, line) <= distance(@last_suspect, other)
-    (true, false) => @pass.kind == :healthy
-    (false, true) => @pass.kind != :healthy
+// Healthy lines go by priority, and the round takes any line in turn. The two alternate while both
+// a healthy line and one that has stormed are waiting.
+spec fn Scheduler.goes_before(
+  self,
+  line: LineNumber,
+  other: LineNumber,
+  is_in_round: Bool,
+) -> Bool {
+  if is_in_round {
+    distance(@last_in_round, line) <= distance(@last_in_round, other)
+      and (@guard.suspect.has(other) or @pass.kind == :by_priority)
+  } else {
+    not @guard.suspect.has(line)
+      and if @guard.suspect.has(other) { @pass.kind != :by_priority } else { line <= other }
   }
+}
+
+spec fn Scheduler.has_only_healthy_waiting(self, time: Duration) -> Bool {
+  every line: LineNumber { not (@guard.suspect.has(line) and @wants_pass(line, time)) }
 }
 
 // Whether the pass that has just started is for the line whose turn it was. A line only loses its
 // turn by being found to storm.
 spec fn Scheduler.chose_fairly(self, was: Scheduler) -> Bool {
   now = @machine.now
-  was.wants_pass(@pass.line, now) and @noted_turn(was) and every other: LineNumber {
-    has_just_stormed = @is_paused_at(other, now) and not was.is_paused_at(other, now)
-    if was.wants_pass(other, now) and not has_just_stormed { was.goes_before(@pass.line, other) }
-  }
+  is_in_round = @pass.kind != :by_priority
+  was.wants_pass(@pass.line, now)
+    and @noted_turn(was)
+    and (if was.has_only_healthy_waiting(now) { not is_in_round })
+    and every other: LineNumber {
+      has_just_stormed = @is_paused_at(other, now) and not was.is_paused_at(other, now)
+      if was.wants_pass(other, now) and not has_just_stormed {
+        was.goes_before(@pass.line, other, is_in_round)
+      }
+    }
 }
 
 // Whether a line that has to wait for that pass is no further from its turn in the round, and is
 // closer if the pass is for a line that has stormed. So only so many of those can go ahead of it.
 spec fn Scheduler.kept_place(self, was: Scheduler, line: LineNumber) -> Bool {
-  (before, after) = (distance(was.last_suspect, line), distance(@last_suspect, line))
+  (before, after) = (distance(was.last_in_round, line), distance(@last_in_round, line))
   is_waiting = was.wants_pass(line, @machine.now) and @wants_pass(line, @machine.now)
   if is_waiting and line != @pass.line {
     if was.guard.suspect.has(@pass.line) { after < before } else { after <= before }
@@ -197,15 +213,15 @@ spec fn Scheduler.kept_place(self, was: Scheduler, line: LineNumber) -> Bool {
 
 // Whether that pass is of the right kind, and has been remembered as a turn.
 spec fn Scheduler.noted_turn(self, was: Scheduler) -> Bool {
-  has_stormed = was.guard.suspect.has(@pass.line)
   (@pass.kind == :poll) == was.is_paused_at(@pass.line, @machine.now)
     and not @guard.poll_due.has(@pass.line)
-    and (@pass.kind == :healthy) == not has_stormed
-    and @last_suspect == if has_stormed { @pass.line } else { was.last_suspect }
+    and @last_in_round == if @pass.kind == :by_priority { was.last_in_round } else { @pass.line }
 }
 
 spec fn Scheduler.kept_turn(self, was: Scheduler) -> Bool {
-  @pass.line == was.pass.line and @pass.kind == was.pass.kind and @last_suspect == was.last_suspect
+  @pass.line == was.pass.line
+    and @pass.kind == was.pass.kind
+    and @last_in_round == was.last_in_round
 }
 
 // Edges and storms.

@@ -69,7 +69,7 @@ type Model {
   current_line: Int? = none,
   handlers_to_call: List<Int> = [],
   handler_left: Int = 0,
-  passes: List<(Int, Bool)> = [],  // Each pass's line number, and whether that line had stormed.
+  passes: List<(Int, Bool)> = [],  // Each pass's line number, and whether it was in the round.
   queue: List<Int> = [],
   work_left: Int = 0,
   held_up: Int = 0,
@@ -153,7 +153,8 @@ fn Model.act(edit self, action: Action) {
   }
 }
 
-fn Model.choose(self) -> Int? {
+// Returns the line that goes next, and whether that's a turn in the round.
+fn Model.choose(self) -> (Int, Bool)? {
   var waiting = List<Int>()
   for at, line in @lines {
     wants_poll = @now >= line.poll_at and not @is_masked(line)
@@ -164,15 +165,14 @@ fn Model.choose(self) -> Int? {
   healthy = waiting.filter(at => @lines[at].health == :healthy)
   stormed = waiting.filter(at => @lines[at].health != :healthy)
   if healthy.size > 0 and (stormed.is_empty() or (@passes.last()?.1 else false)) {
-    return try healthy.min_by(at => @lines[at].plan.number)
+    return (try healthy.min_by(at => @lines[at].plan.number), false)
   }
 
-  try stormed.min_by(at => (@lines[at].plan.number - last - 1).floor_mod(64))
+  (try waiting.min_by(at => (@lines[at].plan.number - last - 1).floor_mod(64)), true)
 }
 
-fn Model.try_pass(edit self, at: Int) {
+fn Model.try_pass(edit self, at: Int, is_in_round: Bool) {
   edit line = @lines[at]
-  had_stormed = line.health != :healthy
   if line.health == :paused {
     line.polls += 1
   } else {
@@ -196,7 +196,7 @@ fn Model.try_pass(edit self, at: Int) {
     line.interrupts += 1
   }
 
-  @passes.push((line.plan.number, had_stormed))
+  @passes.push((line.plan.number, is_in_round))
   @handlers_to_call = line.devices
   @current_line = at
   for other in 0..@lines.size {
@@ -247,7 +247,8 @@ fn Model.tick(edit self) {
 
     if not @has_work() { (@held_up, @work_done) = (0, 0) }
     while @current_line is none and @held_up * 1us < @scenario.share.patience {
-      @try_pass(@choose() else break)
+      (at, is_in_round) = @choose() else break
+      @try_pass(at, is_in_round)
     }
 
     if @current_line is none and @work_left == 0 and @queue.size > 0 {

@@ -149,7 +149,7 @@ test "a line that's retried takes turns with the healthy lines, whatever its pri
   dispatcher.run_until(120us, edit diary)
   for device in [a, b] { dispatcher.raise(device) }
   dispatcher.run_until(200us, edit diary)
-  expect diary == ["stuck 0", "stuck 10", "stuck 120", "a 130", "stuck 140", "b 150"]
+  expect diary == ["stuck 0", "stuck 10", "stuck 120", "a 130", "b 140", "stuck 150"]
 }
 
 test "the polls of two stuck sensors don't starve the line below a frequent one" {
