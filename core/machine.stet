@@ -116,16 +116,25 @@ pub type Machine {
   claim every method except [add_device] {
     every line: LineNumber { @has_devices(line) == (old self).has_devices(line) }
   }
-  // A line that goes on asking, and isn't masked, isn't counted as quiet.
+  // A line isn't counted as quiet if it goes on asking and isn't masked, or if it hasn't rested.
+  // One that has rested is quiet until it's ready.
   claim every wire in @wires { wire.ready_since <= @now }
   claim every pub method {
     every line: LineNumber {
       was = old @controller
-      if (was.latched.has(line) or was.asserted.has(line)) and not was.masked.has(line) {
+      if (was.asking().has(line) and not was.masked.has(line)) or not @has_rested(line) {
         @ready_since(line) == (old self).ready_since(line)
+      } else if @controller.asking().has(line) and not @controller.masked.has(line) {
+        @ready_since(line) == @now
       }
     }
   }
+  claim every method except [note_pass] { @unrested == old @unrested }
+  claim every method except [note_pass, keep_busy_until, hold_off_until] {
+    @closed_until == old @closed_until
+  }
+  claim @free_at <= @closed_until
+  claim every line: LineNumber { not @unrested.has(line) or @has_devices(line) }
   // The methods that change a device each say how.
   claim every method except [raise, lower, set_masking, serve, add_device] { @pins == old @pins }
   claim every method except [take_first_work] { (old @queue).order.is_prefix_of(@queue.order) }
@@ -361,6 +370,12 @@ internal fn Machine.hold_off_until(edit self, end: Duration) {
 
 // Call this as any pass starts.
 internal fn Machine.note_pass(edit self, line: LineNumber) {
+  proved require @has_devices(line), @free_at <= @now
+  claim every other: LineNumber {
+    @has_rested(other)
+      == (other != line and ((old self).has_rested(other) or not @controller.asking().has(other)))
+  }
+
   was_idle = @now > @closed_until
   @unrested = if was_idle { LineSet.empty() } else { @unrested.intersection(@controller.asking()) }
   @unrested.add(line)

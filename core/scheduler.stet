@@ -129,6 +129,13 @@ pub fn Scheduler.skip_to(edit self, time: Duration) {
   claim @counted_work(old self)
   claim @machine.queue.order.is_empty() or @turn_distance() <= (old self).turn_distance()
 
+  // Time that a line is waiting for gives no line a rest.
+  claim every line: LineNumber {
+    if not @machine.ready_lines().is_empty() {
+      @machine.has_rested(line) == (old @machine).has_rested(line)
+    }
+  }
+
   @machine.advance_to(time)
 }
 
@@ -163,6 +170,15 @@ pub inline fn Scheduler.step(edit self) -> Job? {
   // Storms starve nobody, whatever the other lines do.
   claim every line: LineNumber {
     if @in_hand == :handler and (old @pass).next.device() is none { @kept_place(old self, line) }
+  }
+
+  // While any line is ready, one that goes on asking gets no rest from one pass to the next.
+  claim every line: LineNumber {
+    if @in_hand == :handler and (old @pass).next.device() is none and line == @pass.line {
+      not @machine.has_rested(line)
+    } else if (old self).is_asking(line) and not (old @machine).ready_lines().is_empty() {
+      @machine.has_rested(line) == (old @machine).has_rested(line)
+    }
   }
 
   // A step only ends the wait of the device whose handler it names, and that handler is told.
@@ -224,6 +240,7 @@ pub inline fn Scheduler.step(edit self) -> Job? {
 inline fn Scheduler.start_routine_pass(edit self) -> Device? {
   proved require @can_start_job(), @reviews_in_time()
   claim @can_start_job()
+  claim @noted_rests(old self, result is not none)
   claim if result is some(device) {
     @reviews_in_time() and @chose_fairly(old self) and @machine.is_next_on(@pass.line, -1, device)
   } else {
@@ -264,8 +281,10 @@ inline fn Scheduler.start_routine_pass(edit self) -> Device? {
 // Starts a pass, or else plans when the next step will be. Returns a bottom half if one starts
 // now.
 fn Scheduler.review(edit self) -> BottomHalf? {
-  proved require @can_start_job()
+  proved require @can_start_job(), @is_closed_for_slice()
   claim @is_consistent()
+  claim @is_closed_for_slice()
+  claim @noted_rests(old self, @pass.next.device() is not none)
   claim @reviews_in_time()
   claim @steps_in_time()
   claim if @pass.next.device() is some(device) {
@@ -304,7 +323,15 @@ fn Scheduler.review(edit self) -> BottomHalf? {
   if @clock.holds_off_interrupts(now) {
     @machine.hold_off_until(min(@clock.work_end(), @clock.slice_end()))
   } else if @choose_line() is some(line) {
+    spec awake = self
     @start_pass(line)
+    spec has_started = @pass.next.device() is not none
+    prove every other: LineNumber {
+      @treated_rightly(old self, other, has_started and @is_delivering(other))
+    } by {
+      @treated_rightly_since(old self, awake, other, has_started and @is_delivering(other))
+    }
+
     @machine.plan(
       review_at: if @due_polls().is_empty() { @next_alarm() } else { now },
       step_at: now,
@@ -327,6 +354,7 @@ inline fn Scheduler.answer_alarm(edit self) {
       and @waiting_lines().has(line) == (old self).wants_pass(line, @machine.now)
   }
 
+  claim every line: LineNumber { @only_woke(old self, line) }
   claim @guard.only_ended_pauses(
     old @guard,
     (old @machine).paused_lines(),
@@ -360,6 +388,7 @@ pub inline fn Scheduler.charge_handler(edit self, cost: Cost) {
   claim never allocates
   claim @is_between_jobs() and @machine.only_kept_time(old @machine)
   claim @machine.free_at == @machine.now + cost
+  claim every line: LineNumber { @machine.has_rested(line) == (old @machine).has_rested(line) }
 
   // A handler takes nothing off the running bottom half's work, and brings the next one's turn
   // closer. It can only fail to if patience ran out earlier in its pass, or time itself runs out.
@@ -479,6 +508,7 @@ fn Scheduler.start_pass(edit self, line: LineNumber) {
   proved require @machine.now < @guard.next_alarm
   proved require @is_round_next() or not @guard.suspect.has(line)
   claim @is_consistent()
+  claim @noted_rests(old self, @pass.next.device() is not none)
   claim @pass.next.device() is not none or @countdown() < (old self).countdown()
   claim if @pass.next.device() is some(device) {
     @pass.line == line

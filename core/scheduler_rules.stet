@@ -13,6 +13,7 @@ pub spec fn Scheduler.is_valid(self) -> Bool {
     and @reviews_in_time()
     and @steps_in_time()
     and @job_starts_now()
+    and @counts_rests()
 }
 
 // A valid scheduler that isn't waiting to be told a job's cost.
@@ -94,6 +95,22 @@ spec fn Scheduler.job_starts_now(self) -> Bool {
       and @machine.queue.has_work
       and not @clock.is_running(@machine.now)
   }
+}
+
+// A line that hasn't rested has no quiet time to show, and no pass or slice gives it time to rest.
+spec fn Scheduler.counts_rests(self) -> Bool {
+  is_mid_pass = @pass.next.device() is not none or @in_hand == :handler
+  @is_closed_for_slice()
+    and (if is_mid_pass { @machine.now <= @machine.closed_until })
+    and every line: LineNumber {
+      @machine.has_rested(line)
+        or @machine.ready_since(line) <= @guard.watches[line].quiet_since
+        or (is_mid_pass and line == @pass.line)
+    }
+}
+
+spec fn Scheduler.is_closed_for_slice(self) -> Bool {
+  if @clock.holds_off_interrupts(@free_from()) { @machine.next_step_at <= @machine.closed_until }
 }
 
 // When time may pass.
@@ -264,6 +281,33 @@ spec fn Scheduler.kept_policy(self, was: Scheduler, line: LineNumber, is_deliver
     }
 }
 
+// Whether all that has happened to a line is that its pause has ended or its poll has fallen due.
+spec fn Scheduler.only_woke(self, was: Scheduler, line: LineNumber) -> Bool {
+  (before, after) = (was.guard.watches[line], @guard.watches[line])
+  @treated_rightly(was, line, false)
+    and @machine.controller.paused.has(line) == was.is_paused_at(line, @machine.now)
+    and @guard.suspect.has(line) == was.guard.suspect.has(line)
+    and @machine.ready_since(line) == was.machine.ready_since(line)
+    and if was.machine.controller.paused.has(line) {
+      before.window_count == 0 and (after == before or after == before.after_pause())
+    } else {
+      after == before
+    }
+}
+
+// Waking first makes no difference to whether a line was treated rightly.
+proof fn Scheduler.treated_rightly_since(
+  self,
+  was: Scheduler,
+  awake: Scheduler,
+  line: LineNumber,
+  is_delivered: Bool,
+) {
+  require @machine.now == awake.machine.now, awake.only_woke(was, line)
+  require @treated_rightly(awake, line, is_delivered)
+  claim @treated_rightly(was, line, is_delivered)
+}
+
 // Whether the line asked for one interrupt too many, and has been paused as its policy says.
 spec fn Scheduler.has_just_paused(self, was: Scheduler, line: LineNumber) -> Bool {
   (before, after) = (was.guard.watches[line], @guard.watches[line])
@@ -285,6 +329,21 @@ spec fn Scheduler.kept_health(self, was: Scheduler, line: LineNumber, is_deliver
     (false, true) => @machine.controller.paused.has(line)
     (true, false) => is_delivered and was_quiet
     else => true
+  }
+}
+
+// What a step between passes does to the lines' rest, given whether it starts a pass.
+spec fn Scheduler.noted_rests(self, was: Scheduler, has_started: Bool) -> Bool {
+  (if has_started { @machine.now <= @machine.closed_until }) and every line: LineNumber {
+    had_rested = was.machine.has_rested(line)
+    @machine.ready_since(line) == was.machine.ready_since(line)
+      and @guard.watches[line].quiet_since >= was.guard.watches[line].quiet_since
+      and @machine.has_rested(line)
+        == if has_started {
+          line != @pass.line and (had_rested or not was.is_asking(line))
+        } else {
+          had_rested
+        }
   }
 }
 

@@ -231,7 +231,7 @@ pub spec fn StormGuard.only_ended_pauses(
   }
 }
 
-spec fn Watch.after_pause(self) -> Watch {
+pub spec fn Watch.after_pause(self) -> Watch {
   Watch { ..self, quiet_since: max(@quiet_since, @retry_at) }
 }
 
