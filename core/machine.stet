@@ -208,6 +208,7 @@ internal fn Machine.new() -> Machine {
 
 pub fn Machine.raise(edit self, device: Device) {
   spec was = (old @pins)[device.index]
+  claim never allocates
   claim @changed_only(device, old @pins) and @has_told_scheduler(old self)
   claim @pins[device.index].meter.is_waiting() and @pins[device.index].is_masking == was.is_masking
   claim if was.signal == :pulses {
@@ -236,6 +237,7 @@ pub fn Machine.raise(edit self, device: Device) {
 
 pub fn Machine.lower(edit self, device: Device) {
   spec was = (old @pins)[device.index]
+  claim never allocates
   claim @changed_only(device, old @pins) and @has_told_scheduler(old self)
   claim @pins[device.index].signal != :high and @pins[device.index].is_masking == was.is_masking
   claim if was.signal != :high { @pins == old @pins }
@@ -251,6 +253,7 @@ pub fn Machine.lower(edit self, device: Device) {
 }
 
 pub fn Machine.set_masking(edit self, device: Device, is_masking: Bool) {
+  claim never allocates
   claim @changed_only(device, old @pins) and @has_told_scheduler(old self)
   claim @pins[device.index] == Pin { ..(old @pins)[device.index], is_masking }
 
@@ -297,6 +300,7 @@ inline fn Machine.check_own(self, device: Device) {
 }
 
 pub fn Machine.schedule(edit self, work: BottomHalf) {
+  claim never allocates
   claim @queue.order.has(work.index) and @has_told_scheduler(old self)
 
   @queue.schedule(work, @now)
