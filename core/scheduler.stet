@@ -316,32 +316,51 @@ fn Scheduler.review(edit self) -> BottomHalf? {
 
   now = @machine.now
   @answer_alarm()
-  is_running = @clock.is_running(now)
-  if not is_running and @machine.finish_work() { @clock.end_slice() }
-  prove @can_start_job()
-  prove @machine.queue.has_work == (is_running or not @machine.queue.order.is_empty())
+  @note_finished_work()
   if @clock.holds_off_interrupts(now) {
-    @machine.hold_off_until(min(@clock.work_end(), @clock.slice_end()))
+    @wait_out_slice()
   } else if @choose_line() is some(line) {
     spec awake = self
     @start_pass(line)
     spec has_started = @pass.next.device() is not none
+    prove if has_started { @chose_fairly(awake) }
+    prove if has_started { @chose_fairly(old self) }
     prove every other: LineNumber {
       @treated_rightly(old self, other, has_started and @is_delivering(other))
     } by {
       @treated_rightly_since(old self, awake, other, has_started and @is_delivering(other))
     }
 
-    @machine.plan(
-      review_at: if @due_polls().is_empty() { @next_alarm() } else { now },
-      step_at: now,
-    )
+    @step_again()
     return none
   } else {
     @sleep_until_alarm()
   }
 
-  if is_running { none } else { @machine.take_first_work() }
+  if @clock.is_running(now) { none } else { @machine.take_first_work() }
+}
+
+// Ends the bottom halves' slice if the last of them has finished.
+inline fn Scheduler.note_finished_work(edit self) {
+  spec is_running = (old @clock).is_running(old @machine.now)
+  proved require @can_start_job(), @is_closed_for_slice()
+  claim @can_start_job() and @is_closed_for_slice()
+  claim @clock.is_running(@machine.now) == is_running and @work_left() == (old self).work_left()
+  claim @machine.queue.has_work == (is_running or not @machine.queue.order.is_empty())
+  claim @machine.queue.order == old @machine.queue.order
+  claim @machine.queue.has_work or not @clock.holds_off_interrupts(@machine.now)
+  claim not @machine.queue.has_work or @clock == old @clock
+
+  if not @clock.is_running(@machine.now) and @machine.finish_work() { @clock.end_slice() }
+}
+
+inline fn Scheduler.wait_out_slice(edit self) {
+  proved require @can_start_job(), @is_closed_for_slice(), @clock.holds_off_interrupts(@machine.now)
+  claim @reviews_in_time() and @steps_in_time() and @is_closed_for_slice()
+  claim @noted_rests(old self, false)
+  claim (@machine.next_step_at > @machine.now) == @clock.is_running(@machine.now)
+
+  @machine.hold_off_until(min(@clock.work_end(), @clock.slice_end()))
 }
 
 inline fn Scheduler.answer_alarm(edit self) {
@@ -368,7 +387,22 @@ inline fn Scheduler.answer_alarm(edit self) {
   @machine.set_paused(paused)
 }
 
+// Has the next step come at once. It can be a routine one, unless a poll is due.
+inline fn Scheduler.step_again(edit self) {
+  proved require @machine.free_at <= @machine.now, not @clock.holds_off_interrupts(@machine.now)
+  claim @reviews_in_time() and @steps_in_time() and @is_closed_for_slice()
+  claim @machine.next_step_at == @machine.now
+
+  now = @machine.now
+  @machine.plan(review_at: if @due_polls().is_empty() { @next_alarm() } else { now }, step_at: now)
+}
+
 fn Scheduler.sleep_until_alarm(edit self) {
+  proved require @machine.free_at <= @machine.now, @pass.next.device() is none
+  proved require @waiting_lines().is_empty(), not @clock.holds_off_interrupts(@machine.now)
+  claim @reviews_in_time() and @steps_in_time() and @is_closed_for_slice()
+  claim @machine.next_step_at == max(@next_alarm(), @machine.now)
+
   alarm = @next_alarm()
   @machine.plan(review_at: alarm, step_at: alarm)
 }
