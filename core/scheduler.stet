@@ -323,7 +323,6 @@ fn Scheduler.review(edit self) -> BottomHalf? {
     spec awake = self
     @start_pass(line)
     spec has_started = @pass.next.device() is not none
-    prove if has_started { @chose_fairly(awake) }
     prove if has_started { @chose_fairly(old self) }
     prove every other: LineNumber {
       @treated_rightly(old self, other, has_started and @is_delivering(other))
