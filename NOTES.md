@@ -3,8 +3,18 @@
 ## Open questions about the spec
 - **What is "too often"?** A plain count for each window of time never trips if the handler is slow,
   since a stuck line then fills every window with a few calls. So the window here only runs while
-  the line is quiet. The price is that a healthy line which an overloaded processor never catches up
-  with is masked and polled too.
+  the line is quiet. The price is that a frequent healthy line is masked and polled too, if the
+  processor doesn't catch up with it for 32 interrupts, as during a slow sensor's retries. Beside a
+  stuck sensor with a 100 us handler, a line that fires every 40 us is paused nearly all the time,
+  and one that fires every 80 us isn't. Counting a line's wait for the processor as quiet would
+  spare it, but would let more real storms through.
+- **Should lines that keep within their limits be able to starve the ones below?** Here they can, if
+  together they fill the processor. A sensor that takes 450 us of every 500, and an urgent line that
+  takes the other 50, starve the rest for good, and neither is masked. Running the round all the time
+  would prevent that, but priority would then decide only every other pass.
+- **Should an id say which dispatcher it's from?** Here it's only a number, so one from another
+  dispatcher acts on whatever has that number here. To notice that, or an exchange of two like
+  `Cpu`s, `Dispatcher.new` would need a tag from its caller, or a grant of random numbers.
 - **Does a poll deliver a remembered edge?** Here it doesn't. The edge is still delivered when the
   line is unmasked, even if a poll has served its device by then, because a spare call is harmless
   and a lost one isn't.
