@@ -7,7 +7,7 @@
   processor doesn't catch up with it for 32 interrupts, as during a slow sensor's retries. Beside a
   stuck sensor with a 100 us handler, a line that fires every 40 us is paused nearly all the time,
   and one that fires every 80 us isn't. Counting a line's wait for the processor as quiet would
-  spare it, but would let more real storms through.
+  spare it, but could let more real storms through.
 - **Should lines that keep within their limits be able to starve the ones below?** Here they can, if
   together they fill the processor. A sensor that takes 450 us of every 500, and an urgent line that
   takes the other 50, starve the rest for good, and neither is masked. Running the round all the time
