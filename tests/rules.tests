@@ -282,3 +282,72 @@ test "storms and endless bottom halves together only keep a healthy device waiti
   expect dispatcher.waits(other).longest <= turn + share.slice
   for device in neighbors { expect dispatcher.waits(device).longest <= longest_wait }
 }
+
+test "a lone line that keeps to its rate, and to four fifths of the processor, is never paused" (
+  seed: u64,
+  trigger: Trigger,
+) {
+  var rng = random.new(seed)
+  (limit, spacing) = (rng.between(1, 40), rng.between(4, 100))
+  window = if rng.chance(0.5) { limit * spacing } else { rng.between(1, limit * spacing) }
+
+  // The line's devices share its time, and often take all of it.
+  device_count = rng.between(1, 3)
+  most = spacing * 4 / 5 / device_count
+  devices = List.filled_by(device_count, device => DevicePlan {
+    line: 0,
+    turns: List.filled_by(rng.between(1, 3), _ => Turn {
+      cost: if rng.chance(0.7) { most } else { rng.between(1, most) },
+      actions: [:lower(device)],
+    }),
+  })
+
+  (start, request_count) = (rng.below(2 * window), 3 * limit + 2)
+  (dispatcher, rig) = play(Scenario {
+    share: Share {},
+    lines: [LinePlan { number: 7, trigger, storm: StormPolicy { limit, window: window * 1us } }],
+    devices,
+    bottom_halves: [],
+    events: List.filled_by(device_count, device => (0, Action.attach(device)))
+      + List.filled_by(request_count, at => (start + at * spacing, Action.raise(0))),
+    end: start + request_count * spacing,
+  })
+
+  report = dispatcher.line_report(rig.lines[0])
+  expect report.storms == 0 and report.interrupts == request_count
+}
+
+fn notes_its_end(edit ends_at: Int, edit cpu: Cpu, call: Call, cost: Cost) -> Cost {
+  cpu.lower(call.device)
+  ends_at = (cpu.now + cost).micros()
+  cost
+}
+
+test "a line isn't paused for asking again early, if other lines then keep it to its limit" (
+  seed: u64,
+  trigger: Trigger,
+) {
+  var dispatcher = Dispatcher<Int>.new(), rng = random.new(seed), ends_at = 0
+  (limit, cost, least_wait) = (rng.between(1, 5), rng.between(1, 20), rng.between(5, 20))
+  policy = StormPolicy { limit, window: limit * (cost + least_wait) * 1us }
+  line = dispatcher.add_line(rng.below(6) * 10 + 5, trigger, policy)
+  encoder = dispatcher.attach(line, notes_its_end(_, _, _, cost * 1us))
+
+  // One of the failed sensors is never paused, so each of the encoder's passes is followed by one
+  // of theirs.
+  short = StormPolicy { limit: rng.between(1, 5), pause: 200us, poll_interval: 50us }
+  for number in [63] + rng.sample([0, 20, 40, 60], rng.below(4)) {
+    storm: StormPolicy? = if number == 63 { none } else { short }
+    stuck = dispatcher.add_line(number, :level, storm)
+    sensor = dispatcher.attach(stuck, failing(_, _, _, (least_wait + rng.below(3)) * 1us))
+    dispatcher.raise(sensor)
+  }
+
+  for time in 0..3000 {
+    dispatcher.run_until(time * 1us, edit ends_at)
+    if time == ends_at + 1 { dispatcher.raise(encoder) }
+  }
+
+  expect dispatcher.line_report(line).storms == 0
+  expect dispatcher.line_report(line).interrupts > 3 * limit
+}
