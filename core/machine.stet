@@ -33,7 +33,6 @@ type Wire {
   last: Link = Link {},
   asserting_count: Size = 0,
   masking_count: Size = 0,
-  ready_since: Duration = 0s,  // This only means something while the line is ready.
 }
 
 // What a device puts on its line. One on an edge line only ever pulses.
@@ -58,9 +57,10 @@ pub type Machine {
   // A step that comes before this needs no review, unless a line that has stormed is ready.
   internal readonly review_at: Duration,
 
-  // Handlers, or the bottom halves' slice, keep any pass from starting before this.
+  // Any time after this is a rest for every line. Handlers and the bottom halves' slice put it off,
+  // since they keep any pass from starting.
   internal readonly closed_until: Duration,
-  unrested: LineSet,  // The lines that hadn't rested when the latest pass started, and its own.
+  unrested: LineSet,  // The lines that hadn't rested by then.
   internal readonly controller: Controller,
   level_lines: LineSet,
   wires: [Wire; line_count],
@@ -116,21 +116,9 @@ pub type Machine {
   claim every method except [add_device] {
     every line: LineNumber { @has_devices(line) == (old self).has_devices(line) }
   }
-  // A line isn't counted as quiet if it goes on asking and isn't masked, or if it hasn't rested.
-  // One that has rested is quiet until it's ready.
-  claim every wire in @wires { wire.ready_since <= @now }
-  claim every pub method {
-    every line: LineNumber {
-      was = old @controller
-      if (was.asking().has(line) and not was.masked.has(line)) or not @has_rested(line) {
-        @ready_since(line) == (old self).ready_since(line)
-      } else if @controller.asking().has(line) and not @controller.masked.has(line) {
-        @ready_since(line) == @now
-      }
-    }
-  }
-  claim every method except [note_pass] { @unrested == old @unrested }
-  claim every method except [note_pass, keep_busy_until, hold_off_until] {
+  // Nothing that a driver does is a rest in itself.
+  claim every method except [note_pass, forget_rests] { @unrested == old @unrested }
+  claim every method except [note_pass, forget_rests, keep_busy_until, hold_off_until] {
     @closed_until == old @closed_until
   }
   claim @free_at <= @closed_until
@@ -232,7 +220,7 @@ pub fn Machine.raise(edit self, device: Device) {
     @controller.set_level(line, true)
   }
 
-  @note_ready(line)
+  @request_step()
 }
 
 pub fn Machine.lower(edit self, device: Device) {
@@ -265,25 +253,13 @@ pub fn Machine.set_masking(edit self, device: Device, is_masking: Bool) {
   @wires[line].masking_count += if is_masking { 1 } else { -1 }
   is_masked = @wires[line].masking_count > 0
   @controller.set_masked(line, is_masked)
-  if not is_masked {
-    @note_ready(line)
-    @request_review()  // A poll may have fallen due while the line was masked.
-  }
+  if not is_masked { @request_review() }  // A poll may have fallen due while the line was masked.
 }
 
-// Call this when a line starts to ask, and when it's unmasked. It's ready from the later of the
-// two, if it has rested. Otherwise it's as if it had never stopped.
-fn Machine.note_ready(edit self, line: LineNumber) {
-  if @has_rested(line) { @wires[line].ready_since = @now }
-  @request_step()
-}
-
-// Whether, since the line's last pass, there has been time that no line wanted, or another pass has
-// started while this line wasn't asking. A break at any other time is of no use to the other lines,
-// so a sensor that took only those could starve them.
-internal fn Machine.has_rested(self, line: LineNumber) -> Bool {
-  @now > @closed_until or not @unrested.has(line)
-}
+// Whether, since the line's last pass or pause, there has been time that no line wanted, or another
+// pass has started while this line wasn't asking. A break at any other time is of no use to the
+// other lines, so a sensor that took only those could starve them.
+internal fn Machine.has_rested(self, line: LineNumber) -> Bool { not @unrested_lines().has(line) }
 
 // Has the scheduler look again, as soon as no handler is running.
 internal fn Machine.request_step(edit self) { @step_at(@now) }
@@ -380,10 +356,24 @@ internal fn Machine.note_pass(edit self, line: LineNumber) {
       == (other != line and ((old self).has_rested(other) or not @controller.asking().has(other)))
   }
 
-  was_idle = @now > @closed_until
-  @unrested = if was_idle { LineSet.empty() } else { @unrested.intersection(@controller.asking()) }
+  @unrested = @unrested_lines().intersection(@controller.asking())
   @unrested.add(line)
   @closed_until = @now
+}
+
+// Call this as these lines' pauses end, since a rest during a pause doesn't count afterwards.
+internal fn Machine.forget_rests(edit self, lines: LineSet) {
+  proved require every line: LineNumber { not lines.has(line) or @has_devices(line) }
+  claim every line: LineNumber {
+    @has_rested(line) == ((old self).has_rested(line) and not lines.has(line))
+  }
+
+  @unrested = @unrested_lines().union(lines)
+  @closed_until = max(@closed_until, @now)
+}
+
+fn Machine.unrested_lines(self) -> LineSet {
+  if @now > @closed_until { LineSet.empty() } else { @unrested }
 }
 
 internal fn Machine.ready_lines(self) -> LineSet { @controller.ready() }
@@ -393,8 +383,6 @@ internal fn Machine.masked_lines(self) -> LineSet { @controller.masked }
 internal fn Machine.paused_lines(self) -> LineSet { @controller.paused }
 
 internal fn Machine.set_paused(edit self, lines: LineSet) { @controller.set_paused(lines) }
-
-internal fn Machine.ready_since(self, line: LineNumber) -> Duration { @wires[line].ready_since }
 
 internal fn Machine.acknowledge(edit self, line: LineNumber) { @controller.acknowledge(line) }
 

@@ -10,7 +10,7 @@ part scheduler_rules
 import ./bottom_halves { BottomHalf }
 import ./machine { Machine, Device, Link, Trigger }
 import ./lines { LineNumber, LineSet, distance, line_count }
-import ./storms { LineReport, StormGuard, StormPolicy, Watch, end_of_time }
+import ./storms { LineReport, StormGuard, StormPolicy, Watch, Window, end_of_time }
 import ./work_clock { Share, WorkClock }
 
 // The processor time that a piece of a driver's code takes. It can't be 0, or a busy driver could
@@ -172,9 +172,14 @@ pub inline fn Scheduler.step(edit self) -> Job? {
     if @in_hand == :handler and (old @pass).next.device() is none { @kept_place(old self, line) }
   }
 
-  // While any line is ready, one that goes on asking gets no rest from one pass to the next.
+  // While any line is ready, one that goes on asking gets no rest from one pass to the next. Nor
+  // does it keep one that it had during a pause.
   claim every line: LineNumber {
-    if @in_hand == :handler and (old @pass).next.device() is none and line == @pass.line {
+    is_between_passes = (old @pass).next.device() is none
+    has_ended_pause = is_between_passes and (old self).has_outlasted_pause(line, @machine.now)
+    if is_between_passes and @in_hand == :handler and line == @pass.line {
+      not @machine.has_rested(line)
+    } else if (old self).is_asking(line) and has_ended_pause {
       not @machine.has_rested(line)
     } else if (old self).is_asking(line) and not (old @machine).ready_lines().is_empty() {
       @machine.has_rested(line) == (old @machine).has_rested(line)
@@ -373,16 +378,12 @@ inline fn Scheduler.answer_alarm(edit self) {
   }
 
   claim every line: LineNumber { @only_woke(old self, line) }
-  claim @guard.only_ended_pauses(
-    old @guard,
-    (old @machine).paused_lines(),
-    @machine.paused_lines(),
-    @machine.now,
-  )
+  claim @guard.watches == old @guard.watches and @machine.closed_until >= old @machine.closed_until
 
   if @machine.now < @guard.next_alarm { return }
   var paused = @machine.paused_lines()
   @guard.wake(edit paused, @machine.now)
+  @machine.forget_rests(@machine.paused_lines().without(paused))
   @machine.set_paused(paused)
 }
 
@@ -434,14 +435,14 @@ pub inline fn Scheduler.charge_handler(edit self, cost: Cost) {
     }
   }
 
-  // A line's quiet time, and the wait for its next poll, start when its last handler ends.
+  // A line's gap, and the wait for its next poll, start when its last handler ends.
   claim every line: LineNumber {
-    before = (old @guard).watches[line]
-    end = @machine.free_at
-    poll_at = if @pass.kind == :poll { end + before.policy.poll_interval } else { before.poll_at }
-    has_ended = line == @pass.line and @pass.next.device() is none
-    @guard.watches[line]
-      == if has_ended { Watch { ..before, quiet_since: end, poll_at } } else { before }
+    (before, after) = ((old @guard).watches[line], @guard.watches[line])
+    if line == @pass.line and @pass.next.device() is none {
+      @has_ended_pass(before, after)
+    } else {
+      after == before
+    }
   }
 
   @in_hand = :nothing
@@ -454,10 +455,11 @@ pub inline fn Scheduler.charge_handler(edit self, cost: Cost) {
   }
 
   if @pass.next.device() is not none { return }
-  @guard.end_pass(@pass.line, end)
-  if @pass.kind == :poll {
-    @guard.plan_poll(@pass.line, end)
+  if @machine.paused_lines().has(@pass.line) {
+    @guard.end_poll(@pass.line, end)
     @machine.review_by(@guard.next_alarm)
+  } else {
+    @guard.end_interrupt(@pass.line, end)
   }
 
   if @machine.ready_lines().is_empty() { @machine.step_at(@machine.review_at) }
@@ -560,7 +562,10 @@ fn Scheduler.start_pass(edit self, line: LineNumber) {
   if is_poll {
     @guard.start_poll(line)
   } else {
-    if @guard.suspect.has(line) { @guard.judge_trial(line, @machine.ready_since(line)) }
+    if @guard.suspect.has(line) {
+      @guard.judge_trial(line, @machine.now, @machine.has_rested(line))
+    }
+
     if not @admit(line) { return }
   }
 
@@ -585,7 +590,7 @@ inline fn Scheduler.admit(edit self, line: LineNumber) -> Bool {
       and @machine.paused_lines() == (old @machine).paused_lines()
   }
 
-  if not @guard.admit(line, @machine.ready_since(line), @machine.now) {
+  if not @guard.admit(line, @machine.now, @machine.has_rested(line)) {
     var paused = @machine.paused_lines()
     paused.add(line)
     @machine.set_paused(paused)

@@ -46,6 +46,7 @@ spec fn Scheduler.is_consistent(self) -> Bool {
     and (@machine.queue.has_work or not @clock.is_running(@free_from()))
     and (@free_from() == end_of_time or @clock.is_within_limits(@free_from().micros()))
     and (if @pass.next.device() is some(next) { @machine.is_on(next.index, @pass.line) })
+    and @counts_time()
     and every line: LineNumber {
       if @machine.has_devices(line) {
         @added.has(line)
@@ -53,6 +54,15 @@ spec fn Scheduler.is_consistent(self) -> Bool {
         not @machine.controller.paused.has(line)
       }
     }
+}
+
+// No window has been told of time that has yet to come, unless its line is paused until then.
+spec fn Scheduler.counts_time(self) -> Bool {
+  every line: LineNumber {
+    watch = @guard.watches[line]
+    watch.counted_until <= @free_from()
+      or (@machine.controller.paused.has(line) and watch.counted_until == watch.retry_at)
+  }
 }
 
 // No edge is lost. While a device waits, its edge is latched or the present pass has yet to call
@@ -97,16 +107,10 @@ spec fn Scheduler.job_starts_now(self) -> Bool {
   }
 }
 
-// A line that hasn't rested has no quiet time to show, and no pass or slice gives it time to rest.
+// No pass or slice gives a line time to rest.
 spec fn Scheduler.counts_rests(self) -> Bool {
   is_mid_pass = @pass.next.device() is not none or @in_hand == :handler
-  @is_closed_for_slice()
-    and (if is_mid_pass { @machine.now <= @machine.closed_until })
-    and every line: LineNumber {
-      @machine.has_rested(line)
-        or @machine.ready_since(line) <= @guard.watches[line].quiet_since
-        or (is_mid_pass and line == @pass.line)
-    }
+  @is_closed_for_slice() and (if is_mid_pass { @machine.now <= @machine.closed_until })
 }
 
 spec fn Scheduler.is_closed_for_slice(self) -> Bool {
@@ -172,6 +176,11 @@ pub spec fn Scheduler.countdown(self) -> (Int, Int, Int, Int) {
 // A pause that has run out by `time` doesn't count, even if no step has ended it yet.
 spec fn Scheduler.is_paused_at(self, line: LineNumber, time: Duration) -> Bool {
   @machine.controller.paused.has(line) and time < @guard.watches[line].retry_at
+}
+
+// Whether a line's pause has run out by `time`, and no step has ended it yet.
+spec fn Scheduler.has_outlasted_pause(self, line: LineNumber, time: Duration) -> Bool {
+  @machine.controller.paused.has(line) and not @is_paused_at(line, time)
 }
 
 // Whether a line is owed an interrupt at `time`, or a poll if it's paused.
@@ -257,11 +266,17 @@ spec fn Scheduler.treated_rightly(
     and @kept_health(was, line, is_delivered)
 }
 
+// Whether a line that's asking has rested in its gap, when a step comes at `time`. If its pause is
+// only now being ended, any rest that it had was during that pause.
+spec fn Scheduler.has_rested_in_gap(self, line: LineNumber, time: Duration) -> Bool {
+  @machine.has_rested(line) and not @has_outlasted_pause(line, time)
+}
+
 // An interrupt is delivered if it's within the limit, and otherwise the line is paused until its
 // time is up.
 spec fn Scheduler.kept_policy(self, was: Scheduler, line: LineNumber, is_delivered: Bool) -> Bool {
   (before, after) = (was.guard.watches[line], @guard.watches[line])
-  count = before.count_with(was.machine.ready_since(line))
+  has_rested = was.has_rested_in_gap(line, @machine.now)
   is_paused = @machine.controller.paused.has(line)
   after.policy == before.policy
     and if was.is_paused_at(line, @machine.now) {
@@ -269,15 +284,18 @@ spec fn Scheduler.kept_policy(self, was: Scheduler, line: LineNumber, is_deliver
         and not is_delivered
         and after.retry_at == before.retry_at
         and after.poll_at == before.poll_at
+        and after.kept_window(before)
         and (if @guard.poll_due.has(line) {
           was.guard.poll_due.has(line) or before.poll_at <= @machine.now
         })
     } else if is_delivered {
-      not is_paused and count <= before.policy.limit and after.window_count == count
+      not is_paused
+        and not before.would_storm(@machine.now, has_rested)
+        and after.has_counted(before, @machine.now, has_rested)
     } else if is_paused {
       @has_just_paused(was, line)
     } else {
-      after.window_count == before.window_count and after.window_quiet == before.window_quiet
+      after.kept_window(before)
     }
 }
 
@@ -287,12 +305,9 @@ spec fn Scheduler.only_woke(self, was: Scheduler, line: LineNumber) -> Bool {
   @treated_rightly(was, line, false)
     and @machine.controller.paused.has(line) == was.is_paused_at(line, @machine.now)
     and @guard.suspect.has(line) == was.guard.suspect.has(line)
-    and @machine.ready_since(line) == was.machine.ready_since(line)
-    and if was.machine.controller.paused.has(line) {
-      before.window_count == 0 and (after == before or after == before.after_pause())
-    } else {
-      after == before
-    }
+    and @machine.has_rested(line) == was.has_rested_in_gap(line, @machine.now)
+    and after == before
+    and (if was.machine.controller.paused.has(line) { before.window.count == 0 })
 }
 
 // Waking first makes no difference to whether a line was treated rightly.
@@ -311,23 +326,24 @@ proof fn Scheduler.treated_rightly_since(
 // Whether the line asked for one interrupt too many, and has been paused as its policy says.
 spec fn Scheduler.has_just_paused(self, was: Scheduler, line: LineNumber) -> Bool {
   (before, after) = (was.guard.watches[line], @guard.watches[line])
-  before.count_with(was.machine.ready_since(line)) > before.policy.limit
+  before.would_storm(@machine.now, was.has_rested_in_gap(line, @machine.now))
     and @machine.controller.paused.has(line)
     and not was.machine.controller.paused.has(line)
     and after.policy == before.policy
     and not @guard.poll_due.has(line)
     and after.retry_at == @machine.now + before.policy.pause
     and after.poll_at == @machine.now + before.policy.poll_interval
+    and after.starts_afresh()
     and @machine.controller.latched.has(line) == was.machine.controller.latched.has(line)
 }
 
 // A line only loses its priority by being paused, and only gets it back with an interrupt that
-// comes after some quiet.
+// ends a window.
 spec fn Scheduler.kept_health(self, was: Scheduler, line: LineNumber, is_delivered: Bool) -> Bool {
-  was_quiet = was.machine.ready_since(line) > was.guard.watches[line].quiet_since
+  has_rested = was.has_rested_in_gap(line, @machine.now)
   match (was.guard.suspect.has(line), @guard.suspect.has(line)) {
     (false, true) => @machine.controller.paused.has(line)
-    (true, false) => is_delivered and was_quiet
+    (true, false) => is_delivered and was.guard.watches[line].ends_window(@machine.now, has_rested)
     else => true
   }
 }
@@ -335,15 +351,29 @@ spec fn Scheduler.kept_health(self, was: Scheduler, line: LineNumber, is_deliver
 // What a step between passes does to the lines' rest, given whether it starts a pass.
 spec fn Scheduler.noted_rests(self, was: Scheduler, has_started: Bool) -> Bool {
   (if has_started { @machine.now <= @machine.closed_until }) and every line: LineNumber {
-    had_rested = was.machine.has_rested(line)
-    @machine.ready_since(line) == was.machine.ready_since(line)
-      and @guard.watches[line].quiet_since >= was.guard.watches[line].quiet_since
-      and @machine.has_rested(line)
-        == if has_started {
-          line != @pass.line and (had_rested or not was.is_asking(line))
-        } else {
-          had_rested
-        }
+    has_ended_pause =
+      was.machine.controller.paused.has(line) and not @machine.controller.paused.has(line)
+    had_rested = was.machine.has_rested(line) and not has_ended_pause
+    @machine.has_rested(line)
+      == if has_started {
+        line != @pass.line and (had_rested or not was.is_asking(line))
+      } else {
+        had_rested
+      }
+  }
+}
+
+// Whether the end of the latest pass is all that has changed its line's watch. An interrupt's time
+// counts against its window. A paused line's pass is a poll, whose time doesn't.
+spec fn Scheduler.has_ended_pass(self, before: Watch, after: Watch) -> Bool {
+  end = @machine.free_at
+  if @machine.controller.paused.has(@pass.line) {
+    poll_at = end + before.policy.poll_interval
+    after == Watch { ..before, counted_until: max(before.counted_until, end), poll_at }
+  } else {
+    after == Watch { ..before, counted_until: end, window: after.window }
+      and after.window == Window { ..before.window, busy: after.window.busy }
+      and after.window.busy == before.window.busy + end.micros() - before.counted_until.micros()
   }
 }
 

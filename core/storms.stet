@@ -6,10 +6,11 @@ import ./lines { LineNumber, LineSet, line_count }
 // `pause`, and meanwhile its handlers are polled, with `poll_interval` between the end of one poll
 // and the start of the next.
 //
-// The window only runs while the line is quiet, which is from the end of its handlers until it's
-// ready again. If it ran all the time, a stuck line with slow handlers would never reach the limit,
-// however much of the processor it took. A break only counts if the line rested in it, which means
-// that another line's pass started while it wasn't asking, or there was time that no line wanted.
+// A window runs by the clock, but only ends at an interrupt that the line has rested before, and
+// once the line has been quiet for a quarter as long as its passes took. Otherwise a stuck line
+// with slow handlers would never reach the limit, however much of the processor it took. A line
+// rests when another's pass starts while it isn't asking, or there's time that no line wants. All
+// of a gap between its passes is quiet if it rested in that gap, and otherwise none of it is.
 pub data StormPolicy {
   limit: Int = 32,
   window: Duration = 1ms,
@@ -17,8 +18,8 @@ pub data StormPolicy {
   poll_interval: Duration = 500us,
 } where limit > 0 and window > 0s and pause > 0s and poll_interval > 0s
 
-// A paused line is masked because of a storm. Afterwards it's on trial, until an interrupt finds
-// that a whole window has passed without a new storm.
+// A paused line is masked because of a storm. Afterwards it's on trial, until an interrupt ends
+// a window without a new storm.
 pub type Health = healthy | paused | on_trial
 
 pub data LineReport {
@@ -36,11 +37,21 @@ const no_limit = StormPolicy { limit: Int.max_value(), window: end_of_time }
 
 pub type Micros = Int where 0 <= it <= 1 << 60
 
+// The default is long over, so that a line's first interrupt starts its first real window.
+pub data Window {
+  start: Duration = -end_of_time,
+  count: Int = 0,
+  busy: Micros = 0,   // What the passes of its interrupts took.
+  quiet: Micros = 0,  // The gaps that the line rested in.
+}
+
 pub data Watch {
   policy: StormPolicy = no_limit,
-  window_count: Int = 0,
-  window_quiet: Micros = 0,
-  quiet_since: Duration = 0s,
+  window: Window = Window {},
+
+  // When the line's present gap starts, or its pass if it's being handled. The window has been told
+  // of all the time before that.
+  counted_until: Duration = 0s,
   retry_at: Duration = 0s,
   poll_at: Duration = 0s,
   interrupts: Int = 0,
@@ -56,9 +67,9 @@ pub type StormGuard {
   next_retry: Duration = end_of_time,               // When the first pause runs out.
 }
   // No window has had more interrupts than its line's limit.
+  claim every watch in @watches { 0 <= watch.window.count <= watch.policy.limit }
   claim every watch in @watches {
-    0 <= watch.window_count <= watch.policy.limit
-      and watch.window_quiet < watch.policy.window.micros()
+    watch.window.busy + watch.window.quiet <= watch.counted_until.micros()
   }
 
 pub fn StormGuard.new() -> StormGuard { StormGuard {} }
@@ -69,15 +80,43 @@ pub fn StormGuard.set_policy(edit self, line: LineNumber, policy: StormPolicy?) 
   @watches[line] = Watch { policy: policy else no_limit }
 }
 
-// How much of its window a line has been quiet for, or none if it has been quiet for all of it.
-spec fn Watch.window_used(self, ready_since: Duration) -> Int? {
-  gap = if ready_since > @quiet_since { ready_since.micros() - @quiet_since.micros() } else { 0 }
-  if @window_quiet + gap < @policy.window.micros() { @window_quiet + gap } else { none }
+// The window's quiet time, with the gap before an interrupt at `now`.
+spec fn Watch.quiet_with(self, now: Duration, has_rested: Bool) -> Int {
+  @window.quiet + if has_rested { now.micros() - @counted_until.micros() } else { 0 }
 }
 
-// How many interrupts the line's window will have had, if it gets this one.
-pub spec fn Watch.count_with(self, ready_since: Duration) -> Int {
-  if @window_used(ready_since) is none { 1 } else { @window_count + 1 }
+// Whether an interrupt at `now` would be the first of a new window.
+pub spec fn Watch.ends_window(self, now: Duration, has_rested: Bool) -> Bool {
+  now.micros() - @window.start.micros() >= @policy.window.micros()
+    and has_rested
+    and 4 * @quiet_with(now, has_rested) >= @window.busy
+}
+
+// Whether it would be one too many.
+pub spec fn Watch.would_storm(self, now: Duration, has_rested: Bool) -> Bool {
+  not @ends_window(now, has_rested) and @window.count + 1 > @policy.limit
+}
+
+// Whether it has been counted, in the window that it belongs to.
+pub spec fn Watch.has_counted(self, was: Watch, now: Duration, has_rested: Bool) -> Bool {
+  @counted_until == now
+    and if was.ends_window(now, has_rested) {
+      @window == Window { start: now, count: 1 }
+    } else {
+      @window.start == was.window.start
+        and @window.count == was.window.count + 1
+        and @window.busy == was.window.busy
+        and @window.quiet == was.quiet_with(now, has_rested)
+    }
+}
+
+pub spec fn Watch.kept_window(self, was: Watch) -> Bool {
+  @window == was.window and @counted_until == was.counted_until
+}
+
+// Whether the line's next window, and its next gap, start as its pause ends.
+pub spec fn Watch.starts_afresh(self) -> Bool {
+  @window == Window { start: @retry_at } and @counted_until == @retry_at
 }
 
 // Counts an interrupt that's about to be delivered. If it's one too many, pauses the line instead
@@ -85,70 +124,79 @@ pub spec fn Watch.count_with(self, ready_since: Duration) -> Int {
 pub inline fn StormGuard.admit(
   edit self,
   line: LineNumber,
-  ready_since: Duration,
   now: Duration,
+  has_rested: Bool,
 ) -> Bool {
   spec was = old @watches[line]
-  claim result == (was.count_with(ready_since) <= was.policy.limit)
+  proved require @watches[line].counted_until <= now
+  claim result == not was.would_storm(now, has_rested)
   claim if result {
-    @watches[line].window_count == was.count_with(ready_since)
-      and @watches[line].window_quiet == (was.window_used(ready_since) else 0)
+    @watches[line].has_counted(was, now, has_rested)
   } else {
     @suspect.has(line)
       and @watches[line].retry_at == now + was.policy.pause
       and @watches[line].poll_at == now + was.policy.poll_interval
+      and @watches[line].starts_afresh()
   }
 
-  // A line that's never quiet never gets a new window, however slow its handlers are.
-  claim if result and ready_since <= was.quiet_since {
-    @watches[line].window_count == was.window_count + 1
-  }
+  // A line that doesn't rest never gets a new window, however slow its handlers are.
+  claim if result and not has_rested { @watches[line].window.count == was.window.count + 1 }
 
   // The first interrupt after a pause is always delivered, so a retry can't be put off for good.
-  claim if was.window_count == 0 { result }
-  claim result or @watches[line].window_count == 0
+  claim if was.window.count == 0 { result }
 
   edit watch = @watches[line]
-
-  // These choose values instead of branching, since the processor can't predict a window's end.
-  quiet = watch.quiet_until(ready_since)
-  is_new_window = quiet >= watch.policy.window.micros()
-  count = if is_new_window { 0 } else { watch.window_count }
-  watch.window_quiet = if is_new_window { 0 } else { quiet }
-  if count >= watch.policy.limit {
+  if watch.is_window_over(now, has_rested) {
+    watch.window = Window { start: now }
+  } else if watch.window.count >= watch.policy.limit {
     @pause(line, now)
     return false
+  } else if has_rested {
+    watch.window.quiet += watch.uncounted(now)
   }
 
-  watch.window_count = count + 1
+  watch.window.count += 1
+  watch.counted_until = now
   watch.interrupts += 1
   true
 }
 
 // Ends a line's trial if it has got through a window. Call it before `admit` starts the next.
-pub fn StormGuard.judge_trial(edit self, line: LineNumber, ready_since: Duration) {
-  // A line that's never quiet stays on trial.
-  claim if ready_since <= @watches[line].quiet_since { @suspect == old @suspect }
+pub fn StormGuard.judge_trial(edit self, line: LineNumber, now: Duration, has_rested: Bool) {
+  proved require @watches[line].counted_until <= now
 
-  watch = @watches[line]
-  if watch.quiet_until(ready_since) >= watch.policy.window.micros() { @suspect.remove(line) }
+  // A line that doesn't rest stays on trial.
+  claim if not has_rested { @suspect == old @suspect }
+
+  if @watches[line].is_window_over(now, has_rested) { @suspect.remove(line) }
 }
 
-fn Watch.quiet_until(self, ready_since: Duration) -> Int {
-  @window_quiet + max(ready_since.micros() - @quiet_since.micros(), 0)
+fn Watch.is_window_over(self, now: Duration, has_rested: Bool) -> Bool {
+  proved require @window.quiet <= @counted_until.micros(), @counted_until <= now
+
+  now.micros() - @window.start.micros() >= @policy.window.micros()
+    and has_rested
+    and 4 * (@window.quiet + @uncounted(now)) >= @window.busy
 }
+
+fn Watch.uncounted(self, now: Duration) -> Int { now.micros() - @counted_until.micros() }
 
 fn StormGuard.pause(edit self, line: LineNumber, now: Duration) {
+  proved require now >= 0s
+
   edit watch = @watches[line]
-  (watch.window_count, watch.window_quiet) = (0, 0)
   watch.storms += 1
   watch.retry_at = now + watch.policy.pause
+
+  // A pause isn't evidence that the line has calmed down, so no window counts it.
+  watch.window = Window { start: watch.retry_at }
+  watch.counted_until = watch.retry_at
   @next_retry = min(@next_retry, watch.retry_at)
   @suspect.add(line)
   @plan_poll(line, now)
 }
 
-pub fn StormGuard.plan_poll(edit self, line: LineNumber, now: Duration) {
+fn StormGuard.plan_poll(edit self, line: LineNumber, now: Duration) {
   edit watch = @watches[line]
   watch.poll_at = now + watch.policy.poll_interval
   @next_alarm = min(@next_alarm, min(watch.poll_at, @next_retry))
@@ -159,8 +207,20 @@ pub fn StormGuard.start_poll(edit self, line: LineNumber) {
   @poll_due.remove(line)
 }
 
-pub fn StormGuard.end_pass(edit self, line: LineNumber, now: Duration) {
-  @watches[line].quiet_since = now
+// A poll's time is in no window, but it can outlast the pause.
+pub fn StormGuard.end_poll(edit self, line: LineNumber, now: Duration) {
+  edit watch = @watches[line]
+  watch.counted_until = max(watch.counted_until, now)
+  @plan_poll(line, now)
+}
+
+// Call this again if a device joins the pass, and so makes it longer.
+pub fn StormGuard.end_interrupt(edit self, line: LineNumber, now: Duration) {
+  proved require @watches[line].counted_until <= now
+
+  edit watch = @watches[line]
+  watch.window.busy += watch.uncounted(now)
+  watch.counted_until = now
 }
 
 // Whether the alarm is set in time for every pause to end, and for every poll to fall due. The
@@ -169,7 +229,7 @@ pub spec fn StormGuard.keeps_watch(self, paused: LineSet, polling: LineNumber?) 
   @next_alarm <= @next_retry and every line: LineNumber {
     if paused.has(line) {
       @suspect.has(line)
-        and @watches[line].window_count == 0
+        and @watches[line].window.count == 0
         and @next_retry <= @watches[line].retry_at
         and (@poll_due.has(line) or @next_alarm <= @watches[line].poll_at or polling == line)
     } else {
@@ -182,9 +242,10 @@ pub spec fn StormGuard.keeps_watch(self, paused: LineSet, polling: LineNumber?) 
 pub fn StormGuard.wake(edit self, edit paused: LineSet, now: Duration) {
   spec kept_watch = (old self).keeps_watch(old paused, none)
   claim terminates
+  claim @watches == old @watches
   claim now < @next_alarm or @next_alarm == end_of_time
   claim if kept_watch { @keeps_watch(paused, none) }
-  claim if kept_watch { @only_ended_pauses(old self, old paused, paused, now) }
+  claim if kept_watch { @only_ended_pauses(old paused, paused, now) }
   claim every line: LineNumber {
     if kept_watch {
       @poll_due.has(line)
@@ -214,29 +275,20 @@ pub fn StormGuard.wake(edit self, edit paused: LineSet, now: Duration) {
   @next_alarm = next_alarm
 }
 
-// Whether just those pauses have ended that ran out by `now`, and the other watches are as they
-// were.
+// Whether just those pauses have ended that ran out by `now`.
 pub spec fn StormGuard.only_ended_pauses(
   self,
-  was: StormGuard,
   was_paused: LineSet,
   paused: LineSet,
   now: Duration,
 ) -> Bool {
   every line: LineNumber {
-    watch = was.watches[line]
-    has_ended = was_paused.has(line) and watch.retry_at <= now
-    paused.has(line) == (was_paused.has(line) and not has_ended)
-      and @watches[line] == if has_ended { watch.after_pause() } else { watch }
+    paused.has(line) == (was_paused.has(line) and now < @watches[line].retry_at)
   }
 }
 
-pub spec fn Watch.after_pause(self) -> Watch {
-  Watch { ..self, quiet_since: max(@quiet_since, @retry_at) }
-}
-
 fn StormGuard.end_pauses(edit self, edit paused: LineSet, now: Duration) {
-  claim @only_ended_pauses(old self, old paused, paused, now)
+  claim @only_ended_pauses(old paused, paused, now) and @watches == old @watches
   claim now < @next_retry or @next_retry == end_of_time
   claim every line: LineNumber {
     if paused.has(line) { @next_retry <= @watches[line].retry_at }
@@ -252,23 +304,19 @@ fn StormGuard.end_pauses(edit self, edit paused: LineSet, now: Duration) {
   while rest.take_most_urgent() is some(line) {
     decreases rest.weight()
     invariant every other: LineNumber {
-      was = (old @watches)[other]
+      retry_at = @watches[other].retry_at
       is_done = (old paused).has(other) and not rest.has(other)
-      has_ended = is_done and was.retry_at <= now
+      has_ended = is_done and retry_at <= now
       (not rest.has(other) or (old paused).has(other))
         and paused.has(other) == ((old paused).has(other) and not has_ended)
         and @poll_due.has(other) == ((old @poll_due).has(other) and not has_ended)
-        and @watches[other] == (if has_ended { was.after_pause() } else { was })
-        and (not is_done or has_ended or @next_retry <= was.retry_at)
+        and (not is_done or has_ended or @next_retry <= retry_at)
     }
 
-    edit watch = @watches[line]
+    watch = @watches[line]
     if watch.retry_at <= now {
       paused.remove(line)
       @poll_due.remove(line)
-
-      // A pause isn't evidence that the line has calmed down.
-      watch.quiet_since = max(watch.quiet_since, watch.retry_at)
     } else {
       @next_retry = min(@next_retry, watch.retry_at)
     }

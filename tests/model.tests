@@ -47,11 +47,12 @@ type PlainLine {
   devices: List<Int> = [],
   has_edge: Bool = false,
   health: Health = :healthy,
-  has_rested: Bool = true,
-  ready_at: Int = 0,
-  idle_at: Int = 0,
+  has_rested: Bool = false,
+  gap_start: Int = 0,
   retry_at: Int = 0,
   poll_at: Int = 0,
+  window_start: Int? = none,
+  busy: Int = 0,
   quiet: Int = 0,
   count: Int = 0,
   interrupts: Int = 0,
@@ -106,7 +107,6 @@ fn PlainLine.report(self, now: Int) -> LineReport {
 
 fn Model.act(edit self, action: Action) {
   @log.push(:acted(@now, action))
-  was_ready = @lines.map(line => @is_ready(line))
   match action {
     :raise(device) => {
       @devices[device].requests.add(@now)
@@ -145,12 +145,6 @@ fn Model.act(edit self, action: Action) {
       )
     )
   }
-
-  for at in 0..@lines.size {
-    if @is_ready(@lines[at]) and not was_ready[at] and @lines[at].has_rested {
-      @lines[at].ready_at = @now
-    }
-  }
 }
 
 // Returns the line that goes next, and whether that's a turn in the round.
@@ -171,20 +165,31 @@ fn Model.choose(self) -> (Int, Bool)? {
   (try waiting.min_by(at => (@lines[at].plan.number - last - 1).floor_mod(64)), true)
 }
 
+fn PlainLine.start_window(edit self, start: Int) {
+  (@window_start, @count, @busy, @quiet) = (start, 0, 0, 0)
+}
+
 fn Model.try_pass(edit self, at: Int, is_in_round: Bool) {
   edit line = @lines[at]
   if line.health == :paused {
     line.polls += 1
   } else {
     if line.plan.storm is some(policy) {
-      if line.ready_at > line.idle_at { line.quiet += line.ready_at - line.idle_at }
-      if line.quiet * 1us >= policy.window {
-        (line.quiet, line.count, line.health) = (0, 0, :healthy)
+      if line.window_start is some(start) {
+        if line.has_rested { line.quiet += @now - line.gap_start }
+        if (@now - start) * 1us >= policy.window
+            and line.has_rested
+            and line.quiet * 4 >= line.busy {
+          line.start_window(@now)
+          line.health = :healthy
+        }
+      } else {
+        line.start_window(@now)
       }
 
       line.count += 1
       if line.count > policy.limit {
-        (line.quiet, line.count, line.health) = (0, 0, :paused)
+        line.health = :paused
         line.retry_at = min(@now + policy.pause.micros(), end_of_time)
         line.poll_at = @now + policy.poll_interval.micros()
         line.storms += 1
@@ -235,13 +240,15 @@ fn Model.tick(edit self) {
   if @handler_left == 0 and @handlers_to_call.is_empty() {
     if @current_line.take() is some(at) {
       edit line = @lines[at]
-      line.idle_at = @now
+      line.gap_start = @now
       if line.plan.storm is some(policy) { line.poll_at = @now + policy.poll_interval.micros() }
     }
 
     for edit line in @lines {
       if line.health == :paused and @now >= line.retry_at {
-        (line.health, line.idle_at) = (:on_trial, max(line.idle_at, line.retry_at))
+        (line.health, line.has_rested) = (:on_trial, false)
+        line.gap_start = max(line.gap_start, line.retry_at)
+        line.start_window(line.retry_at)
       }
     }
 
@@ -265,6 +272,7 @@ fn Model.tick(edit self) {
 
   if @handler_left > 0 {
     @handler_left -= 1
+    if @current_line is some(at) and @lines[at].health != :paused { @lines[at].busy += 1 }
   } else if @work_left > 0 {
     @work_left -= 1
     if @held_up > 0 { @work_done += 1 }

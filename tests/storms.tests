@@ -40,14 +40,14 @@ test "a line that keeps to its limit is never paused, and one that's a little fa
   line = dispatcher.add_line(0, each(Trigger.all), strict)
   device = dispatcher.attach(line, serves(_, _, _, "a", 10us))
 
-  // The handler takes 10us of each period, and two quiet times have to add up to 50us.
-  period = each(35us, 34us)
+  // Two periods have to add up to the window of 50us.
+  period = each(25us, 24us)
   for _ in 0..100 {
     dispatcher.raise(device)
     dispatcher.run_until(dispatcher.now() + period, edit diary)
   }
 
-  expect (dispatcher.line_report(line).storms == 0) == (period == 35us)
+  expect (dispatcher.line_report(line).storms == 0) == (period == 25us)
 }
 
 test "time for which a driver masks its own line counts as quiet" {
