@@ -1,7 +1,8 @@
 // The rules in NOTES.md, checked from the drivers' side. These say what must never happen to a
 // user, without knowing how the dispatcher chooses, so they don't share the plain model's beliefs.
 
-import irq { BottomHalf, Call, Cost, Cpu, Dispatcher, LineNumber, Share, StormPolicy, Trigger }
+import irq { BottomHalf, Call, Cost, Cpu, Dispatcher, LineNumber, LineReport, Share }
+import irq { StormPolicy, Trigger }
 import random { Rng }
 import ./scenarios { Action, DevicePlan, Entry, LinePlan, Scenario, Turn, act, any_scenario, play }
 
@@ -154,6 +155,48 @@ test "whatever is done to a failed sensor, it only gets its limit ahead of a wai
   }
 
   expect interrupts <= policy.limit
+}
+
+test "a line that stops resting is paused within its limit, and stays without its priority" (
+  seed: u64,
+) {
+  var scenario = any_scenario(seed), rng = random.new(~seed)
+  policy = StormPolicy {
+    limit: rng.between(1, 4),
+    window: rng.between(1, 8) * 1us,
+    pause: rng.between(1, 30) * 1us,
+    poll_interval: rng.between(1, 20) * 1us,
+  }
+
+  // The sensor is sound at first. From `sticks_at` it asks all the time, so it can only rest while
+  // it's paused.
+  sensor = add_asking_device(
+    edit scenario,
+    LinePlan { number: if rng.chance(0.5) { 2 } else { 33 }, trigger: :level, storm: policy },
+    Turn { cost: rng.between(1, 6), actions: [] },
+  )
+
+  sticks_at = rng.between(1, 200)
+  for time in 0..sticks_at {
+    scenario.events.push((time, if rng.chance(0.1) { :raise(sensor) } else { :lower(sensor) }))
+  }
+
+  scenario.events.push((sticks_at, :raise(sensor)))
+  for time in sticks_at..scenario.end { scenario.events.push((time, :read_reports)) }
+  scenario.events.sort_by(event => event.0)
+
+  var is_stuck = false, before: LineReport? = none, has_stormed = false
+  for entry in play(scenario).1.log {
+    if entry == :acted(sticks_at, :raise(sensor)) { is_stuck = true }
+    :reported(_, _, lines) = entry else continue
+    if not is_stuck { continue }
+    report = lines[lines.size - 1]
+    since = before else report
+    expect report.interrupts - since.interrupts <= policy.limit
+    before = if report.storms > since.storms { report } else { since }
+    has_stormed = has_stormed or report.storms > since.storms
+    expect not has_stormed or report.health != :healthy
+  }
 }
 
 test "no line is polled twice while a healthy device waits" (seed: u64) {
