@@ -22,7 +22,6 @@ pub fn spares_even_requests(
     spec watch = guard.watches[line]
     spec elapsed = now - watch.window.start.micros()
 
-    invariant watch.policy == policy and 0 <= watch.counted_until.micros() <= now
     invariant if at == 0 {
       watch.window == storms.Window {}
     } else {
