@@ -17,6 +17,11 @@ None.
    apart, and whose passes each take at most four fifths of that spacing, is never paused.
 9. A line that stops resting gets at most `limit` more interrupts before it's paused, and doesn't
    get its priority back until it rests again.
+10. An unfinished run of a bottom half gives way to less urgent ones only during catch-ups, and any
+    two catch-ups have a whole allowance of other work between them.
+11. Every run finishes, however much urgent work arrives.
+12. A program that gives no priorities has its bottom halves run one at a time, in the order that
+    they were queued, and is about as fast as it would be if there were no priorities to give.
 
 ## Other rules that a user would notice
 - Settled by the owner: lines that keep within their limits may starve those below them. Someone
@@ -31,8 +36,11 @@ None.
 - A driver's mask stops polls too, and counts as quiet time if the line rested meanwhile. Unmasking
   doesn't end a storm's pause.
 - A level that falls before it's served is forgotten. `lower` does nothing on an edge line.
-- A bottom half that's scheduled while it's running runs once more, from the back of the queue.
-- Bottom halves don't interrupt each other, so a long one delays those behind it.
+- A bottom half that's scheduled while it's running or suspended runs once more, behind the runs of
+  its priority that are already queued.
+- Bottom halves of the same priority don't suspend each other, so a long one delays those behind it.
+- A catch-up's time is used up even if nothing more urgent is waiting by then, and a run that's
+  queued during one waits for the rest of it.
 - A wait runs from the first request that hasn't been served to the start of the driver's code. A
   level device that stays high has made one request, however often its handler is called.
 - The longest wait includes requests that were withdrawn or are still waiting. The mean doesn't.
