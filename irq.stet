@@ -12,6 +12,7 @@ must only panic explicitly
 import ./core/bottom_halves
 import ./core/lines
 import ./core/machine
+import ./core/responses
 import ./core/scheduler { JobInHand, Scheduler }
 import ./core/work_clock
 import ./core/storms
@@ -20,11 +21,13 @@ import ./core/waits
 pub type BottomHalf = bottom_halves.BottomHalf
 pub type Call = scheduler.Call
 pub type Cost = scheduler.Cost
+pub type Deadline = responses.Deadline
 pub type Device = machine.Device
 pub type Health = storms.Health
 pub type LineNumber = lines.LineNumber
 pub type LineReport = storms.LineReport
 pub type LineTaken = scheduler.LineTaken
+pub type Responses = responses.Responses
 pub type Share = work_clock.Share
 pub type StormPolicy = storms.StormPolicy
 pub type Trigger = machine.Trigger
@@ -77,12 +80,14 @@ pub fn Dispatcher.attach(
 
 // Adds work for drivers to schedule. Bottom halves run one at a time, in the order that they were
 // scheduled, and handlers interrupt them. Each is given its own id, so it can schedule itself.
+// A deadline only changes what `responses` reports.
 pub fn Dispatcher.add_bottom_half(
   edit self,
   take run: fn(edit State, edit Cpu, BottomHalf) -> Cost,
+  deadline: Deadline? = none,
 ) -> BottomHalf {
   @bottom_halves.push(run)
-  @cpu.scheduler.add_bottom_half()
+  @cpu.scheduler.add_bottom_half(deadline)
 }
 
 // Runs everything that starts before `time`. Work that would start exactly then is left for the
@@ -152,6 +157,8 @@ pub fn Dispatcher.bottom_half_waits(self, work: BottomHalf) -> Waits {
   @cpu.bottom_half_waits(work)
 }
 
+pub fn Dispatcher.responses(self, work: BottomHalf) -> Responses { @cpu.responses(work) }
+
 // What a driver is lent while it runs. It's unique so that a driver can't raise or mask a copy by
 // mistake. It holds the whole scheduler, so that a claim on this type holds whatever a driver does.
 pub unique type Cpu {
@@ -186,6 +193,9 @@ pub fn Cpu.waits(self, device: Device) -> Waits { @scheduler.machine.waits(devic
 pub fn Cpu.bottom_half_waits(self, work: BottomHalf) -> Waits {
   @scheduler.machine.bottom_half_waits(work)
 }
+
+// How long a bottom half's runs have taken, from each one's `schedule` to the end of its cost.
+pub fn Cpu.responses(self, work: BottomHalf) -> Responses { @scheduler.responses(work) }
 
 // No call of the Cpu changes the time or the job in hand. But a driver that runs a second
 // dispatcher can get hold of two Cpus, and could exchange them.

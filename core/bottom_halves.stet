@@ -1,6 +1,7 @@
 // The bottom halves that are waiting to start, oldest first. The queue is linked through a fixed
 // entry for each of them, so it never allocates and is never full.
 
+import ./responses { Deadline, ResponseMeter, Responses }
 import ./waits { WaitMeter, Waits }
 
 // Work that a driver has put off. Use it only with the dispatcher that it came from.
@@ -8,12 +9,20 @@ pub type BottomHalf { pub readonly index: Size }
 
 BottomHalf is Equal
 
-type Entry { meter: WaitMeter = WaitMeter.new(), next: BottomHalf? = none }
+type Entry {
+  meter: WaitMeter = WaitMeter.new(),
+  responses: ResponseMeter,
+  next: BottomHalf? = none,
+}
+
+// One go of a bottom half, which has started and hasn't finished.
+type Run { work: BottomHalf, queued_at: Duration }
 
 pub type Queue {
   entries: List<Entry> = [],
   first: BottomHalf? = none,
   last: BottomHalf? = none,
+  started: Run? = none,
   pub readonly has_work: Bool = false,  // One is waiting, or has started and hasn't finished.
   pub readonly order: ProofOnly<List<Size>> = proof_only([]),  // The waiting ones' indexes.
 }
@@ -43,8 +52,8 @@ inline fn Queue.check_own(self, work: BottomHalf) {
   if work.index >= @entries.size { panic("that bottom half belongs to another dispatcher") }
 }
 
-pub fn Queue.add_bottom_half(edit self) -> BottomHalf {
-  @entries.push(Entry {})
+pub fn Queue.add_bottom_half(edit self, deadline: Deadline?) -> BottomHalf {
+  @entries.push(Entry { responses: ResponseMeter.new(deadline) })
   BottomHalf { index: @entries.size - 1 }
 }
 
@@ -72,6 +81,7 @@ pub fn Queue.take_first(edit self, now: Duration) -> BottomHalf? {
 
   work = try @first
   edit entry = @entries[work.index]
+  @started = Run { work, queued_at: entry.meter.waiting_since }
   entry.meter.serve(now)
   @first = entry.next.take()
   if @first is none { @last = none }
@@ -80,8 +90,12 @@ pub fn Queue.take_first(edit self, now: Duration) -> BottomHalf? {
 }
 
 // Call this when no bottom half is running. Returns true if none is waiting either.
-pub fn Queue.finish(edit self) -> Bool {
+pub fn Queue.finish(edit self, now: Duration) -> Bool {
   claim result == @order.is_empty() and @has_work == not result
+
+  if @started.take() is some(run) {
+    @entries[run.work.index].responses.record(now - run.queued_at, is_finished: true)
+  }
 
   @has_work = @first is not none
   not @has_work
@@ -92,4 +106,17 @@ pub fn Queue.waits(self, work: BottomHalf, now: Duration) -> Waits {
 
   @check_own(work)
   @entries[work.index].meter.report(now)
+}
+
+// The queue only hears that a run's cost has ended at the next step, so it has to be told here.
+pub fn Queue.responses(self, work: BottomHalf, now: Duration, has_ended: Bool) -> Responses {
+  @check_own(work)
+  entry = @entries[work.index]
+  var meter = entry.responses
+  if @started is some(run) and run.work == work { meter.record(now - run.queued_at, has_ended) }
+  if entry.meter.is_waiting() {
+    meter.record(now - entry.meter.waiting_since, is_finished: false)
+  }
+
+  meter.report()
 }

@@ -4,6 +4,7 @@
 import ./bottom_halves { BottomHalf, Queue }
 import ./controller { Controller }
 import ./lines { LineNumber, LineSet, line_count }
+import ./responses { Deadline }
 import ./waits { WaitMeter, Waits }
 
 // An edge line is served once for each pulse, or for several that merge. A level line is served
@@ -311,11 +312,13 @@ internal fn Machine.add_device(edit self, line: LineNumber) -> Device {
   device
 }
 
-internal fn Machine.add_bottom_half(edit self) -> BottomHalf { @queue.add_bottom_half() }
+internal fn Machine.add_bottom_half(edit self, deadline: Deadline?) -> BottomHalf {
+  @queue.add_bottom_half(deadline)
+}
 
 internal fn Machine.take_first_work(edit self) -> BottomHalf? { @queue.take_first(@now) }
 
-internal fn Machine.finish_work(edit self) -> Bool { @queue.finish() }
+internal fn Machine.finish_work(edit self) -> Bool { @queue.finish(@now) }
 
 internal fn Machine.advance_to(edit self, time: Duration) {
   proved require @now <= time <= @next_step_at

@@ -10,6 +10,7 @@ part scheduler_rules
 import ./bottom_halves { BottomHalf }
 import ./machine { Machine, Device, Link, Trigger }
 import ./lines { LineNumber, LineSet, distance, line_count }
+import ./responses { Deadline, Responses }
 import ./storms { LineReport, StormGuard, StormPolicy, Watch, Window, end_of_time }
 import ./work_clock { Share, WorkClock }
 
@@ -109,7 +110,14 @@ pub fn Scheduler.add_device(edit self, line: LineNumber) -> Device {
   device
 }
 
-pub fn Scheduler.add_bottom_half(edit self) -> BottomHalf { @machine.add_bottom_half() }
+pub fn Scheduler.add_bottom_half(edit self, deadline: Deadline?) -> BottomHalf {
+  @machine.add_bottom_half(deadline)
+}
+
+pub fn Scheduler.responses(self, work: BottomHalf) -> Responses {
+  has_ended = @in_hand != :bottom_half and not @clock.is_running(@machine.now)
+  @machine.queue.responses(work, @machine.now, has_ended)
+}
 
 pub fn Scheduler.line_report(self, line: LineNumber) -> LineReport {
   proved require @added.has(line)

@@ -16,7 +16,7 @@ const not_waiting = -1us
 
 // Times are in microseconds. Each request is in exactly one of the counts, or is still waiting.
 pub type WaitMeter {
-  waiting_since: Duration = not_waiting,
+  pub readonly waiting_since: Duration = not_waiting,
   served: Int = 0,
   merged: Int = 0,
   withdrawn: Int = 0,

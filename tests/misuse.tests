@@ -56,6 +56,7 @@ type Misuse =
   | schedule
   | read_waits
   | read_bottom_half_waits
+  | read_responses
   | read_line_report
 
 fn use_what_another_dispatcher_has(misuse: Misuse) {
@@ -71,6 +72,7 @@ fn use_what_another_dispatcher_has(misuse: Misuse) {
     :schedule => dispatcher.schedule(work)
     :read_waits => _ = dispatcher.waits(device)
     :read_bottom_half_waits => _ = dispatcher.bottom_half_waits(work)
+    :read_responses => _ = dispatcher.responses(work)
     :read_line_report => _ = dispatcher.line_report(line)
   }
 }
@@ -94,14 +96,25 @@ type Setting =
   | window
   | pause
   | poll_interval
+  | deadline
 
 fn costs<Job>(edit _diary: Diary, edit _cpu: Cpu, _job: Job, cost: Duration) -> Cost { cost }
 
 // Runs a dispatcher with one setting at `micros`, and all the others as small as they can be.
 fn run_with(setting: Setting, micros: Int) {
   times = Setting.all.map(other => if other == setting { micros * 1us } else { 1us })
-  [run_time, handler_cost, work_cost, patience, slice, limit, window, pause, poll_interval] =
-    times else panic("there are nine settings")
+  [
+    run_time,
+    handler_cost,
+    work_cost,
+    patience,
+    slice,
+    limit,
+    window,
+    pause,
+    poll_interval,
+    deadline,
+  ] = times else panic("there's a time for each setting")
 
   var dispatcher = Dispatcher<Diary>.new(Share { patience, slice }), diary = Diary()
   policy = StormPolicy { limit: limit.micros(), window, pause, poll_interval }
@@ -109,11 +122,11 @@ fn run_with(setting: Setting, micros: Int) {
   dispatcher.run_until(1us, edit diary)
   dispatcher.run_until(run_time, edit diary)
   dispatcher.raise(dispatcher.attach(line, costs(_, _, _, handler_cost)))
-  dispatcher.schedule(dispatcher.add_bottom_half(costs(_, _, _, work_cost)))
+  dispatcher.schedule(dispatcher.add_bottom_half(costs(_, _, _, work_cost), deadline: deadline))
   dispatcher.run_until(1ms, edit diary)
 }
 
-test "time can't run backward, and a cost, a share or a policy has to be positive" {
+test "time can't run backward, and a cost, a share, a policy or a deadline has to be positive" {
   setting = each(Setting.all)
   run_with(setting, 1)
   sim.allow_panics(1)

@@ -1,7 +1,7 @@
 // A plain dispatcher, which steps one microsecond at a time and searches every line at each step.
 // It has no bit sets, alarms or linked queue, and calls none of the real code.
 
-import irq { Health, LineReport, Waits }
+import irq { Health, LineReport, Responses, Waits }
 import ./scenarios { Action, Entry, LinePlan, Scenario, Turn, any_extreme_scenario, any_scenario }
 import ./scenarios { end_of_time, play, press_scenario }
 
@@ -42,6 +42,9 @@ type Driver {
   is_masking: Bool = false,
 }
 
+// One go of a bottom half. It has no cost until it has started.
+type Run { work: Int, queued_at: Int, cost_left: Int? = none }
+
 type PlainLine {
   plan: LinePlan,
   devices: List<Int> = [],
@@ -70,9 +73,9 @@ type Model {
   current_line: Int? = none,
   handlers_to_call: List<Int> = [],
   handler_left: Int = 0,
-  passes: List<(Int, Bool)> = [],  // Each pass's line number, and whether it was in the round.
-  queue: List<Int> = [],
-  work_left: Int = 0,
+  passes: List<(Int, Bool)> = [],   // Each pass's line number, and whether it was in the round.
+  runs: List<Run> = [],             // The unfinished ones, in the order that they were queued.
+  finished: List<(Int, Int)> = [],  // Each finished run's bottom half and response.
   held_up: Int = 0,
   work_done: Int = 0,
 }
@@ -94,7 +97,22 @@ fn Model.is_asking(self, line: PlainLine) -> Bool {
 
 fn Model.is_ready(self, line: PlainLine) -> Bool { @is_asking(line) and not @is_masked(line) }
 
-fn Model.has_work(self) -> Bool { @work_left > 0 or @queue.size > 0 }
+fn Model.has_work(self) -> Bool { @runs.size > 0 }
+
+fn Model.responses(self, work: Int) -> Responses {
+  finished = @finished.filter(run => run.0 == work).map(run => run.1)
+  all = finished + @runs.filter(run => run.work == work).map(run => @now - run.queued_at)
+  deadline = @scenario.bottom_halves[work].deadline
+  Responses {
+    finished: finished.size,
+    longest: (all.max() else 0) * 1us,
+    late: all.count(response => deadline is some(most) and response * 1us > most),
+  }
+}
+
+fn Model.read_responses(edit self) {
+  @log.push(:responded(@now, List.filled_by(@bottom_halves.size, work => @responses(work))))
+}
 
 fn PlainLine.report(self, now: Int) -> LineReport {
   LineReport {
@@ -129,7 +147,9 @@ fn Model.act(edit self, action: Action) {
     :unmask(device) => @devices[device].is_masking = false
     :schedule(work) => {
       @bottom_halves[work].requests.add(@now)
-      if not @queue.has(work) { @queue.push(work) }
+      if not @runs.any(run => run.work == work and run.cost_left is none) {
+        @runs.push(Run { work, queued_at: @now })
+      }
     }
     :attach(device) => {
       at = @scenario.devices[device].line
@@ -137,13 +157,16 @@ fn Model.act(edit self, action: Action) {
       @lines[at].devices.push(device)
       if @current_line == at { @handlers_to_call.push(device) }
     }
-    :read_reports => @log.push(
-      :reported(
-        @devices.map(driver => driver.requests.report(@now)),
-        @bottom_halves.map(driver => driver.requests.report(@now)),
-        @lines.map(line => line.report(@now)),
+    :read_reports => {
+      @log.push(
+        :reported(
+          @devices.map(driver => driver.requests.report(@now)),
+          @bottom_halves.map(driver => driver.requests.report(@now)),
+          @lines.map(line => line.report(@now)),
+        )
       )
-    )
+      @read_responses()
+    }
   }
 }
 
@@ -223,17 +246,29 @@ fn Model.start_handler(edit self) {
   is_asking = @devices[device].is_high or @devices[device].requests.open_since is not none
   turn = @devices[device].next_turn(@scenario.devices[device].turns, @now)
   @log.push(:handled(@now, device, is_asking, is_poll, turn.cost))
+  @read_responses()
   for action in turn.actions { @act(action) }
   @handler_left = turn.cost
   if @has_work() { @held_up += turn.cost }
 }
 
-fn Model.start_work(edit self) {
-  work = @queue.remove(0)
-  turn = @bottom_halves[work].next_turn(@scenario.bottom_halves[work], @now)
+fn Model.start_work(edit self, at: Int) {
+  work = @runs[at].work
+  turn = @bottom_halves[work].next_turn(@scenario.bottom_halves[work].turns, @now)
+  @runs[at].cost_left = turn.cost
   @log.push(:worked(@now, work, turn.cost))
+  @read_responses()
   for action in turn.actions { @act(action) }
-  @work_left = turn.cost
+}
+
+// Gives a run the microsecond that starts now.
+fn Model.work_on(edit self, at: Int) {
+  cost_left = (@runs[at].cost_left else panic("the run has started")) - 1
+  @runs[at].cost_left = cost_left
+  if cost_left == 0 {
+    run = @runs.remove(at)
+    @finished.push((run.work, @now + 1 - run.queued_at))
+  }
 }
 
 fn Model.tick(edit self) {
@@ -258,9 +293,9 @@ fn Model.tick(edit self) {
       @try_pass(at, is_in_round)
     }
 
-    if @current_line is none and @work_left == 0 and @queue.size > 0 {
+    if @current_line is none and @has_work() and @runs[0].cost_left is none {
       // What the bottom half does as it starts may interrupt it at once.
-      @start_work()
+      @start_work(0)
       return @tick()
     }
   }
@@ -273,8 +308,8 @@ fn Model.tick(edit self) {
   if @handler_left > 0 {
     @handler_left -= 1
     if @current_line is some(at) and @lines[at].health != :paused { @lines[at].busy += 1 }
-  } else if @work_left > 0 {
-    @work_left -= 1
+  } else if @has_work() {
+    @work_on(0)
     if @held_up > 0 { @work_done += 1 }
     if @work_done * 1us == @scenario.share.slice { (@held_up, @work_done) = (0, 0) }
   }

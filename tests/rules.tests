@@ -27,7 +27,7 @@ test "no edge is lost, and no scheduled bottom half is forgotten" (seed: u64) {
       :acted(_, :raise(device)) if trigger_of(scenario, device) == :edge =>
         _ = owed.add(:raise(device))
       :acted(_, :schedule(work)) => _ = owed.add(:schedule(work))
-      :acted(_, _) | :reported(_, _, _) => {}
+      :acted(_, _) | :reported(_, _, _) | :responded(_, _) => {}
 
       // A poll isn't enough, since the edge itself has to be delivered.
       :handled(_, device, _, is_poll, _) => if not is_poll { _ = owed.swap_remove(:raise(device)) }
@@ -73,7 +73,7 @@ test "no bottom half starts until the last has had all its time, and no handlers
         expect time >= free_at and time - free_at >= work_left
         (free_at, work_left) = (time, cost)
       }
-      :acted(_, _) | :reported(_, _, _) => {}
+      :acted(_, _) | :reported(_, _, _) | :responded(_, _) => {}
     }
   }
 }
@@ -83,11 +83,12 @@ test "however the lines behave, a bottom half only waits for its share of the wo
 ) {
   scenario = any_scenario(seed)
   (dispatcher, rig) = play(scenario)
-  work_ahead = scenario.bottom_halves.sum(turns => turns.map(turn => turn.cost).max() else 0)
+  work_ahead = scenario.bottom_halves.sum(plan => plan.turns.map(turn => turn.cost).max() else 0)
   longest_pass = scenario.devices.sum(plan => plan.turns.map(turn => turn.cost).max() else 0)
 
   // The one that's running may be queued again too, and the first slice may be partly used.
-  longest_work = scenario.bottom_halves.flat_map(turns => turns.map(turn => turn.cost)).max() else 0
+  longest_work =
+    scenario.bottom_halves.flat_map(plan => plan.turns).map(turn => turn.cost).max() else 0
   slice_count = (work_ahead + longest_work).ceil_div(scenario.share.slice.micros()) + 1
   held_up = scenario.share.patience + longest_pass * 1us
   bound = (work_ahead + longest_work + longest_pass) * 1us + held_up * slice_count
@@ -131,8 +132,8 @@ test "whatever is done to a failed sensor, it only gets its limit ahead of a wai
     for edit turn in plan.turns { turn.actions += any_meddling(edit rng, sensor) }
   }
 
-  for edit turns in scenario.bottom_halves {
-    for edit turn in turns { turn.actions += any_meddling(edit rng, sensor) }
+  for edit plan in scenario.bottom_halves {
+    for edit turn in plan.turns { turn.actions += any_meddling(edit rng, sensor) }
   }
 
   scenario.events = scenario.events

@@ -2,7 +2,7 @@
 // in microseconds, and devices and bottom halves are named by their positions.
 
 import irq { BottomHalf, Call, Cost, Cpu, Device, Dispatcher, Line, LineNumber, Share }
-import irq { LineReport, StormPolicy, Trigger, Waits }
+import irq { Deadline, LineReport, Responses, StormPolicy, Trigger, Waits }
 import random { Rng }
 
 // The last time that a Duration can hold, which is also the longest.
@@ -23,12 +23,13 @@ pub data LinePlan { number: LineNumber, trigger: Trigger, storm: StormPolicy? }
 // A driver takes the next of its turns each time it's called, and then starts over.
 pub data Turn { cost: Int, actions: List<Action> }
 pub data DevicePlan { line: Int, turns: List<Turn> }
+pub data WorkPlan { turns: List<Turn>, deadline: Deadline? = none }
 
 pub data Scenario {
   share: Share,
   lines: List<LinePlan>,
   devices: List<DevicePlan>,
-  bottom_halves: List<List<Turn>>,
+  bottom_halves: List<WorkPlan>,
   events: List<(Int, Action)>,  // What the program does, in order of time.
   start: Int = 0,
   end: Int,
@@ -39,6 +40,7 @@ pub type Entry =
   | handled(time: Int, device: Int, is_asking: Bool, is_poll: Bool, cost: Int)
   | worked(time: Int, work: Int, cost: Int)
   | reported(devices: List<Waits>, bottom_halves: List<Waits>, lines: List<LineReport>)
+  | responded(time: Int, bottom_halves: List<Responses>)  // Drivers read these too, as they start.
 
 fn short_time(edit rng: Rng, most: Int) -> Duration { rng.between(1, most) * 1us }
 
@@ -58,6 +60,13 @@ fn any_turns(edit rng: Rng, device_count: Int, work_count: Int) -> List<Turn> {
     cost: rng.between(1, 6),
     actions: List.filled_by(rng.below(5) / 3, _ => any_action(edit rng, device_count, work_count)),
   })
+}
+
+fn any_work(edit rng: Rng, device_count: Int, work_count: Int) -> WorkPlan {
+  WorkPlan {
+    turns: any_turns(edit rng, device_count, work_count),
+    deadline: if rng.chance(0.8) { short_time(edit rng, 30) } else { none },
+  }
 }
 
 fn any_line(edit rng: Rng, number: LineNumber) -> LinePlan {
@@ -102,7 +111,7 @@ pub fn any_scenario(seed: u64) -> Scenario {
     share: Share { patience: short_time(edit rng, 20), slice: short_time(edit rng, 8) },
     lines,
     devices,
-    bottom_halves: List.filled_by(work_count, _ => any_turns(edit rng, device_count, work_count)),
+    bottom_halves: List.filled_by(work_count, _ => any_work(edit rng, device_count, work_count)),
     events,
     end: 500,
   }
@@ -128,8 +137,9 @@ pub fn any_extreme_scenario(seed: u64) -> Scenario {
     if rng.chance(0.05) { plan.turns.push(Turn { cost: end_of_time, actions: [] }) }
   }
 
-  for edit turns in scenario.bottom_halves {
-    if rng.chance(0.2) { turns.push(Turn { cost: end_of_time, actions: [] }) }
+  for edit plan in scenario.bottom_halves {
+    if rng.chance(0.2) { plan.turns.push(Turn { cost: end_of_time, actions: [] }) }
+    if rng.chance(0.2) { plan.deadline = longest }
   }
 
   if rng.chance(0.5) {
@@ -178,7 +188,9 @@ pub fn press_scenario() -> Scenario {
       storm: StormPolicy {},
     }),
     devices,
-    bottom_halves: List.filled_by(16, _ => [Turn { cost: rng.between(50, 3000), actions: [] }]),
+    bottom_halves: List.filled_by(16, _ => WorkPlan {
+      turns: [Turn { cost: rng.between(50, 3000), actions: [] }],
+    }),
     events,
     end,
   }
@@ -196,6 +208,7 @@ pub data Rig {
 
 fn Rig.take_turn(edit self, edit cpu: Cpu, driver: (Bool, Int), turn: Turn) -> Cost {
   @call_counts.increment(driver)
+  @log.push(:responded(cpu.now.micros(), @bottom_halves.map(work => cpu.responses(work))))
   (is_handler, index) = driver
   settling: List<Action> = if is_handler { [:lower(index)] } else { [] }
   for action in if @is_settling { settling } else { turn.actions } {
@@ -240,21 +253,26 @@ pub fn act(edit dispatcher: Dispatcher<Rig>, edit rig: Rig, action: Action) {
       attached = dispatcher.attach(rig.lines[plan.line], handler(_, _, _, plan.turns))
       rig.devices.push(attached)
     }
-    :read_reports => rig.log.push(
-      :reported(
-        rig.devices.map(device => dispatcher.waits(device)),
-        rig.bottom_halves.map(work => dispatcher.bottom_half_waits(work)),
-        rig.lines.map(line => dispatcher.line_report(line)),
+    :read_reports => {
+      rig.log.push(
+        :reported(
+          rig.devices.map(device => dispatcher.waits(device)),
+          rig.bottom_halves.map(work => dispatcher.bottom_half_waits(work)),
+          rig.lines.map(line => dispatcher.line_report(line)),
+        )
       )
-    )
+      responses = rig.bottom_halves.map(work => dispatcher.responses(work))
+      rig.log.push(:responded(dispatcher.now().micros(), responses))
+    }
   }
 }
 
 pub fn play(scenario: Scenario) -> (Dispatcher<Rig>, Rig) {
   var dispatcher = Dispatcher<Rig>.new(scenario.share), rig = Rig { plans: scenario.devices }
   rig.lines = scenario.lines.map(line => dispatcher.add_line(line.number, line.trigger, line.storm))
-  for turns in scenario.bottom_halves {
-    rig.bottom_halves.push(dispatcher.add_bottom_half(bottom_half(_, _, _, turns)))
+  for plan in scenario.bottom_halves {
+    work = dispatcher.add_bottom_half(bottom_half(_, _, _, plan.turns), plan.deadline)
+    rig.bottom_halves.push(work)
   }
 
   for (time, action) in scenario.events {
