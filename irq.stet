@@ -27,6 +27,7 @@ pub type Health = storms.Health
 pub type LineNumber = lines.LineNumber
 pub type LineReport = storms.LineReport
 pub type LineTaken = scheduler.LineTaken
+pub type Priority = bottom_halves.Priority
 pub type Responses = responses.Responses
 pub type Share = work_clock.Share
 pub type StormPolicy = storms.StormPolicy
@@ -78,16 +79,18 @@ pub fn Dispatcher.attach(
   @cpu.scheduler.add_device(line.number)
 }
 
-// Adds work for drivers to schedule. Bottom halves run one at a time, in the order that they were
-// scheduled, and handlers interrupt them. Each is given its own id, so it can schedule itself.
-// A deadline only changes what `responses` reports.
+// Adds work for drivers to schedule. The most urgent run goes first, or the oldest among equals,
+// and handlers interrupt any of them. So one bottom half can start while a less urgent one is
+// unfinished. Each is given its own id, so it can schedule itself. A deadline only changes what
+// `responses` reports.
 pub fn Dispatcher.add_bottom_half(
   edit self,
   take run: fn(edit State, edit Cpu, BottomHalf) -> Cost,
+  priority: Priority = 4,
   deadline: Deadline? = none,
 ) -> BottomHalf {
   @bottom_halves.push(run)
-  @cpu.scheduler.add_bottom_half(deadline)
+  @cpu.scheduler.add_bottom_half(priority, deadline)
 }
 
 // Runs everything that starts before `time`. Work that would start exactly then is left for the
@@ -183,7 +186,8 @@ pub fn Cpu.mask(edit self, device: Device) { @scheduler.machine.set_masking(devi
 // The line stays masked if another of its devices has masked it too.
 pub fn Cpu.unmask(edit self, device: Device) { @scheduler.machine.set_masking(device, false) }
 
-// Queues a bottom half, unless it's already waiting. If it's running, it runs again afterwards.
+// Queues a bottom half, unless it's already waiting. If it's running or suspended, it runs again
+// afterwards.
 pub fn Cpu.schedule(edit self, work: BottomHalf) { @scheduler.machine.schedule(work) }
 
 // How long a device has waited, from each `raise` to the start of its handler.

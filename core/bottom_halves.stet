@@ -1,7 +1,12 @@
-// The bottom halves that are waiting to start, oldest first. The queue is linked through a fixed
-// entry for each of them, so it never allocates and is never full.
+// The bottom halves' unfinished runs, and whose turn it is. Each priority has a lane, whose waiting
+// runs are linked through a fixed entry for each bottom half, so the queue never allocates and is
+// never full.
+//
+// A run is given the processor for a stint, which the scheduler times. The queue is only told how
+// much of it was used when it ends, so nothing here changes as time passes.
 
 import ./responses { Deadline, ResponseMeter, Responses }
+import ./storms { Micros }
 import ./waits { WaitMeter, Waits }
 
 // Work that a driver has put off. Use it only with the dispatcher that it came from.
@@ -9,38 +14,38 @@ pub type BottomHalf { pub readonly index: Size }
 
 BottomHalf is Equal
 
+pub const priority_count = 8
+
+// 0 is the most urgent.
+pub type Priority = Int where 0 <= it < priority_count
+
+// A bottom half, and its run that's waiting to start, if its meter has one.
 type Entry {
+  priority: Priority,
   meter: WaitMeter = WaitMeter.new(),
   responses: ResponseMeter,
   next: BottomHalf? = none,
 }
 
 // One go of a bottom half, which has started and hasn't finished.
-type Run { work: BottomHalf, queued_at: Duration }
+type Run { work: BottomHalf, queued_at: Duration, cost_left: Micros }
+
+// Until a run has been charged for, it's taken to cost as much as any can.
+const unknown_cost = 1 << 60
+
+// The unfinished runs of one priority. They go in order, so only the oldest can have started.
+type Lane { started: Run? = none, first: BottomHalf? = none, last: BottomHalf? = none }
+
+fn Lane.has_work(self) -> Bool { @started is not none or @first is not none }
 
 pub type Queue {
   entries: List<Entry> = [],
-  first: BottomHalf? = none,
-  last: BottomHalf? = none,
-  started: Run? = none,
-  pub readonly has_work: Bool = false,  // One is waiting, or has started and hasn't finished.
-  pub readonly order: ProofOnly<List<Size>> = proof_only([]),  // The waiting ones' indexes.
+  lanes: [Lane; priority_count] = [Lane {}; priority_count],
+  pub readonly has_work: Bool = false,  // Some run is unfinished.
+  most_urgent: Priority = 0,            // The first lane that has work, if any has.
+  pub readonly current: Priority = 0,   // The lane that has the stint.
+  pub readonly stint: Micros = 0,       // Its length, or 0 if no run has one.
 }
-  // A bottom half is in the queue exactly when its meter is waiting, and is never in it twice.
-  claim every index in @order { index < @entries.size }
-  claim every index, entry in @entries { entry.meter.is_waiting() == @order.has(index) }
-  claim every j in 0..@order.size {
-    every i in 0..j { @order[i] != @order[j] }
-  }
-  // The links lead through all of them, in that order.
-  claim @first?.index == @order.first() and @last?.index == @order.last()
-  claim every at, index in @order {
-    @entries.get(index) is some(entry) and entry.next?.index == @order.get(at + 1)
-  }
-  claim every entry in @entries { entry.meter.is_waiting() or entry.next is none }
-  claim @has_work or @order.is_empty()
-  // Only starting a bottom half takes it out of the queue, and nothing gets ahead of it there.
-  claim every pub method except [take_first] { (old @order).is_prefix_of(@order) }
 
 pub fn Queue.new() -> Queue { Queue {} }
 
@@ -52,8 +57,8 @@ inline fn Queue.check_own(self, work: BottomHalf) {
   if work.index >= @entries.size { panic("that bottom half belongs to another dispatcher") }
 }
 
-pub fn Queue.add_bottom_half(edit self, deadline: Deadline?) -> BottomHalf {
-  @entries.push(Entry { responses: ResponseMeter.new(deadline) })
+pub fn Queue.add_bottom_half(edit self, priority: Priority, deadline: Deadline?) -> BottomHalf {
+  @entries.push(Entry { priority, responses: ResponseMeter.new(deadline) })
   BottomHalf { index: @entries.size - 1 }
 }
 
@@ -61,59 +66,81 @@ pub fn Queue.add_bottom_half(edit self, deadline: Deadline?) -> BottomHalf {
 pub fn Queue.schedule(edit self, work: BottomHalf, now: Duration) {
   proved require @is_up_to(now)
   claim @is_up_to(now)
-  claim @order == if (old @order).has(work.index) { old @order } else { old @order + [work.index] }
 
   @check_own(work)
-  was_waiting = @entries[work.index].meter.is_waiting()
-  @entries[work.index].meter.request(now)
+  edit entry = @entries[work.index]
+  (priority, was_waiting) = (entry.priority, entry.meter.is_waiting())
+  entry.meter.request(now)
   if was_waiting { return }
-  if @last is some(last) { @entries[last.index].next = work } else { @first = work }
-  @last = work
+  edit lane = @lanes[priority]
+  if lane.last is some(last) { @entries[last.index].next = work } else { lane.first = work }
+  lane.last = work
+  @most_urgent = if @has_work { min(@most_urgent, priority) } else { priority }
   @has_work = true
-  @order = proof_only(@order + [work.index])
 }
 
-pub fn Queue.take_first(edit self, now: Duration) -> BottomHalf? {
+// The lane whose oldest run should have the processor, if there's work.
+pub fn Queue.whose_turn(self) -> Priority { @most_urgent }
+
+// Whether the run that has the stint has to be suspended.
+pub fn Queue.is_outranked(self) -> Bool { @stint > 0 and @whose_turn() != @current }
+
+// Gives a stint to the run whose turn it is, if that has started.
+pub fn Queue.resume(edit self) {
+  @current = @whose_turn()
+  if @lanes[@current].started is some(run) { @stint = run.cost_left }
+}
+
+// Starts the run whose turn it is. The caller has to call its code, and then `charge`.
+pub fn Queue.start(edit self, now: Duration) -> BottomHalf? {
   proved require @is_up_to(now)
   claim @is_up_to(now)
-  claim result?.index == (old @order).first()
-  claim @order == if result is none { old @order } else { (old @order)[1..] }
 
-  work = try @first
+  edit lane = @lanes[@whose_turn()]
+  work = try lane.first
   edit entry = @entries[work.index]
-  @started = Run { work, queued_at: entry.meter.waiting_since }
+  lane.started = Run { work, queued_at: entry.meter.waiting_since, cost_left: unknown_cost }
   entry.meter.serve(now)
-  @first = entry.next.take()
-  if @first is none { @last = none }
-  @order = proof_only(@order[1..])
+  lane.first = entry.next.take()
+  if lane.first is none { lane.last = none }
+  @resume()
   work
 }
 
-// Call this when no bottom half is running. Returns true if none is waiting either.
-pub fn Queue.finish(edit self, now: Duration) -> Bool {
-  claim result == @order.is_empty() and @has_work == not result
+// Gives the run that has just started its cost.
+pub fn Queue.charge(edit self, cost: Micros) {
+  edit run = @lanes[@current].started else panic("a run has just started")
+  run.cost_left = cost
+  @stint = min(@stint, cost)
+}
 
-  if @started.take() is some(run) {
-    @entries[run.work.index].responses.record(now - run.queued_at, is_finished: true)
-  }
-
-  @has_work = @first is not none
-  not @has_work
+// Ends the stint with `unused` of it left. Its run finishes if it has now had all of its cost.
+pub fn Queue.end_stint(edit self, unused: Micros, now: Duration) {
+  edit run = @lanes[@current].started else panic("a run has the stint")
+  run.cost_left -= @stint - unused
+  @stint = 0
+  if run.cost_left > 0 { return }
+  @entries[run.work.index].responses.record(now - run.queued_at, is_finished: true)
+  @lanes[@current].started = none
+  most_urgent = @lanes.find_where(lane => lane.has_work())
+  (@has_work, @most_urgent) = (most_urgent is not none, most_urgent else 0)
 }
 
 pub fn Queue.waits(self, work: BottomHalf, now: Duration) -> Waits {
-  claim result.is_waiting == @order.has(work.index)
-
   @check_own(work)
   @entries[work.index].meter.report(now)
 }
 
-// The queue only hears that a run's cost has ended at the next step, so it has to be told here.
-pub fn Queue.responses(self, work: BottomHalf, now: Duration, has_ended: Bool) -> Responses {
+// A stint that has run out at this very moment may not have been ended yet.
+pub fn Queue.responses(self, work: BottomHalf, now: Duration, has_run_out: Bool) -> Responses {
   @check_own(work)
   entry = @entries[work.index]
   var meter = entry.responses
-  if @started is some(run) and run.work == work { meter.record(now - run.queued_at, has_ended) }
+  if @lanes[entry.priority].started is some(run) and run.work == work {
+    is_finished = has_run_out and entry.priority == @current and run.cost_left == @stint
+    meter.record(now - run.queued_at, is_finished)
+  }
+
   if entry.meter.is_waiting() {
     meter.record(now - entry.meter.waiting_since, is_finished: false)
   }

@@ -1,10 +1,11 @@
 // What drivers act on: the time, the devices that are wired to the controller, and the queue of
 // bottom halves. irq.stet says what each of their calls does.
 
-import ./bottom_halves { BottomHalf, Queue }
+import ./bottom_halves { BottomHalf, Priority, Queue }
 import ./controller { Controller }
 import ./lines { LineNumber, LineSet, line_count }
 import ./responses { Deadline }
+import ./storms { Micros }
 import ./waits { WaitMeter, Waits }
 
 // An edge line is served once for each pulse, or for several that merge. A level line is served
@@ -126,7 +127,6 @@ pub type Machine {
   claim every line: LineNumber { not @unrested.has(line) or @has_devices(line) }
   // The methods that change a device each say how.
   claim every method except [raise, lower, set_masking, serve, add_device] { @pins == old @pins }
-  claim every method except [take_first_work] { (old @queue).order.is_prefix_of(@queue.order) }
 
 // Whether there's a device with this index on the line.
 internal spec fn Machine.is_on(self, index: Int, line: LineNumber) -> Bool {
@@ -278,7 +278,7 @@ inline fn Machine.check_own(self, device: Device) {
 
 pub fn Machine.schedule(edit self, work: BottomHalf) {
   claim never allocates
-  claim @queue.order.has(work.index) and @has_told_scheduler(old self)
+  claim @has_told_scheduler(old self)
 
   @queue.schedule(work, @now)
   @request_review()
@@ -312,13 +312,21 @@ internal fn Machine.add_device(edit self, line: LineNumber) -> Device {
   device
 }
 
-internal fn Machine.add_bottom_half(edit self, deadline: Deadline?) -> BottomHalf {
-  @queue.add_bottom_half(deadline)
+internal fn Machine.add_bottom_half(
+  edit self,
+  priority: Priority,
+  deadline: Deadline?,
+) -> BottomHalf {
+  @queue.add_bottom_half(priority, deadline)
 }
 
-internal fn Machine.take_first_work(edit self) -> BottomHalf? { @queue.take_first(@now) }
+internal fn Machine.start_work(edit self) -> BottomHalf? { @queue.start(@now) }
 
-internal fn Machine.finish_work(edit self) -> Bool { @queue.finish(@now) }
+internal fn Machine.charge_work(edit self, cost: Micros) { @queue.charge(cost) }
+
+internal fn Machine.resume_work(edit self) { @queue.resume() }
+
+internal fn Machine.end_stint(edit self, unused: Micros) { @queue.end_stint(unused, @now) }
 
 internal fn Machine.advance_to(edit self, time: Duration) {
   proved require @now <= time <= @next_step_at

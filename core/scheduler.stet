@@ -7,7 +7,7 @@
 
 part scheduler_rules
 
-import ./bottom_halves { BottomHalf }
+import ./bottom_halves { BottomHalf, Priority }
 import ./machine { Machine, Device, Link, Trigger }
 import ./lines { LineNumber, LineSet, distance, line_count }
 import ./responses { Deadline, Responses }
@@ -110,13 +110,12 @@ pub fn Scheduler.add_device(edit self, line: LineNumber) -> Device {
   device
 }
 
-pub fn Scheduler.add_bottom_half(edit self, deadline: Deadline?) -> BottomHalf {
-  @machine.add_bottom_half(deadline)
+pub fn Scheduler.add_bottom_half(edit self, priority: Priority, deadline: Deadline?) -> BottomHalf {
+  @machine.add_bottom_half(priority, deadline)
 }
 
 pub fn Scheduler.responses(self, work: BottomHalf) -> Responses {
-  has_ended = @in_hand != :bottom_half and not @clock.is_running(@machine.now)
-  @machine.queue.responses(work, @machine.now, has_ended)
+  @machine.queue.responses(work, @machine.now, has_run_out: not @clock.is_running(@machine.now))
 }
 
 pub fn Scheduler.line_report(self, line: LineNumber) -> LineReport {
@@ -135,7 +134,6 @@ pub fn Scheduler.skip_to(edit self, time: Duration) {
   // A jump never passes a ready line, a waiting bottom half, a poll or the end of a pause.
   claim (old self).has_nothing_due_before(@machine.now)
   claim @counted_work(old self)
-  claim @machine.queue.order.is_empty() or @turn_distance() <= (old self).turn_distance()
 
   // Time that a line is waiting for gives no line a rest.
   claim every line: LineNumber {
@@ -212,15 +210,7 @@ pub inline fn Scheduler.step(edit self) -> Job? {
     @guard == old @guard and @machine.controller == old @machine.controller
   }
 
-  // Bottom halves start oldest first, and the first never gets further from its turn. No pass
-  // starts once their patience has run out.
-  claim if result is some(:bottom_half(work)) {
-    [work.index] + @machine.queue.order == old @machine.queue.order
-  } else {
-    @machine.queue.order == old @machine.queue.order
-      and (@machine.queue.order.is_empty() or @turn_distance() <= (old self).turn_distance())
-  }
-
+  // No pass starts once the bottom halves' patience has run out.
   claim if @in_hand == :handler and (old @pass).next.device() is none {
     not @clock.holds_off_interrupts(@machine.now)
   }
@@ -310,15 +300,8 @@ fn Scheduler.review(edit self) -> BottomHalf? {
     @treated_rightly(old self, line, @pass.next.device() is not none and @is_delivering(line))
   }
 
-  claim if result is some(work) {
-    [work.index] + @machine.queue.order == old @machine.queue.order
-  } else {
-    @machine.queue.order == old @machine.queue.order
-  }
-
   claim if result is none and @pass.next.device() is none { @countdown() < (old self).countdown() }
   claim @work_left() == (old self).work_left()
-  claim (old @machine).queue.order.is_empty() or @clock == old @clock
   claim @pass.next.device() is none or not @clock.holds_off_interrupts(@machine.now)
   claim if result is not none {
     @machine.next_step_at == @machine.now
@@ -329,7 +312,7 @@ fn Scheduler.review(edit self) -> BottomHalf? {
 
   now = @machine.now
   @answer_alarm()
-  @note_finished_work()
+  @review_stint()
   if @clock.holds_off_interrupts(now) {
     @wait_out_slice()
   } else if @choose_line() is some(line) {
@@ -349,21 +332,24 @@ fn Scheduler.review(edit self) -> BottomHalf? {
     @sleep_until_alarm()
   }
 
-  if @clock.is_running(now) { none } else { @machine.take_first_work() }
+  if @clock.is_running(now) { return none }
+  work = try @machine.start_work()
+  @clock.start_work(now, @machine.queue.stint)
+  work
 }
 
-// Ends the bottom halves' slice if the last of them has finished.
-inline fn Scheduler.note_finished_work(edit self) {
-  spec is_running = (old @clock).is_running(old @machine.now)
+// Ends a stint that has run out or is outranked, and resumes the run whose turn it then is, if that
+// has started. Ends the bottom halves' slice if the last of them has finished.
+inline fn Scheduler.review_stint(edit self) {
   proved require @can_start_job(), @is_closed_for_slice()
   claim @can_start_job() and @is_closed_for_slice()
-  claim @clock.is_running(@machine.now) == is_running and @work_left() == (old self).work_left()
-  claim @machine.queue.has_work == (is_running or not @machine.queue.order.is_empty())
-  claim @machine.queue.order == old @machine.queue.order
   claim @machine.queue.has_work or not @clock.holds_off_interrupts(@machine.now)
-  claim not @machine.queue.has_work or @clock == old @clock
 
-  if not @clock.is_running(@machine.now) and @machine.finish_work() { @clock.end_slice() }
+  now = @machine.now
+  if @clock.is_running(now) and not @machine.queue.is_outranked() { return }
+  if @machine.queue.stint > 0 { @machine.end_stint(@clock.unused(now)) }
+  if @machine.queue.has_work { @machine.resume_work() } else { @clock.end_slice() }
+  @clock.start_work(now, @machine.queue.stint)
 }
 
 inline fn Scheduler.wait_out_slice(edit self) {
@@ -415,7 +401,7 @@ fn Scheduler.sleep_until_alarm(edit self) {
   @machine.plan(review_at: alarm, step_at: alarm)
 }
 
-// When a poll falls due, a pause runs out or a bottom half ends. Handlers can make that later, but
+// When a poll falls due, a pause runs out or a stint ends. Handlers can make that later, but
 // a review that comes early does no harm.
 fn Scheduler.next_alarm(self) -> Duration {
   if @machine.queue.has_work {
@@ -435,7 +421,7 @@ pub inline fn Scheduler.charge_handler(edit self, cost: Cost) {
   // A handler takes nothing off the running bottom half's work, and brings the next one's turn
   // closer. It can only fail to if patience ran out earlier in its pass, or time itself runs out.
   claim @machine.free_at == end_of_time or @work_left() == (old self).work_left()
-  claim if @machine.free_at < end_of_time and not @machine.queue.order.is_empty() {
+  claim if @machine.free_at < end_of_time and @machine.queue.has_work {
     if (old @clock).holds_off_interrupts(@machine.now) {
       @turn_distance() == (old self).turn_distance()
     } else {
@@ -481,8 +467,10 @@ pub fn Scheduler.charge_bottom_half(edit self, cost: Cost) {
 
   @in_hand = :nothing
   now = @machine.now
-  @clock.start_work(now, cost)
-  if @waiting_lines().is_empty() and not @clock.holds_off_interrupts(now) {
+  @machine.charge_work(cost.micros())
+  @clock.start_work(now, @machine.queue.stint)
+  can_go_on = @waiting_lines().is_empty() and not @machine.queue.is_outranked()
+  if can_go_on and not @clock.holds_off_interrupts(now) {
     @sleep_until_alarm()
   } else {
     @machine.request_review()

@@ -130,7 +130,7 @@ pub spec fn Scheduler.has_nothing_due_before(self, time: Duration) -> Bool {
   is_working = @clock.work_left(start) >= gap
   is_in_slice = is_working and @clock.slice_left(start) >= gap and @clock.patience_left(start) == 0
   @pass.next.device() is none
-    and (is_working or @machine.queue.order.is_empty())
+    and (is_working or not @machine.queue.has_work)
     and (is_in_slice
       or (@devices_can_wait() and every line: LineNumber { @line_can_wait(line, time) }))
 }

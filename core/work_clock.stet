@@ -3,6 +3,8 @@
 // While there's work, the bottom halves have all the time that handlers don't take. So the clock
 // only holds the times when things would end, and each handler pushes those back by its cost.
 
+import ./storms { Micros }
+
 // The share of the processor that bottom halves are sure to get. Once handlers have held them up
 // for `patience` in all, interrupts wait until the bottom halves have had `slice`, or are done.
 pub data Share { patience: Duration = 400us, slice: Duration = 100us }
@@ -11,7 +13,7 @@ pub data Share { patience: Duration = 400us, slice: Duration = 100us }
 // Times are in microseconds, since a sum of Durations takes several times as long.
 pub type WorkClock {
   pub readonly share: Share,
-  work_ends_at: Int = 0,   // When the latest bottom half ends, or ended.
+  work_ends_at: Int = 0,   // When the latest stint ends, or ended.
   slice_ends_at: Int = 0,  // When the bottom halves will have had a whole slice.
   held_up: Int = 0,        // The handlers' time during that slice.
 }
@@ -19,7 +21,7 @@ pub type WorkClock {
 
 pub fn WorkClock.new(share: Share) -> WorkClock { WorkClock { share } }
 
-// The processor time that the latest bottom half still needs at `time`.
+// The processor time that's left of the latest stint at `time`.
 pub spec fn WorkClock.work_left(self, time: Int) -> Int { max(@work_ends_at - time, 0) }
 
 // What the bottom halves have yet to get of their slice at `time`.
@@ -35,7 +37,7 @@ pub spec fn WorkClock.is_within_limits(self, time: Int) -> Bool {
   @work_left(time) <= 1 << 60 and @slice_left(time) <= @share.slice.micros()
 }
 
-// Whether a bottom half has started, and still needs time.
+// Whether a bottom half has a stint that hasn't run out.
 pub fn WorkClock.is_running(self, now: Duration) -> Bool {
   claim result == (@work_left(now.micros()) > 0)
 
@@ -52,11 +54,14 @@ pub fn WorkClock.work_end(self) -> Duration { @work_ends_at * 1us }
 
 pub fn WorkClock.slice_end(self) -> Duration { @slice_ends_at * 1us }
 
-pub fn WorkClock.start_work(edit self, now: Duration, cost: Duration) {
-  proved require cost > 0s, now >= 0s
-  claim @work_left(now.micros()) == cost.micros()
+pub fn WorkClock.unused(self, now: Duration) -> Int { max(@work_ends_at - now.micros(), 0) }
 
-  @work_ends_at = now.micros() + cost.micros()
+// This replaces any stint that was running.
+pub fn WorkClock.start_work(edit self, now: Duration, stint: Micros) {
+  proved require now >= 0s
+  claim @work_left(now.micros()) == stint
+
+  @work_ends_at = now.micros() + stint
 }
 
 // A slice starts with the first handler that holds the bottom halves up. Time counts toward it even

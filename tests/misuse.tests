@@ -132,3 +132,18 @@ test "time can't run backward, and a cost, a share, a policy or a deadline has t
   sim.allow_panics(1)
   expect tasks.isolated(() => run_with(setting, 0)) fails tasks.StopReport { reason: :panic, .. }
 }
+
+fn add_with_priority(priority: Int) {
+  var dispatcher = Dispatcher<Diary>.new()
+  _ = dispatcher.add_bottom_half(works(_, _, _, "work", 10us), priority)
+}
+
+test "a priority has to be from 0 to 7" {
+  (nearest, priority) = each((0, -1), (7, 8))
+  add_with_priority(nearest)
+  sim.allow_panics(1)
+  expect tasks.isolated(() => add_with_priority(priority)) fails tasks.StopReport {
+    reason: :panic,
+    ..,
+  }
+}

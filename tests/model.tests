@@ -4,6 +4,7 @@
 import irq { Health, LineReport, Responses, Waits }
 import ./scenarios { Action, Entry, LinePlan, Scenario, Turn, any_extreme_scenario, any_scenario }
 import ./scenarios { end_of_time, play, press_scenario }
+import ./scenarios { any_scenario_without_priorities }
 
 type Requests {
   count: Int = 0,
@@ -98,6 +99,11 @@ fn Model.is_asking(self, line: PlainLine) -> Bool {
 fn Model.is_ready(self, line: PlainLine) -> Bool { @is_asking(line) and not @is_masked(line) }
 
 fn Model.has_work(self) -> Bool { @runs.size > 0 }
+
+// The position of the run that the bottom halves' time goes to.
+fn Model.next_run(self) -> Int? {
+  @runs.find_min_by(run => @scenario.bottom_halves[run.work].priority)
+}
 
 fn Model.responses(self, work: Int) -> Responses {
   finished = @finished.filter(run => run.0 == work).map(run => run.1)
@@ -293,9 +299,9 @@ fn Model.tick(edit self) {
       @try_pass(at, is_in_round)
     }
 
-    if @current_line is none and @has_work() and @runs[0].cost_left is none {
+    if @current_line is none and @next_run() is some(at) and @runs[at].cost_left is none {
       // What the bottom half does as it starts may interrupt it at once.
-      @start_work(0)
+      @start_work(at)
       return @tick()
     }
   }
@@ -308,8 +314,8 @@ fn Model.tick(edit self) {
   if @handler_left > 0 {
     @handler_left -= 1
     if @current_line is some(at) and @lines[at].health != :paused { @lines[at].busy += 1 }
-  } else if @has_work() {
-    @work_on(0)
+  } else if @next_run() is some(at) {
+    @work_on(at)
     if @held_up > 0 { @work_done += 1 }
     if @work_done * 1us == @scenario.share.slice { (@held_up, @work_done) = (0, 0) }
   }
@@ -332,6 +338,10 @@ fn compare_with_model(scenario: Scenario) {
 
 test "the dispatcher agrees with the plain one on every call and every report" (seed: u64) {
   for offset in 0..10 { compare_with_model(any_scenario(seed *% 10 +% u64(offset))) }
+}
+
+test "they agree when no priorities are given" (seed: u64) {
+  compare_with_model(any_scenario_without_priorities(seed))
 }
 
 test "they agree on the largest numbers, and at the end of time" (seed: u64) {

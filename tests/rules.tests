@@ -5,6 +5,7 @@ import irq { BottomHalf, Call, Cost, Cpu, Dispatcher, LineNumber, LineReport, Sh
 import irq { StormPolicy, Trigger }
 import random { Rng }
 import ./scenarios { Action, DevicePlan, Entry, LinePlan, Scenario, Turn, act, any_scenario, play }
+import ./scenarios { any_scenario_without_priorities }
 
 // Plays a scenario, unmasks every line, and gives all that's still owed ample time to happen.
 fn play_and_settle(scenario: Scenario) -> List<Entry> {
@@ -58,11 +59,9 @@ test "a level device is served for as long as it asks, and is always told that i
   expect high.is_empty()
 }
 
-test "no bottom half starts until the last has had all its time, and no handlers overlap" (
-  seed: u64,
-) {
+test "without priorities, no bottom half starts until the last has had all its time" (seed: u64) {
   var free_at = 0, work_left = 0
-  for entry in play(any_scenario(seed)).1.log {
+  for entry in play(any_scenario_without_priorities(seed)).1.log {
     match entry {
       :handled(time, _, _, _, cost) => {
         expect time >= free_at
@@ -78,10 +77,20 @@ test "no bottom half starts until the last has had all its time, and no handlers
   }
 }
 
-test "however the lines behave, a bottom half only waits for its share of the work ahead" (
+test "nothing starts while a handler is running" (seed: u64) {
+  var free_at = 0
+  for entry in play(any_scenario(seed)).1.log {
+    if entry is :worked(time, _, _) { expect time >= free_at }
+    :handled(time, _, _, _, cost) = entry else continue
+    expect time >= free_at
+    free_at = time + cost
+  }
+}
+
+test "however the lines behave, a bottom half only waits for its share of the equal work ahead" (
   seed: u64,
 ) {
-  scenario = any_scenario(seed)
+  scenario = any_scenario_without_priorities(seed)
   (dispatcher, rig) = play(scenario)
   work_ahead = scenario.bottom_halves.sum(plan => plan.turns.map(turn => turn.cost).max() else 0)
   longest_pass = scenario.devices.sum(plan => plan.turns.map(turn => turn.cost).max() else 0)

@@ -2,7 +2,7 @@
 // in microseconds, and devices and bottom halves are named by their positions.
 
 import irq { BottomHalf, Call, Cost, Cpu, Device, Dispatcher, Line, LineNumber, Share }
-import irq { Deadline, LineReport, Responses, StormPolicy, Trigger, Waits }
+import irq { Deadline, LineReport, Priority, Responses, StormPolicy, Trigger, Waits }
 import random { Rng }
 
 // The last time that a Duration can hold, which is also the longest.
@@ -23,7 +23,7 @@ pub data LinePlan { number: LineNumber, trigger: Trigger, storm: StormPolicy? }
 // A driver takes the next of its turns each time it's called, and then starts over.
 pub data Turn { cost: Int, actions: List<Action> }
 pub data DevicePlan { line: Int, turns: List<Turn> }
-pub data WorkPlan { turns: List<Turn>, deadline: Deadline? = none }
+pub data WorkPlan { turns: List<Turn>, priority: Priority = 4, deadline: Deadline? = none }
 
 pub data Scenario {
   share: Share,
@@ -63,8 +63,10 @@ fn any_turns(edit rng: Rng, device_count: Int, work_count: Int) -> List<Turn> {
 }
 
 fn any_work(edit rng: Rng, device_count: Int, work_count: Int) -> WorkPlan {
+  priorities: List<Priority> = [0, 0, 1, 4, 4, 6, 7, 7]
   WorkPlan {
     turns: any_turns(edit rng, device_count, work_count),
+    priority: rng.choice(priorities) else panic("there are priorities"),
     deadline: if rng.chance(0.8) { short_time(edit rng, 30) } else { none },
   }
 }
@@ -87,7 +89,7 @@ pub fn any_scenario(seed: u64) -> Scenario {
   numbers: List<LineNumber> = [0, 1, 31, 32, 62, 63]
   lines = rng.sample(numbers, rng.between(1, 5)).map(number => any_line(edit rng, number))
   device_count = rng.between(1, 7)
-  work_count = rng.between(1, 3)
+  work_count = rng.between(1, 5)
   var devices = List.filled_by(device_count, device => {
     var turns = any_turns(edit rng, device_count, work_count)
     if rng.chance(0.7) { turns[0].actions.insert(0, :lower(device)) }
@@ -115,6 +117,13 @@ pub fn any_scenario(seed: u64) -> Scenario {
     events,
     end: 500,
   }
+}
+
+// Like any other, but as a program that gives no priorities would have it.
+pub fn any_scenario_without_priorities(seed: u64) -> Scenario {
+  var scenario = any_scenario(seed)
+  for edit plan in scenario.bottom_halves { plan.priority = 4 }
+  scenario
 }
 
 // Like any other, but some of its numbers are as large as they can be, and it may run until time
@@ -271,7 +280,8 @@ pub fn play(scenario: Scenario) -> (Dispatcher<Rig>, Rig) {
   var dispatcher = Dispatcher<Rig>.new(scenario.share), rig = Rig { plans: scenario.devices }
   rig.lines = scenario.lines.map(line => dispatcher.add_line(line.number, line.trigger, line.storm))
   for plan in scenario.bottom_halves {
-    work = dispatcher.add_bottom_half(bottom_half(_, _, _, plan.turns), plan.deadline)
+    work =
+      dispatcher.add_bottom_half(bottom_half(_, _, _, plan.turns), plan.priority, plan.deadline)
     rig.bottom_halves.push(work)
   }
 
