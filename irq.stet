@@ -10,6 +10,7 @@ pub module
 must only panic explicitly
 
 import ./core/bottom_halves
+import ./core/catch_ups
 import ./core/lines
 import ./core/machine
 import ./core/responses
@@ -20,6 +21,7 @@ import ./core/waits
 
 pub type BottomHalf = bottom_halves.BottomHalf
 pub type Call = scheduler.Call
+pub type CatchUp = catch_ups.CatchUp
 pub type Cost = scheduler.Cost
 pub type Deadline = responses.Deadline
 pub type Device = machine.Device
@@ -46,9 +48,12 @@ pub type Dispatcher<State: Owned> {
 }
   claim @cpu.scheduler.is_between_jobs()
 
-pub fn Dispatcher.new(share: Share = Share {}) -> Dispatcher<State> {
+pub fn Dispatcher.new(
+  share: Share = Share {},
+  catch_up: CatchUp = CatchUp {},
+) -> Dispatcher<State> {
   Dispatcher {
-    cpu: Cpu { now: 0s, scheduler: Scheduler.new(share) },
+    cpu: Cpu { now: 0s, scheduler: Scheduler.new(share, catch_up) },
     handlers: [],
     bottom_halves: [],
   }
@@ -79,10 +84,10 @@ pub fn Dispatcher.attach(
   @cpu.scheduler.add_device(line.number)
 }
 
-// Adds work for drivers to schedule. The most urgent run goes first, or the oldest among equals,
-// and handlers interrupt any of them. So one bottom half can start while a less urgent one is
-// unfinished. Each is given its own id, so it can schedule itself. A deadline only changes what
-// `responses` reports.
+// Adds work for drivers to schedule. Apart from catch-ups, the most urgent run goes first, or the
+// oldest among equals, and handlers interrupt any of them. So one bottom half can start while one
+// of another priority is unfinished. Each is given its own id, so it can schedule itself. A
+// deadline only changes what `responses` reports.
 pub fn Dispatcher.add_bottom_half(
   edit self,
   take run: fn(edit State, edit Cpu, BottomHalf) -> Cost,

@@ -5,6 +5,7 @@
 // A run is given the processor for a stint, which the scheduler times. The queue is only told how
 // much of it was used when it ends, so nothing here changes as time passes.
 
+import ./catch_ups { CatchUp, CatchUpCount }
 import ./responses { Deadline, ResponseMeter, Responses }
 import ./storms { Micros }
 import ./waits { WaitMeter, Waits }
@@ -19,16 +20,20 @@ pub const priority_count = 8
 // 0 is the most urgent.
 pub type Priority = Int where 0 <= it < priority_count
 
+// Each run is given the next ticket as it's queued, since several may be queued at the same time.
+type Ticket = Int
+
 // A bottom half, and its run that's waiting to start, if its meter has one.
 type Entry {
   priority: Priority,
   meter: WaitMeter = WaitMeter.new(),
   responses: ResponseMeter,
+  ticket: Ticket = 0,
   next: BottomHalf? = none,
 }
 
 // One go of a bottom half, which has started and hasn't finished.
-type Run { work: BottomHalf, queued_at: Duration, cost_left: Micros }
+type Run { work: BottomHalf, ticket: Ticket, queued_at: Duration, cost_left: Micros }
 
 // Until a run has been charged for, it's taken to cost as much as any can.
 const unknown_cost = 1 << 60
@@ -36,18 +41,19 @@ const unknown_cost = 1 << 60
 // The unfinished runs of one priority. They go in order, so only the oldest can have started.
 type Lane { started: Run? = none, first: BottomHalf? = none, last: BottomHalf? = none }
 
-fn Lane.has_work(self) -> Bool { @started is not none or @first is not none }
-
 pub type Queue {
   entries: List<Entry> = [],
   lanes: [Lane; priority_count] = [Lane {}; priority_count],
   pub readonly has_work: Bool = false,  // Some run is unfinished.
   most_urgent: Priority = 0,            // The first lane that has work, if any has.
+  oldest: Priority = 0,                 // The lane that has the oldest run.
   pub readonly current: Priority = 0,   // The lane that has the stint.
   pub readonly stint: Micros = 0,       // Its length, or 0 if no run has one.
+  count: CatchUpCount,
+  next_ticket: Ticket = 0,
 }
 
-pub fn Queue.new() -> Queue { Queue {} }
+pub fn Queue.new(catch_up: CatchUp) -> Queue { Queue { count: CatchUpCount.new(catch_up) } }
 
 pub spec fn Queue.is_up_to(self, now: Duration) -> Bool {
   every entry in @entries { entry.meter.is_up_to(now) }
@@ -72,15 +78,22 @@ pub fn Queue.schedule(edit self, work: BottomHalf, now: Duration) {
   (priority, was_waiting) = (entry.priority, entry.meter.is_waiting())
   entry.meter.request(now)
   if was_waiting { return }
+  entry.ticket = @next_ticket
+  @next_ticket += 1
   edit lane = @lanes[priority]
   if lane.last is some(last) { @entries[last.index].next = work } else { lane.first = work }
   lane.last = work
-  @most_urgent = if @has_work { min(@most_urgent, priority) } else { priority }
-  @has_work = true
+  if not @has_work {
+    (@has_work, @most_urgent, @oldest) = (true, priority, priority)
+  }
+
+  @most_urgent = min(@most_urgent, priority)
 }
 
 // The lane whose oldest run should have the processor, if there's work.
-pub fn Queue.whose_turn(self) -> Priority { @most_urgent }
+pub fn Queue.whose_turn(self) -> Priority {
+  if @count.is_catching_up() { @oldest } else { @most_urgent }
+}
 
 // Whether the run that has the stint has to be suspended.
 pub fn Queue.is_outranked(self) -> Bool { @stint > 0 and @whose_turn() != @current }
@@ -88,7 +101,9 @@ pub fn Queue.is_outranked(self) -> Bool { @stint > 0 and @whose_turn() != @curre
 // Gives a stint to the run whose turn it is, if that has started.
 pub fn Queue.resume(edit self) {
   @current = @whose_turn()
-  if @lanes[@current].started is some(run) { @stint = run.cost_left }
+  if @lanes[@current].started is some(run) {
+    @stint = @count.limit(run.cost_left, is_oldest: @current == @oldest)
+  }
 }
 
 // Starts the run whose turn it is. The caller has to call its code, and then `charge`.
@@ -99,7 +114,8 @@ pub fn Queue.start(edit self, now: Duration) -> BottomHalf? {
   edit lane = @lanes[@whose_turn()]
   work = try lane.first
   edit entry = @entries[work.index]
-  lane.started = Run { work, queued_at: entry.meter.waiting_since, cost_left: unknown_cost }
+  queued_at = entry.meter.waiting_since
+  lane.started = Run { work, ticket: entry.ticket, queued_at, cost_left: unknown_cost }
   entry.meter.serve(now)
   lane.first = entry.next.take()
   if lane.first is none { lane.last = none }
@@ -117,13 +133,33 @@ pub fn Queue.charge(edit self, cost: Micros) {
 // Ends the stint with `unused` of it left. Its run finishes if it has now had all of its cost.
 pub fn Queue.end_stint(edit self, unused: Micros, now: Duration) {
   edit run = @lanes[@current].started else panic("a run has the stint")
-  run.cost_left -= @stint - unused
+  (used, is_oldest) = (@stint - unused, @current == @oldest)
+  run.cost_left -= used
+  @count.add(used, is_oldest)
   @stint = 0
   if run.cost_left > 0 { return }
   @entries[run.work.index].responses.record(now - run.queued_at, is_finished: true)
   @lanes[@current].started = none
-  most_urgent = @lanes.find_where(lane => lane.has_work())
-  (@has_work, @most_urgent) = (most_urgent is not none, most_urgent else 0)
+  if is_oldest { @count.reset() }
+  (@has_work, @most_urgent, @oldest) = find_leaders(@lanes, @entries)
+}
+
+// The ticket of the lane's oldest run.
+fn Lane.ticket(self, entries: [Entry]) -> Ticket? {
+  if @started is some(run) { run.ticket } else { entries[(try @first).index].ticket }
+}
+
+// Returns whether any lane has work, the most urgent that has, and the one with the oldest run.
+fn find_leaders(lanes: [Lane; priority_count], entries: [Entry]) -> (Bool, Priority, Priority) {
+  var most_urgent: Priority = 0, oldest: Priority = 0, lowest: Ticket? = none
+  for priority in 0..priority_count {
+    ticket = lanes[priority].ticket(entries) else continue
+    if lowest is none { most_urgent = priority }
+    if lowest is some(earlier) and earlier < ticket { continue }
+    (oldest, lowest) = (priority, ticket)
+  }
+
+  (lowest is not none, most_urgent, oldest)
 }
 
 pub fn Queue.waits(self, work: BottomHalf, now: Duration) -> Waits {

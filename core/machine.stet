@@ -2,6 +2,7 @@
 // bottom halves. irq.stet says what each of their calls does.
 
 import ./bottom_halves { BottomHalf, Priority, Queue }
+import ./catch_ups { CatchUp }
 import ./controller { Controller }
 import ./lines { LineNumber, LineSet, line_count }
 import ./responses { Deadline }
@@ -179,7 +180,7 @@ internal spec fn Machine.only_kept_time(self, was: Machine) -> Bool {
   @pins == was.pins and @controller == was.controller and identical(@queue, was.queue)
 }
 
-internal fn Machine.new() -> Machine {
+internal fn Machine.new(catch_up: CatchUp) -> Machine {
   Machine {
     now: 0s,
     free_at: 0s,
@@ -191,7 +192,7 @@ internal fn Machine.new() -> Machine {
     level_lines: LineSet.empty(),
     wires: [Wire {}; line_count],
     pins: [],
-    queue: Queue.new(),
+    queue: Queue.new(catch_up),
   }
 }
 

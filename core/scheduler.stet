@@ -8,6 +8,7 @@
 part scheduler_rules
 
 import ./bottom_halves { BottomHalf, Priority }
+import ./catch_ups { CatchUp }
 import ./machine { Machine, Device, Link, Trigger }
 import ./lines { LineNumber, LineSet, distance, line_count }
 import ./responses { Deadline, Responses }
@@ -62,11 +63,11 @@ type Pass { line: LineNumber, kind: PassKind, next: Link }
 // How the line was chosen. A poll is always a turn in the round.
 type PassKind = by_priority | in_round | poll
 
-pub fn Scheduler.new(share: Share) -> Scheduler {
+pub fn Scheduler.new(share: Share, catch_up: CatchUp) -> Scheduler {
   claim result.is_between_jobs()
 
   Scheduler {
-    machine: Machine.new(),
+    machine: Machine.new(catch_up),
     added: LineSet.empty(),
     guard: StormGuard.new(),
     pass: Pass { line: 0, kind: :by_priority, next: Link.empty() },

@@ -1,6 +1,6 @@
 // Mistakes that a caller could make, which would break the dispatcher's rules if they were allowed.
 
-import irq { Call, Cost, Cpu, Dispatcher, Share, StormPolicy }
+import irq { Call, CatchUp, Cost, Cpu, Dispatcher, Share, StormPolicy }
 import sim
 import tasks
 import ./drivers { Diary, serves, works }
@@ -97,6 +97,8 @@ type Setting =
   | pause
   | poll_interval
   | deadline
+  | allowance
+  | catch_up
 
 fn costs<Job>(edit _diary: Diary, edit _cpu: Cpu, _job: Job, cost: Duration) -> Cost { cost }
 
@@ -114,9 +116,12 @@ fn run_with(setting: Setting, micros: Int) {
     pause,
     poll_interval,
     deadline,
+    allowance,
+    length,
   ] = times else panic("there's a time for each setting")
 
-  var dispatcher = Dispatcher<Diary>.new(Share { patience, slice }), diary = Diary()
+  var dispatcher = Dispatcher<Diary>.new(Share { patience, slice }, CatchUp { allowance, length })
+  var diary = Diary()
   policy = StormPolicy { limit: limit.micros(), window, pause, poll_interval }
   line = dispatcher.add_line(0, :edge, policy)
   dispatcher.run_until(1us, edit diary)
@@ -126,7 +131,7 @@ fn run_with(setting: Setting, micros: Int) {
   dispatcher.run_until(1ms, edit diary)
 }
 
-test "time can't run backward, and a cost, a share, a policy or a deadline has to be positive" {
+test "time can't run backward, and a cost or any other setting has to be positive" {
   setting = each(Setting.all)
   run_with(setting, 1)
   sim.allow_panics(1)

@@ -79,6 +79,8 @@ type Model {
   finished: List<(Int, Int)> = [],  // Each finished run's bottom half and response.
   held_up: Int = 0,
   work_done: Int = 0,
+  passed_over: Int = 0,
+  catch_up_left: Int = 0,
 }
 
 fn Model.new(scenario: Scenario) -> Model {
@@ -102,6 +104,7 @@ fn Model.has_work(self) -> Bool { @runs.size > 0 }
 
 // The position of the run that the bottom halves' time goes to.
 fn Model.next_run(self) -> Int? {
+  if @catch_up_left > 0 { return 0 }
   @runs.find_min_by(run => @scenario.bottom_halves[run.work].priority)
 }
 
@@ -271,6 +274,16 @@ fn Model.start_work(edit self, at: Int) {
 fn Model.work_on(edit self, at: Int) {
   cost_left = (@runs[at].cost_left else panic("the run has started")) - 1
   @runs[at].cost_left = cost_left
+  if at > 0 {
+    @passed_over += 1
+    catch_up = @scenario.catch_up
+    if @passed_over * 1us == catch_up.allowance { @catch_up_left = catch_up.length.micros() }
+  } else if @catch_up_left == 1 or cost_left == 0 {
+    (@passed_over, @catch_up_left) = (0, 0)
+  } else if @catch_up_left > 0 {
+    @catch_up_left -= 1
+  }
+
   if cost_left == 0 {
     run = @runs.remove(at)
     @finished.push((run.work, @now + 1 - run.queued_at))

@@ -1,5 +1,5 @@
-import irq { BottomHalf, Cost, Cpu, Dispatcher }
-import ./drivers { Diary, only_looks, works }
+import irq { BottomHalf, CatchUp, Cost, Cpu, Dispatcher }
+import ./drivers { Diary, only_looks, serves, works }
 
 fn longest_responses(dispatcher: Dispatcher<Diary>, all: [BottomHalf]) -> List<Int> {
   all.map(work => dispatcher.responses(work).longest.micros())
@@ -101,4 +101,59 @@ test "an urgent run shares the bottom halves' slice, and doesn't outrank a handl
   expect handlers == [0, 100, 200, 300, 500, 600, 700, 800].map(time => "stuck {time}")
   expect others == ["ink 400", "brake {starts_at}"]
   expect dispatcher.responses(brake).longest == response
+}
+
+fn floods(edit diary: Diary, edit cpu: Cpu, work: BottomHalf) -> Cost {
+  schedules(edit diary, edit cpu, work, "flood", 150us, work)
+}
+
+// Schedules two runs, and then urgent work that never ends. Returns those two.
+fn start_flood(edit dispatcher: Dispatcher<Diary>) -> List<BottomHalf> {
+  low = dispatcher.add_bottom_half(works(_, _, _, "low", 250us), priority: 7)
+  mid = dispatcher.add_bottom_half(works(_, _, _, "mid", 50us), priority: 4)
+  flood = dispatcher.add_bottom_half(floods, priority: 0)
+  for work in [low, mid, flood] { dispatcher.schedule(work) }
+  [low, mid]
+}
+
+test "the oldest run gets a catch-up after each allowance, until it has finished" {
+  var dispatcher = Dispatcher<Diary>.new(), diary = Diary()
+  others = start_flood(edit dispatcher)
+
+  dispatcher.run_until(2ms, edit diary)
+  expect diary.join(", ")
+    == "flood 0, flood 150, flood 300, low 400, flood 550, flood 700, flood 850, flood 1100, "
+      + "flood 1250, flood 1450, flood 1600, flood 1750, mid 1850, flood 1950"
+  expect longest_responses(dispatcher, others) == [1450, 1900]
+}
+
+test "a handler interrupts a catch-up, and takes none of its time" {
+  var dispatcher = Dispatcher<Diary>.new(), diary = Diary()
+  device = dispatcher.attach(dispatcher.add_line(0, :edge), serves(_, _, _, "edge", 30us))
+  others = start_flood(edit dispatcher)
+
+  dispatcher.run_until(450us, edit diary)
+  dispatcher.raise(device)
+  dispatcher.run_until(2ms, edit diary)
+  expect diary[3..6] == ["low 400", "edge 450", "flood 580"]
+  expect longest_responses(dispatcher, others) == [1480, 1930]
+}
+
+test "a dispatcher can have its own allowance and catch-up, which ends when its run finishes" {
+  var dispatcher = Dispatcher<Diary>.new(catch_up: CatchUp { allowance: 150us, length: 1ms })
+  var diary = Diary()
+  _ = start_flood(edit dispatcher)
+
+  dispatcher.run_until(700us, edit diary)
+  expect diary == ["flood 0", "low 150", "flood 400", "mid 550", "flood 600"]
+}
+
+test "the oldest run's own time doesn't reset the count" {
+  var dispatcher = Dispatcher<Diary>.new()
+  ink = dispatcher.add_bottom_half(works(_, _, _, "ink", 3ms), priority: 7)
+  check = dispatcher.add_bottom_half(works(_, _, _, "check", 250us), priority: 0)
+
+  diary = schedule_all(edit dispatcher, [(0us, ink), (100us, check), (1ms, check)])
+  expect diary == ["ink 0", "check 100", "check 1000"]
+  expect longest_responses(dispatcher, [ink, check]) == [3500, 350]
 }

@@ -2,7 +2,7 @@
 // in microseconds, and devices and bottom halves are named by their positions.
 
 import irq { BottomHalf, Call, Cost, Cpu, Device, Dispatcher, Line, LineNumber, Share }
-import irq { Deadline, LineReport, Priority, Responses, StormPolicy, Trigger, Waits }
+import irq { CatchUp, Deadline, LineReport, Priority, Responses, StormPolicy, Trigger, Waits }
 import random { Rng }
 
 // The last time that a Duration can hold, which is also the longest.
@@ -27,6 +27,7 @@ pub data WorkPlan { turns: List<Turn>, priority: Priority = 4, deadline: Deadlin
 
 pub data Scenario {
   share: Share,
+  catch_up: CatchUp = CatchUp {},
   lines: List<LinePlan>,
   devices: List<DevicePlan>,
   bottom_halves: List<WorkPlan>,
@@ -111,6 +112,7 @@ pub fn any_scenario(seed: u64) -> Scenario {
 
   Scenario {
     share: Share { patience: short_time(edit rng, 20), slice: short_time(edit rng, 8) },
+    catch_up: CatchUp { allowance: short_time(edit rng, 10), length: short_time(edit rng, 5) },
     lines,
     devices,
     bottom_halves: List.filled_by(work_count, _ => any_work(edit rng, device_count, work_count)),
@@ -133,6 +135,8 @@ pub fn any_extreme_scenario(seed: u64) -> Scenario {
   longest = end_of_time * 1us
   if rng.chance(0.2) { scenario.share.patience = longest }
   if rng.chance(0.2) { scenario.share.slice = longest }
+  if rng.chance(0.2) { scenario.catch_up.allowance = longest }
+  if rng.chance(0.2) { scenario.catch_up.length = longest }
   for edit line in scenario.lines {
     if edit line.storm is some(policy) {
       if rng.chance(0.1) { policy.limit = Int.max_value() }
@@ -277,7 +281,8 @@ pub fn act(edit dispatcher: Dispatcher<Rig>, edit rig: Rig, action: Action) {
 }
 
 pub fn play(scenario: Scenario) -> (Dispatcher<Rig>, Rig) {
-  var dispatcher = Dispatcher<Rig>.new(scenario.share), rig = Rig { plans: scenario.devices }
+  var dispatcher = Dispatcher<Rig>.new(scenario.share, scenario.catch_up)
+  var rig = Rig { plans: scenario.devices }
   rig.lines = scenario.lines.map(line => dispatcher.add_line(line.number, line.trigger, line.storm))
   for plan in scenario.bottom_halves {
     work =
