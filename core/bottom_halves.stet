@@ -46,8 +46,10 @@ pub type Queue {
   lanes: [Lane; priority_count] = [Lane {}; priority_count],
   pub readonly has_work: Bool = false,  // Some run is unfinished.
   most_urgent: Priority = 0,            // The first lane that has work, if any has.
+  least_urgent: Priority = 0,           // No lane after this has any.
   oldest: Priority = 0,                 // The lane that has the oldest run.
-  pub readonly current: Priority = 0,   // The lane that has the stint.
+  pub readonly turn: Priority = 0,      // The lane whose oldest run should have the processor.
+  pub readonly current: Priority = 0,   // The lane that has the stint, or has just started a run.
   pub readonly stint: Micros = 0,       // Its length, or 0 if no run has one.
   count: CatchUpCount,
   next_ticket: Ticket = 0,
@@ -84,34 +86,32 @@ pub fn Queue.schedule(edit self, work: BottomHalf, now: Duration) {
   if lane.last is some(last) { @entries[last.index].next = work } else { lane.first = work }
   lane.last = work
   if not @has_work {
-    (@has_work, @most_urgent, @oldest) = (true, priority, priority)
+    @has_work = true
+    (@most_urgent, @least_urgent, @oldest, @turn) = (priority, priority, priority, priority)
+  } else if priority < @most_urgent {
+    @most_urgent = priority
+    if not @count.is_catching_up() { @turn = priority }
+  } else if priority > @least_urgent {
+    @least_urgent = priority
   }
-
-  @most_urgent = min(@most_urgent, priority)
-}
-
-// The lane whose oldest run should have the processor, if there's work.
-pub fn Queue.whose_turn(self) -> Priority {
-  if @count.is_catching_up() { @oldest } else { @most_urgent }
 }
 
 // Whether the run that has the stint has to be suspended.
-pub fn Queue.is_outranked(self) -> Bool { @stint > 0 and @whose_turn() != @current }
+pub fn Queue.is_outranked(self) -> Bool { @stint > 0 and @turn != @current }
 
 // Gives a stint to the run whose turn it is, if that has started.
 pub fn Queue.resume(edit self) {
-  @current = @whose_turn()
-  if @lanes[@current].started is some(run) {
-    @stint = @count.limit(run.cost_left, is_oldest: @current == @oldest)
-  }
+  run = @lanes[@turn].started else return
+  @current = @turn
+  @stint = @count.limit(run.cost_left, is_oldest: @current == @oldest)
 }
 
 // Starts the run whose turn it is. The caller has to call its code, and then `charge`.
-pub fn Queue.start(edit self, now: Duration) -> BottomHalf? {
+pub inline fn Queue.start(edit self, now: Duration) -> BottomHalf? {
   proved require @is_up_to(now)
   claim @is_up_to(now)
 
-  edit lane = @lanes[@whose_turn()]
+  edit lane = @lanes[@turn]
   work = try lane.first
   edit entry = @entries[work.index]
   queued_at = entry.meter.waiting_since
@@ -119,15 +119,15 @@ pub fn Queue.start(edit self, now: Duration) -> BottomHalf? {
   entry.meter.serve(now)
   lane.first = entry.next.take()
   if lane.first is none { lane.last = none }
-  @resume()
+  @current = @turn
   work
 }
 
-// Gives the run that has just started its cost.
+// Gives the run that has just started its cost, and a stint.
 pub fn Queue.charge(edit self, cost: Micros) {
   edit run = @lanes[@current].started else panic("a run has just started")
   run.cost_left = cost
-  @stint = min(@stint, cost)
+  @stint = @count.limit(cost, is_oldest: @current == @oldest)
 }
 
 // Ends the stint with `unused` of it left. Its run finishes if it has now had all of its cost.
@@ -137,11 +137,19 @@ pub fn Queue.end_stint(edit self, unused: Micros, now: Duration) {
   run.cost_left -= used
   @count.add(used, is_oldest)
   @stint = 0
-  if run.cost_left > 0 { return }
-  @entries[run.work.index].responses.record(now - run.queued_at, is_finished: true)
-  @lanes[@current].started = none
-  if is_oldest { @count.reset() }
-  (@has_work, @most_urgent, @oldest) = find_leaders(@lanes, @entries)
+  if run.cost_left == 0 {
+    @entries[run.work.index].responses.record(now - run.queued_at, is_finished: true)
+    @lanes[@current].started = none
+    if is_oldest { @count.reset() }
+    if @most_urgent == @least_urgent {
+      // No other lane has work, as in a program that gives no priorities.
+      @has_work = @lanes[@current].first is not none
+    } else {
+      (@has_work, @most_urgent, @oldest) = find_leaders(@lanes, @entries)
+    }
+  }
+
+  @turn = if @count.is_catching_up() { @oldest } else { @most_urgent }
 }
 
 // The ticket of the lane's oldest run.

@@ -281,8 +281,9 @@ pub fn Machine.schedule(edit self, work: BottomHalf) {
   claim never allocates
   claim @has_told_scheduler(old self)
 
+  had_work = @queue.has_work
   @queue.schedule(work, @now)
-  @request_review()
+  if not had_work or @queue.is_outranked() { @request_review() }
 }
 
 pub fn Machine.bottom_half_waits(self, work: BottomHalf) -> Waits { @queue.waits(work, @now) }
@@ -321,7 +322,7 @@ internal fn Machine.add_bottom_half(
   @queue.add_bottom_half(priority, deadline)
 }
 
-internal fn Machine.start_work(edit self) -> BottomHalf? { @queue.start(@now) }
+internal inline fn Machine.start_work(edit self) -> BottomHalf? { @queue.start(@now) }
 
 internal fn Machine.charge_work(edit self, cost: Micros) { @queue.charge(cost) }
 

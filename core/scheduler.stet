@@ -329,14 +329,17 @@ fn Scheduler.review(edit self) -> BottomHalf? {
 
     @step_again()
     return none
+  } else if @has_run_to_start() {
+    @machine.request_review()
   } else {
     @sleep_until_alarm()
   }
 
-  if @clock.is_running(now) { return none }
-  work = try @machine.start_work()
-  @clock.start_work(now, @machine.queue.stint)
-  work
+  if @has_run_to_start() { @machine.start_work() } else { none }
+}
+
+fn Scheduler.has_run_to_start(self) -> Bool {
+  @machine.queue.has_work and @machine.queue.stint == 0
 }
 
 // Ends a stint that has run out or is outranked, and resumes the run whose turn it then is, if that
@@ -349,8 +352,12 @@ inline fn Scheduler.review_stint(edit self) {
   now = @machine.now
   if @clock.is_running(now) and not @machine.queue.is_outranked() { return }
   if @machine.queue.stint > 0 { @machine.end_stint(@clock.unused(now)) }
-  if @machine.queue.has_work { @machine.resume_work() } else { @clock.end_slice() }
-  @clock.start_work(now, @machine.queue.stint)
+  if @machine.queue.has_work {
+    @machine.resume_work()
+    @clock.start_work(now, @machine.queue.stint)
+  } else {
+    @clock.end_slice()
+  }
 }
 
 inline fn Scheduler.wait_out_slice(edit self) {
