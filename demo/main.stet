@@ -1,8 +1,8 @@
 // Runs the sample press with storm masking and then without, and reports how long everything
-// waited.
+// waited, and whether the bottom halves finished in time.
 
 import cli
-import irq { StormPolicy, Waits }
+import irq { Responses, StormPolicy, Waits }
 import unicode
 import ./press { Fault, Part, Press, Task }
 
@@ -21,6 +21,22 @@ fn micros(time: Duration) -> Text { time.micros().with_commas() }
 fn waits_row(title: Str, line: Str, waits: Waits) -> List<Text> {
   counts = [waits.requests, waits.served, waits.merged].map(count => count.with_commas())
   [title, line] + counts + [waits.mean.map(mean => micros(mean)) else "-", micros(waits.longest)]
+}
+
+fn responses_table(press: Press) -> Text {
+  var rows: List<List<Text>> = [["", "priority", "deadline us", "longest response us", "late runs"]]
+  for task in Task.all {
+    Responses { longest, late, .. } = press.responses(task)
+    rows.push([
+      task.title,
+      "{task.priority}",
+      micros(task.deadline),
+      micros(longest),
+      late.with_commas(),
+    ])
+  }
+
+  unicode.format_table(rows, [:left, :right, :right, :right, :right]).trim_end()
 }
 
 fn print_report(heading: Str, press: Press) {
@@ -45,6 +61,7 @@ fn print_report(heading: Str, press: Press) {
   Console.print(
     unicode.format_table(rows, [:left, :right, :right, :right, :right, :right, :right]).trim_end()
   )
+  Console.print(responses_table(press))
   Console.print("Counted {press.copies_counted().with_commas()} of {folded} copies.")
 }
 

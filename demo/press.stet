@@ -2,15 +2,16 @@
 // a quarter of the way through the run and is wiped clean at three quarters.
 
 import irq { BottomHalf, Call, Cost, Cpu, Device, Dispatcher, Line, StormPolicy, Trigger, Waits }
+import irq { Deadline, Priority, Responses }
 import random { Rng }
 
 // A stuck sensor holds a level line high, and a chattering one pulses an edge line.
 pub type Fault = stuck | chatter | sound
 
-pub table Task | title: Str                  | cost: Cost {
-  check_web    | "check the web for a break" | 150us
-  align        | "align the color plates"    | 600us
-  top_up       | "top up the ink"            | 3ms
+pub table Task | title: Str                  | cost: Cost | priority: Priority | deadline: Deadline {
+  check_web    | "check the web for a break" | 150us      | 0                  | 1.5ms
+  align        | "align the color plates"    | 600us      | 4                  | 5ms
+  top_up       | "top up the ink"            | 3ms        | 7                  | 50ms
 }
 
 // A device asks for attention about once in each period, and its handler then takes `cost` and
@@ -70,7 +71,9 @@ pub fn Press.new(length: Duration, fault: Fault, storm: StormPolicy?) -> Press {
   ]
   for number, trigger in triggers { lines.push(dispatcher.add_line(number, trigger, storm)) }
 
-  tasks = Task.all.map(task => dispatcher.add_bottom_half(perform(_, _, _, task)))
+  tasks = Task.all.map(
+    task => dispatcher.add_bottom_half(perform(_, _, _, task), task.priority, task.deadline)
+  )
   for part in Part.all {
     task = part.task.map(task => tasks[Int(task)])
     device = dispatcher.attach(lines[part.line], handle(_, _, _, part, task))
@@ -126,6 +129,8 @@ pub fn Press.waits(self, part: Part) -> Waits { @dispatcher.waits(@sources[Int(p
 pub fn Press.task_waits(self, task: Task) -> Waits {
   @dispatcher.bottom_half_waits(@tasks[Int(task)])
 }
+
+pub fn Press.responses(self, task: Task) -> Responses { @dispatcher.responses(@tasks[Int(task)]) }
 
 pub fn Press.line_reports(self) -> List<irq.LineReport> {
   @lines.map(line => @dispatcher.line_report(line))

@@ -31,3 +31,11 @@ test "without masking, the other lines wait out the whole fault, but bottom halv
   expect press.copies_counted() < press.waits(:counter).requests - 10
   expect press.task_waits(:check_web).longest < 20ms
 }
+
+test "with masking, every task keeps its deadline, and the web check waits for no long one" {
+  press = run_press(each(Fault.stuck, Fault.chatter), StormPolicy {})
+  expect Task.all.all(
+    task => press.responses(task).finished > 0 and press.responses(task).late == 0
+  )
+  expect press.responses(:check_web).longest < 1ms
+}

@@ -7,6 +7,9 @@ stet build demo/main.stet -o tmp/full_run_press
 # Prints the last column of a device's row, in microseconds, from the first or the second table.
 longest_wait() { grep "^$1" tmp/full_run.txt | sed -n "$2p" | awk '{ print $NF }' | tr -d ,; }
 
+# Prints each task's priority, deadline, longest response and late runs, from both runs.
+responses() { grep -A 3 priority tmp/full_run.txt | grep '^[a-z]' | tr -s ' '; }
+
 for fault in stuck chatter; do
   timeout 30 tmp/full_run_press --fault $fault > tmp/full_run.txt
   cat tmp/full_run.txt
@@ -22,6 +25,14 @@ for fault in stuck chatter; do
   [ "$(longest_wait cylinder 2)" -gt 149000000 ]
   [ "$(grep ^Counted tmp/full_run.txt)" = "Counted 7,494 of 7,494 copies.
 Counted 3,747 of 7,494 copies." ]
+
+  # These are the figures in the README.
+  [ "$(responses)" = "check the web for a break 0 1,500 682 0
+align the color plates 4 5,000 1,919 0
+top up the ink 7 50,000 7,204 0
+check the web for a break 0 1,500 1,950 1,303
+align the color plates 4 5,000 3,070 0
+top up the ink 7 50,000 4,663 0" ]
 done
 
 status=0
