@@ -138,8 +138,10 @@ simd fn Dispatcher.step(edit self, edit state: State) {
     }
     :bottom_half(work) => {
       run = @bottom_halves.get(work.index) else cpu_was_exchanged()
+      priority = @cpu.scheduler.priority_in_hand()
       cost = run(edit state, edit @cpu, work)
       @cpu.check_returned(now, :bottom_half)
+      if @cpu.scheduler.priority_in_hand() != priority { cpu_was_exchanged() }
       @cpu.scheduler.charge_bottom_half(cost)
     }
   }
@@ -174,7 +176,7 @@ pub unique type Cpu {
   scheduler: Scheduler,
 }
   claim @scheduler.is_valid()
-  // A driver's calls leave the time, the pass, the storms and the bottom halves' clock alone.
+  // A driver's calls leave the time, the pass, the storms and the runs that have started alone.
   claim every pub method { @scheduler.was_only_driven(old @scheduler) }
 
 // Makes a device ask for attention. That pulses an edge line, and holds a level line high until

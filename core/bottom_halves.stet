@@ -5,6 +5,8 @@
 // A run is given the processor for a stint, which the scheduler times. The queue is only told how
 // much of it was used when it ends, so nothing here changes as time passes.
 
+part bottom_half_rules
+
 import ./catch_ups { CatchUp, CatchUpCount }
 import ./responses { Deadline, ResponseMeter, Responses }
 import ./storms { Micros }
@@ -54,6 +56,21 @@ pub type Queue {
   count: CatchUpCount,
   next_ticket: Ticket = 0,
 }
+  claim is_linked(@lanes, @entries, @next_ticket)
+  claim if @has_work {
+    has_leaders(@lanes, @entries, @most_urgent, @least_urgent, @oldest)
+  } else {
+    is_idle(@lanes, @entries) and @stint == 0 and @count.passed_over == 0
+  }
+  // It's the most urgent run's turn, or the oldest one's during a catch-up.
+  claim @turn == if @count.is_catching_up() { @oldest } else { @most_urgent }
+  // A stint lasts until its run's cost ends, or a catch-up starts or ends.
+  claim if @stint > 0 {
+    @lanes[@current].started is some(run)
+      and @stint == @count.limit(run.cost_left, is_oldest: @current == @oldest)
+      and (@current == @oldest or not @count.is_catching_up())
+  }
+  claim every pub method except [end_stint] { @count == old @count }
 
 pub fn Queue.new(catch_up: CatchUp) -> Queue { Queue { count: CatchUpCount.new(catch_up) } }
 
@@ -66,6 +83,10 @@ inline fn Queue.check_own(self, work: BottomHalf) {
 }
 
 pub fn Queue.add_bottom_half(edit self, priority: Priority, deadline: Deadline?) -> BottomHalf {
+  claim @only_queued(old self) and @has_work == old @has_work and @turn == old @turn
+  claim @waiting() == (old self).waiting() + [none]
+  claim result.index == (old self).waiting().size and @entries[result.index].priority == priority
+
   @entries.push(Entry { priority, responses: ResponseMeter.new(deadline) })
   BottomHalf { index: @entries.size - 1 }
 }
@@ -74,6 +95,7 @@ pub fn Queue.add_bottom_half(edit self, priority: Priority, deadline: Deadline?)
 pub fn Queue.schedule(edit self, work: BottomHalf, now: Duration) {
   proved require @is_up_to(now)
   claim @is_up_to(now)
+  claim @has_work and @only_queued(old self) and @has_queued(work, old self)
 
   @check_own(work)
   edit entry = @entries[work.index]
@@ -101,6 +123,9 @@ pub fn Queue.is_outranked(self) -> Bool { @stint > 0 and @turn != @current }
 
 // Gives a stint to the run whose turn it is, if that has started.
 pub fn Queue.resume(edit self) {
+  proved require @has_work, @stint == 0
+  claim (@stint > 0) == (@cost_left(@turn, 0) > 0) and not @is_outranked()
+
   run = @lanes[@turn].started else return
   @current = @turn
   @stint = @count.limit(run.cost_left, is_oldest: @current == @oldest)
@@ -109,7 +134,14 @@ pub fn Queue.resume(edit self) {
 // Starts the run whose turn it is. The caller has to call its code, and then `charge`.
 pub inline fn Queue.start(edit self, now: Duration) -> BottomHalf? {
   proved require @is_up_to(now)
+  proved require @has_work, @stint == 0, @cost_left(@turn, 0) == 0
   claim @is_up_to(now)
+  claim result is some(work) and @has_started(work, (old self).waiting())
+  claim @is_starting() and @current == old @turn
+  claim @distance(0) == (old self).distance(0)
+  claim every priority: Priority {
+    priority == @current or @lanes[priority] == (old @lanes)[priority]
+  }
 
   edit lane = @lanes[@turn]
   work = try lane.first
@@ -125,6 +157,13 @@ pub inline fn Queue.start(edit self, now: Duration) -> BottomHalf? {
 
 // Gives the run that has just started its cost, and a stint.
 pub fn Queue.charge(edit self, cost: Micros) {
+  proved require @is_starting(), cost > 0
+  claim 0 < @stint <= cost and @distance(0) <= (old self).distance(0)
+  claim every priority: Priority {
+    @cost_left(priority, 0)
+      == if priority == @current { cost } else { (old self).cost_left(priority, 0) }
+  }
+
   edit run = @lanes[@current].started else panic("a run has just started")
   run.cost_left = cost
   @stint = @count.limit(cost, is_oldest: @current == @oldest)
@@ -132,6 +171,18 @@ pub fn Queue.charge(edit self, cost: Micros) {
 
 // Ends the stint with `unused` of it left. Its run finishes if it has now had all of its cost.
 pub fn Queue.end_stint(edit self, unused: Micros, now: Duration) {
+  spec had = old @stint - unused
+  proved require @stint > 0, unused <= @stint, @is_up_to(now)
+  claim @is_up_to(now)
+  claim @stint == 0 and @waiting() == (old self).waiting()
+  claim unused == 0 or (@has_work and @turn == old @turn)
+  claim not @has_work or @distance(0) <= (old self).distance(had)
+  claim every priority: Priority {
+    @cost_left(priority, 0) == (old self).cost_left(priority, had)
+  }
+
+  claim @has_counted(had, old self)
+
   edit run = @lanes[@current].started else panic("a run has the stint")
   (used, is_oldest) = (@stint - unused, @current == @oldest)
   run.cost_left -= used
@@ -154,13 +205,37 @@ pub fn Queue.end_stint(edit self, unused: Micros, now: Duration) {
 
 // The ticket of the lane's oldest run.
 fn Lane.ticket(self, entries: [Entry]) -> Ticket? {
+  proved require @started is not none or (if @first is some(work) { work.index < entries.size })
+
   if @started is some(run) { run.ticket } else { entries[(try @first).index].ticket }
 }
 
 // Returns whether any lane has work, the most urgent that has, and the one with the oldest run.
 fn find_leaders(lanes: [Lane; priority_count], entries: [Entry]) -> (Bool, Priority, Priority) {
+  proved require every lane in lanes {
+    if lane.first is some(work) { work.index < entries.size }
+  }
+
+  claim if result.0 {
+    has_leaders(lanes, entries, result.1, priority_count - 1, result.2)
+  } else {
+    is_idle(lanes, entries)
+  }
+
   var most_urgent: Priority = 0, oldest: Priority = 0, lowest: Ticket? = none
   for priority in 0..priority_count {
+    invariant if lowest is not none {
+      head(lanes[oldest], entries) == lowest
+        and head(lanes[most_urgent], entries) is not none
+        and most_urgent < priority
+    }
+
+    invariant every other in 0..priority {
+      if head(lanes[other], entries) is some(ticket) {
+        most_urgent <= other and lowest is some(least) and least <= ticket
+      }
+    }
+
     ticket = lanes[priority].ticket(entries) else continue
     if lowest is none { most_urgent = priority }
     if lowest is some(earlier) and earlier < ticket { continue }
@@ -171,6 +246,8 @@ fn find_leaders(lanes: [Lane; priority_count], entries: [Entry]) -> (Bool, Prior
 }
 
 pub fn Queue.waits(self, work: BottomHalf, now: Duration) -> Waits {
+  claim result.is_waiting == (@waiting()[work.index] is not none)
+
   @check_own(work)
   @entries[work.index].meter.report(now)
 }

@@ -13,6 +13,9 @@ pub type CatchUpCount {
   pub readonly passed_over: Micros = 0,  // What other runs have had of the allowance.
   pub readonly caught_up: Micros = 0,    // What the oldest has had of its catch-up.
 }
+  claim @passed_over <= @policy.allowance.micros() and @caught_up < @policy.length.micros()
+  claim @passed_over == @policy.allowance.micros() or @caught_up == 0
+  claim every pub method { @policy == old @policy }
 
 pub fn CatchUpCount.new(policy: CatchUp) -> CatchUpCount { CatchUpCount { policy } }
 
@@ -31,9 +34,10 @@ pub fn CatchUpCount.limit(self, wanted: Micros, is_oldest: Bool) -> Micros {
 
 // Counts time that a run has had.
 pub fn CatchUpCount.add(edit self, time: Micros, is_oldest: Bool) {
+  proved require time == @limit(time, is_oldest)
+
   if @is_catching_up() {
-    @caught_up += time
-    if @caught_up == @policy.length.micros() { @reset() }
+    if @caught_up + time == @policy.length.micros() { @reset() } else { @caught_up += time }
   } else if not is_oldest {
     @passed_over += time
   }

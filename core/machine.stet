@@ -128,6 +128,15 @@ pub type Machine {
   claim every line: LineNumber { not @unrested.has(line) or @has_devices(line) }
   // The methods that change a device each say how.
   claim every method except [raise, lower, set_masking, serve, add_device] { @pins == old @pins }
+  // So do those that change the bottom halves' runs.
+  claim every method except [
+    schedule,
+    add_bottom_half,
+    start_work,
+    charge_work,
+    resume_work,
+    end_stint,
+  ] { identical(@queue, old @queue) }
 
 // Whether there's a device with this index on the line.
 internal spec fn Machine.is_on(self, index: Int, line: LineNumber) -> Bool {
@@ -148,7 +157,7 @@ internal spec fn Machine.is_next_on(self, line: LineNumber, earlier: Int, next: 
 }
 
 // Whether a driver's call has asked for a step if it made a line ready, and for a review if it
-// unmasked one or added work. It never puts either of those off.
+// unmasked one, added the only work or outranked a stint. It never puts either of those off.
 spec fn Machine.has_told_scheduler(self, was: Machine) -> Bool {
   steps_at_once = @next_step_at == max(@now, @free_at)
   reviews_at_once = steps_at_once and @review_at == @now
@@ -156,6 +165,7 @@ spec fn Machine.has_told_scheduler(self, was: Machine) -> Bool {
   reviews_at_once
     or (@review_at == was.review_at
       and @queue.has_work == was.queue.has_work
+      and @queue.is_outranked() == was.queue.is_outranked()
       and was.controller.masked.without(@controller.masked).is_empty()
       and (steps_at_once or (has_no_new_line and @next_step_at == was.next_step_at)))
 }
@@ -279,7 +289,7 @@ inline fn Machine.check_own(self, device: Device) {
 
 pub fn Machine.schedule(edit self, work: BottomHalf) {
   claim never allocates
-  claim @has_told_scheduler(old self)
+  claim @queue.has_queued(work, old @queue) and @has_told_scheduler(old self)
 
   had_work = @queue.has_work
   @queue.schedule(work, @now)
@@ -322,13 +332,32 @@ internal fn Machine.add_bottom_half(
   @queue.add_bottom_half(priority, deadline)
 }
 
-internal inline fn Machine.start_work(edit self) -> BottomHalf? { @queue.start(@now) }
+internal inline fn Machine.start_work(edit self) -> BottomHalf? {
+  proved require @queue.has_work, @queue.stint == 0, @queue.cost_left(@queue.turn, 0) == 0
+  claim result is not none
+    and @queue.is_starting()
+    and @queue.distance(0) == (old @queue).distance(0)
 
-internal fn Machine.charge_work(edit self, cost: Micros) { @queue.charge(cost) }
+  @queue.start(@now)
+}
 
-internal fn Machine.resume_work(edit self) { @queue.resume() }
+internal fn Machine.charge_work(edit self, cost: Micros) {
+  proved require @queue.is_starting(), cost > 0
 
-internal fn Machine.end_stint(edit self, unused: Micros) { @queue.end_stint(unused, @now) }
+  @queue.charge(cost)
+}
+
+internal fn Machine.resume_work(edit self) {
+  proved require @queue.has_work, @queue.stint == 0
+
+  @queue.resume()
+}
+
+internal fn Machine.end_stint(edit self, unused: Micros) {
+  proved require @queue.stint > 0, unused <= @queue.stint
+
+  @queue.end_stint(unused, @now)
+}
 
 internal fn Machine.advance_to(edit self, time: Duration) {
   proved require @now <= time <= @next_step_at

@@ -21,7 +21,7 @@ pub fn ResponseMeter.new(deadline: Deadline?) -> ResponseMeter { ResponseMeter {
 
 // Call this once for each run. A report does so on a copy, for the runs that are unfinished.
 pub fn ResponseMeter.record(edit self, response: Duration, is_finished: Bool) {
-  @finished += Int(is_finished)
+  if is_finished { @finished += 1 }
   @longest = max(@longest, response)
   if @deadline is some(deadline) and response > deadline { @late += 1 }
 }

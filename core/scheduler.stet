@@ -7,7 +7,7 @@
 
 part scheduler_rules
 
-import ./bottom_halves { BottomHalf, Priority }
+import ./bottom_halves { BottomHalf, Priority, priority_count }
 import ./catch_ups { CatchUp }
 import ./machine { Machine, Device, Link, Trigger }
 import ./lines { LineNumber, LineSet, distance, line_count }
@@ -112,6 +112,9 @@ pub fn Scheduler.add_device(edit self, line: LineNumber) -> Device {
 }
 
 pub fn Scheduler.add_bottom_half(edit self, priority: Priority, deadline: Deadline?) -> BottomHalf {
+  proved require @is_between_jobs()
+  claim @is_between_jobs() and @was_only_driven(old self)
+
   @machine.add_bottom_half(priority, deadline)
 }
 
@@ -134,7 +137,12 @@ pub fn Scheduler.skip_to(edit self, time: Duration) {
 
   // A jump never passes a ready line, a waiting bottom half, a poll or the end of a pause.
   claim (old self).has_nothing_due_before(@machine.now)
-  claim @counted_work(old self)
+  claim @counted_work(old self, false)
+  claim if @machine.queue.has_work and @free_from() > (old self).free_from() {
+    @finish_distance() < (old self).finish_distance()
+  } else if @machine.queue.has_work {
+    @finish_distance() == (old self).finish_distance()
+  }
 
   // Time that a line is waiting for gives no line a rest.
   claim every line: LineNumber {
@@ -153,6 +161,7 @@ pub inline fn Scheduler.step(edit self) -> Job? {
   claim @is_valid() and @machine.now == old @machine.next_step_at
   claim @machine.free_at == old @machine.free_at
   claim result is not none or @countdown() < (old self).countdown()
+  claim @in_hand != :bottom_half or @machine.queue.current < (old self).countdown().1
   claim @in_hand == match result {
     none => :nothing
     some(:handler(_)) => :handler
@@ -211,17 +220,19 @@ pub inline fn Scheduler.step(edit self) -> Job? {
     @guard == old @guard and @machine.controller == old @machine.controller
   }
 
-  // No pass starts once the bottom halves' patience has run out.
+  // Runs start in their turn, and none ever gets further from finishing. No pass starts once their
+  // patience has run out.
+  claim @started_only(old self, if result is some(:bottom_half(work)) { work } else { none })
+  claim @kept_finishing(old self)
   claim if @in_hand == :handler and (old @pass).next.device() is none {
     not @clock.holds_off_interrupts(@machine.now)
   }
 
-  // A bottom half never starts while another run of any of them, or a handler, is unfinished.
-  claim @counted_work(old self)
+  // A bottom half never starts while a run of its priority, such as its own last, or a handler is
+  // unfinished.
+  claim @counted_work(old self, @in_hand == :bottom_half)
   claim if result is some(:bottom_half(_)) {
-    not @clock.is_running(@machine.now)
-      and @pass.next.device() is none
-      and @machine.free_at <= @machine.now
+    @pass.next.device() is none and @machine.free_at <= @machine.now
   }
 
   @skip_to(@machine.next_step_at)
@@ -290,7 +301,7 @@ fn Scheduler.review(edit self) -> BottomHalf? {
   claim @is_closed_for_slice()
   claim @noted_rests(old self, @pass.next.device() is not none)
   claim @reviews_in_time()
-  claim @steps_in_time()
+  claim @steps_in_time() and not @machine.queue.is_outranked()
   claim if @pass.next.device() is some(device) {
     @chose_fairly(old self) and @machine.is_next_on(@pass.line, -1, device)
   } else {
@@ -302,13 +313,14 @@ fn Scheduler.review(edit self) -> BottomHalf? {
   }
 
   claim if result is none and @pass.next.device() is none { @countdown() < (old self).countdown() }
-  claim @work_left() == (old self).work_left()
+  claim @started_only(old self, result) and @counted_work(old self, result is not none)
+  claim @kept_finishing(old self)
   claim @pass.next.device() is none or not @clock.holds_off_interrupts(@machine.now)
   claim if result is not none {
     @machine.next_step_at == @machine.now
       and @pass.next.device() is none
-      and @machine.queue.has_work
-      and not @clock.is_running(@machine.now)
+      and @machine.queue.is_starting()
+      and @machine.queue.current < (old self).countdown().1
   }
 
   now = @machine.now
@@ -348,6 +360,12 @@ inline fn Scheduler.review_stint(edit self) {
   proved require @can_start_job(), @is_closed_for_slice()
   claim @can_start_job() and @is_closed_for_slice()
   claim @machine.queue.has_work or not @clock.holds_off_interrupts(@machine.now)
+  claim @clock.is_running(@machine.now) == (@machine.queue.stint > 0)
+  claim not @machine.queue.is_outranked()
+  claim not @has_run_to_start() or @machine.queue.cost_left(@machine.queue.turn, 0) == 0
+  claim @started_only(old self, none) and @counted_work(old self, false)
+  claim @kept_finishing(old self)
+  claim @switches_left(@machine.now) <= (old self).switches_left(@machine.now)
 
   now = @machine.now
   if @clock.is_running(now) and not @machine.queue.is_outranked() { return }
@@ -426,14 +444,14 @@ pub inline fn Scheduler.charge_handler(edit self, cost: Cost) {
   claim @machine.free_at == @machine.now + cost
   claim every line: LineNumber { @machine.has_rested(line) == (old @machine).has_rested(line) }
 
-  // A handler takes nothing off the running bottom half's work, and brings the next one's turn
-  // closer. It can only fail to if patience ran out earlier in its pass, or time itself runs out.
+  // A handler takes nothing off a stint, and brings every run closer to finishing. It can only fail
+  // to if patience ran out earlier in its pass, or time itself runs out.
   claim @machine.free_at == end_of_time or @work_left() == (old self).work_left()
   claim if @machine.free_at < end_of_time and @machine.queue.has_work {
     if (old @clock).holds_off_interrupts(@machine.now) {
-      @turn_distance() == (old self).turn_distance()
+      @finish_distance() == (old self).finish_distance()
     } else {
-      @turn_distance() < (old self).turn_distance()
+      @finish_distance() < (old self).finish_distance()
     }
   }
 
@@ -467,11 +485,25 @@ pub inline fn Scheduler.charge_handler(edit self, cost: Cost) {
   if @machine.ready_lines().is_empty() { @machine.step_at(@machine.review_at) }
 }
 
+// This only means something while a bottom half is in hand.
+pub fn Scheduler.priority_in_hand(self) -> Priority { @machine.queue.current }
+
 pub fn Scheduler.charge_bottom_half(edit self, cost: Cost) {
   proved require @is_valid(), @in_hand == :bottom_half
   claim never allocates
-  claim @is_between_jobs() and @machine.only_kept_time(old @machine)
-  claim @work_left() == cost.micros()
+  claim @is_between_jobs() and @started_only(old self, none)
+  claim @machine.pins == old @machine.pins and @machine.controller == old @machine.controller
+  claim every priority: Priority {
+    @cost_left(priority)
+      == if priority == old @machine.queue.current {
+        cost.micros()
+      } else {
+        (old self).cost_left(priority)
+      }
+  }
+
+  claim @finish_distance() <= (old self).finish_distance()
+  claim @machine.next_step_at > @machine.now or @countdown().1 <= old @machine.queue.current
 
   @in_hand = :nothing
   now = @machine.now

@@ -12,6 +12,7 @@ pub spec fn Scheduler.is_valid(self) -> Bool {
     and @remembers_edges()
     and @reviews_in_time()
     and @steps_in_time()
+    and @suspends_at_once()
     and @job_starts_now()
     and @counts_rests()
 }
@@ -28,11 +29,12 @@ spec fn Scheduler.can_start_job(self) -> Bool {
     and @machine.now < end_of_time
 }
 
-// Whether the machine's devices and queue are all that has changed, apart from the plan.
+// Whether the machine's devices and waiting runs are all that has changed, apart from the plan.
 pub spec fn Scheduler.was_only_driven(self, was: Scheduler) -> Bool {
   identical(self, Scheduler { ..was, machine: @machine })
     and @machine.now == was.machine.now
     and @machine.free_at == was.machine.free_at
+    and @machine.queue.only_queued(was.machine.queue)
 }
 
 // The first moment from now when no handler is running.
@@ -45,6 +47,7 @@ spec fn Scheduler.is_consistent(self) -> Bool {
   @guard.keeps_watch(@machine.controller.paused, polling)
     and (@machine.queue.has_work or not @clock.is_running(@free_from()))
     and (@free_from() == end_of_time or @clock.is_within_limits(@free_from().micros()))
+    and (@free_from() == end_of_time or @work_left() <= @machine.queue.stint)
     and (if @pass.next.device() is some(next) { @machine.is_on(next.index, @pass.line) })
     and @counts_time()
     and every line: LineNumber {
@@ -95,15 +98,19 @@ spec fn Scheduler.steps_in_time(self) -> Bool {
   step_at == @free_from() or (@pass.next.device() is none and (is_in_slice or is_quiet))
 }
 
+// A run that's outranked is reviewed before it has any more time.
+spec fn Scheduler.suspends_at_once(self) -> Bool {
+  if @machine.queue.is_outranked() {
+    @machine.review_at <= @free_from() and @machine.next_step_at == @free_from()
+  }
+}
+
 spec fn Scheduler.job_starts_now(self) -> Bool {
   starts_now = @machine.now == @machine.next_step_at and @machine.now < end_of_time
   match @in_hand {
     :nothing => true
     :handler => starts_now
-    :bottom_half => starts_now
-      and @pass.next.device() is none
-      and @machine.queue.has_work
-      and not @clock.is_running(@machine.now)
+    :bottom_half => starts_now and @pass.next.device() is none and @machine.queue.is_starting()
   }
 }
 
@@ -127,7 +134,7 @@ pub spec fn Scheduler.has_nothing_due_before(self, time: Duration) -> Bool {
   gap = time.micros() - start
   if gap <= 0 { return true }
 
-  is_working = @clock.work_left(start) >= gap
+  is_working = @clock.work_left(start) >= gap and @machine.queue.current == @machine.queue.turn
   is_in_slice = is_working and @clock.slice_left(start) >= gap and @clock.patience_left(start) == 0
   @pass.next.device() is none
     and (is_working or not @machine.queue.has_work)
@@ -160,15 +167,27 @@ spec fn Scheduler.is_asking(self, line: LineNumber) -> Bool {
 }
 
 // This falls with every step, so `run_until` ends. A step that doesn't put the next one later has
-// to start a bottom half, answer the alarm or pause a line.
+// to start or resume a run, answer the alarm or pause a line.
 pub spec fn Scheduler.countdown(self) -> (Int, Int, Int, Int) {
   time = @machine.next_step_at
   (
     end_of_time.micros() - time.micros(),
-    Int(not @clock.is_running(time)),
+    @switches_left(time),
     Int(@guard.next_alarm <= time),
     (1 << 64) - @machine.controller.paused.weight(),
   )
+}
+
+// Several runs can start at the same time, but only if each is more urgent than the last.
+spec fn Scheduler.switches_left(self, time: Duration) -> Int {
+  queue = @machine.queue
+  if queue.stint > 0 and not @clock.is_running(time) {
+    priority_count + 1
+  } else if @has_run_to_start() or queue.is_outranked() {
+    queue.turn + 1
+  } else {
+    0
+  }
 }
 
 // Whose turn it is.
@@ -393,19 +412,50 @@ spec fn Scheduler.left_alone(self, was: Scheduler, line: LineNumber) -> Bool {
 
 // Bottom halves.
 
-// The time, in microseconds, that the latest bottom half still needs once handlers let it run.
+// What's left of the latest stint, in microseconds, once handlers let it run.
 spec fn Scheduler.work_left(self) -> Int { @clock.work_left(@free_from().micros()) }
 
-// Whether that has fallen by just the time that has passed with no handler running.
-spec fn Scheduler.counted_work(self, was: Scheduler) -> Bool {
-  gap = @free_from().micros() - was.free_from().micros()
-  @work_left() == max(was.work_left() - gap, 0)
+spec fn Scheduler.stint_used(self) -> Int { @machine.queue.stint - @work_left() }
+
+// What the started run of this priority still needs, or 0 if there isn't one.
+spec fn Scheduler.cost_left(self, priority: Priority) -> Int {
+  @machine.queue.cost_left(priority, @stint_used())
 }
 
-// How far the first bottom half in the queue is from starting: the work that will still be ahead of
-// it after this slice, and then how much longer handlers may hold that slice up. Neither number can
-// fall for ever, and every pass makes the pair fall. So only so many passes can go ahead of it.
-spec fn Scheduler.turn_distance(self) -> (Int, Int) {
+// Whether the time that has passed with no handler running has all come off the cost of the run
+// whose turn it was, and none off any other's. A run that `has_started` since then found none of
+// its priority unfinished.
+spec fn Scheduler.counted_work(self, was: Scheduler, has_started: Bool) -> Bool {
+  gap = @free_from().micros() - was.free_from().micros()
+  every priority: Priority {
+    had_turn = was.machine.queue.has_work and priority == was.machine.queue.turn
+    was.cost_left(priority) - (if had_turn { gap } else { 0 })
+      == if has_started and priority == @machine.queue.current { 0 } else { @cost_left(priority) }
+  }
+}
+
+// Whether this run has started in its turn, or else none has, and the rest are still waiting.
+spec fn Scheduler.started_only(self, was: Scheduler, started: BottomHalf?) -> Bool {
+  queue = @machine.queue
+  if started is some(work) {
+    queue.has_started(work, was.machine.queue.waiting()) and queue.current == queue.turn
+  } else {
+    queue.waiting() == was.machine.queue.waiting()
+  }
+}
+
+// How far every unfinished run is from finishing: the queue's own distance, then what's left of the
+// slice, and then how much longer handlers may hold that up. No number can fall for ever while a
+// run is unfinished, and every pass and every moment without a handler makes the whole fall.
+spec fn Scheduler.finish_distance(self) -> (Int, Int, Int, Int, Int) {
   time = @free_from().micros()
-  (@work_left() - @clock.slice_left(time), @clock.patience_left(time))
+  (oldest, cost_left, allowance_left) = @machine.queue.distance(@stint_used())
+  (oldest, cost_left, allowance_left, -@clock.slice_left(time), @clock.patience_left(time))
+}
+
+// Whether no run that's still unfinished is further from finishing.
+spec fn Scheduler.kept_finishing(self, was: Scheduler) -> Bool {
+  if @machine.queue.has_work {
+    was.machine.queue.has_work and @finish_distance() <= was.finish_distance()
+  }
 }

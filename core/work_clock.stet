@@ -54,7 +54,12 @@ pub fn WorkClock.work_end(self) -> Duration { @work_ends_at * 1us }
 
 pub fn WorkClock.slice_end(self) -> Duration { @slice_ends_at * 1us }
 
-pub fn WorkClock.unused(self, now: Duration) -> Int { max(@work_ends_at - now.micros(), 0) }
+// What's left of the latest stint.
+pub fn WorkClock.unused(self, now: Duration) -> Int {
+  proved require now >= 0s
+
+  max(@work_ends_at - now.micros(), 0)
+}
 
 // This replaces any stint that was running.
 pub fn WorkClock.start_work(edit self, now: Duration, stint: Micros) {

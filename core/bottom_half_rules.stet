@@ -1,0 +1,197 @@
+// The terms that the queue's claims are stated in. None of this is compiled. Where there's a `was`,
+// it's the queue before a call, and `self` is the queue after it.
+
+part of bottom_halves
+
+// What always holds.
+
+// The ticket of this bottom half's waiting run, if it has one in the lane.
+spec fn ticket_in(entries: [Entry], priority: Int, work: BottomHalf?) -> Ticket? {
+  entry = try entries.get((try work).index)
+  if entry.priority == priority and entry.meter.is_waiting() { entry.ticket } else { none }
+}
+
+// Whether each lane leads through all the runs of its priority and no others, in the order that
+// they were queued, and no two runs have the same ticket.
+spec fn is_linked(lanes: [Lane; priority_count], entries: [Entry], next_ticket: Ticket) -> Bool {
+  opaque
+  (every priority: Priority {
+    lane = lanes[priority]
+    (lane.first is none) == (lane.last is none)
+      and (lane.first is none or ticket_in(entries, priority, lane.first) is not none)
+      and (lane.last is none or ticket_in(entries, priority, lane.last) is not none)
+      and if lane.started is some(run) {
+        run.cost_left > 0
+          and run.ticket < next_ticket
+          and entries.get(run.work.index)?.priority == priority
+          and (every entry in entries {
+            not entry.meter.is_waiting() or entry.ticket != run.ticket
+          })
+          and every other: Priority {
+            other == priority or lanes[other].started?.ticket != run.ticket
+          }
+      }
+  })
+    and (every entry in entries {
+      lane = lanes[entry.priority]
+      if entry.meter.is_waiting() {
+        entry.ticket < next_ticket
+          and (if lane.started is some(run) { run.ticket < entry.ticket })
+          and ticket_in(entries, entry.priority, lane.first) is some(first)
+          and ticket_in(entries, entry.priority, lane.last) is some(last)
+          and first <= entry.ticket <= last
+          and (entry.next is none
+            or (ticket_in(entries, entry.priority, entry.next) is some(next)
+              and entry.ticket < next))
+      } else {
+        entry.next is none
+      }
+    })
+    and every at, entry in entries {
+      every other_at, other in entries {
+        if at != other_at and entry.meter.is_waiting() and other.meter.is_waiting() {
+          entry.ticket != other.ticket
+            and if entry.priority == other.priority and entry.ticket < other.ticket {
+              ticket_in(entries, entry.priority, entry.next) is some(next) and next <= other.ticket
+            }
+        }
+      }
+    }
+}
+
+// The ticket of the lane's oldest unfinished run.
+spec fn head(lane: Lane, entries: [Entry]) -> Ticket? {
+  if lane.started is some(run) {
+    run.ticket
+  } else {
+    (try entries.get((try lane.first).index)).ticket
+  }
+}
+
+spec fn is_idle(lanes: [Lane; priority_count], entries: [Entry]) -> Bool {
+  opaque
+  every priority: Priority { head(lanes[priority], entries) is none }
+}
+
+// Whether these are the first lane that has work, one that no work comes after, and the one with
+// the oldest run.
+spec fn has_leaders(
+  lanes: [Lane; priority_count],
+  entries: [Entry],
+  most_urgent: Priority,
+  least_urgent: Priority,
+  oldest: Priority,
+) -> Bool {
+  opaque
+  head(lanes[most_urgent], entries) is not none
+    and head(lanes[oldest], entries) is some(lowest)
+    and every priority: Priority {
+      if head(lanes[priority], entries) is some(ticket) {
+        most_urgent <= priority <= least_urgent and lowest <= ticket
+      }
+    }
+}
+
+// What those add up to for a bottom half that has an unfinished run. Nothing less urgent has the
+// turn, nor anything as urgent that was queued later, unless an older run is catching up.
+pub proof fn Queue.gives_way_rightly(self, work: BottomHalf, ticket: Ticket) {
+  require work.index < @entries.size
+
+  spec priority = @entries[work.index].priority
+
+  require ticket_in(@entries, priority, work) == ticket
+    or @lanes[priority].started?.ticket == ticket
+
+  claim @has_work
+    and head(@lanes[@turn], @entries) is some(chosen)
+    and if @count.is_catching_up() {
+      chosen <= ticket
+    } else {
+      (@turn, chosen) <= (priority, ticket)
+    }
+}
+
+// What the scheduler sees.
+
+// The ticket of each bottom half's waiting run.
+pub spec fn Queue.waiting(self) -> [Ticket?] { waiting_tickets(@entries) }
+
+spec fn waiting_tickets(entries: [Entry]) -> [Ticket?] {
+  opaque
+  entries.map(entry => if entry.meter.is_waiting() { entry.ticket } else { none })
+}
+
+// What the lane's started run still needs once `used` of the stint has gone, or 0 if it has none.
+pub spec fn Queue.cost_left(self, priority: Priority, used: Int) -> Int {
+  run = @lanes[priority].started else return 0
+  if priority == @current { run.cost_left - used } else { run.cost_left }
+}
+
+// Whether a run has started, and has yet to be charged for.
+pub spec fn Queue.is_starting(self) -> Bool {
+  @has_work
+    and @stint == 0
+    and @cost_left(@current, 0) == unknown_cost
+    and if @count.is_catching_up() { @current == @oldest } else { @turn <= @current }
+}
+
+// How far every run is from finishing once `used` of the stint has gone: which run is the oldest,
+// what that still needs, and how much longer it may be passed over.
+pub spec fn Queue.distance(self, used: Int) -> (Int, Int, Int) {
+  lane = @lanes[@oldest]
+  (allowance, length) = (@count.policy.allowance.micros(), @count.policy.length.micros())
+  (
+    -(head(lane, @entries) else 0),
+    if lane.started is none { unknown_cost } else { @cost_left(@oldest, used) },
+    if @count.is_catching_up() {
+      if @count.caught_up + used == length { allowance } else { 0 }
+    } else {
+      allowance - @count.passed_over - (if @current == @oldest { 0 } else { used })
+    },
+  )
+}
+
+// What a call does.
+
+// Whether the started runs and their time are as they were, and the oldest run is still the oldest.
+pub spec fn Queue.only_queued(self, was: Queue) -> Bool {
+  (@current, @stint, @count) == (was.current, was.stint, was.count)
+    and (every priority: Priority { @lanes[priority].started == was.lanes[priority].started })
+    and if was.has_work {
+      @has_work and @oldest == was.oldest and @turn <= was.turn and @distance(0) == was.distance(0)
+    }
+}
+
+// Whether the bottom half has a waiting run, which is the newest unless it had one already, and the
+// others' are as they were.
+pub spec fn Queue.has_queued(self, work: BottomHalf, was: Queue) -> Bool {
+  work.index < was.waiting().size
+    and @waiting()
+      == was.waiting().with_item_at(work.index, was.waiting()[work.index] else was.next_ticket)
+}
+
+// Whether the run that has just started is this bottom half's, and the others that `were` waiting
+// still are.
+pub spec fn Queue.has_started(self, work: BottomHalf, were: [Ticket?]) -> Bool {
+  @lanes[@current].started is some(run)
+    and run.work == work
+    and were.get(work.index) is some(some(ticket))
+    and ticket == run.ticket
+    and @waiting() == were.with_item_at(work.index, none)
+}
+
+// Whether the count has been told of just the time that the stint's run `had`. It only returns to 0
+// when a catch-up has had its length, or the oldest run finishes.
+spec fn Queue.has_counted(self, had: Int, was: Queue) -> Bool {
+  is_oldest = was.current == was.oldest
+  if is_oldest and was.cost_left(was.current, had) == 0 {
+    @count.passed_over == 0
+  } else if not was.count.is_catching_up() {
+    @count.passed_over == was.count.passed_over + (if is_oldest { 0 } else { had })
+      and @count.caught_up == 0
+  } else if was.count.caught_up + had < was.count.policy.length.micros() {
+    @count.is_catching_up() and @count.caught_up == was.count.caught_up + had
+  } else {
+    @count.passed_over == 0
+  }
+}
