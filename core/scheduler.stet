@@ -341,13 +341,25 @@ fn Scheduler.review(edit self) -> BottomHalf? {
 
     @step_again()
     return none
-  } else if @has_run_to_start() {
-    @machine.request_review()
-  } else {
+  } else if not @has_run_to_start() {
     @sleep_until_alarm()
   }
 
-  if @has_run_to_start() { @machine.start_work() } else { none }
+  if @has_run_to_start() { @start_run() } else { none }
+}
+
+// What comes next is planned once the run has been charged for.
+inline fn Scheduler.start_run(edit self) -> BottomHalf? {
+  proved require @can_start_job(), @is_closed_for_slice()
+  proved require @has_run_to_start(), @machine.queue.cost_left(@machine.queue.turn, 0) == 0
+  claim @can_start_job() and @is_closed_for_slice() and @reviews_in_time() and @steps_in_time()
+  claim result is not none and @machine.queue.is_starting()
+  claim @machine.queue.current == old @machine.queue.turn
+  claim @started_only(old self, result) and @counted_work(old self, true)
+  claim @kept_finishing(old self)
+
+  @machine.request_review()
+  @machine.start_work()
 }
 
 fn Scheduler.has_run_to_start(self) -> Bool {
@@ -488,7 +500,7 @@ pub inline fn Scheduler.charge_handler(edit self, cost: Cost) {
 // This only means something while a bottom half is in hand.
 pub fn Scheduler.priority_in_hand(self) -> Priority { @machine.queue.current }
 
-pub fn Scheduler.charge_bottom_half(edit self, cost: Cost) {
+pub inline fn Scheduler.charge_bottom_half(edit self, cost: Cost) {
   proved require @is_valid(), @in_hand == :bottom_half
   claim never allocates
   claim @is_between_jobs() and @started_only(old self, none)
