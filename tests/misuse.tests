@@ -1,6 +1,6 @@
 // Mistakes that a caller could make, which would break the dispatcher's rules if they were allowed.
 
-import irq { Call, CatchUp, Cost, Cpu, Dispatcher, Share, StormPolicy }
+import irq { BottomHalf, Call, CatchUp, Cost, Cpu, Dispatcher, Share, StormPolicy }
 import sim
 import tasks
 import ./drivers { Diary, serves, works }
@@ -43,6 +43,32 @@ fn let_a_driver_exchange_its_cpu() {
 test "a driver can't hand back a Cpu that's at another time" {
   sim.allow_panics(1)
   expect tasks.isolated(() => let_a_driver_exchange_its_cpu()) fails tasks.StopReport {
+    reason: :panic,
+    ..,
+  }
+}
+
+fn work_exchanges_cpus(edit outer: Cpu, edit inner: Cpu, _work: BottomHalf) -> Cost {
+  swap(edit outer, edit inner)
+  1us
+}
+
+fn work_runs_a_dispatcher(edit _diary: Diary, edit cpu: Cpu, _work: BottomHalf) -> Cost {
+  var inner = Dispatcher<Cpu>.new()
+  inner.schedule(inner.add_bottom_half(work_exchanges_cpus, priority: 7))
+  inner.run_until(1s, edit cpu)
+  1us
+}
+
+fn let_a_bottom_half_exchange_its_cpu() {
+  var dispatcher = Dispatcher<Diary>.new(), diary = Diary()
+  dispatcher.schedule(dispatcher.add_bottom_half(work_runs_a_dispatcher, priority: 0))
+  dispatcher.run_until(1s, edit diary)
+}
+
+test "a bottom half can't hand back a Cpu that's running another priority" {
+  sim.allow_panics(1)
+  expect tasks.isolated(() => let_a_bottom_half_exchange_its_cpu()) fails tasks.StopReport {
     reason: :panic,
     ..,
   }
