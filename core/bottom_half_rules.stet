@@ -181,10 +181,12 @@ pub spec fn Queue.has_started(self, work: BottomHalf, were: [Ticket?]) -> Bool {
 }
 
 // Whether the count has been told of just the time that the stint's run `had`. It only returns to 0
-// when a catch-up has had its length, or the oldest run finishes.
+// when a catch-up has had exactly its length, or the oldest run finishes no later than that.
 spec fn Queue.has_counted(self, had: Int, was: Queue) -> Bool {
   is_oldest = was.current == was.oldest
-  if is_oldest and was.cost_left(was.current, had) == 0 {
+  if was.count.is_catching_up() and was.count.caught_up + had > was.count.policy.length.micros() {
+    false
+  } else if is_oldest and was.cost_left(was.current, had) == 0 {
     @count.passed_over == 0
   } else if not was.count.is_catching_up() {
     @count.passed_over == was.count.passed_over + (if is_oldest { 0 } else { had })

@@ -135,7 +135,8 @@ pub fn Scheduler.skip_to(edit self, time: Duration) {
   proved require @is_between_jobs(), @machine.now <= time <= @machine.next_step_at
   claim @is_between_jobs() and @machine.now == time and @machine.only_kept_time(old @machine)
 
-  // A jump never passes a ready line, a waiting bottom half, a poll or the end of a pause.
+  // A jump never passes a ready line, a run's turn, a poll or the end of a pause. Any of it that no
+  // handler takes brings every run closer to finishing.
   claim (old self).has_nothing_due_before(@machine.now)
   claim @counted_work(old self, false)
   claim if @machine.queue.has_work and @free_from() > (old self).free_from() {
