@@ -1,7 +1,10 @@
 # Notes
 
 ## Open questions about the spec
-None.
+- Is rule 12's "about as fast" meant for whole programs? It's taken that way. Both presses take
+  within about 1% of the instructions that they took before there were priorities. But each run of a
+  bottom half costs about 10 ns more, so a program that does nothing but dispatch empty bottom
+  halves takes about 1.7 times as long.
 
 ## Rules that must always hold
 1. No edge is lost. One that arrives while its line is masked or being handled is delivered later,
