@@ -1,10 +1,10 @@
 # Notes
 
 ## Open questions about the spec
-- Is rule 12's "about as fast" meant for whole programs? It's taken that way. Both presses take
-  within about 1% of the instructions that they took before there were priorities. But each run of a
-  bottom half costs about 10 ns more, so a program that does nothing but dispatch empty bottom
-  halves takes about 1.7 times as long.
+- What should happen when a bottom half is made more urgent and scheduled again, while its last run
+  is unfinished? Rule 4 keeps the new run from starting, and rule 10 keeps it from waiting for less
+  urgent work. So the unfinished run *borrows* the new one's turn, and is as urgent as that one
+  until it has finished. Setting a priority without scheduling lends nothing.
 
 ## Rules that must always hold
 1. No edge is lost. One that arrives while its line is masked or being handled is delivered later,
@@ -21,10 +21,14 @@
 9. A line that stops resting gets at most `limit` more interrupts before it's paused, and doesn't
    get its priority back until it rests again.
 10. An unfinished run of a bottom half gives way to less urgent ones only during catch-ups, and any
-    two catch-ups have a whole allowance of other work between them.
+    two catch-ups have a whole allowance of other work between them. A run that's borrowing a turn
+    is as urgent as the one that lends it.
 11. Every run finishes, however much urgent work arrives.
 12. A program that gives no priorities has its bottom halves run one at a time, in the order that
     they were queued, and is about as fast as it would be if there were no priorities to give.
+13. Changing a priority never loses a run or adds one, and the reports count each run once.
+14. A program that changes no priority gets the same calls at the same times, and is about as fast,
+    as it would if priorities couldn't change.
 
 ## Other rules that a user would notice
 - Settled by the owner: lines that keep within their limits may starve those below them. Someone
@@ -34,14 +38,18 @@
 - Settled by the owner: an id stays a plain number, with the limits that README.md gives.
 - Settled by the owner: a poll doesn't use up a remembered edge, which is still delivered after the
   pause.
+- Settled by the owner: "about as fast" is meant for whole programs, such as the two presses. The
+  10 ns that priorities add to each run of a bottom half is accepted.
 - Masking a line doesn't cut short a pass that has begun, so its later handlers are still called.
 - A device that's attached while its line's handlers are running is called in that same pass.
 - A driver's mask stops polls too, and counts as quiet time if the line rested meanwhile. Unmasking
   doesn't end a storm's pause.
 - A level that falls before it's served is forgotten. `lower` does nothing on an edge line.
 - A bottom half that's scheduled while it's running or suspended runs once more, behind the runs of
-  its priority that are already queued.
-- Bottom halves of the same priority don't suspend each other, so a long one delays those behind it.
+  its present priority that are already queued. Its unfinished run only borrows the turn once those
+  have finished.
+- Runs of the same priority don't suspend each other, so a long one delays those behind it.
+- A run that borrows a turn keeps its age. If it's the oldest, its time counts toward no allowance.
 - A catch-up's time is used up even if nothing more urgent is waiting by then, and a run that's
   queued during one waits for the rest of it.
 - A wait runs from the first request that hasn't been served to the start of the driver's code. A
