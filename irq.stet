@@ -161,6 +161,7 @@ pub fn Dispatcher.lower(edit self, device: Device) { @cpu.lower(device) }
 pub fn Dispatcher.mask(edit self, device: Device) { @cpu.mask(device) }
 pub fn Dispatcher.unmask(edit self, device: Device) { @cpu.unmask(device) }
 pub fn Dispatcher.schedule(edit self, work: BottomHalf) { @cpu.schedule(work) }
+pub fn Dispatcher.priority(self, work: BottomHalf) -> Priority { @cpu.priority(work) }
 pub fn Dispatcher.waits(self, device: Device) -> Waits { @cpu.waits(device) }
 
 pub fn Dispatcher.bottom_half_waits(self, work: BottomHalf) -> Waits {
@@ -196,6 +197,9 @@ pub fn Cpu.unmask(edit self, device: Device) { @scheduler.machine.set_masking(de
 // Queues a bottom half, unless it's already waiting. If it's running or suspended, it runs again
 // afterwards.
 pub fn Cpu.schedule(edit self, work: BottomHalf) { @scheduler.machine.schedule(work) }
+
+// The priority that a new run of the bottom half would be queued with.
+pub fn Cpu.priority(self, work: BottomHalf) -> Priority { @scheduler.machine.priority(work) }
 
 // How long a device has waited, from each `raise` to the start of its handler.
 pub fn Cpu.waits(self, device: Device) -> Waits { @scheduler.machine.waits(device) }

@@ -91,6 +91,11 @@ pub fn Queue.add_bottom_half(edit self, priority: Priority, deadline: Deadline?)
   BottomHalf { index: @entries.size - 1 }
 }
 
+pub fn Queue.priority(self, work: BottomHalf) -> Priority {
+  @check_own(work)
+  @entries[work.index].priority
+}
+
 // One that's already waiting keeps its place.
 pub fn Queue.schedule(edit self, work: BottomHalf, now: Duration) {
   proved require @is_up_to(now)

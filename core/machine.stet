@@ -296,6 +296,8 @@ pub fn Machine.schedule(edit self, work: BottomHalf) {
   if not had_work or @queue.is_outranked() { @request_review() }
 }
 
+pub fn Machine.priority(self, work: BottomHalf) -> Priority { @queue.priority(work) }
+
 pub fn Machine.bottom_half_waits(self, work: BottomHalf) -> Waits { @queue.waits(work, @now) }
 
 // The rest is for the scheduler.

@@ -80,6 +80,7 @@ type Misuse =
   | mask
   | unmask
   | schedule
+  | read_priority
   | read_waits
   | read_bottom_half_waits
   | read_responses
@@ -96,6 +97,7 @@ fn use_what_another_dispatcher_has(misuse: Misuse) {
     :mask => dispatcher.mask(device)
     :unmask => dispatcher.unmask(device)
     :schedule => dispatcher.schedule(work)
+    :read_priority => _ = dispatcher.priority(work)
     :read_waits => _ = dispatcher.waits(device)
     :read_bottom_half_waits => _ = dispatcher.bottom_half_waits(work)
     :read_responses => _ = dispatcher.responses(work)

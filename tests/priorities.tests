@@ -71,6 +71,7 @@ test "the default priority is 4" {
 
   diary = schedule_all(edit dispatcher, all.map(work => (0us, work)))
   expect diary == ["three 0", "default 10", "five 20"]
+  expect all.map(work => dispatcher.priority(work)) == [5, 4, 3]
 }
 
 test "suspensions nest, and a suspended bottom half that's scheduled goes behind its equals" {
