@@ -85,8 +85,8 @@ pub fn Dispatcher.attach(
 }
 
 // Adds work for drivers to schedule. Apart from catch-ups, the most urgent run goes first, or the
-// oldest among equals, and handlers interrupt any of them. So one bottom half can start while one
-// of another priority is unfinished. Each is given its own id, so it can schedule itself. A
+// oldest among equals, and handlers interrupt any of them. So one bottom half can start while a
+// run of another priority is unfinished. Each is given its own id, so it can schedule itself. A
 // deadline only changes what `responses` reports.
 pub fn Dispatcher.add_bottom_half(
   edit self,
@@ -164,6 +164,10 @@ pub fn Dispatcher.schedule(edit self, work: BottomHalf) { @cpu.schedule(work) }
 pub fn Dispatcher.priority(self, work: BottomHalf) -> Priority { @cpu.priority(work) }
 pub fn Dispatcher.waits(self, device: Device) -> Waits { @cpu.waits(device) }
 
+pub fn Dispatcher.set_priority(edit self, work: BottomHalf, priority: Priority) {
+  @cpu.set_priority(work, priority)
+}
+
 pub fn Dispatcher.bottom_half_waits(self, work: BottomHalf) -> Waits {
   @cpu.bottom_half_waits(work)
 }
@@ -195,8 +199,14 @@ pub fn Cpu.mask(edit self, device: Device) { @scheduler.machine.set_masking(devi
 pub fn Cpu.unmask(edit self, device: Device) { @scheduler.machine.set_masking(device, false) }
 
 // Queues a bottom half, unless it's already waiting. If it's running or suspended, it runs again
-// afterwards.
+// afterwards, and until then the unfinished run takes any turn that the new one gets.
 pub fn Cpu.schedule(edit self, work: BottomHalf) { @scheduler.machine.schedule(work) }
+
+// Sets the priority of the runs that are queued from now on. Those that are already queued keep
+// theirs, and so does a waiting run that a later request merges with.
+pub fn Cpu.set_priority(edit self, work: BottomHalf, priority: Priority) {
+  @scheduler.machine.set_priority(work, priority)
+}
 
 // The priority that a new run of the bottom half would be queued with.
 pub fn Cpu.priority(self, work: BottomHalf) -> Priority { @scheduler.machine.priority(work) }

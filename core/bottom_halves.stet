@@ -2,6 +2,10 @@
 // runs are linked through a fixed entry for each bottom half, so the queue never allocates and is
 // never full.
 //
+// A run stays in the lane that it was queued in. So once a bottom half's priority has changed, its
+// waiting run may come up while its last is unfinished in another lane. It can't start then, so the
+// unfinished one borrows its turn.
+//
 // A run is given the processor for a stint, which the scheduler times. The queue is only told how
 // much of it was used when it ends, so nothing here changes as time passes.
 
@@ -27,7 +31,9 @@ type Ticket = Int
 
 // A bottom half, and its run that's waiting to start, if its meter has one.
 type Entry {
-  priority: Priority,
+  priority: Priority,        // For the next run that's queued.
+  queued_in: Priority = 0,   // The lane of the latest run that was queued.
+  started_in: Priority = 0,  // The lane of the latest run that started.
   meter: WaitMeter = WaitMeter.new(),
   responses: ResponseMeter,
   ticket: Ticket = 0,
@@ -62,8 +68,10 @@ pub type Queue {
   } else {
     is_idle(@lanes, @entries) and @stint == 0 and @count.passed_over == 0
   }
-  // It's the most urgent run's turn, or the oldest one's during a catch-up.
-  claim @turn == if @count.is_catching_up() { @oldest } else { @most_urgent }
+  // It's the most urgent run's turn, unless that has to lend it, or the oldest one's during a
+  // catch-up.
+  claim @turn
+    == if @count.is_catching_up() { @oldest } else { turn_taker(@lanes, @entries, @most_urgent) }
   // A stint lasts until its run's cost ends, or a catch-up starts or ends.
   claim if @stint > 0 {
     @lanes[@current].started is some(run)
@@ -96,7 +104,12 @@ pub fn Queue.priority(self, work: BottomHalf) -> Priority {
   @entries[work.index].priority
 }
 
-// One that's already waiting keeps its place.
+pub fn Queue.set_priority(edit self, work: BottomHalf, priority: Priority) {
+  @check_own(work)
+  @entries[work.index].priority = priority
+}
+
+// One that's already waiting keeps its lane and its place.
 pub fn Queue.schedule(edit self, work: BottomHalf, now: Duration) {
   proved require @is_up_to(now)
   claim @is_up_to(now)
@@ -107,7 +120,7 @@ pub fn Queue.schedule(edit self, work: BottomHalf, now: Duration) {
   (priority, was_waiting) = (entry.priority, entry.meter.is_waiting())
   entry.meter.request(now)
   if was_waiting { return }
-  entry.ticket = @next_ticket
+  (entry.queued_in, entry.ticket) = (priority, @next_ticket)
   @next_ticket += 1
   edit lane = @lanes[priority]
   if lane.last is some(last) { @entries[last.index].next = work } else { lane.first = work }
@@ -117,7 +130,7 @@ pub fn Queue.schedule(edit self, work: BottomHalf, now: Duration) {
     (@most_urgent, @least_urgent, @oldest, @turn) = (priority, priority, priority, priority)
   } else if priority < @most_urgent {
     @most_urgent = priority
-    if not @count.is_catching_up() { @turn = priority }
+    if not @count.is_catching_up() { @turn = turn_taker(@lanes, @entries, priority) }
   } else if priority > @least_urgent {
     @least_urgent = priority
   }
@@ -153,6 +166,7 @@ pub inline fn Queue.start(edit self, now: Duration) -> BottomHalf? {
   edit entry = @entries[work.index]
   queued_at = entry.meter.waiting_since
   lane.started = Run { work, ticket: entry.ticket, queued_at, cost_left: unknown_cost }
+  entry.started_in = @turn
   entry.meter.serve(now)
   lane.first = entry.next.take()
   if lane.first is none { lane.last = none }
@@ -205,7 +219,21 @@ pub fn Queue.end_stint(edit self, unused: Micros, now: Duration) {
     }
   }
 
-  @turn = if @count.is_catching_up() { @oldest } else { @most_urgent }
+  @turn = if @count.is_catching_up() { @oldest } else { turn_taker(@lanes, @entries, @most_urgent) }
+}
+
+// The lane that takes this one's turn. That's itself, unless its oldest run is waiting for the same
+// bottom half's last run to finish.
+fn turn_taker(lanes: [Lane; priority_count], entries: [Entry], priority: Priority) -> Priority {
+  proved require if lanes[priority].first is some(work) { work.index < entries.size }
+
+  lane = lanes[priority]
+  if lane.started is none and lane.first is some(work) {
+    last = entries[work.index].started_in
+    if lanes[last].started?.work == work { return last }
+  }
+
+  priority
 }
 
 // The ticket of the lane's oldest run.
@@ -262,8 +290,8 @@ pub fn Queue.responses(self, work: BottomHalf, now: Duration, has_run_out: Bool)
   @check_own(work)
   entry = @entries[work.index]
   var meter = entry.responses
-  if @lanes[entry.priority].started is some(run) and run.work == work {
-    is_finished = has_run_out and entry.priority == @current and run.cost_left == @stint
+  if @lanes[entry.started_in].started is some(run) and run.work == work {
+    is_finished = has_run_out and entry.started_in == @current and run.cost_left == @stint
     meter.record(now - run.queued_at, is_finished)
   }
 

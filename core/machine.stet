@@ -131,6 +131,7 @@ pub type Machine {
   // So do those that change the bottom halves' runs.
   claim every method except [
     schedule,
+    set_priority,
     add_bottom_half,
     start_work,
     charge_work,
@@ -294,6 +295,12 @@ pub fn Machine.schedule(edit self, work: BottomHalf) {
   had_work = @queue.has_work
   @queue.schedule(work, @now)
   if not had_work or @queue.is_outranked() { @request_review() }
+}
+
+pub fn Machine.set_priority(edit self, work: BottomHalf, priority: Priority) {
+  claim never allocates
+
+  @queue.set_priority(work, priority)
 }
 
 pub fn Machine.priority(self, work: BottomHalf) -> Priority { @queue.priority(work) }

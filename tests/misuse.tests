@@ -80,6 +80,7 @@ type Misuse =
   | mask
   | unmask
   | schedule
+  | set_priority
   | read_priority
   | read_waits
   | read_bottom_half_waits
@@ -97,6 +98,7 @@ fn use_what_another_dispatcher_has(misuse: Misuse) {
     :mask => dispatcher.mask(device)
     :unmask => dispatcher.unmask(device)
     :schedule => dispatcher.schedule(work)
+    :set_priority => dispatcher.set_priority(work, 0)
     :read_priority => _ = dispatcher.priority(work)
     :read_waits => _ = dispatcher.waits(device)
     :read_bottom_half_waits => _ = dispatcher.bottom_half_waits(work)
@@ -176,6 +178,40 @@ test "a priority has to be from 0 to 7" {
   add_with_priority(nearest)
   sim.allow_panics(1)
   expect tasks.isolated(() => add_with_priority(priority)) fails tasks.StopReport {
+    reason: :panic,
+    ..,
+  }
+}
+
+fn change_to_priority(priority: Int) {
+  var dispatcher = Dispatcher<Diary>.new()
+  dispatcher.set_priority(dispatcher.add_bottom_half(works(_, _, _, "ink", 300us), 7), priority)
+}
+
+test "so does one that's set later" {
+  (nearest, priority) = each((0, -1), (7, 8))
+  change_to_priority(nearest)
+  sim.allow_panics(1)
+  expect tasks.isolated(() => change_to_priority(priority)) fails tasks.StopReport {
+    reason: :panic,
+    ..,
+  }
+}
+
+// Uses another dispatcher's last bottom half, in one that has three.
+fn use_the_last_of(count: Int, is_setting: Bool) {
+  var dispatcher = Dispatcher<Diary>.new(), other = Dispatcher<Diary>.new()
+  for _ in 0..3 { _ = dispatcher.add_bottom_half(works(_, _, _, "own", 10us)) }
+  for _ in 1..count { _ = other.add_bottom_half(works(_, _, _, "stray", 10us)) }
+  work = other.add_bottom_half(works(_, _, _, "stray", 10us))
+  if is_setting { dispatcher.set_priority(work, 0) } else { _ = dispatcher.priority(work) }
+}
+
+test "a dispatcher with three bottom halves has no priority for a fourth" {
+  is_setting = each(true, false)
+  use_the_last_of(3, is_setting)
+  sim.allow_panics(1)
+  expect tasks.isolated(() => use_the_last_of(4, is_setting)) fails tasks.StopReport {
     reason: :panic,
     ..,
   }
