@@ -1,10 +1,10 @@
 // A plain dispatcher, which steps one microsecond at a time and searches every line at each step.
 // It has no bit sets, alarms or linked queue, and calls none of the real code.
 
-import irq { Health, LineReport, Responses, Waits }
+import irq { Health, LineReport, Priority, Responses, Waits }
 import ./scenarios { Action, Entry, LinePlan, Scenario, Turn, any_extreme_scenario, any_scenario }
 import ./scenarios { end_of_time, play, press_scenario }
-import ./scenarios { any_scenario_without_priorities }
+import ./scenarios { any_scenario_without_priorities, with_changes }
 
 type Requests {
   count: Int = 0,
@@ -44,7 +44,7 @@ type Driver {
 }
 
 // One go of a bottom half. It has no cost until it has started.
-type Run { work: Int, queued_at: Int, cost_left: Int? = none }
+type Run { work: Int, priority: Priority, queued_at: Int, cost_left: Int? = none }
 
 type PlainLine {
   plan: LinePlan,
@@ -69,6 +69,7 @@ type Model {
   lines: List<PlainLine>,
   devices: List<Driver> = [],
   bottom_halves: List<Driver>,
+  priorities: List<Priority>,
   now: Int,
   log: List<Entry> = [],
   current_line: Int? = none,
@@ -88,6 +89,7 @@ fn Model.new(scenario: Scenario) -> Model {
     scenario,
     lines: scenario.lines.map(plan => PlainLine { plan }),
     bottom_halves: scenario.bottom_halves.map(_ => Driver {}),
+    priorities: scenario.bottom_halves.map(plan => plan.priority),
     now: scenario.start,
   }
 }
@@ -102,10 +104,12 @@ fn Model.is_ready(self, line: PlainLine) -> Bool { @is_asking(line) and not @is_
 
 fn Model.has_work(self) -> Bool { @runs.size > 0 }
 
-// The position of the run that the bottom halves' time goes to.
+// The position of the run that the bottom halves' time goes to. One bottom half's runs go in order,
+// whichever of them is the most urgent.
 fn Model.next_run(self) -> Int? {
   if @catch_up_left > 0 { return 0 }
-  @runs.find_min_by(run => @scenario.bottom_halves[run.work].priority)
+  most_urgent = try @runs.min_by(run => run.priority)
+  @runs.find_where(run => run.work == most_urgent.work)
 }
 
 fn Model.responses(self, work: Int) -> Responses {
@@ -157,9 +161,10 @@ fn Model.act(edit self, action: Action) {
     :schedule(work) => {
       @bottom_halves[work].requests.add(@now)
       if not @runs.any(run => run.work == work and run.cost_left is none) {
-        @runs.push(Run { work, queued_at: @now })
+        @runs.push(Run { work, priority: @priorities[work], queued_at: @now })
       }
     }
+    :set_priority(work, priority) => @priorities[work] = priority
     :attach(device) => {
       at = @scenario.devices[device].line
       @devices.push(Driver {})
@@ -360,6 +365,14 @@ test "they agree when no priorities are given" (seed: u64) {
 test "they agree on the largest numbers, and at the end of time" (seed: u64) {
   for offset in 0..10 {
     compare_with_model(any_extreme_scenario(seed *% 10 +% u64(offset)))
+  }
+}
+
+test "they agree when priorities change" (seed: u64) {
+  for offset in 0..5 {
+    each_seed = seed *% 5 +% u64(offset)
+    compare_with_model(with_changes(any_scenario(each_seed), each_seed))
+    compare_with_model(with_changes(any_extreme_scenario(each_seed), each_seed))
   }
 }
 

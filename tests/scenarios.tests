@@ -15,6 +15,7 @@ pub type Action =
   | mask(Int)
   | unmask(Int)
   | schedule(Int)
+  | set_priority(Int, Priority)
   | attach(Int)
   | read_reports
 
@@ -63,11 +64,15 @@ fn any_turns(edit rng: Rng, device_count: Int, work_count: Int) -> List<Turn> {
   })
 }
 
-fn any_work(edit rng: Rng, device_count: Int, work_count: Int) -> WorkPlan {
+fn any_priority(edit rng: Rng) -> Priority {
   priorities: List<Priority> = [0, 0, 1, 4, 4, 6, 7, 7]
+  rng.choice(priorities) else panic("there are priorities")
+}
+
+fn any_work(edit rng: Rng, device_count: Int, work_count: Int) -> WorkPlan {
   WorkPlan {
     turns: any_turns(edit rng, device_count, work_count),
-    priority: rng.choice(priorities) else panic("there are priorities"),
+    priority: any_priority(edit rng),
     deadline: if rng.chance(0.8) { short_time(edit rng, 30) } else { none },
   }
 }
@@ -125,6 +130,42 @@ pub fn any_scenario(seed: u64) -> Scenario {
 pub fn any_scenario_without_priorities(seed: u64) -> Scenario {
   var scenario = any_scenario(seed)
   for edit plan in scenario.bottom_halves { plan.priority = 4 }
+  scenario
+}
+
+// Sets a priority, and may schedule that bottom half just before or just after.
+fn any_change(edit rng: Rng, work_count: Int) -> List<Action> {
+  work = rng.below(work_count)
+  change = Action.set_priority(work, any_priority(edit rng))
+  match rng.below(4) {
+    0 => [change]
+    1 => [:schedule(work), change]
+    else => [change, :schedule(work)]
+  }
+}
+
+// Has the program, the handlers and the bottom halves all change priorities.
+pub fn with_changes(take scenario: Scenario, seed: u64) -> Scenario {
+  var rng = random.new(seed ^ 1814)
+  work_count = scenario.bottom_halves.size
+  for edit plan in scenario.devices {
+    for edit turn in plan.turns {
+      if rng.chance(0.2) { turn.actions += any_change(edit rng, work_count) }
+    }
+  }
+
+  for edit plan in scenario.bottom_halves {
+    for edit turn in plan.turns {
+      if rng.chance(0.3) { turn.actions += any_change(edit rng, work_count) }
+    }
+  }
+
+  for _ in 0..rng.between(1, 80) {
+    time = rng.between(scenario.start, scenario.end)
+    for action in any_change(edit rng, work_count) { scenario.events.push((time, action)) }
+  }
+
+  scenario.events.sort_by(event => event.0)
   scenario
 }
 
@@ -232,6 +273,7 @@ fn Rig.take_turn(edit self, edit cpu: Cpu, driver: (Bool, Int), turn: Turn) -> C
       :mask(device) => cpu.mask(@devices[device])
       :unmask(device) => cpu.unmask(@devices[device])
       :schedule(work) => cpu.schedule(@bottom_halves[work])
+      :set_priority(work, priority) => cpu.set_priority(@bottom_halves[work], priority)
       :attach(_) | :read_reports => panic("a driver can't do that")
     }
   }
@@ -261,6 +303,7 @@ pub fn act(edit dispatcher: Dispatcher<Rig>, edit rig: Rig, action: Action) {
     :mask(device) => dispatcher.mask(rig.devices[device])
     :unmask(device) => dispatcher.unmask(rig.devices[device])
     :schedule(work) => dispatcher.schedule(rig.bottom_halves[work])
+    :set_priority(work, priority) => dispatcher.set_priority(rig.bottom_halves[work], priority)
     :attach(device) => {
       plan = rig.plans[device]
       attached = dispatcher.attach(rig.lines[plan.line], handler(_, _, _, plan.turns))
