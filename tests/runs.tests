@@ -2,7 +2,7 @@
 // use what a program can see, and don't work out who should have the processor.
 
 import irq { Priority }
-import ./scenarios { Scenario, Turn, WorkPlan, any_scenario, play }
+import ./scenarios { Action, Scenario, Turn, WorkPlan, any_scenario, play, with_changes }
 
 type Run {
   work: Int,
@@ -38,13 +38,15 @@ fn watch(take scenario: Scenario) -> History {
 
   var history = History { is_handling: List.filled(scenario.end, false) }
   var finished = List.filled(scenario.bottom_halves.size, 0)
+  var priorities = scenario.bottom_halves.map(plan => plan.priority)
   for entry in play(scenario).1.log {
     match entry {
+      :acted(_, :set_priority(work, priority)) => priorities[work] = priority
       :acted(time, :schedule(work)) if history.waiting(work) is none => {
         plan = scenario.bottom_halves[work]
         cost = plan.turns.map(turn => turn.cost).max() else panic("a bottom half has turns")
         ahead = history.unfinished()
-        history.runs.push(Run { work, priority: plan.priority, cost, queued_at: time, ahead })
+        history.runs.push(Run { work, priority: priorities[work], cost, queued_at: time, ahead })
       }
       :worked(time, work, cost) => {
         unfinished = history.unfinished()
@@ -67,9 +69,27 @@ fn watch(take scenario: Scenario) -> History {
   history
 }
 
+// A test that calls this runs once with fixed priorities, and once with ones that change.
+fn fixed_and_changing(seed: u64) -> Scenario {
+  if each(false, true) { with_changes(any_scenario(seed), seed) } else { any_scenario(seed) }
+}
+
+fn spare_priority_0(edit action: Action) {
+  if action is :set_priority(work, 0) { action = :set_priority(work, 1) }
+}
+
+fn spare_priority_0_in(edit turns: [Turn]) {
+  for edit turn in turns {
+    for edit action in turn.actions { spare_priority_0(edit action) }
+  }
+}
+
 // Adds a bottom half that's the only one with priority 0, and is scheduled every `period`.
 fn with_urgent_work(take scenario: Scenario, turn: Turn, period: Int) -> Scenario {
   for edit plan in scenario.bottom_halves { plan.priority = max(plan.priority, 1) }
+  for edit plan in scenario.bottom_halves { spare_priority_0_in(edit plan.turns) }
+  for edit plan in scenario.devices { spare_priority_0_in(edit plan.turns) }
+  for edit event in scenario.events { spare_priority_0(edit event.1) }
   urgent = scenario.bottom_halves.size
   scenario.bottom_halves.push(WorkPlan { turns: [turn], priority: 0 })
   for time in 0..scenario.end by period { scenario.events.push((time, :schedule(urgent))) }
@@ -77,7 +97,7 @@ fn with_urgent_work(take scenario: Scenario, turn: Turn, period: Int) -> Scenari
 }
 
 test "no bottom half starts again before its last run has had all its time" (seed: u64) {
-  history = watch(any_scenario(seed))
+  history = watch(fixed_and_changing(seed))
   for at, run in history.runs {
     start = run.started_at else continue
     expect run.unfinished_at_start.all(other => other == at or history.runs[other].work != run.work)
@@ -95,10 +115,18 @@ test "no bottom half starts again before its last run has had all its time" (see
   }
 }
 
+test "runs that were queued with the same priority never overlap" (seed: u64) {
+  history = watch(fixed_and_changing(seed))
+  for at, run in history.runs {
+    equals = run.unfinished_at_start.filter(other => history.runs[other].priority == run.priority)
+    expect equals.all(other => other >= at)
+  }
+}
+
 test "a run only starts ahead of a more urgent one, or an older equal, if it's the oldest" (
   seed: u64,
 ) {
-  history = watch(any_scenario(seed))
+  history = watch(fixed_and_changing(seed))
   for at, run in history.runs {
     for other in run.unfinished_at_start {
       if (history.runs[other].priority, other) < (run.priority, at) {
@@ -116,7 +144,7 @@ test "an urgent run only gives way for one catch-up in each allowance of its own
   cost: UrgentCost,
   period: Period,
 ) {
-  scenario = with_urgent_work(any_scenario(seed), Turn { cost, actions: [] }, period)
+  scenario = with_urgent_work(fixed_and_changing(seed), Turn { cost, actions: [] }, period)
   (allowance, length) = (scenario.catch_up.allowance.micros(), scenario.catch_up.length.micros())
   history = watch(scenario)
 
@@ -129,11 +157,32 @@ test "an urgent run only gives way for one catch-up in each allowance of its own
   }
 }
 
+test "a run that's made urgent only waits for its bottom half's last run, and for catch-ups" (
+  seed: u64,
+  cost: UrgentCost,
+  period: Period,
+) {
+  var scenario = with_urgent_work(fixed_and_changing(seed), Turn { cost, actions: [] }, period)
+  urgent = scenario.bottom_halves.size - 1
+  for time in 0..scenario.end by 17 {
+    scenario.events.push((time, :set_priority(urgent, if time % 2 == 0 { 7 } else { 0 })))
+  }
+
+  (allowance, length) = (scenario.catch_up.allowance.micros(), scenario.catch_up.length.micros())
+  history = watch(scenario)
+
+  for run in history.runs.filter(run => run.priority == 0) {
+    own = cost + cost * run.ahead.count(other => history.runs[other].work == urgent)
+    given_way = history.free_time(run.queued_at, run.finished_at else scenario.end) - own
+    expect given_way <= length * own.ceil_div(allowance)
+  }
+}
+
 test "however much urgent work arrives, a run finishes within its share of the work ahead" (
   seed: u64,
   cost: UrgentCost,
 ) {
-  scenario = with_urgent_work(any_scenario(seed), Turn { cost, actions: [] }, period: 1)
+  scenario = with_urgent_work(fixed_and_changing(seed), Turn { cost, actions: [] }, period: 1)
   (allowance, length) = (scenario.catch_up.allowance.micros(), scenario.catch_up.length.micros())
   longest_pass = scenario.devices.sum(plan => plan.turns.map(turn => turn.cost).max() else 0)
   history = watch(scenario)
@@ -148,5 +197,33 @@ test "however much urgent work arrives, a run finishes within its share of the w
     slice_count = work.ceil_div(scenario.share.slice.micros()) + 1
     held_up = scenario.share.patience.micros() + longest_pass
     expect end - run.queued_at <= work + longest_pass + held_up * slice_count
+  }
+}
+
+test "changing priorities loses no run and adds none, and the reports count each once" (seed: u64) {
+  var scenario = with_changes(any_scenario(seed), seed)
+
+  // Nearly every run is then late, so one that's counted twice shows.
+  for edit plan in scenario.bottom_halves { plan.deadline = 1us }
+  var (dispatcher, rig) = play(scenario)
+  rig.is_settling = true
+  dispatcher.run_until(dispatcher.now() + 1s, edit rig)
+
+  for index, work in rig.bottom_halves {
+    var requests = 0, runs = 0, is_waiting = false
+    for entry in rig.log {
+      if entry is :acted(_, :schedule(which)) and which == index {
+        (requests, runs, is_waiting) = (requests + 1, runs + Int(not is_waiting), true)
+      } else if entry is :worked(_, which, _) and which == index {
+        expect is_waiting
+        is_waiting = false
+      } else if entry is :responded(_, reports) {
+        expect reports[index].finished <= runs and reports[index].late <= runs
+      }
+    }
+
+    waits = dispatcher.bottom_half_waits(work)
+    expect not is_waiting and dispatcher.responses(work).finished == runs
+    expect (waits.requests, waits.served, waits.merged) == (requests, runs, requests - runs)
   }
 }
