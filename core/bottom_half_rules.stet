@@ -8,11 +8,12 @@ part of bottom_halves
 // The ticket of this bottom half's waiting run, if it has one in the lane.
 spec fn ticket_in(entries: [Entry], priority: Int, work: BottomHalf?) -> Ticket? {
   entry = try entries.get((try work).index)
-  if entry.priority == priority and entry.meter.is_waiting() { entry.ticket } else { none }
+  if entry.queued_in == priority and entry.meter.is_waiting() { entry.ticket } else { none }
 }
 
 // Whether each lane leads through all the runs of its priority and no others, in the order that
-// they were queued, and no two runs have the same ticket.
+// they were queued, and no two runs have the same ticket. A bottom half has one started run at
+// most, which is older than its waiting one.
 spec fn is_linked(lanes: [Lane; priority_count], entries: [Entry], next_ticket: Ticket) -> Bool {
   opaque
   (every priority: Priority {
@@ -23,7 +24,9 @@ spec fn is_linked(lanes: [Lane; priority_count], entries: [Entry], next_ticket: 
       and if lane.started is some(run) {
         run.cost_left > 0
           and run.ticket < next_ticket
-          and entries.get(run.work.index)?.priority == priority
+          and entries.get(run.work.index) is some(own)
+          and own.started_in == priority
+          and run.ticket <= own.ticket
           and (every entry in entries {
             not entry.meter.is_waiting() or entry.ticket != run.ticket
           })
@@ -33,15 +36,15 @@ spec fn is_linked(lanes: [Lane; priority_count], entries: [Entry], next_ticket: 
       }
   })
     and (every entry in entries {
-      lane = lanes[entry.priority]
+      lane = lanes[entry.queued_in]
       if entry.meter.is_waiting() {
         entry.ticket < next_ticket
           and (if lane.started is some(run) { run.ticket < entry.ticket })
-          and ticket_in(entries, entry.priority, lane.first) is some(first)
-          and ticket_in(entries, entry.priority, lane.last) is some(last)
+          and ticket_in(entries, entry.queued_in, lane.first) is some(first)
+          and ticket_in(entries, entry.queued_in, lane.last) is some(last)
           and first <= entry.ticket <= last
           and (entry.next is none
-            or (ticket_in(entries, entry.priority, entry.next) is some(next)
+            or (ticket_in(entries, entry.queued_in, entry.next) is some(next)
               and entry.ticket < next))
       } else {
         entry.next is none
@@ -51,8 +54,8 @@ spec fn is_linked(lanes: [Lane; priority_count], entries: [Entry], next_ticket: 
       every other_at, other in entries {
         if at != other_at and entry.meter.is_waiting() and other.meter.is_waiting() {
           entry.ticket != other.ticket
-            and if entry.priority == other.priority and entry.ticket < other.ticket {
-              ticket_in(entries, entry.priority, entry.next) is some(next) and next <= other.ticket
+            and if entry.queued_in == other.queued_in and entry.ticket < other.ticket {
+              ticket_in(entries, entry.queued_in, entry.next) is some(next) and next <= other.ticket
             }
         }
       }
@@ -92,33 +95,63 @@ spec fn has_leaders(
     }
 }
 
+// Whether the `taker` lane is the one to run in the `leader`'s turn. That's the leader itself,
+// unless its oldest run is waiting, and the same bottom half has a started run.
+spec fn takes_turn(lanes: [Lane; priority_count], taker: Priority, leader: Priority) -> Bool {
+  opaque
+  if lanes[leader].started is none and lanes[leader].first is some(work) {
+    lanes[taker].started?.work == work
+      or (taker == leader and every other: Priority { lanes[other].started?.work != work })
+  } else {
+    taker == leader
+  }
+}
+
 // What those add up to for a bottom half that has an unfinished run. Nothing less urgent has the
-// turn, nor anything as urgent that was queued later, unless an older run is catching up.
-pub proof fn Queue.gives_way_rightly(self, work: BottomHalf, ticket: Ticket) {
+// turn, nor anything as urgent that was queued later, unless an older run is catching up. The turn
+// is only lent to the run that the lender has to wait for.
+pub proof fn Queue.gives_way_rightly(self, work: BottomHalf, priority: Priority, ticket: Ticket) {
   require work.index < @entries.size
-
-  spec priority = @entries[work.index].priority
-
   require ticket_in(@entries, priority, work) == ticket
     or @lanes[priority].started?.ticket == ticket
 
   claim @has_work
-    and head(@lanes[@turn], @entries) is some(chosen)
+    and head(@lanes[@leader()], @entries) is some(chosen)
     and if @count.is_catching_up() {
-      chosen <= ticket
+      chosen <= ticket and @turn == @leader()
     } else {
-      (@turn, chosen) <= (priority, ticket)
+      (@leader(), chosen) <= (priority, ticket)
     }
+
+  claim @turn == @leader()
+    or (@lanes[@leader()].started is none
+      and @lanes[@turn].started is some(run)
+      and @lanes[@leader()].first == run.work)
 }
 
 // What the scheduler sees.
 
-// The ticket of each bottom half's waiting run.
-pub spec fn Queue.waiting(self) -> [Ticket?] { waiting_tickets(@entries) }
+// The lane whose turn it is, even if it has lent that turn.
+pub spec fn Queue.leader(self) -> Priority {
+  if @count.is_catching_up() { @oldest } else { @most_urgent }
+}
 
-spec fn waiting_tickets(entries: [Entry]) -> [Ticket?] {
+// The priority and the ticket of each bottom half's waiting run.
+pub spec fn Queue.waiting(self) -> [(Priority, Ticket)?] { waiting_places(@entries) }
+
+spec fn waiting_places(entries: [Entry]) -> [(Priority, Ticket)?] {
   opaque
-  entries.map(entry => if entry.meter.is_waiting() { entry.ticket } else { none })
+  entries.map(entry => {
+    if entry.meter.is_waiting() { (entry.queued_in, entry.ticket) } else { none }
+  })
+}
+
+// The priority that each bottom half has now.
+pub spec fn Queue.priorities(self) -> [Priority] { priorities_of(@entries) }
+
+spec fn priorities_of(entries: [Entry]) -> [Priority] {
+  opaque
+  entries.map(entry => entry.priority)
 }
 
 // What the lane's started run still needs once `used` of the stint has gone, or 0 if it has none.
@@ -132,7 +165,7 @@ pub spec fn Queue.is_starting(self) -> Bool {
   @has_work
     and @stint == 0
     and @cost_left(@current, 0) == unknown_cost
-    and if @count.is_catching_up() { @current == @oldest } else { @turn <= @current }
+    and if @count.is_catching_up() { @current == @oldest } else { @most_urgent <= @current }
 }
 
 // How far every run is from finishing once `used` of the stint has gone: which run is the oldest,
@@ -158,26 +191,37 @@ pub spec fn Queue.only_queued(self, was: Queue) -> Bool {
   (@current, @stint, @count) == (was.current, was.stint, was.count)
     and (every priority: Priority { @lanes[priority].started == was.lanes[priority].started })
     and if was.has_work {
-      @has_work and @oldest == was.oldest and @turn <= was.turn and @distance(0) == was.distance(0)
+      @has_work
+        and @oldest == was.oldest
+        and @leader() <= was.leader()
+        and @distance(0) == was.distance(0)
     }
 }
 
-// Whether the bottom half has a waiting run, which is the newest unless it had one already, and the
-// others' are as they were.
+// Whether the bottom half has a waiting run, and the others' are as they were. Unless it had one
+// already, that's the newest run, and has the bottom half's present priority.
 pub spec fn Queue.has_queued(self, work: BottomHalf, was: Queue) -> Bool {
-  work.index < was.waiting().size
-    and @waiting()
-      == was.waiting().with_item_at(work.index, was.waiting()[work.index] else was.next_ticket)
+  entry = was.entries.get(work.index) else return false
+  place = was.waiting()[work.index] else (entry.priority, was.next_ticket)
+  @waiting() == was.waiting().with_item_at(work.index, place)
 }
 
-// Whether the run that has just started is this bottom half's, and the others that `were` waiting
-// still are.
-pub spec fn Queue.has_started(self, work: BottomHalf, were: [Ticket?]) -> Bool {
+// Whether the run that has just started is this bottom half's only started run, in the lane that it
+// was queued in, and the others that `were` waiting still are.
+pub spec fn Queue.has_started(self, work: BottomHalf, were: [(Priority, Ticket)?]) -> Bool {
   @lanes[@current].started is some(run)
     and run.work == work
-    and were.get(work.index) is some(some(ticket))
-    and ticket == run.ticket
+    and (every other: Priority { other == @current or @lanes[other].started?.work != work })
+    and were.get(work.index) is some(some(place))
+    and place == (@current, run.ticket)
     and @waiting() == were.with_item_at(work.index, none)
+}
+
+// Whether this bottom half's priority is all that has changed, so that no run or report has.
+pub spec fn Queue.only_set(self, work: BottomHalf, priority: Priority, was: Queue) -> Bool {
+  entry = was.entries.get(work.index) else return false
+  @entries == was.entries.with_item_at(work.index, Entry { ..entry, priority })
+    and identical(self, Queue { ..was, entries: @entries })
 }
 
 // Whether the count has been told of just the time that the stint's run `had`. It only returns to 0

@@ -70,8 +70,11 @@ pub type Queue {
   }
   // It's the most urgent run's turn, unless that has to lend it, or the oldest one's during a
   // catch-up.
-  claim @turn
-    == if @count.is_catching_up() { @oldest } else { turn_taker(@lanes, @entries, @most_urgent) }
+  claim if @count.is_catching_up() {
+    @turn == @oldest
+  } else {
+    takes_turn(@lanes, @turn, @most_urgent)
+  }
   // A stint lasts until its run's cost ends, or a catch-up starts or ends.
   claim if @stint > 0 {
     @lanes[@current].started is some(run)
@@ -79,6 +82,9 @@ pub type Queue {
       and (@current == @oldest or not @count.is_catching_up())
   }
   claim every pub method except [end_stint] { @count == old @count }
+  claim every pub method except [add_bottom_half, set_priority] {
+    @priorities() == (old self).priorities()
+  }
 
 pub fn Queue.new(catch_up: CatchUp) -> Queue { Queue { count: CatchUpCount.new(catch_up) } }
 
@@ -93,18 +99,25 @@ inline fn Queue.check_own(self, work: BottomHalf) {
 pub fn Queue.add_bottom_half(edit self, priority: Priority, deadline: Deadline?) -> BottomHalf {
   claim @only_queued(old self) and @has_work == old @has_work and @turn == old @turn
   claim @waiting() == (old self).waiting() + [none]
-  claim result.index == (old self).waiting().size and @entries[result.index].priority == priority
+  claim result.index == (old self).waiting().size
+  claim @priorities() == (old self).priorities() + [priority]
 
   @entries.push(Entry { priority, responses: ResponseMeter.new(deadline) })
   BottomHalf { index: @entries.size - 1 }
 }
 
 pub fn Queue.priority(self, work: BottomHalf) -> Priority {
+  claim result == @priorities()[work.index]
+
   @check_own(work)
   @entries[work.index].priority
 }
 
 pub fn Queue.set_priority(edit self, work: BottomHalf, priority: Priority) {
+  claim @only_set(work, priority, old self)
+  claim @only_queued(old self) and @waiting() == (old self).waiting()
+  claim @priorities() == (old self).priorities().with_item_at(work.index, priority)
+
   @check_own(work)
   @entries[work.index].priority = priority
 }
@@ -155,7 +168,7 @@ pub inline fn Queue.start(edit self, now: Duration) -> BottomHalf? {
   proved require @has_work, @stint == 0, @cost_left(@turn, 0) == 0
   claim @is_up_to(now)
   claim result is some(work) and @has_started(work, (old self).waiting())
-  claim @is_starting() and @current == old @turn
+  claim @is_starting() and @current == old @turn and @current == (old self).leader()
   claim @distance(0) == (old self).distance(0)
   claim every priority: Priority {
     priority == @current or @lanes[priority] == (old @lanes)[priority]
@@ -194,7 +207,7 @@ pub fn Queue.end_stint(edit self, unused: Micros, now: Duration) {
   proved require @stint > 0, unused <= @stint, @is_up_to(now)
   claim @is_up_to(now)
   claim @stint == 0 and @waiting() == (old self).waiting()
-  claim unused == 0 or (@has_work and @turn == old @turn)
+  claim unused == 0 or (@has_work and @turn == old @turn and @leader() == (old self).leader())
   claim not @has_work or @distance(0) <= (old self).distance(had)
   claim every priority: Priority {
     @cost_left(priority, 0) == (old self).cost_left(priority, had)

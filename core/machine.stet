@@ -166,7 +166,7 @@ spec fn Machine.has_told_scheduler(self, was: Machine) -> Bool {
   reviews_at_once
     or (@review_at == was.review_at
       and @queue.has_work == was.queue.has_work
-      and @queue.is_outranked() == was.queue.is_outranked()
+      and (was.queue.is_outranked() or not @queue.is_outranked())
       and was.controller.masked.without(@controller.masked).is_empty()
       and (steps_at_once or (has_no_new_line and @next_step_at == was.next_step_at)))
 }
@@ -299,6 +299,7 @@ pub fn Machine.schedule(edit self, work: BottomHalf) {
 
 pub fn Machine.set_priority(edit self, work: BottomHalf, priority: Priority) {
   claim never allocates
+  claim @queue.only_set(work, priority, old @queue) and @has_told_scheduler(old self)
 
   @queue.set_priority(work, priority)
 }

@@ -229,8 +229,8 @@ pub inline fn Scheduler.step(edit self) -> Job? {
     not @clock.holds_off_interrupts(@machine.now)
   }
 
-  // A bottom half never starts while a run of its priority, such as its own last, or a handler is
-  // unfinished.
+  // A run never starts while one of its priority, or a handler, is unfinished. `started_only` says
+  // the same of its bottom half's last run, whatever priority that has.
   claim @counted_work(old self, @in_hand == :bottom_half)
   claim if result is some(:bottom_half(_)) {
     @pass.next.device() is none and @machine.free_at <= @machine.now
@@ -356,6 +356,7 @@ inline fn Scheduler.start_run(edit self) -> BottomHalf? {
   claim @can_start_job() and @is_closed_for_slice() and @reviews_in_time() and @steps_in_time()
   claim result is not none and @machine.queue.is_starting()
   claim @machine.queue.current == old @machine.queue.turn
+  claim @machine.queue.current == (old @machine).queue.leader()
   claim @started_only(old self, result) and @counted_work(old self, true)
   claim @kept_finishing(old self)
 

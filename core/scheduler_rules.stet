@@ -184,7 +184,7 @@ spec fn Scheduler.switches_left(self, time: Duration) -> Int {
   if queue.stint > 0 and not @clock.is_running(time) {
     priority_count + 1
   } else if @has_run_to_start() or queue.is_outranked() {
-    queue.turn + 1
+    queue.leader() + 1
   } else {
     0
   }
