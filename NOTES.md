@@ -1,10 +1,7 @@
 # Notes
 
 ## Open questions about the spec
-- What should happen when a bottom half is made more urgent and scheduled again, while its last run
-  is unfinished? Rule 4 keeps the new run from starting, and rule 10 keeps it from waiting for less
-  urgent work. So the unfinished run *borrows* the new one's turn, and is as urgent as that one
-  until it has finished. Setting a priority without scheduling lends nothing.
+None.
 
 ## Rules that must always hold
 1. No edge is lost. One that arrives while its line is masked or being handled is delivered later,
@@ -14,10 +11,12 @@
 4. No bottom half starts again before its last run has finished.
 5. A sensor that fires continuously can't starve the other lines. Its line is masked, and retried
    after a pause.
-6. A healthy device that shares a storming line still gets attention.
+6. A healthy device that shares a storming line still gets attention, unless a driver has masked
+   that line.
 7. Dispatch allocates nothing.
 8. With nothing else running, a line whose evenly spaced requests are at least `window` / `limit`
-   apart, and whose passes each take at most four fifths of that spacing, is never paused.
+   apart, and whose passes each take at most four fifths of that spacing, is never paused so long
+   as nothing has upset it.
 9. A line that stops resting gets at most `limit` more interrupts before it's paused, and doesn't
    get its priority back until it rests again.
 10. An unfinished run of a bottom half gives way to less urgent ones only during catch-ups, and any
@@ -40,10 +39,16 @@
   pause.
 - Settled by the owner: "about as fast" is meant for whole programs, such as the two presses. The
   10 ns that priorities add to each run of a bottom half is accepted.
+- Settled by the owner: borrowed turns are right as built, with rule 10 as it's worded. Setting a
+  priority without scheduling lends nothing. Runs that were queued with different priorities may
+  overlap.
+- Settled by the owner: a driver's mask stops polls on purpose, so rule 6 is about lines that no
+  driver has masked.
+- Settled by the owner: rule 8 is about a line that nothing has upset.
 - Masking a line doesn't cut short a pass that has begun, so its later handlers are still called.
 - A device that's attached while its line's handlers are running is called in that same pass.
-- A driver's mask stops polls too, and counts as quiet time if the line rested meanwhile. Unmasking
-  doesn't end a storm's pause.
+- A driver's mask counts as quiet time if the line rested meanwhile. Unmasking doesn't end a storm's
+  pause.
 - A level that falls before it's served is forgotten. `lower` does nothing on an edge line.
 - A bottom half that's scheduled while it's running or suspended runs once more, behind the runs of
   its present priority that are already queued. Its unfinished run only borrows the turn once those
