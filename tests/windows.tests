@@ -3,14 +3,15 @@
 import irq { Device, Dispatcher, LineReport, StormPolicy }
 import ./drivers { Diary, only_looks, serves }
 
-// Raises a device at each multiple of `period` from now on, and runs until `end`.
+// Raises a device `phase` after each multiple of `period` from now on, and runs until `end`.
 fn pulse_until(
   edit dispatcher: Dispatcher<Diary>,
   device: Device,
   period: Duration,
   end: Duration,
+  phase: Duration = 0s,
 ) {
-  var diary = Diary(), time = period * dispatcher.now().micros().ceil_div(period.micros())
+  var diary = Diary(), time = period * dispatcher.now().micros().ceil_div(period.micros()) + phase
   while time < end {
     dispatcher.run_until(time, edit diary)
     dispatcher.raise(device)
@@ -105,4 +106,96 @@ test "a rest during a pause doesn't end the trial after it" {
   expect diary == ["stuck 0", "stuck 10", "slow 110", "stuck 210", "stuck 220"]
   expect dispatcher.line_report(line)
     == LineReport { health: :paused, interrupts: 4, polls: 0, storms: 2 }
+}
+
+test "an encoder that's masked at first isn't paused afterwards" {
+  (limit, cost, period, unmasked_at, counts) =
+    each((8, 5us, 130us, 1030us, (7693, 7686, 7)), (32, 72us, 90us, 1000us, (11_112, 11_101, 11)))
+  var dispatcher = Dispatcher<Diary>.new()
+  line = dispatcher.add_line(0, :edge, StormPolicy { limit })
+  encoder = dispatcher.attach(line, serves(_, _, _, "encoder", cost))
+
+  dispatcher.mask(encoder)
+  pulse_until(edit dispatcher, encoder, period, unmasked_at)
+  dispatcher.unmask(encoder)
+  pulse_until(edit dispatcher, encoder, period, 1s)
+  waits = dispatcher.waits(encoder)
+  expect dispatcher.line_report(line)
+    == LineReport { health: :healthy, interrupts: counts.1, polls: 0, storms: 0 }
+  expect (waits.requests, waits.served, waits.merged) == counts
+}
+
+test "one extra pulse doesn't get a busy encoder paused" {
+  var dispatcher = Dispatcher<Diary>.new()
+  line = dispatcher.add_line(0, :edge)
+  encoder = dispatcher.attach(line, serves(_, _, _, "encoder", 72us))
+
+  pulse_until(edit dispatcher, encoder, 90us, 1000us)
+  dispatcher.raise(encoder)
+  pulse_until(edit dispatcher, encoder, 90us, 1s)
+  expect dispatcher.line_report(line)
+    == LineReport { health: :healthy, interrupts: 11_113, polls: 0, storms: 0 }
+  expect dispatcher.waits(encoder).requests == 11_113 and dispatcher.waits(encoder).served == 11_113
+}
+
+test "a busy gauge's line passes its retry once the sensor beside it has let go" {
+  var dispatcher = Dispatcher<Diary>.new()
+  line = dispatcher.add_line(0, :level)
+  sensor = dispatcher.attach(line, only_looks(_, _, _, "sensor", 1us))
+  gauge = dispatcher.attach(line, serves(_, _, _, "gauge", 71us))
+
+  dispatcher.raise(sensor)
+  pulse_until(edit dispatcher, gauge, 90us, 5040us)
+  dispatcher.lower(sensor)
+  pulse_until(edit dispatcher, gauge, 90us, 1s)
+  expect dispatcher.line_report(line)
+    == LineReport { health: :healthy, interrupts: 10_896, polls: 35, storms: 1 }
+  expect dispatcher.waits(gauge).merged == 188
+}
+
+test "an encoder that's near its limit isn't paused for waiting out a stuck sensor's retries" {
+  (sensor_cost, limit, period, phase, storms, counts) =
+    each((29us, 32, 32us, 10us, 48, (31_250, 31_222)), (50us, 13, 80us, 0us, 47, (12_500, 12_480)))
+  var dispatcher = Dispatcher<Diary>.new()
+  stuck = dispatcher.add_line(0, :level)
+  line = dispatcher.add_line(1, :edge, StormPolicy { limit })
+  dispatcher.raise(dispatcher.attach(stuck, only_looks(_, _, _, "stuck", sensor_cost)))
+  encoder = dispatcher.attach(line, serves(_, _, _, "encoder", 3us))
+
+  pulse_until(edit dispatcher, encoder, period, 1s, phase)
+  expect dispatcher.line_report(line).storms == 0
+  expect dispatcher.line_report(stuck).storms == storms
+  expect (dispatcher.waits(encoder).requests, dispatcher.waits(encoder).served) == counts
+}
+
+// Raises a lone line, with a limit of 2 and a 40us handler, at these times. Returns its calls and
+// its report just after the last.
+fn after_pulses(times: [Duration]) -> (Text, LineReport) {
+  var dispatcher = Dispatcher<Diary>.new(), diary = Diary()
+  line = dispatcher.add_line(0, :edge, StormPolicy { limit: 2 })
+  device = dispatcher.attach(line, serves(_, _, _, "a", 40us))
+  for time in times {
+    dispatcher.run_until(time, edit diary)
+    expect dispatcher.line_report(line).health == :healthy
+    dispatcher.raise(device)
+  }
+
+  dispatcher.run_until(dispatcher.now() + 1us, edit diary)
+  (diary.join(", "), dispatcher.line_report(line))
+}
+
+test "a window has no spare without both a delayed interrupt and a long enough gap" {
+  paused = LineReport { health: :paused, interrupts: 2, polls: 0, storms: 1 }
+  expect after_pulses([0us, 50us, 100us]) == ("a 0, a 50", paused)
+  expect after_pulses([0us, 10us, each(85us, 89us)]) == ("a 0, a 40", paused)
+}
+
+test "the interrupt after a spare has to end the window" {
+  expect after_pulses([0us, 10us, 90us, 200us])
+    == ("a 0, a 40, a 90", LineReport { health: :paused, interrupts: 3, polls: 0, storms: 1 })
+  expect after_pulses([0us, 10us, 90us, 1000us])
+    == (
+      "a 0, a 40, a 90, a 1000",
+      LineReport { health: :healthy, interrupts: 4, polls: 0, storms: 0 },
+    )
 }
