@@ -28,6 +28,9 @@ None.
 13. Changing a priority never loses a run or adds one, and the reports count each run once.
 14. A program that changes no priority gets the same calls at the same times, and is about as fast,
     as it would if priorities couldn't change.
+15. A line such as rule 8 describes, with a limit of 6 or more, is paused once at most after a mask
+    or a burst of extra requests has ended.
+16. No window delivers more than `limit` interrupts and one spare.
 
 ## Other rules that a user would notice
 - Settled by the owner: lines that keep within their limits may starve those below them. Someone

@@ -50,6 +50,7 @@ type PlainLine {
   plan: LinePlan,
   devices: List<Int> = [],
   has_edge: Bool = false,
+  has_kept_asking: Bool = false,  // Without a break, since before this microsecond.
   health: Health = :healthy,
   has_rested: Bool = false,
   gap_start: Int = 0,
@@ -59,6 +60,9 @@ type PlainLine {
   busy: Int = 0,
   quiet: Int = 0,
   count: Int = 0,
+  delayed_count: Int = 0,
+  pass_lengths: List<Int> = [],  // Of the window's interrupts.
+  quiet_gaps: List<Int> = [],    // The quiet time that followed each of those.
   interrupts: Int = 0,
   polls: Int = 0,
   storms: Int = 0,
@@ -155,6 +159,8 @@ fn Model.act(edit self, action: Action) {
       }
 
       driver.is_high = false
+      at = @scenario.devices[device].line
+      if not @is_asking(@lines[at]) { @lines[at].has_kept_asking = false }
     }
     :mask(device) => @devices[device].is_masking = true
     :unmask(device) => @devices[device].is_masking = false
@@ -204,6 +210,22 @@ fn Model.choose(self) -> (Int, Bool)? {
 
 fn PlainLine.start_window(edit self, start: Int) {
   (@window_start, @count, @busy, @quiet) = (start, 0, 0, 0)
+  (@delayed_count, @pass_lengths, @quiet_gaps) = (0, [], [])
+}
+
+fn PlainLine.has_earned_spare(self) -> Bool {
+  for at, gap in @quiet_gaps {
+    if gap * 4 >= @pass_lengths[at] { return @delayed_count > 0 }
+  }
+
+  false
+}
+
+// Counts a microsecond of one of the line's interrupts.
+fn PlainLine.handle(edit self) {
+  policy = @plan.storm else return
+  @pass_lengths[@count - 1] += 1
+  if @count > policy.limit { @quiet += 1 } else { @busy += 1 }
 }
 
 fn Model.try_pass(edit self, at: Int, is_in_round: Bool) {
@@ -213,7 +235,9 @@ fn Model.try_pass(edit self, at: Int, is_in_round: Bool) {
   } else {
     if line.plan.storm is some(policy) {
       if line.window_start is some(start) {
-        if line.has_rested { line.quiet += @now - line.gap_start }
+        quiet = if line.has_rested { @now - line.gap_start } else { 0 }
+        line.quiet += quiet
+        if line.count > 0 { line.quiet_gaps.push(quiet) }
         if (@now - start) * 1us >= policy.window
             and line.has_rested
             and line.quiet * 4 >= line.busy {
@@ -225,16 +249,20 @@ fn Model.try_pass(edit self, at: Int, is_in_round: Bool) {
       }
 
       line.count += 1
-      if line.count > policy.limit {
+      is_spare = line.count - 1 == policy.limit and line.has_earned_spare()
+      if line.count > policy.limit and not is_spare {
         line.health = :paused
         line.retry_at = min(@now + policy.pause.micros(), end_of_time)
         line.poll_at = @now + policy.poll_interval.micros()
         line.storms += 1
         return
       }
+
+      line.delayed_count += Int(line.has_kept_asking)
+      line.pass_lengths.push(0)
     }
 
-    line.has_edge = false
+    if line.has_edge { (line.has_edge, line.has_kept_asking) = (false, false) }
     line.interrupts += 1
   }
 
@@ -331,13 +359,14 @@ fn Model.tick(edit self) {
 
   if @handler_left > 0 {
     @handler_left -= 1
-    if @current_line is some(at) and @lines[at].health != :paused { @lines[at].busy += 1 }
+    if @current_line is some(at) and @lines[at].health != :paused { @lines[at].handle() }
   } else if @next_run() is some(at) {
     @work_on(at)
     if @held_up > 0 { @work_done += 1 }
     if @work_done * 1us == @scenario.share.slice { (@held_up, @work_done) = (0, 0) }
   }
 
+  for at in 0..@lines.size { @lines[at].has_kept_asking = @is_asking(@lines[at]) }
   @now += 1
 }
 
