@@ -63,5 +63,7 @@ None.
 - A wait runs from the first request that hasn't been served to the start of the driver's code. A
   level device that stays high has made one request, however often its handler is called.
 - The longest wait includes requests that were withdrawn or are still waiting. The mean doesn't.
+- A level line that falls and rises again at the same moment has had a break, so an interrupt that
+  starts at that moment isn't delayed.
 - A poll's time counts in no window, even if the poll outlasts the pause.
 - A line is reported as on trial until its next interrupt shows that it has calmed down.

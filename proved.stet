@@ -26,12 +26,13 @@ pub fn spares_even_requests(
       watch.window == storms.Window {}
     } else {
       elapsed == watch.window.count * spacing
+        and not watch.window.has_delay
         and 5 * watch.window.busy <= 4 * elapsed
         and watch.window.busy + watch.window.quiet + now - watch.counted_until.micros() == elapsed
     }
 
     if spacing > end_of_time.micros() - now { break }
-    if not guard.admit(line, now * 1us, has_rested: true) { return false }
+    if not guard.admit(line, now * 1us, has_rested: true, is_delayed: false) { return false }
     guard.end_interrupt(line, (now + cost) * 1us)
     now += spacing
   }

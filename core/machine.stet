@@ -36,6 +36,7 @@ type Wire {
   last: Link = Link {},
   asserting_count: Size = 0,
   masking_count: Size = 0,
+  asking_since: Duration = 0s,  // This only means something while the line is asking.
 }
 
 // What a device puts on its line. One on an edge line only ever pulses.
@@ -126,6 +127,9 @@ pub type Machine {
   }
   claim @free_at <= @closed_until
   claim every line: LineNumber { not @unrested.has(line) or @has_devices(line) }
+  claim every method except [raise] {
+    every line: LineNumber { @asking_since(line) == (old self).asking_since(line) }
+  }
   // The methods that change a device each say how.
   claim every method except [raise, lower, set_masking, serve, add_device] { @pins == old @pins }
   // So do those that change the bottom halves' runs.
@@ -218,6 +222,11 @@ pub fn Machine.raise(edit self, device: Device) {
     @pins[device.index].signal == :high
   }
 
+  claim every line: LineNumber {
+    starts_asking = line == was.line and not (old @controller).asking().has(line)
+    @asking_since(line) == if starts_asking { @now } else { (old self).asking_since(line) }
+  }
+
   @check_own(device)
   edit pin = @pins[device.index]
   line = pin.line
@@ -233,6 +242,7 @@ pub fn Machine.raise(edit self, device: Device) {
     @controller.set_level(line, true)
   }
 
+  @wires[line].asking_since = @now
   @request_step()
 }
 
@@ -273,6 +283,9 @@ pub fn Machine.set_masking(edit self, device: Device, is_masking: Bool) {
 // pass has started while this line wasn't asking. A break at any other time is of no use to the
 // other lines, so a sensor that took only those could starve them.
 internal fn Machine.has_rested(self, line: LineNumber) -> Bool { not @unrested_lines().has(line) }
+
+// Since when a line that's asking has done so without a break.
+internal fn Machine.asking_since(self, line: LineNumber) -> Duration { @wires[line].asking_since }
 
 // Has the scheduler look again, as soon as no handler is running.
 internal fn Machine.request_step(edit self) { @step_at(@now) }

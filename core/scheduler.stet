@@ -640,7 +640,8 @@ inline fn Scheduler.admit(edit self, line: LineNumber) -> Bool {
       and @machine.paused_lines() == (old @machine).paused_lines()
   }
 
-  if not @guard.admit(line, @machine.now, @machine.has_rested(line)) {
+  is_delayed = @machine.asking_since(line) < @machine.now
+  if not @guard.admit(line, @machine.now, @machine.has_rested(line), is_delayed) {
     var paused = @machine.paused_lines()
     paused.add(line)
     @machine.set_paused(paused)

@@ -291,11 +291,12 @@ spec fn Scheduler.has_rested_in_gap(self, line: LineNumber, time: Duration) -> B
   @machine.has_rested(line) and not @has_outlasted_pause(line, time)
 }
 
-// An interrupt is delivered if it's within the limit, and otherwise the line is paused until its
-// time is up.
+// An interrupt is delivered if it's within the limit or is a spare, and otherwise the line is
+// paused until its time is up.
 spec fn Scheduler.kept_policy(self, was: Scheduler, line: LineNumber, is_delivered: Bool) -> Bool {
   (before, after) = (was.guard.watches[line], @guard.watches[line])
   has_rested = was.has_rested_in_gap(line, @machine.now)
+  is_delayed = was.machine.asking_since(line) < @machine.now
   is_paused = @machine.controller.paused.has(line)
   after.policy == before.policy
     and if was.is_paused_at(line, @machine.now) {
@@ -310,7 +311,7 @@ spec fn Scheduler.kept_policy(self, was: Scheduler, line: LineNumber, is_deliver
     } else if is_delivered {
       not is_paused
         and not before.would_storm(@machine.now, has_rested)
-        and after.has_counted(before, @machine.now, has_rested)
+        and after.has_counted(before, @machine.now, has_rested, is_delayed)
     } else if is_paused {
       @has_just_paused(was, line)
     } else {
@@ -325,6 +326,7 @@ spec fn Scheduler.only_woke(self, was: Scheduler, line: LineNumber) -> Bool {
     and @machine.controller.paused.has(line) == was.is_paused_at(line, @machine.now)
     and @guard.suspect.has(line) == was.guard.suspect.has(line)
     and @machine.has_rested(line) == was.has_rested_in_gap(line, @machine.now)
+    and @machine.asking_since(line) == was.machine.asking_since(line)
     and after == before
     and (if was.machine.controller.paused.has(line) { before.window.count == 0 })
 }
@@ -383,16 +385,21 @@ spec fn Scheduler.noted_rests(self, was: Scheduler, has_started: Bool) -> Bool {
 }
 
 // Whether the end of the latest pass is all that has changed its line's watch. An interrupt's time
-// counts against its window. A paused line's pass is a poll, whose time doesn't.
+// counts against its window, unless it's a spare, whose time is quiet. A paused line's pass is a
+// poll, whose time is neither.
 spec fn Scheduler.has_ended_pass(self, before: Watch, after: Watch) -> Bool {
   end = @machine.free_at
   if @machine.controller.paused.has(@pass.line) {
     poll_at = end + before.policy.poll_interval
     after == Watch { ..before, counted_until: max(before.counted_until, end), poll_at }
   } else {
+    time = end.micros() - before.counted_until.micros()
+    is_spare = before.window.count == before.policy.limit + 1
     after == Watch { ..before, counted_until: end, window: after.window }
-      and after.window == Window { ..before.window, busy: after.window.busy }
-      and after.window.busy == before.window.busy + end.micros() - before.counted_until.micros()
+      and after.window
+        == Window { ..before.window, busy: after.window.busy, quiet: after.window.quiet }
+      and after.window.busy == before.window.busy + (if is_spare { 0 } else { time })
+      and after.window.quiet == before.window.quiet + (if is_spare { time } else { 0 })
   }
 }
 

@@ -11,6 +11,10 @@ import ./lines { LineNumber, LineSet, line_count }
 // with slow handlers would never reach the limit, however much of the processor it took. A line
 // rests when another's pass starts while it isn't asking, or there's time that no line wants. All
 // of a gap between its passes is quiet if it rested in that gap, and otherwise none of it is.
+//
+// A delay can crowd a healthy line's requests together. So a window gets one spare interrupt beyond
+// `limit`, if one of its interrupts was delayed, and one of its passes was followed by a quiet gap
+// at least a quarter as long. The spare's pass counts as quiet time.
 pub data StormPolicy {
   limit: Int = 32,
   window: Duration = 1ms,
@@ -41,8 +45,10 @@ pub type Micros = Int where 0 <= it <= 1 << 60
 pub data Window {
   start: Duration = -end_of_time,
   count: Int = 0,
-  busy: Micros = 0,   // What the passes of its interrupts took.
-  quiet: Micros = 0,  // The gaps that the line rested in.
+  busy: Micros = 0,            // What the passes of its interrupts took, apart from a spare's.
+  quiet: Micros = 0,           // The gaps that the line rested in, and a spare's pass.
+  has_delay: Bool = false,     // One of its interrupts was delayed.
+  has_long_gap: Bool = false,  // One of its passes had a quiet gap after it, a quarter as long.
 }
 
 pub data Watch {
@@ -52,6 +58,7 @@ pub data Watch {
   // When the line's present gap starts, or its pass if it's being handled. The window has been told
   // of all the time before that.
   counted_until: Duration = 0s,
+  delivered_at: Duration = 0s,  // When its latest interrupt started.
   retry_at: Duration = 0s,
   poll_at: Duration = 0s,
   interrupts: Int = 0,
@@ -66,8 +73,13 @@ pub type StormGuard {
   pub readonly next_alarm: Duration = end_of_time,  // `wake` has nothing to do before this.
   next_retry: Duration = end_of_time,               // When the first pause runs out.
 }
-  // No window has had more interrupts than its line's limit.
-  claim every watch in @watches { 0 <= watch.window.count <= watch.policy.limit }
+  // No window has had more interrupts than its line's limit and one spare.
+  claim every watch in @watches { 0 <= watch.window.count <= watch.policy.limit + 1 }
+  // No line can have more than its limit from now on, unless it rests.
+  claim every watch in @watches { 0 <= watch.left_without_rest() <= watch.policy.limit }
+  claim every watch in @watches {
+    if watch.window.has_long_gap { watch.window.count >= 2 }
+  }
   claim every watch in @watches {
     watch.window.busy + watch.window.quiet <= watch.counted_until.micros()
   }
@@ -92,22 +104,45 @@ pub spec fn Watch.ends_window(self, now: Duration, has_rested: Bool) -> Bool {
     and 4 * @quiet_with(now, has_rested) >= @window.busy
 }
 
-// Whether it would be one too many.
+// Whether one of the window's passes has been followed by a quiet gap at least a quarter as long.
+spec fn Watch.has_long_gap_with(self, now: Duration, has_rested: Bool) -> Bool {
+  gap = now.micros() - @counted_until.micros()
+  pass = @counted_until.micros() - @delivered_at.micros()
+  @window.has_long_gap or (@window.count > 0 and has_rested and 4 * gap >= pass)
+}
+
+// Whether an interrupt at `now` would be one too many, and not the window's spare.
 pub spec fn Watch.would_storm(self, now: Duration, has_rested: Bool) -> Bool {
-  not @ends_window(now, has_rested) and @window.count + 1 > @policy.limit
+  is_spare =
+    @window.count == @policy.limit and @window.has_delay and @has_long_gap_with(now, has_rested)
+  not @ends_window(now, has_rested) and @window.count + 1 > @policy.limit and not is_spare
 }
 
 // Whether it has been counted, in the window that it belongs to.
-pub spec fn Watch.has_counted(self, was: Watch, now: Duration, has_rested: Bool) -> Bool {
+pub spec fn Watch.has_counted(
+  self,
+  was: Watch,
+  now: Duration,
+  has_rested: Bool,
+  is_delayed: Bool,
+) -> Bool {
   @counted_until == now
+    and @delivered_at == now
     and if was.ends_window(now, has_rested) {
-      @window == Window { start: now, count: 1 }
+      @window == Window { start: now, count: 1, has_delay: is_delayed }
     } else {
       @window.start == was.window.start
         and @window.count == was.window.count + 1
         and @window.busy == was.window.busy
         and @window.quiet == was.quiet_with(now, has_rested)
+        and @window.has_delay == (was.window.has_delay or is_delayed)
+        and @window.has_long_gap == was.has_long_gap_with(now, has_rested)
     }
+}
+
+// The most interrupts that the line can still have, if it never rests again.
+spec fn Watch.left_without_rest(self) -> Int {
+  @policy.limit + Int(@window.has_long_gap) - @window.count
 }
 
 pub spec fn Watch.kept_window(self, was: Watch) -> Bool {
@@ -126,12 +161,13 @@ pub inline fn StormGuard.admit(
   line: LineNumber,
   now: Duration,
   has_rested: Bool,
+  is_delayed: Bool,
 ) -> Bool {
   spec was = old @watches[line]
   proved require @watches[line].counted_until <= now
   claim result == not was.would_storm(now, has_rested)
   claim if result {
-    @watches[line].has_counted(was, now, has_rested)
+    @watches[line].has_counted(was, now, has_rested, is_delayed)
   } else {
     @suspect.has(line)
       and @watches[line].retry_at == now + was.policy.pause
@@ -142,21 +178,29 @@ pub inline fn StormGuard.admit(
   // A line that doesn't rest never gets a new window, however slow its handlers are.
   claim if result and not has_rested { @watches[line].window.count == was.window.count + 1 }
 
+  // Even with a spare, it gets at most `limit` interrupts after its last rest.
+  claim if result {
+    @watches[line].left_without_rest()
+      < if has_rested { was.policy.limit } else { was.left_without_rest() }
+  }
+
   // The first interrupt after a pause is always delivered, so a retry can't be put off for good.
   claim if was.window.count == 0 { result }
 
   edit watch = @watches[line]
   if watch.is_window_over(now, has_rested) {
     watch.window = Window { start: now }
-  } else if watch.window.count >= watch.policy.limit {
+  } else if watch.window.count >= watch.policy.limit and not watch.has_spare(now, has_rested) {
     @pause(line, now)
     return false
   } else if has_rested {
+    if watch.is_gap_long(now) { watch.window.has_long_gap = true }
     watch.window.quiet += watch.uncounted(now)
   }
 
+  if is_delayed { watch.window.has_delay = true }
   watch.window.count += 1
-  watch.counted_until = now
+  (watch.counted_until, watch.delivered_at) = (now, now)
   watch.interrupts += 1
   true
 }
@@ -177,6 +221,21 @@ fn Watch.is_window_over(self, now: Duration, has_rested: Bool) -> Bool {
   now.micros() - @window.start.micros() >= @policy.window.micros()
     and has_rested
     and 4 * (@window.quiet + @uncounted(now)) >= @window.busy
+}
+
+fn Watch.has_spare(self, now: Duration, has_rested: Bool) -> Bool {
+  proved require 0s <= @counted_until <= now
+
+  @window.count == @policy.limit
+    and @window.has_delay
+    and (@window.has_long_gap or (has_rested and @is_gap_long(now)))
+}
+
+// The gap after a pause follows none of its window's passes, so it doesn't count.
+fn Watch.is_gap_long(self, now: Duration) -> Bool {
+  proved require 0s <= @counted_until <= now
+
+  @window.count > 0 and 4 * @uncounted(now) >= @counted_until.micros() - @delivered_at.micros()
 }
 
 fn Watch.uncounted(self, now: Duration) -> Int { now.micros() - @counted_until.micros() }
@@ -219,7 +278,9 @@ pub fn StormGuard.end_interrupt(edit self, line: LineNumber, now: Duration) {
   proved require @watches[line].counted_until <= now
 
   edit watch = @watches[line]
-  watch.window.busy += watch.uncounted(now)
+  time = watch.uncounted(now)
+  is_spare = watch.window.count > watch.policy.limit
+  if is_spare { watch.window.quiet += time } else { watch.window.busy += time }
   watch.counted_until = now
 }
 
