@@ -1,4 +1,4 @@
-import irq { BottomHalf, Call, Cost, Cpu, Dispatcher, Share }
+import irq { BottomHalf, Call, Cost, Cpu, Dispatcher, Responses, Share }
 import ./drivers { Diary, only_looks, serves, works }
 
 fn defers(edit diary: Diary, edit cpu: Cpu, call: Call, work: BottomHalf) -> Cost {
@@ -68,4 +68,36 @@ test "interrupts aren't held off for a bottom half that gets its share in the ga
   }
 
   expect dispatcher.waits(device).served == 20 and dispatcher.waits(device).longest == 0us
+}
+
+test "the rest of a handler uses up the patience of a run that the program schedules during it" {
+  var dispatcher = Dispatcher<Diary>.new(), diary = Diary()
+  brake = dispatcher.add_bottom_half(works(_, _, _, "brake", 50us), 0, 600us)
+  a = dispatcher.attach(dispatcher.add_line(0, :edge), serves(_, _, _, "a", 500us))
+  b = dispatcher.attach(dispatcher.add_line(1, :edge), serves(_, _, _, "b", 500us))
+  for device in [a, b] { dispatcher.raise(device) }
+
+  (scheduled_at, calls, longest, late) = each(
+    (50us, "a 0, brake 500, b 550", 500us, 0),
+    (100us, "a 0, brake 500, b 550", 450us, 0),
+    (101us, "a 0, b 500, brake 1000", 949us, 1),
+  )
+  dispatcher.run_until(scheduled_at, edit diary)
+  dispatcher.schedule(brake)
+  dispatcher.run_until(1s, edit diary)
+  expect diary.join(", ") == calls
+  expect dispatcher.responses(brake) == Responses { finished: 1, longest, late }
+}
+
+test "a run that the program schedules during a stuck line's pass waits for no pass too many" {
+  (cost, scheduled_at, start) = each((300us, 100us, "brake 600"), (30us, 1us, "brake 420"))
+  var dispatcher = Dispatcher<Diary>.new(), diary = Diary()
+  brake = dispatcher.add_bottom_half(works(_, _, _, "brake", 50us), 0, 600us)
+  line = dispatcher.add_line(0, :level)
+  dispatcher.raise(dispatcher.attach(line, only_looks(_, _, _, "stuck", cost)))
+
+  dispatcher.run_until(scheduled_at, edit diary)
+  dispatcher.schedule(brake)
+  dispatcher.run_until(1ms, edit diary)
+  expect diary.filter(entry => entry.starts_with("brake")).join(", ") == start
 }
