@@ -291,7 +291,6 @@ fn Model.start_handler(edit self) {
   @read_responses()
   for action in turn.actions { @act(action) }
   @handler_left = turn.cost
-  if @has_work() { @held_up += turn.cost }
 }
 
 fn Model.start_work(edit self, at: Int) {
@@ -359,6 +358,7 @@ fn Model.tick(edit self) {
 
   if @handler_left > 0 {
     @handler_left -= 1
+    if @has_work() { @held_up += 1 }
     if @current_line is some(at) and @lines[at].health != :paused { @lines[at].handle() }
   } else if @next_run() is some(at) {
     @work_on(at)

@@ -18,6 +18,7 @@ type Run {
 type History {
   runs: List<Run> = [],     // In the order that they were queued.
   is_handling: List<Bool>,  // For each microsecond.
+  pass_starts: List<Int> = [],
 }
 
 fn History.unfinished(self) -> List<Int> {
@@ -53,7 +54,10 @@ fn watch(take scenario: Scenario) -> History {
         edit run = history.runs[history.waiting(work) else panic("nothing scheduled that run")]
         (run.started_at, run.cost, run.unfinished_at_start) = (time, cost, unfinished)
       }
-      :handled(time, _, _, _, cost) => {
+      :handled(time, device, _, _, cost) => {
+        line = scenario.devices[device].line
+        is_first = scenario.devices.find_where(plan => plan.line == line) == device
+        if is_first { history.pass_starts.push(time) }
         for busy in time..min(time + cost, scenario.end) { history.is_handling[busy] = true }
       }
       :responded(time, reports) => for work, report in reports {
@@ -132,6 +136,21 @@ test "a run only starts ahead of a more urgent one, or an older equal, if it's t
       if (history.runs[other].priority, other) < (run.priority, at) {
         expect run.unfinished_at_start[0] == at
       }
+    }
+  }
+}
+
+test "whoever scheduled a run, no pass starts once handlers have kept it out for its patience" (
+  seed: u64,
+) {
+  scenario = fixed_and_changing(seed)
+  history = watch(scenario)
+  for start in history.pass_starts {
+    since = start - scenario.share.patience.micros()
+    if history.runs.any(
+      run => run.queued_at <= since and start < (run.finished_at else scenario.end)
+    ) {
+      expect history.free_time(since, start) > 0
     }
   }
 }
