@@ -160,7 +160,7 @@ pub fn Dispatcher.raise(edit self, device: Device) { @cpu.raise(device) }
 pub fn Dispatcher.lower(edit self, device: Device) { @cpu.lower(device) }
 pub fn Dispatcher.mask(edit self, device: Device) { @cpu.mask(device) }
 pub fn Dispatcher.unmask(edit self, device: Device) { @cpu.unmask(device) }
-pub fn Dispatcher.schedule(edit self, work: BottomHalf) { @cpu.schedule(work) }
+pub fn Dispatcher.schedule(edit self, work: BottomHalf) { @cpu.scheduler.schedule(work) }
 pub fn Dispatcher.priority(self, work: BottomHalf) -> Priority { @cpu.priority(work) }
 pub fn Dispatcher.waits(self, device: Device) -> Waits { @cpu.waits(device) }
 

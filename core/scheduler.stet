@@ -54,7 +54,9 @@ pub type Scheduler {
     @guard.suspect == old @guard.suspect and @guard.poll_due == old @guard.poll_due
   }
   claim every pub method except [step, charge_handler, add_line] { @guard == old @guard }
-  claim every pub method except [step, charge_handler, charge_bottom_half] { @clock == old @clock }
+  claim every pub method except [step, schedule, charge_handler, charge_bottom_half] {
+    @clock == old @clock
+  }
 
 // One call of each of a line's handlers, in the order that they were attached. Nothing interrupts
 // a pass, and masking its line doesn't cut it short, since the later handlers would miss the edge.
@@ -116,6 +118,30 @@ pub fn Scheduler.add_bottom_half(edit self, priority: Priority, deadline: Deadli
   claim @is_between_jobs() and @was_only_driven(old self)
 
   @machine.add_bottom_half(priority, deadline)
+}
+
+// Schedules for the program, which unlike a driver can do that after a handler has been charged for
+// and before it ends.
+pub fn Scheduler.schedule(edit self, work: BottomHalf) {
+  spec end = (old @machine).free_at.micros()
+  spec rest = end - (old @machine).now.micros()
+  proved require @is_between_jobs()
+  claim never allocates
+  claim @is_between_jobs() and @machine.queue.has_queued(work, old @machine.queue)
+  claim @was_only_driven(Scheduler { ..old self, clock: @clock })
+  claim @work_left() == (old self).work_left()
+
+  // The rest of that handler uses up patience, unless it has done so already for an earlier run.
+  claim if rest > 0 and not old @machine.queue.has_work {
+    @clock.slice_left(end) == @clock.share.slice.micros()
+      and @clock.patience_left(end) == max(@clock.share.patience.micros() - rest, 0)
+  } else {
+    @clock == old @clock
+  }
+
+  (now, had_work) = (@machine.now, @machine.queue.has_work)
+  @machine.schedule(work)
+  if now < @machine.free_at and not had_work { @clock.hold_up(now, @machine.free_at - now) }
 }
 
 pub fn Scheduler.responses(self, work: BottomHalf) -> Responses {

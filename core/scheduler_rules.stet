@@ -45,7 +45,7 @@ spec fn Scheduler.is_consistent(self) -> Bool {
   is_mid_pass = @pass.next.device() is not none or @in_hand == :handler
   polling: LineNumber? = if is_mid_pass and @pass.kind == :poll { @pass.line } else { none }
   @guard.keeps_watch(@machine.controller.paused, polling)
-    and (@machine.queue.has_work or not @clock.is_running(@free_from()))
+    and (@machine.queue.has_work or @clock.is_idle(@machine.now.micros()))
     and (@free_from() == end_of_time or @clock.is_within_limits(@free_from().micros()))
     and (@free_from() == end_of_time or @work_left() <= @machine.queue.stint)
     and (if @pass.next.device() is some(next) { @machine.is_on(next.index, @pass.line) })

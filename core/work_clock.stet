@@ -32,6 +32,10 @@ pub spec fn WorkClock.patience_left(self, time: Int) -> Int {
   if @slice_left(time) == 0 { 0 } else { max(@share.patience.micros() - @held_up, 0) }
 }
 
+pub spec fn WorkClock.is_idle(self, time: Int) -> Bool {
+  @work_left(time) == 0 and @slice_left(time) == 0
+}
+
 // Whether no more is left than one job can cost, and than one slice.
 pub spec fn WorkClock.is_within_limits(self, time: Int) -> Bool {
   @work_left(time) <= 1 << 60 and @slice_left(time) <= @share.slice.micros()
