@@ -1,4 +1,5 @@
-import irq { BottomHalf, Call, Cost, Cpu, Device, Dispatcher, LineReport, StormPolicy, Trigger }
+import irq { BottomHalf, Call, Cost, Cpu, Device, Dispatcher, Line, LineReport }
+import irq { StormPolicy, Trigger }
 import ./drivers { Diary, only_looks, serves, works }
 
 const strict = StormPolicy { limit: 2, window: 50us, pause: 100us }
@@ -188,6 +189,43 @@ test "a line that has calmed down gets its priority back" {
   dispatcher.raise(sensor)
   dispatcher.run_until(time + 1us, edit diary)
   expect dispatcher.line_report(line).health == if time == 170us { :healthy } else { :on_trial }
+}
+
+// Adds line 0, whose sensor sticks for the first 5ms. It's paused from 256us to 20,256us.
+fn add_mended_sensor(edit dispatcher: Dispatcher<Diary>) -> (Line, Device) {
+  var diary = Diary()
+  line = dispatcher.add_line(0, :level)
+  sensor = dispatcher.attach(line, only_looks(_, _, _, "sensor", 8us))
+  dispatcher.raise(sensor)
+  dispatcher.run_until(5ms, edit diary)
+  dispatcher.lower(sensor)
+  (line, sensor)
+}
+
+test "a trial ends as soon as its window could, without another interrupt" {
+  var dispatcher = Dispatcher<Diary>.new(), diary = Diary()
+  (line, _) = add_mended_sensor(edit dispatcher)
+  dispatcher.run_until(21_255us, edit diary)
+  expect dispatcher.line_report(line).health == :on_trial
+  dispatcher.run_until(21_256us, edit diary)
+  expect dispatcher.line_report(line).health == :healthy
+}
+
+test "a line has its priority for its very first interrupt after a trial, but not during one" {
+  var dispatcher = Dispatcher<Diary>.new(), earlier = Diary(), diary = Diary()
+  (_, sensor) = add_mended_sensor(edit dispatcher)
+  a = dispatcher.attach(dispatcher.add_line(1, :edge), serves(_, _, _, "a", 50us))
+  b = dispatcher.attach(dispatcher.add_line(2, :edge), serves(_, _, _, "b", 50us))
+
+  (time, first_calls) = each(
+    (21_000us, "a 21000, b 21050, sensor 21100, "),
+    (30_000us, "sensor 30000, "),
+    (1h, "sensor 3600000000, "),
+  )
+  dispatcher.run_until(time, edit earlier)
+  for device in [sensor, a, b] { dispatcher.raise(device) }
+  dispatcher.run_until(time + 1ms, edit diary)
+  expect diary.join(", ").starts_with(first_calls)
 }
 
 test "polls of 63 storming lines can't fill the processor, and none of them is left out" {
