@@ -213,6 +213,16 @@ fn PlainLine.start_window(edit self, start: Int) {
   (@delayed_count, @pass_lengths, @quiet_gaps) = (0, [], [])
 }
 
+fn PlainLine.quiet_gap(self, now: Int) -> Int {
+  if @has_rested { now - @gap_start } else { 0 }
+}
+
+fn PlainLine.can_end_window(self, now: Int) -> Bool {
+  policy = @plan.storm else panic("only a line with a policy has windows")
+  start = @window_start else return true
+  (now - start) * 1us >= policy.window and @has_rested and (@quiet + @quiet_gap(now)) * 4 >= @busy
+}
+
 fn PlainLine.has_earned_spare(self) -> Bool {
   for at, gap in @quiet_gaps {
     if gap * 4 >= @pass_lengths[at] { return @delayed_count > 0 }
@@ -234,18 +244,12 @@ fn Model.try_pass(edit self, at: Int, is_in_round: Bool) {
     line.polls += 1
   } else {
     if line.plan.storm is some(policy) {
-      if line.window_start is some(start) {
-        quiet = if line.has_rested { @now - line.gap_start } else { 0 }
+      if line.can_end_window(@now) {
+        line.start_window(@now)
+      } else {
+        quiet = line.quiet_gap(@now)
         line.quiet += quiet
         if line.count > 0 { line.quiet_gaps.push(quiet) }
-        if (@now - start) * 1us >= policy.window
-            and line.has_rested
-            and line.quiet * 4 >= line.busy {
-          line.start_window(@now)
-          line.health = :healthy
-        }
-      } else {
-        line.start_window(@now)
       }
 
       line.count += 1
@@ -368,6 +372,9 @@ fn Model.tick(edit self) {
 
   for at in 0..@lines.size { @lines[at].has_kept_asking = @is_asking(@lines[at]) }
   @now += 1
+  for edit line in @lines {
+    if line.health == :on_trial and line.can_end_window(@now) { line.health = :healthy }
+  }
 }
 
 // Compares every call of a driver, and every report.

@@ -209,6 +209,51 @@ test "a line that stops resting is paused within its limit, and stays without it
   }
 }
 
+test "a line that has long been silent is healthy and has its priority, whatever it did before" (
+  seed: u64,
+) {
+  var scenario = any_scenario(seed), rng = random.new(~seed)
+  policy = StormPolicy {
+    limit: rng.between(1, 4),
+    window: rng.between(1, 30) * 1us,
+    pause: rng.between(1, 30) * 1us,
+    poll_interval: rng.between(1, 20) * 1us,
+  }
+
+  sensor = add_asking_device(
+    edit scenario,
+    LinePlan { number: 2, trigger: :level, storm: policy },
+    Turn { cost: rng.between(1, 6), actions: [] },
+  )
+
+  // The silence is longer than a pause, a window, and any pass and slice put together.
+  mended_at = rng.between(1, 200)
+  asks_at = mended_at + rng.between(150, 200)
+  scenario.events += [
+    (mended_at, :lower(sensor)),
+    (asks_at, :read_reports),
+    (asks_at, :raise(sensor)),
+  ]
+  scenario.events.sort_by(event => event.0)
+
+  log = play(scenario).1.log
+  asked = log.find(:acted(asks_at, :raise(sensor))) else panic("the sensor was raised")
+  report = log[..asked].last_where(entry => entry is :reported(_, _, _))
+  expect report is some(:reported(_, _, lines)) and lines[lines.size - 1].health == :healthy
+
+  // A less urgent line may have a turn in the round, but the pass after that goes by priority.
+  var has_given_way = false
+  for entry in log[asked..] {
+    :handled(_, device, _, _, _) = entry else continue
+    if device == sensor { break }
+    line = scenario.devices[device].line
+    if scenario.devices.find_where(plan => plan.line == line) != device { continue }
+    is_less_urgent = scenario.lines[line].number > 2
+    expect not (has_given_way and is_less_urgent)
+    has_given_way = is_less_urgent
+  }
+}
+
 test "no line is polled twice while a healthy device waits" (seed: u64) {
   var scenario = any_scenario(seed)
   healthy = add_asking_device(
