@@ -66,4 +66,4 @@ None.
 - A level line that falls and rises again at the same moment has had a break, so an interrupt that
   starts at that moment isn't delayed.
 - A poll's time counts in no window, even if the poll outlasts the pause.
-- A line is reported as on trial until its next interrupt shows that it has calmed down.
+- A masked line can rest, so its trial can end while its sensor is still stuck.

@@ -437,7 +437,7 @@ internal fn Machine.forget_rests(edit self, lines: LineSet) {
   @closed_until = max(@closed_until, @now)
 }
 
-fn Machine.unrested_lines(self) -> LineSet {
+internal fn Machine.unrested_lines(self) -> LineSet {
   if @now > @closed_until { LineSet.empty() } else { @unrested }
 }
 

@@ -150,8 +150,18 @@ pub fn Scheduler.responses(self, work: BottomHalf) -> Responses {
 
 pub fn Scheduler.line_report(self, line: LineNumber) -> LineReport {
   proved require @added.has(line)
+  claim result.health
+    == if @machine.now < @guard.watches[line].retry_at {
+      :paused
+    } else if @is_suspect_at(line, @machine.now) {
+      :on_trial
+    } else {
+      :healthy
+    }
 
-  @guard.report(line, @machine.now)
+  // If no step has ended the line's pause yet, any rest that it has had was during that pause.
+  has_rested = @machine.has_rested(line) and not @machine.paused_lines().has(line)
+  @guard.report(line, @machine.now, has_rested)
 }
 
 pub fn Scheduler.has_step_before(self, until: Duration) -> Bool { @machine.next_step_at < until }
@@ -352,6 +362,7 @@ fn Scheduler.review(edit self) -> BottomHalf? {
 
   now = @machine.now
   @answer_alarm()
+  @end_trials()
   @review_stint()
   if @clock.holds_off_interrupts(now) {
     @wait_out_slice()
@@ -445,6 +456,23 @@ inline fn Scheduler.answer_alarm(edit self) {
   @guard.wake(edit paused, @machine.now)
   @machine.forget_rests(@machine.paused_lines().without(paused))
   @machine.set_paused(paused)
+}
+
+// A trial is over as soon as its window could end. That lasts until the line's next interrupt, and
+// only changes what runs while the line is ready, so it needs no alarm.
+inline fn Scheduler.end_trials(edit self) {
+  proved require @can_start_job()
+  claim @can_start_job()
+  claim every line: LineNumber {
+    @guard.suspect.has(line)
+      == if @machine.ready_lines().has(line) {
+        (old self).is_suspect_at(line, @machine.now)
+      } else {
+        (old @guard).suspect.has(line)
+      }
+  }
+
+  @guard.end_trials(@machine.ready_lines().without(@machine.unrested_lines()), @machine.now)
 }
 
 // Has the next step come at once. It can be a routine one, unless a poll is due.
@@ -579,10 +607,14 @@ fn Scheduler.is_round_next(self) -> Bool {
 // a round of all the waiting lines. Healthy ones have to be in that round too, since an urgent one
 // may be ready again after every poll, and so take all the passes that go by priority.
 fn Scheduler.choose_line(self) -> LineNumber? {
+  proved require every line: LineNumber {
+    not (@waiting_lines().has(line) and @has_passed_trial(line, @machine.now))
+  }
+
   claim if result is some(line) { @waiting_lines().has(line) } else { @waiting_lines().is_empty() }
   claim every other: LineNumber {
     if result is some(line) and @waiting_lines().has(other) {
-      @goes_before(line, other, @is_round_next())
+      @goes_before(line, other, @is_round_next(), @machine.now)
     }
   }
 
@@ -616,7 +648,7 @@ fn Scheduler.choose_line(self) -> LineNumber? {
 
 fn Scheduler.start_pass(edit self, line: LineNumber) {
   proved require @can_start_job(), @waiting_lines().has(line)
-  proved require @machine.now < @guard.next_alarm
+  proved require @machine.now < @guard.next_alarm, not @has_passed_trial(line, @machine.now)
   proved require @is_round_next() or not @guard.suspect.has(line)
   claim @is_consistent()
   claim @noted_rests(old self, @pass.next.device() is not none)
@@ -635,15 +667,7 @@ fn Scheduler.start_pass(edit self, line: LineNumber) {
 
   is_in_round = @is_round_next()
   is_poll = @machine.paused_lines().has(line)
-  if is_poll {
-    @guard.start_poll(line)
-  } else {
-    if @guard.suspect.has(line) {
-      @guard.judge_trial(line, @machine.now, @machine.has_rested(line))
-    }
-
-    if not @admit(line) { return }
-  }
+  if is_poll { @guard.start_poll(line) } else if not @admit(line) { return }
 
   @machine.note_pass(line)
   if is_in_round { @last_in_round = line }
@@ -655,6 +679,7 @@ fn Scheduler.start_pass(edit self, line: LineNumber) {
 // it there too.
 inline fn Scheduler.admit(edit self, line: LineNumber) -> Bool {
   proved require @can_start_job(), @machine.ready_lines().has(line)
+  proved require not @has_passed_trial(line, @machine.now)
   claim @can_start_job()
   claim every other: LineNumber { other == line or @left_alone(old self, other) }
   claim result or (@has_just_paused(old self, line) and @countdown() < (old self).countdown())

@@ -202,6 +202,18 @@ spec fn Scheduler.has_outlasted_pause(self, line: LineNumber, time: Duration) ->
   @machine.controller.paused.has(line) and not @is_paused_at(line, time)
 }
 
+// Whether a line's trial is over by `time`, and no step has ended it yet.
+spec fn Scheduler.has_passed_trial(self, line: LineNumber, time: Duration) -> Bool {
+  @guard.suspect.has(line)
+    and not @machine.controller.paused.has(line)
+    and @guard.watches[line].ends_window(time, @machine.has_rested(line))
+}
+
+// Whether a line is paused or on trial at `time`, and so has no priority.
+spec fn Scheduler.is_suspect_at(self, line: LineNumber, time: Duration) -> Bool {
+  @guard.suspect.has(line) and not @has_passed_trial(line, time)
+}
+
 // Whether a line is owed an interrupt at `time`, or a poll if it's paused.
 spec fn Scheduler.wants_pass(self, line: LineNumber, time: Duration) -> Bool {
   is_poll_due = @guard.poll_due.has(line) or @guard.watches[line].poll_at <= time
@@ -216,18 +228,19 @@ spec fn Scheduler.goes_before(
   line: LineNumber,
   other: LineNumber,
   is_in_round: Bool,
+  time: Duration,
 ) -> Bool {
   if is_in_round {
     distance(@last_in_round, line) <= distance(@last_in_round, other)
-      and (@guard.suspect.has(other) or @pass.kind == :by_priority)
+      and (@is_suspect_at(other, time) or @pass.kind == :by_priority)
   } else {
-    not @guard.suspect.has(line)
-      and if @guard.suspect.has(other) { @pass.kind != :by_priority } else { line <= other }
+    not @is_suspect_at(line, time)
+      and if @is_suspect_at(other, time) { @pass.kind != :by_priority } else { line <= other }
   }
 }
 
 spec fn Scheduler.has_only_healthy_waiting(self, time: Duration) -> Bool {
-  every line: LineNumber { not (@guard.suspect.has(line) and @wants_pass(line, time)) }
+  every line: LineNumber { not (@is_suspect_at(line, time) and @wants_pass(line, time)) }
 }
 
 // Whether the pass that has just started is for the line whose turn it was. A line only loses its
@@ -241,7 +254,7 @@ spec fn Scheduler.chose_fairly(self, was: Scheduler) -> Bool {
     and every other: LineNumber {
       has_just_stormed = @is_paused_at(other, now) and not was.is_paused_at(other, now)
       if was.wants_pass(other, now) and not has_just_stormed {
-        was.goes_before(@pass.line, other, is_in_round)
+        was.goes_before(@pass.line, other, is_in_round, now)
       }
     }
 }
@@ -252,7 +265,7 @@ spec fn Scheduler.kept_place(self, was: Scheduler, line: LineNumber) -> Bool {
   (before, after) = (distance(was.last_in_round, line), distance(@last_in_round, line))
   is_waiting = was.wants_pass(line, @machine.now) and @wants_pass(line, @machine.now)
   if is_waiting and line != @pass.line {
-    if was.guard.suspect.has(@pass.line) { after < before } else { after <= before }
+    if was.is_suspect_at(@pass.line, @machine.now) { after < before } else { after <= before }
   }
 }
 
@@ -319,12 +332,13 @@ spec fn Scheduler.kept_policy(self, was: Scheduler, line: LineNumber, is_deliver
     }
 }
 
-// Whether all that has happened to a line is that its pause has ended or its poll has fallen due.
+// Whether all that has happened to a line is that its pause or its trial has ended, or its poll has
+// fallen due.
 spec fn Scheduler.only_woke(self, was: Scheduler, line: LineNumber) -> Bool {
   (before, after) = (was.guard.watches[line], @guard.watches[line])
   @treated_rightly(was, line, false)
     and @machine.controller.paused.has(line) == was.is_paused_at(line, @machine.now)
-    and @guard.suspect.has(line) == was.guard.suspect.has(line)
+    and @is_suspect_at(line, @machine.now) == was.is_suspect_at(line, @machine.now)
     and @machine.has_rested(line) == was.has_rested_in_gap(line, @machine.now)
     and @machine.asking_since(line) == was.machine.asking_since(line)
     and after == before
@@ -340,6 +354,8 @@ proof fn Scheduler.treated_rightly_since(
   is_delivered: Bool,
 ) {
   require @machine.now == awake.machine.now, awake.only_woke(was, line)
+  require not awake.machine.ready_lines().has(line)
+    or not awake.has_passed_trial(line, @machine.now)
   require @treated_rightly(awake, line, is_delivered)
   claim @treated_rightly(was, line, is_delivered)
 }
@@ -358,14 +374,14 @@ spec fn Scheduler.has_just_paused(self, was: Scheduler, line: LineNumber) -> Boo
     and @machine.controller.latched.has(line) == was.machine.controller.latched.has(line)
 }
 
-// A line only loses its priority by being paused, and only gets it back with an interrupt that
-// ends a window.
+// A line only loses its priority by being paused, and only gets it back by passing its trial.
+// It then keeps it as its next window starts.
 spec fn Scheduler.kept_health(self, was: Scheduler, line: LineNumber, is_delivered: Bool) -> Bool {
-  has_rested = was.has_rested_in_gap(line, @machine.now)
+  has_passed = was.has_passed_trial(line, @machine.now)
   match (was.guard.suspect.has(line), @guard.suspect.has(line)) {
     (false, true) => @machine.controller.paused.has(line)
-    (true, false) => is_delivered and was.guard.watches[line].ends_window(@machine.now, has_rested)
-    else => true
+    (true, false) => has_passed and was.machine.ready_lines().has(line)
+    else => not (has_passed and is_delivered)
   }
 }
 

@@ -22,8 +22,8 @@ pub data StormPolicy {
   poll_interval: Duration = 500us,
 } where limit > 0 and window > 0s and pause > 0s and poll_interval > 0s
 
-// A paused line is masked because of a storm. Afterwards it's on trial, until an interrupt ends
-// a window without a new storm.
+// A paused line is masked because of a storm. Afterwards it's on trial, until the moment when an
+// interrupt would end its window, whether or not one comes.
 pub type Health = healthy | paused | on_trial
 
 pub data LineReport {
@@ -68,7 +68,7 @@ pub data Watch {
 
 pub type StormGuard {
   pub readonly watches: [Watch; line_count] = [Watch {}; line_count],
-  pub readonly suspect: LineSet = LineSet.empty(),  // Paused or on trial.
+  pub readonly suspect: LineSet = LineSet.empty(),  // Paused, or not yet let off by `end_trials`.
   pub readonly poll_due: LineSet = LineSet.empty(),
   pub readonly next_alarm: Duration = end_of_time,  // `wake` has nothing to do before this.
   next_retry: Duration = end_of_time,               // When the first pause runs out.
@@ -205,18 +205,32 @@ pub inline fn StormGuard.admit(
   true
 }
 
-// Ends a line's trial if it has got through a window. Call it before `admit` starts the next.
-pub fn StormGuard.judge_trial(edit self, line: LineNumber, now: Duration, has_rested: Bool) {
-  proved require @watches[line].counted_until <= now
+// Ends the trial of each of these lines whose window an interrupt at `now` would end. They all have
+// to have rested in their present gaps.
+pub fn StormGuard.end_trials(edit self, rested: LineSet, now: Duration) {
+  proved require now >= 0s
+  claim terminates
+  claim every line: LineNumber {
+    has_ended = rested.has(line) and @watches[line].ends_window(now, true)
+    @suspect.has(line) == ((old @suspect).has(line) and not has_ended)
+  }
 
-  // A line that doesn't rest stays on trial.
-  claim if not has_rested { @suspect == old @suspect }
+  var left = rested.intersection(@suspect)
+  while left.take_most_urgent() is some(line) {
+    decreases left.weight()
+    invariant every other: LineNumber {
+      has_ended =
+        rested.has(other) and not left.has(other) and @watches[other].ends_window(now, true)
+      (not left.has(other) or rested.has(other))
+        and @suspect.has(other) == ((old @suspect).has(other) and not has_ended)
+    }
 
-  if @watches[line].is_window_over(now, has_rested) { @suspect.remove(line) }
+    if @watches[line].is_window_over(now, has_rested: true) { @suspect.remove(line) }
+  }
 }
 
 fn Watch.is_window_over(self, now: Duration, has_rested: Bool) -> Bool {
-  proved require @window.quiet <= @counted_until.micros(), @counted_until <= now
+  proved require @window.quiet <= @counted_until.micros(), now >= 0s
 
   now.micros() - @window.start.micros() >= @policy.window.micros()
     and has_rested
@@ -384,9 +398,12 @@ fn StormGuard.end_pauses(edit self, edit paused: LineSet, now: Duration) {
   }
 }
 
-pub fn StormGuard.report(self, line: LineNumber, now: Duration) -> LineReport {
+pub fn StormGuard.report(self, line: LineNumber, now: Duration, has_rested: Bool) -> LineReport {
+  proved require now >= 0s
+
   watch = @watches[line]
-  unpaused: Health = if @suspect.has(line) { :on_trial } else { :healthy }
+  is_on_trial = @suspect.has(line) and not watch.is_window_over(now, has_rested)
+  unpaused: Health = if is_on_trial { :on_trial } else { :healthy }
   LineReport {
     health: if now < watch.retry_at { :paused } else { unpaused },
     interrupts: watch.interrupts,
