@@ -11,6 +11,7 @@ type Requests {
   open_since: Int? = none,
   served: List<Int> = [],  // How long each one waited.
   withdrawn: List<Int> = [],
+  longest_left_high: Int = 0,
 }
 
 fn Requests.add(edit self, now: Int) {
@@ -32,7 +33,7 @@ fn Requests.report(self, now: Int) -> Waits {
     withdrawn: @withdrawn.size,
     is_waiting: @open_since is not none,
     mean: if @served.is_empty() { none } else { @served.sum() / @served.size * 1us },
-    longest: (all.max() else 0) * 1us,
+    longest: max(all.max() else 0, @longest_left_high) * 1us,
   }
 }
 
@@ -40,6 +41,7 @@ type Driver {
   requests: Requests = Requests {},
   call_count: Int = 0,
   is_high: Bool = false,
+  left_high_for: Int? = none,  // How long it has stayed high since its handler's cost was up.
   is_masking: Bool = false,
 }
 
@@ -78,6 +80,7 @@ type Model {
   log: List<Entry> = [],
   current_line: Int? = none,
   handlers_to_call: List<Int> = [],
+  last_called: Int = 0,
   handler_left: Int = 0,
   passes: List<(Int, Bool)> = [],   // Each pass's line number, and whether it was in the round.
   runs: List<Run> = [],             // The unfinished ones, in the order that they were queued.
@@ -158,7 +161,7 @@ fn Model.act(edit self, action: Action) {
         driver.requests.withdrawn.push(@now - since)
       }
 
-      driver.is_high = false
+      (driver.is_high, driver.left_high_for) = (false, none)
       at = @scenario.devices[device].line
       if not @is_asking(@lines[at]) { @lines[at].has_kept_asking = false }
     }
@@ -294,7 +297,8 @@ fn Model.start_handler(edit self) {
   @log.push(:handled(@now, device, is_asking, is_poll, turn.cost))
   @read_responses()
   for action in turn.actions { @act(action) }
-  @handler_left = turn.cost
+  @devices[device].left_high_for = none
+  (@last_called, @handler_left) = (device, turn.cost)
 }
 
 fn Model.start_work(edit self, at: Int) {
@@ -360,8 +364,16 @@ fn Model.tick(edit self) {
     for edit line in @lines { line.has_rested = true }
   }
 
+  for edit driver in @devices {
+    edit time = driver.left_high_for else continue
+    time += 1
+    driver.requests.longest_left_high = max(driver.requests.longest_left_high, time)
+  }
+
   if @handler_left > 0 {
     @handler_left -= 1
+    edit driver = @devices[@last_called]
+    if @handler_left == 0 and driver.is_high { driver.left_high_for = 0 }
     if @has_work() { @held_up += 1 }
     if @current_line is some(at) and @lines[at].health != :paused { @lines[at].handle() }
   } else if @next_run() is some(at) {

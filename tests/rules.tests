@@ -59,6 +59,36 @@ test "a level device is served for as long as it asks, and is always told that i
   expect high.is_empty()
 }
 
+test "a device's longest wait is the longest that it has wanted its handler and gone without" (
+  seed: u64,
+) {
+  scenario = any_scenario(seed)
+  log = play(scenario).1.log
+  for device in 0..scenario.devices.size {
+    is_level = trigger_of(scenario, device) == :level
+    var now = 0, longest = 0, wanted_since: Int? = none
+    for entry in log {
+      if entry is :acted(time, _) | :handled(time, _, _, _, _) { now = time }
+      if wanted_since is some(since) { longest = max(longest, now - since) }
+      match entry {
+        :acted(_, :raise(which)) if which == device =>
+          wanted_since = min(wanted_since else now, now)
+        :acted(_, :lower(which)) if which == device and is_level => wanted_since = none
+        :handled(_, which, is_asking, _, cost) if which == device => wanted_since = if is_level
+            and is_asking {
+          now + cost
+        } else {
+          none
+        }
+        :reported(devices, _, _) if device < devices.size => {
+          expect devices[device].longest == longest * 1us
+        }
+        else => {}
+      }
+    }
+  }
+}
+
 test "without priorities, no bottom half starts until the last has had all its time" (seed: u64) {
   var free_at = 0, work_left = 0
   for entry in play(any_scenario_without_priorities(seed)).1.log {
