@@ -60,8 +60,8 @@ None.
 - A run that borrows a turn keeps its age. If it's the oldest, its time counts toward no allowance.
 - A catch-up's time is used up even if nothing more urgent is waiting by then, and a run that's
   queued during one waits for the rest of it.
-- A wait runs from the first request that hasn't been served to the start of the driver's code. A
-  level device that stays high has made one request, however often its handler is called.
+- Raising a level device that was left high is a new request, but doesn't restart the wait that
+  counts toward its longest.
 - The longest wait includes requests that were withdrawn or are still waiting. The mean doesn't.
 - A level line that falls and rises again at the same moment has had a break, so an interrupt that
   starts at that moment isn't delayed.

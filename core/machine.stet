@@ -48,6 +48,12 @@ internal data Pin {
   signal: Signal,
   is_masking: Bool = false,
   meter: WaitMeter = WaitMeter.new(),
+  left_high_at: Duration = 0s,  // When it rose, or when its handler ends if called since.
+}
+
+// A device that's left high is waiting, even if its request has been served.
+inline fn Pin.note_high_wait(edit self, now: Duration) {
+  if @signal == :high { @meter.note_wait(now.micros() - @left_high_at.micros()) }
 }
 
 pub type Machine {
@@ -69,11 +75,14 @@ pub type Machine {
   level_lines: LineSet,
   wires: [Wire; line_count],
   internal readonly pins: List<Pin>,
+  last_served: Link,
   internal readonly queue: Queue,
 }
   // No step is in the past, or comes before the last handler has ended.
   claim @now <= @next_step_at and @free_at <= @next_step_at
   claim @now >= 0s and @free_at >= 0s
+  claim @last_served.index < @pins.size
+  claim every method except [serve] { @last_served == old @last_served }
   claim @queue.is_up_to(@now) and every pin in @pins { pin.meter.is_up_to(@now) }
   // A line is asserted exactly when one of its devices is high, and masked exactly when one of them
   // has masked it.
@@ -131,7 +140,9 @@ pub type Machine {
     every line: LineNumber { @asking_since(line) == (old self).asking_since(line) }
   }
   // The methods that change a device each say how.
-  claim every method except [raise, lower, set_masking, serve, add_device] { @pins == old @pins }
+  claim every method except [raise, lower, set_masking, serve, keep_busy_until, add_device] {
+    @pins == old @pins
+  }
   // So do those that change the bottom halves' runs.
   claim every method except [
     schedule,
@@ -186,6 +197,7 @@ spec fn Machine.changed_only(self, device: Device, were: [Pin]) -> Bool {
 // Whether this device's wait has ended, and the pins are otherwise as they `were`.
 internal spec fn Machine.has_served(self, device: Device, were: [Pin]) -> Bool {
   @changed_only(device, were)
+    and @last_served.device() == device
     and not @pins[device.index].meter.is_waiting()
     and @pins[device.index] == Pin { ..were[device.index], meter: @pins[device.index].meter }
 }
@@ -193,6 +205,17 @@ internal spec fn Machine.has_served(self, device: Device, were: [Pin]) -> Bool {
 // Whether the devices, the lines and the queue are all as they were.
 internal spec fn Machine.only_kept_time(self, was: Machine) -> Bool {
   @pins == was.pins and @controller == was.controller and identical(@queue, was.queue)
+}
+
+// The same, except that the device which was last served knows when its handler ends.
+internal spec fn Machine.only_timed_handler(self, was: Machine) -> Bool {
+  @controller == was.controller
+    and identical(@queue, was.queue)
+    and @pins.size == was.pins.size
+    and every at, pin in was.pins {
+      @pins[at]
+        == if at == @last_served.index { Pin { ..pin, left_high_at: @free_at } } else { pin }
+    }
 }
 
 internal fn Machine.new(catch_up: CatchUp) -> Machine {
@@ -207,6 +230,7 @@ internal fn Machine.new(catch_up: CatchUp) -> Machine {
     level_lines: LineSet.empty(),
     wires: [Wire {}; line_count],
     pins: [],
+    last_served: Link.empty(),
     queue: Queue.new(catch_up),
   }
 }
@@ -236,7 +260,7 @@ pub fn Machine.raise(edit self, device: Device) {
     @controller.pulse(line)
   } else {
     if pin.signal == :high { return }
-    pin.signal = :high
+    (pin.signal, pin.left_high_at) = (:high, @now)
     @wires[line].asserting_count += 1
     if @wires[line].asserting_count > 1 { return }
     @controller.set_level(line, true)
@@ -257,6 +281,7 @@ pub fn Machine.lower(edit self, device: Device) {
   edit pin = @pins[device.index]
   if pin.signal != :high { return }
   edit wire = @wires[pin.line]
+  pin.note_high_wait(@now)
   pin.signal = :low
   pin.meter.withdraw(@now)
   wire.asserting_count -= 1
@@ -294,7 +319,9 @@ internal fn Machine.request_review(edit self) { @plan(review_at: @now, step_at: 
 
 pub fn Machine.waits(self, device: Device) -> Waits {
   @check_own(device)
-  @pins[device.index].meter.report(@now)
+  var pin = copy @pins[device.index]
+  pin.note_high_wait(@now)
+  pin.meter.report(@now)
 }
 
 inline fn Machine.check_own(self, device: Device) {
@@ -401,9 +428,12 @@ internal fn Machine.plan(edit self, review_at: Duration, step_at: Duration) {
   @step_at(max(step_at, @now))
 }
 
+// Call this once the handler of the device that was last served has given its cost.
 internal fn Machine.keep_busy_until(edit self, end: Duration) {
   proved require end >= @now
+  claim @only_timed_handler(old self)
 
+  if @last_served.device() is some(device) { @pins[device.index].left_high_at = end }
   (@free_at, @closed_until, @next_step_at) = (end, end, end)
 }
 
@@ -473,6 +503,8 @@ internal fn Machine.serve(edit self, device: Device) -> Bool {
 
   edit pin = @pins[device.index]
   is_asking = pin.meter.is_waiting() or pin.signal == :high
+  pin.note_high_wait(@now)
   pin.meter.serve(@now)
+  @last_served = Link.to(device)
   is_asking
 }

@@ -508,7 +508,7 @@ fn Scheduler.next_alarm(self) -> Duration {
 pub inline fn Scheduler.charge_handler(edit self, cost: Cost) {
   proved require @is_valid(), @in_hand == :handler
   claim never allocates
-  claim @is_between_jobs() and @machine.only_kept_time(old @machine)
+  claim @is_between_jobs() and @machine.only_timed_handler(old @machine)
   claim @machine.free_at == @machine.now + cost
   claim every line: LineNumber { @machine.has_rested(line) == (old @machine).has_rested(line) }
 

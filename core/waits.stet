@@ -7,8 +7,11 @@ pub data Waits {
   merged: Int,     // Made while an earlier request was still waiting, and so joined to it.
   withdrawn: Int,  // A level device stopped asking before it was served.
   is_waiting: Bool,
-  mean: Duration?,    // Of the requests that were served.
-  longest: Duration,  // Of all requests, so that a device which is never served doesn't look well.
+  mean: Duration?,  // Of the requests that were served.
+
+  // Of all requests, and of the times that a level device was left high, so that a device which is
+  // starved doesn't look well.
+  longest: Duration,
 }
 
 // Simulated time is never negative.
@@ -70,10 +73,13 @@ pub fn WaitMeter.withdraw(edit self, now: Duration) {
   _ = @end_wait(now)
 }
 
+// Counts a wait toward the longest, and toward nothing else.
+pub fn WaitMeter.note_wait(edit self, wait: Int) { @longest = max(@longest, wait) }
+
 inline fn WaitMeter.end_wait(edit self, now: Duration) -> Int {
   wait = now.micros() - @waiting_since.micros()
   @waiting_since = not_waiting
-  @longest = max(@longest, wait)
+  @note_wait(wait)
   wait
 }
 

@@ -14,5 +14,5 @@ storms: 85,581
 encoder pulses: 59,973,243
 bottom halves: 120,169
 longest wait in us: 751
-checksum of every report: 7230821849098909070
+checksum of every report: 5566955482923428825
 END
