@@ -134,7 +134,7 @@ simd fn Dispatcher.step(edit self, edit state: State) {
       handler = @handlers.get(call.device.index) else cpu_was_exchanged()
       cost = handler(edit state, edit @cpu, call)
       @cpu.check_returned(now, :handler)
-      @cpu.scheduler.charge_handler(cost)
+      @cpu.scheduler.charge_handler(call.device, cost)
     }
     :bottom_half(work) => {
       run = @bottom_halves.get(work.index) else cpu_was_exchanged()

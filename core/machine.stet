@@ -75,14 +75,11 @@ pub type Machine {
   level_lines: LineSet,
   wires: [Wire; line_count],
   internal readonly pins: List<Pin>,
-  last_served: Link,
   internal readonly queue: Queue,
 }
   // No step is in the past, or comes before the last handler has ended.
   claim @now <= @next_step_at and @free_at <= @next_step_at
   claim @now >= 0s and @free_at >= 0s
-  claim @last_served.index < @pins.size
-  claim every method except [serve] { @last_served == old @last_served }
   claim @queue.is_up_to(@now) and every pin in @pins { pin.meter.is_up_to(@now) }
   // A line is asserted exactly when one of its devices is high, and masked exactly when one of them
   // has masked it.
@@ -197,7 +194,6 @@ spec fn Machine.changed_only(self, device: Device, were: [Pin]) -> Bool {
 // Whether this device's wait has ended, and the pins are otherwise as they `were`.
 internal spec fn Machine.has_served(self, device: Device, were: [Pin]) -> Bool {
   @changed_only(device, were)
-    and @last_served.device() == device
     and not @pins[device.index].meter.is_waiting()
     and @pins[device.index] == Pin { ..were[device.index], meter: @pins[device.index].meter }
 }
@@ -207,14 +203,13 @@ internal spec fn Machine.only_kept_time(self, was: Machine) -> Bool {
   @pins == was.pins and @controller == was.controller and identical(@queue, was.queue)
 }
 
-// The same, except that the device which was last served knows when its handler ends.
-internal spec fn Machine.only_timed_handler(self, was: Machine) -> Bool {
+// The same, except that this device knows when its handler ends.
+internal spec fn Machine.only_timed_handler(self, device: Device, was: Machine) -> Bool {
   @controller == was.controller
     and identical(@queue, was.queue)
     and @pins.size == was.pins.size
     and every at, pin in was.pins {
-      @pins[at]
-        == if at == @last_served.index { Pin { ..pin, left_high_at: @free_at } } else { pin }
+      @pins[at] == if at == device.index { Pin { ..pin, left_high_at: @free_at } } else { pin }
     }
 }
 
@@ -230,7 +225,6 @@ internal fn Machine.new(catch_up: CatchUp) -> Machine {
     level_lines: LineSet.empty(),
     wires: [Wire {}; line_count],
     pins: [],
-    last_served: Link.empty(),
     queue: Queue.new(catch_up),
   }
 }
@@ -428,12 +422,13 @@ internal fn Machine.plan(edit self, review_at: Duration, step_at: Duration) {
   @step_at(max(step_at, @now))
 }
 
-// Call this once the handler of the device that was last served has given its cost.
-internal fn Machine.keep_busy_until(edit self, end: Duration) {
+// Call this once the device's handler has given its cost.
+internal fn Machine.keep_busy_until(edit self, device: Device, end: Duration) {
   proved require end >= @now
-  claim @only_timed_handler(old self)
+  claim @only_timed_handler(device, old self)
 
-  if @last_served.device() is some(device) { @pins[device.index].left_high_at = end }
+  @check_own(device)
+  @pins[device.index].left_high_at = end
   (@free_at, @closed_until, @next_step_at) = (end, end, end)
 }
 
@@ -502,9 +497,12 @@ internal fn Machine.serve(edit self, device: Device) -> Bool {
   claim @has_served(device, old @pins)
 
   edit pin = @pins[device.index]
-  is_asking = pin.meter.is_waiting() or pin.signal == :high
-  pin.note_high_wait(@now)
+  if pin.signal == :high {
+    pin.note_high_wait(@now)
+  } else if not pin.meter.is_waiting() {
+    return false
+  }
+
   pin.meter.serve(@now)
-  @last_served = Link.to(device)
-  is_asking
+  true
 }

@@ -190,12 +190,12 @@ pub inline fn StormGuard.admit(
   edit watch = @watches[line]
   if watch.is_window_over(now, has_rested) {
     watch.window = Window { start: now }
-  } else if watch.window.count >= watch.policy.limit and not watch.has_spare(now, has_rested) {
-    @pause(line, now)
-    return false
-  } else if has_rested {
-    if watch.is_gap_long(now) { watch.window.has_long_gap = true }
-    watch.window.quiet += watch.uncounted(now)
+  } else {
+    if has_rested { watch.count_quiet_gap(now) }
+    if watch.window.count >= watch.policy.limit and not watch.has_spare() {
+      @pause(line, now)
+      return false
+    }
   }
 
   if is_delayed { watch.window.has_delay = true }
@@ -237,19 +237,20 @@ fn Watch.is_window_over(self, now: Duration, has_rested: Bool) -> Bool {
     and 4 * (@window.quiet + @uncounted(now)) >= @window.busy
 }
 
-fn Watch.has_spare(self, now: Duration, has_rested: Bool) -> Bool {
-  proved require 0s <= @counted_until <= now
-
-  @window.count == @policy.limit
-    and @window.has_delay
-    and (@window.has_long_gap or (has_rested and @is_gap_long(now)))
+fn Watch.has_spare(self) -> Bool {
+  @window.count == @policy.limit and @window.has_delay and @window.has_long_gap
 }
 
-// The gap after a pause follows none of its window's passes, so it doesn't count.
-fn Watch.is_gap_long(self, now: Duration) -> Bool {
-  proved require 0s <= @counted_until <= now
+inline fn Watch.count_quiet_gap(edit self, now: Duration) {
+  proved require @window.quiet <= @counted_until.micros(), @counted_until <= now
 
-  @window.count > 0 and 4 * @uncounted(now) >= @counted_until.micros() - @delivered_at.micros()
+  gap = @uncounted(now)
+  @window.quiet += gap
+
+  // The gap after a pause follows none of its window's passes.
+  if not @window.has_long_gap and @window.count > 0 {
+    @window.has_long_gap = 4 * gap >= @counted_until.micros() - @delivered_at.micros()
+  }
 }
 
 fn Watch.uncounted(self, now: Duration) -> Int { now.micros() - @counted_until.micros() }
