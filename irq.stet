@@ -47,6 +47,7 @@ pub type Dispatcher<State: Owned> {
   bottom_halves: List<fn(edit State, edit Cpu, BottomHalf) -> Cost>,
 }
   claim @cpu.scheduler.is_between_jobs()
+  claim @cpu.scheduler.charges_patience()
 
 pub fn Dispatcher.new(
   share: Share = Share {},

@@ -435,6 +435,17 @@ spec fn Scheduler.left_alone(self, was: Scheduler, line: LineNumber) -> Bool {
 
 // Bottom halves.
 
+// While a run is unfinished, the rest of any handler that's running has come off its patience,
+// whenever it was scheduled.
+pub spec fn Scheduler.charges_patience(self) -> Bool {
+  end = @machine.free_at.micros()
+  rest = end - @machine.now.micros()
+  if @machine.queue.has_work and rest > 0 and @machine.free_at < end_of_time {
+    @clock.slice_left(end) > 0
+      and @clock.patience_left(end) <= max(@clock.share.patience.micros() - rest, 0)
+  }
+}
+
 // What's left of the latest stint, in microseconds, once handlers let it run.
 spec fn Scheduler.work_left(self) -> Int { @clock.work_left(@free_from().micros()) }
 

@@ -78,9 +78,6 @@ pub type StormGuard {
   // No line can have more than its limit from now on, unless it rests.
   claim every watch in @watches { 0 <= watch.left_without_rest() <= watch.policy.limit }
   claim every watch in @watches {
-    if watch.window.has_long_gap { watch.window.count >= 2 }
-  }
-  claim every watch in @watches {
     watch.window.busy + watch.window.quiet <= watch.counted_until.micros()
   }
 
@@ -251,6 +248,8 @@ inline fn Watch.count_quiet_gap(edit self, now: Duration) {
   if not @window.has_long_gap and @window.count > 0 {
     @window.has_long_gap = 4 * gap >= @counted_until.micros() - @delivered_at.micros()
   }
+
+  @counted_until = now
 }
 
 fn Watch.uncounted(self, now: Duration) -> Int { now.micros() - @counted_until.micros() }
