@@ -1,7 +1,8 @@
 # Notes
 
 ## Open questions about the spec
-None.
+- Is a tenth slower still "about as fast"? Spares, and the waits of devices that are left high, need
+  a little work at every interrupt, which adds about that much to each press. It's taken to be.
 
 ## Rules that must always hold
 1. No edge is lost. One that arrives while its line is masked or being handled is delivered later,

@@ -1,5 +1,8 @@
 # Reviews
 
+The bugs that these two reviews found have since been fixed, and so have the lingering trial and the
+hidden wait. NOTES.md has what the owner has settled.
+
 ## 2027-01-06, of fcefea0
 
 One bug, in storm masking. None was found in changing priorities.

@@ -212,7 +212,8 @@ pub fn Cpu.set_priority(edit self, work: BottomHalf, priority: Priority) {
 // The priority that a new run of the bottom half would be queued with.
 pub fn Cpu.priority(self, work: BottomHalf) -> Priority { @scheduler.machine.priority(work) }
 
-// How long a device has waited, from each `raise` to the start of its handler.
+// How long a device has waited, from each `raise` to the start of its handler. The longest wait
+// also covers the time that a level device stays high after its handler.
 pub fn Cpu.waits(self, device: Device) -> Waits { @scheduler.machine.waits(device) }
 
 // How long a bottom half has waited, from each `schedule` to its start.
