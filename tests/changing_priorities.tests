@@ -115,6 +115,19 @@ test "only the last of several settings counts" {
   expect press.diary == ["align 0", "log 100", "ink 150"]
 }
 
+test "two bottom halves whose priorities are always equal can overlap, if both are changed" {
+  var press = Press.new()
+  press.dispatcher.set_priority(press.align, 7)
+  press.schedule_at(0us, [press.ink])
+  press.set_ink_at(10us, 2)
+  press.dispatcher.set_priority(press.align, 2)
+  press.schedule_at(10us, [press.align])
+
+  expect press.responses_at(1ms, press.align).longest == 100us
+  expect press.responses_at(1ms, press.ink).longest == 400us
+  expect press.diary == ["ink 0", "align 10"]
+}
+
 // The rest are about a bottom half that's made more urgent, and scheduled while it's unfinished.
 
 test "a bottom half that makes its own next run more urgent still finishes first" {
@@ -171,4 +184,20 @@ test "an older run still gets its catch-up while another is borrowing a turn" {
   press.schedule_at(10us, [long])
   press.run_until(600us)
   expect press.diary == ["long 0", "ink 400", "long 550"]
+}
+
+test "a whole unfinished run becomes urgent, but only if its bottom half is scheduled again" {
+  var press = Press.new()
+  long = press.dispatcher.add_bottom_half(works(_, _, _, "long", 3ms), priority: 7)
+  brake = press.dispatcher.add_bottom_half(works(_, _, _, "brake", 50us), priority: 1)
+  press.schedule_at(0us, [long])
+  press.run_until(10us)
+  press.dispatcher.set_priority(long, 0)
+
+  (is_scheduled, calls, response) =
+    each((true, "long 0, long 3000, brake 6000", 5990us), (false, "long 0, brake 20", 3050us))
+  if is_scheduled { press.dispatcher.schedule(long) }
+  press.schedule_at(20us, [brake])
+  expect press.responses_at(1s, long).longest == response
+  expect press.diary.join(", ") == calls
 }

@@ -158,3 +158,14 @@ test "the oldest run's own time doesn't reset the count" {
   expect diary == ["ink 0", "check 100", "check 1000"]
   expect longest_responses(dispatcher, [ink, check]) == [3500, 350]
 }
+
+test "a catch-up goes on when nothing urgent is waiting, and a run that's queued then waits for it" {
+  var dispatcher = Dispatcher<Diary>.new()
+  ink = dispatcher.add_bottom_half(works(_, _, _, "ink", 3ms), priority: 7)
+  check = dispatcher.add_bottom_half(works(_, _, _, "check", 400us), priority: 0)
+  brake = dispatcher.add_bottom_half(works(_, _, _, "brake", 50us), priority: 0)
+
+  diary = schedule_all(edit dispatcher, [(0us, ink), (0us, check), (420us, brake)])
+  expect diary == ["check 0", "ink 400", "brake 500"]
+  expect longest_responses(dispatcher, [check, brake, ink]) == [400, 130, 3450]
+}

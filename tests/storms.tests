@@ -244,3 +244,46 @@ test "polls of 63 storming lines can't fill the processor, and none of them is l
   expect dispatcher.waits(last).served == 1 and dispatcher.waits(last).longest == 0us
   expect stuck.all(device => not dispatcher.waits(device).is_waiting)
 }
+
+test "a masked line's trial can end while its sensor is still stuck" {
+  var dispatcher = Dispatcher<Diary>.new(), diary = Diary()
+  line = dispatcher.add_line(0, :level)
+  sensor = dispatcher.attach(line, only_looks(_, _, _, "stuck", 8us))
+  dispatcher.raise(sensor)
+  dispatcher.run_until(300us, edit diary)
+  dispatcher.mask(sensor)
+
+  dispatcher.run_until(21_255us, edit diary)
+  expect dispatcher.line_report(line).health == :on_trial
+  dispatcher.run_until(21_256us, edit diary)
+  expect dispatcher.line_report(line)
+    == LineReport { health: :healthy, interrupts: 32, polls: 0, storms: 1 }
+
+  dispatcher.run_until(30_000us, edit diary)
+  dispatcher.unmask(sensor)
+  dispatcher.run_until(30_256us, edit diary)
+  expect dispatcher.line_report(line).health == :healthy
+  dispatcher.run_until(30_257us, edit diary)
+  expect dispatcher.line_report(line)
+    == LineReport { health: :paused, interrupts: 64, polls: 0, storms: 2 }
+  expect dispatcher.waits(sensor).longest == 29_744us
+}
+
+test "two lines that keep within their limits can starve the line below them" {
+  var dispatcher = Dispatcher<Diary>.new(), diary = Diary()
+  lines = [dispatcher.add_line(0, :edge), dispatcher.add_line(1, :edge)]
+  busy = lines.map(line => dispatcher.attach(line, serves(_, _, _, "busy", 50us)))
+  low = dispatcher.attach(dispatcher.add_line(2, :edge), serves(_, _, _, "low", 3us))
+  dispatcher.raise(low)
+  for tick in 0..20_000 {
+    dispatcher.raise(busy[tick % 2])
+    dispatcher.run_until((tick + 1) * 50us, edit diary)
+  }
+
+  for line in lines {
+    expect dispatcher.line_report(line)
+      == LineReport { health: :healthy, interrupts: 10_000, polls: 0, storms: 0 }
+  }
+
+  expect dispatcher.waits(low).served == 0 and dispatcher.waits(low).longest == 1s
+}

@@ -199,3 +199,27 @@ test "the interrupt after a spare has to end the window" {
       LineReport { health: :healthy, interrupts: 4, polls: 0, storms: 0 },
     )
 }
+
+test "a level that falls and rises as its interrupt starts isn't delayed, and so earns no spare" {
+  var dispatcher = Dispatcher<Diary>.new(), diary = Diary()
+  line = dispatcher.add_line(0, :level, StormPolicy { limit: 2 })
+  device = dispatcher.attach(line, serves(_, _, _, "a", 40us))
+  for time in [0us, 10us] {
+    dispatcher.run_until(time, edit diary)
+    dispatcher.raise(device)
+  }
+
+  has_break = each(false, true)
+  dispatcher.run_until(40us, edit diary)
+  if has_break {
+    dispatcher.lower(device)
+    dispatcher.raise(device)
+  }
+
+  dispatcher.run_until(90us, edit diary)
+  dispatcher.raise(device)
+  dispatcher.run_until(91us, edit diary)
+  expect diary.join(", ") == if has_break { "a 0, a 40" } else { "a 0, a 40, a 90" }
+  expect dispatcher.line_report(line).storms == Int(has_break)
+  expect dispatcher.line_report(line).health == if has_break { :paused } else { :healthy }
+}
