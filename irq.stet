@@ -15,9 +15,10 @@ import ./core/lines
 import ./core/machine
 import ./core/responses
 import ./core/scheduler { JobInHand, Scheduler }
-import ./core/work_clock
+import ./core/simulated_time { end_of_time }
 import ./core/storms
 import ./core/waits
+import ./core/work_clock
 
 pub type BottomHalf = bottom_halves.BottomHalf
 pub type Call = scheduler.Call
@@ -123,7 +124,7 @@ pub fn Dispatcher.run_until(edit self, time: Duration, edit state: State) {
 // There are no vectors here. `simd` lets it use newer bit instructions, and keeps it out of
 // `run_until`, which usually has no step to take and so should be small enough to inline.
 simd fn Dispatcher.step(edit self, edit state: State) {
-  proved require @cpu.scheduler.has_step_before(storms.end_of_time)
+  proved require @cpu.scheduler.has_step_before(end_of_time)
   claim @now() == old @cpu.scheduler.machine.next_step_at
   claim @cpu.scheduler.countdown() < (old @cpu).scheduler.countdown()
 

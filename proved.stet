@@ -1,7 +1,8 @@
 // Claims about several calls in a row. Nothing runs this.
 
 import ./core/lines { LineNumber }
-import ./core/storms { StormGuard, StormPolicy, end_of_time }
+import ./core/simulated_time { end_of_time }
+import ./core/storms { StormGuard, StormPolicy }
 
 // Tells the storm guard what the scheduler would of a lone line, whose requests are `spacing` apart
 // and whose passes take `costs`. Returns whether each was delivered. Times are in microseconds.

@@ -13,7 +13,7 @@ part bottom_half_rules
 
 import ./catch_ups { CatchUp, CatchUpCount }
 import ./responses { Deadline, ResponseMeter, Responses }
-import ./storms { Micros }
+import ./simulated_time { Micros, most_micros }
 import ./waits { WaitMeter, Waits }
 
 // Work that a driver has put off. Use it only with the dispatcher that it came from.
@@ -44,7 +44,7 @@ type Entry {
 type Run { work: BottomHalf, ticket: Ticket, queued_at: Duration, cost_left: Micros }
 
 // Until a run has been charged for, it's taken to cost as much as any can.
-const unknown_cost = 1 << 60
+const unknown_cost = most_micros
 
 // The unfinished runs of one priority. They go in order, so only the oldest can have started.
 type Lane { started: Run? = none, first: BottomHalf? = none, last: BottomHalf? = none }

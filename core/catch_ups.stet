@@ -1,6 +1,6 @@
 // Counts how long the oldest run has been passed over, and says when it gets a catch-up.
 
-import ./storms { Micros }
+import ./simulated_time { Micros }
 
 // What keeps urgent bottom halves from starving the rest. Once other runs have had `allowance` of
 // the processor while one is the oldest, that one gets the bottom halves' next `length`, whatever

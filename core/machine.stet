@@ -6,7 +6,7 @@ import ./catch_ups { CatchUp }
 import ./controller { Controller }
 import ./lines { LineNumber, LineSet, line_count }
 import ./responses { Deadline }
-import ./storms { Micros }
+import ./simulated_time { Micros }
 import ./waits { WaitMeter, Waits }
 
 // An edge line is served once for each pulse, or for several that merge. A level line is served

@@ -12,7 +12,8 @@ import ./catch_ups { CatchUp }
 import ./machine { Machine, Device, Link, Trigger }
 import ./lines { LineNumber, LineSet, distance, line_count }
 import ./responses { Deadline, Responses }
-import ./storms { LineReport, StormGuard, StormPolicy, Watch, Window, end_of_time }
+import ./simulated_time { end_of_time }
+import ./storms { LineReport, StormGuard, StormPolicy, Watch, Window }
 import ./work_clock { Share, WorkClock }
 
 // The processor time that a piece of a driver's code takes. It can't be 0, or a busy driver could

@@ -1,6 +1,7 @@
 // Notices a line that fires too often, pauses it, and says when to poll it.
 
 import ./lines { LineNumber, LineSet, line_count }
+import ./simulated_time { Micros, end_of_time }
 
 // A line storms if it asks for more than `limit` interrupts in one `window`. It's then masked for
 // `pause`, and meanwhile its handlers are polled, with `poll_interval` between the end of one poll
@@ -33,13 +34,8 @@ pub data LineReport {
   storms: Int,      // How many times it has been paused.
 }
 
-// The last time that a Duration can hold. Nothing starts then, so an alarm for it never goes off.
-pub const end_of_time = Duration.from_seconds(Int.max_value())
-
 // A line without a policy is watched like any other, but can't reach its limit.
 const no_limit = StormPolicy { limit: Int.max_value(), window: end_of_time }
-
-pub type Micros = Int where 0 <= it <= 1 << 60
 
 // The default is long over, so that a line's first interrupt starts its first real window.
 pub data Window {

@@ -3,7 +3,7 @@
 // While there's work, the bottom halves have all the time that handlers don't take. So the clock
 // only holds the times when things would end, and each handler pushes those back by its cost.
 
-import ./storms { Micros }
+import ./simulated_time { Micros, most_micros }
 
 // The share of the processor that bottom halves are sure to get. Once handlers have held them up
 // for `patience` in all, interrupts wait until the bottom halves have had `slice`, or are done.
@@ -38,7 +38,7 @@ pub spec fn WorkClock.is_idle(self, time: Int) -> Bool {
 
 // Whether no more is left than one job can cost, and than one slice.
 pub spec fn WorkClock.is_within_limits(self, time: Int) -> Bool {
-  @work_left(time) <= 1 << 60 and @slice_left(time) <= @share.slice.micros()
+  @work_left(time) <= most_micros and @slice_left(time) <= @share.slice.micros()
 }
 
 // Whether a bottom half has a stint that hasn't run out.
