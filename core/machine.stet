@@ -48,12 +48,6 @@ internal data Pin {
   signal: Signal,
   is_masking: Bool = false,
   meter: WaitMeter = WaitMeter.new(),
-  left_high_at: Duration = 0s,  // When it rose, or when its handler ends if called since.
-}
-
-// A device that's left high is waiting, even if its request has been served.
-inline fn Pin.note_high_wait(edit self, now: Duration) {
-  if @signal == :high { @meter.note_wait(now.micros() - @left_high_at.micros()) }
 }
 
 pub type Machine {
@@ -137,7 +131,7 @@ pub type Machine {
     every line: LineNumber { @asking_since(line) == (old self).asking_since(line) }
   }
   // The methods that change a device each say how.
-  claim every method except [raise, lower, set_masking, serve, keep_busy_until, add_device] {
+  claim every method except [raise, lower, set_masking, serve, end_handler, add_device] {
     @pins == old @pins
   }
   // So do those that change the bottom halves' runs.
@@ -203,14 +197,20 @@ internal spec fn Machine.only_kept_time(self, was: Machine) -> Bool {
   @pins == was.pins and @controller == was.controller and identical(@queue, was.queue)
 }
 
-// The same, except that this device knows when its handler ends.
-internal spec fn Machine.only_timed_handler(self, device: Device, was: Machine) -> Bool {
-  @controller == was.controller
-    and identical(@queue, was.queue)
-    and @pins.size == was.pins.size
-    and every at, pin in was.pins {
-      @pins[at] == if at == device.index { Pin { ..pin, left_high_at: @free_at } } else { pin }
-    }
+// Whether the pins are as they `were`, except that this device waits again from `end` if it's high.
+internal spec fn Machine.has_ended_handler(
+  self,
+  device: Device,
+  end: Duration,
+  were: [Pin],
+) -> Bool {
+  if not @changed_only(device, were) { return false }
+  (was, pin) = (were[device.index], @pins[device.index])
+  if was.signal == :high {
+    pin == Pin { ..was, meter: pin.meter } and pin.meter.only_waits_from(end, was.meter)
+  } else {
+    pin == was
+  }
 }
 
 internal fn Machine.new(catch_up: CatchUp) -> Machine {
@@ -254,7 +254,7 @@ pub fn Machine.raise(edit self, device: Device) {
     @controller.pulse(line)
   } else {
     if pin.signal == :high { return }
-    (pin.signal, pin.left_high_at) = (:high, @now)
+    pin.signal = :high
     @wires[line].asserting_count += 1
     if @wires[line].asserting_count > 1 { return }
     @controller.set_level(line, true)
@@ -275,7 +275,6 @@ pub fn Machine.lower(edit self, device: Device) {
   edit pin = @pins[device.index]
   if pin.signal != :high { return }
   edit wire = @wires[pin.line]
-  pin.note_high_wait(@now)
   pin.signal = :low
   pin.meter.withdraw(@now)
   wire.asserting_count -= 1
@@ -313,9 +312,7 @@ internal fn Machine.request_review(edit self) { @plan(review_at: @now, step_at: 
 
 pub fn Machine.waits(self, device: Device) -> Waits {
   @check_own(device)
-  var pin = copy @pins[device.index]
-  pin.note_high_wait(@now)
-  pin.meter.report(@now)
+  @pins[device.index].meter.report(@now)
 }
 
 inline fn Machine.check_own(self, device: Device) {
@@ -422,13 +419,19 @@ internal fn Machine.plan(edit self, review_at: Duration, step_at: Duration) {
   @step_at(max(step_at, @now))
 }
 
-// Call this once the device's handler has given its cost.
-internal fn Machine.keep_busy_until(edit self, device: Device, end: Duration) {
-  proved require end >= @now
-  claim @only_timed_handler(device, old self)
+// A device that its handler leaves high is waiting again from that handler's `end`.
+internal fn Machine.end_handler(edit self, device: Device, end: Duration) {
+  claim @has_ended_handler(device, end, old @pins) and @controller == old @controller
 
   @check_own(device)
-  @pins[device.index].left_high_at = end
+  edit pin = @pins[device.index]
+  if pin.signal == :high { pin.meter.wait_from(end) }
+}
+
+// Call this once a handler has given its cost.
+internal fn Machine.keep_busy_until(edit self, end: Duration) {
+  proved require end >= @now
+
   (@free_at, @closed_until, @next_step_at) = (end, end, end)
 }
 
@@ -497,12 +500,7 @@ internal fn Machine.serve(edit self, device: Device) -> Bool {
   claim @has_served(device, old @pins)
 
   edit pin = @pins[device.index]
-  if pin.signal == :high {
-    pin.note_high_wait(@now)
-  } else if not pin.meter.is_waiting() {
-    return false
-  }
-
+  if pin.signal != :high and not pin.meter.is_waiting() { return false }
   pin.meter.serve(@now)
   true
 }

@@ -509,7 +509,10 @@ fn Scheduler.next_alarm(self) -> Duration {
 pub inline fn Scheduler.charge_handler(edit self, device: Device, cost: Cost) {
   proved require @is_valid(), @in_hand == :handler
   claim never allocates
-  claim @is_between_jobs() and @machine.only_timed_handler(device, old @machine)
+  claim @is_between_jobs()
+    and @machine.has_ended_handler(device, @machine.free_at, old @machine.pins)
+  claim @machine.controller == old @machine.controller
+    and identical(@machine.queue, old @machine.queue)
   claim @machine.free_at == @machine.now + cost
   claim every line: LineNumber { @machine.has_rested(line) == (old @machine).has_rested(line) }
 
@@ -537,7 +540,8 @@ pub inline fn Scheduler.charge_handler(edit self, device: Device, cost: Cost) {
   @in_hand = :nothing
   now = @machine.now
   end = now + cost
-  @machine.keep_busy_until(device, end)
+  @machine.end_handler(device, end)
+  @machine.keep_busy_until(end)
   if @machine.queue.has_work {
     @clock.hold_up(now, cost)
     if @clock.holds_off_interrupts(now) { @machine.review_by(now) }

@@ -1,5 +1,7 @@
 // Measures how long requests wait for attention.
 
+import ./simulated_time { end_of_time }
+
 // What has become of the requests of one device or bottom half.
 pub data Waits {
   requests: Int,
@@ -19,7 +21,11 @@ const not_waiting = -1us
 
 // Times are in microseconds. Each request is in exactly one of the counts, or is still waiting.
 pub type WaitMeter {
-  pub readonly waiting_since: Duration = not_waiting,
+  pub readonly waiting_since: Duration = not_waiting,  // When the waiting request was made.
+
+  // When the present wait for attention started, or the next one will. That's never after a waiting
+  // request was made, and is before it if a device was already being left high.
+  unattended_from: Duration = end_of_time,
   served: Int = 0,
   merged: Int = 0,
   withdrawn: Int = 0,
@@ -46,41 +52,61 @@ pub spec fn WaitMeter.is_up_to(self, now: Duration) -> Bool {
     }
 }
 
+// Whether all that has changed is that a wait starts by `time`.
+pub spec fn WaitMeter.only_waits_from(self, time: Duration, was: WaitMeter) -> Bool {
+  self == WaitMeter { ..was, unattended_from: min(was.unattended_from, time) }
+}
+
 // A request that's merged doesn't restart the wait.
 pub fn WaitMeter.request(edit self, now: Duration) {
   proved require @is_up_to(now)
   claim @is_up_to(now)
   claim @requests() == (old self).requests() + 1
 
-  if @is_waiting() { @merged += 1 } else { @waiting_since = now }
+  if @is_waiting() {
+    @merged += 1
+  } else {
+    @waiting_since = now
+    @wait_from(now)
+  }
 }
 
+// Starts a wait at `time`, unless one starts sooner. Without a request, it only counts toward the
+// longest.
+pub fn WaitMeter.wait_from(edit self, time: Duration) {
+  @unattended_from = min(@unattended_from, time)
+}
+
+// Ends the wait, and any request that's part of it, because its driver has started.
 pub fn WaitMeter.serve(edit self, now: Duration) {
   proved require @is_up_to(now)
   claim @is_up_to(now)
 
-  if not @is_waiting() { return }
-  @served += 1
-  @total += @end_wait(now)
+  if @is_waiting() {
+    @served += 1
+    @total += now.micros() - @waiting_since.micros()
+  }
+
+  @end_wait(now)
 }
 
+// Ends them because its device has stopped asking.
 pub fn WaitMeter.withdraw(edit self, now: Duration) {
   proved require @is_up_to(now)
   claim @is_up_to(now)
 
-  if not @is_waiting() { return }
-  @withdrawn += 1
-  _ = @end_wait(now)
+  if @is_waiting() { @withdrawn += 1 }
+  @end_wait(now)
 }
 
-// Counts a wait toward the longest, and toward nothing else.
-pub fn WaitMeter.note_wait(edit self, wait: Int) { @longest = max(@longest, wait) }
+inline fn WaitMeter.end_wait(edit self, now: Duration) {
+  @longest = @longest_by(now)
+  (@waiting_since, @unattended_from) = (not_waiting, end_of_time)
+}
 
-inline fn WaitMeter.end_wait(edit self, now: Duration) -> Int {
-  wait = now.micros() - @waiting_since.micros()
-  @waiting_since = not_waiting
-  @note_wait(wait)
-  wait
+// The longest wait, counting the present one so far.
+fn WaitMeter.longest_by(self, now: Duration) -> Int {
+  max(@longest, now.micros() - @unattended_from.micros())
 }
 
 pub fn WaitMeter.report(self, now: Duration) -> Waits {
@@ -88,7 +114,6 @@ pub fn WaitMeter.report(self, now: Duration) -> Waits {
   claim result.requests == @requests()
   claim result.requests == result.served + result.merged + result.withdrawn + Int(result.is_waiting)
 
-  still_waiting = if @is_waiting() { now.micros() - @waiting_since.micros() } else { 0 }
   requests = i128(@served) + @merged + @withdrawn + Int(@is_waiting())
   Waits {
     requests: Int.of(requests) else panic("there have been too many requests to count"),
@@ -97,6 +122,6 @@ pub fn WaitMeter.report(self, now: Duration) -> Waits {
     withdrawn: @withdrawn,
     is_waiting: @is_waiting(),
     mean: if @served > 0 { @total / @served * 1us } else { none },
-    longest: max(@longest, still_waiting) * 1us,
+    longest: @longest_by(now) * 1us,
   }
 }

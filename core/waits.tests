@@ -33,3 +33,15 @@ test "so does a request that was withdrawn" {
   expect waits.withdrawn == 1 and waits.served == 0 and not waits.is_waiting
   expect waits.longest == 20us and waits.mean is none
 }
+
+test "a wait that has no request only counts toward the longest, from when it starts" {
+  var meter = WaitMeter.new()
+  meter.wait_from(20us)
+  expect meter.report(10us).longest == 0us
+  waits = meter.report(50us)
+  expect waits.longest == 30us and waits.requests == 0 and not waits.is_waiting
+
+  meter.request(60us)
+  meter.serve(70us)
+  expect meter.report(1s).longest == 50us and meter.report(1s).mean == 10us
+}
