@@ -60,11 +60,6 @@ pub type Machine {
 
   // A step that comes before this needs no review, unless a line that has stormed is ready.
   internal readonly review_at: Duration,
-
-  // Any time after this is a rest for every line. Handlers and the bottom halves' slice put it off,
-  // since they keep any pass from starting.
-  internal readonly closed_until: Duration,
-  unrested: LineSet,  // The lines that hadn't rested by then.
   internal readonly controller: Controller,
   level_lines: LineSet,
   wires: [Wire; line_count],
@@ -120,13 +115,6 @@ pub type Machine {
   claim every method except [add_device] {
     every line: LineNumber { @has_devices(line) == (old self).has_devices(line) }
   }
-  // Nothing that a driver does is a rest in itself.
-  claim every method except [note_pass, forget_rests] { @unrested == old @unrested }
-  claim every method except [note_pass, forget_rests, keep_busy_until, hold_off_until] {
-    @closed_until == old @closed_until
-  }
-  claim @free_at <= @closed_until
-  claim every line: LineNumber { not @unrested.has(line) or @has_devices(line) }
   claim every method except [raise] {
     every line: LineNumber { @asking_since(line) == (old self).asking_since(line) }
   }
@@ -219,8 +207,6 @@ internal fn Machine.new(catch_up: CatchUp) -> Machine {
     free_at: 0s,
     next_step_at: 0s,
     review_at: 0s,
-    closed_until: 0s,
-    unrested: LineSet.empty(),
     controller: Controller.new(),
     level_lines: LineSet.empty(),
     wires: [Wire {}; line_count],
@@ -296,11 +282,6 @@ pub fn Machine.set_masking(edit self, device: Device, is_masking: Bool) {
   @controller.set_masked(line, is_masked)
   if not is_masked { @request_review() }  // A poll may have fallen due while the line was masked.
 }
-
-// Whether, since the line's last pass or pause, there has been time that no line wanted, or another
-// pass has started while this line wasn't asking. A break at any other time is of no use to the
-// other lines, so a sensor that took only those could starve them.
-internal fn Machine.has_rested(self, line: LineNumber) -> Bool { not @unrested_lines().has(line) }
 
 // Since when a line that's asking has done so without a break.
 internal fn Machine.asking_since(self, line: LineNumber) -> Duration { @wires[line].asking_since }
@@ -432,41 +413,7 @@ internal fn Machine.end_handler(edit self, device: Device, end: Duration) {
 internal fn Machine.keep_busy_until(edit self, end: Duration) {
   proved require end >= @now
 
-  (@free_at, @closed_until, @next_step_at) = (end, end, end)
-}
-
-// Keeps interrupts waiting for the bottom halves, and has them reviewed again at `end`.
-internal fn Machine.hold_off_until(edit self, end: Duration) {
-  @plan(review_at: @now, step_at: end)
-  @closed_until = @next_step_at
-}
-
-// Call this as any pass starts.
-internal fn Machine.note_pass(edit self, line: LineNumber) {
-  proved require @has_devices(line), @free_at <= @now
-  claim every other: LineNumber {
-    @has_rested(other)
-      == (other != line and ((old self).has_rested(other) or not @controller.asking().has(other)))
-  }
-
-  @unrested = @unrested_lines().intersection(@controller.asking())
-  @unrested.add(line)
-  @closed_until = @now
-}
-
-// Call this as these lines' pauses end, since a rest during a pause doesn't count afterwards.
-internal fn Machine.forget_rests(edit self, lines: LineSet) {
-  proved require every line: LineNumber { not lines.has(line) or @has_devices(line) }
-  claim every line: LineNumber {
-    @has_rested(line) == ((old self).has_rested(line) and not lines.has(line))
-  }
-
-  @unrested = @unrested_lines().union(lines)
-  @closed_until = max(@closed_until, @now)
-}
-
-internal fn Machine.unrested_lines(self) -> LineSet {
-  if @now > @closed_until { LineSet.empty() } else { @unrested }
+  (@free_at, @next_step_at) = (end, end)
 }
 
 internal fn Machine.ready_lines(self) -> LineSet { @controller.ready() }

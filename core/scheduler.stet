@@ -12,6 +12,7 @@ import ./catch_ups { CatchUp }
 import ./machine { Machine, Device, Link, Trigger }
 import ./lines { LineNumber, LineSet, distance, line_count }
 import ./responses { Deadline, Responses }
+import ./rests { Rests }
 import ./simulated_time { end_of_time }
 import ./storms { LineReport, StormGuard, StormPolicy, Watch, Window }
 import ./work_clock { Share, WorkClock }
@@ -41,12 +42,15 @@ LineTaken is Shown {
 pub type Scheduler {
   pub machine: Machine,
   pub readonly added: LineSet,
+  rests: Rests,
   guard: StormGuard,
   pass: Pass,  // The latest, which may be over.
   last_in_round: LineNumber,
   clock: WorkClock,
   pub readonly in_hand: JobInHand,
 }
+  // Nothing that a driver does is a rest in itself.
+  claim every pub method except [step, charge_handler] { @rests == old @rests }
   // Nothing cuts a pass short, takes a line's turn or changes a storm's or a bottom half's times,
   // apart from the methods whose own claims say how.
   claim every pub method except [step, add_device] { @pass == old @pass }
@@ -72,6 +76,7 @@ pub fn Scheduler.new(share: Share, catch_up: CatchUp) -> Scheduler {
   Scheduler {
     machine: Machine.new(catch_up),
     added: LineSet.empty(),
+    rests: Rests.new(),
     guard: StormGuard.new(),
     pass: Pass { line: 0, kind: :by_priority, next: Link.empty() },
     last_in_round: line_count - 1,
@@ -161,7 +166,7 @@ pub fn Scheduler.line_report(self, line: LineNumber) -> LineReport {
     }
 
   // If no step has ended the line's pause yet, any rest that it has had was during that pause.
-  has_rested = @machine.has_rested(line) and not @machine.paused_lines().has(line)
+  has_rested = @rests.has_rested(line, @machine.now) and not @machine.paused_lines().has(line)
   @guard.report(line, @machine.now, has_rested)
 }
 
@@ -184,9 +189,7 @@ pub fn Scheduler.skip_to(edit self, time: Duration) {
 
   // Time that a line is waiting for gives no line a rest.
   claim every line: LineNumber {
-    if not @machine.ready_lines().is_empty() {
-      @machine.has_rested(line) == (old @machine).has_rested(line)
-    }
+    if not @machine.ready_lines().is_empty() { @has_rested(line) == (old self).has_rested(line) }
   }
 
   @machine.advance_to(time)
@@ -232,11 +235,11 @@ pub inline fn Scheduler.step(edit self) -> Job? {
     is_between_passes = (old @pass).next.device() is none
     has_ended_pause = is_between_passes and (old self).has_outlasted_pause(line, @machine.now)
     if is_between_passes and @in_hand == :handler and line == @pass.line {
-      not @machine.has_rested(line)
+      not @has_rested(line)
     } else if (old self).is_asking(line) and has_ended_pause {
-      not @machine.has_rested(line)
+      not @has_rested(line)
     } else if (old self).is_asking(line) and not (old @machine).ready_lines().is_empty() {
-      @machine.has_rested(line) == (old @machine).has_rested(line)
+      @has_rested(line) == (old self).has_rested(line)
     }
   }
 
@@ -326,7 +329,7 @@ inline fn Scheduler.start_routine_pass(edit self) -> Device? {
   if not ready.intersection(@guard.suspect).is_empty() { return none }
   line = try ready.most_urgent()
   if not @admit(line) { return none }
-  @machine.note_pass(line)
+  @rests.note_pass(line, @machine.controller.asking(), @machine.now)
   (@pass.line, @pass.kind) = (line, :by_priority)
   @machine.first_device(line)
 }
@@ -436,7 +439,8 @@ inline fn Scheduler.wait_out_slice(edit self) {
   claim @noted_rests(old self, false)
   claim (@machine.next_step_at > @machine.now) == @clock.is_running(@machine.now)
 
-  @machine.hold_off_until(min(@clock.work_end(), @clock.slice_end()))
+  @machine.plan(review_at: @machine.now, step_at: min(@clock.work_end(), @clock.slice_end()))
+  @rests.close_until(@machine.next_step_at)
 }
 
 inline fn Scheduler.answer_alarm(edit self) {
@@ -450,12 +454,12 @@ inline fn Scheduler.answer_alarm(edit self) {
   }
 
   claim every line: LineNumber { @only_woke(old self, line) }
-  claim @guard.watches == old @guard.watches and @machine.closed_until >= old @machine.closed_until
+  claim @guard.watches == old @guard.watches and @rests.closed_until >= old @rests.closed_until
 
   if @machine.now < @guard.next_alarm { return }
   var paused = @machine.paused_lines()
   @guard.wake(edit paused, @machine.now)
-  @machine.forget_rests(@machine.paused_lines().without(paused))
+  @rests.forget(@machine.paused_lines().without(paused), @machine.now)
   @machine.set_paused(paused)
 }
 
@@ -473,7 +477,7 @@ inline fn Scheduler.end_trials(edit self) {
       }
   }
 
-  @guard.end_trials(@machine.ready_lines().without(@machine.unrested_lines()), @machine.now)
+  @guard.end_trials(@machine.ready_lines().without(@rests.unrested_at(@machine.now)), @machine.now)
 }
 
 // Has the next step come at once. It can be a routine one, unless a poll is due.
@@ -514,7 +518,7 @@ pub inline fn Scheduler.charge_handler(edit self, device: Device, cost: Cost) {
   claim @machine.controller == old @machine.controller
     and identical(@machine.queue, old @machine.queue)
   claim @machine.free_at == @machine.now + cost
-  claim every line: LineNumber { @machine.has_rested(line) == (old @machine).has_rested(line) }
+  claim every line: LineNumber { @has_rested(line) == (old self).has_rested(line) }
 
   // A handler takes nothing off a stint, and brings every run closer to finishing. It can only fail
   // to if patience ran out earlier in its pass, or time itself runs out.
@@ -542,6 +546,7 @@ pub inline fn Scheduler.charge_handler(edit self, device: Device, cost: Cost) {
   end = now + cost
   @machine.end_handler(device, end)
   @machine.keep_busy_until(end)
+  @rests.close_until(end)
   if @machine.queue.has_work {
     @clock.hold_up(now, cost)
     if @clock.holds_off_interrupts(now) { @machine.review_by(now) }
@@ -674,7 +679,7 @@ fn Scheduler.start_pass(edit self, line: LineNumber) {
   is_poll = @machine.paused_lines().has(line)
   if is_poll { @guard.start_poll(line) } else if not @admit(line) { return }
 
-  @machine.note_pass(line)
+  @rests.note_pass(line, @machine.controller.asking(), @machine.now)
   if is_in_round { @last_in_round = line }
   kind: PassKind = if is_poll { :poll } else if is_in_round { :in_round } else { :by_priority }
   @pass = Pass { line, kind, next: Link.to(@machine.first_device(line)) }
@@ -697,7 +702,7 @@ inline fn Scheduler.admit(edit self, line: LineNumber) -> Bool {
   }
 
   is_delayed = @machine.asking_since(line) < @machine.now
-  if not @guard.admit(line, @machine.now, @machine.has_rested(line), is_delayed) {
+  if not @guard.admit(line, @machine.now, @rests.has_rested(line, @machine.now), is_delayed) {
     var paused = @machine.paused_lines()
     paused.add(line)
     @machine.set_paused(paused)

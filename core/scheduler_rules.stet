@@ -50,11 +50,12 @@ spec fn Scheduler.is_consistent(self) -> Bool {
     and (@free_from() == end_of_time or @work_left() <= @machine.queue.stint)
     and (if @pass.next.device() is some(next) { @machine.is_on(next.index, @pass.line) })
     and @counts_time()
+    and @machine.free_at <= @rests.closed_until
     and every line: LineNumber {
       if @machine.has_devices(line) {
         @added.has(line)
       } else {
-        not @machine.controller.paused.has(line)
+        not @machine.controller.paused.has(line) and not @rests.unrested.has(line)
       }
     }
 }
@@ -117,11 +118,11 @@ spec fn Scheduler.job_starts_now(self) -> Bool {
 // No pass or slice gives a line time to rest.
 spec fn Scheduler.counts_rests(self) -> Bool {
   is_mid_pass = @pass.next.device() is not none or @in_hand == :handler
-  @is_closed_for_slice() and (if is_mid_pass { @machine.now <= @machine.closed_until })
+  @is_closed_for_slice() and (if is_mid_pass { @machine.now <= @rests.closed_until })
 }
 
 spec fn Scheduler.is_closed_for_slice(self) -> Bool {
-  if @clock.holds_off_interrupts(@free_from()) { @machine.next_step_at <= @machine.closed_until }
+  if @clock.holds_off_interrupts(@free_from()) { @machine.next_step_at <= @rests.closed_until }
 }
 
 // When time may pass.
@@ -206,7 +207,7 @@ spec fn Scheduler.has_outlasted_pause(self, line: LineNumber, time: Duration) ->
 spec fn Scheduler.has_passed_trial(self, line: LineNumber, time: Duration) -> Bool {
   @guard.suspect.has(line)
     and not @machine.controller.paused.has(line)
-    and @guard.watches[line].ends_window(time, @machine.has_rested(line))
+    and @guard.watches[line].ends_window(time, @has_rested(line))
 }
 
 // Whether a line is paused or on trial at `time`, and so has no priority.
@@ -298,10 +299,14 @@ spec fn Scheduler.treated_rightly(
     and @kept_health(was, line, is_delivered)
 }
 
+spec fn Scheduler.has_rested(self, line: LineNumber) -> Bool {
+  @rests.has_rested(line, @machine.now)
+}
+
 // Whether a line that's asking has rested in its gap, when a step comes at `time`. If its pause is
 // only now being ended, any rest that it had was during that pause.
 spec fn Scheduler.has_rested_in_gap(self, line: LineNumber, time: Duration) -> Bool {
-  @machine.has_rested(line) and not @has_outlasted_pause(line, time)
+  @has_rested(line) and not @has_outlasted_pause(line, time)
 }
 
 // An interrupt is delivered if it's within the limit or is a spare, and otherwise the line is
@@ -339,7 +344,7 @@ spec fn Scheduler.only_woke(self, was: Scheduler, line: LineNumber) -> Bool {
   @treated_rightly(was, line, false)
     and @machine.controller.paused.has(line) == was.is_paused_at(line, @machine.now)
     and @is_suspect_at(line, @machine.now) == was.is_suspect_at(line, @machine.now)
-    and @machine.has_rested(line) == was.has_rested_in_gap(line, @machine.now)
+    and @has_rested(line) == was.has_rested_in_gap(line, @machine.now)
     and @machine.asking_since(line) == was.machine.asking_since(line)
     and after == before
     and (if was.machine.controller.paused.has(line) { before.window.count == 0 })
@@ -387,11 +392,11 @@ spec fn Scheduler.kept_health(self, was: Scheduler, line: LineNumber, is_deliver
 
 // What a step between passes does to the lines' rest, given whether it starts a pass.
 spec fn Scheduler.noted_rests(self, was: Scheduler, has_started: Bool) -> Bool {
-  (if has_started { @machine.now <= @machine.closed_until }) and every line: LineNumber {
+  (if has_started { @machine.now <= @rests.closed_until }) and every line: LineNumber {
     has_ended_pause =
       was.machine.controller.paused.has(line) and not @machine.controller.paused.has(line)
-    had_rested = was.machine.has_rested(line) and not has_ended_pause
-    @machine.has_rested(line)
+    had_rested = was.has_rested(line) and not has_ended_pause
+    @has_rested(line)
       == if has_started {
         line != @pass.line and (had_rested or not was.is_asking(line))
       } else {
