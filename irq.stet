@@ -48,7 +48,6 @@ pub type Dispatcher<State: Owned> {
   bottom_halves: List<fn(edit State, edit Cpu, BottomHalf) -> Cost>,
 }
   claim @cpu.scheduler.is_between_jobs()
-  claim @cpu.scheduler.charges_patience()
 
 pub fn Dispatcher.new(
   share: Share = Share {},
@@ -162,7 +161,7 @@ pub fn Dispatcher.raise(edit self, device: Device) { @cpu.raise(device) }
 pub fn Dispatcher.lower(edit self, device: Device) { @cpu.lower(device) }
 pub fn Dispatcher.mask(edit self, device: Device) { @cpu.mask(device) }
 pub fn Dispatcher.unmask(edit self, device: Device) { @cpu.unmask(device) }
-pub fn Dispatcher.schedule(edit self, work: BottomHalf) { @cpu.scheduler.schedule(work) }
+pub fn Dispatcher.schedule(edit self, work: BottomHalf) { @cpu.schedule(work) }
 pub fn Dispatcher.priority(self, work: BottomHalf) -> Priority { @cpu.priority(work) }
 pub fn Dispatcher.waits(self, device: Device) -> Waits { @cpu.waits(device) }
 
@@ -188,30 +187,30 @@ pub unique type Cpu {
 
 // Makes a device ask for attention. That pulses an edge line, and holds a level line high until
 // `lower` is called.
-pub fn Cpu.raise(edit self, device: Device) { @scheduler.machine.raise(device) }
+pub fn Cpu.raise(edit self, device: Device) { @scheduler.raise(device) }
 
 // Makes a device let go of its level line, which stays high if another device is holding it. A
 // pulse can't be taken back, so on an edge line this does nothing.
-pub fn Cpu.lower(edit self, device: Device) { @scheduler.machine.lower(device) }
+pub fn Cpu.lower(edit self, device: Device) { @scheduler.lower(device) }
 
 // Masks a device's whole line, until that device unmasks it. That stops polls too.
-pub fn Cpu.mask(edit self, device: Device) { @scheduler.machine.set_masking(device, true) }
+pub fn Cpu.mask(edit self, device: Device) { @scheduler.set_masking(device, true) }
 
 // The line stays masked if another of its devices has masked it too.
-pub fn Cpu.unmask(edit self, device: Device) { @scheduler.machine.set_masking(device, false) }
+pub fn Cpu.unmask(edit self, device: Device) { @scheduler.set_masking(device, false) }
 
 // Queues a bottom half, unless it's already waiting. If it's running or suspended, it runs again
 // afterwards, and until then the unfinished run takes any turn that the new one gets.
-pub fn Cpu.schedule(edit self, work: BottomHalf) { @scheduler.machine.schedule(work) }
+pub fn Cpu.schedule(edit self, work: BottomHalf) { @scheduler.schedule(work) }
 
 // Sets the priority of the runs that are queued from now on. Those that are already queued keep
 // theirs, and so does a waiting run that a later request merges with.
 pub fn Cpu.set_priority(edit self, work: BottomHalf, priority: Priority) {
-  @scheduler.machine.set_priority(work, priority)
+  @scheduler.set_priority(work, priority)
 }
 
 // The priority that a new run of the bottom half would be queued with.
-pub fn Cpu.priority(self, work: BottomHalf) -> Priority { @scheduler.machine.priority(work) }
+pub fn Cpu.priority(self, work: BottomHalf) -> Priority { @scheduler.queue.priority(work) }
 
 // How long a device has waited, from each `raise` to the start of its handler. The longest wait
 // also covers the time that a level device stays high after its handler.
@@ -219,7 +218,7 @@ pub fn Cpu.waits(self, device: Device) -> Waits { @scheduler.machine.waits(devic
 
 // How long a bottom half has waited, from each `schedule` to its start.
 pub fn Cpu.bottom_half_waits(self, work: BottomHalf) -> Waits {
-  @scheduler.machine.bottom_half_waits(work)
+  @scheduler.queue.waits(work, @scheduler.machine.now)
 }
 
 // How long a bottom half's runs have taken, from each one's `schedule` to the end of its cost.

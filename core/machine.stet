@@ -1,12 +1,8 @@
-// What drivers act on: the time, the devices that are wired to the controller, and the queue of
-// bottom halves. irq.stet says what each of their calls does.
+// What drivers act on: the time, and the devices that are wired to the controller. irq.stet says
+// what each of their calls does.
 
-import ./bottom_halves { BottomHalf, Priority, Queue }
-import ./catch_ups { CatchUp }
 import ./controller { Controller }
 import ./lines { LineNumber, LineSet, line_count }
-import ./responses { Deadline }
-import ./simulated_time { Micros }
 import ./waits { WaitMeter, Waits }
 
 // An edge line is served once for each pulse, or for several that merge. A level line is served
@@ -64,12 +60,11 @@ pub type Machine {
   level_lines: LineSet,
   wires: [Wire; line_count],
   internal readonly pins: List<Pin>,
-  internal readonly queue: Queue,
 }
   // No step is in the past, or comes before the last handler has ended.
   claim @now <= @next_step_at and @free_at <= @next_step_at
   claim @now >= 0s and @free_at >= 0s
-  claim @queue.is_up_to(@now) and every pin in @pins { pin.meter.is_up_to(@now) }
+  claim every pin in @pins { pin.meter.is_up_to(@now) }
   // A line is asserted exactly when one of its devices is high, and masked exactly when one of them
   // has masked it.
   claim every line: LineNumber {
@@ -122,16 +117,6 @@ pub type Machine {
   claim every method except [raise, lower, set_masking, serve, end_handler, add_device] {
     @pins == old @pins
   }
-  // So do those that change the bottom halves' runs.
-  claim every method except [
-    schedule,
-    set_priority,
-    add_bottom_half,
-    start_work,
-    charge_work,
-    resume_work,
-    end_stint,
-  ] { identical(@queue, old @queue) }
 
 // Whether there's a device with this index on the line.
 internal spec fn Machine.is_on(self, index: Int, line: LineNumber) -> Bool {
@@ -151,20 +136,6 @@ internal spec fn Machine.is_next_on(self, line: LineNumber, earlier: Int, next: 
     }
 }
 
-// Whether a driver's call has asked for a step if it made a line ready, and for a review if it
-// unmasked one, added the only work or outranked a stint. It never puts either of those off.
-spec fn Machine.has_told_scheduler(self, was: Machine) -> Bool {
-  steps_at_once = @next_step_at == max(@now, @free_at)
-  reviews_at_once = steps_at_once and @review_at == @now
-  has_no_new_line = @controller.ready().without(was.controller.ready()).is_empty()
-  reviews_at_once
-    or (@review_at == was.review_at
-      and @queue.has_work == was.queue.has_work
-      and (was.queue.is_outranked() or not @queue.is_outranked())
-      and was.controller.masked.without(@controller.masked).is_empty()
-      and (steps_at_once or (has_no_new_line and @next_step_at == was.next_step_at)))
-}
-
 // Whether the pins are as they `were`, apart from this device's, which is still on the same line.
 spec fn Machine.changed_only(self, device: Device, were: [Pin]) -> Bool {
   @pins.size == were.size
@@ -178,11 +149,6 @@ internal spec fn Machine.has_served(self, device: Device, were: [Pin]) -> Bool {
   @changed_only(device, were)
     and not @pins[device.index].meter.is_waiting()
     and @pins[device.index] == Pin { ..were[device.index], meter: @pins[device.index].meter }
-}
-
-// Whether the devices, the lines and the queue are all as they were.
-internal spec fn Machine.only_kept_time(self, was: Machine) -> Bool {
-  @pins == was.pins and @controller == was.controller and identical(@queue, was.queue)
 }
 
 // Whether the pins are as they `were`, except that this device waits again from `end` if it's high.
@@ -201,7 +167,7 @@ internal spec fn Machine.has_ended_handler(
   }
 }
 
-internal fn Machine.new(catch_up: CatchUp) -> Machine {
+internal fn Machine.new() -> Machine {
   Machine {
     now: 0s,
     free_at: 0s,
@@ -211,14 +177,13 @@ internal fn Machine.new(catch_up: CatchUp) -> Machine {
     level_lines: LineSet.empty(),
     wires: [Wire {}; line_count],
     pins: [],
-    queue: Queue.new(catch_up),
   }
 }
 
 pub fn Machine.raise(edit self, device: Device) {
   spec was = (old @pins)[device.index]
   claim never allocates
-  claim @changed_only(device, old @pins) and @has_told_scheduler(old self)
+  claim @changed_only(device, old @pins)
   claim @pins[device.index].meter.is_waiting() and @pins[device.index].is_masking == was.is_masking
   claim if was.signal == :pulses {
     @controller.latched.has(was.line)
@@ -253,7 +218,7 @@ pub fn Machine.raise(edit self, device: Device) {
 pub fn Machine.lower(edit self, device: Device) {
   spec was = (old @pins)[device.index]
   claim never allocates
-  claim @changed_only(device, old @pins) and @has_told_scheduler(old self)
+  claim @changed_only(device, old @pins)
   claim @pins[device.index].signal != :high and @pins[device.index].is_masking == was.is_masking
   claim if was.signal != :high { @pins == old @pins }
 
@@ -269,7 +234,7 @@ pub fn Machine.lower(edit self, device: Device) {
 
 pub fn Machine.set_masking(edit self, device: Device, is_masking: Bool) {
   claim never allocates
-  claim @changed_only(device, old @pins) and @has_told_scheduler(old self)
+  claim @changed_only(device, old @pins)
   claim @pins[device.index] == Pin { ..(old @pins)[device.index], is_masking }
 
   @check_own(device)
@@ -300,26 +265,6 @@ inline fn Machine.check_own(self, device: Device) {
   if device.index >= @pins.size { panic("that device belongs to another dispatcher") }
 }
 
-pub fn Machine.schedule(edit self, work: BottomHalf) {
-  claim never allocates
-  claim @queue.has_queued(work, old @queue) and @has_told_scheduler(old self)
-
-  had_work = @queue.has_work
-  @queue.schedule(work, @now)
-  if not had_work or @queue.is_outranked() { @request_review() }
-}
-
-pub fn Machine.set_priority(edit self, work: BottomHalf, priority: Priority) {
-  claim never allocates
-  claim @queue.only_set(work, priority, old @queue) and @has_told_scheduler(old self)
-
-  @queue.set_priority(work, priority)
-}
-
-pub fn Machine.priority(self, work: BottomHalf) -> Priority { @queue.priority(work) }
-
-pub fn Machine.bottom_half_waits(self, work: BottomHalf) -> Waits { @queue.waits(work, @now) }
-
 // The rest is for the scheduler.
 
 internal fn Machine.set_trigger(edit self, line: LineNumber, trigger: Trigger) {
@@ -344,41 +289,6 @@ internal fn Machine.add_device(edit self, line: LineNumber) -> Device {
 
   wire.last = Link.to(device)
   device
-}
-
-internal fn Machine.add_bottom_half(
-  edit self,
-  priority: Priority,
-  deadline: Deadline?,
-) -> BottomHalf {
-  @queue.add_bottom_half(priority, deadline)
-}
-
-internal inline fn Machine.start_work(edit self) -> BottomHalf? {
-  proved require @queue.has_work, @queue.stint == 0, @queue.cost_left(@queue.turn, 0) == 0
-  claim result is not none
-    and @queue.is_starting()
-    and @queue.distance(0) == (old @queue).distance(0)
-
-  @queue.start(@now)
-}
-
-internal fn Machine.charge_work(edit self, cost: Micros) {
-  proved require @queue.is_starting(), cost > 0
-
-  @queue.charge(cost)
-}
-
-internal fn Machine.resume_work(edit self) {
-  proved require @queue.has_work, @queue.stint == 0
-
-  @queue.resume()
-}
-
-internal fn Machine.end_stint(edit self, unused: Micros) {
-  proved require @queue.stint > 0, unused <= @queue.stint
-
-  @queue.end_stint(unused, @now)
 }
 
 internal fn Machine.advance_to(edit self, time: Duration) {

@@ -5,9 +5,9 @@
 // it calls the next handler of a pass, or starts a pass for a healthy line. Any other is a review,
 // which looks at the alarms, the bottom halves and the lines that have stormed.
 
-part scheduler_rules
+part driver_calls, scheduler_rules
 
-import ./bottom_halves { BottomHalf, Priority, priority_count }
+import ./bottom_halves { BottomHalf, Priority, Queue, priority_count }
 import ./catch_ups { CatchUp }
 import ./machine { Machine, Device, Link, Trigger }
 import ./lines { LineNumber, LineSet, distance, line_count }
@@ -40,7 +40,8 @@ LineTaken is Shown {
 }
 
 pub type Scheduler {
-  pub machine: Machine,
+  pub readonly machine: Machine,
+  pub readonly queue: Queue,
   pub readonly added: LineSet,
   rests: Rests,
   guard: StormGuard,
@@ -49,6 +50,7 @@ pub type Scheduler {
   clock: WorkClock,
   pub readonly in_hand: JobInHand,
 }
+  claim @queue.is_up_to(@machine.now)
   // Nothing that a driver does is a rest in itself.
   claim every pub method except [step, charge_handler] { @rests == old @rests }
   // Nothing cuts a pass short, takes a line's turn or changes a storm's or a bottom half's times,
@@ -62,6 +64,13 @@ pub type Scheduler {
   claim every pub method except [step, schedule, charge_handler, charge_bottom_half] {
     @clock == old @clock
   }
+  claim every pub method except [
+    step,
+    schedule,
+    set_priority,
+    add_bottom_half,
+    charge_bottom_half,
+  ] { identical(@queue, old @queue) }
 
 // One call of each of a line's handlers, in the order that they were attached. Nothing interrupts
 // a pass, and masking its line doesn't cut it short, since the later handlers would miss the edge.
@@ -74,7 +83,8 @@ pub fn Scheduler.new(share: Share, catch_up: CatchUp) -> Scheduler {
   claim result.is_between_jobs()
 
   Scheduler {
-    machine: Machine.new(catch_up),
+    machine: Machine.new(),
+    queue: Queue.new(catch_up),
     added: LineSet.empty(),
     rests: Rests.new(),
     guard: StormGuard.new(),
@@ -123,35 +133,11 @@ pub fn Scheduler.add_bottom_half(edit self, priority: Priority, deadline: Deadli
   proved require @is_between_jobs()
   claim @is_between_jobs() and @was_only_driven(old self)
 
-  @machine.add_bottom_half(priority, deadline)
-}
-
-// Schedules for the program, which unlike a driver can do that after a handler has been charged for
-// and before it ends.
-pub fn Scheduler.schedule(edit self, work: BottomHalf) {
-  spec end = (old @machine).free_at.micros()
-  spec rest = end - (old @machine).now.micros()
-  proved require @is_between_jobs()
-  claim never allocates
-  claim @is_between_jobs() and @machine.queue.has_queued(work, old @machine.queue)
-  claim @was_only_driven(Scheduler { ..old self, clock: @clock })
-  claim @work_left() == (old self).work_left()
-
-  // The rest of that handler uses up patience, unless it has done so already for an earlier run.
-  claim if rest > 0 and not old @machine.queue.has_work {
-    @clock.slice_left(end) == @clock.share.slice.micros()
-      and @clock.patience_left(end) == max(@clock.share.patience.micros() - rest, 0)
-  } else {
-    @clock == old @clock
-  }
-
-  (now, had_work) = (@machine.now, @machine.queue.has_work)
-  @machine.schedule(work)
-  if now < @machine.free_at and not had_work { @clock.hold_up(now, @machine.free_at - now) }
+  @queue.add_bottom_half(priority, deadline)
 }
 
 pub fn Scheduler.responses(self, work: BottomHalf) -> Responses {
-  @machine.queue.responses(work, @machine.now, has_run_out: not @clock.is_running(@machine.now))
+  @queue.responses(work, @machine.now, has_run_out: not @clock.is_running(@machine.now))
 }
 
 pub fn Scheduler.line_report(self, line: LineNumber) -> LineReport {
@@ -175,15 +161,16 @@ pub fn Scheduler.has_step_before(self, until: Duration) -> Bool { @machine.next_
 // Time only moves here.
 pub fn Scheduler.skip_to(edit self, time: Duration) {
   proved require @is_between_jobs(), @machine.now <= time <= @machine.next_step_at
-  claim @is_between_jobs() and @machine.now == time and @machine.only_kept_time(old @machine)
+  claim @is_between_jobs() and @machine.now == time
+  claim @machine.pins == old @machine.pins and @machine.controller == old @machine.controller
 
   // A jump never passes a ready line, a run's turn, a poll or the end of a pause. Any of it that no
   // handler takes brings every run closer to finishing.
   claim (old self).has_nothing_due_before(@machine.now)
   claim @counted_work(old self, false)
-  claim if @machine.queue.has_work and @free_from() > (old self).free_from() {
+  claim if @queue.has_work and @free_from() > (old self).free_from() {
     @finish_distance() < (old self).finish_distance()
-  } else if @machine.queue.has_work {
+  } else if @queue.has_work {
     @finish_distance() == (old self).finish_distance()
   }
 
@@ -202,7 +189,7 @@ pub inline fn Scheduler.step(edit self) -> Job? {
   claim @is_valid() and @machine.now == old @machine.next_step_at
   claim @machine.free_at == old @machine.free_at
   claim result is not none or @countdown() < (old self).countdown()
-  claim @in_hand != :bottom_half or @machine.queue.current < (old self).countdown().1
+  claim @in_hand != :bottom_half or @queue.current < (old self).countdown().1
   claim @in_hand == match result {
     none => :nothing
     some(:handler(_)) => :handler
@@ -342,7 +329,7 @@ fn Scheduler.review(edit self) -> BottomHalf? {
   claim @is_closed_for_slice()
   claim @noted_rests(old self, @pass.next.device() is not none)
   claim @reviews_in_time()
-  claim @steps_in_time() and not @machine.queue.is_outranked()
+  claim @steps_in_time() and not @queue.is_outranked()
   claim if @pass.next.device() is some(device) {
     @chose_fairly(old self) and @machine.is_next_on(@pass.line, -1, device)
   } else {
@@ -360,8 +347,8 @@ fn Scheduler.review(edit self) -> BottomHalf? {
   claim if result is not none {
     @machine.next_step_at == @machine.now
       and @pass.next.device() is none
-      and @machine.queue.is_starting()
-      and @machine.queue.current < (old self).countdown().1
+      and @queue.is_starting()
+      and @queue.current < (old self).countdown().1
   }
 
   now = @machine.now
@@ -393,41 +380,39 @@ fn Scheduler.review(edit self) -> BottomHalf? {
 // What comes next is planned once the run has been charged for.
 inline fn Scheduler.start_run(edit self) -> BottomHalf? {
   proved require @can_start_job(), @is_closed_for_slice()
-  proved require @has_run_to_start(), @machine.queue.cost_left(@machine.queue.turn, 0) == 0
+  proved require @has_run_to_start(), @queue.cost_left(@queue.turn, 0) == 0
   claim @can_start_job() and @is_closed_for_slice() and @reviews_in_time() and @steps_in_time()
-  claim result is not none and @machine.queue.is_starting()
-  claim @machine.queue.current == old @machine.queue.turn
-  claim @machine.queue.current == (old @machine).queue.leader()
+  claim result is not none and @queue.is_starting()
+  claim @queue.current == old @queue.turn
+  claim @queue.current == (old @queue).leader()
   claim @started_only(old self, result) and @counted_work(old self, true)
   claim @kept_finishing(old self)
 
   @machine.request_review()
-  @machine.start_work()
+  @queue.start(@machine.now)
 }
 
-fn Scheduler.has_run_to_start(self) -> Bool {
-  @machine.queue.has_work and @machine.queue.stint == 0
-}
+fn Scheduler.has_run_to_start(self) -> Bool { @queue.has_work and @queue.stint == 0 }
 
 // Ends a stint that has run out or is outranked, and resumes the run whose turn it then is, if that
 // has started. Ends the bottom halves' slice if the last of them has finished.
 inline fn Scheduler.review_stint(edit self) {
   proved require @can_start_job(), @is_closed_for_slice()
   claim @can_start_job() and @is_closed_for_slice()
-  claim @machine.queue.has_work or not @clock.holds_off_interrupts(@machine.now)
-  claim @clock.is_running(@machine.now) == (@machine.queue.stint > 0)
-  claim not @machine.queue.is_outranked()
-  claim not @has_run_to_start() or @machine.queue.cost_left(@machine.queue.turn, 0) == 0
+  claim @queue.has_work or not @clock.holds_off_interrupts(@machine.now)
+  claim @clock.is_running(@machine.now) == (@queue.stint > 0)
+  claim not @queue.is_outranked()
+  claim not @has_run_to_start() or @queue.cost_left(@queue.turn, 0) == 0
   claim @started_only(old self, none) and @counted_work(old self, false)
   claim @kept_finishing(old self)
   claim @switches_left(@machine.now) <= (old self).switches_left(@machine.now)
 
   now = @machine.now
-  if @clock.is_running(now) and not @machine.queue.is_outranked() { return }
-  if @machine.queue.stint > 0 { @machine.end_stint(@clock.unused(now)) }
-  if @machine.queue.has_work {
-    @machine.resume_work()
-    @clock.start_work(now, @machine.queue.stint)
+  if @clock.is_running(now) and not @queue.is_outranked() { return }
+  if @queue.stint > 0 { @queue.end_stint(@clock.unused(now), now) }
+  if @queue.has_work {
+    @queue.resume()
+    @clock.start_work(now, @queue.stint)
   } else {
     @clock.end_slice()
   }
@@ -503,11 +488,7 @@ fn Scheduler.sleep_until_alarm(edit self) {
 // When a poll falls due, a pause runs out or a stint ends. Handlers can make that later, but
 // a review that comes early does no harm.
 fn Scheduler.next_alarm(self) -> Duration {
-  if @machine.queue.has_work {
-    min(@clock.work_end(), @guard.next_alarm)
-  } else {
-    @guard.next_alarm
-  }
+  if @queue.has_work { min(@clock.work_end(), @guard.next_alarm) } else { @guard.next_alarm }
 }
 
 pub inline fn Scheduler.charge_handler(edit self, device: Device, cost: Cost) {
@@ -516,14 +497,13 @@ pub inline fn Scheduler.charge_handler(edit self, device: Device, cost: Cost) {
   claim @is_between_jobs()
     and @machine.has_ended_handler(device, @machine.free_at, old @machine.pins)
   claim @machine.controller == old @machine.controller
-    and identical(@machine.queue, old @machine.queue)
   claim @machine.free_at == @machine.now + cost
   claim every line: LineNumber { @has_rested(line) == (old self).has_rested(line) }
 
   // A handler takes nothing off a stint, and brings every run closer to finishing. It can only fail
   // to if patience ran out earlier in its pass, or time itself runs out.
   claim @machine.free_at == end_of_time or @work_left() == (old self).work_left()
-  claim if @machine.free_at < end_of_time and @machine.queue.has_work {
+  claim if @machine.free_at < end_of_time and @queue.has_work {
     if (old @clock).holds_off_interrupts(@machine.now) {
       @finish_distance() == (old self).finish_distance()
     } else {
@@ -547,7 +527,7 @@ pub inline fn Scheduler.charge_handler(edit self, device: Device, cost: Cost) {
   @machine.end_handler(device, end)
   @machine.keep_busy_until(end)
   @rests.close_until(end)
-  if @machine.queue.has_work {
+  if @queue.has_work {
     @clock.hold_up(now, cost)
     if @clock.holds_off_interrupts(now) { @machine.review_by(now) }
   }
@@ -564,7 +544,7 @@ pub inline fn Scheduler.charge_handler(edit self, device: Device, cost: Cost) {
 }
 
 // This only means something while a bottom half is in hand.
-pub fn Scheduler.priority_in_hand(self) -> Priority { @machine.queue.current }
+pub fn Scheduler.priority_in_hand(self) -> Priority { @queue.current }
 
 pub inline fn Scheduler.charge_bottom_half(edit self, cost: Cost) {
   proved require @is_valid(), @in_hand == :bottom_half
@@ -573,21 +553,17 @@ pub inline fn Scheduler.charge_bottom_half(edit self, cost: Cost) {
   claim @machine.pins == old @machine.pins and @machine.controller == old @machine.controller
   claim every priority: Priority {
     @cost_left(priority)
-      == if priority == old @machine.queue.current {
-        cost.micros()
-      } else {
-        (old self).cost_left(priority)
-      }
+      == if priority == old @queue.current { cost.micros() } else { (old self).cost_left(priority) }
   }
 
   claim @finish_distance() <= (old self).finish_distance()
-  claim @machine.next_step_at > @machine.now or @countdown().1 <= old @machine.queue.current
+  claim @machine.next_step_at > @machine.now or @countdown().1 <= old @queue.current
 
   @in_hand = :nothing
   now = @machine.now
-  @machine.charge_work(cost.micros())
-  @clock.start_work(now, @machine.queue.stint)
-  can_go_on = @waiting_lines().is_empty() and not @machine.queue.is_outranked()
+  @queue.charge(cost.micros())
+  @clock.start_work(now, @queue.stint)
+  can_go_on = @waiting_lines().is_empty() and not @queue.is_outranked()
   if can_go_on and not @clock.holds_off_interrupts(now) {
     @sleep_until_alarm()
   } else {

@@ -15,6 +15,7 @@ pub spec fn Scheduler.is_valid(self) -> Bool {
     and @suspends_at_once()
     and @job_starts_now()
     and @counts_rests()
+    and @charges_patience()
 }
 
 // A valid scheduler that isn't waiting to be told a job's cost.
@@ -29,12 +30,30 @@ spec fn Scheduler.can_start_job(self) -> Bool {
     and @machine.now < end_of_time
 }
 
-// Whether the machine's devices and waiting runs are all that has changed, apart from the plan.
+// Whether the devices and the waiting runs are all that has changed, apart from the plan. Patience
+// can be used up too, but only partway through a handler's cost, when no driver's code runs.
 pub spec fn Scheduler.was_only_driven(self, was: Scheduler) -> Bool {
-  identical(self, Scheduler { ..was, machine: @machine })
+  identical(self, Scheduler { ..was, machine: @machine, queue: @queue, clock: @clock })
     and @machine.now == was.machine.now
     and @machine.free_at == was.machine.free_at
-    and @machine.queue.only_queued(was.machine.queue)
+    and @queue.only_queued(was.queue)
+    and (@clock == was.clock or (@machine.now < @machine.free_at and not was.queue.has_work))
+}
+
+// Whether a driver's call has asked for a step if it made a line ready, and for a review if it
+// unmasked one, added the only work or outranked a stint. It never puts either of those off.
+spec fn Scheduler.has_asked_for_step(self, was: Scheduler) -> Bool {
+  (before, after) = (was.machine.controller, @machine.controller)
+  steps_at_once = @machine.next_step_at == @free_from()
+  reviews_at_once = steps_at_once and @machine.review_at == @machine.now
+  has_no_new_line = after.ready().without(before.ready()).is_empty()
+  reviews_at_once
+    or (@machine.review_at == was.machine.review_at
+      and @queue.has_work == was.queue.has_work
+      and (was.queue.is_outranked() or not @queue.is_outranked())
+      and before.masked.without(after.masked).is_empty()
+      and (steps_at_once
+        or (has_no_new_line and @machine.next_step_at == was.machine.next_step_at)))
 }
 
 // The first moment from now when no handler is running.
@@ -45,9 +64,9 @@ spec fn Scheduler.is_consistent(self) -> Bool {
   is_mid_pass = @pass.next.device() is not none or @in_hand == :handler
   polling: LineNumber? = if is_mid_pass and @pass.kind == :poll { @pass.line } else { none }
   @guard.keeps_watch(@machine.controller.paused, polling)
-    and (@machine.queue.has_work or @clock.is_idle(@machine.now.micros()))
+    and (@queue.has_work or @clock.is_idle(@machine.now.micros()))
     and (@free_from() == end_of_time or @clock.is_within_limits(@free_from().micros()))
-    and (@free_from() == end_of_time or @work_left() <= @machine.queue.stint)
+    and (@free_from() == end_of_time or @work_left() <= @queue.stint)
     and (if @pass.next.device() is some(next) { @machine.is_on(next.index, @pass.line) })
     and @counts_time()
     and @machine.free_at <= @rests.closed_until
@@ -101,7 +120,7 @@ spec fn Scheduler.steps_in_time(self) -> Bool {
 
 // A run that's outranked is reviewed before it has any more time.
 spec fn Scheduler.suspends_at_once(self) -> Bool {
-  if @machine.queue.is_outranked() {
+  if @queue.is_outranked() {
     @machine.review_at <= @free_from() and @machine.next_step_at == @free_from()
   }
 }
@@ -111,7 +130,7 @@ spec fn Scheduler.job_starts_now(self) -> Bool {
   match @in_hand {
     :nothing => true
     :handler => starts_now
-    :bottom_half => starts_now and @pass.next.device() is none and @machine.queue.is_starting()
+    :bottom_half => starts_now and @pass.next.device() is none and @queue.is_starting()
   }
 }
 
@@ -125,6 +144,17 @@ spec fn Scheduler.is_closed_for_slice(self) -> Bool {
   if @clock.holds_off_interrupts(@free_from()) { @machine.next_step_at <= @rests.closed_until }
 }
 
+// While a run is unfinished, the rest of any handler that's running has come off its patience,
+// whenever it was scheduled.
+spec fn Scheduler.charges_patience(self) -> Bool {
+  end = @machine.free_at.micros()
+  rest = end - @machine.now.micros()
+  if @queue.has_work and rest > 0 and @machine.free_at < end_of_time {
+    @clock.slice_left(end) > 0
+      and @clock.patience_left(end) <= max(@clock.share.patience.micros() - rest, 0)
+  }
+}
+
 // When time may pass.
 
 // Whether time can go straight to `time` without passing anything that should have run. This looks
@@ -135,10 +165,10 @@ pub spec fn Scheduler.has_nothing_due_before(self, time: Duration) -> Bool {
   gap = time.micros() - start
   if gap <= 0 { return true }
 
-  is_working = @clock.work_left(start) >= gap and @machine.queue.current == @machine.queue.turn
+  is_working = @clock.work_left(start) >= gap and @queue.current == @queue.turn
   is_in_slice = is_working and @clock.slice_left(start) >= gap and @clock.patience_left(start) == 0
   @pass.next.device() is none
-    and (is_working or not @machine.queue.has_work)
+    and (is_working or not @queue.has_work)
     and (is_in_slice
       or (@devices_can_wait() and every line: LineNumber { @line_can_wait(line, time) }))
 }
@@ -181,7 +211,7 @@ pub spec fn Scheduler.countdown(self) -> (Int, Int, Int, Int) {
 
 // Several runs can start at the same time, but only if each is more urgent than the last.
 spec fn Scheduler.switches_left(self, time: Duration) -> Int {
-  queue = @machine.queue
+  queue = @queue
   if queue.stint > 0 and not @clock.is_running(time) {
     priority_count + 1
   } else if @has_run_to_start() or queue.is_outranked() {
@@ -440,25 +470,14 @@ spec fn Scheduler.left_alone(self, was: Scheduler, line: LineNumber) -> Bool {
 
 // Bottom halves.
 
-// While a run is unfinished, the rest of any handler that's running has come off its patience,
-// whenever it was scheduled.
-pub spec fn Scheduler.charges_patience(self) -> Bool {
-  end = @machine.free_at.micros()
-  rest = end - @machine.now.micros()
-  if @machine.queue.has_work and rest > 0 and @machine.free_at < end_of_time {
-    @clock.slice_left(end) > 0
-      and @clock.patience_left(end) <= max(@clock.share.patience.micros() - rest, 0)
-  }
-}
-
 // What's left of the latest stint, in microseconds, once handlers let it run.
 spec fn Scheduler.work_left(self) -> Int { @clock.work_left(@free_from().micros()) }
 
-spec fn Scheduler.stint_used(self) -> Int { @machine.queue.stint - @work_left() }
+spec fn Scheduler.stint_used(self) -> Int { @queue.stint - @work_left() }
 
 // What the started run of this priority still needs, or 0 if there isn't one.
 spec fn Scheduler.cost_left(self, priority: Priority) -> Int {
-  @machine.queue.cost_left(priority, @stint_used())
+  @queue.cost_left(priority, @stint_used())
 }
 
 // Whether the time that has passed with no handler running has all come off the cost of the run
@@ -467,19 +486,19 @@ spec fn Scheduler.cost_left(self, priority: Priority) -> Int {
 spec fn Scheduler.counted_work(self, was: Scheduler, has_started: Bool) -> Bool {
   gap = @free_from().micros() - was.free_from().micros()
   every priority: Priority {
-    had_turn = was.machine.queue.has_work and priority == was.machine.queue.turn
+    had_turn = was.queue.has_work and priority == was.queue.turn
     was.cost_left(priority) - (if had_turn { gap } else { 0 })
-      == if has_started and priority == @machine.queue.current { 0 } else { @cost_left(priority) }
+      == if has_started and priority == @queue.current { 0 } else { @cost_left(priority) }
   }
 }
 
 // Whether this run has started in its turn, or else none has, and the rest are still waiting.
 spec fn Scheduler.started_only(self, was: Scheduler, started: BottomHalf?) -> Bool {
-  queue = @machine.queue
+  queue = @queue
   if started is some(work) {
-    queue.has_started(work, was.machine.queue.waiting()) and queue.current == queue.turn
+    queue.has_started(work, was.queue.waiting()) and queue.current == queue.turn
   } else {
-    queue.waiting() == was.machine.queue.waiting()
+    queue.waiting() == was.queue.waiting()
   }
 }
 
@@ -488,13 +507,13 @@ spec fn Scheduler.started_only(self, was: Scheduler, started: BottomHalf?) -> Bo
 // run is unfinished, and every pass and every moment without a handler makes the whole fall.
 spec fn Scheduler.finish_distance(self) -> (Int, Int, Int, Int, Int) {
   time = @free_from().micros()
-  (oldest, cost_left, allowance_left) = @machine.queue.distance(@stint_used())
+  (oldest, cost_left, allowance_left) = @queue.distance(@stint_used())
   (oldest, cost_left, allowance_left, -@clock.slice_left(time), @clock.patience_left(time))
 }
 
 // Whether no run that's still unfinished is further from finishing.
 spec fn Scheduler.kept_finishing(self, was: Scheduler) -> Bool {
-  if @machine.queue.has_work {
-    was.machine.queue.has_work and @finish_distance() <= was.finish_distance()
+  if @queue.has_work {
+    was.queue.has_work and @finish_distance() <= was.finish_distance()
   }
 }
