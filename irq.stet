@@ -12,12 +12,13 @@ must only panic explicitly
 import ./core/bottom_halves
 import ./core/catch_ups
 import ./core/lines
-import ./core/machine
 import ./core/responses
 import ./core/scheduler { JobInHand, Scheduler }
 import ./core/simulated_time { end_of_time }
 import ./core/storms
+import ./core/timeline { Timeline }
 import ./core/waits
+import ./core/wiring
 import ./core/work_clock
 
 pub type BottomHalf = bottom_halves.BottomHalf
@@ -25,7 +26,7 @@ pub type Call = scheduler.Call
 pub type CatchUp = catch_ups.CatchUp
 pub type Cost = scheduler.Cost
 pub type Deadline = responses.Deadline
-pub type Device = machine.Device
+pub type Device = wiring.Device
 pub type Health = storms.Health
 pub type LineNumber = lines.LineNumber
 pub type LineReport = storms.LineReport
@@ -34,7 +35,7 @@ pub type Priority = bottom_halves.Priority
 pub type Responses = responses.Responses
 pub type Share = work_clock.Share
 pub type StormPolicy = storms.StormPolicy
-pub type Trigger = machine.Trigger
+pub type Trigger = wiring.Trigger
 pub type Waits = waits.Waits
 
 // A line that has been added. Use it only with the dispatcher that it came from.
@@ -105,7 +106,7 @@ pub fn Dispatcher.run_until(edit self, time: Duration, edit state: State) {
   require time >= @now()
   claim @now() == time
   claim terminates
-  claim never uses machine.Machine.advance_to except [Scheduler.skip_to]
+  claim never uses Timeline.advance_to except [Scheduler.skip_to]
 
   while @cpu.scheduler.has_step_before(time) {
     spec left = @cpu.scheduler.countdown()
@@ -124,11 +125,11 @@ pub fn Dispatcher.run_until(edit self, time: Duration, edit state: State) {
 // `run_until`, which usually has no step to take and so should be small enough to inline.
 simd fn Dispatcher.step(edit self, edit state: State) {
   proved require @cpu.scheduler.has_step_before(end_of_time)
-  claim @now() == old @cpu.scheduler.machine.next_step_at
+  claim @now() == old @cpu.scheduler.timeline.next_step_at
   claim @cpu.scheduler.countdown() < (old @cpu).scheduler.countdown()
 
   job = @cpu.scheduler.step() else return
-  now = @cpu.scheduler.machine.now
+  now = @cpu.scheduler.timeline.now
   @cpu.now = now
   match job {
     :handler(call) => {
@@ -156,7 +157,7 @@ pub fn Dispatcher.line_report(self, line: Line) -> LineReport {
 
 // These do the same as the Cpu's methods, for code that's outside any driver.
 
-pub fn Dispatcher.now(self) -> Duration { @cpu.scheduler.machine.now }
+pub fn Dispatcher.now(self) -> Duration { @cpu.scheduler.timeline.now }
 pub fn Dispatcher.raise(edit self, device: Device) { @cpu.raise(device) }
 pub fn Dispatcher.lower(edit self, device: Device) { @cpu.lower(device) }
 pub fn Dispatcher.mask(edit self, device: Device) { @cpu.mask(device) }
@@ -214,11 +215,13 @@ pub fn Cpu.priority(self, work: BottomHalf) -> Priority { @scheduler.queue.prior
 
 // How long a device has waited, from each `raise` to the start of its handler. The longest wait
 // also covers the time that a level device stays high after its handler.
-pub fn Cpu.waits(self, device: Device) -> Waits { @scheduler.machine.waits(device) }
+pub fn Cpu.waits(self, device: Device) -> Waits {
+  @scheduler.wiring.waits(device, @scheduler.timeline.now)
+}
 
 // How long a bottom half has waited, from each `schedule` to its start.
 pub fn Cpu.bottom_half_waits(self, work: BottomHalf) -> Waits {
-  @scheduler.queue.waits(work, @scheduler.machine.now)
+  @scheduler.queue.waits(work, @scheduler.timeline.now)
 }
 
 // How long a bottom half's runs have taken, from each one's `schedule` to the end of its cost.
@@ -227,7 +230,7 @@ pub fn Cpu.responses(self, work: BottomHalf) -> Responses { @scheduler.responses
 // No call of the Cpu changes the time or the job in hand. But a driver that runs a second
 // dispatcher can get hold of two Cpus, and could exchange them.
 inline fn Cpu.check_returned(self, lent_at: Duration, job: JobInHand) {
-  if @scheduler.machine.now != lent_at or @scheduler.in_hand != job { cpu_was_exchanged() }
+  if @scheduler.timeline.now != lent_at or @scheduler.in_hand != job { cpu_was_exchanged() }
 }
 
 fn cpu_was_exchanged() -> never { panic("a driver exchanged its Cpu for another") }

@@ -7,26 +7,27 @@ pub fn Scheduler.raise(edit self, device: Device) {
   claim never allocates
   claim @has_asked_for_step(old self)
 
-  @machine.raise(device)
+  if @wiring.raise(device, @timeline.now) { @timeline.request_step() }
 }
 
 pub fn Scheduler.lower(edit self, device: Device) {
   claim never allocates
   claim @has_asked_for_step(old self)
 
-  @machine.lower(device)
+  @wiring.lower(device, @timeline.now)
 }
 
 pub fn Scheduler.set_masking(edit self, device: Device, is_masking: Bool) {
   claim never allocates
   claim @has_asked_for_step(old self)
 
-  @machine.set_masking(device, is_masking)
+  // A poll may have fallen due while the line was masked.
+  if @wiring.set_masking(device, is_masking) { @timeline.request_review() }
 }
 
 pub fn Scheduler.schedule(edit self, work: BottomHalf) {
-  spec end = (old @machine).free_at.micros()
-  spec rest = end - (old @machine).now.micros()
+  spec end = (old @timeline).free_at.micros()
+  spec rest = end - (old @timeline).now.micros()
   proved require @is_valid()
   claim never allocates
   claim @is_valid() and @was_only_driven(old self) and @has_asked_for_step(old self)
@@ -41,10 +42,10 @@ pub fn Scheduler.schedule(edit self, work: BottomHalf) {
     @clock == old @clock
   }
 
-  (now, had_work) = (@machine.now, @queue.has_work)
+  (now, had_work) = (@timeline.now, @queue.has_work)
   @queue.schedule(work, now)
-  if not had_work or @queue.is_outranked() { @machine.request_review() }
-  if not had_work and now < @machine.free_at { @clock.hold_up(now, @machine.free_at - now) }
+  if not had_work or @queue.is_outranked() { @timeline.request_review() }
+  if not had_work and now < @timeline.free_at { @clock.hold_up(now, @timeline.free_at - now) }
 }
 
 pub fn Scheduler.set_priority(edit self, work: BottomHalf, priority: Priority) {

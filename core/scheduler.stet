@@ -9,12 +9,13 @@ part driver_calls, scheduler_rules
 
 import ./bottom_halves { BottomHalf, Priority, Queue, priority_count }
 import ./catch_ups { CatchUp }
-import ./machine { Machine, Device, Link, Trigger }
 import ./lines { LineNumber, LineSet, distance, line_count }
 import ./responses { Deadline, Responses }
 import ./rests { Rests }
 import ./simulated_time { end_of_time }
 import ./storms { LineReport, StormGuard, StormPolicy, Watch, Window }
+import ./timeline { Timeline }
+import ./wiring { Device, Link, Trigger, Wiring }
 import ./work_clock { Share, WorkClock }
 
 // The processor time that a piece of a driver's code takes. It can't be 0, or a busy driver could
@@ -40,7 +41,8 @@ LineTaken is Shown {
 }
 
 pub type Scheduler {
-  pub readonly machine: Machine,
+  pub readonly timeline: Timeline,
+  pub readonly wiring: Wiring,
   pub readonly queue: Queue,
   pub readonly added: LineSet,
   rests: Rests,
@@ -50,7 +52,7 @@ pub type Scheduler {
   clock: WorkClock,
   pub readonly in_hand: JobInHand,
 }
-  claim @queue.is_up_to(@machine.now)
+  claim @wiring.is_up_to(@timeline.now) and @queue.is_up_to(@timeline.now)
   // Nothing that a driver does is a rest in itself.
   claim every pub method except [step, charge_handler] { @rests == old @rests }
   // Nothing cuts a pass short, takes a line's turn or changes a storm's or a bottom half's times,
@@ -64,6 +66,15 @@ pub type Scheduler {
   claim every pub method except [step, schedule, charge_handler, charge_bottom_half] {
     @clock == old @clock
   }
+  claim every pub method except [
+    step,
+    raise,
+    lower,
+    set_masking,
+    add_line,
+    add_device,
+    charge_handler,
+  ] { identical(@wiring, old @wiring) }
   claim every pub method except [
     step,
     schedule,
@@ -83,7 +94,8 @@ pub fn Scheduler.new(share: Share, catch_up: CatchUp) -> Scheduler {
   claim result.is_between_jobs()
 
   Scheduler {
-    machine: Machine.new(),
+    timeline: Timeline.new(),
+    wiring: Wiring.new(),
     queue: Queue.new(catch_up),
     added: LineSet.empty(),
     rests: Rests.new(),
@@ -105,25 +117,25 @@ pub fn Scheduler.add_line(edit self, line: LineNumber, trigger: Trigger, storm: 
 
   if @added.has(line) { fail LineTaken { number: line } }
   @added.add(line)
-  @machine.set_trigger(line, trigger)
+  @wiring.set_trigger(line, trigger)
   @guard.set_policy(line, storm)
 }
 
 pub fn Scheduler.add_device(edit self, line: LineNumber) -> Device {
   proved require @is_between_jobs(), @added.has(line)
-  claim @is_between_jobs() and @machine.is_on(result.index, line)
+  claim @is_between_jobs() and @wiring.is_on(result.index, line)
 
   // A pass that still has handlers to call goes on as it was, and an older one can only gain this.
   claim @kept_turn(old self)
   claim @pass == old @pass or ((old @pass).next.device() is none and @pass.next.device() == result)
 
-  device = @machine.add_device(line)
+  device = @wiring.add_device(line)
 
   // A pass is closed as its last handler starts, but a device can join it until that one ends.
-  is_handling = @machine.free_at > 0s and @machine.now <= @machine.free_at
+  is_handling = @timeline.free_at > 0s and @timeline.now <= @timeline.free_at
   if is_handling and @pass.line == line and @pass.next.device() is none {
     @pass.next = Link.to(device)
-    @machine.request_step()
+    @timeline.request_step()
   }
 
   device
@@ -137,36 +149,35 @@ pub fn Scheduler.add_bottom_half(edit self, priority: Priority, deadline: Deadli
 }
 
 pub fn Scheduler.responses(self, work: BottomHalf) -> Responses {
-  @queue.responses(work, @machine.now, has_run_out: not @clock.is_running(@machine.now))
+  @queue.responses(work, @timeline.now, has_run_out: not @clock.is_running(@timeline.now))
 }
 
 pub fn Scheduler.line_report(self, line: LineNumber) -> LineReport {
   proved require @added.has(line)
   claim result.health
-    == if @machine.now < @guard.watches[line].retry_at {
+    == if @timeline.now < @guard.watches[line].retry_at {
       :paused
-    } else if @is_suspect_at(line, @machine.now) {
+    } else if @is_suspect_at(line, @timeline.now) {
       :on_trial
     } else {
       :healthy
     }
 
   // If no step has ended the line's pause yet, any rest that it has had was during that pause.
-  has_rested = @rests.has_rested(line, @machine.now) and not @machine.paused_lines().has(line)
-  @guard.report(line, @machine.now, has_rested)
+  has_rested = @rests.has_rested(line, @timeline.now) and not @wiring.controller.paused.has(line)
+  @guard.report(line, @timeline.now, has_rested)
 }
 
-pub fn Scheduler.has_step_before(self, until: Duration) -> Bool { @machine.next_step_at < until }
+pub fn Scheduler.has_step_before(self, until: Duration) -> Bool { @timeline.next_step_at < until }
 
 // Time only moves here.
 pub fn Scheduler.skip_to(edit self, time: Duration) {
-  proved require @is_between_jobs(), @machine.now <= time <= @machine.next_step_at
-  claim @is_between_jobs() and @machine.now == time
-  claim @machine.pins == old @machine.pins and @machine.controller == old @machine.controller
+  proved require @is_between_jobs(), @timeline.now <= time <= @timeline.next_step_at
+  claim @is_between_jobs() and @timeline.now == time
 
   // A jump never passes a ready line, a run's turn, a poll or the end of a pause. Any of it that no
   // handler takes brings every run closer to finishing.
-  claim (old self).has_nothing_due_before(@machine.now)
+  claim (old self).has_nothing_due_before(@timeline.now)
   claim @counted_work(old self, false)
   claim if @queue.has_work and @free_from() > (old self).free_from() {
     @finish_distance() < (old self).finish_distance()
@@ -176,18 +187,20 @@ pub fn Scheduler.skip_to(edit self, time: Duration) {
 
   // Time that a line is waiting for gives no line a rest.
   claim every line: LineNumber {
-    if not @machine.ready_lines().is_empty() { @has_rested(line) == (old self).has_rested(line) }
+    if not @wiring.controller.ready().is_empty() {
+      @has_rested(line) == (old self).has_rested(line)
+    }
   }
 
-  @machine.advance_to(time)
+  @timeline.advance_to(time)
 }
 
 // Moves time on to the next step. If a job starts then, the caller has to run it and charge for it.
 pub inline fn Scheduler.step(edit self) -> Job? {
-  proved require @is_between_jobs(), @machine.next_step_at < end_of_time
+  proved require @is_between_jobs(), @timeline.next_step_at < end_of_time
   claim never allocates
-  claim @is_valid() and @machine.now == old @machine.next_step_at
-  claim @machine.free_at == old @machine.free_at
+  claim @is_valid() and @timeline.now == old @timeline.next_step_at
+  claim @timeline.free_at == old @timeline.free_at
   claim result is not none or @countdown() < (old self).countdown()
   claim @in_hand != :bottom_half or @queue.current < (old self).countdown().1
   claim @in_hand == match result {
@@ -200,14 +213,14 @@ pub inline fn Scheduler.step(edit self) -> Job? {
   claim if (old @pass).next.device() is some(next) {
     result is some(:handler(call)) and call.device == next and @kept_turn(old self)
   } else if result is some(:handler(call)) {
-    @chose_fairly(old self) and @machine.is_next_on(@pass.line, -1, call.device)
+    @chose_fairly(old self) and @wiring.is_next_on(@pass.line, -1, call.device)
   } else {
     @kept_turn(old self)
   }
 
   claim if result is some(:handler(call)) {
-    @machine.is_on(call.device.index, @pass.line)
-      and @machine.is_next_on(@pass.line, call.device.index, @pass.next.device())
+    @wiring.is_on(call.device.index, @pass.line)
+      and @wiring.is_next_on(@pass.line, call.device.index, @pass.next.device())
       and call.is_poll == (@pass.kind == :poll)
   }
 
@@ -220,23 +233,23 @@ pub inline fn Scheduler.step(edit self) -> Job? {
   // does it keep one that it had during a pause.
   claim every line: LineNumber {
     is_between_passes = (old @pass).next.device() is none
-    has_ended_pause = is_between_passes and (old self).has_outlasted_pause(line, @machine.now)
+    has_ended_pause = is_between_passes and (old self).has_outlasted_pause(line, @timeline.now)
     if is_between_passes and @in_hand == :handler and line == @pass.line {
       not @has_rested(line)
     } else if (old self).is_asking(line) and has_ended_pause {
       not @has_rested(line)
-    } else if (old self).is_asking(line) and not (old @machine).ready_lines().is_empty() {
+    } else if (old self).is_asking(line) and not (old @wiring).controller.ready().is_empty() {
       @has_rested(line) == (old self).has_rested(line)
     }
   }
 
   // A step only ends the wait of the device whose handler it names, and that handler is told.
   claim if result is some(:handler(call)) {
-    pin = (old @machine).pins[call.device.index]
+    pin = (old @wiring).pins[call.device.index]
     call.is_asking == (pin.meter.is_waiting() or pin.signal == :high)
-      and @machine.has_served(call.device, (old @machine).pins)
+      and @wiring.has_served(call.device, (old @wiring).pins)
   } else {
-    @machine.pins == old @machine.pins
+    @wiring.pins == old @wiring.pins
   }
 
   // Edges are taken and storms are judged between passes, and only there.
@@ -245,7 +258,7 @@ pub inline fn Scheduler.step(edit self) -> Job? {
       @treated_rightly(old self, line, @in_hand == :handler and @is_delivering(line))
     }
   } else {
-    @guard == old @guard and @machine.controller == old @machine.controller
+    @guard == old @guard and @wiring.controller == old @wiring.controller
   }
 
   // Runs start in their turn, and none ever gets further from finishing. No pass starts once their
@@ -253,17 +266,17 @@ pub inline fn Scheduler.step(edit self) -> Job? {
   claim @started_only(old self, if result is some(:bottom_half(work)) { work } else { none })
   claim @kept_finishing(old self)
   claim if @in_hand == :handler and (old @pass).next.device() is none {
-    not @clock.holds_off_interrupts(@machine.now)
+    not @clock.holds_off_interrupts(@timeline.now)
   }
 
   // A run never starts while one of its priority, or a handler, is unfinished. `started_only` says
   // the same of its bottom half's last run, whatever priority that has.
   claim @counted_work(old self, @in_hand == :bottom_half)
   claim if result is some(:bottom_half(_)) {
-    @pass.next.device() is none and @machine.free_at <= @machine.now
+    @pass.next.device() is none and @timeline.free_at <= @timeline.now
   }
 
-  @skip_to(@machine.next_step_at)
+  @skip_to(@timeline.next_step_at)
   device = @pass.next.device() else @start_routine_pass() else {
     if @review() is some(work) {
       @in_hand = :bottom_half
@@ -274,8 +287,12 @@ pub inline fn Scheduler.step(edit self) -> Job? {
   }
 
   @in_hand = :handler
-  @pass.next = @machine.device_after(device)
-  :handler(Call { device, is_asking: @machine.serve(device), is_poll: @pass.kind == :poll })
+  @pass.next = @wiring.device_after(device)
+  :handler(Call {
+    device,
+    is_asking: @wiring.serve(device, @timeline.now),
+    is_poll: @pass.kind == :poll,
+  })
 }
 
 // Does what a review would, if it's plain to see that a healthy line goes next. Returns that line's
@@ -285,7 +302,7 @@ inline fn Scheduler.start_routine_pass(edit self) -> Device? {
   claim @can_start_job()
   claim @noted_rests(old self, result is not none)
   claim if result is some(device) {
-    @reviews_in_time() and @chose_fairly(old self) and @machine.is_next_on(@pass.line, -1, device)
+    @reviews_in_time() and @chose_fairly(old self) and @wiring.is_next_on(@pass.line, -1, device)
   } else {
     @kept_turn(old self) and every line: LineNumber {
       @left_alone(old self, line) or @has_just_paused(old self, line)
@@ -296,29 +313,29 @@ inline fn Scheduler.start_routine_pass(edit self) -> Device? {
     if result is not none { @treated_rightly(old self, line, @is_delivering(line)) }
   }
 
-  claim result is none or not @clock.holds_off_interrupts(@machine.now)
+  claim result is none or not @clock.holds_off_interrupts(@timeline.now)
   claim result is not none or @countdown() <= (old self).countdown()
 
   // It only takes the most urgent line that's ready, and never one that's masked or has stormed.
   claim if result is not none {
-    (old self).machine.ready_lines().has(@pass.line)
-      and not @machine.masked_lines().has(@pass.line)
-      and not @machine.paused_lines().has(@pass.line)
+    (old self).wiring.controller.ready().has(@pass.line)
+      and not @wiring.controller.masked.has(@pass.line)
+      and not @wiring.controller.paused.has(@pass.line)
       and not @guard.suspect.has(@pass.line)
   }
 
   claim every line: LineNumber {
-    if result is not none and (old self).machine.ready_lines().has(line) { @pass.line <= line }
+    if result is not none and (old self).wiring.controller.ready().has(line) { @pass.line <= line }
   }
 
-  if @machine.now >= @machine.review_at { return none }
-  ready = @machine.ready_lines()
+  if @timeline.now >= @timeline.review_at { return none }
+  ready = @wiring.controller.ready()
   if not ready.intersection(@guard.suspect).is_empty() { return none }
   line = try ready.most_urgent()
   if not @admit(line) { return none }
-  @rests.note_pass(line, @machine.controller.asking(), @machine.now)
+  @rests.note_pass(line, @wiring.controller.asking(), @timeline.now)
   (@pass.line, @pass.kind) = (line, :by_priority)
-  @machine.first_device(line)
+  @wiring.first_device(line)
 }
 
 // Starts a pass, or else plans when the next step will be. Returns a bottom half if one starts
@@ -331,7 +348,7 @@ fn Scheduler.review(edit self) -> BottomHalf? {
   claim @reviews_in_time()
   claim @steps_in_time() and not @queue.is_outranked()
   claim if @pass.next.device() is some(device) {
-    @chose_fairly(old self) and @machine.is_next_on(@pass.line, -1, device)
+    @chose_fairly(old self) and @wiring.is_next_on(@pass.line, -1, device)
   } else {
     @kept_turn(old self)
   }
@@ -343,15 +360,15 @@ fn Scheduler.review(edit self) -> BottomHalf? {
   claim if result is none and @pass.next.device() is none { @countdown() < (old self).countdown() }
   claim @started_only(old self, result) and @counted_work(old self, result is not none)
   claim @kept_finishing(old self)
-  claim @pass.next.device() is none or not @clock.holds_off_interrupts(@machine.now)
+  claim @pass.next.device() is none or not @clock.holds_off_interrupts(@timeline.now)
   claim if result is not none {
-    @machine.next_step_at == @machine.now
+    @timeline.next_step_at == @timeline.now
       and @pass.next.device() is none
       and @queue.is_starting()
       and @queue.current < (old self).countdown().1
   }
 
-  now = @machine.now
+  now = @timeline.now
   @answer_alarm()
   @end_trials()
   @review_stint()
@@ -388,8 +405,8 @@ inline fn Scheduler.start_run(edit self) -> BottomHalf? {
   claim @started_only(old self, result) and @counted_work(old self, true)
   claim @kept_finishing(old self)
 
-  @machine.request_review()
-  @queue.start(@machine.now)
+  @timeline.request_review()
+  @queue.start(@timeline.now)
 }
 
 fn Scheduler.has_run_to_start(self) -> Bool { @queue.has_work and @queue.stint == 0 }
@@ -399,15 +416,15 @@ fn Scheduler.has_run_to_start(self) -> Bool { @queue.has_work and @queue.stint =
 inline fn Scheduler.review_stint(edit self) {
   proved require @can_start_job(), @is_closed_for_slice()
   claim @can_start_job() and @is_closed_for_slice()
-  claim @queue.has_work or not @clock.holds_off_interrupts(@machine.now)
-  claim @clock.is_running(@machine.now) == (@queue.stint > 0)
+  claim @queue.has_work or not @clock.holds_off_interrupts(@timeline.now)
+  claim @clock.is_running(@timeline.now) == (@queue.stint > 0)
   claim not @queue.is_outranked()
   claim not @has_run_to_start() or @queue.cost_left(@queue.turn, 0) == 0
   claim @started_only(old self, none) and @counted_work(old self, false)
   claim @kept_finishing(old self)
-  claim @switches_left(@machine.now) <= (old self).switches_left(@machine.now)
+  claim @switches_left(@timeline.now) <= (old self).switches_left(@timeline.now)
 
-  now = @machine.now
+  now = @timeline.now
   if @clock.is_running(now) and not @queue.is_outranked() { return }
   if @queue.stint > 0 { @queue.end_stint(@clock.unused(now), now) }
   if @queue.has_work {
@@ -419,33 +436,35 @@ inline fn Scheduler.review_stint(edit self) {
 }
 
 inline fn Scheduler.wait_out_slice(edit self) {
-  proved require @can_start_job(), @is_closed_for_slice(), @clock.holds_off_interrupts(@machine.now)
+  proved require @can_start_job(),
+    @is_closed_for_slice(),
+    @clock.holds_off_interrupts(@timeline.now)
   claim @reviews_in_time() and @steps_in_time() and @is_closed_for_slice()
   claim @noted_rests(old self, false)
-  claim (@machine.next_step_at > @machine.now) == @clock.is_running(@machine.now)
+  claim (@timeline.next_step_at > @timeline.now) == @clock.is_running(@timeline.now)
 
-  @machine.plan(review_at: @machine.now, step_at: min(@clock.work_end(), @clock.slice_end()))
-  @rests.close_until(@machine.next_step_at)
+  @timeline.plan(review_at: @timeline.now, step_at: min(@clock.work_end(), @clock.slice_end()))
+  @rests.close_until(@timeline.next_step_at)
 }
 
 inline fn Scheduler.answer_alarm(edit self) {
   proved require @can_start_job()
-  claim @can_start_job() and @machine.now < @guard.next_alarm
+  claim @can_start_job() and @timeline.now < @guard.next_alarm
   claim @countdown() <= (old self).countdown()
   claim every line: LineNumber {
-    @machine.controller.paused.has(line) == (old self).is_paused_at(line, @machine.now)
-      and @is_paused_at(line, @machine.now) == @machine.controller.paused.has(line)
-      and @waiting_lines().has(line) == (old self).wants_pass(line, @machine.now)
+    @wiring.controller.paused.has(line) == (old self).is_paused_at(line, @timeline.now)
+      and @is_paused_at(line, @timeline.now) == @wiring.controller.paused.has(line)
+      and @waiting_lines().has(line) == (old self).wants_pass(line, @timeline.now)
   }
 
   claim every line: LineNumber { @only_woke(old self, line) }
   claim @guard.watches == old @guard.watches and @rests.closed_until >= old @rests.closed_until
 
-  if @machine.now < @guard.next_alarm { return }
-  var paused = @machine.paused_lines()
-  @guard.wake(edit paused, @machine.now)
-  @rests.forget(@machine.paused_lines().without(paused), @machine.now)
-  @machine.set_paused(paused)
+  if @timeline.now < @guard.next_alarm { return }
+  var paused = copy @wiring.controller.paused
+  @guard.wake(edit paused, @timeline.now)
+  @rests.forget(@wiring.controller.paused.without(paused), @timeline.now)
+  @wiring.set_paused(paused)
 }
 
 // A trial is over as soon as its window could end. That lasts until the line's next interrupt, and
@@ -455,34 +474,37 @@ inline fn Scheduler.end_trials(edit self) {
   claim @can_start_job()
   claim every line: LineNumber {
     @guard.suspect.has(line)
-      == if @machine.ready_lines().has(line) {
-        (old self).is_suspect_at(line, @machine.now)
+      == if @wiring.controller.ready().has(line) {
+        (old self).is_suspect_at(line, @timeline.now)
       } else {
         (old @guard).suspect.has(line)
       }
   }
 
-  @guard.end_trials(@machine.ready_lines().without(@rests.unrested_at(@machine.now)), @machine.now)
+  @guard.end_trials(
+    @wiring.controller.ready().without(@rests.unrested_at(@timeline.now)),
+    @timeline.now,
+  )
 }
 
 // Has the next step come at once. It can be a routine one, unless a poll is due.
 inline fn Scheduler.step_again(edit self) {
-  proved require @machine.free_at <= @machine.now, not @clock.holds_off_interrupts(@machine.now)
+  proved require @timeline.free_at <= @timeline.now, not @clock.holds_off_interrupts(@timeline.now)
   claim @reviews_in_time() and @steps_in_time() and @is_closed_for_slice()
-  claim @machine.next_step_at == @machine.now
+  claim @timeline.next_step_at == @timeline.now
 
-  now = @machine.now
-  @machine.plan(review_at: if @due_polls().is_empty() { @next_alarm() } else { now }, step_at: now)
+  now = @timeline.now
+  @timeline.plan(review_at: if @due_polls().is_empty() { @next_alarm() } else { now }, step_at: now)
 }
 
 fn Scheduler.sleep_until_alarm(edit self) {
-  proved require @machine.free_at <= @machine.now, @pass.next.device() is none
-  proved require @waiting_lines().is_empty(), not @clock.holds_off_interrupts(@machine.now)
+  proved require @timeline.free_at <= @timeline.now, @pass.next.device() is none
+  proved require @waiting_lines().is_empty(), not @clock.holds_off_interrupts(@timeline.now)
   claim @reviews_in_time() and @steps_in_time() and @is_closed_for_slice()
-  claim @machine.next_step_at == max(@next_alarm(), @machine.now)
+  claim @timeline.next_step_at == max(@next_alarm(), @timeline.now)
 
   alarm = @next_alarm()
-  @machine.plan(review_at: alarm, step_at: alarm)
+  @timeline.plan(review_at: alarm, step_at: alarm)
 }
 
 // When a poll falls due, a pause runs out or a stint ends. Handlers can make that later, but
@@ -495,16 +517,16 @@ pub inline fn Scheduler.charge_handler(edit self, device: Device, cost: Cost) {
   proved require @is_valid(), @in_hand == :handler
   claim never allocates
   claim @is_between_jobs()
-    and @machine.has_ended_handler(device, @machine.free_at, old @machine.pins)
-  claim @machine.controller == old @machine.controller
-  claim @machine.free_at == @machine.now + cost
+    and @wiring.has_ended_handler(device, @timeline.free_at, old @wiring.pins)
+  claim @wiring.controller == old @wiring.controller
+  claim @timeline.free_at == @timeline.now + cost
   claim every line: LineNumber { @has_rested(line) == (old self).has_rested(line) }
 
   // A handler takes nothing off a stint, and brings every run closer to finishing. It can only fail
   // to if patience ran out earlier in its pass, or time itself runs out.
-  claim @machine.free_at == end_of_time or @work_left() == (old self).work_left()
-  claim if @machine.free_at < end_of_time and @queue.has_work {
-    if (old @clock).holds_off_interrupts(@machine.now) {
+  claim @timeline.free_at == end_of_time or @work_left() == (old self).work_left()
+  claim if @timeline.free_at < end_of_time and @queue.has_work {
+    if (old @clock).holds_off_interrupts(@timeline.now) {
       @finish_distance() == (old self).finish_distance()
     } else {
       @finish_distance() < (old self).finish_distance()
@@ -522,25 +544,25 @@ pub inline fn Scheduler.charge_handler(edit self, device: Device, cost: Cost) {
   }
 
   @in_hand = :nothing
-  now = @machine.now
+  now = @timeline.now
   end = now + cost
-  @machine.end_handler(device, end)
-  @machine.keep_busy_until(end)
+  @wiring.end_handler(device, end)
+  @timeline.keep_busy_until(end)
   @rests.close_until(end)
   if @queue.has_work {
     @clock.hold_up(now, cost)
-    if @clock.holds_off_interrupts(now) { @machine.review_by(now) }
+    if @clock.holds_off_interrupts(now) { @timeline.review_by(now) }
   }
 
   if @pass.next.device() is not none { return }
-  if @machine.paused_lines().has(@pass.line) {
+  if @wiring.controller.paused.has(@pass.line) {
     @guard.end_poll(@pass.line, end)
-    @machine.review_by(@guard.next_alarm)
+    @timeline.review_by(@guard.next_alarm)
   } else {
     @guard.end_interrupt(@pass.line, end)
   }
 
-  if @machine.ready_lines().is_empty() { @machine.step_at(@machine.review_at) }
+  if @wiring.controller.ready().is_empty() { @timeline.step_at(@timeline.review_at) }
 }
 
 // This only means something while a bottom half is in hand.
@@ -550,30 +572,29 @@ pub inline fn Scheduler.charge_bottom_half(edit self, cost: Cost) {
   proved require @is_valid(), @in_hand == :bottom_half
   claim never allocates
   claim @is_between_jobs() and @started_only(old self, none)
-  claim @machine.pins == old @machine.pins and @machine.controller == old @machine.controller
   claim every priority: Priority {
     @cost_left(priority)
       == if priority == old @queue.current { cost.micros() } else { (old self).cost_left(priority) }
   }
 
   claim @finish_distance() <= (old self).finish_distance()
-  claim @machine.next_step_at > @machine.now or @countdown().1 <= old @queue.current
+  claim @timeline.next_step_at > @timeline.now or @countdown().1 <= old @queue.current
 
   @in_hand = :nothing
-  now = @machine.now
+  now = @timeline.now
   @queue.charge(cost.micros())
   @clock.start_work(now, @queue.stint)
   can_go_on = @waiting_lines().is_empty() and not @queue.is_outranked()
   if can_go_on and not @clock.holds_off_interrupts(now) {
     @sleep_until_alarm()
   } else {
-    @machine.request_review()
+    @timeline.request_review()
   }
 }
 
-fn Scheduler.waiting_lines(self) -> LineSet { @machine.ready_lines().union(@due_polls()) }
+fn Scheduler.waiting_lines(self) -> LineSet { @wiring.controller.ready().union(@due_polls()) }
 
-fn Scheduler.due_polls(self) -> LineSet { @guard.poll_due.without(@machine.masked_lines()) }
+fn Scheduler.due_polls(self) -> LineSet { @guard.poll_due.without(@wiring.controller.masked) }
 
 // Whether the next pass is a turn in the round. While a line that has stormed is waiting, that's
 // every other pass, and all of them if no healthy line is waiting too.
@@ -594,22 +615,24 @@ fn Scheduler.is_round_next(self) -> Bool {
 // may be ready again after every poll, and so take all the passes that go by priority.
 fn Scheduler.choose_line(self) -> LineNumber? {
   proved require every line: LineNumber {
-    not (@waiting_lines().has(line) and @has_passed_trial(line, @machine.now))
+    not (@waiting_lines().has(line) and @has_passed_trial(line, @timeline.now))
   }
 
   claim if result is some(line) { @waiting_lines().has(line) } else { @waiting_lines().is_empty() }
   claim every other: LineNumber {
     if result is some(line) and @waiting_lines().has(other) {
-      @goes_before(line, other, @is_round_next(), @machine.now)
+      @goes_before(line, other, @is_round_next(), @timeline.now)
     }
   }
 
-  claim if result is some(line) { not @machine.masked_lines().has(line) }
-  claim if result is some(line) and @machine.paused_lines().has(line) { @guard.poll_due.has(line) }
+  claim if result is some(line) { not @wiring.controller.masked.has(line) }
+  claim if result is some(line) and @wiring.controller.paused.has(line) {
+    @guard.poll_due.has(line)
+  }
 
   // If any line may be served, then one is.
   claim every line: LineNumber {
-    if @machine.ready_lines().has(line) and not @machine.paused_lines().has(line) {
+    if @wiring.controller.ready().has(line) and not @wiring.controller.paused.has(line) {
       result is not none
     }
   }
@@ -617,8 +640,8 @@ fn Scheduler.choose_line(self) -> LineNumber? {
   // A line that has stormed never goes twice in a row while a healthy one waits.
   claim every line: LineNumber {
     if @pass.kind != :by_priority
-        and @machine.ready_lines().has(line)
-        and not @machine.paused_lines().has(line)
+        and @wiring.controller.ready().has(line)
+        and not @wiring.controller.paused.has(line)
         and not @guard.suspect.has(line) {
       result is some(chosen) and chosen <= line and not @guard.suspect.has(chosen)
     }
@@ -634,7 +657,7 @@ fn Scheduler.choose_line(self) -> LineNumber? {
 
 fn Scheduler.start_pass(edit self, line: LineNumber) {
   proved require @can_start_job(), @waiting_lines().has(line)
-  proved require @machine.now < @guard.next_alarm, not @has_passed_trial(line, @machine.now)
+  proved require @timeline.now < @guard.next_alarm, not @has_passed_trial(line, @timeline.now)
   proved require @is_round_next() or not @guard.suspect.has(line)
   claim @is_consistent()
   claim @noted_rests(old self, @pass.next.device() is not none)
@@ -643,7 +666,7 @@ fn Scheduler.start_pass(edit self, line: LineNumber) {
     @pass.line == line
       and (@pass.kind != :by_priority) == (old self).is_round_next()
       and @noted_turn(old self)
-      and @machine.is_next_on(line, -1, device)
+      and @wiring.is_next_on(line, -1, device)
   } else {
     @kept_turn(old self)
   }
@@ -652,20 +675,20 @@ fn Scheduler.start_pass(edit self, line: LineNumber) {
   claim @treated_rightly(old self, line, @pass.next.device() is not none and @is_delivering(line))
 
   is_in_round = @is_round_next()
-  is_poll = @machine.paused_lines().has(line)
+  is_poll = @wiring.controller.paused.has(line)
   if is_poll { @guard.start_poll(line) } else if not @admit(line) { return }
 
-  @rests.note_pass(line, @machine.controller.asking(), @machine.now)
+  @rests.note_pass(line, @wiring.controller.asking(), @timeline.now)
   if is_in_round { @last_in_round = line }
   kind: PassKind = if is_poll { :poll } else if is_in_round { :in_round } else { :by_priority }
-  @pass = Pass { line, kind, next: Link.to(@machine.first_device(line)) }
+  @pass = Pass { line, kind, next: Link.to(@wiring.first_device(line)) }
 }
 
 // Returns false if the line turns out to be storming. Its edge then stays latched, and polls leave
 // it there too.
 inline fn Scheduler.admit(edit self, line: LineNumber) -> Bool {
-  proved require @can_start_job(), @machine.ready_lines().has(line)
-  proved require not @has_passed_trial(line, @machine.now)
+  proved require @can_start_job(), @wiring.controller.ready().has(line)
+  proved require not @has_passed_trial(line, @timeline.now)
   claim @can_start_job()
   claim every other: LineNumber { other == line or @left_alone(old self, other) }
   claim result or (@has_just_paused(old self, line) and @countdown() < (old self).countdown())
@@ -674,17 +697,17 @@ inline fn Scheduler.admit(edit self, line: LineNumber) -> Bool {
     @guard.next_alarm == old @guard.next_alarm
       and @guard.poll_due == old @guard.poll_due
       and @guard.suspect == old @guard.suspect
-      and @machine.paused_lines() == (old @machine).paused_lines()
+      and @wiring.controller.paused == (old @wiring).controller.paused
   }
 
-  is_delayed = @machine.asking_since(line) < @machine.now
-  if not @guard.admit(line, @machine.now, @rests.has_rested(line, @machine.now), is_delayed) {
-    var paused = @machine.paused_lines()
+  is_delayed = @wiring.asking_since(line) < @timeline.now
+  if not @guard.admit(line, @timeline.now, @rests.has_rested(line, @timeline.now), is_delayed) {
+    var paused = copy @wiring.controller.paused
     paused.add(line)
-    @machine.set_paused(paused)
+    @wiring.set_paused(paused)
     return false
   }
 
-  @machine.acknowledge(line)
+  @wiring.acknowledge(line)
   true
 }

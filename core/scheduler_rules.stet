@@ -26,55 +26,61 @@ spec fn Scheduler.can_start_job(self) -> Bool {
   @is_consistent()
     and @in_hand == :nothing
     and @pass.next.device() is none
-    and @machine.now == @machine.next_step_at
-    and @machine.now < end_of_time
+    and @timeline.now == @timeline.next_step_at
+    and @timeline.now < end_of_time
 }
 
 // Whether the devices and the waiting runs are all that has changed, apart from the plan. Patience
 // can be used up too, but only partway through a handler's cost, when no driver's code runs.
 pub spec fn Scheduler.was_only_driven(self, was: Scheduler) -> Bool {
-  identical(self, Scheduler { ..was, machine: @machine, queue: @queue, clock: @clock })
-    and @machine.now == was.machine.now
-    and @machine.free_at == was.machine.free_at
+  identical(self, Scheduler {
+    ..was,
+    timeline: @timeline,
+    wiring: @wiring,
+    queue: @queue,
+    clock: @clock,
+  })
+    and @timeline.now == was.timeline.now
+    and @timeline.free_at == was.timeline.free_at
     and @queue.only_queued(was.queue)
-    and (@clock == was.clock or (@machine.now < @machine.free_at and not was.queue.has_work))
+    and (@clock == was.clock or (@timeline.now < @timeline.free_at and not was.queue.has_work))
 }
 
 // Whether a driver's call has asked for a step if it made a line ready, and for a review if it
 // unmasked one, added the only work or outranked a stint. It never puts either of those off.
 spec fn Scheduler.has_asked_for_step(self, was: Scheduler) -> Bool {
-  (before, after) = (was.machine.controller, @machine.controller)
-  steps_at_once = @machine.next_step_at == @free_from()
-  reviews_at_once = steps_at_once and @machine.review_at == @machine.now
+  (before, after) = (was.wiring.controller, @wiring.controller)
+  steps_at_once = @timeline.next_step_at == @free_from()
+  reviews_at_once = steps_at_once and @timeline.review_at == @timeline.now
   has_no_new_line = after.ready().without(before.ready()).is_empty()
   reviews_at_once
-    or (@machine.review_at == was.machine.review_at
+    or (@timeline.review_at == was.timeline.review_at
       and @queue.has_work == was.queue.has_work
       and (was.queue.is_outranked() or not @queue.is_outranked())
       and before.masked.without(after.masked).is_empty()
       and (steps_at_once
-        or (has_no_new_line and @machine.next_step_at == was.machine.next_step_at)))
+        or (has_no_new_line and @timeline.next_step_at == was.timeline.next_step_at)))
 }
 
 // The first moment from now when no handler is running.
-spec fn Scheduler.free_from(self) -> Duration { max(@machine.now, @machine.free_at) }
+spec fn Scheduler.free_from(self) -> Duration { max(@timeline.now, @timeline.free_at) }
 
 // The parts agree with each other. Unlike the rest, this holds between a step's helpers too.
 spec fn Scheduler.is_consistent(self) -> Bool {
   is_mid_pass = @pass.next.device() is not none or @in_hand == :handler
   polling: LineNumber? = if is_mid_pass and @pass.kind == :poll { @pass.line } else { none }
-  @guard.keeps_watch(@machine.controller.paused, polling)
-    and (@queue.has_work or @clock.is_idle(@machine.now.micros()))
+  @guard.keeps_watch(@wiring.controller.paused, polling)
+    and (@queue.has_work or @clock.is_idle(@timeline.now.micros()))
     and (@free_from() == end_of_time or @clock.is_within_limits(@free_from().micros()))
     and (@free_from() == end_of_time or @work_left() <= @queue.stint)
-    and (if @pass.next.device() is some(next) { @machine.is_on(next.index, @pass.line) })
+    and (if @pass.next.device() is some(next) { @wiring.is_on(next.index, @pass.line) })
     and @counts_time()
-    and @machine.free_at <= @rests.closed_until
+    and @timeline.free_at <= @rests.closed_until
     and every line: LineNumber {
-      if @machine.has_devices(line) {
+      if @wiring.has_devices(line) {
         @added.has(line)
       } else {
-        not @machine.controller.paused.has(line) and not @rests.unrested.has(line)
+        not @wiring.controller.paused.has(line) and not @rests.unrested.has(line)
       }
     }
 }
@@ -84,16 +90,16 @@ spec fn Scheduler.counts_time(self) -> Bool {
   every line: LineNumber {
     watch = @guard.watches[line]
     watch.counted_until <= @free_from()
-      or (@machine.controller.paused.has(line) and watch.counted_until == watch.retry_at)
+      or (@wiring.controller.paused.has(line) and watch.counted_until == watch.retry_at)
   }
 }
 
 // No edge is lost. While a device waits, its edge is latched or the present pass has yet to call
 // it.
 spec fn Scheduler.remembers_edges(self) -> Bool {
-  every at, pin in @machine.pins {
+  every at, pin in @wiring.pins {
     if pin.signal == :pulses and pin.meter.is_waiting() {
-      @machine.controller.latched.has(pin.line)
+      @wiring.controller.latched.has(pin.line)
         or (pin.line == @pass.line and @pass.next.device() is some(next) and next.index <= at)
     }
   }
@@ -102,8 +108,8 @@ spec fn Scheduler.remembers_edges(self) -> Bool {
 // A routine step is only allowed while a review would find nothing but the lines that are ready.
 spec fn Scheduler.reviews_in_time(self) -> Bool {
   free_from = @free_from()
-  @machine.review_at <= free_from
-    or (@machine.review_at <= @next_alarm()
+  @timeline.review_at <= free_from
+    or (@timeline.review_at <= @next_alarm()
       and @due_polls().is_empty()
       and not @clock.holds_off_interrupts(free_from))
 }
@@ -111,22 +117,22 @@ spec fn Scheduler.reviews_in_time(self) -> Bool {
 // A step is only put off for the bottom halves' slice, or until the next review if no line is
 // ready.
 spec fn Scheduler.steps_in_time(self) -> Bool {
-  step_at = @machine.next_step_at
+  step_at = @timeline.next_step_at
   is_in_slice = @clock.holds_off_interrupts(@free_from())
     and step_at <= min(@clock.work_end(), @clock.slice_end())
-  is_quiet = @machine.ready_lines().is_empty() and step_at <= @machine.review_at
+  is_quiet = @wiring.controller.ready().is_empty() and step_at <= @timeline.review_at
   step_at == @free_from() or (@pass.next.device() is none and (is_in_slice or is_quiet))
 }
 
 // A run that's outranked is reviewed before it has any more time.
 spec fn Scheduler.suspends_at_once(self) -> Bool {
   if @queue.is_outranked() {
-    @machine.review_at <= @free_from() and @machine.next_step_at == @free_from()
+    @timeline.review_at <= @free_from() and @timeline.next_step_at == @free_from()
   }
 }
 
 spec fn Scheduler.job_starts_now(self) -> Bool {
-  starts_now = @machine.now == @machine.next_step_at and @machine.now < end_of_time
+  starts_now = @timeline.now == @timeline.next_step_at and @timeline.now < end_of_time
   match @in_hand {
     :nothing => true
     :handler => starts_now
@@ -137,19 +143,19 @@ spec fn Scheduler.job_starts_now(self) -> Bool {
 // No pass or slice gives a line time to rest.
 spec fn Scheduler.counts_rests(self) -> Bool {
   is_mid_pass = @pass.next.device() is not none or @in_hand == :handler
-  @is_closed_for_slice() and (if is_mid_pass { @machine.now <= @rests.closed_until })
+  @is_closed_for_slice() and (if is_mid_pass { @timeline.now <= @rests.closed_until })
 }
 
 spec fn Scheduler.is_closed_for_slice(self) -> Bool {
-  if @clock.holds_off_interrupts(@free_from()) { @machine.next_step_at <= @rests.closed_until }
+  if @clock.holds_off_interrupts(@free_from()) { @timeline.next_step_at <= @rests.closed_until }
 }
 
 // While a run is unfinished, the rest of any handler that's running has come off its patience,
 // whenever it was scheduled.
 spec fn Scheduler.charges_patience(self) -> Bool {
-  end = @machine.free_at.micros()
-  rest = end - @machine.now.micros()
-  if @queue.has_work and rest > 0 and @machine.free_at < end_of_time {
+  end = @timeline.free_at.micros()
+  rest = end - @timeline.now.micros()
+  if @queue.has_work and rest > 0 and @timeline.free_at < end_of_time {
     @clock.slice_left(end) > 0
       and @clock.patience_left(end) <= max(@clock.share.patience.micros() - rest, 0)
   }
@@ -175,17 +181,17 @@ pub spec fn Scheduler.has_nothing_due_before(self, time: Duration) -> Bool {
 
 // Whether every device that wants attention is on a line that's masked or paused.
 spec fn Scheduler.devices_can_wait(self) -> Bool {
-  every pin in @machine.pins {
+  every pin in @wiring.pins {
     if pin.meter.is_waiting() or pin.signal == :high {
-      @machine.controller.masked.has(pin.line) or @machine.controller.paused.has(pin.line)
+      @wiring.controller.masked.has(pin.line) or @wiring.controller.paused.has(pin.line)
     }
   }
 }
 
 spec fn Scheduler.line_can_wait(self, line: LineNumber, time: Duration) -> Bool {
   watch = @guard.watches[line]
-  is_masked = @machine.controller.masked.has(line)
-  if @machine.controller.paused.has(line) {
+  is_masked = @wiring.controller.masked.has(line)
+  if @wiring.controller.paused.has(line) {
     time <= watch.retry_at
       and (is_masked or (time <= watch.poll_at and not @guard.poll_due.has(line)))
   } else {
@@ -194,18 +200,18 @@ spec fn Scheduler.line_can_wait(self, line: LineNumber, time: Duration) -> Bool 
 }
 
 spec fn Scheduler.is_asking(self, line: LineNumber) -> Bool {
-  @machine.controller.latched.has(line) or @machine.controller.asserted.has(line)
+  @wiring.controller.latched.has(line) or @wiring.controller.asserted.has(line)
 }
 
 // This falls with every step, so `run_until` ends. A step that doesn't put the next one later has
 // to start or resume a run, answer the alarm or pause a line.
 pub spec fn Scheduler.countdown(self) -> (Int, Int, Int, Int) {
-  time = @machine.next_step_at
+  time = @timeline.next_step_at
   (
     end_of_time.micros() - time.micros(),
     @switches_left(time),
     Int(@guard.next_alarm <= time),
-    (1 << 64) - @machine.controller.paused.weight(),
+    (1 << 64) - @wiring.controller.paused.weight(),
   )
 }
 
@@ -225,18 +231,18 @@ spec fn Scheduler.switches_left(self, time: Duration) -> Int {
 
 // A pause that has run out by `time` doesn't count, even if no step has ended it yet.
 spec fn Scheduler.is_paused_at(self, line: LineNumber, time: Duration) -> Bool {
-  @machine.controller.paused.has(line) and time < @guard.watches[line].retry_at
+  @wiring.controller.paused.has(line) and time < @guard.watches[line].retry_at
 }
 
 // Whether a line's pause has run out by `time`, and no step has ended it yet.
 spec fn Scheduler.has_outlasted_pause(self, line: LineNumber, time: Duration) -> Bool {
-  @machine.controller.paused.has(line) and not @is_paused_at(line, time)
+  @wiring.controller.paused.has(line) and not @is_paused_at(line, time)
 }
 
 // Whether a line's trial is over by `time`, and no step has ended it yet.
 spec fn Scheduler.has_passed_trial(self, line: LineNumber, time: Duration) -> Bool {
   @guard.suspect.has(line)
-    and not @machine.controller.paused.has(line)
+    and not @wiring.controller.paused.has(line)
     and @guard.watches[line].ends_window(time, @has_rested(line))
 }
 
@@ -248,7 +254,7 @@ spec fn Scheduler.is_suspect_at(self, line: LineNumber, time: Duration) -> Bool 
 // Whether a line is owed an interrupt at `time`, or a poll if it's paused.
 spec fn Scheduler.wants_pass(self, line: LineNumber, time: Duration) -> Bool {
   is_poll_due = @guard.poll_due.has(line) or @guard.watches[line].poll_at <= time
-  not @machine.controller.masked.has(line)
+  not @wiring.controller.masked.has(line)
     and if @is_paused_at(line, time) { is_poll_due } else { @is_asking(line) }
 }
 
@@ -277,7 +283,7 @@ spec fn Scheduler.has_only_healthy_waiting(self, time: Duration) -> Bool {
 // Whether the pass that has just started is for the line whose turn it was. A line only loses its
 // turn by being found to storm.
 spec fn Scheduler.chose_fairly(self, was: Scheduler) -> Bool {
-  now = @machine.now
+  now = @timeline.now
   is_in_round = @pass.kind != :by_priority
   was.wants_pass(@pass.line, now)
     and @noted_turn(was)
@@ -294,15 +300,15 @@ spec fn Scheduler.chose_fairly(self, was: Scheduler) -> Bool {
 // closer if the pass is for a line that has stormed. So only so many of those can go ahead of it.
 spec fn Scheduler.kept_place(self, was: Scheduler, line: LineNumber) -> Bool {
   (before, after) = (distance(was.last_in_round, line), distance(@last_in_round, line))
-  is_waiting = was.wants_pass(line, @machine.now) and @wants_pass(line, @machine.now)
+  is_waiting = was.wants_pass(line, @timeline.now) and @wants_pass(line, @timeline.now)
   if is_waiting and line != @pass.line {
-    if was.is_suspect_at(@pass.line, @machine.now) { after < before } else { after <= before }
+    if was.is_suspect_at(@pass.line, @timeline.now) { after < before } else { after <= before }
   }
 }
 
 // Whether that pass is of the right kind, and has been remembered as a turn.
 spec fn Scheduler.noted_turn(self, was: Scheduler) -> Bool {
-  (@pass.kind == :poll) == was.is_paused_at(@pass.line, @machine.now)
+  (@pass.kind == :poll) == was.is_paused_at(@pass.line, @timeline.now)
     and not @guard.poll_due.has(@pass.line)
     and @last_in_round == if @pass.kind == :by_priority { was.last_in_round } else { @pass.line }
 }
@@ -323,14 +329,14 @@ spec fn Scheduler.treated_rightly(
   line: LineNumber,
   is_delivered: Bool,
 ) -> Bool {
-  had_edge = was.machine.controller.latched.has(line)
-  @machine.controller.latched.has(line) == (had_edge and not is_delivered)
+  had_edge = was.wiring.controller.latched.has(line)
+  @wiring.controller.latched.has(line) == (had_edge and not is_delivered)
     and @kept_policy(was, line, is_delivered)
     and @kept_health(was, line, is_delivered)
 }
 
 spec fn Scheduler.has_rested(self, line: LineNumber) -> Bool {
-  @rests.has_rested(line, @machine.now)
+  @rests.has_rested(line, @timeline.now)
 }
 
 // Whether a line that's asking has rested in its gap, when a step comes at `time`. If its pause is
@@ -343,23 +349,23 @@ spec fn Scheduler.has_rested_in_gap(self, line: LineNumber, time: Duration) -> B
 // paused until its time is up.
 spec fn Scheduler.kept_policy(self, was: Scheduler, line: LineNumber, is_delivered: Bool) -> Bool {
   (before, after) = (was.guard.watches[line], @guard.watches[line])
-  has_rested = was.has_rested_in_gap(line, @machine.now)
-  is_delayed = was.machine.asking_since(line) < @machine.now
-  is_paused = @machine.controller.paused.has(line)
+  has_rested = was.has_rested_in_gap(line, @timeline.now)
+  is_delayed = was.wiring.asking_since(line) < @timeline.now
+  is_paused = @wiring.controller.paused.has(line)
   after.policy == before.policy
-    and if was.is_paused_at(line, @machine.now) {
+    and if was.is_paused_at(line, @timeline.now) {
       is_paused
         and not is_delivered
         and after.retry_at == before.retry_at
         and after.poll_at == before.poll_at
         and after.kept_window(before)
         and (if @guard.poll_due.has(line) {
-          was.guard.poll_due.has(line) or before.poll_at <= @machine.now
+          was.guard.poll_due.has(line) or before.poll_at <= @timeline.now
         })
     } else if is_delivered {
       not is_paused
-        and not before.would_storm(@machine.now, has_rested)
-        and after.has_counted(before, @machine.now, has_rested, is_delayed)
+        and not before.would_storm(@timeline.now, has_rested)
+        and after.has_counted(before, @timeline.now, has_rested, is_delayed)
     } else if is_paused {
       @has_just_paused(was, line)
     } else {
@@ -372,12 +378,12 @@ spec fn Scheduler.kept_policy(self, was: Scheduler, line: LineNumber, is_deliver
 spec fn Scheduler.only_woke(self, was: Scheduler, line: LineNumber) -> Bool {
   (before, after) = (was.guard.watches[line], @guard.watches[line])
   @treated_rightly(was, line, false)
-    and @machine.controller.paused.has(line) == was.is_paused_at(line, @machine.now)
-    and @is_suspect_at(line, @machine.now) == was.is_suspect_at(line, @machine.now)
-    and @has_rested(line) == was.has_rested_in_gap(line, @machine.now)
-    and @machine.asking_since(line) == was.machine.asking_since(line)
+    and @wiring.controller.paused.has(line) == was.is_paused_at(line, @timeline.now)
+    and @is_suspect_at(line, @timeline.now) == was.is_suspect_at(line, @timeline.now)
+    and @has_rested(line) == was.has_rested_in_gap(line, @timeline.now)
+    and @wiring.asking_since(line) == was.wiring.asking_since(line)
     and after == before
-    and (if was.machine.controller.paused.has(line) { before.window.count == 0 })
+    and (if was.wiring.controller.paused.has(line) { before.window.count == 0 })
 }
 
 // Waking first makes no difference to whether a line was treated rightly.
@@ -388,9 +394,9 @@ proof fn Scheduler.treated_rightly_since(
   line: LineNumber,
   is_delivered: Bool,
 ) {
-  require @machine.now == awake.machine.now, awake.only_woke(was, line)
-  require not awake.machine.ready_lines().has(line)
-    or not awake.has_passed_trial(line, @machine.now)
+  require @timeline.now == awake.timeline.now, awake.only_woke(was, line)
+  require not awake.wiring.controller.ready().has(line)
+    or not awake.has_passed_trial(line, @timeline.now)
   require @treated_rightly(awake, line, is_delivered)
   claim @treated_rightly(was, line, is_delivered)
 }
@@ -398,33 +404,33 @@ proof fn Scheduler.treated_rightly_since(
 // Whether the line asked for one interrupt too many, and has been paused as its policy says.
 spec fn Scheduler.has_just_paused(self, was: Scheduler, line: LineNumber) -> Bool {
   (before, after) = (was.guard.watches[line], @guard.watches[line])
-  before.would_storm(@machine.now, was.has_rested_in_gap(line, @machine.now))
-    and @machine.controller.paused.has(line)
-    and not was.machine.controller.paused.has(line)
+  before.would_storm(@timeline.now, was.has_rested_in_gap(line, @timeline.now))
+    and @wiring.controller.paused.has(line)
+    and not was.wiring.controller.paused.has(line)
     and after.policy == before.policy
     and not @guard.poll_due.has(line)
-    and after.retry_at == @machine.now + before.policy.pause
-    and after.poll_at == @machine.now + before.policy.poll_interval
+    and after.retry_at == @timeline.now + before.policy.pause
+    and after.poll_at == @timeline.now + before.policy.poll_interval
     and after.starts_afresh()
-    and @machine.controller.latched.has(line) == was.machine.controller.latched.has(line)
+    and @wiring.controller.latched.has(line) == was.wiring.controller.latched.has(line)
 }
 
 // A line only loses its priority by being paused, and only gets it back by passing its trial.
 // It then keeps it as its next window starts.
 spec fn Scheduler.kept_health(self, was: Scheduler, line: LineNumber, is_delivered: Bool) -> Bool {
-  has_passed = was.has_passed_trial(line, @machine.now)
+  has_passed = was.has_passed_trial(line, @timeline.now)
   match (was.guard.suspect.has(line), @guard.suspect.has(line)) {
-    (false, true) => @machine.controller.paused.has(line)
-    (true, false) => has_passed and was.machine.ready_lines().has(line)
+    (false, true) => @wiring.controller.paused.has(line)
+    (true, false) => has_passed and was.wiring.controller.ready().has(line)
     else => not (has_passed and is_delivered)
   }
 }
 
 // What a step between passes does to the lines' rest, given whether it starts a pass.
 spec fn Scheduler.noted_rests(self, was: Scheduler, has_started: Bool) -> Bool {
-  (if has_started { @machine.now <= @rests.closed_until }) and every line: LineNumber {
+  (if has_started { @timeline.now <= @rests.closed_until }) and every line: LineNumber {
     has_ended_pause =
-      was.machine.controller.paused.has(line) and not @machine.controller.paused.has(line)
+      was.wiring.controller.paused.has(line) and not @wiring.controller.paused.has(line)
     had_rested = was.has_rested(line) and not has_ended_pause
     @has_rested(line)
       == if has_started {
@@ -439,8 +445,8 @@ spec fn Scheduler.noted_rests(self, was: Scheduler, has_started: Bool) -> Bool {
 // counts against its window, unless it's a spare, whose time is quiet. A paused line's pass is a
 // poll, whose time is neither.
 spec fn Scheduler.has_ended_pass(self, before: Watch, after: Watch) -> Bool {
-  end = @machine.free_at
-  if @machine.controller.paused.has(@pass.line) {
+  end = @timeline.free_at
+  if @wiring.controller.paused.has(@pass.line) {
     poll_at = end + before.policy.poll_interval
     after == Watch { ..before, counted_until: max(before.counted_until, end), poll_at }
   } else {
@@ -464,8 +470,8 @@ spec fn Scheduler.left_alone(self, was: Scheduler, line: LineNumber) -> Bool {
   @guard.watches[line] == was.guard.watches[line]
     and @guard.suspect.has(line) == was.guard.suspect.has(line)
     and @guard.poll_due.has(line) == was.guard.poll_due.has(line)
-    and @machine.controller.paused.has(line) == was.machine.controller.paused.has(line)
-    and @machine.controller.latched.has(line) == was.machine.controller.latched.has(line)
+    and @wiring.controller.paused.has(line) == was.wiring.controller.paused.has(line)
+    and @wiring.controller.latched.has(line) == was.wiring.controller.latched.has(line)
 }
 
 // Bottom halves.

@@ -1,5 +1,4 @@
-// What drivers act on: the time, and the devices that are wired to the controller. irq.stet says
-// what each of their calls does.
+// The devices, how they're wired to the controller's lines, and how long each has waited.
 
 import ./controller { Controller }
 import ./lines { LineNumber, LineSet, line_count }
@@ -46,25 +45,12 @@ internal data Pin {
   meter: WaitMeter = WaitMeter.new(),
 }
 
-pub type Machine {
-  pub readonly now: Duration,           // Simulated time, which starts at 0.
-  internal readonly free_at: Duration,  // When the last handler ends, or ended.
-
-  // The scheduler has nothing to do before this, so time can jump straight there. Any change that
-  // could give it something to do has to call `request_step`.
-  pub readonly next_step_at: Duration,
-
-  // A step that comes before this needs no review, unless a line that has stormed is ready.
-  internal readonly review_at: Duration,
-  internal readonly controller: Controller,
+pub type Wiring {
+  pub readonly controller: Controller,
   level_lines: LineSet,
   wires: [Wire; line_count],
   internal readonly pins: List<Pin>,
 }
-  // No step is in the past, or comes before the last handler has ended.
-  claim @now <= @next_step_at and @free_at <= @next_step_at
-  claim @now >= 0s and @free_at >= 0s
-  claim every pin in @pins { pin.meter.is_up_to(@now) }
   // A line is asserted exactly when one of its devices is high, and masked exactly when one of them
   // has masked it.
   claim every line: LineNumber {
@@ -99,8 +85,7 @@ pub type Machine {
       if @pins[later].line == pin.line { 0 <= pin.next.index <= later }
     }
   }
-  claim every method except [advance_to] { @now == old @now }
-  // Only delivering an edge makes the machine forget it.
+  // Only delivering an edge makes its line forget it.
   claim every method except [acknowledge] {
     every line: LineNumber {
       if (old @controller).latched.has(line) { @controller.latched.has(line) }
@@ -118,18 +103,20 @@ pub type Machine {
     @pins == old @pins
   }
 
+pub spec fn Wiring.is_up_to(self, now: Duration) -> Bool {
+  every pin in @pins { pin.meter.is_up_to(now) }
+}
+
 // Whether there's a device with this index on the line.
-internal spec fn Machine.is_on(self, index: Int, line: LineNumber) -> Bool {
+pub spec fn Wiring.is_on(self, index: Int, line: LineNumber) -> Bool {
   0 <= index < @pins.size and @pins[index].line == line
 }
 
-internal spec fn Machine.has_devices(self, line: LineNumber) -> Bool {
-  @wires[line].last.index >= 0
-}
+pub spec fn Wiring.has_devices(self, line: LineNumber) -> Bool { @wires[line].last.index >= 0 }
 
 // Whether this is the line's first device after the one at `earlier`. Its very first comes
 // after -1.
-internal spec fn Machine.is_next_on(self, line: LineNumber, earlier: Int, next: Device?) -> Bool {
+pub spec fn Wiring.is_next_on(self, line: LineNumber, earlier: Int, next: Device?) -> Bool {
   (if next is some(device) { earlier < device.index and @is_on(device.index, line) })
     and every at, pin in @pins {
       if earlier < at and pin.line == line { next is some(device) and device.index <= at }
@@ -137,7 +124,7 @@ internal spec fn Machine.is_next_on(self, line: LineNumber, earlier: Int, next: 
 }
 
 // Whether the pins are as they `were`, apart from this device's, which is still on the same line.
-spec fn Machine.changed_only(self, device: Device, were: [Pin]) -> Bool {
+spec fn Wiring.changed_only(self, device: Device, were: [Pin]) -> Bool {
   @pins.size == were.size
     and device.index < were.size
     and @pins[device.index].line == were[device.index].line
@@ -145,19 +132,14 @@ spec fn Machine.changed_only(self, device: Device, were: [Pin]) -> Bool {
 }
 
 // Whether this device's wait has ended, and the pins are otherwise as they `were`.
-internal spec fn Machine.has_served(self, device: Device, were: [Pin]) -> Bool {
+pub spec fn Wiring.has_served(self, device: Device, were: [Pin]) -> Bool {
   @changed_only(device, were)
     and not @pins[device.index].meter.is_waiting()
     and @pins[device.index] == Pin { ..were[device.index], meter: @pins[device.index].meter }
 }
 
 // Whether the pins are as they `were`, except that this device waits again from `end` if it's high.
-internal spec fn Machine.has_ended_handler(
-  self,
-  device: Device,
-  end: Duration,
-  were: [Pin],
-) -> Bool {
+pub spec fn Wiring.has_ended_handler(self, device: Device, end: Duration, were: [Pin]) -> Bool {
   if not @changed_only(device, were) { return false }
   (was, pin) = (were[device.index], @pins[device.index])
   if was.signal == :high {
@@ -167,12 +149,8 @@ internal spec fn Machine.has_ended_handler(
   }
 }
 
-internal fn Machine.new() -> Machine {
-  Machine {
-    now: 0s,
-    free_at: 0s,
-    next_step_at: 0s,
-    review_at: 0s,
+pub fn Wiring.new() -> Wiring {
+  Wiring {
     controller: Controller.new(),
     level_lines: LineSet.empty(),
     wires: [Wire {}; line_count],
@@ -180,100 +158,13 @@ internal fn Machine.new() -> Machine {
   }
 }
 
-pub fn Machine.raise(edit self, device: Device) {
-  spec was = (old @pins)[device.index]
-  claim never allocates
-  claim @changed_only(device, old @pins)
-  claim @pins[device.index].meter.is_waiting() and @pins[device.index].is_masking == was.is_masking
-  claim if was.signal == :pulses {
-    @controller.latched.has(was.line)
-  } else {
-    @pins[device.index].signal == :high
-  }
-
-  claim every line: LineNumber {
-    starts_asking = line == was.line and not (old @controller).asking().has(line)
-    @asking_since(line) == if starts_asking { @now } else { (old self).asking_since(line) }
-  }
-
-  @check_own(device)
-  edit pin = @pins[device.index]
-  line = pin.line
-  pin.meter.request(@now)
-  if @controller.is_latched(line) { return }
-  if pin.signal == :pulses {
-    @controller.pulse(line)
-  } else {
-    if pin.signal == :high { return }
-    pin.signal = :high
-    @wires[line].asserting_count += 1
-    if @wires[line].asserting_count > 1 { return }
-    @controller.set_level(line, true)
-  }
-
-  @wires[line].asking_since = @now
-  @request_step()
-}
-
-pub fn Machine.lower(edit self, device: Device) {
-  spec was = (old @pins)[device.index]
-  claim never allocates
-  claim @changed_only(device, old @pins)
-  claim @pins[device.index].signal != :high and @pins[device.index].is_masking == was.is_masking
-  claim if was.signal != :high { @pins == old @pins }
-
-  @check_own(device)
-  edit pin = @pins[device.index]
-  if pin.signal != :high { return }
-  edit wire = @wires[pin.line]
-  pin.signal = :low
-  pin.meter.withdraw(@now)
-  wire.asserting_count -= 1
-  @controller.set_level(pin.line, wire.asserting_count > 0)
-}
-
-pub fn Machine.set_masking(edit self, device: Device, is_masking: Bool) {
-  claim never allocates
-  claim @changed_only(device, old @pins)
-  claim @pins[device.index] == Pin { ..(old @pins)[device.index], is_masking }
-
-  @check_own(device)
-  edit pin = @pins[device.index]
-  if pin.is_masking == is_masking { return }
-  line = pin.line
-  pin.is_masking = is_masking
-  @wires[line].masking_count += if is_masking { 1 } else { -1 }
-  is_masked = @wires[line].masking_count > 0
-  @controller.set_masked(line, is_masked)
-  if not is_masked { @request_review() }  // A poll may have fallen due while the line was masked.
-}
-
-// Since when a line that's asking has done so without a break.
-internal fn Machine.asking_since(self, line: LineNumber) -> Duration { @wires[line].asking_since }
-
-// Has the scheduler look again, as soon as no handler is running.
-internal fn Machine.request_step(edit self) { @step_at(@now) }
-
-internal fn Machine.request_review(edit self) { @plan(review_at: @now, step_at: @now) }
-
-pub fn Machine.waits(self, device: Device) -> Waits {
-  @check_own(device)
-  @pins[device.index].meter.report(@now)
-}
-
-inline fn Machine.check_own(self, device: Device) {
-  if device.index >= @pins.size { panic("that device belongs to another dispatcher") }
-}
-
-// The rest is for the scheduler.
-
-internal fn Machine.set_trigger(edit self, line: LineNumber, trigger: Trigger) {
+pub fn Wiring.set_trigger(edit self, line: LineNumber, trigger: Trigger) {
   proved require not @has_devices(line)
 
   if trigger == :level { @level_lines.add(line) }
 }
 
-internal fn Machine.add_device(edit self, line: LineNumber) -> Device {
+pub fn Wiring.add_device(edit self, line: LineNumber) -> Device {
   claim result.index == old @pins.size and @pins.size == old @pins.size + 1
   claim @is_on(result.index, line) and not @pins[result.index].meter.is_waiting()
   claim every at, was in old @pins { @pins[at] == Pin { ..was, next: @pins[at].next } }
@@ -291,58 +182,104 @@ internal fn Machine.add_device(edit self, line: LineNumber) -> Device {
   device
 }
 
-internal fn Machine.advance_to(edit self, time: Duration) {
-  proved require @now <= time <= @next_step_at
-
-  @now = time
+inline fn Wiring.check_own(self, device: Device) {
+  if device.index >= @pins.size { panic("that device belongs to another dispatcher") }
 }
 
-internal fn Machine.step_at(edit self, time: Duration) {
-  proved require max(time, @free_at) >= @now
+// Returns whether that makes the device's line start asking.
+pub fn Wiring.raise(edit self, device: Device, now: Duration) -> Bool {
+  spec was = (old @pins)[device.index]
+  proved require @is_up_to(now)
+  claim never allocates
+  claim @is_up_to(now) and @changed_only(device, old @pins)
+  claim @pins[device.index].meter.is_waiting() and @pins[device.index].is_masking == was.is_masking
+  claim if was.signal == :pulses {
+    @controller.latched.has(was.line)
+  } else {
+    @pins[device.index].signal == :high
+  }
 
-  @next_step_at = max(time, @free_at)
-}
-
-internal fn Machine.review_by(edit self, time: Duration) { @review_at = min(@review_at, time) }
-
-internal fn Machine.plan(edit self, review_at: Duration, step_at: Duration) {
-  @review_at = review_at
-  @step_at(max(step_at, @now))
-}
-
-// A device that its handler leaves high is waiting again from that handler's `end`.
-internal fn Machine.end_handler(edit self, device: Device, end: Duration) {
-  claim @has_ended_handler(device, end, old @pins) and @controller == old @controller
+  claim result == not (old @controller).asking().has(was.line)
+  claim every line: LineNumber {
+    @asking_since(line)
+      == if result and line == was.line { now } else { (old self).asking_since(line) }
+  }
 
   @check_own(device)
   edit pin = @pins[device.index]
-  if pin.signal == :high { pin.meter.wait_from(end) }
+  line = pin.line
+  pin.meter.request(now)
+  if @controller.is_latched(line) { return false }
+  if pin.signal == :pulses {
+    @controller.pulse(line)
+  } else {
+    if pin.signal == :high { return false }
+    pin.signal = :high
+    @wires[line].asserting_count += 1
+    if @wires[line].asserting_count > 1 { return false }
+    @controller.set_level(line, true)
+  }
+
+  @wires[line].asking_since = now
+  true
 }
 
-// Call this once a handler has given its cost.
-internal fn Machine.keep_busy_until(edit self, end: Duration) {
-  proved require end >= @now
+pub fn Wiring.lower(edit self, device: Device, now: Duration) {
+  spec was = (old @pins)[device.index]
+  proved require @is_up_to(now)
+  claim never allocates
+  claim @is_up_to(now) and @changed_only(device, old @pins)
+  claim @pins[device.index].signal != :high and @pins[device.index].is_masking == was.is_masking
+  claim if was.signal != :high { @pins == old @pins }
 
-  (@free_at, @next_step_at) = (end, end)
+  @check_own(device)
+  edit pin = @pins[device.index]
+  if pin.signal != :high { return }
+  edit wire = @wires[pin.line]
+  pin.signal = :low
+  pin.meter.withdraw(now)
+  wire.asserting_count -= 1
+  @controller.set_level(pin.line, wire.asserting_count > 0)
 }
 
-internal fn Machine.ready_lines(self) -> LineSet { @controller.ready() }
+// Returns whether that unmasks the device's line.
+pub fn Wiring.set_masking(edit self, device: Device, is_masking: Bool) -> Bool {
+  claim never allocates
+  claim @changed_only(device, old @pins)
+  claim @pins[device.index] == Pin { ..(old @pins)[device.index], is_masking }
 
-internal fn Machine.masked_lines(self) -> LineSet { @controller.masked }
+  @check_own(device)
+  edit pin = @pins[device.index]
+  if pin.is_masking == is_masking { return false }
+  line = pin.line
+  pin.is_masking = is_masking
+  @wires[line].masking_count += if is_masking { 1 } else { -1 }
+  is_masked = @wires[line].masking_count > 0
+  @controller.set_masked(line, is_masked)
+  not is_masked
+}
 
-internal fn Machine.paused_lines(self) -> LineSet { @controller.paused }
+// Since when a line that's asking has done so without a break.
+pub fn Wiring.asking_since(self, line: LineNumber) -> Duration { @wires[line].asking_since }
 
-internal fn Machine.set_paused(edit self, lines: LineSet) { @controller.set_paused(lines) }
+pub fn Wiring.waits(self, device: Device, now: Duration) -> Waits {
+  @check_own(device)
+  @pins[device.index].meter.report(now)
+}
 
-internal fn Machine.acknowledge(edit self, line: LineNumber) { @controller.acknowledge(line) }
+// These two are the only changes to the controller that don't come from a device.
 
-internal fn Machine.first_device(self, line: LineNumber) -> Device {
+pub fn Wiring.set_paused(edit self, lines: LineSet) { @controller.set_paused(lines) }
+
+pub fn Wiring.acknowledge(edit self, line: LineNumber) { @controller.acknowledge(line) }
+
+pub fn Wiring.first_device(self, line: LineNumber) -> Device {
   claim if @has_devices(line) { @is_next_on(line, -1, result) }
 
   @wires[line].first
 }
 
-internal fn Machine.device_after(self, device: Device) -> Link {
+pub fn Wiring.device_after(self, device: Device) -> Link {
   proved require device.index < @pins.size
   claim @is_next_on(@pins[device.index].line, device.index, result.device())
 
@@ -350,14 +287,24 @@ internal fn Machine.device_after(self, device: Device) -> Link {
 }
 
 // Ends a device's wait as its handler starts, and says whether it was asking for attention.
-internal fn Machine.serve(edit self, device: Device) -> Bool {
+pub fn Wiring.serve(edit self, device: Device, now: Duration) -> Bool {
   spec was = (old @pins)[device.index]
-  proved require device.index < @pins.size
+  proved require device.index < @pins.size, @is_up_to(now)
+  claim @is_up_to(now)
   claim result == (was.meter.is_waiting() or was.signal == :high)
   claim @has_served(device, old @pins)
 
   edit pin = @pins[device.index]
   if pin.signal != :high and not pin.meter.is_waiting() { return false }
-  pin.meter.serve(@now)
+  pin.meter.serve(now)
   true
+}
+
+// A device that its handler leaves high is waiting again from that handler's `end`.
+pub fn Wiring.end_handler(edit self, device: Device, end: Duration) {
+  claim @has_ended_handler(device, end, old @pins) and @controller == old @controller
+
+  @check_own(device)
+  edit pin = @pins[device.index]
+  if pin.signal == :high { pin.meter.wait_from(end) }
 }
