@@ -60,7 +60,7 @@ pub type Scheduler {
   claim every pub method except [step, add_device] { @pass == old @pass }
   claim every pub method except [step] { @last_in_round == old @last_in_round }
   claim every pub method except [step] {
-    @guard.suspect == old @guard.suspect and @guard.poll_due == old @guard.poll_due
+    @guard.suspect == old @guard.suspect and @guard.alarm.poll_due == old @guard.alarm.poll_due
   }
   claim every pub method except [step, charge_handler, add_line] { @guard == old @guard }
   claim every pub method except [step, schedule, charge_handler, charge_bottom_half] {
@@ -115,6 +115,8 @@ pub fn Scheduler.add_line(edit self, line: LineNumber, trigger: Trigger, storm: 
     (succeeds and other == line) or @guard.watches[other] == (old @guard).watches[other]
   }
 
+  claim @guard.alarm == old @guard.alarm
+
   if @added.has(line) { fail LineTaken { number: line } }
   @added.add(line)
   @wiring.set_trigger(line, trigger)
@@ -155,7 +157,7 @@ pub fn Scheduler.responses(self, work: BottomHalf) -> Responses {
 pub fn Scheduler.line_report(self, line: LineNumber) -> LineReport {
   proved require @added.has(line)
   claim result.health
-    == if @timeline.now < @guard.watches[line].retry_at {
+    == if @timeline.now < @guard.alarm.times[line].retry_at {
       :paused
     } else if @is_suspect_at(line, @timeline.now) {
       :on_trial
@@ -449,7 +451,7 @@ inline fn Scheduler.wait_out_slice(edit self) {
 
 inline fn Scheduler.answer_alarm(edit self) {
   proved require @can_start_job()
-  claim @can_start_job() and @timeline.now < @guard.next_alarm
+  claim @can_start_job() and @timeline.now < @guard.alarm.next_at
   claim @countdown() <= (old self).countdown()
   claim every line: LineNumber {
     @wiring.controller.paused.has(line) == (old self).is_paused_at(line, @timeline.now)
@@ -458,11 +460,12 @@ inline fn Scheduler.answer_alarm(edit self) {
   }
 
   claim every line: LineNumber { @only_woke(old self, line) }
-  claim @guard.watches == old @guard.watches and @rests.closed_until >= old @rests.closed_until
+  claim @guard.watches == old @guard.watches and @guard.alarm.times == old @guard.alarm.times
+  claim @rests.closed_until >= old @rests.closed_until
 
-  if @timeline.now < @guard.next_alarm { return }
+  if @timeline.now < @guard.alarm.next_at { return }
   var paused = copy @wiring.controller.paused
-  @guard.wake(edit paused, @timeline.now)
+  @guard.alarm.wake(edit paused, @timeline.now)
   @rests.forget(@wiring.controller.paused.without(paused), @timeline.now)
   @wiring.set_paused(paused)
 }
@@ -510,7 +513,7 @@ fn Scheduler.sleep_until_alarm(edit self) {
 // When a poll falls due, a pause runs out or a stint ends. Handlers can make that later, but
 // a review that comes early does no harm.
 fn Scheduler.next_alarm(self) -> Duration {
-  if @queue.has_work { min(@clock.work_end(), @guard.next_alarm) } else { @guard.next_alarm }
+  if @queue.has_work { min(@clock.work_end(), @guard.alarm.next_at) } else { @guard.alarm.next_at }
 }
 
 pub inline fn Scheduler.charge_handler(edit self, device: Device, cost: Cost) {
@@ -535,11 +538,10 @@ pub inline fn Scheduler.charge_handler(edit self, device: Device, cost: Cost) {
 
   // A line's gap, and the wait for its next poll, start when its last handler ends.
   claim every line: LineNumber {
-    (before, after) = ((old @guard).watches[line], @guard.watches[line])
     if line == @pass.line and @pass.next.device() is none {
-      @has_ended_pass(before, after)
+      @has_ended_pass(old @guard)
     } else {
-      after == before
+      @guard.kept_line(old @guard, line)
     }
   }
 
@@ -557,7 +559,7 @@ pub inline fn Scheduler.charge_handler(edit self, device: Device, cost: Cost) {
   if @pass.next.device() is not none { return }
   if @wiring.controller.paused.has(@pass.line) {
     @guard.end_poll(@pass.line, end)
-    @timeline.review_by(@guard.next_alarm)
+    @timeline.review_by(@guard.alarm.next_at)
   } else {
     @guard.end_interrupt(@pass.line, end)
   }
@@ -594,7 +596,7 @@ pub inline fn Scheduler.charge_bottom_half(edit self, cost: Cost) {
 
 fn Scheduler.waiting_lines(self) -> LineSet { @wiring.controller.ready().union(@due_polls()) }
 
-fn Scheduler.due_polls(self) -> LineSet { @guard.poll_due.without(@wiring.controller.masked) }
+fn Scheduler.due_polls(self) -> LineSet { @guard.alarm.poll_due.without(@wiring.controller.masked) }
 
 // Whether the next pass is a turn in the round. While a line that has stormed is waiting, that's
 // every other pass, and all of them if no healthy line is waiting too.
@@ -627,7 +629,7 @@ fn Scheduler.choose_line(self) -> LineNumber? {
 
   claim if result is some(line) { not @wiring.controller.masked.has(line) }
   claim if result is some(line) and @wiring.controller.paused.has(line) {
-    @guard.poll_due.has(line)
+    @guard.alarm.poll_due.has(line)
   }
 
   // If any line may be served, then one is.
@@ -657,7 +659,7 @@ fn Scheduler.choose_line(self) -> LineNumber? {
 
 fn Scheduler.start_pass(edit self, line: LineNumber) {
   proved require @can_start_job(), @waiting_lines().has(line)
-  proved require @timeline.now < @guard.next_alarm, not @has_passed_trial(line, @timeline.now)
+  proved require @timeline.now < @guard.alarm.next_at, not @has_passed_trial(line, @timeline.now)
   proved require @is_round_next() or not @guard.suspect.has(line)
   claim @is_consistent()
   claim @noted_rests(old self, @pass.next.device() is not none)
@@ -694,8 +696,8 @@ inline fn Scheduler.admit(edit self, line: LineNumber) -> Bool {
   claim result or (@has_just_paused(old self, line) and @countdown() < (old self).countdown())
   claim @treated_rightly(old self, line, result)
   claim if result {
-    @guard.next_alarm == old @guard.next_alarm
-      and @guard.poll_due == old @guard.poll_due
+    @guard.alarm.next_at == old @guard.alarm.next_at
+      and @guard.alarm.poll_due == old @guard.alarm.poll_due
       and @guard.suspect == old @guard.suspect
       and @wiring.controller.paused == (old @wiring).controller.paused
   }

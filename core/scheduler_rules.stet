@@ -90,7 +90,8 @@ spec fn Scheduler.counts_time(self) -> Bool {
   every line: LineNumber {
     watch = @guard.watches[line]
     watch.counted_until <= @free_from()
-      or (@wiring.controller.paused.has(line) and watch.counted_until == watch.retry_at)
+      or (@wiring.controller.paused.has(line)
+        and watch.counted_until == @guard.alarm.times[line].retry_at)
   }
 }
 
@@ -189,11 +190,11 @@ spec fn Scheduler.devices_can_wait(self) -> Bool {
 }
 
 spec fn Scheduler.line_can_wait(self, line: LineNumber, time: Duration) -> Bool {
-  watch = @guard.watches[line]
+  times = @guard.alarm.times[line]
   is_masked = @wiring.controller.masked.has(line)
   if @wiring.controller.paused.has(line) {
-    time <= watch.retry_at
-      and (is_masked or (time <= watch.poll_at and not @guard.poll_due.has(line)))
+    time <= times.retry_at
+      and (is_masked or (time <= times.poll_at and not @guard.alarm.poll_due.has(line)))
   } else {
     is_masked or not @is_asking(line)
   }
@@ -210,7 +211,7 @@ pub spec fn Scheduler.countdown(self) -> (Int, Int, Int, Int) {
   (
     end_of_time.micros() - time.micros(),
     @switches_left(time),
-    Int(@guard.next_alarm <= time),
+    Int(@guard.alarm.next_at <= time),
     (1 << 64) - @wiring.controller.paused.weight(),
   )
 }
@@ -231,7 +232,7 @@ spec fn Scheduler.switches_left(self, time: Duration) -> Int {
 
 // A pause that has run out by `time` doesn't count, even if no step has ended it yet.
 spec fn Scheduler.is_paused_at(self, line: LineNumber, time: Duration) -> Bool {
-  @wiring.controller.paused.has(line) and time < @guard.watches[line].retry_at
+  @wiring.controller.paused.has(line) and time < @guard.alarm.times[line].retry_at
 }
 
 // Whether a line's pause has run out by `time`, and no step has ended it yet.
@@ -253,7 +254,7 @@ spec fn Scheduler.is_suspect_at(self, line: LineNumber, time: Duration) -> Bool 
 
 // Whether a line is owed an interrupt at `time`, or a poll if it's paused.
 spec fn Scheduler.wants_pass(self, line: LineNumber, time: Duration) -> Bool {
-  is_poll_due = @guard.poll_due.has(line) or @guard.watches[line].poll_at <= time
+  is_poll_due = @guard.alarm.poll_due.has(line) or @guard.alarm.times[line].poll_at <= time
   not @wiring.controller.masked.has(line)
     and if @is_paused_at(line, time) { is_poll_due } else { @is_asking(line) }
 }
@@ -309,7 +310,7 @@ spec fn Scheduler.kept_place(self, was: Scheduler, line: LineNumber) -> Bool {
 // Whether that pass is of the right kind, and has been remembered as a turn.
 spec fn Scheduler.noted_turn(self, was: Scheduler) -> Bool {
   (@pass.kind == :poll) == was.is_paused_at(@pass.line, @timeline.now)
-    and not @guard.poll_due.has(@pass.line)
+    and not @guard.alarm.poll_due.has(@pass.line)
     and @last_in_round == if @pass.kind == :by_priority { was.last_in_round } else { @pass.line }
 }
 
@@ -356,11 +357,10 @@ spec fn Scheduler.kept_policy(self, was: Scheduler, line: LineNumber, is_deliver
     and if was.is_paused_at(line, @timeline.now) {
       is_paused
         and not is_delivered
-        and after.retry_at == before.retry_at
-        and after.poll_at == before.poll_at
+        and @guard.alarm.times[line] == was.guard.alarm.times[line]
         and after.kept_window(before)
-        and (if @guard.poll_due.has(line) {
-          was.guard.poll_due.has(line) or before.poll_at <= @timeline.now
+        and (if @guard.alarm.poll_due.has(line) {
+          was.guard.alarm.poll_due.has(line) or was.guard.alarm.times[line].poll_at <= @timeline.now
         })
     } else if is_delivered {
       not is_paused
@@ -376,14 +376,13 @@ spec fn Scheduler.kept_policy(self, was: Scheduler, line: LineNumber, is_deliver
 // Whether all that has happened to a line is that its pause or its trial has ended, or its poll has
 // fallen due.
 spec fn Scheduler.only_woke(self, was: Scheduler, line: LineNumber) -> Bool {
-  (before, after) = (was.guard.watches[line], @guard.watches[line])
   @treated_rightly(was, line, false)
     and @wiring.controller.paused.has(line) == was.is_paused_at(line, @timeline.now)
     and @is_suspect_at(line, @timeline.now) == was.is_suspect_at(line, @timeline.now)
     and @has_rested(line) == was.has_rested_in_gap(line, @timeline.now)
     and @wiring.asking_since(line) == was.wiring.asking_since(line)
-    and after == before
-    and (if was.wiring.controller.paused.has(line) { before.window.count == 0 })
+    and @guard.kept_line(was.guard, line)
+    and (if was.wiring.controller.paused.has(line) { was.guard.watches[line].window.count == 0 })
 }
 
 // Waking first makes no difference to whether a line was treated rightly.
@@ -408,10 +407,10 @@ spec fn Scheduler.has_just_paused(self, was: Scheduler, line: LineNumber) -> Boo
     and @wiring.controller.paused.has(line)
     and not was.wiring.controller.paused.has(line)
     and after.policy == before.policy
-    and not @guard.poll_due.has(line)
-    and after.retry_at == @timeline.now + before.policy.pause
-    and after.poll_at == @timeline.now + before.policy.poll_interval
-    and after.starts_afresh()
+    and not @guard.alarm.poll_due.has(line)
+    and @guard.alarm.times[line].retry_at == @timeline.now + before.policy.pause
+    and @guard.alarm.times[line].poll_at == @timeline.now + before.policy.poll_interval
+    and after.starts_afresh(@guard.alarm.times[line].retry_at)
     and @wiring.controller.latched.has(line) == was.wiring.controller.latched.has(line)
 }
 
@@ -441,18 +440,22 @@ spec fn Scheduler.noted_rests(self, was: Scheduler, has_started: Bool) -> Bool {
   }
 }
 
-// Whether the end of the latest pass is all that has changed its line's watch. An interrupt's time
-// counts against its window, unless it's a spare, whose time is quiet. A paused line's pass is a
-// poll, whose time is neither.
-spec fn Scheduler.has_ended_pass(self, before: Watch, after: Watch) -> Bool {
+// Whether the end of the latest pass is all that has changed its line's watch and times. An
+// interrupt's time counts against its window, unless it's a spare, whose time is quiet. A paused
+// line's pass is a poll, whose time is neither.
+spec fn Scheduler.has_ended_pass(self, was: StormGuard) -> Bool {
+  (before, after) = (was.watches[@pass.line], @guard.watches[@pass.line])
+  (planned, times) = (was.alarm.times[@pass.line], @guard.alarm.times[@pass.line])
   end = @timeline.free_at
   if @wiring.controller.paused.has(@pass.line) {
-    poll_at = end + before.policy.poll_interval
-    after == Watch { ..before, counted_until: max(before.counted_until, end), poll_at }
+    after == Watch { ..before, counted_until: max(before.counted_until, end) }
+      and times.retry_at == planned.retry_at
+      and times.poll_at == end + before.policy.poll_interval
   } else {
     time = end.micros() - before.counted_until.micros()
     is_spare = before.window.count == before.policy.limit + 1
     after == Watch { ..before, counted_until: end, window: after.window }
+      and times == planned
       and after.window
         == Window { ..before.window, busy: after.window.busy, quiet: after.window.quiet }
       and after.window.busy == before.window.busy + (if is_spare { 0 } else { time })
@@ -467,9 +470,9 @@ spec fn Scheduler.is_delivering(self, line: LineNumber) -> Bool {
 
 // Whether nothing has changed about the line's storms or its edge.
 spec fn Scheduler.left_alone(self, was: Scheduler, line: LineNumber) -> Bool {
-  @guard.watches[line] == was.guard.watches[line]
+  @guard.kept_line(was.guard, line)
     and @guard.suspect.has(line) == was.guard.suspect.has(line)
-    and @guard.poll_due.has(line) == was.guard.poll_due.has(line)
+    and @guard.alarm.poll_due.has(line) == was.guard.alarm.poll_due.has(line)
     and @wiring.controller.paused.has(line) == was.wiring.controller.paused.has(line)
     and @wiring.controller.latched.has(line) == was.wiring.controller.latched.has(line)
 }

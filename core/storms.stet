@@ -1,5 +1,6 @@
 // Notices a line that fires too often, pauses it, and says when to poll it.
 
+import ./alarm { Alarm }
 import ./lines { LineNumber, LineSet, line_count }
 import ./simulated_time { Micros, end_of_time }
 
@@ -55,8 +56,6 @@ pub data Watch {
   // of all the time before that.
   counted_until: Duration = 0s,
   delivered_at: Duration = 0s,  // When its latest interrupt started.
-  retry_at: Duration = 0s,
-  poll_at: Duration = 0s,
   interrupts: Int = 0,
   polls: Int = 0,
   storms: Int = 0,
@@ -65,9 +64,7 @@ pub data Watch {
 pub type StormGuard {
   pub readonly watches: [Watch; line_count] = [Watch {}; line_count],
   pub readonly suspect: LineSet = LineSet.empty(),  // Paused, or not yet let off by `end_trials`.
-  pub readonly poll_due: LineSet = LineSet.empty(),
-  pub readonly next_alarm: Duration = end_of_time,  // `wake` has nothing to do before this.
-  next_retry: Duration = end_of_time,               // When the first pause runs out.
+  pub alarm: Alarm = Alarm.new(),
 }
   // No window has had more interrupts than its line's limit and one spare.
   claim every watch in @watches { 0 <= watch.window.count <= watch.policy.limit + 1 }
@@ -142,9 +139,9 @@ pub spec fn Watch.kept_window(self, was: Watch) -> Bool {
   @window == was.window and @counted_until == was.counted_until
 }
 
-// Whether the line's next window, and its next gap, start as its pause ends.
-pub spec fn Watch.starts_afresh(self) -> Bool {
-  @window == Window { start: @retry_at } and @counted_until == @retry_at
+// Whether the line's next window, and its next gap, start as its pause ends at `retry_at`.
+pub spec fn Watch.starts_afresh(self, retry_at: Duration) -> Bool {
+  @window == Window { start: retry_at } and @counted_until == retry_at
 }
 
 // Counts an interrupt that's about to be delivered. If it's one too many, pauses the line instead
@@ -163,9 +160,9 @@ pub inline fn StormGuard.admit(
     @watches[line].has_counted(was, now, has_rested, is_delayed)
   } else {
     @suspect.has(line)
-      and @watches[line].retry_at == now + was.policy.pause
-      and @watches[line].poll_at == now + was.policy.poll_interval
-      and @watches[line].starts_afresh()
+      and @alarm.times[line].retry_at == now + was.policy.pause
+      and @alarm.times[line].poll_at == now + was.policy.poll_interval
+      and @watches[line].starts_afresh(now + was.policy.pause)
   }
 
   // A line that doesn't rest never gets a new window, however slow its handlers are.
@@ -255,32 +252,25 @@ fn StormGuard.pause(edit self, line: LineNumber, now: Duration) {
 
   edit watch = @watches[line]
   watch.storms += 1
-  watch.retry_at = now + watch.policy.pause
+  retry_at = now + watch.policy.pause
 
   // A pause isn't evidence that the line has calmed down, so no window counts it.
-  watch.window = Window { start: watch.retry_at }
-  watch.counted_until = watch.retry_at
-  @next_retry = min(@next_retry, watch.retry_at)
+  watch.window = Window { start: retry_at }
+  watch.counted_until = retry_at
   @suspect.add(line)
-  @plan_poll(line, now)
-}
-
-fn StormGuard.plan_poll(edit self, line: LineNumber, now: Duration) {
-  edit watch = @watches[line]
-  watch.poll_at = now + watch.policy.poll_interval
-  @next_alarm = min(@next_alarm, min(watch.poll_at, @next_retry))
+  @alarm.start_pause(line, retry_at, poll_at: now + watch.policy.poll_interval)
 }
 
 pub fn StormGuard.start_poll(edit self, line: LineNumber) {
   @watches[line].polls += 1
-  @poll_due.remove(line)
+  @alarm.start_poll(line)
 }
 
 // A poll's time is in no window, but it can outlast the pause.
 pub fn StormGuard.end_poll(edit self, line: LineNumber, now: Duration) {
   edit watch = @watches[line]
   watch.counted_until = max(watch.counted_until, now)
-  @plan_poll(line, now)
+  @alarm.plan_poll(line, now + watch.policy.poll_interval)
 }
 
 // Call this again if a device joins the pass, and so makes it longer.
@@ -294,104 +284,16 @@ pub fn StormGuard.end_interrupt(edit self, line: LineNumber, now: Duration) {
   watch.counted_until = now
 }
 
-// Whether the alarm is set in time for every pause to end, and for every poll to fall due. The
-// line that's being polled has no next poll yet.
+// Whether every paused line is known to have stormed, has an empty window and has its alarm set.
 pub spec fn StormGuard.keeps_watch(self, paused: LineSet, polling: LineNumber?) -> Bool {
-  @next_alarm <= @next_retry and every line: LineNumber {
-    if paused.has(line) {
-      @suspect.has(line)
-        and @watches[line].window.count == 0
-        and @next_retry <= @watches[line].retry_at
-        and (@poll_due.has(line) or @next_alarm <= @watches[line].poll_at or polling == line)
-    } else {
-      not @poll_due.has(line)
-    }
+  @alarm.is_set_for(paused, polling) and every line: LineNumber {
+    if paused.has(line) { @suspect.has(line) and @watches[line].window.count == 0 }
   }
 }
 
-// Ends the pauses that have run out, and marks the polls that are due. Call it between passes.
-pub fn StormGuard.wake(edit self, edit paused: LineSet, now: Duration) {
-  spec kept_watch = (old self).keeps_watch(old paused, none)
-  claim terminates
-  claim @watches == old @watches
-  claim now < @next_alarm or @next_alarm == end_of_time
-  claim if kept_watch { @keeps_watch(paused, none) }
-  claim if kept_watch { @only_ended_pauses(old paused, paused, now) }
-  claim every line: LineNumber {
-    if kept_watch {
-      @poll_due.has(line)
-        == (paused.has(line) and ((old @poll_due).has(line) or @watches[line].poll_at <= now))
-    }
-  }
-
-  if now >= @next_retry { @end_pauses(edit paused, now) }
-  var next_alarm = @next_retry, rest = paused.without(@poll_due)
-  spec before = @poll_due
-  while rest.take_most_urgent() is some(line) {
-    decreases rest.weight()
-    invariant every other: LineNumber {
-      poll_at = @watches[other].poll_at
-      if rest.has(other) {
-        paused.has(other) and not before.has(other) and not @poll_due.has(other)
-      } else {
-        @poll_due.has(other) == (before.has(other) or (paused.has(other) and poll_at <= now))
-          and (not paused.has(other) or @poll_due.has(other) or next_alarm <= poll_at)
-      }
-    }
-
-    poll_at = @watches[line].poll_at
-    if poll_at <= now { @poll_due.add(line) } else { next_alarm = min(next_alarm, poll_at) }
-  }
-
-  @next_alarm = next_alarm
-}
-
-// Whether just those pauses have ended that ran out by `now`.
-pub spec fn StormGuard.only_ended_pauses(
-  self,
-  was_paused: LineSet,
-  paused: LineSet,
-  now: Duration,
-) -> Bool {
-  every line: LineNumber {
-    paused.has(line) == (was_paused.has(line) and now < @watches[line].retry_at)
-  }
-}
-
-fn StormGuard.end_pauses(edit self, edit paused: LineSet, now: Duration) {
-  claim @only_ended_pauses(old paused, paused, now) and @watches == old @watches
-  claim now < @next_retry or @next_retry == end_of_time
-  claim every line: LineNumber {
-    if paused.has(line) { @next_retry <= @watches[line].retry_at }
-  }
-
-  claim every line: LineNumber {
-    @poll_due.has(line)
-      == ((old @poll_due).has(line) and paused.has(line) == (old paused).has(line))
-  }
-
-  @next_retry = end_of_time
-  var rest = copy paused
-  while rest.take_most_urgent() is some(line) {
-    decreases rest.weight()
-    invariant every other: LineNumber {
-      retry_at = @watches[other].retry_at
-      is_done = (old paused).has(other) and not rest.has(other)
-      has_ended = is_done and retry_at <= now
-      (not rest.has(other) or (old paused).has(other))
-        and paused.has(other) == ((old paused).has(other) and not has_ended)
-        and @poll_due.has(other) == ((old @poll_due).has(other) and not has_ended)
-        and (not is_done or has_ended or @next_retry <= retry_at)
-    }
-
-    watch = @watches[line]
-    if watch.retry_at <= now {
-      paused.remove(line)
-      @poll_due.remove(line)
-    } else {
-      @next_retry = min(@next_retry, watch.retry_at)
-    }
-  }
+// Whether the line's windows, counts and times are all as they were.
+pub spec fn StormGuard.kept_line(self, was: StormGuard, line: LineNumber) -> Bool {
+  @watches[line] == was.watches[line] and @alarm.times[line] == was.alarm.times[line]
 }
 
 pub fn StormGuard.report(self, line: LineNumber, now: Duration, has_rested: Bool) -> LineReport {
@@ -401,7 +303,7 @@ pub fn StormGuard.report(self, line: LineNumber, now: Duration, has_rested: Bool
   is_on_trial = @suspect.has(line) and not watch.is_window_over(now, has_rested)
   unpaused: Health = if is_on_trial { :on_trial } else { :healthy }
   LineReport {
-    health: if now < watch.retry_at { :paused } else { unpaused },
+    health: if now < @alarm.times[line].retry_at { :paused } else { unpaused },
     interrupts: watch.interrupts,
     polls: watch.polls,
     storms: watch.storms,
