@@ -18,6 +18,7 @@ import ./core/simulated_time { end_of_time }
 import ./core/storms
 import ./core/timeline { Timeline }
 import ./core/waits
+import ./core/windows
 import ./core/wiring
 import ./core/work_clock
 
@@ -34,7 +35,7 @@ pub type LineTaken = scheduler.LineTaken
 pub type Priority = bottom_halves.Priority
 pub type Responses = responses.Responses
 pub type Share = work_clock.Share
-pub type StormPolicy = storms.StormPolicy
+pub type StormPolicy = windows.StormPolicy
 pub type Trigger = wiring.Trigger
 pub type Waits = waits.Waits
 

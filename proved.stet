@@ -2,7 +2,8 @@
 
 import ./core/lines { LineNumber }
 import ./core/simulated_time { end_of_time }
-import ./core/storms { StormGuard, StormPolicy }
+import ./core/storms { StormGuard }
+import ./core/windows { StormPolicy, Window }
 
 // Tells the storm guard what the scheduler would of a lone line, whose requests are `spacing` apart
 // and whose passes take `costs`. Returns whether each was delivered. Times are in microseconds.
@@ -24,7 +25,7 @@ pub fn spares_even_requests(
     spec elapsed = now - watch.window.start.micros()
 
     invariant if at == 0 {
-      watch.window == storms.Window {}
+      watch.window == Window {}
     } else {
       elapsed == watch.window.count * spacing
         and not watch.window.has_delay

@@ -13,8 +13,9 @@ import ./lines { LineNumber, LineSet, distance, line_count }
 import ./responses { Deadline, Responses }
 import ./rests { Rests }
 import ./simulated_time { end_of_time }
-import ./storms { LineReport, StormGuard, StormPolicy, Watch, Window }
+import ./storms { LineReport, StormGuard }
 import ./timeline { Timeline }
+import ./windows { StormPolicy }
 import ./wiring { Device, Link, Trigger, Wiring }
 import ./work_clock { Share, WorkClock }
 

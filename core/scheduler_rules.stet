@@ -440,26 +440,18 @@ spec fn Scheduler.noted_rests(self, was: Scheduler, has_started: Bool) -> Bool {
   }
 }
 
-// Whether the end of the latest pass is all that has changed its line's watch and times. An
-// interrupt's time counts against its window, unless it's a spare, whose time is quiet. A paused
-// line's pass is a poll, whose time is neither.
+// Whether the end of the latest pass is all that has changed its line's watch and times. A paused
+// line's pass is a poll.
 spec fn Scheduler.has_ended_pass(self, was: StormGuard) -> Bool {
   (before, after) = (was.watches[@pass.line], @guard.watches[@pass.line])
   (planned, times) = (was.alarm.times[@pass.line], @guard.alarm.times[@pass.line])
   end = @timeline.free_at
   if @wiring.controller.paused.has(@pass.line) {
-    after == Watch { ..before, counted_until: max(before.counted_until, end) }
+    after.has_timed_poll(before, end)
       and times.retry_at == planned.retry_at
       and times.poll_at == end + before.policy.poll_interval
   } else {
-    time = end.micros() - before.counted_until.micros()
-    is_spare = before.window.count == before.policy.limit + 1
-    after == Watch { ..before, counted_until: end, window: after.window }
-      and times == planned
-      and after.window
-        == Window { ..before.window, busy: after.window.busy, quiet: after.window.quiet }
-      and after.window.busy == before.window.busy + (if is_spare { 0 } else { time })
-      and after.window.quiet == before.window.quiet + (if is_spare { time } else { 0 })
+    after.has_timed_interrupt(before, end) and times == planned
   }
 }
 
