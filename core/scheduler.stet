@@ -61,7 +61,7 @@ pub type Scheduler {
   claim every pub method except [step, add_device] { @pass == old @pass }
   claim every pub method except [step] { @last_in_round == old @last_in_round }
   claim every pub method except [step] {
-    @guard.suspect == old @guard.suspect and @guard.alarm.poll_due == old @guard.alarm.poll_due
+    @guard.stormed == old @guard.stormed and @guard.alarm.poll_due == old @guard.alarm.poll_due
   }
   claim every pub method except [step, charge_handler, add_line] { @guard == old @guard }
   claim every pub method except [step, schedule, charge_handler, charge_bottom_half] {
@@ -166,9 +166,13 @@ pub fn Scheduler.line_report(self, line: LineNumber) -> LineReport {
       :healthy
     }
 
-  // If no step has ended the line's pause yet, any rest that it has had was during that pause.
-  has_rested = @rests.has_rested(line, @timeline.now) and not @wiring.controller.paused.has(line)
-  @guard.report(line, @timeline.now, has_rested)
+  (now, watch) = (@timeline.now, @guard.watches[line])
+  LineReport {
+    health: @guard.health(line, @wiring.controller.paused, now, @rests.has_rested(line, now)),
+    interrupts: watch.interrupts,
+    polls: watch.polls,
+    storms: watch.storms,
+  }
 }
 
 pub fn Scheduler.has_step_before(self, until: Duration) -> Bool { @timeline.next_step_at < until }
@@ -324,7 +328,7 @@ inline fn Scheduler.start_routine_pass(edit self) -> Device? {
     (old self).wiring.controller.ready().has(@pass.line)
       and not @wiring.controller.masked.has(@pass.line)
       and not @wiring.controller.paused.has(@pass.line)
-      and not @guard.suspect.has(@pass.line)
+      and not @guard.stormed.has(@pass.line)
   }
 
   claim every line: LineNumber {
@@ -333,7 +337,7 @@ inline fn Scheduler.start_routine_pass(edit self) -> Device? {
 
   if @timeline.now >= @timeline.review_at { return none }
   ready = @wiring.controller.ready()
-  if not ready.intersection(@guard.suspect).is_empty() { return none }
+  if not ready.intersection(@guard.stormed).is_empty() { return none }
   line = try ready.most_urgent()
   if not @admit(line) { return none }
   @rests.note_pass(line, @wiring.controller.asking(), @timeline.now)
@@ -477,11 +481,11 @@ inline fn Scheduler.end_trials(edit self) {
   proved require @can_start_job()
   claim @can_start_job()
   claim every line: LineNumber {
-    @guard.suspect.has(line)
+    @guard.stormed.has(line)
       == if @wiring.controller.ready().has(line) {
         (old self).is_suspect_at(line, @timeline.now)
       } else {
-        (old @guard).suspect.has(line)
+        (old @guard).stormed.has(line)
       }
   }
 
@@ -603,14 +607,14 @@ fn Scheduler.due_polls(self) -> LineSet { @guard.alarm.poll_due.without(@wiring.
 // every other pass, and all of them if no healthy line is waiting too.
 fn Scheduler.is_round_next(self) -> Bool {
   claim if result {
-    @waiting_lines().intersection(@guard.suspect).most_urgent() is some(line)
+    @waiting_lines().intersection(@guard.stormed).most_urgent() is some(line)
       and @waiting_lines().has(line)
-      and @guard.suspect.has(line)
+      and @guard.stormed.has(line)
   }
 
   waiting = @waiting_lines()
-  not waiting.intersection(@guard.suspect).is_empty()
-    and (@pass.kind == :by_priority or waiting.without(@guard.suspect).is_empty())
+  not waiting.intersection(@guard.stormed).is_empty()
+    and (@pass.kind == :by_priority or waiting.without(@guard.stormed).is_empty())
 }
 
 // Healthy lines go by priority. Lines that have stormed give theirs up, and wait for their turn in
@@ -645,8 +649,8 @@ fn Scheduler.choose_line(self) -> LineNumber? {
     if @pass.kind != :by_priority
         and @wiring.controller.ready().has(line)
         and not @wiring.controller.paused.has(line)
-        and not @guard.suspect.has(line) {
-      result is some(chosen) and chosen <= line and not @guard.suspect.has(chosen)
+        and not @guard.stormed.has(line) {
+      result is some(chosen) and chosen <= line and not @guard.stormed.has(chosen)
     }
   }
 
@@ -654,14 +658,14 @@ fn Scheduler.choose_line(self) -> LineNumber? {
   if @is_round_next() {
     waiting.next_after(@last_in_round)
   } else {
-    waiting.without(@guard.suspect).most_urgent()
+    waiting.without(@guard.stormed).most_urgent()
   }
 }
 
 fn Scheduler.start_pass(edit self, line: LineNumber) {
   proved require @can_start_job(), @waiting_lines().has(line)
   proved require @timeline.now < @guard.alarm.next_at, not @has_passed_trial(line, @timeline.now)
-  proved require @is_round_next() or not @guard.suspect.has(line)
+  proved require @is_round_next() or not @guard.stormed.has(line)
   claim @is_consistent()
   claim @noted_rests(old self, @pass.next.device() is not none)
   claim @pass.next.device() is not none or @countdown() < (old self).countdown()
@@ -699,7 +703,7 @@ inline fn Scheduler.admit(edit self, line: LineNumber) -> Bool {
   claim if result {
     @guard.alarm.next_at == old @guard.alarm.next_at
       and @guard.alarm.poll_due == old @guard.alarm.poll_due
-      and @guard.suspect == old @guard.suspect
+      and @guard.stormed == old @guard.stormed
       and @wiring.controller.paused == (old @wiring).controller.paused
   }
 

@@ -242,14 +242,14 @@ spec fn Scheduler.has_outlasted_pause(self, line: LineNumber, time: Duration) ->
 
 // Whether a line's trial is over by `time`, and no step has ended it yet.
 spec fn Scheduler.has_passed_trial(self, line: LineNumber, time: Duration) -> Bool {
-  @guard.suspect.has(line)
+  @guard.stormed.has(line)
     and not @wiring.controller.paused.has(line)
     and @guard.watches[line].ends_window(time, @has_rested(line))
 }
 
 // Whether a line is paused or on trial at `time`, and so has no priority.
 spec fn Scheduler.is_suspect_at(self, line: LineNumber, time: Duration) -> Bool {
-  @guard.suspect.has(line) and not @has_passed_trial(line, time)
+  @guard.stormed.has(line) and not @has_passed_trial(line, time)
 }
 
 // Whether a line is owed an interrupt at `time`, or a poll if it's paused.
@@ -418,7 +418,7 @@ spec fn Scheduler.has_just_paused(self, was: Scheduler, line: LineNumber) -> Boo
 // It then keeps it as its next window starts.
 spec fn Scheduler.kept_health(self, was: Scheduler, line: LineNumber, is_delivered: Bool) -> Bool {
   has_passed = was.has_passed_trial(line, @timeline.now)
-  match (was.guard.suspect.has(line), @guard.suspect.has(line)) {
+  match (was.guard.stormed.has(line), @guard.stormed.has(line)) {
     (false, true) => @wiring.controller.paused.has(line)
     (true, false) => has_passed and was.wiring.controller.ready().has(line)
     else => not (has_passed and is_delivered)
@@ -463,7 +463,7 @@ spec fn Scheduler.is_delivering(self, line: LineNumber) -> Bool {
 // Whether nothing has changed about the line's storms or its edge.
 spec fn Scheduler.left_alone(self, was: Scheduler, line: LineNumber) -> Bool {
   @guard.kept_line(was.guard, line)
-    and @guard.suspect.has(line) == was.guard.suspect.has(line)
+    and @guard.stormed.has(line) == was.guard.stormed.has(line)
     and @guard.alarm.poll_due.has(line) == was.guard.alarm.poll_due.has(line)
     and @wiring.controller.paused.has(line) == was.wiring.controller.paused.has(line)
     and @wiring.controller.latched.has(line) == was.wiring.controller.latched.has(line)

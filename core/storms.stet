@@ -18,8 +18,11 @@ pub data LineReport {
 
 pub type StormGuard {
   pub readonly watches: [Watch; line_count] = [Watch.new(none); line_count],
-  pub readonly suspect: LineSet = LineSet.empty(),  // Paused, or not yet let off by `end_trials`.
   pub alarm: Alarm = Alarm.new(),
+
+  // The lines that have stormed since `end_trials` last let them off. That's only done when it
+  // changes what runs, so ask `health` whether one of these is healthy again.
+  pub readonly stormed: LineSet = LineSet.empty(),
 }
 
 pub fn StormGuard.new() -> StormGuard { StormGuard {} }
@@ -45,7 +48,7 @@ pub inline fn StormGuard.admit(
   claim if result {
     @watches[line].has_counted(was, now, has_rested, is_delayed)
   } else {
-    @suspect.has(line)
+    @stormed.has(line)
       and @alarm.times[line].retry_at == now + was.policy.pause
       and @alarm.times[line].poll_at == now + was.policy.poll_interval
       and @watches[line].starts_afresh(now + was.policy.pause)
@@ -63,7 +66,7 @@ fn StormGuard.pause(edit self, line: LineNumber, now: Duration) {
   edit watch = @watches[line]
   retry_at = now + watch.policy.pause
   watch.note_storm(retry_at)
-  @suspect.add(line)
+  @stormed.add(line)
   @alarm.start_pause(line, retry_at, poll_at: now + watch.policy.poll_interval)
 }
 
@@ -74,20 +77,20 @@ pub fn StormGuard.end_trials(edit self, rested: LineSet, now: Duration) {
   claim terminates
   claim every line: LineNumber {
     has_ended = rested.has(line) and @watches[line].ends_window(now, true)
-    @suspect.has(line) == ((old @suspect).has(line) and not has_ended)
+    @stormed.has(line) == ((old @stormed).has(line) and not has_ended)
   }
 
-  var left = rested.intersection(@suspect)
+  var left = rested.intersection(@stormed)
   while left.take_most_urgent() is some(line) {
     decreases left.weight()
     invariant every other: LineNumber {
       has_ended =
         rested.has(other) and not left.has(other) and @watches[other].ends_window(now, true)
       (not left.has(other) or rested.has(other))
-        and @suspect.has(other) == ((old @suspect).has(other) and not has_ended)
+        and @stormed.has(other) == ((old @stormed).has(other) and not has_ended)
     }
 
-    if @watches[line].is_window_over(now, has_rested: true) { @suspect.remove(line) }
+    if @watches[line].is_window_over(now, has_rested: true) { @stormed.remove(line) }
   }
 }
 
@@ -111,7 +114,7 @@ pub fn StormGuard.end_interrupt(edit self, line: LineNumber, now: Duration) {
 // Whether every paused line is known to have stormed, has an empty window and has its alarm set.
 pub spec fn StormGuard.keeps_watch(self, paused: LineSet, polling: LineNumber?) -> Bool {
   @alarm.is_set_for(paused, polling) and every line: LineNumber {
-    if paused.has(line) { @suspect.has(line) and @watches[line].window.count == 0 }
+    if paused.has(line) { @stormed.has(line) and @watches[line].window.count == 0 }
   }
 }
 
@@ -120,16 +123,20 @@ pub spec fn StormGuard.kept_line(self, was: StormGuard, line: LineNumber) -> Boo
   @watches[line] == was.watches[line] and @alarm.times[line] == was.alarm.times[line]
 }
 
-pub fn StormGuard.report(self, line: LineNumber, now: Duration, has_rested: Bool) -> LineReport {
+// `paused` is the controller's set, which keeps a line until a step has ended its pause.
+pub fn StormGuard.health(
+  self,
+  line: LineNumber,
+  paused: LineSet,
+  now: Duration,
+  has_rested: Bool,
+) -> Health {
   proved require now >= 0s
 
-  watch = @watches[line]
-  is_on_trial = @suspect.has(line) and not watch.is_window_over(now, has_rested)
-  unpaused: Health = if is_on_trial { :on_trial } else { :healthy }
-  LineReport {
-    health: if now < @alarm.times[line].retry_at { :paused } else { unpaused },
-    interrupts: watch.interrupts,
-    polls: watch.polls,
-    storms: watch.storms,
-  }
+  if now < @alarm.times[line].retry_at { return :paused }
+  if not @stormed.has(line) { return :healthy }
+
+  // Until that step, any rest that the line has had was during its pause, and doesn't count.
+  if paused.has(line) { return :on_trial }
+  if @watches[line].is_window_over(now, has_rested) { :healthy } else { :on_trial }
 }
