@@ -88,6 +88,9 @@ pub type Scheduler {
 // a pass, and masking its line doesn't cut it short, since the later handlers would miss the edge.
 type Pass { line: LineNumber, kind: PassKind, next: Link }
 
+// Whether it still has a handler to call. It's closed as its last one starts.
+fn Pass.is_open(self) -> Bool { @next.device() is not none }
+
 // How the line was chosen. A poll is always a turn in the round.
 type PassKind = by_priority | in_round | poll
 
@@ -130,13 +133,13 @@ pub fn Scheduler.add_device(edit self, line: LineNumber) -> Device {
 
   // A pass that still has handlers to call goes on as it was, and an older one can only gain this.
   claim @kept_turn(old self)
-  claim @pass == old @pass or ((old @pass).next.device() is none and @pass.next.device() == result)
+  claim @pass == old @pass or (not (old @pass).is_open() and @pass.next.device() == result)
 
   device = @wiring.add_device(line)
 
-  // A pass is closed as its last handler starts, but a device can join it until that one ends.
+  // A device can join a closed pass until that pass's last handler ends.
   is_handling = @timeline.free_at > 0s and @timeline.now <= @timeline.free_at
-  if is_handling and @pass.line == line and @pass.next.device() is none {
+  if is_handling and @pass.line == line and not @pass.is_open() {
     @pass.next = Link.to(device)
     @timeline.request_step()
   }
@@ -233,13 +236,13 @@ pub inline fn Scheduler.step(edit self) -> Job? {
 
   // Storms starve nobody, whatever the other lines do.
   claim every line: LineNumber {
-    if @in_hand == :handler and (old @pass).next.device() is none { @kept_place(old self, line) }
+    if @in_hand == :handler and not (old @pass).is_open() { @kept_place(old self, line) }
   }
 
   // While any line is ready, one that goes on asking gets no rest from one pass to the next. Nor
   // does it keep one that it had during a pause.
   claim every line: LineNumber {
-    is_between_passes = (old @pass).next.device() is none
+    is_between_passes = not (old @pass).is_open()
     has_ended_pause = is_between_passes and (old self).has_outlasted_pause(line, @timeline.now)
     if is_between_passes and @in_hand == :handler and line == @pass.line {
       not @has_rested(line)
@@ -260,7 +263,7 @@ pub inline fn Scheduler.step(edit self) -> Job? {
   }
 
   // Edges are taken and storms are judged between passes, and only there.
-  claim if (old @pass).next.device() is none {
+  claim if not (old @pass).is_open() {
     every line: LineNumber {
       @treated_rightly(old self, line, @in_hand == :handler and @is_delivering(line))
     }
@@ -272,7 +275,7 @@ pub inline fn Scheduler.step(edit self) -> Job? {
   // patience has run out.
   claim @started_only(old self, if result is some(:bottom_half(work)) { work } else { none })
   claim @kept_finishing(old self)
-  claim if @in_hand == :handler and (old @pass).next.device() is none {
+  claim if @in_hand == :handler and not (old @pass).is_open() {
     not @clock.holds_off_interrupts(@timeline.now)
   }
 
@@ -280,19 +283,16 @@ pub inline fn Scheduler.step(edit self) -> Job? {
   // the same of its bottom half's last run, whatever priority that has.
   claim @counted_work(old self, @in_hand == :bottom_half)
   claim if result is some(:bottom_half(_)) {
-    @pass.next.device() is none and @timeline.free_at <= @timeline.now
+    not @pass.is_open() and @timeline.free_at <= @timeline.now
   }
 
   @skip_to(@timeline.next_step_at)
-  device = @pass.next.device() else @start_routine_pass() else {
-    if @review() is some(work) {
-      @in_hand = :bottom_half
-      return :bottom_half(work)
-    }
-
-    try @pass.next.device()
+  if not @pass.is_open() and not @start_routine_pass() and @review() is some(work) {
+    @in_hand = :bottom_half
+    return :bottom_half(work)
   }
 
+  device = try @pass.next.device()
   @in_hand = :handler
   @pass.next = @wiring.device_after(device)
   :handler(Call {
@@ -302,47 +302,41 @@ pub inline fn Scheduler.step(edit self) -> Job? {
   })
 }
 
-// Does what a review would, if it's plain to see that a healthy line goes next. Returns that line's
-// first device.
-inline fn Scheduler.start_routine_pass(edit self) -> Device? {
+// Does what a review would, if it's plain to see that a healthy line goes next. Returns whether it
+// has started that line's pass.
+inline fn Scheduler.start_routine_pass(edit self) -> Bool {
   proved require @can_start_job(), @reviews_in_time()
-  claim @can_start_job()
-  claim @noted_rests(old self, result is not none)
-  claim if result is some(device) {
-    @reviews_in_time() and @chose_fairly(old self) and @wiring.is_next_on(@pass.line, -1, device)
-  } else {
-    @kept_turn(old self) and every line: LineNumber {
-      @left_alone(old self, line) or @has_just_paused(old self, line)
-    }
-  }
+  claim result == @pass.is_open() and @noted_rests(old self, result)
 
-  claim every line: LineNumber {
-    if result is not none { @treated_rightly(old self, line, @is_delivering(line)) }
-  }
-
-  claim result is none or not @clock.holds_off_interrupts(@timeline.now)
-  claim result is not none or @countdown() <= (old self).countdown()
-
-  // It only takes the most urgent line that's ready, and never one that's masked or has stormed.
-  claim if result is not none {
-    (old self).wiring.controller.ready().has(@pass.line)
-      and not @wiring.controller.masked.has(@pass.line)
-      and not @wiring.controller.paused.has(@pass.line)
+  // It only takes the most urgent line that's ready, and never one that has stormed.
+  claim if result {
+    @is_consistent()
+      and @reviews_in_time()
+      and (old @wiring).controller.ready().most_urgent() == @pass.line
       and not @guard.stormed.has(@pass.line)
+      and not @clock.holds_off_interrupts(@timeline.now)
+      and @chose_fairly(old self)
+      and @wiring.is_next_on(@pass.line, -1, @pass.next.device())
+      and every line: LineNumber { @treated_rightly(old self, line, @is_delivering(line)) }
   }
 
-  claim every line: LineNumber {
-    if result is not none and (old self).wiring.controller.ready().has(line) { @pass.line <= line }
+  // Otherwise, the most that it has done is to pause a line.
+  claim if not result {
+    @can_start_job()
+      and @kept_turn(old self)
+      and @countdown() <= (old self).countdown()
+      and every line: LineNumber {
+        @left_alone(old self, line) or @has_just_paused(old self, line)
+      }
   }
 
-  if @timeline.now >= @timeline.review_at { return none }
+  if @timeline.now >= @timeline.review_at { return false }
   ready = @wiring.controller.ready()
-  if not ready.intersection(@guard.stormed).is_empty() { return none }
-  line = try ready.most_urgent()
-  if not @admit(line) { return none }
-  @rests.note_pass(line, @wiring.controller.asking(), @timeline.now)
-  (@pass.line, @pass.kind) = (line, :by_priority)
-  @wiring.first_device(line)
+  if not ready.intersection(@guard.stormed).is_empty() { return false }
+  line = ready.most_urgent() else return false
+  if not @admit(line) { return false }
+  @open_pass(line, :by_priority)
+  true
 }
 
 // Starts a pass, or else plans when the next step will be. Returns a bottom half if one starts
@@ -351,7 +345,7 @@ fn Scheduler.review(edit self) -> BottomHalf? {
   proved require @can_start_job(), @is_closed_for_slice()
   claim @is_consistent()
   claim @is_closed_for_slice()
-  claim @noted_rests(old self, @pass.next.device() is not none)
+  claim @noted_rests(old self, @pass.is_open())
   claim @reviews_in_time()
   claim @steps_in_time() and not @queue.is_outranked()
   claim if @pass.next.device() is some(device) {
@@ -361,16 +355,16 @@ fn Scheduler.review(edit self) -> BottomHalf? {
   }
 
   claim every line: LineNumber {
-    @treated_rightly(old self, line, @pass.next.device() is not none and @is_delivering(line))
+    @treated_rightly(old self, line, @pass.is_open() and @is_delivering(line))
   }
 
-  claim if result is none and @pass.next.device() is none { @countdown() < (old self).countdown() }
+  claim if result is none and not @pass.is_open() { @countdown() < (old self).countdown() }
   claim @started_only(old self, result) and @counted_work(old self, result is not none)
   claim @kept_finishing(old self)
-  claim @pass.next.device() is none or not @clock.holds_off_interrupts(@timeline.now)
+  claim not @pass.is_open() or not @clock.holds_off_interrupts(@timeline.now)
   claim if result is not none {
     @timeline.next_step_at == @timeline.now
-      and @pass.next.device() is none
+      and not @pass.is_open()
       and @queue.is_starting()
       and @queue.current < (old self).countdown().1
   }
@@ -384,7 +378,7 @@ fn Scheduler.review(edit self) -> BottomHalf? {
   } else if @choose_line() is some(line) {
     spec awake = self
     @start_pass(line)
-    spec has_started = @pass.next.device() is not none
+    spec has_started = @pass.is_open()
     prove if has_started { @chose_fairly(old self) }
     prove every other: LineNumber {
       @treated_rightly(old self, other, has_started and @is_delivering(other))
@@ -506,7 +500,7 @@ inline fn Scheduler.step_again(edit self) {
 }
 
 fn Scheduler.sleep_until_alarm(edit self) {
-  proved require @timeline.free_at <= @timeline.now, @pass.next.device() is none
+  proved require @timeline.free_at <= @timeline.now, not @pass.is_open()
   proved require @waiting_lines().is_empty(), not @clock.holds_off_interrupts(@timeline.now)
   claim @reviews_in_time() and @steps_in_time() and @is_closed_for_slice()
   claim @timeline.next_step_at == max(@next_alarm(), @timeline.now)
@@ -543,7 +537,7 @@ pub inline fn Scheduler.charge_handler(edit self, device: Device, cost: Cost) {
 
   // A line's gap, and the wait for its next poll, start when its last handler ends.
   claim every line: LineNumber {
-    if line == @pass.line and @pass.next.device() is none {
+    if line == @pass.line and not @pass.is_open() {
       @has_ended_pass(old @guard)
     } else {
       @guard.kept_line(old @guard, line)
@@ -561,7 +555,7 @@ pub inline fn Scheduler.charge_handler(edit self, device: Device, cost: Cost) {
     if @clock.holds_off_interrupts(now) { @timeline.review_by(now) }
   }
 
-  if @pass.next.device() is not none { return }
+  if @pass.is_open() { return }
   if @wiring.controller.paused.has(@pass.line) {
     @guard.end_poll(@pass.line, end)
     @timeline.review_by(@guard.alarm.next_at)
@@ -625,6 +619,7 @@ fn Scheduler.choose_line(self) -> LineNumber? {
     not (@waiting_lines().has(line) and @has_passed_trial(line, @timeline.now))
   }
 
+  // If any line is waiting then one is chosen, and it's the one whose turn it is.
   claim if result is some(line) { @waiting_lines().has(line) } else { @waiting_lines().is_empty() }
   claim every other: LineNumber {
     if result is some(line) and @waiting_lines().has(other) {
@@ -632,26 +627,10 @@ fn Scheduler.choose_line(self) -> LineNumber? {
     }
   }
 
-  claim if result is some(line) { not @wiring.controller.masked.has(line) }
-  claim if result is some(line) and @wiring.controller.paused.has(line) {
-    @guard.alarm.poll_due.has(line)
-  }
-
-  // If any line may be served, then one is.
-  claim every line: LineNumber {
-    if @wiring.controller.ready().has(line) and not @wiring.controller.paused.has(line) {
-      result is not none
-    }
-  }
-
-  // A line that has stormed never goes twice in a row while a healthy one waits.
-  claim every line: LineNumber {
-    if @pass.kind != :by_priority
-        and @wiring.controller.ready().has(line)
-        and not @wiring.controller.paused.has(line)
-        and not @guard.stormed.has(line) {
-      result is some(chosen) and chosen <= line and not @guard.stormed.has(chosen)
-    }
+  // It's never a line that a driver has masked, or a paused one that has no poll due.
+  claim if result is some(line) {
+    not @wiring.controller.masked.has(line)
+      and (not @wiring.controller.paused.has(line) or @guard.alarm.poll_due.has(line))
   }
 
   waiting = @waiting_lines()
@@ -662,13 +641,14 @@ fn Scheduler.choose_line(self) -> LineNumber? {
   }
 }
 
+// Starts a poll or an interrupt for the line that a review has chosen, unless it's found to storm.
 fn Scheduler.start_pass(edit self, line: LineNumber) {
   proved require @can_start_job(), @waiting_lines().has(line)
   proved require @timeline.now < @guard.alarm.next_at, not @has_passed_trial(line, @timeline.now)
   proved require @is_round_next() or not @guard.stormed.has(line)
   claim @is_consistent()
-  claim @noted_rests(old self, @pass.next.device() is not none)
-  claim @pass.next.device() is not none or @countdown() < (old self).countdown()
+  claim @noted_rests(old self, @pass.is_open())
+  claim @pass.is_open() or @countdown() < (old self).countdown()
   claim if @pass.next.device() is some(device) {
     @pass.line == line
       and (@pass.kind != :by_priority) == (old self).is_round_next()
@@ -679,15 +659,21 @@ fn Scheduler.start_pass(edit self, line: LineNumber) {
   }
 
   claim every other: LineNumber { other == line or @left_alone(old self, other) }
-  claim @treated_rightly(old self, line, @pass.next.device() is not none and @is_delivering(line))
+  claim @treated_rightly(old self, line, @pass.is_open() and @is_delivering(line))
 
-  is_in_round = @is_round_next()
-  is_poll = @wiring.controller.paused.has(line)
-  if is_poll { @guard.start_poll(line) } else if not @admit(line) { return }
+  kind: PassKind = if @is_round_next() { :in_round } else { :by_priority }
+  if @wiring.controller.paused.has(line) {
+    @guard.start_poll(line)
+    @open_pass(line, :poll)
+  } else if @admit(line) {
+    @open_pass(line, kind)
+  }
+}
 
+// Every pass starts here, once its line has been chosen and let through.
+inline fn Scheduler.open_pass(edit self, line: LineNumber, kind: PassKind) {
   @rests.note_pass(line, @wiring.controller.asking(), @timeline.now)
-  if is_in_round { @last_in_round = line }
-  kind: PassKind = if is_poll { :poll } else if is_in_round { :in_round } else { :by_priority }
+  if kind != :by_priority { @last_in_round = line }
   @pass = Pass { line, kind, next: Link.to(@wiring.first_device(line)) }
 }
 

@@ -25,7 +25,7 @@ pub spec fn Scheduler.is_between_jobs(self) -> Bool { @is_valid() and @in_hand =
 spec fn Scheduler.can_start_job(self) -> Bool {
   @is_consistent()
     and @in_hand == :nothing
-    and @pass.next.device() is none
+    and not @pass.is_open()
     and @timeline.now == @timeline.next_step_at
     and @timeline.now < end_of_time
 }
@@ -67,7 +67,7 @@ spec fn Scheduler.free_from(self) -> Duration { max(@timeline.now, @timeline.fre
 
 // The parts agree with each other. Unlike the rest, this holds between a step's helpers too.
 spec fn Scheduler.is_consistent(self) -> Bool {
-  is_mid_pass = @pass.next.device() is not none or @in_hand == :handler
+  is_mid_pass = @pass.is_open() or @in_hand == :handler
   polling: LineNumber? = if is_mid_pass and @pass.kind == :poll { @pass.line } else { none }
   @guard.keeps_watch(@wiring.controller.paused, polling)
     and (@queue.has_work or @clock.is_idle(@timeline.now.micros()))
@@ -122,7 +122,7 @@ spec fn Scheduler.steps_in_time(self) -> Bool {
   is_in_slice = @clock.holds_off_interrupts(@free_from())
     and step_at <= min(@clock.work_end(), @clock.slice_end())
   is_quiet = @wiring.controller.ready().is_empty() and step_at <= @timeline.review_at
-  step_at == @free_from() or (@pass.next.device() is none and (is_in_slice or is_quiet))
+  step_at == @free_from() or (not @pass.is_open() and (is_in_slice or is_quiet))
 }
 
 // A run that's outranked is reviewed before it has any more time.
@@ -137,13 +137,13 @@ spec fn Scheduler.job_starts_now(self) -> Bool {
   match @in_hand {
     :nothing => true
     :handler => starts_now
-    :bottom_half => starts_now and @pass.next.device() is none and @queue.is_starting()
+    :bottom_half => starts_now and not @pass.is_open() and @queue.is_starting()
   }
 }
 
 // No pass or slice gives a line time to rest.
 spec fn Scheduler.counts_rests(self) -> Bool {
-  is_mid_pass = @pass.next.device() is not none or @in_hand == :handler
+  is_mid_pass = @pass.is_open() or @in_hand == :handler
   @is_closed_for_slice() and (if is_mid_pass { @timeline.now <= @rests.closed_until })
 }
 
@@ -174,7 +174,7 @@ pub spec fn Scheduler.has_nothing_due_before(self, time: Duration) -> Bool {
 
   is_working = @clock.work_left(start) >= gap and @queue.current == @queue.turn
   is_in_slice = is_working and @clock.slice_left(start) >= gap and @clock.patience_left(start) == 0
-  @pass.next.device() is none
+  not @pass.is_open()
     and (is_working or not @queue.has_work)
     and (is_in_slice
       or (@devices_can_wait() and every line: LineNumber { @line_can_wait(line, time) }))
