@@ -209,82 +209,21 @@ pub fn Scheduler.skip_to(edit self, time: Duration) {
 pub inline fn Scheduler.step(edit self) -> Job? {
   proved require @is_between_jobs(), @timeline.next_step_at < end_of_time
   claim never allocates
-  claim @is_valid() and @timeline.now == old @timeline.next_step_at
-  claim @timeline.free_at == old @timeline.free_at
-  claim result is not none or @countdown() < (old self).countdown()
-  claim @in_hand != :bottom_half or @queue.current < (old self).countdown().1
-  claim @in_hand == match result {
-    none => :nothing
-    some(:handler(_)) => :handler
-    some(:bottom_half(_)) => :bottom_half
-  }
 
-  // A pass is for the line whose turn it is, and calls each of that line's handlers in order.
-  claim if (old @pass).next.device() is some(next) {
-    result is some(:handler(call)) and call.device == next and @kept_turn(old self)
-  } else if result is some(:handler(call)) {
-    @chose_fairly(old self) and @wiring.is_next_on(@pass.line, -1, call.device)
-  } else {
-    @kept_turn(old self)
-  }
+  // It comes when it was planned, and brings `run_until` closer to its end.
+  claim @is_valid() and @has_in_hand(result)
+  claim @timeline.now == old @timeline.next_step_at and @timeline.free_at == old @timeline.free_at
+  claim @counted_down(old self)
 
-  claim if result is some(:handler(call)) {
-    @wiring.is_on(call.device.index, @pass.line)
-      and @wiring.is_next_on(@pass.line, call.device.index, @pass.next.device())
-      and call.is_poll == (@pass.kind == :poll)
-  }
+  // It calls the right handler, for the line whose turn it is.
+  claim @followed_pass(old self, result) and @served_only(old self, result)
 
-  // Storms starve nobody, whatever the other lines do.
-  claim every line: LineNumber {
-    if @in_hand == :handler and not (old @pass).is_open() { @kept_place(old self, line) }
-  }
+  // It loses no edge, hides no storm and starves no line.
+  claim @judged_lines(old self) and @gave_no_false_rest(old self) and @kept_places(old self)
 
-  // While any line is ready, one that goes on asking gets no rest from one pass to the next. Nor
-  // does it keep one that it had during a pause.
-  claim every line: LineNumber {
-    is_between_passes = not (old @pass).is_open()
-    has_ended_pause = is_between_passes and (old self).has_outlasted_pause(line, @timeline.now)
-    if is_between_passes and @in_hand == :handler and line == @pass.line {
-      not @has_rested(line)
-    } else if (old self).is_asking(line) and has_ended_pause {
-      not @has_rested(line)
-    } else if (old self).is_asking(line) and not (old @wiring).controller.ready().is_empty() {
-      @has_rested(line) == (old self).has_rested(line)
-    }
-  }
-
-  // A step only ends the wait of the device whose handler it names, and that handler is told.
-  claim if result is some(:handler(call)) {
-    pin = (old @wiring).pins[call.device.index]
-    call.is_asking == (pin.meter.is_waiting() or pin.signal == :high)
-      and @wiring.has_served(call.device, (old @wiring).pins)
-  } else {
-    @wiring.pins == old @wiring.pins
-  }
-
-  // Edges are taken and storms are judged between passes, and only there.
-  claim if not (old @pass).is_open() {
-    every line: LineNumber {
-      @treated_rightly(old self, line, @in_hand == :handler and @is_delivering(line))
-    }
-  } else {
-    @guard == old @guard and @wiring.controller == old @wiring.controller
-  }
-
-  // Runs start in their turn, and none ever gets further from finishing. No pass starts once their
-  // patience has run out.
-  claim @started_only(old self, if result is some(:bottom_half(work)) { work } else { none })
-  claim @kept_finishing(old self)
-  claim if @in_hand == :handler and not (old @pass).is_open() {
-    not @clock.holds_off_interrupts(@timeline.now)
-  }
-
-  // A run never starts while one of its priority, or a handler, is unfinished. `started_only` says
-  // the same of its bottom half's last run, whatever priority that has.
-  claim @counted_work(old self, @in_hand == :bottom_half)
-  claim if result is some(:bottom_half(_)) {
-    not @pass.is_open() and @timeline.free_at <= @timeline.now
-  }
+  // It starts a run in its turn, and leaves none further from finishing.
+  claim @started_in_turn(old self, result) and @counted_work(old self, @in_hand == :bottom_half)
+  claim @kept_finishing(old self) and @respected_patience(old self)
 
   @skip_to(@timeline.next_step_at)
   if not @pass.is_open() and not @start_routine_pass() and @review() is some(work) {

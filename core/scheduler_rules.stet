@@ -162,6 +162,103 @@ spec fn Scheduler.charges_patience(self) -> Bool {
   }
 }
 
+// What a step does, in the order that `step` claims it. `job` is the job that it names, if any.
+
+spec fn Scheduler.has_in_hand(self, job: Job?) -> Bool {
+  @in_hand == match job {
+    none => :nothing
+    some(:handler(_)) => :handler
+    some(:bottom_half(_)) => :bottom_half
+  }
+}
+
+// A handler's cost moves time on, so only the other steps have to show that they get somewhere.
+spec fn Scheduler.counted_down(self, was: Scheduler) -> Bool {
+  (if @in_hand == :nothing { @countdown() < was.countdown() })
+    and (if @in_hand == :bottom_half { @queue.current < was.countdown().1 })
+}
+
+// A pass is for the line whose turn it is, and calls each of that line's handlers in order.
+spec fn Scheduler.followed_pass(self, was: Scheduler, job: Job?) -> Bool {
+  is_right_job = if was.pass.next.device() is some(next) {
+    job is some(:handler(call)) and call.device == next and @kept_turn(was)
+  } else if job is some(:handler(call)) {
+    @chose_fairly(was) and @wiring.is_next_on(@pass.line, -1, call.device)
+  } else {
+    @kept_turn(was)
+  }
+
+  is_right_job
+    and if job is some(:handler(call)) {
+      @wiring.is_on(call.device.index, @pass.line)
+        and @wiring.is_next_on(@pass.line, call.device.index, @pass.next.device())
+        and call.is_poll == (@pass.kind == :poll)
+    }
+}
+
+// A step only ends the wait of the device whose handler it names, and that handler is told.
+spec fn Scheduler.served_only(self, was: Scheduler, job: Job?) -> Bool {
+  if job is some(:handler(call)) {
+    @wiring.has_served(call.device, was.wiring.pins)
+      and was.wiring.pins.get(call.device.index) is some(pin)
+      and call.is_asking == (pin.meter.is_waiting() or pin.signal == :high)
+  } else {
+    @wiring.pins == was.wiring.pins
+  }
+}
+
+// Edges are taken and storms are judged between passes, and only there.
+spec fn Scheduler.judged_lines(self, was: Scheduler) -> Bool {
+  if was.pass.is_open() {
+    @guard == was.guard and @wiring.controller == was.wiring.controller
+  } else {
+    every line: LineNumber {
+      @treated_rightly(was, line, @in_hand == :handler and @is_delivering(line))
+    }
+  }
+}
+
+// While any line is ready, one that goes on asking gets no rest from one pass to the next. Nor does
+// it keep one that it had during a pause.
+spec fn Scheduler.gave_no_false_rest(self, was: Scheduler) -> Bool {
+  every line: LineNumber {
+    has_ended_pause = not was.pass.is_open() and was.has_outlasted_pause(line, @timeline.now)
+    if @has_started_pass(was) and line == @pass.line {
+      not @has_rested(line)
+    } else if was.is_asking(line) and has_ended_pause {
+      not @has_rested(line)
+    } else if was.is_asking(line) and not was.wiring.controller.ready().is_empty() {
+      @has_rested(line) == was.has_rested(line)
+    }
+  }
+}
+
+// Storms starve nobody, whatever the other lines do.
+spec fn Scheduler.kept_places(self, was: Scheduler) -> Bool {
+  every line: LineNumber {
+    if @has_started_pass(was) { @kept_place(was, line) }
+  }
+}
+
+// A run only starts in its turn, and never while a pass or a handler is unfinished. `started_only`
+// says the same of its bottom half's last run, and `counted_work` of the runs of its priority.
+spec fn Scheduler.started_in_turn(self, was: Scheduler, job: Job?) -> Bool {
+  if job is some(:bottom_half(work)) {
+    @started_only(was, work) and not @pass.is_open() and @timeline.free_at <= @timeline.now
+  } else {
+    @started_only(was, none)
+  }
+}
+
+// No pass starts once the bottom halves' patience has run out.
+spec fn Scheduler.respected_patience(self, was: Scheduler) -> Bool {
+  if @has_started_pass(was) { not @clock.holds_off_interrupts(@timeline.now) }
+}
+
+spec fn Scheduler.has_started_pass(self, was: Scheduler) -> Bool {
+  @in_hand == :handler and not was.pass.is_open()
+}
+
 // When time may pass.
 
 // Whether time can go straight to `time` without passing anything that should have run. This looks
