@@ -141,10 +141,9 @@ simd fn Dispatcher.step(edit self, edit state: State) {
     }
     :bottom_half(work) => {
       run = @bottom_halves.get(work.index) else cpu_was_exchanged()
-      priority = @cpu.scheduler.priority_in_hand()
+      priority = @cpu.scheduler.queue.current
       cost = run(edit state, edit @cpu, work)
-      @cpu.check_returned(now, :bottom_half)
-      if @cpu.scheduler.priority_in_hand() != priority { cpu_was_exchanged() }
+      @cpu.check_returned(now, :bottom_half, priority)
       @cpu.scheduler.charge_bottom_half(cost)
     }
   }
@@ -228,10 +227,11 @@ pub fn Cpu.bottom_half_waits(self, work: BottomHalf) -> Waits {
 // How long a bottom half's runs have taken, from each one's `schedule` to the end of its cost.
 pub fn Cpu.responses(self, work: BottomHalf) -> Responses { @scheduler.responses(work) }
 
-// No call of the Cpu changes the time or the job in hand. But a driver that runs a second
-// dispatcher can get hold of two Cpus, and could exchange them.
-inline fn Cpu.check_returned(self, lent_at: Duration, job: JobInHand) {
+// No call of the Cpu changes the time, the job in hand or the priority of a bottom half's run. But
+// a driver that runs a second dispatcher can get hold of two Cpus, and could exchange them.
+inline fn Cpu.check_returned(self, lent_at: Duration, job: JobInHand, priority: Priority? = none) {
   if @scheduler.timeline.now != lent_at or @scheduler.in_hand != job { cpu_was_exchanged() }
+  if priority is some(of_run) and @scheduler.queue.current != of_run { cpu_was_exchanged() }
 }
 
 fn cpu_was_exchanged() -> never { panic("a driver exchanged its Cpu for another") }

@@ -505,9 +505,6 @@ pub inline fn Scheduler.charge_handler(edit self, device: Device, cost: Cost) {
   if @wiring.controller.ready().is_empty() { @timeline.step_at(@timeline.review_at) }
 }
 
-// This only means something while a bottom half is in hand.
-pub fn Scheduler.priority_in_hand(self) -> Priority { @queue.current }
-
 pub inline fn Scheduler.charge_bottom_half(edit self, cost: Cost) {
   proved require @is_valid(), @in_hand == :bottom_half
   claim never allocates
