@@ -32,6 +32,9 @@ pub data Call {
 
 pub type Job = handler(Call) | bottom_half(BottomHalf)
 
+// What a step has chosen to start.
+type Start = handler(Device) | bottom_half(BottomHalf)
+
 // A job is in hand from the step that names it until it has been charged for.
 pub type JobInHand = nothing | handler | bottom_half
 
@@ -90,6 +93,8 @@ type Pass { line: LineNumber, kind: PassKind, next: Link }
 
 // Whether it still has a handler to call. It's closed as its last one starts.
 fn Pass.is_open(self) -> Bool { @next.device() is not none }
+
+fn Pass.next_start(self) -> Start? { :handler(try @next.device()) }
 
 // How the line was chosen. A poll is always a turn in the round.
 type PassKind = by_priority | in_round | poll
@@ -226,29 +231,29 @@ pub inline fn Scheduler.step(edit self) -> Job? {
   claim @kept_finishing(old self) and @respected_patience(old self)
 
   @skip_to(@timeline.next_step_at)
-  if not @pass.is_open() and not @start_routine_pass() and @review() is some(work) {
-    @in_hand = :bottom_half
-    return :bottom_half(work)
+  start = @pass.next_start() else @start_routine_pass() else @review()
+  match try start {
+    :handler(device) => {
+      @in_hand = :handler
+      @pass.next = @wiring.device_after(device)
+      is_asking = @wiring.serve(device, @timeline.now)
+      :handler(Call { device, is_asking, is_poll: @pass.kind == :poll })
+    }
+    :bottom_half(work) => {
+      @in_hand = :bottom_half
+      :bottom_half(work)
+    }
   }
-
-  device = try @pass.next.device()
-  @in_hand = :handler
-  @pass.next = @wiring.device_after(device)
-  :handler(Call {
-    device,
-    is_asking: @wiring.serve(device, @timeline.now),
-    is_poll: @pass.kind == :poll,
-  })
 }
 
-// Does what a review would, if it's plain to see that a healthy line goes next. Returns whether it
-// has started that line's pass.
-inline fn Scheduler.start_routine_pass(edit self) -> Bool {
+// Does what a review would, if it's plain to see that a healthy line goes next. Otherwise it
+// starts nothing.
+inline fn Scheduler.start_routine_pass(edit self) -> Start? {
   proved require @can_start_job(), @reviews_in_time()
-  claim result == @pass.is_open() and @noted_rests(old self, result)
+  claim result == @pass.next_start() and @noted_rests(old self, @pass.is_open())
 
   // It only takes the most urgent line that's ready, and never one that has stormed.
-  claim if result {
+  claim if @pass.is_open() {
     @is_consistent()
       and @reviews_in_time()
       and (old @wiring).controller.ready().most_urgent() == @pass.line
@@ -260,7 +265,7 @@ inline fn Scheduler.start_routine_pass(edit self) -> Bool {
   }
 
   // Otherwise, the most that it has done is to pause a line.
-  claim if not result {
+  claim if not @pass.is_open() {
     @can_start_job()
       and @kept_turn(old self)
       and @countdown() <= (old self).countdown()
@@ -269,20 +274,19 @@ inline fn Scheduler.start_routine_pass(edit self) -> Bool {
       }
   }
 
-  if @timeline.now >= @timeline.review_at { return false }
+  if @timeline.now >= @timeline.review_at { return none }
   ready = @wiring.controller.ready()
-  if not ready.intersection(@guard.stormed).is_empty() { return false }
-  line = ready.most_urgent() else return false
-  if not @admit(line) { return false }
+  line = try ready.most_urgent()
+  if not ready.intersection(@guard.stormed).is_empty() { return none }
+  if not @admit(line) { return none }
   @open_pass(line, :by_priority)
-  true
 }
 
-// Starts a pass, or else plans when the next step will be. Returns a bottom half if one starts
-// now.
-fn Scheduler.review(edit self) -> BottomHalf? {
+// Starts a pass or a run, or else plans when the next step will be. It's `simd` for the sake of the
+// newer bit instructions.
+simd fn Scheduler.review(edit self) -> Start? {
   proved require @can_start_job(), @is_closed_for_slice()
-  claim @is_consistent()
+  claim @is_consistent() and (started_run(result) is not none or result == @pass.next_start())
   claim @is_closed_for_slice()
   claim @noted_rests(old self, @pass.is_open())
   claim @reviews_in_time()
@@ -297,11 +301,12 @@ fn Scheduler.review(edit self) -> BottomHalf? {
     @treated_rightly(old self, line, @pass.is_open() and @is_delivering(line))
   }
 
-  claim if result is none and not @pass.is_open() { @countdown() < (old self).countdown() }
-  claim @started_only(old self, result) and @counted_work(old self, result is not none)
+  claim if result is none { @countdown() < (old self).countdown() }
+  claim @started_only(old self, started_run(result))
+  claim @counted_work(old self, started_run(result) is not none)
   claim @kept_finishing(old self)
   claim not @pass.is_open() or not @clock.holds_off_interrupts(@timeline.now)
-  claim if result is not none {
+  claim if started_run(result) is not none {
     @timeline.next_step_at == @timeline.now
       and not @pass.is_open()
       and @queue.is_starting()
@@ -316,7 +321,7 @@ fn Scheduler.review(edit self) -> BottomHalf? {
     @wait_out_slice()
   } else if @choose_line() is some(line) {
     spec awake = self
-    @start_pass(line)
+    start = @start_pass(line)
     spec has_started = @pass.is_open()
     prove if has_started { @chose_fairly(old self) }
     prove every other: LineNumber {
@@ -326,12 +331,12 @@ fn Scheduler.review(edit self) -> BottomHalf? {
     }
 
     @step_again()
-    return none
+    return start
   } else if not @has_run_to_start() {
     @sleep_until_alarm()
   }
 
-  if @has_run_to_start() { @start_run() } else { none }
+  if @has_run_to_start() { :bottom_half(try @start_run()) } else { none }
 }
 
 // What comes next is planned once the run has been charged for.
@@ -578,11 +583,11 @@ fn Scheduler.choose_line(self) -> LineNumber? {
 }
 
 // Starts a poll or an interrupt for the line that a review has chosen, unless it's found to storm.
-fn Scheduler.start_pass(edit self, line: LineNumber) {
+inline fn Scheduler.start_pass(edit self, line: LineNumber) -> Start? {
   proved require @can_start_job(), @waiting_lines().has(line)
   proved require @timeline.now < @guard.alarm.next_at, not @has_passed_trial(line, @timeline.now)
   proved require @is_round_next() or not @guard.stormed.has(line)
-  claim @is_consistent()
+  claim @is_consistent() and result == @pass.next_start()
   claim @noted_rests(old self, @pass.is_open())
   claim @pass.is_open() or @countdown() < (old self).countdown()
   claim if @pass.next.device() is some(device) {
@@ -597,20 +602,19 @@ fn Scheduler.start_pass(edit self, line: LineNumber) {
   claim every other: LineNumber { other == line or @left_alone(old self, other) }
   claim @treated_rightly(old self, line, @pass.is_open() and @is_delivering(line))
 
-  kind: PassKind = if @is_round_next() { :in_round } else { :by_priority }
-  if @wiring.controller.paused.has(line) {
-    @guard.start_poll(line)
-    @open_pass(line, :poll)
-  } else if @admit(line) {
-    @open_pass(line, kind)
-  }
+  turn: PassKind = if @is_round_next() { :in_round } else { :by_priority }
+  is_poll = @wiring.controller.paused.has(line)
+  if is_poll { @guard.start_poll(line) } else if not @admit(line) { return none }
+  @open_pass(line, if is_poll { :poll } else { turn })
 }
 
 // Every pass starts here, once its line has been chosen and let through.
-inline fn Scheduler.open_pass(edit self, line: LineNumber, kind: PassKind) {
+inline fn Scheduler.open_pass(edit self, line: LineNumber, kind: PassKind) -> Start {
   @rests.note_pass(line, @wiring.controller.asking(), @timeline.now)
   if kind != :by_priority { @last_in_round = line }
-  @pass = Pass { line, kind, next: Link.to(@wiring.first_device(line)) }
+  first = @wiring.first_device(line)
+  @pass = Pass { line, kind, next: Link.to(first) }
+  :handler(first)
 }
 
 // Returns false if the line turns out to be storming. Its edge then stays latched, and polls leave

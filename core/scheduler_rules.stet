@@ -590,6 +590,10 @@ spec fn Scheduler.counted_work(self, was: Scheduler, has_started: Bool) -> Bool 
   }
 }
 
+spec fn started_run(start: Start?) -> BottomHalf? {
+  if start is some(:bottom_half(work)) { work } else { none }
+}
+
 // Whether this run has started in its turn, or else none has, and the rest are still waiting.
 spec fn Scheduler.started_only(self, was: Scheduler, started: BottomHalf?) -> Bool {
   queue = @queue

@@ -74,7 +74,7 @@ pub fn WaitMeter.request(edit self, now: Duration) {
 // Starts a wait at `time`, unless one starts sooner. Without a request, it only counts toward the
 // longest.
 pub fn WaitMeter.wait_from(edit self, time: Duration) {
-  @unattended_from = min(@unattended_from, time)
+  if time < @unattended_from { @unattended_from = time }
 }
 
 // Ends the wait, and any request that's part of it, because its driver has started.

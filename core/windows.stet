@@ -1,6 +1,6 @@
 // Judges whether one line fires too often, by counting its interrupts in windows.
 
-import ./simulated_time { Micros, end_of_time }
+import ./simulated_time { end_of_time }
 
 // A line storms if it asks for more than `limit` interrupts in one `window`. It's then masked for
 // `pause`, and meanwhile its handlers are polled, with `poll_interval` between the end of one poll
@@ -29,8 +29,8 @@ const no_limit = StormPolicy { limit: Int.max_value(), window: end_of_time }
 pub data Window {
   start: Duration = -end_of_time,
   count: Int = 0,
-  busy: Micros = 0,            // What the passes of its interrupts took, apart from a spare's.
-  quiet: Micros = 0,           // The gaps that the line rested in, and a spare's pass.
+  busy: Int = 0,               // What the passes of its interrupts took, apart from a spare's.
+  quiet: Int = 0,              // The gaps that the line rested in, and a spare's pass.
   has_delay: Bool = false,     // One of its interrupts was delayed.
   has_long_gap: Bool = false,  // One of its passes had a quiet gap after it, a quarter as long.
 }
@@ -52,6 +52,7 @@ pub type Watch {
   claim 0 <= @window.count <= @policy.limit + 1
   // No line can have more than its limit from now on, unless it rests.
   claim 0 <= @left_without_rest() <= @policy.limit
+  claim @window.busy >= 0 and @window.quiet >= 0
   claim @window.busy + @window.quiet <= @counted_until.micros()
 
 pub fn Watch.new(policy: StormPolicy?) -> Watch { Watch { policy: policy else no_limit } }

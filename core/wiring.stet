@@ -295,7 +295,7 @@ pub fn Wiring.serve(edit self, device: Device, now: Duration) -> Bool {
   claim @has_served(device, old @pins)
 
   edit pin = @pins[device.index]
-  if pin.signal != :high and not pin.meter.is_waiting() { return false }
+  if not pin.meter.is_waiting() and pin.signal != :high { return false }
   pin.meter.serve(now)
   true
 }

@@ -93,11 +93,12 @@ pub fn WorkClock.hold_up(edit self, now: Duration, cost: Duration) {
       and @patience_left(end) == max(@share.patience.micros() - cost.micros(), 0)
   }
 
-  is_new_slice = now.micros() >= @slice_ends_at
-  held_up = if is_new_slice { 0 } else { @held_up }
-  slice_ends_at = if is_new_slice { now.micros() + @share.slice.micros() } else { @slice_ends_at }
-  @held_up = held_up + cost.micros()
-  @slice_ends_at = slice_ends_at + cost.micros()
+  if now.micros() >= @slice_ends_at {
+    (@slice_ends_at, @held_up) = (now.micros() + @share.slice.micros(), 0)
+  }
+
+  @held_up += cost.micros()
+  @slice_ends_at += cost.micros()
   @work_ends_at += cost.micros()
 }
 
