@@ -232,6 +232,14 @@ pub inline fn Scheduler.step(edit self) -> Job? {
 
   @skip_to(@timeline.next_step_at)
   start = @pass.next_start() else @start_routine_pass() else @review()
+  spec is_new_pass = @pass.is_open() and not (old @pass).is_open()
+  prove if is_new_pass { @chose_fairly(old self) }
+  prove every line: LineNumber {
+    if not (old @pass).is_open() {
+      @treated_rightly(old self, line, is_new_pass and @is_delivering(line))
+    }
+  }
+
   match try start {
     :handler(device) => {
       @in_hand = :handler
