@@ -2,9 +2,10 @@
 // It has no bit sets, alarms or linked queue, and calls none of the real code.
 
 import irq { Health, LineReport, Priority, Responses, Waits }
-import ./scenarios { Action, Entry, LinePlan, Scenario, Turn, any_extreme_scenario, any_scenario }
-import ./scenarios { end_of_time, play, press_scenario }
-import ./scenarios { any_scenario_without_priorities, with_changes }
+import ./generators { any_extreme_scenario, any_scenario, any_scenario_without_priorities }
+import ./generators { press_scenario, with_changes }
+import ./rig { Entry, play }
+import ./scenarios { Action, LinePlan, Scenario, Turn, end_of_time }
 
 type Requests {
   count: Int = 0,

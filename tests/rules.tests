@@ -4,28 +4,16 @@
 import irq { BottomHalf, Call, Cost, Cpu, Dispatcher, LineNumber, LineReport, Share }
 import irq { StormPolicy, Trigger }
 import random { Rng }
-import ./scenarios { Action, DevicePlan, Entry, LinePlan, Scenario, Turn, act, any_scenario, play }
-import ./scenarios { any_scenario_without_priorities }
-
-// Plays a scenario, unmasks every line, and gives all that's still owed ample time to happen.
-fn play_and_settle(scenario: Scenario) -> List<Entry> {
-  var (dispatcher, rig) = play(scenario)
-  rig.is_settling = true
-  for device in 0..rig.devices.size { act(edit dispatcher, edit rig, :unmask(device)) }
-  dispatcher.run_until(dispatcher.now() + 1s, edit rig)
-  rig.log
-}
-
-fn trigger_of(scenario: Scenario, device: Int) -> Trigger {
-  scenario.lines[scenario.devices[device].line].trigger
-}
+import ./generators { any_scenario, any_scenario_without_priorities }
+import ./rig { play, play_and_settle }
+import ./scenarios { Action, DevicePlan, LinePlan, Scenario, Turn, attach_all, longest_cost }
 
 test "no edge is lost, and no scheduled bottom half is forgotten" (seed: u64) {
   scenario = any_scenario(seed)
   var owed = Set<Action>()
-  for entry in play_and_settle(scenario) {
+  for entry in play_and_settle(scenario).1.log {
     match entry {
-      :acted(_, :raise(device)) if trigger_of(scenario, device) == :edge =>
+      :acted(_, :raise(device)) if scenario.line_of(device).trigger == :edge =>
         _ = owed.add(:raise(device))
       :acted(_, :schedule(work)) => _ = owed.add(:schedule(work))
       :acted(_, _) | :reported(_, _, _) | :responded(_, _) => {}
@@ -44,11 +32,12 @@ test "a level device is served for as long as it asks, and is always told that i
 ) {
   scenario = any_scenario(seed)
   var high = Set<Int>()
-  for entry in play_and_settle(scenario) {
+  for entry in play_and_settle(scenario).1.log {
     match entry {
-      :acted(_, :raise(device)) if trigger_of(scenario, device) == :level => _ = high.add(device)
+      :acted(_, :raise(device)) if scenario.line_of(device).trigger == :level =>
+        _ = high.add(device)
       :acted(_, :lower(device)) => _ = high.swap_remove(device)
-      :handled(_, device, is_asking, _, _) if trigger_of(scenario, device) == :level => {
+      :handled(_, device, is_asking, _, _) if scenario.line_of(device).trigger == :level => {
         expect is_asking == high.has(device)
       }
       else => {}
@@ -65,7 +54,7 @@ test "a device's longest wait is the longest that it has wanted its handler and 
   scenario = any_scenario(seed)
   log = play(scenario).1.log
   for device in 0..scenario.devices.size {
-    is_level = trigger_of(scenario, device) == :level
+    is_level = scenario.line_of(device).trigger == :level
     var now = 0, longest = 0, wanted_since: Int? = none
     for entry in log {
       if entry is :acted(time, _) | :handled(time, _, _, _, _) { now = time }
@@ -122,12 +111,11 @@ test "however the lines behave, a bottom half only waits for its share of the eq
 ) {
   scenario = any_scenario_without_priorities(seed)
   (dispatcher, rig) = play(scenario)
-  work_ahead = scenario.bottom_halves.sum(plan => plan.turns.map(turn => turn.cost).max() else 0)
-  longest_pass = scenario.devices.sum(plan => plan.turns.map(turn => turn.cost).max() else 0)
+  work_ahead = scenario.bottom_halves.sum(plan => longest_cost(plan.turns))
+  longest_pass = scenario.longest_pass()
 
   // The one that's running may be queued again too, and the first slice may be partly used.
-  longest_work =
-    scenario.bottom_halves.flat_map(plan => plan.turns).map(turn => turn.cost).max() else 0
+  longest_work = longest_cost(scenario.bottom_halves.flat_map(plan => plan.turns))
   slice_count = (work_ahead + longest_work).ceil_div(scenario.share.slice.micros()) + 1
   held_up = scenario.share.patience + longest_pass * 1us
   bound = (work_ahead + longest_work + longest_pass) * 1us + held_up * slice_count
@@ -139,7 +127,7 @@ fn add_asking_device(edit scenario: Scenario, line: LinePlan, turn: Turn) -> Int
   scenario.devices.push(DevicePlan { line: scenario.lines.size, turns: [turn] })
   scenario.lines.push(line)
   device = scenario.devices.size - 1
-  setup = List.filled_by(device + 1, at => (0, Action.attach(at))) + [(0, Action.raise(device))]
+  setup = attach_all(device + 1) + [(0, Action.raise(device))]
   scenario.events = setup + scenario.events.filter(event => event.1 is not :attach(_))
   device
 }
@@ -175,12 +163,11 @@ test "whatever is done to a failed sensor, it only gets its limit ahead of a wai
     for edit turn in plan.turns { turn.actions += any_meddling(edit rng, sensor) }
   }
 
-  scenario.events = scenario.events
-    .flat_map(event => {
-      [event] + any_meddling(edit rng, sensor).map(action => (event.0 + 1, action))
-    })
-    .sorted_by(event => event.0)
+  meddling = scenario.events.flat_map(event => {
+    any_meddling(edit rng, sensor).map(action => (event.0 + 1, action))
+  })
 
+  scenario.add_events(meddling)
   waiting = add_asking_device(
     edit scenario,
     LinePlan { number: 61, trigger: :edge, storm: none },
@@ -217,13 +204,12 @@ test "a line that stops resting is paused within its limit, and stays without it
   )
 
   sticks_at = rng.between(1, 200)
-  for time in 0..sticks_at {
-    scenario.events.push((time, if rng.chance(0.1) { :raise(sensor) } else { :lower(sensor) }))
-  }
+  scenario.add_events(List.filled_by(sticks_at, time => {
+    (time, if rng.chance(0.1) { Action.raise(sensor) } else { Action.lower(sensor) })
+  }))
 
-  scenario.events.push((sticks_at, :raise(sensor)))
-  for time in sticks_at..scenario.end { scenario.events.push((time, :read_reports)) }
-  scenario.events.sort_by(event => event.0)
+  scenario.add_events([(sticks_at, :raise(sensor))])
+  scenario.repeat(:read_reports, from: sticks_at)
 
   var is_stuck = false, before: LineReport? = none, has_stormed = false
   for entry in play(scenario).1.log {
@@ -259,12 +245,11 @@ test "a line that has long been silent is healthy and has its priority, whatever
   // The silence is longer than a pause, a window, and any pass and slice put together.
   mended_at = rng.between(1, 200)
   asks_at = mended_at + rng.between(150, 200)
-  scenario.events += [
+  scenario.add_events([
     (mended_at, :lower(sensor)),
     (asks_at, :read_reports),
     (asks_at, :raise(sensor)),
-  ]
-  scenario.events.sort_by(event => event.0)
+  ])
 
   log = play(scenario).1.log
   asked = log.find(:acted(asks_at, :raise(sensor))) else panic("the sensor was raised")
@@ -276,9 +261,8 @@ test "a line that has long been silent is healthy and has its priority, whatever
   for entry in log[asked..] {
     :handled(_, device, _, _, _) = entry else continue
     if device == sensor { break }
-    line = scenario.devices[device].line
-    if scenario.devices.find_where(plan => plan.line == line) != device { continue }
-    is_less_urgent = scenario.lines[line].number > 2
+    if not scenario.starts_pass(device) { continue }
+    is_less_urgent = scenario.line_of(device).number > 2
     expect not (has_given_way and is_less_urgent)
     has_given_way = is_less_urgent
   }
@@ -291,8 +275,7 @@ test "no line is polled twice while a healthy device waits" (seed: u64) {
     LinePlan { number: 61, trigger: :edge, storm: none },
     Turn { cost: 1, actions: [] },
   )
-  for time in 0..scenario.end by 3 { scenario.events.push((time, :raise(healthy))) }
-  scenario.events.sort_by(event => event.0)
+  scenario.repeat(:raise(healthy), period: 3)
 
   var is_waiting = false, polled = Set<Int>()
   for entry in play(scenario).1.log {
@@ -301,10 +284,7 @@ test "no line is polled twice while a healthy device waits" (seed: u64) {
       :handled(_, device, _, _, _) if device == healthy => (is_waiting, polled) = (false, Set())
       :handled(_, device, _, true, _) if is_waiting => {
         // A poll that was under way doesn't count, so only look at each line's first device.
-        line = scenario.devices[device].line
-        if scenario.devices.find_where(plan => plan.line == line) == device {
-          expect polled.add(line)
-        }
+        if scenario.starts_pass(device) { expect polled.add(scenario.devices[device].line) }
       }
       else => {}
     }
@@ -438,7 +418,7 @@ test "a lone line that keeps to its rate, and to four fifths of the processor, i
     lines: [LinePlan { number: 7, trigger, storm: StormPolicy { limit, window: window * 1us } }],
     devices,
     bottom_halves: [],
-    events: List.filled_by(devices.size, device => (0, Action.attach(device)))
+    events: attach_all(devices.size)
       + List.filled_by(request_count, at => (start + at * spacing, Action.raise(0))),
     end: start + request_count * spacing,
   })
@@ -475,7 +455,7 @@ test "with a limit of 6 or more, such a line is paused once at most after a mask
     upset_at = rng.below(2 * span)
     calm_at = upset_at + rng.between(1, 2 * span)
     end = calm_at + 4 * (span + policy.pause.micros())
-    events = List.filled_by(devices.size, device => (0, Action.attach(device)))
+    events = attach_all(devices.size)
       + List.filled_by(end.ceil_div(spacing), at => (at * spacing, Action.raise(0)))
       + any_upset(edit rng, devices.size, upset_at, calm_at)
       + [(calm_at, Action.read_reports)]

@@ -2,7 +2,9 @@
 // use what a program can see, and don't work out who should have the processor.
 
 import irq { Priority }
-import ./scenarios { Action, Scenario, Turn, WorkPlan, any_scenario, play, with_changes }
+import ./generators { any_scenario, with_changes }
+import ./rig { play }
+import ./scenarios { Action, Scenario, Turn, WorkPlan, longest_cost }
 
 type Run {
   work: Int,
@@ -34,8 +36,7 @@ fn History.free_time(self, from: Int, to: Int) -> Int { @is_handling[from..to].c
 
 // Plays a scenario, and reads the reports every microsecond to see when each run finishes.
 fn watch(take scenario: Scenario) -> History {
-  for time in 0..scenario.end { scenario.events.push((time, :read_reports)) }
-  scenario.events.sort_by(event => event.0)
+  scenario.repeat(:read_reports)
 
   var history = History { is_handling: List.filled(scenario.end, false) }
   var finished = List.filled(scenario.bottom_halves.size, 0)
@@ -44,8 +45,7 @@ fn watch(take scenario: Scenario) -> History {
     match entry {
       :acted(_, :set_priority(work, priority)) => priorities[work] = priority
       :acted(time, :schedule(work)) if history.waiting(work) is none => {
-        plan = scenario.bottom_halves[work]
-        cost = plan.turns.map(turn => turn.cost).max() else panic("a bottom half has turns")
+        cost = longest_cost(scenario.bottom_halves[work].turns)
         ahead = history.unfinished()
         history.runs.push(Run { work, priority: priorities[work], cost, queued_at: time, ahead })
       }
@@ -55,9 +55,7 @@ fn watch(take scenario: Scenario) -> History {
         (run.started_at, run.cost, run.unfinished_at_start) = (time, cost, unfinished)
       }
       :handled(time, device, _, _, cost) => {
-        line = scenario.devices[device].line
-        is_first = scenario.devices.find_where(plan => plan.line == line) == device
-        if is_first { history.pass_starts.push(time) }
+        if scenario.starts_pass(device) { history.pass_starts.push(time) }
         for busy in time..min(time + cost, scenario.end) { history.is_handling[busy] = true }
       }
       :responded(time, reports) => for work, report in reports {
@@ -96,7 +94,7 @@ fn with_urgent_work(take scenario: Scenario, turn: Turn, period: Int) -> Scenari
   for edit event in scenario.events { spare_priority_0(edit event.1) }
   urgent = scenario.bottom_halves.size
   scenario.bottom_halves.push(WorkPlan { turns: [turn], priority: 0 })
-  for time in 0..scenario.end by period { scenario.events.push((time, :schedule(urgent))) }
+  scenario.repeat(:schedule(urgent), period)
   scenario
 }
 
@@ -183,9 +181,8 @@ test "a run that's made urgent only waits for its bottom half's last run, and fo
 ) {
   var scenario = with_urgent_work(fixed_and_changing(seed), Turn { cost, actions: [] }, period)
   urgent = scenario.bottom_halves.size - 1
-  for time in 0..scenario.end by 17 {
-    scenario.events.push((time, :set_priority(urgent, if time % 2 == 0 { 7 } else { 0 })))
-  }
+  scenario.repeat(:set_priority(urgent, 7), period: 34)
+  scenario.repeat(:set_priority(urgent, 0), period: 34, from: 17)
 
   (allowance, length) = (scenario.catch_up.allowance.micros(), scenario.catch_up.length.micros())
   history = watch(scenario)
@@ -203,7 +200,7 @@ test "however much urgent work arrives, a run finishes within its share of the w
 ) {
   scenario = with_urgent_work(fixed_and_changing(seed), Turn { cost, actions: [] }, period: 1)
   (allowance, length) = (scenario.catch_up.allowance.micros(), scenario.catch_up.length.micros())
-  longest_pass = scenario.devices.sum(plan => plan.turns.map(turn => turn.cost).max() else 0)
+  longest_pass = scenario.longest_pass()
   history = watch(scenario)
 
   for at, run in history.runs {
