@@ -1,10 +1,10 @@
-// The rules in NOTES.md about bottom halves of different priorities. Like rules.tests, these only
-// use what a program can see, and don't work out who should have the processor.
+// How bottom halves' runs take turns. These only use what a program can see, and don't work out who
+// should have the processor.
 
 import irq { Priority }
-import ./generators { any_scenario, with_changes }
-import ./rig { play }
-import ./scenarios { Action, Scenario, Turn, WorkPlan, longest_cost }
+import ../generators { any_scenario, any_scenario_without_priorities, with_changes }
+import ../rig { play }
+import ../scenarios { Action, Scenario, Turn, WorkPlan, longest_cost }
 
 type Run {
   work: Int,
@@ -96,6 +96,40 @@ fn with_urgent_work(take scenario: Scenario, turn: Turn, period: Int) -> Scenari
   scenario.bottom_halves.push(WorkPlan { turns: [turn], priority: 0 })
   scenario.repeat(:schedule(urgent), period)
   scenario
+}
+
+test "without priorities, no bottom half starts until the last has had all its time" (seed: u64) {
+  var free_at = 0, work_left = 0
+  for entry in play(any_scenario_without_priorities(seed)).1.log {
+    match entry {
+      :handled(time, _, _, _, cost) => {
+        expect time >= free_at
+        work_left -= time - free_at
+        free_at = time + cost
+      }
+      :worked(time, _, cost) => {
+        expect time >= free_at and time - free_at >= work_left
+        (free_at, work_left) = (time, cost)
+      }
+      :acted(_, _) | :reported(_, _, _) | :responded(_, _) => {}
+    }
+  }
+}
+
+test "however the lines behave, a bottom half only waits for its share of the equal work ahead" (
+  seed: u64,
+) {
+  scenario = any_scenario_without_priorities(seed)
+  (dispatcher, rig) = play(scenario)
+  work_ahead = scenario.bottom_halves.sum(plan => longest_cost(plan.turns))
+  longest_pass = scenario.longest_pass()
+
+  // The one that's running may be queued again too, and the first slice may be partly used.
+  longest_work = longest_cost(scenario.bottom_halves.flat_map(plan => plan.turns))
+  slice_count = (work_ahead + longest_work).ceil_div(scenario.share.slice.micros()) + 1
+  held_up = scenario.share.patience + longest_pass * 1us
+  bound = (work_ahead + longest_work + longest_pass) * 1us + held_up * slice_count
+  for work in rig.bottom_halves { expect dispatcher.bottom_half_waits(work).longest <= bound }
 }
 
 test "no bottom half starts again before its last run has had all its time" (seed: u64) {
