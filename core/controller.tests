@@ -27,7 +27,7 @@ test "a level line is ready for as long as it's high and unmasked" {
   expect not controller.ready().has(7)
 }
 
-test "the lowest number is the most urgent" {
+test "the line with the lowest number is the most urgent" {
   var controller = Controller.new()
   controller.pulse(40)
   controller.set_level(9, true)

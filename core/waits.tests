@@ -25,7 +25,7 @@ test "a request that's still waiting counts toward the longest wait" {
   expect waits.is_waiting and waits.longest == 60us and waits.mean is none
 }
 
-test "so does a request that was withdrawn" {
+test "a request that was withdrawn counts toward the longest wait" {
   var meter = WaitMeter.new()
   meter.request(10us)
   meter.withdraw(30us)

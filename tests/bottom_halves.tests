@@ -1,14 +1,9 @@
 import irq { BottomHalf, Call, Cost, Cpu, Dispatcher, Responses, Share }
-import ./drivers { Diary, only_looks, serves, works }
+import ./drivers { Diary, only_looks, repeats, serves, works }
 
 fn defers(edit diary: Diary, edit cpu: Cpu, call: Call, work: BottomHalf) -> Cost {
   cpu.schedule(work)
   serves(edit diary, edit cpu, call, "top", 10us)
-}
-
-fn repeats(edit diary: Diary, edit cpu: Cpu, work: BottomHalf) -> Cost {
-  cpu.schedule(work)
-  works(edit diary, edit cpu, work, "repeat", 10us)
 }
 
 test "bottom halves run in the order that they were first scheduled" {
@@ -38,7 +33,7 @@ test "a bottom half that's interrupted and scheduled again finishes before it st
 
 test "a bottom half that keeps scheduling itself goes to the back of the queue" {
   var dispatcher = Dispatcher<Diary>.new(), diary = Diary()
-  dispatcher.schedule(dispatcher.add_bottom_half(repeats))
+  dispatcher.schedule(dispatcher.add_bottom_half(repeats(_, _, _, "repeat", 10us)))
   dispatcher.schedule(dispatcher.add_bottom_half(works(_, _, _, "other", 10us)))
   dispatcher.run_until(35us, edit diary)
   expect diary == ["repeat 0", "other 10", "repeat 20", "repeat 30"]

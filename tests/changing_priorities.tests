@@ -1,5 +1,5 @@
 import irq { BottomHalf, Call, Cost, Cpu, Dispatcher, Priority, Responses }
-import ./drivers { Diary, serves, works }
+import ./drivers { Diary, repeats, serves, works }
 
 type Press {
   dispatcher: Dispatcher<Diary>,
@@ -92,21 +92,25 @@ test "a handler can set a priority, and then schedule with it" {
   expect press.diary == ["align 0", "edge, priority 1, 50", "ink 60"]
 }
 
-fn floods(edit diary: Diary, edit cpu: Cpu, work: BottomHalf, priority: Priority) -> Cost {
+fn floods_at_priority(
+  edit diary: Diary,
+  edit cpu: Cpu,
+  work: BottomHalf,
+  priority: Priority,
+) -> Cost {
   cpu.set_priority(work, priority)
-  cpu.schedule(work)
-  works(edit diary, edit cpu, work, "flood", 150us)
+  repeats(edit diary, edit cpu, work, "flood", 150us)
 }
 
 test "a bottom half can make its own next run less urgent" {
   var press = Press.new()
-  flood = press.dispatcher.add_bottom_half(floods(_, _, _, 7), priority: 0)
+  flood = press.dispatcher.add_bottom_half(floods_at_priority(_, _, _, 7), priority: 0)
   press.schedule_at(0us, [flood, press.align])
   press.run_until(500us)
   expect press.diary == ["flood 0", "align 150", "flood 250", "flood 400"]
 }
 
-test "only the last of several settings counts" {
+test "only the last of several settings of a priority counts" {
   var press = Press.new()
   press.set_ink_at(0us, 0)
   press.set_ink_at(0us, 5)
@@ -132,7 +136,7 @@ test "two bottom halves whose priorities are always equal can overlap, if both a
 
 test "a bottom half that makes its own next run more urgent still finishes first" {
   var press = Press.new()
-  flood = press.dispatcher.add_bottom_half(floods(_, _, _, 0), priority: 7)
+  flood = press.dispatcher.add_bottom_half(floods_at_priority(_, _, _, 0), priority: 7)
   press.schedule_at(0us, [flood])
   press.schedule_at(10us, [press.align])
   press.run_until(400us)
@@ -152,7 +156,7 @@ test "a suspended run borrows the next one's turn, so that nothing less urgent h
   expect press.diary == ["ink 0", "align 20", "ink 330", "log 700"]
 }
 
-test "it only borrows the turn once the next one's older equals have finished" {
+test "an unfinished run only borrows a turn once the next one's older equals have finished" {
   var press = Press.new()
   press.schedule_at(0us, [press.ink])
   press.schedule_at(20us, [press.align, press.log])

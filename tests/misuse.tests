@@ -3,7 +3,12 @@
 import irq { BottomHalf, Call, CatchUp, Cost, Cpu, Dispatcher, Share, StormPolicy }
 import sim
 import tasks
-import ./drivers { Diary, serves, works }
+import ./drivers { Diary, only_costs, serves, works }
+
+fn expect_panic<E: Copy>(misuse: fn() fails E) {
+  sim.allow_panics(1)
+  expect tasks.isolated(() => misuse()) fails tasks.StopReport { reason: :panic, .. }
+}
 
 // If the line were later added as a level line, this device's pulses would hide the others' levels.
 fn attach_to_a_line_that_was_never_added() {
@@ -12,14 +17,10 @@ fn attach_to_a_line_that_was_never_added() {
 }
 
 test "a device can't be attached to a line that only another dispatcher has" {
-  sim.allow_panics(1)
-  expect tasks.isolated(() => attach_to_a_line_that_was_never_added()) fails tasks.StopReport {
-    reason: :panic,
-    ..,
-  }
+  expect_panic(() => attach_to_a_line_that_was_never_added())
 }
 
-fn exchanges_cpus(edit outer: Cpu, edit inner: Cpu, _call: Call) -> Cost {
+fn exchanges_cpus<Job>(edit outer: Cpu, edit inner: Cpu, _job: Job) -> Cost {
   swap(edit outer, edit inner)
   1us
 }
@@ -41,21 +42,12 @@ fn let_a_driver_exchange_its_cpu() {
 }
 
 test "a driver can't hand back a Cpu that's at another time" {
-  sim.allow_panics(1)
-  expect tasks.isolated(() => let_a_driver_exchange_its_cpu()) fails tasks.StopReport {
-    reason: :panic,
-    ..,
-  }
-}
-
-fn work_exchanges_cpus(edit outer: Cpu, edit inner: Cpu, _work: BottomHalf) -> Cost {
-  swap(edit outer, edit inner)
-  1us
+  expect_panic(() => let_a_driver_exchange_its_cpu())
 }
 
 fn work_runs_a_dispatcher(edit _diary: Diary, edit cpu: Cpu, _work: BottomHalf) -> Cost {
   var inner = Dispatcher<Cpu>.new()
-  inner.schedule(inner.add_bottom_half(work_exchanges_cpus, priority: 7))
+  inner.schedule(inner.add_bottom_half(exchanges_cpus, priority: 7))
   inner.run_until(1s, edit cpu)
   1us
 }
@@ -67,11 +59,7 @@ fn let_a_bottom_half_exchange_its_cpu() {
 }
 
 test "a bottom half can't hand back a Cpu that's running another priority" {
-  sim.allow_panics(1)
-  expect tasks.isolated(() => let_a_bottom_half_exchange_its_cpu()) fails tasks.StopReport {
-    reason: :panic,
-    ..,
-  }
+  expect_panic(() => let_a_bottom_half_exchange_its_cpu())
 }
 
 type Misuse =
@@ -109,11 +97,7 @@ fn use_what_another_dispatcher_has(misuse: Misuse) {
 
 test "a line, a device or a bottom half that the dispatcher doesn't have is refused" {
   misuse = each(Misuse.all)
-  sim.allow_panics(1)
-  expect tasks.isolated(() => use_what_another_dispatcher_has(misuse)) fails tasks.StopReport {
-    reason: :panic,
-    ..,
-  }
+  expect_panic(() => use_what_another_dispatcher_has(misuse))
 }
 
 type Setting =
@@ -129,8 +113,6 @@ type Setting =
   | deadline
   | allowance
   | catch_up
-
-fn costs<Job>(edit _diary: Diary, edit _cpu: Cpu, _job: Job, cost: Duration) -> Cost { cost }
 
 // Runs a dispatcher with one setting at `micros`, and all the others as small as they can be.
 fn run_with(setting: Setting, micros: Int) {
@@ -156,46 +138,31 @@ fn run_with(setting: Setting, micros: Int) {
   line = dispatcher.add_line(0, :edge, policy)
   dispatcher.run_until(1us, edit diary)
   dispatcher.run_until(run_time, edit diary)
-  dispatcher.raise(dispatcher.attach(line, costs(_, _, _, handler_cost)))
-  dispatcher.schedule(dispatcher.add_bottom_half(costs(_, _, _, work_cost), deadline: deadline))
+  dispatcher.raise(dispatcher.attach(line, only_costs(_, _, _, handler_cost)))
+  dispatcher.schedule(
+    dispatcher.add_bottom_half(only_costs(_, _, _, work_cost), deadline: deadline)
+  )
   dispatcher.run_until(1ms, edit diary)
 }
 
 test "time can't run backward, and a cost or any other setting has to be positive" {
   setting = each(Setting.all)
   run_with(setting, 1)
-  sim.allow_panics(1)
-  expect tasks.isolated(() => run_with(setting, 0)) fails tasks.StopReport { reason: :panic, .. }
+  expect_panic(() => run_with(setting, 0))
 }
 
-fn add_with_priority(priority: Int) {
+fn give_priority(priority: Int, is_set_later: Bool) {
   var dispatcher = Dispatcher<Diary>.new()
-  _ = dispatcher.add_bottom_half(works(_, _, _, "work", 10us), priority)
+  first = if is_set_later { 7 } else { priority }
+  work = dispatcher.add_bottom_half(works(_, _, _, "work", 10us), first)
+  if is_set_later { dispatcher.set_priority(work, priority) }
 }
 
-test "a priority has to be from 0 to 7" {
+test "a priority has to be from 0 to 7, whether it's given at first or set later" {
   (nearest, priority) = each((0, -1), (7, 8))
-  add_with_priority(nearest)
-  sim.allow_panics(1)
-  expect tasks.isolated(() => add_with_priority(priority)) fails tasks.StopReport {
-    reason: :panic,
-    ..,
-  }
-}
-
-fn change_to_priority(priority: Int) {
-  var dispatcher = Dispatcher<Diary>.new()
-  dispatcher.set_priority(dispatcher.add_bottom_half(works(_, _, _, "ink", 300us), 7), priority)
-}
-
-test "so does one that's set later" {
-  (nearest, priority) = each((0, -1), (7, 8))
-  change_to_priority(nearest)
-  sim.allow_panics(1)
-  expect tasks.isolated(() => change_to_priority(priority)) fails tasks.StopReport {
-    reason: :panic,
-    ..,
-  }
+  is_set_later = each(false, true)
+  give_priority(nearest, is_set_later)
+  expect_panic(() => give_priority(priority, is_set_later))
 }
 
 // Uses another dispatcher's last bottom half, in one that has three.
@@ -210,9 +177,5 @@ fn use_the_last_of(count: Int, is_setting: Bool) {
 test "a dispatcher with three bottom halves has no priority for a fourth" {
   is_setting = each(true, false)
   use_the_last_of(3, is_setting)
-  sim.allow_panics(1)
-  expect tasks.isolated(() => use_the_last_of(4, is_setting)) fails tasks.StopReport {
-    reason: :panic,
-    ..,
-  }
+  expect_panic(() => use_the_last_of(4, is_setting))
 }

@@ -403,21 +403,23 @@ fn compare_with_model(scenario: Scenario) {
   expect log.size == model.log.size
 }
 
-test "the dispatcher agrees with the plain one on every call and every report" (seed: u64) {
+test "the dispatcher agrees with the plain model on every call and every report" (seed: u64) {
   for offset in 0..10 { compare_with_model(any_scenario(seed *% 10 +% u64(offset))) }
 }
 
-test "they agree when no priorities are given" (seed: u64) {
+test "the dispatcher agrees with the plain model when no priorities are given" (seed: u64) {
   compare_with_model(any_scenario_without_priorities(seed))
 }
 
-test "they agree on the largest numbers, and at the end of time" (seed: u64) {
+test "the dispatcher agrees with the plain model on the largest numbers, and at the end of time" (
+  seed: u64,
+) {
   for offset in 0..10 {
     compare_with_model(any_extreme_scenario(seed *% 10 +% u64(offset)))
   }
 }
 
-test "they agree when priorities change" (seed: u64) {
+test "the dispatcher agrees with the plain model when priorities change" (seed: u64) {
   for offset in 0..5 {
     each_seed = seed *% 5 +% u64(offset)
     compare_with_model(with_changes(any_scenario(each_seed), each_seed))
@@ -425,4 +427,6 @@ test "they agree when priorities change" (seed: u64) {
   }
 }
 
-test "they agree on a large press" { compare_with_model(press_scenario()) }
+test "the dispatcher agrees with the plain model on a large press" {
+  compare_with_model(press_scenario())
+}

@@ -1,5 +1,5 @@
 import irq { BottomHalf, CatchUp, Cost, Cpu, Dispatcher }
-import ./drivers { Diary, only_looks, serves, works }
+import ./drivers { Diary, only_looks, repeats, serves, works }
 
 fn longest_responses(dispatcher: Dispatcher<Diary>, all: [BottomHalf]) -> List<Int> {
   all.map(work => dispatcher.responses(work).longest.micros())
@@ -104,15 +104,11 @@ test "an urgent run shares the bottom halves' slice, and doesn't outrank a handl
   expect dispatcher.responses(brake).longest == response
 }
 
-fn floods(edit diary: Diary, edit cpu: Cpu, work: BottomHalf) -> Cost {
-  schedules(edit diary, edit cpu, work, "flood", 150us, work)
-}
-
 // Schedules two runs, and then urgent work that never ends. Returns those two.
 fn start_flood(edit dispatcher: Dispatcher<Diary>) -> List<BottomHalf> {
   low = dispatcher.add_bottom_half(works(_, _, _, "low", 250us), priority: 7)
   mid = dispatcher.add_bottom_half(works(_, _, _, "mid", 50us), priority: 4)
-  flood = dispatcher.add_bottom_half(floods, priority: 0)
+  flood = dispatcher.add_bottom_half(repeats(_, _, _, "flood", 150us), priority: 0)
   for work in [low, mid, flood] { dispatcher.schedule(work) }
   [low, mid]
 }
@@ -149,7 +145,7 @@ test "a dispatcher can have its own allowance and catch-up, which ends when its 
   expect diary == ["flood 0", "low 150", "flood 400", "mid 550", "flood 600"]
 }
 
-test "the oldest run's own time doesn't reset the count" {
+test "the oldest run's own time doesn't reset the count toward its catch-up" {
   var dispatcher = Dispatcher<Diary>.new()
   ink = dispatcher.add_bottom_half(works(_, _, _, "ink", 3ms), priority: 7)
   check = dispatcher.add_bottom_half(works(_, _, _, "check", 250us), priority: 0)

@@ -1,6 +1,6 @@
 import irq { BottomHalf, Call, Cost, Cpu, Device, Dispatcher, Line, LineReport }
 import irq { StormPolicy, Trigger }
-import ./drivers { Diary, only_looks, serves, works }
+import ./drivers { Diary, only_costs, only_looks, serves, works }
 
 const strict = StormPolicy { limit: 2, window: 50us, pause: 100us }
 
@@ -98,8 +98,6 @@ fn unmasks(edit deferral: Deferral, edit cpu: Cpu, _work: BottomHalf) -> Cost {
   cpu.unmask(deferral.sensor)
   10us
 }
-
-fn only_costs<Job>(edit _deferral: Deferral, edit _cpu: Cpu, _job: Job, cost: Cost) -> Cost { cost }
 
 test "a stuck sensor's driver can't hide its storm by masking it until a bottom half has run" {
   var dispatcher = Dispatcher<Deferral>.new()

@@ -31,7 +31,7 @@ test "a stuck sensor waits from each poll to the next" {
   expect dispatcher.waits(sensor) == served_at_once(longest: 500us)
 }
 
-test "raising it again doesn't restart that wait, and the mean only counts the new request's own" {
+test "raising a device that's left high doesn't restart its wait, except for the mean" {
   var dispatcher = Dispatcher<Diary>.new(), diary = Diary()
   sensor = dispatcher.attach(dispatcher.add_line(0, :level), only_looks(_, _, _, "stuck", 8us))
   dispatcher.raise(sensor)

@@ -57,7 +57,7 @@ test "a lone line may fire as fast as its limit, or take four fifths of the proc
     == LineReport { health: :healthy, interrupts: pulses, polls: 0, storms: 0 }
 }
 
-test "one that's a little faster or takes a little more is paused, whenever it begins" {
+test "a lone line that's just over its limit, or four fifths of the processor, is paused" {
   (period, cost, paused_after) = each((31us, 3us, 992us), (500us, 401us, 16_000us))
   var dispatcher = Dispatcher<Diary>.new(), diary = Diary()
   line = dispatcher.add_line(0, :edge)
